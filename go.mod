@@ -1,0 +1,3 @@
+module snapcheck
+
+go 1.23

@@ -1,0 +1,156 @@
+// Package checked parses and type-checks a self-contained Go package, and answers the questions
+// about it that need nothing but go/ast and go/types.
+package checked
+
+import (
+	"bytes"
+	"errors"
+	"go/ast"
+	"go/build"
+	"go/parser"
+	"go/scanner"
+	"go/token"
+	"go/types"
+	"io"
+	"path/filepath"
+	"slices"
+	"strings"
+)
+
+const immutableDirective = "//snapshot:immutable"
+
+type File struct {
+	Name         string
+	Text         []byte
+	IsFromFolder bool
+}
+
+type Package struct {
+	*types.Info
+	Types     *types.Package
+	Positions *token.FileSet
+	Functions []*ast.FuncDecl // in the order of the source
+	immutable map[*types.TypeName]bool
+}
+
+// Load returns the package, or else the messages that say why the files aren't one.
+func Load(files []File) (*Package, []string) {
+	p := &Package{
+		Positions: token.NewFileSet(),
+		immutable: map[*types.TypeName]bool{},
+		Info: &types.Info{
+			Types: map[ast.Expr]types.TypeAndValue{},
+			Defs:  map[*ast.Ident]types.Object{},
+			Uses:  map[*ast.Ident]types.Object{},
+		},
+	}
+	trees, problems := p.parse(files)
+	if len(problems) > 0 {
+		return nil, problems
+	}
+	if len(trees) == 0 {
+		return nil, []string{"there are no Go files to check"}
+	}
+
+	config := types.Config{Error: func(err error) { problems = append(problems, err.Error()) }}
+	p.Types, _ = config.Check(trees[0].Name.Name, p.Positions, trees, p.Info)
+	if len(problems) > 0 {
+		return nil, problems
+	}
+
+	for _, tree := range trees {
+		for _, declaration := range tree.Decls {
+			switch declaration := declaration.(type) {
+			case *ast.FuncDecl:
+				p.Functions = append(p.Functions, declaration)
+			case *ast.GenDecl:
+				p.readDirectives(declaration)
+			}
+		}
+	}
+	return p, nil
+}
+
+func (p *Package) parse(files []File) (trees []*ast.File, problems []string) {
+	for _, file := range files {
+		if file.IsFromFolder && isLeftOut(file) {
+			continue
+		}
+		tree, err := parser.ParseFile(p.Positions, file.Name, file.Text, parser.ParseComments|parser.SkipObjectResolution)
+		var syntaxErrors scanner.ErrorList
+		if errors.As(err, &syntaxErrors) {
+			for _, each := range syntaxErrors {
+				problems = append(problems, each.Error())
+			}
+			continue
+		}
+		for _, imported := range tree.Imports {
+			problems = append(problems, p.Positions.Position(imported.Pos()).String()+
+				": the package has to be self-contained, but it imports "+imported.Path.Value)
+		}
+		trees = append(trees, tree)
+	}
+	return trees, problems
+}
+
+// isLeftOut says whether `go build` would skip the file. One whose constraints can't be read is
+// kept, so that the parser reports it.
+func isLeftOut(file File) bool {
+	context := build.Default
+	context.OpenFile = func(string) (io.ReadCloser, error) {
+		return io.NopCloser(bytes.NewReader(file.Text)), nil
+	}
+	matches, err := context.MatchFile("", filepath.Base(file.Name))
+	return err == nil && !matches
+}
+
+func (p *Package) readDirectives(declaration *ast.GenDecl) {
+	for _, spec := range declaration.Specs {
+		spec, isType := spec.(*ast.TypeSpec)
+		if isType && (hasDirective(declaration.Doc) || hasDirective(spec.Doc)) {
+			p.immutable[p.Defs[spec.Name].(*types.TypeName)] = true
+		}
+	}
+}
+
+func hasDirective(comments *ast.CommentGroup) bool {
+	return comments != nil && slices.ContainsFunc(comments.List, func(comment *ast.Comment) bool {
+		return strings.Fields(comment.Text)[0] == immutableDirective
+	})
+}
+
+func (p *Package) IsImmutable(t types.Type) bool {
+	named, isNamed := types.Unalias(t).(*types.Named)
+	return isNamed && p.immutable[named.Obj()]
+}
+
+// Name spells a type as the package's own code would.
+func (p *Package) Name(t types.Type) string {
+	return types.TypeString(t, types.RelativeTo(p.Types))
+}
+
+// Owner returns the named type that a method belongs to.
+func Owner(method *types.Func) *types.Named {
+	return WithoutPointer(method.Signature().Recv().Type()).(*types.Named)
+}
+
+func WithoutPointer(t types.Type) types.Type {
+	if pointer, isPointer := types.Unalias(t).(*types.Pointer); isPointer {
+		t = pointer.Elem()
+	}
+	return types.Unalias(t)
+}
+
+// ReturnsOwnType says whether a method's one result is its owner, a pointer to that, or an
+// interface that it implements.
+func ReturnsOwnType(method *types.Func) bool {
+	results := method.Signature().Results()
+	if results.Len() != 1 {
+		return false
+	}
+	result, owner := results.At(0).Type(), Owner(method)
+	if wanted, isInterface := result.Underlying().(*types.Interface); isInterface {
+		return types.Implements(types.NewPointer(owner), wanted)
+	}
+	return types.Identical(WithoutPointer(result), owner)
+}

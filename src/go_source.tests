@@ -1,0 +1,59 @@
+// These tests call the real Go code, in its sandbox.
+
+fn file(name: Str, text: Str, is_from_folder: Bool = false) -> SourceFile {
+  SourceFile { name, text: copy text.bytes, is_from_folder }
+}
+
+fn load(code: Str) -> Package {
+  GoSource.load([file("doc.go", "package doc\n{code}")], ["clone"])
+}
+
+test "a recursive type's slices, maps and pointers are mapped" {
+  package = load("""
+    type Node struct \{ Children []*Node; Marks map[string]Mark; _ int }
+    //snapshot:immutable
+    type Mark struct \{}
+    func (n *Node) Clone() *Node \{ return n }
+    """)
+
+  expect package.types.map(each => each.name)
+    == ["*Node", "Node", "[]*Node", "map[string]Mark", "string", "Mark"]
+
+  fields: List<Field> = [
+    Field { name: "Children", type_id: 2 },
+    Field { name: "Marks", type_id: 3 },
+  ]
+  expect package.types.map(each => each.shape)
+    == [:pointer(1), :record(fields), :slice(0), :map(4, 5), :scalar, :record([])]
+
+  expect package.types.filter(each => each.is_immutable).map(each => each.name) == ["Mark"]
+}
+
+test "a method is found by its name, and has to return its own type" {
+  package = load("""
+    type A struct \{}
+    type B struct \{}
+    func (a A) clone() *A \{ return &a }
+    func (a A) Next() A \{ return a }
+    func (b B) Clone() A \{ return A\{} }
+    """)
+
+  expect package.methods.map(each => (each.owner, each.position.line, each.result is not none))
+    == [("A", 4, true), ("B", 6, false)]
+}
+
+test "a package that doesn't compile by itself is refused" {
+  expect load("type") fails InvalidPackage { .. }
+  expect load("var x Missing") fails InvalidPackage { messages: ["doc.go:2:7: undefined: Missing"] }
+  expect load(`import "fmt"`) fails InvalidPackage {
+    messages: [`doc.go:2:8: the package has to be self-contained, but it imports "fmt"`],
+  }
+}
+
+test "build constraints leave out a folder's files, but not one that's named" {
+  text = "//go:build ignore\n\npackage doc"
+  expect GoSource.load([file("doc.go", text)], []) succeeds
+  expect GoSource.load([file("doc.go", text, is_from_folder: true)], []) fails InvalidPackage {
+    messages: ["there are no Go files to check"],
+  }
+}
