@@ -1,0 +1,44 @@
+// What a type holds, and whether the copy and the original may both have the same value of it.
+import ./go_source { Package, TypeId }
+import ./report { Verdict }
+
+// The verdict on a value that the copy takes from the original as it is. It's none for a struct or
+// an array, which Go copies part by part, so that each part has a verdict of its own.
+pub fn verdict_if_assigned(package: Package, type_id: TypeId) -> Verdict? {
+  spec given = package.types[type_id]
+
+  // Sharing is accepted for strings, and for types that are declared unchanging.
+  claim if given.is_immutable or given.shape is :scalar { result == :fresh }
+  claim if given.shape is :pointer(target) and package.types.get(target)?.is_immutable == true {
+    result == :fresh
+  }
+
+  // Nothing that could be written through is accepted, whatever its items are.
+  claim if not given.is_immutable and given.shape is :slice(_) | :map(_, _) | :channel {
+    result == :shared
+  }
+
+  claim if given.shape is :pointer(target) and result != :shared {
+    given.is_immutable
+      or package.types[target].is_immutable
+      or package.types[target].shape is :record([]) | :array(_, 0)
+  }
+
+  if package.types[type_id].is_immutable { return :fresh }
+  match package.types[type_id].shape {
+    :scalar => :fresh
+    :record(_) | :array(_, _) => none
+    :pointer(target) if package.types[target].is_immutable or is_hollow(package, target) => :fresh
+    :pointer(_) | :slice(_) | :map(_, _) | :channel => :shared
+    :function | :interface | :parameter => :unknown
+  }
+}
+
+// A type such as struct{} has nothing to share or to forget.
+pub fn is_hollow(package: Package, type_id: TypeId) -> Bool {
+  match package.types[type_id].shape {
+    :record(fields) => fields.is_empty()
+    :array(_, length) => length == 0
+    else => false
+  }
+}
