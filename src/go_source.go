@@ -2,9 +2,11 @@
 package main
 
 import (
+	"go/ast"
 	"go/token"
 	"go/types"
 	"slices"
+	"strconv"
 	"strings"
 
 	"snapcheck/src/checked"
@@ -23,7 +25,12 @@ func Load(files []SourceFile, methodNames []string) (Package, error) {
 		return Package{}, InvalidPackage{problems}
 	}
 
-	d := &describer{source: source, typeIDs: map[types.Type]Int{}, typesByName: map[string][]types.Type{}}
+	d := &describer{
+		source:      source,
+		typeIDs:     map[types.Type]Int{},
+		typesByName: map[string][]types.Type{},
+		functionIDs: map[functionKey]Int{},
+	}
 	for _, declaration := range source.Functions {
 		isWanted := func(name string) bool { return strings.EqualFold(name, declaration.Name.Name) }
 		if declaration.Recv != nil && slices.ContainsFunc(methodNames, isWanted) {
@@ -39,6 +46,14 @@ type describer struct {
 	out         Package
 	typeIDs     map[types.Type]Int
 	typesByName map[string][]types.Type
+	functionIDs map[functionKey]Int
+	lastNumber  Int
+}
+
+// newNumber returns a Site or a Label that hasn't been used.
+func (d *describer) newNumber() Int {
+	d.lastNumber++
+	return d.lastNumber
 }
 
 func (d *describer) position(at token.Pos) Position {
@@ -49,7 +64,7 @@ func (d *describer) position(at token.Pos) Position {
 func (d *describer) addMethod(method *types.Func) {
 	described := Method{Owner: checked.Owner(method).Obj().Name(), Name: method.Name(), Position: d.position(method.Pos())}
 	if checked.ReturnsOwnType(method) {
-		described.Result = _ptr(d.typeID(method.Signature().Results().At(0).Type()))
+		described.Function = _ptr(d.declaredFunction(method))
 	}
 	d.out.Methods = append(d.out.Methods, described)
 }
@@ -80,7 +95,7 @@ func (d *describer) typeID(t types.Type) Int {
 }
 
 func (d *describer) shape(t types.Type) Shape {
-	if _, isParameter := t.(*types.TypeParam); isParameter {
+	if checked.IsParameter(t) {
 		return ShapeParameter{}
 	}
 	switch t := t.Underlying().(type) {
@@ -110,4 +125,335 @@ func (d *describer) shape(t types.Type) Shape {
 		return ShapeInterface{}
 	}
 	panic("no value has the type " + t.String())
+}
+
+// ---- Functions
+
+type functionKey struct {
+	source any
+}
+
+// A lowerer reduces one function's body to Statements. At anything that it can't express without
+// hiding an effect, it panics with a Doubt, and the whole function is marked as unfollowed.
+type lowerer struct {
+	*describer
+	signature   *types.Signature
+	function    Function
+	sites       map[types.Object]Int
+	returnLabel Int
+}
+
+func (d *describer) declaredFunction(function *types.Func) Int {
+	name := function.Name()
+	if function.Signature().Recv() != nil {
+		name = checked.Owner(function).Obj().Name() + "." + name
+	}
+	return d.functionID(functionKey{function}, name, function.Signature(), func(l *lowerer) Statement {
+		body := d.source.Bodies[function]
+		if body == nil {
+			panic(Doubt{d.position(function.Pos()), "a function with no body"})
+		}
+		return l.block(body, l.returnLabel, l.statements(body.List))
+	})
+}
+
+func (d *describer) functionID(key functionKey, name string, signature *types.Signature, lower func(*lowerer) Statement) Int {
+	if id, isKnown := d.functionIDs[key]; isKnown {
+		return id
+	}
+	id := len(d.out.Functions)
+	d.functionIDs[key] = id
+	d.out.Functions = append(d.out.Functions, Function{})
+
+	l := &lowerer{describer: d, signature: signature, sites: map[types.Object]Int{}, returnLabel: d.newNumber()}
+	l.function.Name = name
+	if receiver := signature.Recv(); receiver != nil {
+		l.function.Parameters = l.variables(types.NewTuple(receiver))
+	}
+	l.function.Parameters = append(l.function.Parameters, l.variables(signature.Params())...)
+	l.function.Results = l.variables(signature.Results())
+	l.function.Body = l.body(lower)
+	d.out.Functions[id] = l.function
+	return id
+}
+
+func (l *lowerer) body(lower func(*lowerer) Statement) (body Body) {
+	defer func() {
+		switch failure := recover().(type) {
+		case nil:
+		case Doubt:
+			body = BodyUnfollowed{failure}
+		default:
+			panic(failure)
+		}
+	}()
+	return BodyFollowed{lower(l)}
+}
+
+func (l *lowerer) variables(tuple *types.Tuple) (variables []Variable) {
+	for i := range tuple.Len() {
+		variables = append(variables, Variable{l.site(tuple.At(i)), l.typeID(tuple.At(i).Type())})
+	}
+	return variables
+}
+
+func (l *lowerer) site(variable types.Object) Int {
+	if _, isKnown := l.sites[variable]; !isKnown {
+		l.sites[variable] = l.newNumber()
+	}
+	return l.sites[variable]
+}
+
+func (l *lowerer) doubt(node ast.Node, reason string) Doubt {
+	return Doubt{l.position(node.Pos()), reason}
+}
+
+func (l *lowerer) typeOf(e ast.Expr) types.Type { return l.source.TypeOf(e) }
+
+// ---- Statements
+
+func (l *lowerer) at(node ast.Node, action Action) Statement {
+	return Statement{l.position(node.Pos()), action}
+}
+
+func (l *lowerer) block(node ast.Node, label Int, body []Statement) Statement {
+	return l.at(node, ActionBlock{label, body})
+}
+
+func (l *lowerer) statements(list []ast.Stmt) (lowered []Statement) {
+	for _, s := range list {
+		lowered = append(lowered, l.statement(s)...)
+	}
+	return lowered
+}
+
+func (l *lowerer) statement(s ast.Stmt) []Statement {
+	switch s := s.(type) {
+	case nil, *ast.EmptyStmt:
+		return nil
+	case *ast.BlockStmt:
+		return l.statements(s.List)
+	case *ast.ExprStmt:
+		return []Statement{l.at(s, ActionEvaluate{l.expr(s.X)})}
+	case *ast.IncDecStmt:
+		return []Statement{l.assignment(s, l.place(s.X), ExprComputed{})}
+	case *ast.AssignStmt:
+		if s.Tok == token.ASSIGN || s.Tok == token.DEFINE {
+			return l.assignments(s, s.Lhs, s.Rhs)
+		}
+		return []Statement{l.assignment(s, l.place(s.Lhs[0]), ExprComputed{l.exprs(s.Rhs...)})}
+	case *ast.DeclStmt:
+		return l.declarations(s.Decl.(*ast.GenDecl))
+	case *ast.ReturnStmt:
+		return l.returnStatement(s)
+	}
+	panic(l.doubt(s, "a statement that isn't followed"))
+}
+
+func (l *lowerer) assignment(node ast.Node, place Place, value Expr) Statement {
+	return l.at(node, ActionAssign{[]Place{place}, []Expr{value}})
+}
+
+func (l *lowerer) declarations(declaration *ast.GenDecl) (lowered []Statement) {
+	if declaration.Tok != token.VAR {
+		return nil
+	}
+	for _, spec := range declaration.Specs {
+		spec := spec.(*ast.ValueSpec)
+		var names []ast.Expr
+		for _, name := range spec.Names {
+			names = append(names, name)
+		}
+		lowered = append(lowered, l.assignments(spec, names, spec.Values)...)
+	}
+	return lowered
+}
+
+// assignments declares the variables that are new on the left, and then assigns to all of it.
+func (l *lowerer) assignments(node ast.Node, left, right []ast.Expr) (lowered []Statement) {
+	var places []Place
+	var wanted []types.Type
+	for _, e := range left {
+		place, t := l.destination(e, &lowered)
+		places, wanted = append(places, place), append(wanted, t)
+	}
+	if len(right) == 0 {
+		return lowered
+	}
+	return append(lowered, l.at(node, ActionAssign{places, l.values(right, wanted)}))
+}
+
+// destination lowers what's assigned to, and adds its declaration to `before` if it's a new
+// variable. The type is nil for `_`.
+func (l *lowerer) destination(e ast.Expr, before *[]Statement) (Place, types.Type) {
+	if name, isName := ast.Unparen(e).(*ast.Ident); isName {
+		if name.Name == "_" {
+			return l.temporary(ExprZero{}), nil
+		}
+		if variable := l.source.Defs[name]; variable != nil {
+			*before = append(*before, l.at(e, ActionDeclare{l.site(variable), ExprZero{}}))
+			return PlaceLocal{l.site(variable)}, l.typeOf(e)
+		}
+	}
+	return l.place(e), l.typeOf(e)
+}
+
+func (l *lowerer) returnStatement(s *ast.ReturnStmt) []Statement {
+	leave := l.at(s, ActionLeave{l.returnLabel})
+	if len(s.Results) == 0 {
+		return []Statement{leave}
+	}
+	var places []Place
+	var wanted []types.Type
+	for i, result := range l.function.Results {
+		places = append(places, PlaceLocal{result.Site})
+		wanted = append(wanted, l.signature.Results().At(i).Type())
+	}
+	return []Statement{l.at(s, ActionAssign{places, l.values(s.Results, wanted)}), leave}
+}
+
+// ---- Places
+
+func (l *lowerer) temporary(initial Expr) PlaceTemporary {
+	return PlaceTemporary{l.newNumber(), initial}
+}
+
+func (l *lowerer) place(e ast.Expr) Place {
+	if place := l.existingPlace(e); place != nil {
+		return place
+	}
+	return l.temporary(l.expr(e))
+}
+
+// existingPlace returns nil if the expression only has a value.
+func (l *lowerer) existingPlace(e ast.Expr) Place {
+	switch e := ast.Unparen(e).(type) {
+	case *ast.Ident:
+		if variable, isVariable := l.source.Uses[e].(*types.Var); isVariable {
+			if variable.Parent() == l.source.Root.Scope() {
+				return PlaceGlobal{l.doubt(e, "the package variable "+e.Name)}
+			}
+			return PlaceLocal{l.site(variable)}
+		}
+	case *ast.StarExpr:
+		return PlaceTarget{l.expr(e.X)}
+	case *ast.SelectorExpr:
+		if selection := l.source.Selections[e]; selection.Kind() == types.FieldVal {
+			place, _ := members(l.place(e.X), l.typeOf(e.X), selection.Index())
+			return place
+		}
+	}
+	return nil
+}
+
+// members follows a selector through its embedded fields, and any pointers on the way.
+func members(place Place, t types.Type, indexes []int) (Place, types.Type) {
+	for _, index := range indexes {
+		place, t = throughPointer(place, t)
+		field := t.Underlying().(*types.Struct).Field(index)
+		place, t = PlaceMember{place, field.Name()}, field.Type()
+	}
+	return place, t
+}
+
+func throughPointer(place Place, t types.Type) (Place, types.Type) {
+	if pointer, isPointer := t.Underlying().(*types.Pointer); isPointer {
+		return PlaceTarget{ExprContent{place}}, pointer.Elem()
+	}
+	return place, t
+}
+
+// ---- Expressions
+
+func (l *lowerer) exprs(list ...ast.Expr) (lowered []Expr) {
+	for _, e := range list {
+		if e != nil {
+			lowered = append(lowered, l.expr(e))
+		}
+	}
+	return lowered
+}
+
+// values lowers the expressions that are assigned or passed to variables of the wanted types. One
+// expression may give several values, as a record whose members are named 0, 1 and so on.
+func (l *lowerer) values(list []ast.Expr, wanted []types.Type) (lowered []Expr) {
+	if len(list) == len(wanted) {
+		for i, e := range list {
+			lowered = append(lowered, l.valueAs(e, wanted[i]))
+		}
+		return lowered
+	}
+
+	tuple := l.temporary(l.expr(list[0]))
+	var holder Place = tuple
+	for i, t := range wanted {
+		member := ExprContent{PlaceMember{holder, strconv.Itoa(i)}}
+		lowered = append(lowered, l.convert(list[0], member, l.typeOf(list[0]).(*types.Tuple).At(i).Type(), t))
+		holder = PlaceLocal{tuple.Site}
+	}
+	return lowered
+}
+
+func (l *lowerer) valueAs(e ast.Expr, wanted types.Type) Expr {
+	if l.source.Types[e].IsNil() {
+		return ExprZero{}
+	}
+	return l.convert(e, l.expr(e), l.typeOf(e), wanted)
+}
+
+// convert does what Go does when it assigns a value to a variable of another type.
+func (l *lowerer) convert(node ast.Node, value Expr, from, to types.Type) Expr {
+	if to == nil || !checked.IsInterface(to) || checked.IsInterface(from) {
+		return value
+	}
+	return l.unfollowed(node, "a value that's put in an interface", value)
+}
+
+func (l *lowerer) unfollowed(node ast.Node, reason string, operands ...Expr) Expr {
+	return ExprUnfollowed{l.doubt(node, reason), operands}
+}
+
+func (l *lowerer) expr(e ast.Expr) Expr {
+	if known := l.source.Types[e]; known.IsNil() || known.Value != nil && checked.IsZero(known.Value) {
+		return ExprZero{}
+	} else if known.Value != nil {
+		return ExprComputed{}
+	}
+	if place := l.existingPlace(e); place != nil {
+		return ExprContent{place}
+	}
+
+	switch e := e.(type) {
+	case *ast.ParenExpr:
+		return l.expr(e.X)
+	case *ast.CompositeLit:
+		return l.literal(e, l.typeOf(e))
+	case *ast.UnaryExpr:
+		if e.Op == token.AND {
+			return ExprAddress{l.place(e.X)}
+		} else if e.Op != token.ARROW {
+			return ExprComputed{l.exprs(e.X)}
+		}
+	case *ast.BinaryExpr:
+		return ExprComputed{l.exprs(e.X, e.Y)}
+	}
+	panic(l.doubt(e, "an expression that isn't followed"))
+}
+
+func (l *lowerer) literal(e *ast.CompositeLit, t types.Type) Expr {
+	switch t := t.Underlying().(type) {
+	case *types.Pointer: // an item of another literal, with its & left out
+		return ExprAddress{l.temporary(l.literal(e, t.Elem()))}
+	case *types.Struct:
+		var members []Member
+		for i, element := range e.Elts {
+			field := t.Field(i)
+			if pair, isPair := element.(*ast.KeyValueExpr); isPair {
+				field, element = l.source.Uses[pair.Key.(*ast.Ident)].(*types.Var), pair.Value
+			}
+			members = append(members, Member{field.Name(), l.valueAs(element, field.Type())})
+		}
+		return ExprRecord{members}
+	}
+	panic(l.doubt(e, "a literal of a type parameter"))
 }

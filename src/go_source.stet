@@ -11,8 +11,15 @@ pub data Position { file: Text, line: Int }
 
 // These are positions in a Package's lists.
 pub type TypeId = Size
+pub type FunctionId = Size
 
-pub data Package { types: List<Type>, methods: List<Method> }
+// Each variable, and each expression that makes something, has a number of its own.
+pub type Site = Size
+
+// Break, continue and return all leave a labeled block.
+pub type Label = Size
+
+pub data Package { types: List<Type>, functions: List<Function>, methods: List<Method> }
 
 pub data Type {
   name: Text,
@@ -39,8 +46,49 @@ pub data Method {
   owner: Text,
   name: Text,
   position: Position,
-  result: TypeId?,  // This is none unless the method's one result is of its own type.
+  function: FunctionId?,  // This is none unless the method's one result is of its own type.
 }
+
+// Something that can't be followed. `reason` completes "it's unknown because of …".
+pub data Doubt { position: Position, reason: Text }
+
+pub data Function {
+  name: Text,
+  parameters: List<Variable>,  // A method's receiver is the first.
+  results: List<Variable>,
+  body: Body,
+}
+
+pub data Variable { site: Site, type_id: TypeId }
+pub type Body = followed(statement: Statement) | unfollowed(doubt: Doubt)
+
+// Go's statements and expressions are reduced to the few that follow, with nothing left implicit.
+pub data Statement { position: Position, action: Action }
+
+pub type Action =
+  | declare(site: Site, initial: Expr)
+  | assign(places: List<Place>, values: List<Expr>)
+  | evaluate(operand: Expr)
+  | block(label: Label, body: List<Statement>)
+  | leave(label: Label)
+
+// Something that has an address.
+pub type Place =
+  | local(site: Site)
+  | temporary(site: Site, initial: Expr)  // a new variable
+  | global(doubt: Doubt)
+  | target(pointer: Expr)
+  | member(owner: Place, name: Text)
+
+pub type Expr =
+  | zero                            // nil, 0, "", false, or a struct of those
+  | computed(operands: List<Expr>)  // any other number, bool or string
+  | content(place: Place)
+  | address(place: Place)
+  | record(members: List<Member>)
+  | unfollowed(doubt: Doubt, operands: List<Expr>)
+
+pub data Member { name: Text, value: Expr }
 
 // The files aren't one self-contained package that compiles.
 pub data InvalidPackage { messages: List<Text> }

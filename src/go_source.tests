@@ -38,7 +38,7 @@ test "a method is found by its name, and has to return its own type" {
     func (b B) Clone() A \{ return A\{} }
     """)
 
-  expect package.methods.map(each => (each.owner, each.position.line, each.result is not none))
+  expect package.methods.map(each => (each.owner, each.position.line, each.function is not none))
     == [("A", 4, true), ("B", 6, false)]
 }
 
@@ -56,4 +56,29 @@ test "build constraints leave out a folder's files, but not one that's named" {
   expect GoSource.load([file("doc.go", text, is_from_folder: true)], []) fails InvalidPackage {
     messages: ["there are no Go files to check"],
   }
+}
+
+fn body_of(statements: Str) -> Body {
+  package = load("""
+    type Base struct \{ Next *Doc }
+    type Doc struct \{ *Base }
+    func (d *Doc) Clone() (c *Doc) \{ {statements} }
+    """)
+
+  package.functions[0].body
+}
+
+test "a selector's embedded fields and pointers are spelled out" {
+  :followed(Statement { action: :block(label, [assignment, leave]), .. }) =
+    body_of("return d.Next") else panic("a return is an assignment and a jump")
+
+  expect leave.action == :leave(label)
+  expect assignment.action is :assign(
+    [:local(_)],
+    [:content(:member(:target(:content(:member(:target(:content(:local(_))), "Base"))), "Next"))],
+  )
+}
+
+test "a function with a goto isn't followed" {
+  expect body_of("goto end; end: return") is :unfollowed(_)
 }

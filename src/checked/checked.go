@@ -7,6 +7,7 @@ import (
 	"errors"
 	"go/ast"
 	"go/build"
+	"go/constant"
 	"go/parser"
 	"go/scanner"
 	"go/token"
@@ -27,9 +28,10 @@ type File struct {
 
 type Package struct {
 	*types.Info
-	Types     *types.Package
+	Root      *types.Package
 	Positions *token.FileSet
 	Functions []*ast.FuncDecl // in the order of the source
+	Bodies    map[*types.Func]*ast.BlockStmt
 	immutable map[*types.TypeName]bool
 }
 
@@ -37,11 +39,13 @@ type Package struct {
 func Load(files []File) (*Package, []string) {
 	p := &Package{
 		Positions: token.NewFileSet(),
+		Bodies:    map[*types.Func]*ast.BlockStmt{},
 		immutable: map[*types.TypeName]bool{},
 		Info: &types.Info{
-			Types: map[ast.Expr]types.TypeAndValue{},
-			Defs:  map[*ast.Ident]types.Object{},
-			Uses:  map[*ast.Ident]types.Object{},
+			Types:      map[ast.Expr]types.TypeAndValue{},
+			Defs:       map[*ast.Ident]types.Object{},
+			Uses:       map[*ast.Ident]types.Object{},
+			Selections: map[*ast.SelectorExpr]*types.Selection{},
 		},
 	}
 	trees, problems := p.parse(files)
@@ -53,7 +57,7 @@ func Load(files []File) (*Package, []string) {
 	}
 
 	config := types.Config{Error: func(err error) { problems = append(problems, err.Error()) }}
-	p.Types, _ = config.Check(trees[0].Name.Name, p.Positions, trees, p.Info)
+	p.Root, _ = config.Check(trees[0].Name.Name, p.Positions, trees, p.Info)
 	if len(problems) > 0 {
 		return nil, problems
 	}
@@ -63,6 +67,7 @@ func Load(files []File) (*Package, []string) {
 			switch declaration := declaration.(type) {
 			case *ast.FuncDecl:
 				p.Functions = append(p.Functions, declaration)
+				p.Bodies[p.Defs[declaration.Name].(*types.Func)] = declaration.Body
 			case *ast.GenDecl:
 				p.readDirectives(declaration)
 			}
@@ -126,7 +131,7 @@ func (p *Package) IsImmutable(t types.Type) bool {
 
 // Name spells a type as the package's own code would.
 func (p *Package) Name(t types.Type) string {
-	return types.TypeString(t, types.RelativeTo(p.Types))
+	return types.TypeString(t, types.RelativeTo(p.Root))
 }
 
 // Owner returns the named type that a method belongs to.
@@ -153,4 +158,30 @@ func ReturnsOwnType(method *types.Func) bool {
 		return types.Implements(types.NewPointer(owner), wanted)
 	}
 	return types.Identical(WithoutPointer(result), owner)
+}
+
+// IsZero says whether a constant is its type's zero value.
+func IsZero(value constant.Value) bool {
+	switch value.Kind() {
+	case constant.Bool:
+		return !constant.BoolVal(value)
+	case constant.String:
+		return constant.StringVal(value) == ""
+	}
+	return constant.Sign(value) == 0
+}
+
+// A type parameter's underlying type is its constraint, but it doesn't hold an interface.
+func IsInterface(t types.Type) bool {
+	return types.IsInterface(t) && !IsParameter(t)
+}
+
+func IsParameter(t types.Type) bool {
+	_, isParameter := types.Unalias(t).(*types.TypeParam)
+	return isParameter
+}
+
+func IsScalar(t types.Type) bool {
+	basic, isBasic := t.Underlying().(*types.Basic)
+	return isBasic && basic.Kind() != types.UntypedNil
 }
