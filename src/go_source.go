@@ -148,7 +148,7 @@ func (d *describer) declaredFunction(function *types.Func) Int {
 	if function.Signature().Recv() != nil {
 		name = checked.Owner(function).Obj().Name() + "." + name
 	}
-	return d.functionID(functionKey{function}, name, function.Signature(), func(l *lowerer) Statement {
+	return d.functionID(functionKey{function}, name, function.Pos(), function.Signature(), func(l *lowerer) Statement {
 		body := d.source.Bodies[function]
 		if body == nil {
 			panic(Doubt{d.position(function.Pos()), "a function with no body"})
@@ -157,7 +157,7 @@ func (d *describer) declaredFunction(function *types.Func) Int {
 	})
 }
 
-func (d *describer) functionID(key functionKey, name string, signature *types.Signature, lower func(*lowerer) Statement) Int {
+func (d *describer) functionID(key functionKey, name string, at token.Pos, signature *types.Signature, lower func(*lowerer) Statement) Int {
 	if id, isKnown := d.functionIDs[key]; isKnown {
 		return id
 	}
@@ -166,7 +166,7 @@ func (d *describer) functionID(key functionKey, name string, signature *types.Si
 	d.out.Functions = append(d.out.Functions, Function{})
 
 	l := &lowerer{describer: d, signature: signature, sites: map[types.Object]Int{}, returnLabel: d.newNumber()}
-	l.function.Name = name
+	l.function.Name, l.function.Position = name, d.position(at)
 	if receiver := signature.Recv(); receiver != nil {
 		l.function.Parameters = l.variables(types.NewTuple(receiver))
 	}

@@ -54,6 +54,7 @@ pub data Doubt { position: Position, reason: Text }
 
 pub data Function {
   name: Text,
+  position: Position,
   parameters: List<Variable>,  // A method's receiver is the first.
   results: List<Variable>,
   body: Body,
