@@ -1,10 +1,12 @@
-// snapcheck [--method NAME]... PATH...
+// snapcheck [--all] [--method NAME]... PATH...
 //
-// Reads a Go package, and lists its copy methods.
+// Reads a Go package, and reports the fields that its copy methods get wrong.
 import cli
 import io
 import system
+import ./classify { Classifier }
 import ./go_source { GoSource, Package, SourceFile }
+import ./report { Heading, MethodReport }
 
 const usual_method_names: List<Text> = [
   "Clone", "Copy", "DeepClone", "DeepCopy", "Snapshot", "Duplicate",
@@ -13,12 +15,15 @@ const usual_method_names: List<Text> = [
 // Finds the fields that a Go package's copy methods forget, or still share with the original.
 data Options {
   paths: Paths,        // the package's folder, or its files
+  all: Bool,           // list the fresh fields too
   method: List<Text>,  // also check the methods that have this name
 }
 
 type Paths = List<cli.File> where it.size > 0
 
-Options is cli.Cli { paths as "PATH", method as "-m --method NAME" }
+Options is cli.Cli {
+  paths as "PATH", all as "-a --all", method as "-m --method NAME"
+}
 
 // The package couldn't be checked.
 type Refusal { messages: List<Text> }
@@ -48,8 +53,30 @@ fn load(options: Options) -> Package {
 }
 
 fn run(options: Options) -> u8 {
-  for method in load(options).methods { Console.print("{method.owner}.{method.name}") }
-  0
+  package = load(options)
+  var classifier = Classifier(package, keeps_fresh: options.all)
+  var reports = List<MethodReport>(), output = ""
+  for method in package.methods {
+    heading = Heading { owner: method.owner, name: method.name, position: method.position }
+    function = method.function else {
+      output.add(heading.line("not checked, since it doesn't return just a {method.owner}"))
+      continue
+    }
+
+    checked = MethodReport(heading, classifier.classify(function))
+    output.add(checked.text())
+    reports.push(checked)
+  }
+
+  if not reports.is_empty() { output.add(report.totals(reports)) }
+  io.write_stdout(output) catch e { fail Refusal { messages: ["the output is incomplete: {e}"] } }
+
+  // Checking nothing isn't a pass.
+  if reports.is_empty() {
+    fail Refusal { messages: ["there are no copy methods to check (name yours with --method)"] }
+  }
+
+  report.exit_code(reports)
 }
 
 fn main() -> u8 {

@@ -17,7 +17,53 @@ fn with_tool(scene: fn()) {
 test "a folder is read without its tests" with scenarios {
   with_tool(() => {
     write_file("editor/doc_test.go", "package editor\nimport \"testing\"")
-    expect run_command("editor --method fork") == CommandResult { stdout: "Doc.Clone\nDoc.Fork\n" }
+    expect run_command("editor/ --method fork") == CommandResult {
+      exit_code: 1,
+      stdout: """
+        editor/doc.go:5: Doc.Clone: Doc.Tags is shared: the copy has the original's []string
+        editor/doc.go:6: Doc.Fork: Doc.Tags is omitted: the copy leaves it empty
+        Checked 2 copy methods: 1 shared, 1 omitted, 0 unknown.
+
+        """,
+    }
+  })
+}
+
+test "--all lists the fresh fields too" with scenarios {
+  with_tool(() => {
+    write_file("p.go", "package p\ntype P struct \{ X int }\nfunc (p P) Copy() P \{ return p }")
+    totals = "Checked 1 copy method: 0 shared, 0 omitted, 0 unknown.\n"
+    expect run_command("p.go") == CommandResult { stdout: totals }
+    expect run_command("p.go --all")
+      == CommandResult { stdout: "p.go:3: P.Copy: P.X is fresh\n{totals}" }
+  })
+}
+
+test "a method that can't be followed exits with 3" with scenarios {
+  with_tool(() => {
+    write_file(
+      "p.go",
+      "package p\ntype P struct \{ X *P }\nvar q P\nfunc (P) Copy() P \{ return P\{&q} }",
+    )
+    expect run_command("p.go") == CommandResult {
+      exit_code: 3,
+      stdout: """
+        p.go:4: P.Copy: P.X is unknown: can't follow the package variable q at p.go:4
+        Checked 1 copy method: 0 shared, 0 omitted, 1 unknown.
+
+        """,
+    }
+  })
+}
+
+test "a package with no copy method doesn't pass" with scenarios {
+  with_tool(() => {
+    write_file("p.go", "package p\ntype P int\nfunc (p P) Copy() \{}")
+    expect run_command("p.go") == CommandResult {
+      exit_code: 2,
+      stdout: "p.go:3: P.Copy: not checked, since it doesn't return just a P\n",
+      stderr: "snapcheck: there are no copy methods to check (name yours with --method)\n",
+    }
   })
 }
 

@@ -1,4 +1,5 @@
 // What a type holds, and whether the copy and the original may both have the same value of it.
+import graph
 import ./go_source { Package, TypeId }
 import ./report { Verdict }
 
@@ -41,4 +42,16 @@ pub fn is_hollow(package: Package, type_id: TypeId) -> Bool {
     :array(_, length) => length == 0
     else => false
   }
+}
+
+// Gives each type a number, which is the same for types that can each hold the other.
+pub fn recursive_groups(package: Package) -> List<u32> {
+  holds = graph.Graph.of(package.types, (edges, holder) => edges.add_all(match holder.shape {
+    :record(fields) => fields.map(field => field.type_id)
+    :pointer(inner) | :slice(inner) | :array(inner, _) => [inner]
+    :map(key, item) => [key, item]
+    :scalar | :channel | :function | :interface | :parameter => []
+  }))
+
+  holds.strongly_connected_components().labels
 }

@@ -52,13 +52,13 @@ pub fn Value.at(self, route: [Step]) -> Value {
 }
 
 // A value that may be either of the two.
-pub fn Value.either(self, other: Value) -> Value {
-  var joined = Value { sources: @sources.union(other.sources) }
+pub fn Value.either(take self, other: Value) -> Value {
   for part in Set.of(@parts.keys() + other.parts.keys()) {
-    joined.parts[part] = @part(part).either(other.part(part))
+    @parts[part] = @part(part).either(other.part(part))
   }
 
-  joined
+  @sources.add_all(other.sources)
+  self
 }
 
 pub fn any_of(values: [Value]) -> Value {

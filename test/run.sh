@@ -25,8 +25,8 @@ type Doc struct{ Tags []string }
 
 func (d *Doc) Clone() *Doc { c := *d; return &c }
 END
-expect_exit 0 "$PROGRAM" .
-expect_text out Doc.Clone
+expect_exit 1 "$PROGRAM" .
+expect_text out "doc.go:5: Doc.Clone: Doc.Tags is shared"
 
 expect_exit 2 "$PROGRAM" missing
 expect_text err 'no such file or folder'

@@ -1,0 +1,33 @@
+// Each file in testdata/ is a Go package. Above each method to check is a line that lists all of
+// its faults, such as `// want: .Tags shared, .Title omitted` or `// want: nothing`.
+import ./go_source { GoSource, SourceFile }
+import ./report { Heading, MethodReport }
+
+const packages = embed "testdata/"
+
+// Returns a line for each method whose faults aren't the ones that it lists.
+fn surprises(file_name: Str) -> List<Text> {
+  (_, code) = packages.first_where(((name, _)) => name == file_name) else panic("no such file")
+  lines = (code.utf8() else panic("Go is UTF-8")).lines()
+  var wanted = Map<Int, Text>(), names = List<Text>()
+  for at, line in lines {
+    faults = line.strip_prefix("// want: ") else continue
+    (_, some(after_receiver)) = lines[at + 1].cut_text(") ") else panic("a method comes next")
+    wanted[at + 2] = faults
+    names.push(after_receiver.cut('(').0)
+  }
+
+  package = GoSource.load([SourceFile { name: file_name, text: copy code }], names)
+  expect package.methods.size == wanted.size
+  var classifier = Classifier(package, keeps_fresh: false)
+  package.methods.filter_map(method => {
+    heading = Heading { owner: method.owner, name: method.name, position: method.position }
+    checked = MethodReport(heading, classifier.classify(method.function else panic("not a copy")))
+    faults =
+      checked.findings.map(each => "{each.field}{each.within} {each.verdict.name}".trim() + "")
+    got = if faults.is_empty() { "nothing" } else { faults.join(", ") }
+    if got == wanted[method.position.line] { none } else { heading.line(got) + checked.text() }
+  })
+}
+
+expect surprises("assignments.go") == []

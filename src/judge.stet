@@ -1,0 +1,84 @@
+// The verdict on one place in a copy, from where its value may have come. It doesn't look inside
+// the value, which classify.stet does.
+import ./go_source { Doubt, Package, TypeId }
+import ./heap { Heap, object_of }
+import ./report { Finding, Verdict }
+import ./routes { Route }
+import ./sharing { verdict_if_assigned }
+import ./values { Source }
+
+pub data Spot {
+  type_id: TypeId,
+  route: Route = [],        // from the value that the function returns
+  is_frozen: Bool = false,  // It's inside a value whose type is declared unchanging.
+}
+
+fn found(verdict: Verdict, take reason: Text = "") -> Finding {
+  Finding { field: "", verdict, reason }
+}
+
+fn doubted(doubt: Doubt) -> Finding {
+  found(:unknown, "can't follow {doubt.reason} at {doubt.position.file}:{doubt.position.line}")
+}
+
+// Returns the worst of the verdicts on the sources.
+pub fn judge(package: Package, heap: Heap, spot: Spot, sources: [Source]) -> Finding {
+  // Whatever else happens on other paths, a slice, a map or a pointer that's the original's own on
+  // one of them is shared.
+  claim if not spot.is_frozen and verdict_if_assigned(package, spot.type_id) == :shared {
+    every source in sources {
+      if source is :original(_) { result.verdict == :shared }
+    }
+  }
+
+  var worst = misplaced(spot, sources) else found(:fresh)
+  for source in sources {
+    finding = judge_source(package, heap, spot, source, sources)
+    if finding.is_worse_than(worst) { worst = finding }
+  }
+
+  worst
+}
+
+fn judge_source(
+  package: Package,
+  heap: Heap,
+  spot: Spot,
+  source: Source,
+  all: [Source],
+) -> Finding {
+  if_assigned = if spot.is_frozen { :fresh } else { verdict_if_assigned(package, spot.type_id) }
+  name = package.types[spot.type_id].name
+  match source {
+    :zero if all.size == 1 => found(:omitted, "the copy leaves it empty")
+    :zero => found(:omitted, "the copy may leave it empty")
+    :original(_) if if_assigned == :shared => found(:shared, "the copy has the original's {name}")
+    :original(_) if if_assigned == :unknown =>
+      found(:unknown, "the copy has the original's {name}, which may hold anything")
+    :into_original(_) if not spot.is_frozen => found(:shared, "it points into the original")
+    :foreign(doubt) if if_assigned != :fresh => doubted(doubt)
+    :unknown(doubt) => doubted(doubt)
+    else => {
+      id = object_of(source) else return found(:fresh)
+      leak = heap.objects[id].leak else return found(:fresh)
+      if if_assigned == :fresh { return found(:fresh) }
+      if not leak.is_to_original { return doubted(leak.doubt) }
+      at = leak.doubt.position
+      found(:shared, "the original is given it at {at.file}:{at.line}")
+    }
+  }
+}
+
+// A field that's filled from another field, as in `Height: d.Width`, hasn't been copied.
+fn misplaced(spot: Spot, sources: [Source]) -> Finding? {
+  (owner, name) = try routes.last_field(spot.route)
+  origins = sources.filter_map(source => routes.last_field(try origin(source)))
+  if origins.any(((_, other)) => other == name) { return none }
+  (other_owner, other) = try origins.first()
+  verdict: Verdict = if other_owner == owner { :omitted } else { :unknown }
+  found(verdict, "it's filled from {other.trim_prefix(".")} instead")
+}
+
+fn origin(source: Source) -> Route? {
+  if source is :original(route) { route } else { none }
+}
