@@ -1,15 +1,15 @@
 // Follows a function's statements for every original at once, to find what it may return.
+part branches
+
+import ./facts { Fact }
 import ./go_source {
-  Doubt, Expr, Function, FunctionId, Label, Package, Place, Position, Site, Statement,
+  Condition, Doubt, Expr, Function, FunctionId, Label, Package, Place, Position, Site, Statement,
 }
 import ./heap { Heap, Leak, Object, field_pointer }
-import ./values { Address, ObjectId, Value }
+import ./values { Address, ObjectId, Source, Value }
 
 // What a function returns, and the objects that that refers to.
 pub data Outcome { result: Value, heap: Heap }
-
-// What's known at one point in the code, over all the paths that reach it.
-type State { heap: Heap = Heap {}, is_reached: Bool = true }
 
 type Follower {
   package: read Package,
@@ -26,6 +26,13 @@ pub fn outcome_of(package: Package, id: FunctionId) -> Outcome {
   var arguments = List.filled(function.parameters.size, other)
   arguments[0] = Value.of(:original([]))
   result = follower.enter(function, arguments)
+
+  // A function that always panics makes no copy to find fault with, but that isn't a pass.
+  if not follower.state.is_reached {
+    doubt = Doubt { position: function.position, reason: "a function that never returns" }
+    return Outcome { result: Value.of(:unknown(doubt)), heap: Heap {} }
+  }
+
   Outcome { result, heap: follower.state.heap }
 }
 
@@ -70,17 +77,19 @@ fn Follower.run(edit self, statement: Statement) {
     :assign(places, exprs) => {
       pointers = places.map(place => @locate(place))
       values = @values(exprs)
-      for at, pointer in pointers { @state.heap.store(pointer, values[at], statement.position) }
+      for at, pointer in pointers {
+        @state.heap.store(pointer, values[at], statement.position)
+        @state.forget_facts(pointer)
+      }
     }
     :evaluate(operand) => _ = @value(operand)
     :block(label, body) => {
       @run_all(body)
-      if @jumps.swap_remove(label) is some(jumped) { @state = jumped }
+      if @jumps.swap_remove(label) is some(jumped) { @state.join(jumped) }
     }
-    :leave(label) => {
-      @jumps[label] = @state
-      @state.is_reached = false
-    }
+    :leave(label) => @leave(label)
+    :branch(condition, then, otherwise) => @branch(condition, then, otherwise)
+    :stop => @state.is_reached = false
   }
 }
 
@@ -102,6 +111,10 @@ fn Follower.value(edit self, expr: Expr) -> Value {
     :zero => Value.zero()
     :computed(operands) => {
       _ = @values(operands)
+      Value.of(:computed)
+    }
+    :test(condition) => {
+      @branch(condition, [], [])
       Value.of(:computed)
     }
     :content(place) => {

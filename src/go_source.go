@@ -141,6 +141,13 @@ type lowerer struct {
 	function    Function
 	sites       map[types.Object]Int
 	returnLabel Int
+	breakables  []breakable // the statements around the current one, outermost first
+}
+
+// A breakable is a loop or a switch. Only a loop has a label to continue at.
+type breakable struct {
+	name                      string
+	breakLabel, continueLabel Int
 }
 
 func (d *describer) declaredFunction(function *types.Func) Int {
@@ -234,6 +241,9 @@ func (l *lowerer) statement(s ast.Stmt) []Statement {
 	case *ast.BlockStmt:
 		return l.statements(s.List)
 	case *ast.ExprStmt:
+		if call, isCall := ast.Unparen(s.X).(*ast.CallExpr); isCall && l.source.Builtin(call) == "panic" {
+			return []Statement{l.at(s, ActionStop{})}
+		}
 		return []Statement{l.at(s, ActionEvaluate{l.expr(s.X)})}
 	case *ast.IncDecStmt:
 		return []Statement{l.assignment(s, l.place(s.X), ExprComputed{})}
@@ -246,8 +256,79 @@ func (l *lowerer) statement(s ast.Stmt) []Statement {
 		return l.declarations(s.Decl.(*ast.GenDecl))
 	case *ast.ReturnStmt:
 		return l.returnStatement(s)
+	case *ast.IfStmt:
+		lowered := l.statement(s.Init)
+		return append(lowered, l.at(s, ActionBranch{l.condition(s.Cond), l.statement(s.Body), l.statement(s.Else)}))
+	case *ast.BranchStmt:
+		return []Statement{l.at(s, ActionLeave{l.jumpLabel(s)})}
+	case *ast.LabeledStmt:
+		return l.breakableStatement(s.Stmt, s.Label.Name)
+	case *ast.SwitchStmt:
+		return l.breakableStatement(s, "")
 	}
 	panic(l.doubt(s, "a statement that isn't followed"))
+}
+
+func (l *lowerer) breakableStatement(s ast.Stmt, name string) []Statement {
+	labels := breakable{name: name, breakLabel: l.newNumber()}
+	inside := func(lower func() []Statement) []Statement {
+		l.breakables = append(l.breakables, labels)
+		body := lower()
+		l.breakables = l.breakables[:len(l.breakables)-1]
+		return []Statement{l.block(s, labels.breakLabel, body)}
+	}
+
+	switch s := s.(type) {
+	case *ast.SwitchStmt:
+		return inside(func() []Statement { return l.switchStatement(s) })
+	}
+	return l.statement(s)
+}
+
+func (l *lowerer) jumpLabel(s *ast.BranchStmt) Int {
+	for _, around := range slices.Backward(l.breakables) {
+		if s.Label != nil && s.Label.Name != around.name {
+			continue
+		}
+		if s.Tok == token.BREAK {
+			return around.breakLabel
+		}
+		if s.Tok == token.CONTINUE && around.continueLabel != 0 {
+			return around.continueLabel
+		}
+	}
+	panic(l.doubt(s, "a "+s.Tok.String()))
+}
+
+// switchCase runs `body` and leaves the switch if the condition holds.
+func (l *lowerer) switchCase(node ast.Node, condition Condition, body []Statement) Statement {
+	leave := l.at(node, ActionLeave{l.breakables[len(l.breakables)-1].breakLabel})
+	return l.at(node, ActionBranch{condition, append(body, leave), nil})
+}
+
+func (l *lowerer) switchStatement(s *ast.SwitchStmt) []Statement {
+	lowered := l.statement(s.Init)
+	matches := l.condition
+	if s.Tag != nil {
+		tag := l.newNumber()
+		lowered = append(lowered, l.at(s, ActionDeclare{tag, l.expr(s.Tag)}))
+		matches = func(e ast.Expr) Condition { return equal(ExprContent{PlaceLocal{tag}}, l.exprAs(e, s.Tag)) }
+	}
+
+	var otherwise []Statement
+	for _, clause := range s.Body.List {
+		clause := clause.(*ast.CaseClause)
+		if clause.List == nil {
+			otherwise = l.statements(clause.Body)
+			continue
+		}
+		condition := matches(clause.List[0])
+		for _, e := range clause.List[1:] {
+			condition = disjunction(condition, matches(e))
+		}
+		lowered = append(lowered, l.switchCase(clause, condition, l.statements(clause.Body)))
+	}
+	return append(lowered, otherwise...)
 }
 
 func (l *lowerer) assignment(node ast.Node, place Place, value Expr) Statement {
@@ -310,6 +391,51 @@ func (l *lowerer) returnStatement(s *ast.ReturnStmt) []Statement {
 		wanted = append(wanted, l.signature.Results().At(i).Type())
 	}
 	return []Statement{l.at(s, ActionAssign{places, l.values(s.Results, wanted)}), leave}
+}
+
+// ---- Conditions
+
+func (l *lowerer) condition(e ast.Expr) Condition {
+	switch e := ast.Unparen(e).(type) {
+	case *ast.UnaryExpr:
+		if e.Op == token.NOT {
+			return ConditionNegation{l.condition(e.X)}
+		}
+	case *ast.BinaryExpr:
+		switch e.Op {
+		case token.LAND:
+			return ConditionConjunction{l.condition(e.X), l.condition(e.Y)}
+		case token.LOR:
+			return disjunction(l.condition(e.X), l.condition(e.Y))
+		case token.EQL:
+			return equal(l.exprAs(e.X, e.Y), l.exprAs(e.Y, e.X))
+		case token.NEQ:
+			return ConditionNegation{equal(l.exprAs(e.X, e.Y), l.exprAs(e.Y, e.X))}
+		}
+	}
+	return ConditionNegation{ConditionIsZero{l.expr(e)}}
+}
+
+// exprAs lowers what's compared with `other`. An interface that holds 0 isn't nil.
+func (l *lowerer) exprAs(e, other ast.Expr) Expr {
+	if checked.IsScalar(l.typeOf(e)) && !checked.IsScalar(l.typeOf(other)) {
+		return ExprComputed{l.exprs(e)}
+	}
+	return l.expr(e)
+}
+
+func equal(left, right Expr) Condition {
+	if _, isZero := left.(ExprZero); isZero {
+		return ConditionIsZero{right}
+	}
+	if _, isZero := right.(ExprZero); isZero {
+		return ConditionIsZero{left}
+	}
+	return ConditionIsZero{ExprComputed{[]Expr{left, right}}}
+}
+
+func disjunction(first, second Condition) Condition {
+	return ConditionNegation{ConditionConjunction{ConditionNegation{first}, ConditionNegation{second}}}
 }
 
 // ---- Places
@@ -435,6 +561,9 @@ func (l *lowerer) expr(e ast.Expr) Expr {
 			return ExprComputed{l.exprs(e.X)}
 		}
 	case *ast.BinaryExpr:
+		if e.Op == token.LAND || e.Op == token.LOR {
+			return ExprTest{l.condition(e)}
+		}
 		return ExprComputed{l.exprs(e.X, e.Y)}
 	}
 	panic(l.doubt(e, "an expression that isn't followed"))

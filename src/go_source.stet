@@ -72,6 +72,13 @@ pub type Action =
   | evaluate(operand: Expr)
   | block(label: Label, body: List<Statement>)
   | leave(label: Label)
+  | branch(condition: Condition, then: List<Statement>, otherwise: List<Statement>)
+  | stop  // a panic
+
+pub type Condition =
+  | is_zero(operand: Expr)
+  | negation(inner: Condition)
+  | conjunction(first: Condition, second: Condition)
 
 // Something that has an address.
 pub type Place =
@@ -84,6 +91,7 @@ pub type Place =
 pub type Expr =
   | zero                            // nil, 0, "", false, or a struct of those
   | computed(operands: List<Expr>)  // any other number, bool or string
+  | test(condition: Condition)      // a bool whose operands may not all be evaluated
   | content(place: Place)
   | address(place: Place)
   | record(members: List<Member>)

@@ -1,7 +1,8 @@
 // The variables and other objects that a method has made, and reading and writing through pointers.
 import graph
+import ./facts { Fact }
 import ./go_source { Doubt, Position }
-import ./values { Address, ObjectId, Source, Value, any_of }
+import ./values { Address, ObjectId, Reach, Source, Value, any_of }
 
 // The original, or code that isn't followed, can reach an object.
 pub data Leak { doubt: Doubt, is_to_original: Bool = false }
@@ -44,8 +45,17 @@ pub fn field_pointer(pointer: Value, name: Str) -> Value {
 
 // `here` is the statement that stores the value.
 pub fn Heap.store(edit self, pointer: Value, value: Value, here: Position) {
+  reach: Reach = if pointer.sources.count(source => source is not :zero(_)) == 1 {
+    :surely
+  } else {
+    :perhaps(Doubt { position: here, reason: "a write that may go to several places" })
+  }
+
   for source in pointer.sources {
-    if source is :address(address) { @objects[address.object].content.write(address.route, value) }
+    if source is :address(address) {
+      @objects[address.object].content.write(address.route, value, reach)
+    }
+
     if @leak_through(source, here) is some(leak) { @let_out(value, leak) }
   }
 }
@@ -64,12 +74,11 @@ fn Heap.leak_through(self, pointer: Source, here: Position) -> Leak? {
 
 // Marks all that can be reached from a value as leaked.
 pub fn Heap.let_out(edit self, value: Value, leak: Leak) {
-  for id in @reachable(value) {
-    edit object = @objects[id]
-    if object.leak is none or leak.is_to_original and object.leak?.is_to_original == false {
-      object.leak = leak
-    }
-  }
+  for id in @reachable(value) { @objects[id].add_leak(leak) }
+}
+
+fn Object.add_leak(edit self, leak: Leak) {
+  if @leak is none or leak.is_to_original and @leak?.is_to_original == false { @leak = leak }
 }
 
 fn Heap.reachable(self, value: Value) -> Set<ObjectId> {
@@ -78,3 +87,25 @@ fn Heap.reachable(self, value: Value) -> Set<ObjectId> {
     id => @objects[id].content.all_sources().filter_map(object_of),
   )
 }
+
+// Takes in the objects of other paths. `mine` and `theirs` are the facts that only one side knows.
+pub fn Heap.join(edit self, mine: [Fact], other: Heap, theirs: [Fact]) {
+  for id, edit object in @objects {
+    if other.objects.get(id) is some(twin) {
+      if object != twin { object.join(mine, twin, theirs) }
+    } else {
+      object.assume(mine)
+    }
+  }
+
+  for id, object in other.objects {
+    if not @objects.has(id) { @objects.get_or_insert(id, object).assume(theirs) }
+  }
+}
+
+fn Object.join(edit self, mine: [Fact], other: Object, theirs: [Fact]) {
+  @content = @content.join(mine, other.content, theirs)
+  if other.leak is some(leak) { @add_leak(leak) }
+}
+
+fn Object.assume(edit self, known: [Fact]) { @content = @content.join(known, Value {}, []) }

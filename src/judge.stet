@@ -1,5 +1,6 @@
 // The verdict on one place in a copy, from where its value may have come. It doesn't look inside
 // the value, which classify.stet does.
+import ./facts
 import ./go_source { Doubt, Package, TypeId }
 import ./heap { Heap, object_of }
 import ./report { Finding, Verdict }
@@ -50,8 +51,9 @@ fn judge_source(
   if_assigned = if spot.is_frozen { :fresh } else { verdict_if_assigned(package, spot.type_id) }
   name = package.types[spot.type_id].name
   match source {
-    :zero if all.size == 1 => found(:omitted, "the copy leaves it empty")
-    :zero => found(:omitted, "the copy may leave it empty")
+    :zero(known) if facts.excuse(known, spot.route) => found(:fresh)
+    :zero(_) if all.size == 1 => found(:omitted, "the copy leaves it empty")
+    :zero(_) => found(:omitted, "the copy may leave it empty")
     :original(_) if if_assigned == :shared => found(:shared, "the copy has the original's {name}")
     :original(_) if if_assigned == :unknown =>
       found(:unknown, "the copy has the original's {name}, which may hold anything")

@@ -21,3 +21,10 @@ pub fn last_field(route: [Step]) -> (Text, Text)? {
   at = try route.find_last_where(step => step is :field(_))
   (text(route[..at]), text(route[at..at + 1]))
 }
+
+// The route as it's written, without the steps that Go takes by itself.
+pub fn outline(route: [Step]) -> Route { route.filter(step => step is not :target) }
+
+pub fn from_last_field(route: [Step]) -> Route? {
+  copy route[try route.find_last_where(step => step is :field(_))..]
+}

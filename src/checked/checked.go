@@ -185,3 +185,13 @@ func IsScalar(t types.Type) bool {
 	basic, isBasic := t.Underlying().(*types.Basic)
 	return isBasic && basic.Kind() != types.UntypedNil
 }
+
+// Builtin returns the name of the built-in function that's called, or "" for any other call.
+func (p *Package) Builtin(call *ast.CallExpr) string {
+	if name, isName := ast.Unparen(call.Fun).(*ast.Ident); isName {
+		if builtin, isBuiltin := p.Uses[name].(*types.Builtin); isBuiltin {
+			return builtin.Name()
+		}
+	}
+	return ""
+}

@@ -1,0 +1,85 @@
+// Splits the state at a condition, and joins the paths again afterward.
+part of follow
+
+// What's known at one point in the code, over all the paths that reach it.
+type State { heap: Heap = Heap {}, facts: List<Fact> = [], is_reached: Bool = true }
+
+// The facts that only one side knows are lost here, so they're first applied to that side's values.
+fn State.join(edit self, take other: State) {
+  if not other.is_reached { return }
+  if not @is_reached {
+    self = other
+    return
+  }
+
+  common = facts.in_common(@facts, other.facts)
+  mine = @facts.filter(fact => not facts.implies(common, fact))
+  theirs = other.facts.filter(fact => not facts.implies(common, fact))
+  @heap.join(mine, other.heap, theirs)
+  @facts = common
+}
+
+// Sets the current path aside until the end of a block.
+fn Follower.leave(edit self, label: Label) {
+  @add_jump(label, @state)
+  @state.is_reached = false
+}
+
+fn Follower.add_jump(edit self, label: Label, take state: State) {
+  if edit @jumps.get(label) is some(earlier) { earlier.join(state) } else { @jumps[label] = state }
+}
+
+fn Follower.branch(edit self, condition: Condition, then: [Statement], otherwise: [Statement]) {
+  if_false = @split(condition)
+  @run_all(then)
+  after_then = replace(edit @state, if_false)
+  @run_all(otherwise)
+  @state.join(after_then)
+}
+
+// Goes on along the paths where the condition holds, and returns the state of the others.
+fn Follower.split(edit self, condition: Condition) -> State {
+  match condition {
+    :is_zero(operand) => @split_at_zero(@value(operand))
+    :negation(inner) => {
+      if_false = @split(inner)
+      replace(edit @state, if_false)
+    }
+    :conjunction(first, second) => {
+      var if_false = @split(first)
+      if @state.is_reached { if_false.join(@split(second)) }
+      if_false
+    }
+  }
+}
+
+fn Follower.split_at_zero(edit self, value: Value) -> State {
+  var otherwise = copy @state
+  if value.sources.is_empty() { return otherwise }
+  if value.sources.all(source => source is :zero(_)) { otherwise.is_reached = false }
+  match value.sources.keys().filter(may_be_zero) {
+    [] => @state.is_reached = false
+    [only] => @state.facts = facts.both(@state.facts, facts_if_zero(only))
+    else => {}
+  }
+
+  otherwise
+}
+
+fn may_be_zero(source: Source) -> Bool { source is not :address(_) | :into_original(_) }
+
+fn facts_if_zero(source: Source) -> List<Fact> {
+  match source {
+    :original(route) => [Fact { route, is_nil: true }]
+    :zero(known) => known
+    else => []
+  }
+}
+
+// A write to the original may fill a place that was found to be empty.
+fn State.forget_facts(edit self, written: Value) {
+  for source in written.sources {
+    (:original(route) | :into_original(route)) = source else continue
+    @facts.retain(fact => fact.route.first_items(route.size) != route.first_items(fact.route.size))
+  }
+}

@@ -1,0 +1,42 @@
+// What a method has found out about the original by testing it. These let a check such as
+// `if d.Cursor != nil` leave a field alone, where there's nothing to copy.
+import ./routes { Route, Step }
+
+// The original has nothing at this route. An empty slice or map that isn't nil can still be shared.
+pub data Fact { route: Route, is_nil: Bool }
+
+// Whether the fact leaves nothing at a route, so that whatever is said of it holds.
+pub fn Fact.rules_out(self, route: [Step]) -> Bool {
+  route.size > @route.size and route[..@route.size] == @route
+}
+
+pub fn implies(known: [Fact], fact: Fact) -> Bool {
+  known.any(
+    each => each.rules_out(fact.route)
+      or each.route == fact.route and (each.is_nil or not fact.is_nil)
+  )
+}
+
+// What's known on a path that may have come either way.
+pub fn in_common(first: [Fact], second: [Fact]) -> List<Fact> {
+  // Nothing is assumed that only one of the two paths has found out.
+  claim every fact in result { implies(first, fact) and implies(second, fact) }
+
+  kept = first.filter(fact => implies(second, fact))
+  kept + second.filter(fact => implies(first, fact) and not implies(kept, fact))
+}
+
+pub fn both(first: [Fact], second: [Fact]) -> List<Fact> {
+  first + second.filter(fact => not implies(first, fact))
+}
+
+// Whether the facts say that the original has nothing to copy to this place in the copy. A value
+// that's reached by another path too, as through an index, is matched by its last field.
+pub fn excuse(known: [Fact], place: [Step]) -> Bool {
+  wanted = routes.outline(place)
+  known.any(fact => {
+    empty = routes.outline(fact.route)
+    wanted.first_items(empty.size) == empty
+      or routes.from_last_field(empty) is some(tail) and routes.from_last_field(wanted) == tail
+  })
+}
