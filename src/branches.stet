@@ -41,6 +41,13 @@ fn Follower.branch(edit self, condition: Condition, then: [Statement], otherwise
 fn Follower.split(edit self, condition: Condition) -> State {
   match condition {
     :is_zero(operand) => @split_at_zero(@value(operand))
+    :is_positive(operand) => {
+      // Only a length can't be negative.
+      value = @value(operand)
+      is_length = value.sources.all(source => source is :zero(_) | :count(_))
+      if_positive = @split_at_zero(if is_length { value } else { Value.of(:computed) })
+      replace(edit @state, if_positive)
+    }
     :negation(inner) => {
       if_false = @split(inner)
       replace(edit @state, if_false)
@@ -66,14 +73,19 @@ fn Follower.split_at_zero(edit self, value: Value) -> State {
   otherwise
 }
 
-fn may_be_zero(source: Source) -> Bool { source is not :address(_) | :into_original(_) }
+fn may_be_zero(source: Source) -> Bool {
+  source is not :address(_) | :into_original(_) | :count(:fixed(_))
+}
 
 fn facts_if_zero(source: Source) -> List<Fact> {
-  match source {
+  found: List<Fact> = match source {
     :original(route) => [Fact { route, is_nil: true }]
+    :count(:of_original(route)) | :list(_, :of_original(route)) => [Fact { route, is_nil: false }]
     :zero(known) => known
     else => []
   }
+
+  found.filter(fact => routes.is_definite(fact.route))
 }
 
 // A write to the original may fill a place that was found to be empty.

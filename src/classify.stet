@@ -1,7 +1,7 @@
 // Walks a copy method's result beside its type, and gives every field a verdict.
 import ./follow { Outcome }
 import ./go_source { FunctionId, Package, TypeId }
-import ./heap { object_of }
+import ./heap { entry_pointer, object_of }
 import ./judge { Spot }
 import ./report { Finding }
 import ./routes { Step }
@@ -96,7 +96,7 @@ fn Classifier.is_judged_whole(self, visit: Visit) -> Bool {
 
 fn Classifier.own_finding(self, visit: Visit) -> Finding {
   is_judged = @is_judged_whole(visit) and not sharing.is_hollow(@package, visit.spot.type_id)
-  sources = if is_judged { visit.value.sources.keys() } else { [] }
+  sources = visit.value.sources.keys().filter(source => is_judged or source is :absent(_))
   judge.judge(@package, @outcomes[visit.function].heap, visit.spot, sources)
 }
 
@@ -125,8 +125,12 @@ fn Classifier.inner_visits(self, visit: Visit, value: Value) -> List<Visit> {
       inner.push((:field(field.name), field.type_id, value.part(:field(field.name))))
     }
     :pointer(target) => inner.push((:target, target, heap.load(value)))
-    :array(item, _) => inner.push((:target, item, value))
-    :slice(_) | :map(_, _) | :scalar | :channel | :function | :interface | :parameter => {}
+    :slice(item) => inner.push((:item(:all), item, heap.items_of(value)))
+    :array(item, length) => if length > 0 { inner.push((:item(:all), item, value.part(:items))) }
+    :map(key, item) => for (step, type_id) in [(Step.key(:all), key), (Step.item(:all), item)] {
+      inner.push((step, type_id, heap.load(entry_pointer(value, step))))
+    }
+    :scalar | :channel | :function | :interface | :parameter => {}
   }
 
   inner.map(((step, type_id, content)) => visit.after(step, type_id, content, outer.is_immutable))

@@ -7,7 +7,8 @@ pub data Fact { route: Route, is_nil: Bool }
 
 // Whether the fact leaves nothing at a route, so that whatever is said of it holds.
 pub fn Fact.rules_out(self, route: [Step]) -> Bool {
-  route.size > @route.size and route[..@route.size] == @route
+  // Reslicing can reach the items past the end of a slice that's empty.
+  route.get(@route.size) is some(next) and next != :item(:unsure) and route[..@route.size] == @route
 }
 
 pub fn implies(known: [Fact], fact: Fact) -> Bool {

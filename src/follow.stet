@@ -6,7 +6,8 @@ import ./go_source {
   Condition, Doubt, Expr, Function, FunctionId, Label, Package, Place, Position, Site, Statement,
 }
 import ./heap { Heap, Leak, Object, field_pointer }
-import ./values { Address, ObjectId, Source, Value }
+import ./routes
+import ./values { Address, Extent, ObjectId, Source, Value, any_of }
 
 // What a function returns, and the objects that that refers to.
 pub data Outcome { result: Value, heap: Heap }
@@ -55,14 +56,26 @@ fn Follower.give_up(edit self, doubt: Doubt, given: [Value]) -> Value {
   Value.of(:foreign(doubt))
 }
 
+fn Follower.object_id(self, site: Site) -> ObjectId { ObjectId { site } }
+
 // Returns a pointer to a variable.
 fn Follower.variable(self, site: Site) -> Value {
-  Value.of(:address(Address { object: ObjectId { site } }))
+  Value.of(:address(Address { object: @object_id(site) }))
 }
 
 fn Follower.declare(edit self, site: Site, take content: Value) -> Value {
-  @state.heap.objects[ObjectId { site }] = Object { content }
+  @state.heap.objects[@object_id(site)] = Object { content }
   @variable(site)
+}
+
+fn Follower.allocate(edit self, site: Site, take object: Object) -> Address {
+  id = @object_id(site)
+  @state.heap.objects[id] = object
+  Address { object: id }
+}
+
+fn Follower.make_list(edit self, site: Site, take items: Value, extent: Extent) -> Value {
+  Value.of(:list(@allocate(site, heap.new_list(items, extent)), extent))
 }
 
 fn Follower.run_all(edit self, statements: [Statement]) {
@@ -75,7 +88,7 @@ fn Follower.run(edit self, statement: Statement) {
   match statement.action {
     :declare(site, initial) => _ = @declare(site, @value(initial))
     :assign(places, exprs) => {
-      pointers = places.map(place => @locate(place))
+      pointers = places.map(place => @locate_to_write(place))
       values = @values(exprs)
       for at, pointer in pointers {
         @state.heap.store(pointer, values[at], statement.position)
@@ -101,7 +114,29 @@ fn Follower.locate(edit self, place: Place) -> Value {
     :global(doubt) => Value.of(:foreign(doubt))
     :target(pointer) => @value(pointer)
     :member(owner, name) => field_pointer(@locate(owner), name)
+    :slice_item(list, index) => {
+      container = @value(list)
+      _ = @value(index)
+      @state.heap.item_pointer(container, _ => :unsure)
+    }
+    :map_item(map, key) => {
+      container = @value(map)
+      _ = @value(key)
+      heap.entry_pointer(container, :item(:unsure))
+    }
   }
+}
+
+fn Follower.locate_to_write(edit self, place: Place) -> Value {
+  :map_item(map, key) = place else return @locate(place)
+  container = @value(map)
+  @add_key(container, @value(key))
+}
+
+// Returns a pointer to the key's item.
+fn Follower.add_key(edit self, map: Value, key: Value) -> Value {
+  @state.heap.store(heap.entry_pointer(map, :key(:unsure)), key, @here)
+  heap.entry_pointer(map, :item(:unsure))
 }
 
 fn Follower.values(edit self, exprs: [Expr]) -> List<Value> { exprs.map(expr => @value(expr)) }
@@ -109,6 +144,7 @@ fn Follower.values(edit self, exprs: [Expr]) -> List<Value> { exprs.map(expr => 
 fn Follower.value(edit self, expr: Expr) -> Value {
   match expr {
     :zero => Value.zero()
+    :number(number) => Value.of(heap.count(:fixed(number)))
     :computed(operands) => {
       _ = @values(operands)
       Value.of(:computed)
@@ -126,6 +162,47 @@ fn Follower.value(edit self, expr: Expr) -> Value {
       var record = Value.zero()
       for member in members { record.parts[:field(member.name)] = @value(member.value) }
       record
+    }
+    :array(items) => Value.holding(any_of(@values(items)))
+    :list(site, length, items) => {
+      extent = heap.as_extent(@value(length))
+      @make_list(site, any_of(@values(items)), extent)
+    }
+    :map(site, entries) => {
+      map = Value.of(:address(@allocate(site, heap.new_map())))
+      for entry in entries {
+        pointer = @add_key(map, @value(entry.key))
+        item = @value(entry.item)
+        @state.heap.store(pointer, item, @here)
+      }
+
+      map
+    }
+    :length(container) => heap.length_of(@value(container))
+    :slice_of_array(array, length) => heap.slice_of_array(@locate(array), length)
+    :reslice(list, low, high) =>
+      heap.reslice(@value(list), @value(low), high.map(end => @value(end)))
+    :append(site, list, more) => {
+      (before, added) = (@value(list), @value(more))
+      @state.heap.append(before, added, @object_id(site), @here)
+    }
+    :copy_items(to, from) => {
+      (target, source) = (@value(to), @value(from))
+      @state.heap.copy_items(target, source, @here)
+      Value.of(:computed)
+    }
+    :remove_items(container) => {
+      emptied = @value(container)
+      @state.heap.remove_items(emptied, Doubt {
+        position: @here,
+        reason: "which items are removed",
+      })
+
+      Value {}
+    }
+    :after(effect, value) => {
+      _ = @value(effect)
+      @value(value)
     }
     :unfollowed(doubt, operands) => @give_up(doubt, @values(operands))
   }

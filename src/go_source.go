@@ -411,14 +411,32 @@ func (l *lowerer) condition(e ast.Expr) Condition {
 			return equal(l.exprAs(e.X, e.Y), l.exprAs(e.Y, e.X))
 		case token.NEQ:
 			return ConditionNegation{equal(l.exprAs(e.X, e.Y), l.exprAs(e.Y, e.X))}
+		case token.LSS:
+			return less(l.expr(e.X), l.expr(e.Y))
+		case token.GTR:
+			return less(l.expr(e.Y), l.expr(e.X))
+		case token.LEQ:
+			return ConditionNegation{less(l.expr(e.Y), l.expr(e.X))}
+		case token.GEQ:
+			return ConditionNegation{less(l.expr(e.X), l.expr(e.Y))}
 		}
 	}
 	return ConditionNegation{ConditionIsZero{l.expr(e)}}
 }
 
-// exprAs lowers what's compared with `other`. An interface that holds 0 isn't nil.
+func less(left, right Expr) Condition {
+	if _, isZero := left.(ExprZero); isZero {
+		return ConditionIsPositive{right}
+	}
+	if number, isNumber := right.(ExprNumber); isNumber && number.Value == 1 {
+		return ConditionNegation{ConditionIsPositive{left}}
+	}
+	return ConditionIsZero{ExprComputed{[]Expr{left, right}}}
+}
+
+// exprAs lowers what's compared with `other`. An interface that holds a zero isn't nil.
 func (l *lowerer) exprAs(e, other ast.Expr) Expr {
-	if checked.IsScalar(l.typeOf(e)) && !checked.IsScalar(l.typeOf(other)) {
+	if types.IsInterface(l.typeOf(other)) && !types.IsInterface(l.typeOf(e)) && !l.source.Types[e].IsNil() {
 		return ExprComputed{l.exprs(e)}
 	}
 	return l.expr(e)
@@ -468,6 +486,13 @@ func (l *lowerer) existingPlace(e ast.Expr) Place {
 			place, _ := members(l.place(e.X), l.typeOf(e.X), selection.Index())
 			return place
 		}
+	case *ast.IndexExpr:
+		switch t := l.typeOf(e.X).Underlying().(type) {
+		case *types.Map:
+			return PlaceMapItem{l.expr(e.X), l.valueAs(e.Index, t.Key())}
+		case *types.Slice, *types.Array, *types.Pointer, *types.Basic:
+			return PlaceSliceItem{l.slice(e.X), l.expr(e.Index)}
+		}
 	}
 	return nil
 }
@@ -510,7 +535,7 @@ func (l *lowerer) values(list []ast.Expr, wanted []types.Type) (lowered []Expr) 
 		return lowered
 	}
 
-	tuple := l.temporary(l.expr(list[0]))
+	tuple := l.temporary(l.tuple(list[0]))
 	var holder Place = tuple
 	for i, t := range wanted {
 		member := ExprContent{PlaceMember{holder, strconv.Itoa(i)}}
@@ -518,6 +543,14 @@ func (l *lowerer) values(list []ast.Expr, wanted []types.Type) (lowered []Expr) 
 		holder = PlaceLocal{tuple.Site}
 	}
 	return lowered
+}
+
+// tuple lowers a call with several results, or the right side of `v, ok := …`.
+func (l *lowerer) tuple(e ast.Expr) Expr {
+	if _, isCall := ast.Unparen(e).(*ast.CallExpr); isCall {
+		return l.expr(e)
+	}
+	return ExprRecord{[]Member{{"0", l.expr(e)}, {"1", ExprComputed{}}}}
 }
 
 func (l *lowerer) valueAs(e ast.Expr, wanted types.Type) Expr {
@@ -543,6 +576,9 @@ func (l *lowerer) expr(e ast.Expr) Expr {
 	if known := l.source.Types[e]; known.IsNil() || known.Value != nil && checked.IsZero(known.Value) {
 		return ExprZero{}
 	} else if known.Value != nil {
+		if count, isCount := checked.Count(known.Value); isCount {
+			return ExprNumber{count}
+		}
 		return ExprComputed{}
 	}
 	if place := l.existingPlace(e); place != nil {
@@ -565,6 +601,14 @@ func (l *lowerer) expr(e ast.Expr) Expr {
 			return ExprTest{l.condition(e)}
 		}
 		return ExprComputed{l.exprs(e.X, e.Y)}
+	case *ast.SliceExpr:
+		return l.reslice(e)
+	case *ast.CallExpr:
+		if l.source.Types[e.Fun].IsType() {
+			return l.conversion(e.Args[0], l.typeOf(e.Fun))
+		} else if name := l.source.Builtin(e); name != "" {
+			return l.builtin(name, e)
+		}
 	}
 	panic(l.doubt(e, "an expression that isn't followed"))
 }
@@ -583,6 +627,134 @@ func (l *lowerer) literal(e *ast.CompositeLit, t types.Type) Expr {
 			members = append(members, Member{field.Name(), l.valueAs(element, field.Type())})
 		}
 		return ExprRecord{members}
+	case *types.Array:
+		items, _ := l.source.Items(e)
+		return ExprArray{l.items(items, t.Elem(), Int(t.Len()))}
+	case *types.Slice:
+		items, length := l.source.Items(e)
+		return ExprList{l.newNumber(), ExprNumber{length}, l.items(items, t.Elem(), length)}
+	case *types.Map:
+		var entries []Entry
+		for _, element := range e.Elts {
+			pair := element.(*ast.KeyValueExpr)
+			entries = append(entries, Entry{l.valueAs(pair.Key, t.Key()), l.valueAs(pair.Value, t.Elem())})
+		}
+		return ExprMap{l.newNumber(), entries}
 	}
 	panic(l.doubt(e, "a literal of a type parameter"))
+}
+
+func (l *lowerer) items(given []ast.Expr, itemType types.Type, length Int) (items []Expr) {
+	for _, item := range given {
+		items = append(items, l.valueAs(item, itemType))
+	}
+	if len(items) < length {
+		items = append(items, ExprZero{})
+	}
+	return items
+}
+
+// ---- Slices and built-in functions
+
+// slice lowers a slice, an array, a pointer to an array or a string, as a slice.
+func (l *lowerer) slice(e ast.Expr) Expr {
+	if l.source.Types[e].IsNil() {
+		return ExprZero{}
+	}
+	switch t := l.typeOf(e).Underlying().(type) {
+	case *types.Slice:
+		return l.expr(e)
+	case *types.Array:
+		return ExprSliceOfArray{l.place(e), Int(t.Len())}
+	case *types.Pointer:
+		return ExprSliceOfArray{PlaceTarget{l.expr(e)}, Int(t.Elem().Underlying().(*types.Array).Len())}
+	case *types.Basic:
+		return ExprList{l.newNumber(), ExprComputed{l.exprs(e)}, []Expr{ExprComputed{}}}
+	}
+	panic(l.doubt(e, "the items of a type parameter"))
+}
+
+func (l *lowerer) reslice(e *ast.SliceExpr) Expr {
+	if checked.IsScalar(l.typeOf(e.X)) {
+		return ExprComputed{l.exprs(e.X, e.Low, e.High)}
+	}
+	lowered := ExprReslice{List: l.slice(e.X), Low: ExprZero{}}
+	if e.Low != nil {
+		lowered.Low = l.expr(e.Low)
+	}
+	if e.High != nil {
+		lowered.High = l.expr(e.High)
+	}
+	if e.Max == nil {
+		return lowered
+	}
+
+	// With no capacity, as in s[:0:0], nothing can be reached through the slice.
+	limit := l.expr(e.Max)
+	if _, isZero := limit.(ExprZero); isZero {
+		return ExprAfter{lowered, ExprZero{}}
+	}
+	return ExprAfter{limit, lowered}
+}
+
+func (l *lowerer) conversion(e ast.Expr, to types.Type) Expr {
+	from := l.typeOf(e)
+	_, isFromSlice := from.Underlying().(*types.Slice)
+	_, isToSlice := to.Underlying().(*types.Slice)
+	switch {
+	case l.source.Types[e].IsNil() || checked.IsInterface(to):
+		return l.valueAs(e, to)
+	case checked.IsParameter(from) || checked.IsParameter(to):
+		return l.unfollowed(e, "a conversion of a type parameter", l.expr(e))
+	case checked.IsScalar(to) && !types.Identical(from.Underlying(), to.Underlying()):
+		return ExprComputed{l.exprs(e)}
+	case isToSlice:
+		return l.slice(e)
+	case isFromSlice:
+		return l.unfollowed(e, "a conversion of a slice to an array", l.expr(e))
+	}
+	return l.expr(e)
+}
+
+func (l *lowerer) builtin(name string, e *ast.CallExpr) Expr {
+	if len(e.Args) == 1 && checked.IsTuple(l.typeOf(e.Args[0])) {
+		return l.unfollowed(e, "a call of "+name, l.exprs(e.Args...)...)
+	}
+
+	switch name {
+	case "new":
+		if l.source.Types[e.Args[0]].IsType() {
+			return ExprAddress{l.temporary(ExprZero{})}
+		}
+		return ExprAddress{l.temporary(l.expr(e.Args[0]))}
+	case "make":
+		switch l.typeOf(e).Underlying().(type) {
+		case *types.Slice:
+			return ExprAfter{ExprComputed{l.exprs(e.Args[2:]...)}, ExprList{l.newNumber(), l.expr(e.Args[1]), []Expr{ExprZero{}}}}
+		case *types.Map:
+			return ExprAfter{ExprComputed{l.exprs(e.Args[1:]...)}, ExprMap{l.newNumber(), nil}}
+		case *types.Chan:
+			return ExprAddress{l.temporary(ExprComputed{l.exprs(e.Args[1:]...)})}
+		}
+		panic(l.doubt(e, "the making of a type parameter"))
+	case "len":
+		switch l.typeOf(e.Args[0]).Underlying().(type) {
+		case *types.Slice, *types.Map, *types.Basic:
+			return ExprLength{l.expr(e.Args[0])}
+		}
+	case "append":
+		list := l.slice(e.Args[0])
+		if e.Ellipsis.IsValid() {
+			return ExprAppend{l.newNumber(), list, l.slice(e.Args[1])}
+		}
+		more := l.items(e.Args[1:], l.typeOf(e).Underlying().(*types.Slice).Elem(), 0)
+		return ExprAppend{l.newNumber(), list, ExprList{l.newNumber(), ExprNumber{len(more)}, more}}
+	case "copy":
+		return ExprCopyItems{l.slice(e.Args[0]), l.slice(e.Args[1])}
+	case "delete", "clear":
+		return ExprAfter{ExprComputed{l.exprs(e.Args[1:]...)}, ExprRemoveItems{l.expr(e.Args[0])}}
+	case "recover":
+		return l.unfollowed(e, "a call of recover")
+	}
+	return ExprComputed{l.exprs(e.Args...)}
 }

@@ -77,6 +77,7 @@ pub type Action =
 
 pub type Condition =
   | is_zero(operand: Expr)
+  | is_positive(operand: Expr)
   | negation(inner: Condition)
   | conjunction(first: Condition, second: Condition)
 
@@ -87,17 +88,31 @@ pub type Place =
   | global(doubt: Doubt)
   | target(pointer: Expr)
   | member(owner: Place, name: Text)
+  | slice_item(list: Expr, index: Expr)  // An array is sliced first.
+  | map_item(map: Expr, key: Expr)
 
 pub type Expr =
   | zero                            // nil, 0, "", false, or a struct of those
+  | number(value: Int)              // a constant that may be a length, or 1 for true
   | computed(operands: List<Expr>)  // any other number, bool or string
   | test(condition: Condition)      // a bool whose operands may not all be evaluated
   | content(place: Place)
   | address(place: Place)
   | record(members: List<Member>)
+  | array(items: List<Expr>)                           // Each of its items is one of these.
+  | list(site: Site, length: Expr, items: List<Expr>)  // a slice with a new array
+  | map(site: Site, entries: List<Entry>)
+  | length(container: Expr)
+  | slice_of_array(array: Place, length: Int)
+  | reslice(list: Expr, low: Expr, high: Expr?)
+  | append(site: Site, list: Expr, more: Expr)
+  | copy_items(to: Expr, from: Expr)
+  | remove_items(container: Expr)
+  | after(effect: Expr, value: Expr)
   | unfollowed(doubt: Doubt, operands: List<Expr>)
 
 pub data Member { name: Text, value: Expr }
+pub data Entry { key: Expr, item: Expr }
 
 // The files aren't one self-contained package that compiles.
 pub data InvalidPackage { messages: List<Text> }

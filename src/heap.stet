@@ -1,18 +1,26 @@
 // The variables and other objects that a method has made, and reading and writing through pointers.
+part containers
+
 import graph
 import ./facts { Fact }
 import ./go_source { Doubt, Position }
-import ./values { Address, ObjectId, Reach, Source, Value, any_of }
+import ./routes { Index, Route, Step }
+import ./values { Address, Extent, ObjectId, Reach, Source, Value, any_of }
 
 // The original, or code that isn't followed, can reach an object.
 pub data Leak { doubt: Doubt, is_to_original: Bool = false }
 
-pub data Object { content: Value, leak: Leak? = none }
+pub data Object {
+  content: Value,
+  extent: Extent? = none,  // how much it holds, if it was made to be a slice's array
+  leak: Leak? = none,
+}
+
 pub data Heap { objects: Map<ObjectId, Object> = Map() }
 
 // The object of the method's own that a source refers to.
 pub fn object_of(source: Source) -> ObjectId? {
-  if source is :address(address) { address.object } else { none }
+  if source is :address(address) | :list(address, _) { address.object } else { none }
 }
 
 // `pointer` has to be a pointer. A nil one adds nothing, since the method would panic.
@@ -30,30 +38,27 @@ pub fn Heap.load(self, pointer: Value) -> Value {
   }))
 }
 
-// Returns a pointer to a field of the struct that `pointer` points to.
-pub fn field_pointer(pointer: Value, name: Str) -> Value {
-  sources = pointer.sources.filter_map(source => match source {
-    :original(route) => :into_original(route + [:target, :field(name)])
-    :into_original(route) => :into_original(route + [:field(name)])
-    :address(address) => :address(Address { ..address, route: address.route + [:field(name)] })
+// Returns a pointer to a part of what `pointer` points to.
+pub fn inner_pointer(pointer: Value, step: Step) -> Value {
+  Value.of_all(pointer.sources.filter_map(source => match source {
+    :original(route) => :into_original(route + [:target, step])
+    :into_original(route) => :into_original(route + [step])
+    :address(address) => :address(address.then(step))
     :foreign(_) | :unknown(_) => source
     else => none
-  })
-
-  Value { sources: Set.of(sources) }
+  }))
 }
+
+pub fn field_pointer(pointer: Value, name: Str) -> Value { inner_pointer(pointer, :field(name)) }
 
 // `here` is the statement that stores the value.
 pub fn Heap.store(edit self, pointer: Value, value: Value, here: Position) {
-  reach: Reach = if pointer.sources.count(source => source is not :zero(_)) == 1 {
-    :surely
-  } else {
-    :perhaps(Doubt { position: here, reason: "a write that may go to several places" })
-  }
+  places = pointer.sources.count(source => source is not :zero(_))
+  reach: Reach = if places == 1 { :surely } else { :perhaps }
 
   for source in pointer.sources {
     if source is :address(address) {
-      @objects[address.object].content.write(address.route, value, reach)
+      @objects[address.object].content.write(address.route, value, reach, here)
     }
 
     if @leak_through(source, here) is some(leak) { @let_out(value, leak) }
@@ -63,7 +68,7 @@ pub fn Heap.store(edit self, pointer: Value, value: Value, here: Position) {
 // Says who else gets hold of what's stored through a pointer.
 fn Heap.leak_through(self, pointer: Source, here: Position) -> Leak? {
   match pointer {
-    :original(_) | :into_original(_) => Leak {
+    :original(_) | :into_original(_) | :window(_, _) => Leak {
       doubt: Doubt { position: here, reason: "a write to the original" },
       is_to_original: true,
     }
@@ -105,6 +110,7 @@ pub fn Heap.join(edit self, mine: [Fact], other: Heap, theirs: [Fact]) {
 
 fn Object.join(edit self, mine: [Fact], other: Object, theirs: [Fact]) {
   @content = @content.join(mine, other.content, theirs)
+  if @extent != other.extent { @extent = :unsure }
   if other.leak is some(leak) { @add_leak(leak) }
 }
 

@@ -14,6 +14,8 @@ pub data Spot {
   is_frozen: Bool = false,  // It's inside a value whose type is declared unchanging.
 }
 
+const only_some = "can't tell that all the items are copied"
+
 fn found(verdict: Verdict, take reason: Text = "") -> Finding {
   Finding { field: "", verdict, reason }
 }
@@ -28,7 +30,7 @@ pub fn judge(package: Package, heap: Heap, spot: Spot, sources: [Source]) -> Fin
   // one of them is shared.
   claim if not spot.is_frozen and verdict_if_assigned(package, spot.type_id) == :shared {
     every source in sources {
-      if source is :original(_) { result.verdict == :shared }
+      if source is :original(_) | :window(_, _) { result.verdict == :shared }
     }
   }
 
@@ -51,12 +53,17 @@ fn judge_source(
   if_assigned = if spot.is_frozen { :fresh } else { verdict_if_assigned(package, spot.type_id) }
   name = package.types[spot.type_id].name
   match source {
-    :zero(known) if facts.excuse(known, spot.route) => found(:fresh)
+    :zero(known) | :absent(known) if facts.excuse(known, spot.route) => found(:fresh)
     :zero(_) if all.size == 1 => found(:omitted, "the copy leaves it empty")
     :zero(_) => found(:omitted, "the copy may leave it empty")
-    :original(_) if if_assigned == :shared => found(:shared, "the copy has the original's {name}")
+    :absent(_) if all.size == 1 => found(:omitted, "the copy has none of the items")
+    :absent(_) => found(:omitted, "the copy may not have all the items")
+    :original(_) | :window(_, _) if if_assigned == :shared =>
+      found(:shared, "the copy has the original's {name}")
     :original(_) if if_assigned == :unknown =>
       found(:unknown, "the copy has the original's {name}, which may hold anything")
+    :original(route) if routes.is_partial(route) => found(:unknown, only_some)
+    :list(_, :part) => found(:unknown, only_some)
     :into_original(_) if not spot.is_frozen => found(:shared, "it points into the original")
     :foreign(doubt) if if_assigned != :fresh => doubted(doubt)
     :unknown(doubt) => doubted(doubt)
@@ -77,7 +84,10 @@ fn misplaced(spot: Spot, sources: [Source]) -> Finding? {
   origins = sources.filter_map(source => routes.last_field(try origin(source)))
   if origins.any(((_, other)) => other == name) { return none }
   (other_owner, other) = try origins.first()
-  verdict: Verdict = if other_owner == owner { :omitted } else { :unknown }
+
+  // A container that's filled from another may be an index that's built afresh.
+  is_plain = other_owner == owner and routes.outline(spot.route).last() is some(:field(_))
+  verdict: Verdict = if is_plain { :omitted } else { :unknown }
   found(verdict, "it's filled from {other.trim_prefix(".")} instead")
 }
 

@@ -2,7 +2,14 @@
 
 pub type Step =
   | field(Text)
-  | target  // what a pointer points to
+  | target       // what a pointer points to
+  | item(Index)  // of a slice, an array or a map
+  | key(Index)
+
+// Which of a container's items are meant.
+pub type Index =
+  | all
+  | unsure  // some of them
 
 pub type Route = List<Step>
 
@@ -12,6 +19,8 @@ pub fn text(route: [Step]) -> Text {
     .map(step => match step {
       :field(name) => ".{name}"
       :target => ""
+      :item(_) => "[]"
+      :key(_) => "[key]"
     })
     .join("")
 }
@@ -22,8 +31,33 @@ pub fn last_field(route: [Step]) -> (Text, Text)? {
   (text(route[..at]), text(route[at..at + 1]))
 }
 
-// The route as it's written, without the steps that Go takes by itself.
-pub fn outline(route: [Step]) -> Route { route.filter(step => step is not :target) }
+// The route as it's written, without its indexes or the steps that Go takes by itself.
+pub fn outline(route: [Step]) -> Route {
+  map_indexes(route.filter(step => step is not :target), _ => :all)
+}
+
+pub fn map_indexes(route: [Step], change: fn(Index) -> Index) -> Route {
+  route.map(step => match step {
+    :item(index) => :item(change(index))
+    :key(index) => :key(change(index))
+    else => step
+  })
+}
+
+// Whether the route leads to just one value.
+pub fn is_definite(route: [Step]) -> Bool { not route.any(step => step is :item(_) | :key(_)) }
+
+// Whether some of a container's items may have been passed over.
+pub fn is_partial(route: [Step]) -> Bool {
+  route.any(step => step is :item(:unsure) | :key(:unsure))
+}
+
+// If a container's items are all those at `route`, this is the route of the one at `index`.
+pub fn narrowed(route: [Step], index: Index) -> Route {
+  var narrow = copy route
+  if route.find(:item(:all)) is some(at) { narrow[at] = :item(index) }
+  narrow
+}
 
 pub fn from_last_field(route: [Step]) -> Route? {
   copy route[try route.find_last_where(step => step is :field(_))..]

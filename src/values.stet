@@ -1,24 +1,39 @@
 // What a Go value may be at some point in a method, in terms of where it came from.
 import ./facts { Fact }
-import ./go_source { Doubt }
-import ./routes { Route, Step }
+import ./go_source { Doubt, Position }
+import ./routes { Index, Route, Step }
 
 // A variable, or something else that the method made.
 pub data ObjectId { site: Int }
 
 pub data Address { object: ObjectId, route: Route = [] }
 
+pub fn Address.then(self, step: Step) -> Address { Address { ..self, route: @route + [step] } }
+
+// The length of a slice.
+pub type Extent =
+  | fixed(Int)
+  | of_original(Route)  // that of the original's slice or map there
+  | unsure
+  | part  // It's been cut from a longer one.
+
+pub fn Extent.is_sure(self) -> Bool { self is :fixed(_) | :of_original(_) }
+
 // One thing that a value may be.
 pub type Source =
-  | zero(known: List<Fact>)  // nil or empty, on paths where all of these facts hold
-  | computed                 // a number, a bool or a string that was worked out
-  | original(Route)          // the very value that the original has there
-  | into_original(Route)     // a pointer to that place in the original
-  | address(Address)
-  | foreign(Doubt)  // It's been set, but by code that isn't followed.
-  | unknown(Doubt)  // It may not even have been set.
+  | zero(known: List<Fact>)    // nil or empty, on paths where all of these facts hold
+  | absent(known: List<Fact>)  // the items of a container that has none, on such paths
+  | computed                   // a number, a bool or a string that was worked out
+  | count(Extent)              // a number that may be a length
+  | original(Route)            // the very value that the original has there
+  | into_original(Route)       // a pointer to that place in the original
+  | window(Route, Extent)      // a slice over the items that the original has there
+  | address(Address)           // a pointer or a map
+  | list(Address, Extent)      // a slice
+  | foreign(Doubt)             // It's been set, but by code that isn't followed.
+  | unknown(Doubt)             // It may not even have been set.
 
-pub type Part = field(Text)
+pub type Part = field(Text) | items | keys
 
 // A value is one of its sources, except for the parts that have been set since. So a struct needs
 // no room for the fields that nothing has touched. A value with no sources never occurs.
@@ -26,20 +41,30 @@ pub data Value { sources: Set<Source> = Set(), parts: Map<Part, Value> = Map() }
 
 pub fn Value.of(source: Source) -> Value { Value { sources: Set.of([source]) } }
 pub fn Value.zero() -> Value { Value.of(:zero([])) }
+pub fn Value.of_all(sources: [Source]) -> Value { Value { sources: tidied(sources) } }
 
-fn Source.inner(self, step: Step) -> Source {
+pub fn Value.holding(take items: Value) -> Value {
+  Value { parts: Map.of_pairs([(:items, items)]) }
+}
+
+fn Source.inner(self, step: Step) -> Source? {
   match self {
     :original(route) => :original(route + [step])
     :foreign(doubt) => :unknown(doubt)
+    :absent(_) => none
     else => self
   }
 }
 
 // What a part holds if it hasn't been set.
 fn Value.implied(self, part: Part) -> Value {
-  match part {
-    :field(name) => Value { sources: Set.of(@sources.map(source => source.inner(:field(name)))) }
+  step: Step = match part {
+    :field(name) => :field(name)
+    :items => :item(:all)
+    :keys => :key(:all)
   }
+
+  Value.of_all(@sources.filter_map(source => source.inner(step)))
 }
 
 pub fn Value.part(self, part: Part) -> Value { @parts.get(part) else @implied(part) }
@@ -48,8 +73,28 @@ pub fn Value.at(self, route: [Step]) -> Value {
   [step, ..] = route else return self
   match step {
     :field(name) => @part(:field(name)).at(route[1..])
+    :item(:all) => @part(:items).at(route[1..])
+    :item(index) => @part(:items).narrowed(index).filled().at(route[1..])
+    :key(_) => @part(:keys).at(route[1..])
     :target => panic("an address stays inside its object")
   }
+}
+
+fn Value.narrowed(self, index: Index) -> Value {
+  @map_sources(source => {
+    if source is :original(route) { :original(routes.narrowed(route, index)) } else { source }
+  })
+}
+
+// Reading an item that a map doesn't have gives zero.
+fn Value.filled(take self) -> Value {
+  sources = @sources.map(source => if source is :absent(known) { :zero(known) } else { source })
+  Value { ..self, sources: tidied(sources) }
+}
+
+fn Value.without_absent(take self) -> Value {
+  @sources.retain(source => source is not :absent(_))
+  self
 }
 
 // A value that may be either of the two.
@@ -90,31 +135,32 @@ fn Value.parts_affected(self, known: [Fact]) -> List<Part> {
 fn Source.given(self, known: [Fact]) -> Source? {
   match self {
     :zero(earlier) => :zero(facts.both(earlier, known))
+    :absent(earlier) => :absent(facts.both(earlier, known))
     :original(route) if known.any(fact => fact.rules_out(route)) => none
     :original(route) if known.has(Fact { route, is_nil: true }) => :zero(copy known)
     else => self
   }
 }
 
-// Keeps one zero, and drops that if it only stands for a value of the original's that's nil. So a
-// value that was only tested is the same afterward.
+// Keeps one `zero` and one `absent`. It drops the zero if that only stands for a value of the
+// original's that's nil, so that a value which was only tested is the same afterward.
 fn tidied(sources: [Source]) -> Set<Source> {
-  var kept = Set<Source>(), zero: List<Fact>? = none
+  var kept = Set<Source>(), zero: List<Fact>? = none, absent: List<Fact>? = none
   for source in sources {
-    if source is :zero(known) {
-      zero = if zero is some(earlier) { facts.in_common(earlier, known) } else { known }
-    } else {
-      kept.add(source)
+    match source {
+      :zero(known) => zero = facts.in_common(zero else known, known)
+      :absent(known) => absent = facts.in_common(absent else known, known)
+      else => kept.add(source)
     }
   }
 
+  if absent is some(known) { kept.add(:absent(known)) }
   known = zero else return kept
-  if not kept.any(
-    source => source is :original(route) and facts.implies(known, Fact { route, is_nil: true })
-  ) {
-    kept.add(:zero(known))
-  }
+  is_covered = kept.any(source => {
+    source is :original(route) and facts.implies(known, Fact { route, is_nil: true })
+  })
 
+  if not is_covered { kept.add(:zero(known)) }
   kept
 }
 
@@ -134,31 +180,48 @@ pub fn Value.all_sources(self) -> List<Source> {
 // How sure it is that a write reaches the value.
 pub type Reach =
   | surely
-  | perhaps(Doubt)  // The pointer may be to another object.
+  | some_items  // It stands for all the items of a container, and only some are written.
+  | perhaps     // The pointer may be to another object.
 
-pub fn Value.write(edit self, route: [Step], take value: Value, reach: Reach) {
+pub fn Value.write(edit self, route: [Step], take value: Value, reach: Reach, here: Position) {
   [step, ..] = route else {
-    self = match reach {
-      :surely => value
-      :perhaps(doubt) => value.either(@perhaps_replaced(doubt))
-    }
-
+    self = if reach == :surely { value } else { value.either(@overwritten(reach, here)) }
     return
   }
 
-  match step {
-    :field(name) => {
-      var inner = @part(:field(name))
-      inner.write(route[1..], value, reach)
-      @parts[:field(name)] = inner
-    }
+  some_items: Reach = if reach == :surely { :some_items } else { reach }
+  (part, inner_reach): (Part, Reach) = match step {
+    :field(name) => (:field(name), reach)
+    :item(:all) => (:items, reach)
+    :item(_) => (:items, some_items)
+    :key(_) => (:keys, some_items)
     :target => panic("an address stays inside its object")
   }
+
+  var inner = @part(part).without_absent()
+  inner.write(route[1..], value, inner_reach, here)
+  @parts[part] = inner
 }
 
-// What would be a fault if it's still there is unknown once it may have been written over.
-fn Value.perhaps_replaced(self, doubt: Doubt) -> Value {
-  @map_sources(source => if source is :zero(_) | :original(_) { :unknown(doubt) } else { source })
+// What's left of a value that may have been written over. There's then no telling whether it's
+// empty. If only some items were written, the rest are still the original's.
+fn Value.overwritten(self, reach: Reach, here: Position) -> Value {
+  doubt = Doubt { position: here, reason: "which places are written" }
+  @map_sources(source => {
+    if source is :zero(_) or source is :original(_) and reach == :perhaps {
+      :unknown(doubt)
+    } else {
+      source
+    }
+  })
+}
+
+// The container is still empty only if both it and what's added may be.
+pub fn Value.add_items(edit self, take added: Value) {
+  before = @part(:items)
+  may_be_empty = before.sources.any(source => source is :absent(_))
+  @parts[:items] =
+    before.without_absent().either(if may_be_empty { added } else { added.without_absent() })
 }
 
 pub fn Value.map_sources(self, change: fn(Source) -> Source) -> Value {

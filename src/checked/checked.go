@@ -181,6 +181,11 @@ func IsParameter(t types.Type) bool {
 	return isParameter
 }
 
+func IsTuple(t types.Type) bool {
+	_, isTuple := t.(*types.Tuple)
+	return isTuple
+}
+
 func IsScalar(t types.Type) bool {
 	basic, isBasic := t.Underlying().(*types.Basic)
 	return isBasic && basic.Kind() != types.UntypedNil
@@ -194,4 +199,30 @@ func (p *Package) Builtin(call *ast.CallExpr) string {
 		}
 	}
 	return ""
+}
+
+// Count returns a constant that's a whole number above 0 as itself, and true as 1.
+func Count(value constant.Value) (count int, isCount bool) {
+	if value.Kind() == constant.Bool {
+		return 1, constant.BoolVal(value)
+	}
+	if value.Kind() != constant.Int {
+		return 0, false
+	}
+	whole, isExact := constant.Int64Val(value)
+	return int(whole), isExact && whole > 0
+}
+
+// Items returns the items of an array or slice literal, and the length that they need.
+func (p *Package) Items(literal *ast.CompositeLit) (items []ast.Expr, length int) {
+	next := 0
+	for _, item := range literal.Elts {
+		if pair, isPair := item.(*ast.KeyValueExpr); isPair {
+			index, _ := constant.Int64Val(constant.ToInt(p.Types[pair.Key].Value))
+			next, item = int(index), pair.Value
+		}
+		next++
+		items, length = append(items, item), max(length, next)
+	}
+	return items, length
 }
