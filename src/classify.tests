@@ -33,3 +33,4 @@ fn surprises(file_name: Str) -> List<Text> {
 expect surprises("assignments.go") == []
 expect surprises("branches.go") == []
 expect surprises("containers.go") == []
+expect surprises("loops.go") == []

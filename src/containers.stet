@@ -2,20 +2,33 @@
 // container itself, so that copying a list says nothing of what its items point to.
 part of heap
 
-// The length that a number stands for.
+// The length that a number stands for. A length that's sometimes 0, and only when the original's
+// is, is still the original's.
 pub fn as_extent(number: Value) -> Extent {
   match number.sources.keys() {
     [:zero(_)] => :fixed(0)
     [:count(extent)] => extent
+    [:count(:of_original(route)), :zero(known)]
+      if facts.implies(known, Fact { route, is_nil: false }) => :of_original(route)
     else => :unsure
   }
 }
 
-pub fn length_of(container: Value) -> Value {
+// Which item an index is of, in a container of this length.
+pub fn index_in(extent: Extent, index: Value) -> Index {
+  if index.sources.keys() is [:position(loop_id, count)] and count == extent {
+    :current(loop_id)
+  } else {
+    :unsure
+  }
+}
+
+pub fn Heap.length_of(self, container: Value) -> Value {
   container.map_sources(source => match source {
     :zero(_) => source
     :original(route) => count(extent_of(route))
     :list(_, extent) | :window(_, extent) => count(extent)
+    :address(map) if @has_all_keys_of(map.object) is some(route) => count(extent_of(route))
     else => :computed
   })
 }
@@ -43,9 +56,9 @@ pub fn slice_of_array(pointer: Value, length: Int) -> Value {
 }
 
 // `high` is none for `list[low:]`. The result has the same array behind it.
-pub fn reslice(list: Value, low: Value, high: Value?) -> Value {
+pub fn Heap.reslice(self, list: Value, low: Value, high: Value?) -> Value {
   is_whole = as_extent(low) == :fixed(0)
-    and (high is none or high is some(end) and as_extent(end).is_sure() and end == length_of(list))
+    and (high is none or high is some(end) and as_extent(end).is_sure() and end == @length_of(list))
 
   if is_whole { return list }
   list.map_sources(source => match source {
@@ -96,6 +109,48 @@ pub fn entry_pointer(map: Value, step: Step) -> Value {
   )
 }
 
+// Returns a pointer to the item for a key. A loop over the keys of one of the original's maps comes
+// to each item of any map that has no other keys.
+pub fn Heap.map_item_pointer(self, map: Value, key: Value) -> Value {
+  unsure = entry_pointer(map, :item(:unsure))
+  [:original(origin)] = key.sources.keys() else return unsure
+  [.., :key(:current(loop_id))] = origin else return unsure
+  keyed = origin[..origin.size - 1]
+  is_covered = key.parts.is_empty() and map.sources.all(source => match source {
+    :zero(_) => true
+    :original(route) => route == keyed
+    :address(address) => {
+      keys = @objects[address.object].content.part(:keys)
+      keys.parts.is_empty() and keys.sources.all(other => is_key_of(other, keyed))
+    }
+    else => false
+  })
+
+  if is_covered { entry_pointer(map, :item(:current(loop_id))) } else { unsure }
+}
+
+fn is_key_of(source: Source, map: [Step]) -> Bool {
+  source is :original(route) and route is [.., :key(_)] and route[..route.size - 1] == map
+}
+
+// Returns the route to the original's map, if the method's own has been given exactly its keys.
+fn Heap.has_all_keys_of(self, map: ObjectId) -> Route? {
+  object = @objects[map]
+  keys = object.content.part(:keys)
+  [:original(origin)] = keys.sources.keys() else return none
+  if origin is not [.., :key(:all)] { return none }
+  is_empty = Fact { route: copy origin[..origin.size - 1], is_nil: false }
+  may_lack_some = object.content.at([:item(:all)]).sources.any(source => {
+    source is :absent(known) and not facts.implies(known, is_empty)
+  })
+
+  if may_lack_some or not keys.parts.is_empty() or object.leak is not none {
+    none
+  } else {
+    is_empty.route
+  }
+}
+
 pub fn new_list(take items: Value, take extent: Extent) -> Object {
   held = if extent == :fixed(0) { Value.of(:absent([])) } else { items }
   Object { content: Value.holding(held), extent }
@@ -105,8 +160,8 @@ pub fn new_map() -> Object { Object { content: Value.holding(Value.of(:absent([]
 
 // Go's `copy`.
 pub fn Heap.copy_items(edit self, to: Value, from: Value, here: Position) {
-  if as_extent(length_of(to)) == :fixed(0) { return }
-  length = as_extent(length_of(from))
+  if as_extent(@length_of(to)) == :fixed(0) { return }
+  length = as_extent(@length_of(from))
   pointer =
     @item_pointer(to, extent => if length.is_sure() and extent == length { :all } else { :unsure })
   @store(pointer, @items_of(from), here)
@@ -116,7 +171,7 @@ pub fn Heap.copy_items(edit self, to: Value, from: Value, here: Position) {
 // a new one, with the id `spare`, if `list` is nil.
 pub fn Heap.append(edit self, list: Value, more: Value, spare: ObjectId, here: Position) -> Value {
   items = @items_of(more)
-  added = as_extent(length_of(more))
+  added = as_extent(@length_of(more))
   var results = List<Source>()
   for source in list.sources {
     if @leak_through(source, here) is some(leak) { @let_out(items, leak) }
@@ -148,12 +203,14 @@ pub fn Heap.append(edit self, list: Value, more: Value, spare: ObjectId, here: P
 pub fn Heap.remove_items(edit self, container: Value, doubt: Doubt) {
   for source in container.sources {
     (:address(address) | :list(address, _)) = source else continue
-    route = address.route + [:item(:unsure)]
-    @objects[address.object].content.write(
-      route,
-      Value.of(:unknown(doubt)),
-      :surely,
-      doubt.position,
-    )
+    for step in [Step.item(:unsure), :key(:unsure)] {
+      route = address.then(step).route
+      @objects[address.object].content.write(
+        route,
+        Value.of(:unknown(doubt)),
+        :surely,
+        doubt.position,
+      )
+    }
   }
 }

@@ -31,13 +31,24 @@ pub fn both(first: [Fact], second: [Fact]) -> List<Fact> {
   first + second.filter(fact => not implies(first, fact))
 }
 
+pub fn map_routes(known: [Fact], change: fn(Route) -> Route) -> List<Fact> {
+  var changed = List<Fact>()
+  for fact in known {
+    changed.push_unique(Fact { ..fact, route: change(fact.route) })
+  }
+
+  changed
+}
+
 // Whether the facts say that the original has nothing to copy to this place in the copy. A value
 // that's reached by another path too, as through an index, is matched by its last field.
 pub fn excuse(known: [Fact], place: [Step]) -> Bool {
   wanted = routes.outline(place)
+  wanted_item = wanted + [:item(:all)]
   known.any(fact => {
     empty = routes.outline(fact.route)
     wanted.first_items(empty.size) == empty
+      or empty == wanted_item  // Only nil items are left out.
       or routes.from_last_field(empty) is some(tail) and routes.from_last_field(wanted) == tail
   })
 }

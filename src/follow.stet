@@ -1,13 +1,14 @@
 // Follows a function's statements for every original at once, to find what it may return.
-part branches
+part branches, loops
 
 import ./facts { Fact }
 import ./go_source {
-  Condition, Doubt, Expr, Function, FunctionId, Label, Package, Place, Position, Site, Statement,
+  Condition, Doubt, Expr, Function, FunctionId, Label, Loop, LoopKind, Package, Place, Position,
+  Site, Statement,
 }
 import ./heap { Heap, Leak, Object, field_pointer }
-import ./routes
-import ./values { Address, Extent, ObjectId, Source, Value, any_of }
+import ./routes { LoopId, Route }
+import ./values { Address, Extent, ObjectId, Progress, Source, Value, any_of, index_after }
 
 // What a function returns, and the objects that that refers to.
 pub data Outcome { result: Value, heap: Heap }
@@ -103,6 +104,7 @@ fn Follower.run(edit self, statement: Statement) {
     :leave(label) => @leave(label)
     :branch(condition, then, otherwise) => @branch(condition, then, otherwise)
     :stop => @state.is_reached = false
+    :repeat(each) => @run_loop(each)
   }
 }
 
@@ -115,14 +117,12 @@ fn Follower.locate(edit self, place: Place) -> Value {
     :target(pointer) => @value(pointer)
     :member(owner, name) => field_pointer(@locate(owner), name)
     :slice_item(list, index) => {
-      container = @value(list)
-      _ = @value(index)
-      @state.heap.item_pointer(container, _ => :unsure)
+      (container, at) = (@value(list), @value(index))
+      @state.heap.item_pointer(container, extent => heap.index_in(extent, at))
     }
     :map_item(map, key) => {
-      container = @value(map)
-      _ = @value(key)
-      heap.entry_pointer(container, :item(:unsure))
+      (container, at) = (@value(map), @value(key))
+      @state.heap.map_item_pointer(container, at)
     }
   }
 }
@@ -136,7 +136,7 @@ fn Follower.locate_to_write(edit self, place: Place) -> Value {
 // Returns a pointer to the key's item.
 fn Follower.add_key(edit self, map: Value, key: Value) -> Value {
   @state.heap.store(heap.entry_pointer(map, :key(:unsure)), key, @here)
-  heap.entry_pointer(map, :item(:unsure))
+  @state.heap.map_item_pointer(map, key)
 }
 
 fn Follower.values(edit self, exprs: [Expr]) -> List<Value> { exprs.map(expr => @value(expr)) }
@@ -178,10 +178,15 @@ fn Follower.value(edit self, expr: Expr) -> Value {
 
       map
     }
-    :length(container) => heap.length_of(@value(container))
+    :length(container) => {
+      measured = @value(container)
+      @state.heap.length_of(measured)
+    }
     :slice_of_array(array, length) => heap.slice_of_array(@locate(array), length)
-    :reslice(list, low, high) =>
-      heap.reslice(@value(list), @value(low), high.map(end => @value(end)))
+    :reslice(list, low, high) => {
+      (whole, start, end) = (@value(list), @value(low), high.map(bound => @value(bound)))
+      @state.heap.reslice(whole, start, end)
+    }
     :append(site, list, more) => {
       (before, added) = (@value(list), @value(more))
       @state.heap.append(before, added, @object_id(site), @here)

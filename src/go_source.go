@@ -263,7 +263,7 @@ func (l *lowerer) statement(s ast.Stmt) []Statement {
 		return []Statement{l.at(s, ActionLeave{l.jumpLabel(s)})}
 	case *ast.LabeledStmt:
 		return l.breakableStatement(s.Stmt, s.Label.Name)
-	case *ast.SwitchStmt:
+	case *ast.SwitchStmt, *ast.ForStmt, *ast.RangeStmt:
 		return l.breakableStatement(s, "")
 	}
 	panic(l.doubt(s, "a statement that isn't followed"))
@@ -281,6 +281,12 @@ func (l *lowerer) breakableStatement(s ast.Stmt, name string) []Statement {
 	switch s := s.(type) {
 	case *ast.SwitchStmt:
 		return inside(func() []Statement { return l.switchStatement(s) })
+	case *ast.ForStmt:
+		labels.continueLabel = l.newNumber()
+		return inside(func() []Statement { return l.forStatement(s, labels) })
+	case *ast.RangeStmt:
+		labels.continueLabel = l.newNumber()
+		return inside(func() []Statement { return l.rangeStatement(s, labels) })
 	}
 	return l.statement(s)
 }
@@ -391,6 +397,71 @@ func (l *lowerer) returnStatement(s *ast.ReturnStmt) []Statement {
 		wanted = append(wanted, l.signature.Results().At(i).Type())
 	}
 	return []Statement{l.at(s, ActionAssign{places, l.values(s.Results, wanted)}), leave}
+}
+
+// ---- Loops
+
+func (l *lowerer) loop(node ast.Node, kind LoopKind, body ...Statement) Statement {
+	return l.at(node, ActionRepeat{Loop{l.newNumber(), kind, body}})
+}
+
+func (l *lowerer) iteration(body *ast.BlockStmt, labels breakable) Statement {
+	return l.block(body, labels.continueLabel, l.statements(body.List))
+}
+
+func (l *lowerer) forStatement(s *ast.ForStmt, labels breakable) []Statement {
+	if index, count := l.source.Counting(s); index != nil {
+		return []Statement{l.loop(s, LoopKindCounted{l.expr(count), l.site(index)}, l.iteration(s.Body, labels))}
+	}
+
+	// Each iteration has its own copy of the variables that the loop declares.
+	lowered := l.statement(s.Init)
+	end := l.statement(s.Post)
+	var start []Statement
+	for _, variable := range l.source.Declared(s.Init) {
+		carried := PlaceLocal{l.site(variable)}
+		delete(l.sites, variable)
+		start = append(start, l.at(s, ActionDeclare{l.site(variable), ExprContent{carried}}))
+		end = slices.Insert(end, 0, l.assignment(s, carried, ExprContent{PlaceLocal{l.site(variable)}}))
+	}
+	if s.Cond != nil {
+		start = append(start, l.at(s, ActionBranch{l.condition(s.Cond), nil, []Statement{l.at(s, ActionLeave{labels.breakLabel})}}))
+	}
+	return append(lowered, l.loop(s, LoopKindEndless{}, slices.Concat(start, []Statement{l.iteration(s.Body, labels)}, end)...))
+}
+
+func (l *lowerer) rangeStatement(s *ast.RangeStmt, labels breakable) []Statement {
+	held, at := PlaceLocal{l.newNumber()}, l.newNumber()
+	container, key := ExprContent{held}, Expr(ExprContent{PlaceLocal{at}})
+	var kind LoopKind
+	var item Expr
+	var keyType, itemType types.Type = types.Typ[types.Int], nil
+
+	array, rangedType := throughPointer(held, l.typeOf(s.X))
+	switch t := rangedType.Underlying().(type) {
+	case *types.Slice:
+		kind, item, itemType = LoopKindCounted{ExprLength{container}, at}, ExprContent{PlaceSliceItem{container, key}}, t.Elem()
+	case *types.Array:
+		items := ExprSliceOfArray{array, Int(t.Len())}
+		kind, item, itemType = LoopKindCounted{ExprNumber{Int(t.Len())}, at}, ExprContent{PlaceSliceItem{items, key}}, t.Elem()
+	case *types.Map:
+		kind, item, keyType, itemType = LoopKindKeyed{container, at}, ExprContent{PlaceMapItem{container, key}}, t.Key(), t.Elem()
+	case *types.Basic:
+		kind, item, keyType, itemType = LoopKindCounted{container, at}, ExprComputed{}, t, types.Typ[types.Rune]
+	default:
+		panic(l.doubt(s, "a loop over a "+l.source.Name(rangedType)))
+	}
+
+	var body []Statement
+	bind := func(e ast.Expr, value Expr, from types.Type) {
+		if e != nil {
+			place, to := l.destination(e, &body)
+			body = append(body, l.assignment(s, place, l.convert(e, value, from, to)))
+		}
+	}
+	bind(s.Key, key, keyType)
+	bind(s.Value, item, itemType)
+	return []Statement{l.at(s, ActionDeclare{held.Site, l.expr(s.X)}), l.loop(s, kind, append(body, l.iteration(s.Body, labels))...)}
 }
 
 // ---- Conditions

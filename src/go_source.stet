@@ -73,7 +73,16 @@ pub type Action =
   | block(label: Label, body: List<Statement>)
   | leave(label: Label)
   | branch(condition: Condition, then: List<Statement>, otherwise: List<Statement>)
+  | repeat(each: Loop)
   | stop  // a panic
+
+pub data Loop { site: Site, kind: LoopKind, body: List<Statement> }
+
+// Evaluating `count` or `map` has no effects. The Site is a variable that the loop declares.
+pub type LoopKind =
+  | endless
+  | counted(count: Expr, index: Site)  // once for each index below the count, in any order
+  | keyed(map: Expr, key: Site)
 
 pub type Condition =
   | is_zero(operand: Expr)

@@ -54,7 +54,8 @@ pub fn field_pointer(pointer: Value, name: Str) -> Value { inner_pointer(pointer
 // `here` is the statement that stores the value.
 pub fn Heap.store(edit self, pointer: Value, value: Value, here: Position) {
   places = pointer.sources.count(source => source is not :zero(_))
-  reach: Reach = if places == 1 { :surely } else { :perhaps }
+  is_many = pointer.sources.any(source => object_of(source)?.is_many == true)
+  reach: Reach = if places == 1 and not is_many { :surely } else { :perhaps }
 
   for source in pointer.sources {
     if source is :address(address) {
@@ -79,18 +80,15 @@ fn Heap.leak_through(self, pointer: Source, here: Position) -> Leak? {
 
 // Marks all that can be reached from a value as leaked.
 pub fn Heap.let_out(edit self, value: Value, leak: Leak) {
-  for id in @reachable(value) { @objects[id].add_leak(leak) }
+  for id in @reachable(value.all_sources().filter_map(object_of)) { @objects[id].add_leak(leak) }
 }
 
 fn Object.add_leak(edit self, leak: Leak) {
   if @leak is none or leak.is_to_original and @leak?.is_to_original == false { @leak = leak }
 }
 
-fn Heap.reachable(self, value: Value) -> Set<ObjectId> {
-  graph.reachable(
-    value.all_sources().filter_map(object_of),
-    id => @objects[id].content.all_sources().filter_map(object_of),
-  )
+fn Heap.reachable(self, starts: [ObjectId]) -> Set<ObjectId> {
+  graph.reachable(starts, id => @objects[id].content.all_sources().filter_map(object_of))
 }
 
 // Takes in the objects of other paths. `mine` and `theirs` are the facts that only one side knows.
@@ -115,3 +113,48 @@ fn Object.join(edit self, mine: [Fact], other: Object, theirs: [Fact]) {
 }
 
 fn Object.assume(edit self, known: [Fact]) { @content = @content.join(known, Value {}, []) }
+
+// Drops the objects that nothing refers to, apart from the first `older`. Objects stay in the order
+// that they were made, so those are the ones from before a loop or a call.
+pub fn Heap.sweep(edit self, older: Size) {
+  live = @reachable(@objects.keys()[..older])
+  @objects.retain((id, _) => live.has(id))
+}
+
+// Ends an iteration. What it made joins what earlier ones did, so that the next can make its own.
+pub fn Heap.age(edit self, older: Size) {
+  @sweep(older)
+  young = Set.of(@objects.keys()[older..].filter(id => not id.is_many))
+  for id in young {
+    object = @objects.swap_remove(id) else panic("it's one of the keys")
+    @objects.get_or_insert(ObjectId { ..id, is_many: true }, object).join([], object, [])
+  }
+
+  for _, edit object in @objects {
+    object.content = object.content.map_sources(source => source.map_address(address => {
+      if young.has(address.object) {
+        Address { ..address, object: ObjectId { ..address.object, is_many: true } }
+      } else {
+        address
+      }
+    }))
+  }
+}
+
+pub fn Heap.map_routes(edit self, change: fn(Route) -> Route) {
+  for _, edit object in @objects {
+    object.content = object.content.map_sources(source => source.map_routes(change))
+    object.extent = object.extent.map(extent => extent.map_route(change))
+  }
+}
+
+// All the routes into the original that the objects mention.
+pub fn Heap.routes(self) -> Set<Route> {
+  var found = Set<Route>(), scratch = copy self
+  scratch.map_routes(route => {
+    found.add(route)
+    route
+  })
+
+  found
+}

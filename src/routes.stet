@@ -5,11 +5,16 @@ pub type Step =
   | target       // what a pointer points to
   | item(Index)  // of a slice, an array or a map
   | key(Index)
+  | somewhere  // any number of steps
+
+pub type LoopId = Int
 
 // Which of a container's items are meant.
 pub type Index =
   | all
-  | unsure  // some of them
+  | current(LoopId)  // the one that a loop is at
+  | earlier(LoopId)  // those that it has been at
+  | unsure           // some of them
 
 pub type Route = List<Step>
 
@@ -18,7 +23,7 @@ pub fn text(route: [Step]) -> Text {
   route
     .map(step => match step {
       :field(name) => ".{name}"
-      :target => ""
+      :target | :somewhere => ""
       :item(_) => "[]"
       :key(_) => "[key]"
     })
@@ -45,12 +50,19 @@ pub fn map_indexes(route: [Step], change: fn(Index) -> Index) -> Route {
 }
 
 // Whether the route leads to just one value.
-pub fn is_definite(route: [Step]) -> Bool { not route.any(step => step is :item(_) | :key(_)) }
+pub fn is_definite(route: [Step]) -> Bool {
+  route.all(step => match step {
+    :item(index) | :key(index) => index is :current(_)
+    else => step is not :somewhere
+  })
+}
+
+pub fn has_index(route: [Step], index: Index) -> Bool {
+  route.has(:item(index)) or route.has(:key(index))
+}
 
 // Whether some of a container's items may have been passed over.
-pub fn is_partial(route: [Step]) -> Bool {
-  route.any(step => step is :item(:unsure) | :key(:unsure))
-}
+pub fn is_partial(route: [Step]) -> Bool { has_index(route, :unsure) }
 
 // If a container's items are all those at `route`, this is the route of the one at `index`.
 pub fn narrowed(route: [Step], index: Index) -> Route {
@@ -61,4 +73,11 @@ pub fn narrowed(route: [Step], index: Index) -> Route {
 
 pub fn from_last_field(route: [Step]) -> Route? {
   copy route[try route.find_last_where(step => step is :field(_))..]
+}
+
+// Forgets all but the last field. There are only so many such routes.
+pub fn blurred(route: [Step]) -> Route {
+  var short: Route = [:somewhere]
+  if route.last_where(step => step is :field(_)) is some(field) { short.push(field) }
+  short
 }

@@ -1,10 +1,15 @@
 // What a Go value may be at some point in a method, in terms of where it came from.
+part items
+
 import ./facts { Fact }
 import ./go_source { Doubt, Position }
-import ./routes { Index, Route, Step }
+import ./routes { Index, LoopId, Route, Step }
 
 // A variable, or something else that the method made.
-pub data ObjectId { site: Int }
+pub data ObjectId {
+  site: Int,
+  is_many: Bool = false,  // It stands for all that the site made in a loop's earlier iterations.
+}
 
 pub data Address { object: ObjectId, route: Route = [] }
 
@@ -25,6 +30,7 @@ pub type Source =
   | absent(known: List<Fact>)  // the items of a container that has none, on such paths
   | computed                   // a number, a bool or a string that was worked out
   | count(Extent)              // a number that may be a length
+  | position(LoopId, Extent)   // the index of a loop that counts up to that length
   | original(Route)            // the very value that the original has there
   | into_original(Route)       // a pointer to that place in the original
   | window(Route, Extent)      // a slice over the items that the original has there
@@ -33,7 +39,7 @@ pub type Source =
   | foreign(Doubt)             // It's been set, but by code that isn't followed.
   | unknown(Doubt)             // It may not even have been set.
 
-pub type Part = field(Text) | items | keys
+pub type Part = field(Text) | items | keys | current(LoopId) | done(LoopId)
 
 // A value is one of its sources, except for the parts that have been set since. So a struct needs
 // no room for the fields that nothing has touched. A value with no sources never occurs.
@@ -62,6 +68,8 @@ fn Value.implied(self, part: Part) -> Value {
     :field(name) => :field(name)
     :items => :item(:all)
     :keys => :key(:all)
+    :current(loop_id) => return @part(:items).narrowed(:current(loop_id))
+    :done(_) => return @part(:items)
   }
 
   Value.of_all(@sources.filter_map(source => source.inner(step)))
@@ -73,10 +81,11 @@ pub fn Value.at(self, route: [Step]) -> Value {
   [step, ..] = route else return self
   match step {
     :field(name) => @part(:field(name)).at(route[1..])
-    :item(:all) => @part(:items).at(route[1..])
-    :item(index) => @part(:items).narrowed(index).filled().at(route[1..])
+    :item(:all) => @any_item().at(route[1..])
+    :item(index) if @part_at(index) is some(part) => @part(part).filled().at(route[1..])
+    :item(_) => @any_item().narrowed(:unsure).filled().at(route[1..])
     :key(_) => @part(:keys).at(route[1..])
-    :target => panic("an address stays inside its object")
+    :target | :somewhere => panic("an address stays inside its object")
   }
 }
 
@@ -103,13 +112,20 @@ pub fn Value.either(take self, other: Value) -> Value { @join([], other, []) }
 // The same, where each of the two is from paths on which some facts hold.
 pub fn Value.join(take self, mine: [Fact], other: Value, theirs: [Fact]) -> Value {
   if self == other { return self }
+  if @tracked_loop() is some(one) and other.tracked_loop() is some(another) and one != another {
+    @untrack()
+    return @join(mine, other, theirs)
+  }
+
   sources = @sources.filter_map(source => source.given(mine))
     + other.sources.filter_map(source => source.given(theirs))
 
   var joined = Value { sources: tidied(sources) }
   for part in Set.of(@parts_affected(mine) + other.parts_affected(theirs)) {
     content = @part(part).join(mine, other.part(part), theirs)
-    if content != joined.implied(part) { joined.parts[part] = content }
+    if part is :current(_) | :done(_) or content != joined.implied(part) {
+      joined.parts[part] = content
+    }
   }
 
   joined
@@ -193,11 +209,13 @@ pub fn Value.write(edit self, route: [Step], take value: Value, reach: Reach, he
   (part, inner_reach): (Part, Reach) = match step {
     :field(name) => (:field(name), reach)
     :item(:all) => (:items, reach)
+    :item(index) if @part_at(index) is some(current) => (current, reach)
     :item(_) => (:items, some_items)
     :key(_) => (:keys, some_items)
-    :target => panic("an address stays inside its object")
+    :target | :somewhere => panic("an address stays inside its object")
   }
 
+  if part == :items { @untrack() }
   var inner = @part(part).without_absent()
   inner.write(route[1..], value, inner_reach, here)
   @parts[part] = inner
@@ -218,6 +236,7 @@ fn Value.overwritten(self, reach: Reach, here: Position) -> Value {
 
 // The container is still empty only if both it and what's added may be.
 pub fn Value.add_items(edit self, take added: Value) {
+  @untrack()
   before = @part(:items)
   may_be_empty = before.sources.any(source => source is :absent(_))
   @parts[:items] =

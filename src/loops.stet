@@ -1,0 +1,111 @@
+// Follows a loop's body again and again, until another iteration adds nothing to what's known.
+part of follow
+
+// Routes that are still growing after this many passes, as along a linked list, are cut short.
+const exact_passes = 3
+
+fn Follower.run_loop(edit self, each: Loop) {
+  extent = @extent_of(each.kind)
+  if extent == :fixed(0) { return }
+  var skipped = copy @state
+  if extent is :of_original(route) {
+    skipped.facts = facts.both(skipped.facts, [Fact { route, is_nil: false }])
+  }
+
+  if extent is :fixed(_) or each.kind is :endless { skipped.is_reached = false }
+
+  outer_jumps = replace(edit @jumps, Map())
+  loop_id = @object_id(each.site).site
+  is_complete = @run_passes(each, loop_id, extent)
+  @state.advance(loop_id, if is_complete { :completed } else { :abandoned })
+  if each.kind is :endless { @state.is_reached = false }
+  @state.join(skipped)
+
+  for label, jumped in replace(edit @jumps, outer_jumps) {
+    var left = copy jumped
+    left.advance(loop_id, :abandoned)
+    @add_jump(label, left)
+  }
+}
+
+// Leaves the state as it is after one or more iterations. Returns false if the loop's body changes
+// how many there are.
+fn Follower.run_passes(edit self, each: Loop, loop_id: LoopId, extent: Extent) -> Bool {
+  older = @state.heap.objects.size
+  var is_complete = true, exact = Set<Route>(), pass = 0
+  loop {
+    pass += 1
+    before = copy @state
+    @begin_iteration(each.kind, loop_id, extent)
+    @run_all(each.body)
+    if @state.is_reached {
+      if @extent_of(each.kind) != extent and each.kind is :counted(_, _) { is_complete = false }
+      @state.advance(loop_id, if pass == 1 { :first_iteration_ended } else { :iteration_ended })
+      @state.heap.age(older)
+    }
+
+    if pass > exact_passes {
+      @state.heap.map_routes(route => if exact.has(route) { route } else { routes.blurred(route) })
+    }
+
+    // The earlier state goes first, so that its lists keep their order if nothing is added.
+    if pass > 1 {
+      after = replace(edit @state, before)
+      @state.join(after)
+    }
+
+    if not @state.is_reached or pass > 1 and @state == before { return is_complete }
+    if pass == exact_passes { exact = @state.heap.routes() }
+  }
+}
+
+// How many iterations there are.
+fn Follower.extent_of(edit self, kind: LoopKind) -> Extent {
+  match kind {
+    :endless => :unsure
+    :counted(count, _) => heap.as_extent(@value(count))
+    :keyed(map, _) => {
+      container = @value(map)
+      heap.as_extent(@state.heap.length_of(container))
+    }
+  }
+}
+
+fn Follower.begin_iteration(edit self, kind: LoopKind, loop_id: LoopId, extent: Extent) {
+  match kind {
+    :endless => {}
+    :counted(_, index) => _ = @declare(
+      index,
+      Value.of(if extent.is_sure() { :position(loop_id, extent) } else { :computed }),
+    )
+    :keyed(_, key) if extent is :of_original(route) =>
+      _ = @declare(key, Value.of(:original(route + [:key(:current(loop_id))])))
+    :keyed(map, key) => {
+      keys = heap.entry_pointer(@value(map), :key(:unsure))
+      _ = @declare(key, @state.heap.load(keys))
+    }
+  }
+}
+
+// What was said of the current item now applies to an earlier one, or to all of them.
+fn State.advance(edit self, loop_id: LoopId, progress: Progress) {
+  if not @is_reached { return }
+  @facts.retain(fact => not routes.has_index(fact.route, :current(loop_id)))
+
+  // This comes first, so that the current item's facts match the earlier ones' when they're joined.
+  @heap.map_routes(route => route_after(route, loop_id, progress))
+  for _, edit object in @heap.objects {
+    object.content = object.content.map_sources(source => match source {
+      :position(owner, _) if owner == loop_id => :computed
+      else => source.map_address(address => {
+        Address { ..address, route: route_after(address.route, loop_id, :abandoned) }
+      })
+    })
+
+    object.content.advance(loop_id, progress)
+  }
+}
+
+fn route_after(route: Route, loop_id: LoopId, progress: Progress) -> Route {
+  routes.map_indexes(route, index => index_after(index, loop_id, progress))
+}

@@ -1,0 +1,247 @@
+package loops
+
+type Para struct {
+	Text string
+	Runs []int
+}
+
+type Doc struct{ Paras []*Para }
+
+// want: .Paras[] shared
+func (d *Doc) Pointers() *Doc {
+	c := &Doc{}
+	for _, p := range d.Paras {
+		c.Paras = append(c.Paras, p)
+	}
+	return c
+}
+
+// want: .Paras[].Runs shared
+func (d *Doc) OneLevel() *Doc {
+	c := &Doc{make([]*Para, 0, len(d.Paras))}
+	for _, p := range d.Paras {
+		if p == nil {
+			continue
+		}
+		q := *p
+		c.Paras = append(c.Paras, &q)
+	}
+	return c
+}
+
+// want: nothing
+func (d *Doc) Counting() *Doc {
+	c := &Doc{make([]*Para, len(d.Paras))}
+	for i := 0; i < len(d.Paras); i++ {
+		c.Paras[i] = &Para{Text: d.Paras[i].Text}
+		c.Paras[i].Runs = make([]int, len(d.Paras[i].Runs))
+		for j := len(d.Paras[i].Runs) - 1; j >= 0; j-- {
+			c.Paras[i].Runs[j] = d.Paras[i].Runs[j]
+		}
+	}
+	return c
+}
+
+// want: nothing
+func (d *Doc) CopiedThenReplaced() *Doc {
+	c := *d
+	if d.Paras != nil {
+		c.Paras = append([]*Para(nil), d.Paras...)
+	}
+	for i, p := range c.Paras {
+		if p != nil {
+			c.Paras[i] = &Para{p.Text, append([]int(nil), p.Runs...)}
+		}
+	}
+	return &c
+}
+
+// want: .Paras shared
+func (d *Doc) ReplacedInTheOriginal() *Doc {
+	c := *d
+	for i, p := range c.Paras {
+		c.Paras[i] = &Para{p.Text, append([]int(nil), p.Runs...)}
+	}
+	return &c
+}
+
+// want: .Paras[] shared
+func (d *Doc) SkipsTheFirst() *Doc {
+	c, isFirst := &Doc{append([]*Para(nil), d.Paras...)}, true
+	for i, p := range d.Paras {
+		if isFirst {
+			isFirst = false
+			continue
+		}
+		c.Paras[i] = &Para{p.Text, append([]int(nil), p.Runs...)}
+	}
+	return c
+}
+
+// want: .Paras[] omitted
+func (d *Doc) Filtered() *Doc {
+	c := &Doc{[]*Para{}}
+	for _, p := range d.Paras {
+		if p.Text != "" {
+			c.Paras = append(c.Paras, &Para{p.Text, append([]int(nil), p.Runs...)})
+		}
+	}
+	return c
+}
+
+// The many paragraphs that the first loop makes aren't told apart.
+//
+// want: .Paras[].Runs unknown
+func (d *Doc) TwoLoops() *Doc {
+	c := &Doc{make([]*Para, len(d.Paras))}
+	for i := range d.Paras {
+		q := *d.Paras[i]
+		c.Paras[i] = &q
+	}
+	for _, q := range c.Paras {
+		q.Runs = []int{1}
+	}
+	return c
+}
+
+type Table struct{ Rows [][]int }
+
+// want: nothing
+func (t Table) Nested() Table {
+	rows := make([][]int, len(t.Rows))
+	for i := range len(rows) {
+		rows[i] = make([]int, len(t.Rows[i]))
+		copy(rows[i], t.Rows[i])
+	}
+	return Table{rows}
+}
+
+// want: .Rows[] shared
+func (t Table) Breaks() Table {
+	rows := append([][]int(nil), t.Rows...)
+	for i := range rows {
+		if i > 3 {
+			break
+		}
+		rows[i] = []int{1}
+	}
+	return Table{rows}
+}
+
+// want: .Rows[] shared
+func (t Table) Strides() Table {
+	rows := append([][]int(nil), t.Rows...)
+	for i := 0; i < len(rows); i++ {
+		rows[i] = []int{1}
+		i++
+	}
+	return Table{rows}
+}
+
+// want: .Rows[] shared
+func (t Table) Shrinks() Table {
+	rows, n := append([][]int(nil), t.Rows...), len(t.Rows)
+	for i := 0; i < n; i++ {
+		rows[i] = []int{1}
+		n--
+	}
+	return Table{rows}
+}
+
+// want: .Rows[] shared
+func (t Table) Refilled() Table {
+	rows := make([][]int, len(t.Rows))
+	for i := range rows {
+		copy(rows, t.Rows)
+		rows[i] = []int{1}
+	}
+	return Table{rows}
+}
+
+// want: .Rows[] shared
+func (t Table) ChangesTheLoopVariable() Table {
+	rows := append([][]int(nil), t.Rows...)
+	for _, row := range rows {
+		row = append([]int(nil), row...)
+	}
+	return Table{rows}
+}
+
+// want: .Rows[][] unknown
+func (t Table) ContinuesOuter() (c Table) {
+	c.Rows = make([][]int, len(t.Rows))
+outer:
+	for i, row := range t.Rows {
+		c.Rows[i] = make([]int, len(row))
+		for j, cell := range row {
+			if cell < 0 {
+				continue outer
+			}
+			c.Rows[i][j] = cell
+		}
+	}
+	return c
+}
+
+type Index struct {
+	Marks  map[string][]int
+	Seen   map[*Para]struct{}
+	Recent [3]*int
+}
+
+// want: .Marks[] shared, .Seen[key] shared, .Recent[] shared
+func (x *Index) Entries() *Index {
+	c := &Index{map[string][]int{}, map[*Para]struct{}{}, x.Recent}
+	for name, marks := range x.Marks {
+		c.Marks[name] = marks
+	}
+	for p := range x.Seen {
+		c.Seen[p] = struct{}{}
+	}
+	return c
+}
+
+// want: .Seen[] omitted
+func (x *Index) Deep() *Index {
+	c := *x
+	c.Marks, c.Seen = make(map[string][]int), map[*Para]struct{}{}
+	for name := range x.Marks {
+		c.Marks[name] = make([]int, len(x.Marks[name]))
+		copy(c.Marks[name], x.Marks[name])
+	}
+	for i, p := range x.Recent {
+		if p != nil {
+			n := *p
+			c.Recent[i] = &n
+		}
+	}
+	return &c
+}
+
+// want: .Seen omitted, .Recent omitted
+func (x *Index) FilledThenReplaced() *Index {
+	c := &Index{Marks: map[string][]int{}}
+	for name, marks := range x.Marks {
+		c.Marks[name] = marks
+	}
+	for name, marks := range c.Marks {
+		c.Marks[name] = append([]int(nil), marks...)
+	}
+	return c
+}
+
+type Link struct {
+	Next *Link
+	Tags []string
+}
+
+// want: .Next unknown, .Tags shared
+func (l *Link) Iterated() *Link {
+	head := &Link{Tags: l.Tags}
+	tail := head
+	for n := l.Next; n != nil; n = n.Next {
+		tail.Next = &Link{Tags: n.Tags}
+		tail = tail.Next
+	}
+	return head
+}
