@@ -74,7 +74,7 @@ fn Follower.split_at_zero(edit self, value: Value) -> State {
 }
 
 fn may_be_zero(source: Source) -> Bool {
-  source is not :address(_) | :into_original(_) | :count(:fixed(_))
+  source is not :address(_) | :into_original(_) | :count(:fixed(_)) | :function(_)
 }
 
 fn facts_if_zero(source: Source) -> List<Fact> {

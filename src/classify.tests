@@ -34,3 +34,4 @@ expect surprises("assignments.go") == []
 expect surprises("branches.go") == []
 expect surprises("containers.go") == []
 expect surprises("loops.go") == []
+expect surprises("calls.go") == []

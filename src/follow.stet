@@ -1,5 +1,5 @@
 // Follows a function's statements for every original at once, to find what it may return.
-part branches, loops
+part branches, calls, loops
 
 import ./facts { Fact }
 import ./go_source {
@@ -18,6 +18,10 @@ type Follower {
   here: Position,
   state: State = State {},
   jumps: Map<Label, State> = Map(),  // the paths that have left for the end of each open block
+  stack: List<FunctionId> = [],
+  recursive: Set<FunctionId> = Set(),
+  frame: Int = -1,                    // the number of the call that's being followed
+  numbers: Set<(Int, Site)> = Set(),  // A site's number in a frame is its position here.
 }
 
 // Follows a method whose receiver is the original.
@@ -27,7 +31,7 @@ pub fn outcome_of(package: Package, id: FunctionId) -> Outcome {
   other = Value.of(:foreign(Doubt { position: function.position, reason: "a parameter" }))
   var arguments = List.filled(function.parameters.size, other)
   arguments[0] = Value.of(:original([]))
-  result = follower.enter(function, arguments)
+  result = follower.enter(id, arguments)
 
   // A function that always panics makes no copy to find fault with, but that isn't a pass.
   if not follower.state.is_reached {
@@ -38,35 +42,19 @@ pub fn outcome_of(package: Package, id: FunctionId) -> Outcome {
   Outcome { result, heap: follower.state.heap }
 }
 
-fn Follower.enter(edit self, function: Function, arguments: [Value]) -> Value {
-  match function.body {
-    :unfollowed(doubt) => return @give_up(doubt, arguments)
-    :followed(body) => {
-      for at, parameter in function.parameters { _ = @declare(parameter.site, arguments[at]) }
-      for result in function.results { _ = @declare(result.site, Value.zero()) }
-      @run(body)
-    }
-  }
-
-  @state.heap.load(@variable(function.results[0].site))
+// A function's sites make different objects for each chain of calls that reaches it.
+fn Follower.object_id(edit self, site: Site) -> ObjectId {
+  @numbers.add((@frame, site))
+  ObjectId { site: @numbers.position((@frame, site)) else panic("it was just added") }
 }
-
-// Code that isn't followed may keep or change whatever it's given, and may return anything.
-fn Follower.give_up(edit self, doubt: Doubt, given: [Value]) -> Value {
-  for value in given { @state.heap.let_out(value, Leak { doubt }) }
-  Value.of(:foreign(doubt))
-}
-
-fn Follower.object_id(self, site: Site) -> ObjectId { ObjectId { site } }
 
 // Returns a pointer to a variable.
-fn Follower.variable(self, site: Site) -> Value {
+fn Follower.variable(edit self, site: Site) -> Value {
   Value.of(:address(Address { object: @object_id(site) }))
 }
 
 fn Follower.declare(edit self, site: Site, take content: Value) -> Value {
-  @state.heap.objects[@object_id(site)] = Object { content }
-  @variable(site)
+  Value.of(:address(@allocate(site, Object { content })))
 }
 
 fn Follower.allocate(edit self, site: Site, take object: Object) -> Address {
@@ -189,7 +177,8 @@ fn Follower.value(edit self, expr: Expr) -> Value {
     }
     :append(site, list, more) => {
       (before, added) = (@value(list), @value(more))
-      @state.heap.append(before, added, @object_id(site), @here)
+      spare = @object_id(site)
+      @state.heap.append(before, added, spare, @here)
     }
     :copy_items(to, from) => {
       (target, source) = (@value(to), @value(from))
@@ -204,6 +193,11 @@ fn Follower.value(edit self, expr: Expr) -> Value {
       })
 
       Value {}
+    }
+    :function(id) => Value.of(:function(id))
+    :call(site, callee, arguments) => {
+      (called, given) = (@value(callee), @values(arguments))
+      @call(site, called, given)
     }
     :after(effect, value) => {
       _ = @value(effect)

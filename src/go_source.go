@@ -129,8 +129,10 @@ func (d *describer) shape(t types.Type) Shape {
 
 // ---- Functions
 
+// A functionKey is a declaration, a literal or a method's name, and the ids of the types it's for.
 type functionKey struct {
 	source any
+	types  string
 }
 
 // A lowerer reduces one function's body to Statements. At anything that it can't express without
@@ -151,11 +153,12 @@ type breakable struct {
 }
 
 func (d *describer) declaredFunction(function *types.Func) Int {
+	function = function.Origin()
 	name := function.Name()
 	if function.Signature().Recv() != nil {
 		name = checked.Owner(function).Obj().Name() + "." + name
 	}
-	return d.functionID(functionKey{function}, name, function.Pos(), function.Signature(), func(l *lowerer) Statement {
+	return d.functionID(functionKey{source: function}, name, function.Pos(), function.Signature(), func(l *lowerer) Statement {
 		body := d.source.Bodies[function]
 		if body == nil {
 			panic(Doubt{d.position(function.Pos()), "a function with no body"})
@@ -266,7 +269,7 @@ func (l *lowerer) statement(s ast.Stmt) []Statement {
 	case *ast.SwitchStmt, *ast.ForStmt, *ast.RangeStmt:
 		return l.breakableStatement(s, "")
 	}
-	panic(l.doubt(s, "a statement that isn't followed"))
+	panic(l.doubt(s, "a defer, go, select or send statement"))
 }
 
 func (l *lowerer) breakableStatement(s ast.Stmt, name string) []Statement {
@@ -680,6 +683,17 @@ func (l *lowerer) expr(e ast.Expr) Expr {
 		} else if name := l.source.Builtin(e); name != "" {
 			return l.builtin(name, e)
 		}
+		return l.call(e)
+	case *ast.Ident:
+		return ExprFunction{l.declaredFunction(l.source.Uses[e].(*types.Func))}
+	case *ast.FuncLit:
+		return l.functionLiteral(e)
+	case *ast.SelectorExpr:
+		if l.source.Selections[e].Kind() == types.MethodExpr {
+			return ExprFunction{l.forwarder(e, l.typeOf(e.X), e.Sel.Name)}
+		}
+		_, receiver := l.method(e, l.place(e.X), l.typeOf(e.X), e.Sel.Name)
+		return l.unfollowed(e, "a method value", receiver)
 	}
 	panic(l.doubt(e, "an expression that isn't followed"))
 }
@@ -723,6 +737,106 @@ func (l *lowerer) items(given []ast.Expr, itemType types.Type, length Int) (item
 		items = append(items, ExprZero{})
 	}
 	return items
+}
+
+// ---- Calls
+
+func (l *lowerer) call(e *ast.CallExpr) Expr {
+	signature, isFunction := l.typeOf(e.Fun).Underlying().(*types.Signature)
+	if !isFunction {
+		panic(l.doubt(e, "a call of a type parameter"))
+	}
+	selector, _ := ast.Unparen(e.Fun).(*ast.SelectorExpr)
+	if selection := l.source.Selections[selector]; selection != nil && selection.Kind() == types.MethodVal {
+		callee, receiver := l.method(e, l.place(selector.X), l.typeOf(selector.X), selector.Sel.Name)
+		return ExprCall{l.newNumber(), callee, append([]Expr{receiver}, l.arguments(e, signature)...)}
+	}
+	return ExprCall{l.newNumber(), l.expr(e.Fun), l.arguments(e, signature)}
+}
+
+// arguments returns one for each parameter, so a variadic function's last is a slice.
+func (l *lowerer) arguments(e *ast.CallExpr, signature *types.Signature) []Expr {
+	var wanted []types.Type
+	for i := range signature.Params().Len() {
+		wanted = append(wanted, signature.Params().At(i).Type())
+	}
+	if !signature.Variadic() || e.Ellipsis.IsValid() {
+		return l.values(e.Args, wanted)
+	}
+
+	fixed, count := len(wanted)-1, len(e.Args)
+	if count == 1 && checked.IsTuple(l.typeOf(e.Args[0])) {
+		count = l.typeOf(e.Args[0]).(*types.Tuple).Len()
+	}
+	rest := slices.Repeat([]types.Type{wanted[fixed].(*types.Slice).Elem()}, count-fixed)
+	values := l.values(e.Args, append(wanted[:fixed], rest...))
+	if len(rest) == 0 {
+		return append(values, ExprZero{})
+	}
+	return append(values[:fixed:fixed], ExprList{l.newNumber(), ExprNumber{len(rest)}, values[fixed:]})
+}
+
+// method finds a method of the value that's in `place`, and the receiver to pass to it.
+func (l *lowerer) method(node ast.Node, place Place, t types.Type, name string) (callee, receiver Expr) {
+	found, indexes, _ := types.LookupFieldOrMethod(t, true, l.source.Root, name)
+	method := found.(*types.Func)
+	place, t = members(place, t, indexes[:len(indexes)-1])
+	if types.IsInterface(t) {
+		return l.unfollowed(node, "a call through an interface"), ExprContent{place}
+	}
+
+	place, _ = throughPointer(place, t)
+	callee = ExprFunction{l.declaredFunction(method)}
+	if _, wantsPointer := types.Unalias(method.Signature().Recv().Type()).(*types.Pointer); wantsPointer {
+		return callee, ExprAddress{place}
+	}
+	return callee, ExprContent{place}
+}
+
+// forwarder makes the function that `T.Name` stands for, whose first parameter is the receiver.
+func (l *lowerer) forwarder(node ast.Node, t types.Type, name string) Int {
+	found, _, _ := types.LookupFieldOrMethod(t, true, l.source.Root, name)
+	method := found.(*types.Func).Signature()
+	receiver := types.NewParam(node.Pos(), l.source.Root, "", t)
+	signature := types.NewSignatureType(receiver, nil, nil, method.Params(), method.Results(), method.Variadic())
+	key := functionKey{name, strconv.Itoa(l.typeID(t))}
+	return l.functionID(key, l.source.Name(checked.WithoutPointer(t))+"."+name, node.Pos(), signature, func(l *lowerer) Statement {
+		return l.block(node, l.returnLabel, l.forward(node, PlaceLocal{l.site(receiver)}, t, name))
+	})
+}
+
+// forward passes the function's parameters on to a method, and returns its results.
+func (l *lowerer) forward(node ast.Node, place Place, t types.Type, name string) []Statement {
+	callee, receiver := l.method(node, place, t, name)
+	call := ExprCall{l.newNumber(), callee, []Expr{receiver}}
+	for _, parameter := range l.function.Parameters[1:] {
+		call.Arguments = append(call.Arguments, ExprContent{PlaceLocal{parameter.Site}})
+	}
+
+	returned := PlaceLocal{l.newNumber()}
+	lowered := []Statement{l.at(node, ActionDeclare{returned.Site, call})}
+	for i, result := range l.function.Results {
+		var value Place = returned
+		if len(l.function.Results) > 1 {
+			value = PlaceMember{returned, strconv.Itoa(i)}
+		}
+		lowered = append(lowered, l.assignment(node, PlaceLocal{result.Site}, ExprContent{value}))
+	}
+	return append(lowered, l.at(node, ActionLeave{l.returnLabel}))
+}
+
+// A closure may change the variables that it captures at any time, so it's given their addresses.
+func (l *lowerer) functionLiteral(e *ast.FuncLit) Expr {
+	var captured []Expr
+	for _, variable := range l.source.Captured(e) {
+		captured = append(captured, ExprAddress{PlaceLocal{l.site(variable)}})
+	}
+	if len(captured) > 0 {
+		return l.unfollowed(e, "a closure", captured...)
+	}
+	return ExprFunction{l.functionID(functionKey{source: e}, "a function literal", e.Pos(), l.typeOf(e).(*types.Signature), func(l *lowerer) Statement {
+		return l.block(e, l.returnLabel, l.statements(e.Body.List))
+	})}
 }
 
 // ---- Slices and built-in functions

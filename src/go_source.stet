@@ -117,6 +117,8 @@ pub type Expr =
   | append(site: Site, list: Expr, more: Expr)
   | copy_items(to: Expr, from: Expr)
   | remove_items(container: Expr)
+  | function(id: FunctionId)
+  | call(site: Site, callee: Expr, arguments: List<Expr>)
   | after(effect: Expr, value: Expr)
   | unfollowed(doubt: Doubt, operands: List<Expr>)
 

@@ -23,6 +23,8 @@ pub fn object_of(source: Source) -> ObjectId? {
   if source is :address(address) | :list(address, _) { address.object } else { none }
 }
 
+fn objects_in(value: Value) -> List<ObjectId> { value.all_sources().filter_map(object_of) }
+
 // `pointer` has to be a pointer. A nil one adds nothing, since the method would panic.
 pub fn Heap.load(self, pointer: Value) -> Value {
   any_of(pointer.sources.map(source => match source {
@@ -80,7 +82,7 @@ fn Heap.leak_through(self, pointer: Source, here: Position) -> Leak? {
 
 // Marks all that can be reached from a value as leaked.
 pub fn Heap.let_out(edit self, value: Value, leak: Leak) {
-  for id in @reachable(value.all_sources().filter_map(object_of)) { @objects[id].add_leak(leak) }
+  for id in @reachable(objects_in(value)) { @objects[id].add_leak(leak) }
 }
 
 fn Object.add_leak(edit self, leak: Leak) {
@@ -88,7 +90,7 @@ fn Object.add_leak(edit self, leak: Leak) {
 }
 
 fn Heap.reachable(self, starts: [ObjectId]) -> Set<ObjectId> {
-  graph.reachable(starts, id => @objects[id].content.all_sources().filter_map(object_of))
+  graph.reachable(starts, id => objects_in(@objects[id].content))
 }
 
 // Takes in the objects of other paths. `mine` and `theirs` are the facts that only one side knows.
@@ -116,8 +118,8 @@ fn Object.assume(edit self, known: [Fact]) { @content = @content.join(known, Val
 
 // Drops the objects that nothing refers to, apart from the first `older`. Objects stay in the order
 // that they were made, so those are the ones from before a loop or a call.
-pub fn Heap.sweep(edit self, older: Size) {
-  live = @reachable(@objects.keys()[..older])
+pub fn Heap.sweep(edit self, older: Size, result: Value = Value {}) {
+  live = @reachable(@objects.keys()[..older] + objects_in(result))
   @objects.retain((id, _) => live.has(id))
 }
 

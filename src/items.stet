@@ -76,7 +76,7 @@ pub fn Source.map_routes(self, change: fn(Route) -> Route) -> Source {
     :into_original(route) => :into_original(change(route))
     :window(route, extent) => :window(change(route), extent.map_route(change))
     :list(address, extent) => :list(address, extent.map_route(change))
-    :computed | :position(_, _) | :address(_) | :foreign(_) | :unknown(_) => self
+    :computed | :position(_, _) | :address(_) | :function(_) | :foreign(_) | :unknown(_) => self
   }
 }
 

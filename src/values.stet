@@ -2,7 +2,7 @@
 part items
 
 import ./facts { Fact }
-import ./go_source { Doubt, Position }
+import ./go_source { Doubt, FunctionId, Position }
 import ./routes { Index, LoopId, Route, Step }
 
 // A variable, or something else that the method made.
@@ -36,8 +36,9 @@ pub type Source =
   | window(Route, Extent)      // a slice over the items that the original has there
   | address(Address)           // a pointer or a map
   | list(Address, Extent)      // a slice
-  | foreign(Doubt)             // It's been set, but by code that isn't followed.
-  | unknown(Doubt)             // It may not even have been set.
+  | function(FunctionId)
+  | foreign(Doubt)  // It's been set, but by code that isn't followed.
+  | unknown(Doubt)  // It may not even have been set.
 
 pub type Part = field(Text) | items | keys | current(LoopId) | done(LoopId)
 

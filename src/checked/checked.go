@@ -226,3 +226,16 @@ func (p *Package) Items(literal *ast.CompositeLit) (items []ast.Expr, length int
 	}
 	return items, length
 }
+
+// Captured returns the local variables that a function literal uses from outside itself.
+func (p *Package) Captured(literal *ast.FuncLit) (variables []types.Object) {
+	for node := range ast.Preorder(literal.Body) {
+		name, _ := node.(*ast.Ident)
+		variable, isVariable := p.Uses[name].(*types.Var)
+		if isVariable && !variable.IsField() && variable.Parent() != p.Root.Scope() &&
+			(variable.Pos() < literal.Pos() || variable.Pos() >= literal.End()) {
+			variables = append(variables, variable)
+		}
+	}
+	return variables
+}
