@@ -7,6 +7,7 @@ fn Follower.call(edit self, site: Site, callee: Value, arguments: [Value]) -> Va
 
   // Entering a function again once it's known to recurse would try every order of the calls.
   if @stack.has(id) { @recursive.add(id) }
+  if @delegate(site, id, arguments) is some(result) { return result }
   if @recursive.has(id) {
     reason = "a recursive call of {@package.functions[id].name}"
     return @give_up(Doubt { position: @here, reason }, arguments)
@@ -17,8 +18,80 @@ fn Follower.call(edit self, site: Site, callee: Value, arguments: [Value]) -> Va
   result = @enter(id, arguments)
   @frame = caller
   @here = here
-  @state.heap.sweep(older, result)
+  @state.heap.sweep(older, result, @here)
   result
+}
+
+// A call that copies a part of the original needn't be entered, which is how recursion ends.
+fn Follower.delegate(edit self, site: Site, id: FunctionId, arguments: [Value]) -> Value? {
+  package = @package
+  function = package.functions[id]
+  is_recursive = @recursive.has(id)
+  if not is_recursive and not looks_like_copier(package, function) { return none }
+
+  is_scalar = function.parameters.map(each => package.types[each.type_id].shape is :scalar)
+  [result] = function.results else return none
+  shape = package.types[result.type_id].shape
+  if shape is :scalar or is_scalar.count(each => not each) != 1 { return none }
+  copier = Copier { function: id, parameter: try is_scalar.find(false) }
+  origins = try @origins(arguments[copier.parameter], is_recursive)
+
+  number = @object_id(site).site
+  calls = origins.map(origin => Delegation { site: number, copier, origin })
+  nil = Value.of_all(arguments[copier.parameter].sources.keys().filter(each => each is :zero(_)))
+  delegated = Value.of_all(calls.map(call => :delegated(call, [])))
+  if shape is not :pointer(_) { return delegated.either(nil) }
+
+  // The caller may set fields of the result, such as a child's pointer to its parent.
+  content = Value.of_all(calls.map(call => :delegated(call, [:target])))
+  pointer = Value.of(:address(@allocate(site, Object { content, delegated })))
+  if_nil = Value.of_all(origins.map(route => :zero([Fact { route, is_nil: false }])))
+  pointer.either(if_nil).either(nil)
+}
+
+// It takes a struct or an interface, and returns another. A helper for a slice or a map is entered,
+// since its caller often goes on to replace the items.
+fn looks_like_copier(package: Package, function: Function) -> Bool {
+  ([parameter], [result]) = (function.parameters[..], function.results[..]) else return false
+  copied = without_pointer(package, result.type_id)
+  match package.types[copied].shape {
+    :record(_) => copied == without_pointer(package, parameter.type_id)
+    :interface => true
+    else => false
+  }
+}
+
+fn without_pointer(package: Package, type_id: TypeId) -> TypeId {
+  if package.types[type_id].shape is :pointer(target) { target } else { type_id }
+}
+
+// The parts of the original that an argument may be, or none if it may be anything else but nil.
+// With `sees_variables`, a pointer to a variable that holds such a part counts too.
+fn Follower.origins(self, argument: Value, sees_variables: Bool) -> List<Route>? {
+  if not argument.parts.is_empty() { return none }
+  var found = List<Route>()
+  for source in argument.sources {
+    match source {
+      :zero(_) => {}
+      :original(route) | :into_original(route) if not routes.text(route).is_empty() =>
+        found.push(route)
+      :address(_) if sees_variables =>
+        found.append(try @origins(@state.heap.load(Value.of(source)), false))
+      else => return none
+    }
+  }
+
+  if found.is_empty() { none } else { found }
+}
+
+// Evaluates a pointer, a slice or a map that's about to be looked into. What's behind one in a
+// delegated call's result isn't known here, and a write to it would be missed.
+fn Follower.opened(edit self, expr: Expr) -> Value {
+  value = @value(expr)
+  if not value.sources.any(source => source is :delegated(_, _)) { return value }
+  doubt = Doubt { position: @here, reason: "a use of the inside of another function's copy" }
+  @state.heap.spoil(value, doubt)
+  value.map_sources(source => if source is :delegated(_, _) { :unknown(doubt) } else { source })
 }
 
 // Several results are returned as a record, whose members are named 0, 1 and so on.

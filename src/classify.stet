@@ -6,20 +6,25 @@ import ./judge { Spot }
 import ./report { Finding }
 import ./routes { Step }
 import ./sharing
-import ./values { Source, Value }
+import ./values { Address, Copier, Source, Value }
 
 pub type Classifier {
   package: read Package,
   keeps_fresh: Bool,
   groups: List<u32>,
-  outcomes: Map<FunctionId, Outcome> = Map(),
+  outcomes: Map<Copier, Outcome> = Map(),
+  walks: Map<(Context, Spot, List<Source>), List<Finding>> = Map(),  // those that are finished
 }
+
+// Whose outcome a value is from.
+data Context { copier: Copier, is_delegated: Bool = false }
 
 // A value that's still to be looked at.
 data Visit {
   spot: Spot,
   value: Value,
-  function: FunctionId,  // whose outcome the value is from
+  context: Context,
+  is_shallow: Bool = false,  // Another visit looks inside it.
   field: Text = "",  // With `within`, this is the path from where the walk began, as in a Finding.
   within: Text = "",
   declared: (TypeId, Text)? = none,  // the struct and the name of the last field on that path
@@ -31,10 +36,30 @@ pub fn Classifier.new(package: Package, keeps_fresh: Bool) -> Classifier {
 
 // A field may have several findings, about its different parts.
 pub fn Classifier.classify(edit self, method: FunctionId) -> List<Finding> {
-  @outcomes[method] = follow.outcome_of(@package, method)
+  context = Context { copier: Copier { function: method } }
   spot = Spot { type_id: @package.functions[method].results[0].type_id }
-  @walk_group(Visit { spot, value: @outcomes[method].result, function: method })
+  @walk_group(Visit { spot, value: @result_at(context.copier, []), context })
     .filter(finding => finding.verdict != :fresh or not finding.field.is_empty())
+}
+
+// What a copier's result has at a route.
+fn Classifier.result_at(edit self, copier: Copier, route: [Step]) -> Value {
+  package = @package
+  outcome = @outcomes.get_or_insert_by(copier, () => follow.outcome_of(package, copier))
+  var value = copy outcome.result
+  for step in route {
+    value = if step is :target { outcome.heap.load(value) } else { value.at([step]) }
+  }
+
+  value
+}
+
+// A copier that many fields use is walked only once.
+fn Classifier.walk(edit self, visit: Visit) -> List<Finding> {
+  if not visit.value.parts.is_empty() { return @walk_group(visit) }
+  key = (visit.context, copy visit.spot, visit.value.sources.keys())
+  if not @walks.has(key) { @walks[key] = @walk_group(visit) }
+  @walks[key]
 }
 
 // Walks a value for as long as its types stay in one recursive group, and starts a new walk for
@@ -42,21 +67,24 @@ pub fn Classifier.classify(edit self, method: FunctionId) -> List<Finding> {
 // each object once, nearest first, and keeps one finding for each declared field.
 fn Classifier.walk_group(edit self, take start: Visit) -> List<Finding> {
   group = @groups[start.spot.type_id]
-  var queue = Deque<Visit>(), entered = Set<(FunctionId, Source, Bool)>()
+  var queue = Deque<Visit>(), entered = Set<(Copier, Source, Bool, Bool)>()
   var worst = Map<((TypeId, Text)?, Text), Finding>()
   queue.push_back(Visit { ..start, field: "", within: "", declared: none })
   while queue.pop_front() is some(visit) {
     var found = List<Finding>()
     if @groups[visit.spot.type_id] != group {
-      found = @walk_group(visit)
+      found = @walk(visit)
     } else {
       found.push(@own_finding(visit))
-      unseen = @inner_value(visit).sources.filter(source => {
-        object_of(source) is none or entered.add((visit.function, source, visit.spot.is_frozen))
+      var inner = @inner_value(visit)
+      inner.sources.retain(source => {
+        object_of(source) is none and source is not :delegated(_, _)
+          or entered.add((visit.context.copier, source, visit.spot.is_frozen, visit.is_shallow))
       })
 
-      for inner in @inner_visits(visit, Value { sources: unseen, parts: visit.value.parts }) {
-        queue.push_back(inner)
+      for same in reverse @take_delegated(visit, edit inner) { queue.push_front(same) }
+      if not visit.is_shallow {
+        for next in @inner_visits(visit, inner) { queue.push_back(next) }
       }
     }
 
@@ -97,27 +125,55 @@ fn Classifier.is_judged_whole(self, visit: Visit) -> Bool {
 fn Classifier.own_finding(self, visit: Visit) -> Finding {
   is_judged = @is_judged_whole(visit) and not sharing.is_hollow(@package, visit.spot.type_id)
   sources = visit.value.sources.keys().filter(source => is_judged or source is :absent(_))
-  judge.judge(@package, @outcomes[visit.function].heap, visit.spot, sources)
+  var finding = judge.judge(@package, @outcomes[visit.context.copier].heap, visit.spot, sources)
+  if visit.context.is_delegated and finding.verdict != :fresh {
+    finding.reason += " (in {@package.functions[visit.context.copier.function].name})"
+  }
+
+  finding
 }
 
 // The value without the sources that its own finding has settled.
 fn Classifier.inner_value(self, visit: Visit) -> Value {
   if not @is_judged_whole(visit) { return visit.value }
-  heap = @outcomes[visit.function].heap
+  heap = @outcomes[visit.context.copier].heap
   is_accepted =
     visit.spot.is_frozen or sharing.verdict_if_assigned(@package, visit.spot.type_id) == :fresh
   Value {
     sources: visit.value.sources.filter(source => match source {
       :original(_) => @is_composite(visit) and not is_accepted
+      :delegated(call, _) => not heap.spoiled.has(call.site)
       else => object_of(source) is some(id) and heap.objects[id].leak is none
     }),
   }
 }
 
+// Takes what delegated calls made out of `value`, and returns visits to that, at the same path.
+fn Classifier.take_delegated(edit self, visit: Visit, edit value: Value) -> List<Visit> {
+  if not @is_judged_whole(visit) { return [] }
+  var visits = List<Visit>()
+  for source in value.sources.keys() {
+    if source is :delegated(call, route) {
+      value.sources.swap_remove(source)
+      context = Context { copier: call.copier, is_delegated: true }
+      spot = Spot { ..visit.spot, route }
+      visits.push(Visit { ..visit, context, spot, value: @result_at(call.copier, route) })
+    } else if source is :address(Address { object: id, route: [] }) {
+      object = @outcomes[visit.context.copier].heap.objects[id]
+      if object.delegated.sources.is_empty() { continue }
+      if not object.is_patched { value.sources.swap_remove(source) }
+      is_shallow = visit.is_shallow or object.is_patched
+      visits.push(Visit { ..visit, value: object.delegated, is_shallow })
+    }
+  }
+
+  visits
+}
+
 // The visits to what's directly inside `value`, which is all or some of the visit's own.
 fn Classifier.inner_visits(self, visit: Visit, value: Value) -> List<Visit> {
   if value == Value {} { return [] }
-  heap = @outcomes[visit.function].heap
+  heap = @outcomes[visit.context.copier].heap
   outer = @package.types[visit.spot.type_id]
   var inner = List<(Step, TypeId, Value)>()
   match outer.shape {

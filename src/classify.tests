@@ -35,3 +35,4 @@ expect surprises("branches.go") == []
 expect surprises("containers.go") == []
 expect surprises("loops.go") == []
 expect surprises("calls.go") == []
+expect surprises("recursion.go") == []

@@ -27,6 +27,15 @@ pub fn in_common(first: [Fact], second: [Fact]) -> List<Fact> {
   kept + second.filter(fact => implies(first, fact) and not implies(kept, fact))
 }
 
+// The same, for why a value is empty, where the two may be about different items of one container.
+pub fn common_excuses(first: [Fact], second: [Fact]) -> List<Fact> {
+  both(in_common(first, second), in_common(of_all_items(first), of_all_items(second)))
+}
+
+fn of_all_items(known: [Fact]) -> List<Fact> {
+  map_routes(known, route => routes.map_indexes(route, _ => :all))
+}
+
 pub fn both(first: [Fact], second: [Fact]) -> List<Fact> {
   first + second.filter(fact => not implies(first, fact))
 }

@@ -4,11 +4,13 @@ part branches, calls, loops
 import ./facts { Fact }
 import ./go_source {
   Condition, Doubt, Expr, Function, FunctionId, Label, Loop, LoopKind, Package, Place, Position,
-  Site, Statement,
+  Site, Statement, TypeId,
 }
 import ./heap { Heap, Leak, Object, field_pointer }
 import ./routes { LoopId, Route }
-import ./values { Address, Extent, ObjectId, Progress, Source, Value, any_of, index_after }
+import ./values {
+  Address, Copier, Delegation, Extent, ObjectId, Progress, Source, Value, any_of, index_after,
+}
 
 // What a function returns, and the objects that that refers to.
 pub data Outcome { result: Value, heap: Heap }
@@ -24,14 +26,13 @@ type Follower {
   numbers: Set<(Int, Site)> = Set(),  // A site's number in a frame is its position here.
 }
 
-// Follows a method whose receiver is the original.
-pub fn outcome_of(package: Package, id: FunctionId) -> Outcome {
-  function = package.functions[id]
+pub fn outcome_of(package: Package, copier: Copier) -> Outcome {
+  function = package.functions[copier.function]
   var follower = Follower { package, here: function.position }
   other = Value.of(:foreign(Doubt { position: function.position, reason: "a parameter" }))
   var arguments = List.filled(function.parameters.size, other)
-  arguments[0] = Value.of(:original([]))
-  result = follower.enter(id, arguments)
+  arguments[copier.parameter] = Value.of(:original([]))
+  result = follower.enter(copier.function, arguments)
 
   // A function that always panics makes no copy to find fault with, but that isn't a pass.
   if not follower.state.is_reached {
@@ -39,6 +40,7 @@ pub fn outcome_of(package: Package, id: FunctionId) -> Outcome {
     return Outcome { result: Value.of(:unknown(doubt)), heap: Heap {} }
   }
 
+  follower.state.heap.sweep(0, result, function.position)
   Outcome { result, heap: follower.state.heap }
 }
 
@@ -102,14 +104,14 @@ fn Follower.locate(edit self, place: Place) -> Value {
     :local(site) => @variable(site)
     :temporary(site, initial) => @declare(site, @value(initial))
     :global(doubt) => Value.of(:foreign(doubt))
-    :target(pointer) => @value(pointer)
+    :target(pointer) => @opened(pointer)
     :member(owner, name) => field_pointer(@locate(owner), name)
     :slice_item(list, index) => {
-      (container, at) = (@value(list), @value(index))
+      (container, at) = (@opened(list), @value(index))
       @state.heap.item_pointer(container, extent => heap.index_in(extent, at))
     }
     :map_item(map, key) => {
-      (container, at) = (@value(map), @value(key))
+      (container, at) = (@opened(map), @value(key))
       @state.heap.map_item_pointer(container, at)
     }
   }
@@ -117,7 +119,7 @@ fn Follower.locate(edit self, place: Place) -> Value {
 
 fn Follower.locate_to_write(edit self, place: Place) -> Value {
   :map_item(map, key) = place else return @locate(place)
-  container = @value(map)
+  container = @opened(map)
   @add_key(container, @value(key))
 }
 
@@ -172,21 +174,21 @@ fn Follower.value(edit self, expr: Expr) -> Value {
     }
     :slice_of_array(array, length) => heap.slice_of_array(@locate(array), length)
     :reslice(list, low, high) => {
-      (whole, start, end) = (@value(list), @value(low), high.map(bound => @value(bound)))
+      (whole, start, end) = (@opened(list), @value(low), high.map(bound => @value(bound)))
       @state.heap.reslice(whole, start, end)
     }
     :append(site, list, more) => {
-      (before, added) = (@value(list), @value(more))
+      (before, added) = (@opened(list), @opened(more))
       spare = @object_id(site)
       @state.heap.append(before, added, spare, @here)
     }
     :copy_items(to, from) => {
-      (target, source) = (@value(to), @value(from))
+      (target, source) = (@opened(to), @opened(from))
       @state.heap.copy_items(target, source, @here)
       Value.of(:computed)
     }
     :remove_items(container) => {
-      emptied = @value(container)
+      emptied = @opened(container)
       @state.heap.remove_items(emptied, Doubt {
         position: @here,
         reason: "which items are removed",

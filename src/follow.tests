@@ -9,7 +9,7 @@ fn copy_made_by(body: Str) -> Value {
     """
 
   package = GoSource.load([SourceFile { name: "doc.go", text: copy code.bytes }], ["Clone"])
-  outcome = outcome_of(package, 0)
+  outcome = outcome_of(package, Copier { function: 0 })
   outcome.heap.load(outcome.result)
 }
 

@@ -14,9 +14,18 @@ pub data Object {
   content: Value,
   extent: Extent? = none,  // how much it holds, if it was made to be a slice's array
   leak: Leak? = none,
+
+  // If this stands for what a delegated call's result points to, these are that result, and whether
+  // the caller has written to it since.
+  delegated: Value = Value {},
+  is_patched: Bool = false,
 }
 
-pub data Heap { objects: Map<ObjectId, Object> = Map() }
+pub data Heap {
+  objects: Map<ObjectId, Object> = Map(),
+  // the sites of the delegated calls whose results may have changed
+  spoiled: Map<Int, Doubt> = Map(),
+}
 
 // The object of the method's own that a source refers to.
 pub fn object_of(source: Source) -> ObjectId? {
@@ -30,6 +39,7 @@ pub fn Heap.load(self, pointer: Value) -> Value {
   any_of(pointer.sources.map(source => match source {
     :original(route) => Value.of(:original(route + [:target]))
     :into_original(route) => Value.of(:original(route))
+    :delegated(call, route) => Value.of(:delegated(call, route + [:target]))
     :address(address) => {
       object = @objects[address.object]
       value = object.content.at(address.route)
@@ -61,7 +71,9 @@ pub fn Heap.store(edit self, pointer: Value, value: Value, here: Position) {
 
   for source in pointer.sources {
     if source is :address(address) {
-      @objects[address.object].content.write(address.route, value, reach, here)
+      edit object = @objects[address.object]
+      object.content.write(address.route, value, reach, here)
+      if not object.delegated.sources.is_empty() { object.is_patched = true }
     }
 
     if @leak_through(source, here) is some(leak) { @let_out(value, leak) }
@@ -82,7 +94,17 @@ fn Heap.leak_through(self, pointer: Source, here: Position) -> Leak? {
 
 // Marks all that can be reached from a value as leaked.
 pub fn Heap.let_out(edit self, value: Value, leak: Leak) {
-  for id in @reachable(objects_in(value)) { @objects[id].add_leak(leak) }
+  @spoil(value, leak.doubt)
+  for id in @reachable(objects_in(value)) {
+    @objects[id].add_leak(leak)
+    @spoil(@objects[id].content, leak.doubt)
+  }
+}
+
+pub fn Heap.spoil(edit self, value: Value, doubt: Doubt) {
+  for source in value.all_sources() {
+    if source is :delegated(call, _) { _ = @spoiled.get_or_insert(call.site, doubt) }
+  }
 }
 
 fn Object.add_leak(edit self, leak: Leak) {
@@ -106,10 +128,14 @@ pub fn Heap.join(edit self, mine: [Fact], other: Heap, theirs: [Fact]) {
   for id, object in other.objects {
     if not @objects.has(id) { @objects.get_or_insert(id, object).assume(theirs) }
   }
+
+  for site, doubt in other.spoiled { _ = @spoiled.get_or_insert(site, doubt) }
 }
 
 fn Object.join(edit self, mine: [Fact], other: Object, theirs: [Fact]) {
   @content = @content.join(mine, other.content, theirs)
+  @delegated = @delegated.either(other.delegated)
+  @is_patched = @is_patched or other.is_patched
   if @extent != other.extent { @extent = :unsure }
   if other.leak is some(leak) { @add_leak(leak) }
 }
@@ -118,14 +144,21 @@ fn Object.assume(edit self, known: [Fact]) { @content = @content.join(known, Val
 
 // Drops the objects that nothing refers to, apart from the first `older`. Objects stay in the order
 // that they were made, so those are the ones from before a loop or a call.
-pub fn Heap.sweep(edit self, older: Size, result: Value = Value {}) {
+pub fn Heap.sweep(edit self, older: Size, result: Value, here: Position) {
   live = @reachable(@objects.keys()[..older] + objects_in(result))
+
+  // Such a write may have gone to the original, or be seen through another part of the result.
+  for id, object in @objects.filter((id, object) => object.is_patched and not live.has(id)) {
+    doubt = Doubt { position: here, reason: "a write to a copy that's then dropped" }
+    @let_out(Value.of(:address(Address { object: id })).either(object.delegated), Leak { doubt })
+  }
+
   @objects.retain((id, _) => live.has(id))
 }
 
 // Ends an iteration. What it made joins what earlier ones did, so that the next can make its own.
-pub fn Heap.age(edit self, older: Size) {
-  @sweep(older)
+pub fn Heap.age(edit self, older: Size, here: Position) {
+  @sweep(older, Value {}, here)
   young = Set.of(@objects.keys()[older..].filter(id => not id.is_many))
   for id in young {
     object = @objects.swap_remove(id) else panic("it's one of the keys")
@@ -146,6 +179,7 @@ pub fn Heap.age(edit self, older: Size) {
 pub fn Heap.map_routes(edit self, change: fn(Route) -> Route) {
   for _, edit object in @objects {
     object.content = object.content.map_sources(source => source.map_routes(change))
+    object.delegated = object.delegated.map_sources(source => source.map_routes(change))
     object.extent = object.extent.map(extent => extent.map_route(change))
   }
 }

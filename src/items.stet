@@ -76,6 +76,7 @@ pub fn Source.map_routes(self, change: fn(Route) -> Route) -> Source {
     :into_original(route) => :into_original(change(route))
     :window(route, extent) => :window(change(route), extent.map_route(change))
     :list(address, extent) => :list(address, extent.map_route(change))
+    :delegated(call, route) => :delegated(Delegation { ..call, origin: change(call.origin) }, route)
     :computed | :position(_, _) | :address(_) | :function(_) | :foreign(_) | :unknown(_) => self
   }
 }

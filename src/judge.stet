@@ -63,6 +63,8 @@ fn judge_source(
     :original(_) if if_assigned == :unknown =>
       found(:unknown, "the copy has the original's {name}, which may hold anything")
     :original(route) if routes.is_partial(route) => found(:unknown, only_some)
+    :delegated(call, _) if heap.spoiled.get(call.site) is some(doubt) => doubted(doubt)
+    :delegated(call, _) if routes.is_partial(call.origin) => found(:unknown, only_some)
     :list(_, :part) => found(:unknown, only_some)
     :into_original(_) if not spot.is_frozen => found(:shared, "it points into the original")
     :foreign(doubt) if if_assigned != :fresh => doubted(doubt)
@@ -92,5 +94,9 @@ fn misplaced(spot: Spot, sources: [Source]) -> Finding? {
 }
 
 fn origin(source: Source) -> Route? {
-  if source is :original(route) { route } else { none }
+  match source {
+    :original(route) => route
+    :delegated(call, route) => call.origin + route
+    else => none
+  }
 }

@@ -41,7 +41,7 @@ fn Follower.run_passes(edit self, each: Loop, loop_id: LoopId, extent: Extent) -
     if @state.is_reached {
       if @extent_of(each.kind) != extent and each.kind is :counted(_, _) { is_complete = false }
       @state.advance(loop_id, if pass == 1 { :first_iteration_ended } else { :iteration_ended })
-      @state.heap.age(older)
+      @state.heap.age(older, @here)
     }
 
     if pass > exact_passes {
@@ -81,7 +81,7 @@ fn Follower.begin_iteration(edit self, kind: LoopKind, loop_id: LoopId, extent: 
     :keyed(_, key) if extent is :of_original(route) =>
       _ = @declare(key, Value.of(:original(route + [:key(:current(loop_id))])))
     :keyed(map, key) => {
-      keys = heap.entry_pointer(@value(map), :key(:unsure))
+      keys = heap.entry_pointer(@opened(map), :key(:unsure))
       _ = @declare(key, @state.heap.load(keys))
     }
   }

@@ -15,6 +15,12 @@ pub data Address { object: ObjectId, route: Route = [] }
 
 pub fn Address.then(self, step: Step) -> Address { Address { ..self, route: @route + [step] } }
 
+// A function, and the parameter that it's given the original in.
+pub data Copier { function: FunctionId, parameter: Size = 0 }
+
+// A call that isn't entered. What the copier does to any original is found separately, just once.
+pub data Delegation { site: Int, copier: Copier, origin: Route }
+
 // The length of a slice.
 pub type Extent =
   | fixed(Int)
@@ -26,16 +32,17 @@ pub fn Extent.is_sure(self) -> Bool { self is :fixed(_) | :of_original(_) }
 
 // One thing that a value may be.
 pub type Source =
-  | zero(known: List<Fact>)    // nil or empty, on paths where all of these facts hold
-  | absent(known: List<Fact>)  // the items of a container that has none, on such paths
-  | computed                   // a number, a bool or a string that was worked out
-  | count(Extent)              // a number that may be a length
-  | position(LoopId, Extent)   // the index of a loop that counts up to that length
-  | original(Route)            // the very value that the original has there
-  | into_original(Route)       // a pointer to that place in the original
-  | window(Route, Extent)      // a slice over the items that the original has there
-  | address(Address)           // a pointer or a map
-  | list(Address, Extent)      // a slice
+  | zero(known: List<Fact>)       // nil or empty, on paths where all of these facts hold
+  | absent(known: List<Fact>)     // the items of a container that has none, on such paths
+  | computed                      // a number, a bool or a string that was worked out
+  | count(Extent)                 // a number that may be a length
+  | position(LoopId, Extent)      // the index of a loop that counts up to that length
+  | original(Route)               // the very value that the original has there
+  | into_original(Route)          // a pointer to that place in the original
+  | window(Route, Extent)         // a slice over the items that the original has there
+  | address(Address)              // a pointer or a map
+  | list(Address, Extent)         // a slice
+  | delegated(Delegation, Route)  // what the result of that call has there
   | function(FunctionId)
   | foreign(Doubt)  // It's been set, but by code that isn't followed.
   | unknown(Doubt)  // It may not even have been set.
@@ -57,6 +64,7 @@ pub fn Value.holding(take items: Value) -> Value {
 fn Source.inner(self, step: Step) -> Source? {
   match self {
     :original(route) => :original(route + [step])
+    :delegated(call, route) => :delegated(call, route + [step])
     :foreign(doubt) => :unknown(doubt)
     :absent(_) => none
     else => self
@@ -165,8 +173,8 @@ fn tidied(sources: [Source]) -> Set<Source> {
   var kept = Set<Source>(), zero: List<Fact>? = none, absent: List<Fact>? = none
   for source in sources {
     match source {
-      :zero(known) => zero = facts.in_common(zero else known, known)
-      :absent(known) => absent = facts.in_common(absent else known, known)
+      :zero(known) => zero = merged(zero, known)
+      :absent(known) => absent = merged(absent, known)
       else => kept.add(source)
     }
   }
@@ -192,6 +200,14 @@ pub fn Value.all_sources(self) -> List<Source> {
   var found = @sources.keys()
   for _, part in @parts { found.append(part.all_sources()) }
   found
+}
+
+fn merged(earlier: List<Fact>?, known: [Fact]) -> List<Fact> {
+  if earlier is some(first) and first != known {
+    facts.common_excuses(first, known)
+  } else {
+    copy known
+  }
 }
 
 // How sure it is that a write reaches the value.

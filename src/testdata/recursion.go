@@ -1,0 +1,148 @@
+package recursion
+
+type Node struct {
+	Tags        []string
+	Left, Right *Node
+}
+
+// want: nothing
+func (n *Node) Clone() *Node {
+	if n == nil {
+		return nil
+	}
+	return &Node{append([]string(nil), n.Tags...), n.Left.Clone(), n.Right.Clone()}
+}
+
+// want: .Tags shared
+func (n *Node) Sharing() *Node {
+	if n == nil {
+		return nil
+	}
+	return &Node{n.Tags, n.Left.Sharing(), n.Right.Sharing()}
+}
+
+// want: .Right omitted
+func (n *Node) Lopsided() *Node {
+	return &Node{Tags: append([]string(nil), n.Tags...), Left: n.Left.Lopsided()}
+}
+
+// want: .Right omitted
+func (n *Node) Mirrored() *Node {
+	return &Node{append([]string(nil), n.Tags...), n.Left.Clone(), n.Left.Clone()}
+}
+
+// want: .Left.Tags shared
+func (n *Node) OnlyTheRoot() *Node {
+	return &Node{append([]string(nil), n.Tags...), n.Left.Sharing(), n.Right.Sharing()}
+}
+
+// want: unknown
+func (n *Node) Forever() *Node { return n.Forever() }
+
+// want: .Left unknown
+func (n *Node) ReachesInside() *Node {
+	c := &Node{append([]string(nil), n.Tags...), n.Left.Clone(), n.Right.Clone()}
+	c.Left.Left.Tags = n.Tags
+	return c
+}
+
+func (n *Node) itself() *Node { return n }
+
+// want: .Left shared, .Right.Tags shared
+func (n *Node) NotACopier() *Node {
+	right := *n.Right.itself()
+	right.Right = n.Right.Right.Clone()
+	return &Node{append([]string(nil), n.Tags...), n.Left.itself(), &right}
+}
+
+// want: unknown
+func (n *Node) LinksTheOriginal() *Node {
+	c := n.Clone()
+	n.Left.itself().Right = c
+	return c
+}
+
+type Doc struct{ Body, Trash *Node }
+
+// want: .Body.Tags shared, .Trash.Tags shared
+func (d Doc) Both() Doc { return Doc{d.Body.Sharing(), d.Trash.Sharing()} }
+
+// want: nothing
+func (d Doc) Mended() Doc {
+	body := d.Body.Clone()
+	body.Tags = append([]string(nil), d.Body.Tags...)
+	return Doc{body, d.Trash.Clone()}
+}
+
+// want: .Body.Tags shared
+func (d Doc) Spoiled() Doc {
+	body := d.Body.Clone()
+	body.Tags = d.Body.Tags
+	return Doc{body, d.Trash.Clone()}
+}
+
+type Tree struct {
+	Parent   *Tree
+	Children []*Tree
+}
+
+// The copy of the tree's root is left with no parent.
+//
+// want: .Parent omitted
+func (t *Tree) Relinked() *Tree {
+	c := &Tree{}
+	for _, child := range t.Children {
+		copied := child.Relinked()
+		copied.Parent = c
+		c.Children = append(c.Children, copied)
+	}
+	return c
+}
+
+type Section struct {
+	Marks map[string]int
+	Items []Item
+}
+
+type Item struct {
+	Sections []Section
+	Notes    []string
+}
+
+func copySections(sections []Section, depth int) (copies []Section) {
+	for _, s := range sections {
+		c := Section{Marks: s.Marks}
+		for _, item := range s.Items {
+			c.Items = append(c.Items, Item{Sections: copySections(item.Sections, depth+1)})
+		}
+		copies = append(copies, c)
+	}
+	return copies
+}
+
+// want: .Sections[].Marks shared, .Sections[].Items[].Notes omitted
+func (i Item) Mutual() Item {
+	return Item{copySections(i.Sections, 0), append([]string(nil), i.Notes...)}
+}
+
+type Outline struct{ Entries []Outline }
+
+// want: nothing
+func (o *Outline) ByValue() *Outline {
+	c := new(Outline)
+	for _, entry := range o.Entries {
+		c.Entries = append(c.Entries, *entry.ByValue())
+	}
+	return c
+}
+
+type Nest []Nest
+
+// want: nothing
+func (n Nest) Bare() Nest {
+	c := make(Nest, len(n))
+	for i := range n {
+		c[i] = n[i].Bare()
+	}
+	return c
+}
