@@ -48,6 +48,12 @@ fn Follower.split(edit self, condition: Condition) -> State {
       if_positive = @split_at_zero(if is_length { value } else { Value.of(:computed) })
       replace(edit @state, if_positive)
     }
+    :holds(operand, type_id) => {
+      (may_hold, may_not) = heap.may_hold(@value(operand), type_id)
+      otherwise = State { ..@state, is_reached: @state.is_reached and may_not }
+      if not may_hold { @state.is_reached = false }
+      otherwise
+    }
     :negation(inner) => {
       if_false = @split(inner)
       replace(edit @state, if_false)
@@ -74,7 +80,7 @@ fn Follower.split_at_zero(edit self, value: Value) -> State {
 }
 
 fn may_be_zero(source: Source) -> Bool {
-  source is not :address(_) | :into_original(_) | :count(:fixed(_)) | :function(_)
+  source is not :address(_) | :into_original(_) | :count(:fixed(_)) | :boxed(_, _) | :function(_)
 }
 
 fn facts_if_zero(source: Source) -> List<Fact> {

@@ -56,7 +56,7 @@ fn looks_like_copier(package: Package, function: Function) -> Bool {
   copied = without_pointer(package, result.type_id)
   match package.types[copied].shape {
     :record(_) => copied == without_pointer(package, parameter.type_id)
-    :interface => true
+    :interface(_) => true
     else => false
   }
 }
@@ -73,8 +73,7 @@ fn Follower.origins(self, argument: Value, sees_variables: Bool) -> List<Route>?
   for source in argument.sources {
     match source {
       :zero(_) => {}
-      :original(route) | :into_original(route) if not routes.text(route).is_empty() =>
-        found.push(route)
+      :original(route) | :into_original(route) if not routes.is_whole(route) => found.push(route)
       :address(_) if sees_variables =>
         found.append(try @origins(@state.heap.load(Value.of(source)), false))
       else => return none

@@ -1,7 +1,7 @@
 // Walks a copy method's result beside its type, and gives every field a verdict.
 import ./follow { Outcome }
 import ./go_source { FunctionId, Package, TypeId }
-import ./heap { entry_pointer, object_of }
+import ./heap { Heap, entry_pointer, object_of }
 import ./judge { Spot }
 import ./report { Finding }
 import ./routes { Step }
@@ -48,7 +48,21 @@ fn Classifier.result_at(edit self, copier: Copier, route: [Step]) -> Value {
   outcome = @outcomes.get_or_insert_by(copier, () => follow.outcome_of(package, copier))
   var value = copy outcome.result
   for step in route {
-    value = if step is :target { outcome.heap.load(value) } else { value.at([step]) }
+    value = match step {
+      :target => outcome.heap.load(value)
+      :holding(name) => held_as(package, outcome.heap, value, name)
+      else => value.at([step])
+    }
+  }
+
+  value
+}
+
+// Two functions may each declare a type with this name, so it's what either would give.
+fn held_as(package: Package, heap: Heap, interface: Value, name: Str) -> Value {
+  var value = Value {}
+  for type_id, each in package.types {
+    if each.name == name { value = value.either(heap.unbox(interface, type_id, name)) }
   }
 
   value
@@ -118,8 +132,7 @@ fn Classifier.is_composite(self, visit: Visit) -> Bool {
 // A struct that's wholly omitted or unknown gets one finding, and not one for each of its fields.
 // The copy itself is always taken apart.
 fn Classifier.is_judged_whole(self, visit: Visit) -> Bool {
-  not @is_composite(visit)
-    or visit.value.parts.is_empty() and not routes.text(visit.spot.route).is_empty()
+  not @is_composite(visit) or visit.value.parts.is_empty() and not routes.is_whole(visit.spot.route)
 }
 
 fn Classifier.own_finding(self, visit: Visit) -> Finding {
@@ -142,7 +155,7 @@ fn Classifier.inner_value(self, visit: Visit) -> Value {
   Value {
     sources: visit.value.sources.filter(source => match source {
       :original(_) => @is_composite(visit) and not is_accepted
-      :delegated(call, _) => not heap.spoiled.has(call.site)
+      :delegated(call, route) => not heap.spoiled.has(call.site) and not route.has(:somewhere)
       else => object_of(source) is some(id) and heap.objects[id].leak is none
     }),
   }
@@ -186,7 +199,13 @@ fn Classifier.inner_visits(self, visit: Visit, value: Value) -> List<Visit> {
     :map(key, item) => for (step, type_id) in [(Step.key(:all), key), (Step.item(:all), item)] {
       inner.push((step, type_id, heap.load(entry_pointer(value, step))))
     }
-    :scalar | :channel | :function | :interface | :parameter => {}
+    :interface(holds) => for type_id in holds.boxed {
+      name = @package.types[type_id].name
+      if value.sources.any(source => source is :boxed(held, _) and held == type_id) {
+        inner.push((:holding(name), type_id, heap.unbox(value, type_id, name)))
+      }
+    }
+    :scalar | :channel | :function | :parameter => {}
   }
 
   inner.map(((step, type_id, content)) => visit.after(step, type_id, content, outer.is_immutable))
@@ -194,7 +213,10 @@ fn Classifier.inner_visits(self, visit: Visit, value: Value) -> List<Visit> {
 
 fn Visit.after(self, step: Step, type_id: TypeId, take value: Value, freezes: Bool) -> Visit {
   spot = Spot { type_id, route: @spot.route + [step], is_frozen: @spot.is_frozen or freezes }
-  var next = Visit { ..self, spot, value, within: @within + routes.text([step]) }
+  var next = Visit { ..self, spot, value }
+
+  // If the method returns an interface, its paths still begin at its own type.
+  if @context.is_delegated or not routes.is_whole(spot.route) { next.within += routes.text([step]) }
   if step is :field(name) {
     next.field += replace(edit next.within, "")
     next.declared = (@spot.type_id, name)

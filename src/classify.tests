@@ -36,3 +36,4 @@ expect surprises("containers.go") == []
 expect surprises("loops.go") == []
 expect surprises("calls.go") == []
 expect surprises("recursion.go") == []
+expect surprises("interfaces.go") == []

@@ -196,6 +196,14 @@ fn Follower.value(edit self, expr: Expr) -> Value {
 
       Value {}
     }
+    :box(site, type_id, held) => {
+      content = @value(held)
+      Value.of(:boxed(type_id, @allocate(site, Object { content })))
+    }
+    :unbox(operand, type_id, or_zero) => {
+      boxed = @value(operand)
+      @state.heap.unbox(boxed, type_id, @package.types[type_id].name, or_zero)
+    }
     :function(id) => Value.of(:function(id))
     :call(site, callee, arguments) => {
       (called, given) = (@value(callee), @values(arguments))

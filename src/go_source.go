@@ -5,6 +5,7 @@ import (
 	"go/ast"
 	"go/token"
 	"go/types"
+	"maps"
 	"slices"
 	"strconv"
 	"strings"
@@ -30,6 +31,7 @@ func Load(files []SourceFile, methodNames []string) (Package, error) {
 		typeIDs:     map[types.Type]Int{},
 		typesByName: map[string][]types.Type{},
 		functionIDs: map[functionKey]Int{},
+		boxed:       map[Int]bool{},
 	}
 	for _, declaration := range source.Functions {
 		isWanted := func(name string) bool { return strings.EqualFold(name, declaration.Name.Name) }
@@ -37,6 +39,7 @@ func Load(files []SourceFile, methodNames []string) (Package, error) {
 			d.addMethod(source.Defs[declaration.Name].(*types.Func))
 		}
 	}
+	d.describeInterfaces()
 	return d.out, nil
 }
 
@@ -47,6 +50,8 @@ type describer struct {
 	typeIDs     map[types.Type]Int
 	typesByName map[string][]types.Type
 	functionIDs map[functionKey]Int
+	described   []types.Type // by their ids
+	boxed       map[Int]bool
 	lastNumber  Int
 }
 
@@ -88,6 +93,7 @@ func (d *describer) typeID(t types.Type) Int {
 	id := len(d.out.Types)
 	d.typeIDs[t] = id
 	d.typesByName[name] = append(d.typesByName[name], t)
+	d.described = append(d.described, t)
 	d.out.Types = append(d.out.Types, Type{Name: name, IsImmutable: d.source.IsImmutable(t)})
 	shape := d.shape(t)
 	d.out.Types[id].Shape = shape
@@ -122,9 +128,31 @@ func (d *describer) shape(t types.Type) Shape {
 	case *types.Signature:
 		return ShapeFunction{}
 	case *types.Interface:
-		return ShapeInterface{}
+		return ShapeInterface{} // describeInterfaces fills this in.
 	}
 	panic("no value has the type " + t.String())
+}
+
+// describeInterfaces comes last, when all that the functions put in interfaces is known.
+func (d *describer) describeInterfaces() {
+	boxed := slices.Sorted(maps.Keys(d.boxed))
+	for id := 0; id < len(d.described); id++ { // Describing the implementers may add more.
+		t := d.described[id]
+		if !checked.IsInterface(t) {
+			continue
+		}
+		implementers, isOpen := d.source.Implementers(t)
+		holds := Holdings{IsOpen: isOpen}
+		for _, each := range implementers {
+			holds.Implementers = append(holds.Implementers, d.typeID(each))
+		}
+		for _, each := range boxed {
+			if types.AssignableTo(d.described[each], t) {
+				holds.Boxed = append(holds.Boxed, each)
+			}
+		}
+		d.out.Types[id].Shape = ShapeInterface{holds}
+	}
 }
 
 // ---- Functions
@@ -266,7 +294,7 @@ func (l *lowerer) statement(s ast.Stmt) []Statement {
 		return []Statement{l.at(s, ActionLeave{l.jumpLabel(s)})}
 	case *ast.LabeledStmt:
 		return l.breakableStatement(s.Stmt, s.Label.Name)
-	case *ast.SwitchStmt, *ast.ForStmt, *ast.RangeStmt:
+	case *ast.SwitchStmt, *ast.TypeSwitchStmt, *ast.ForStmt, *ast.RangeStmt:
 		return l.breakableStatement(s, "")
 	}
 	panic(l.doubt(s, "a defer, go, select or send statement"))
@@ -284,6 +312,8 @@ func (l *lowerer) breakableStatement(s ast.Stmt, name string) []Statement {
 	switch s := s.(type) {
 	case *ast.SwitchStmt:
 		return inside(func() []Statement { return l.switchStatement(s) })
+	case *ast.TypeSwitchStmt:
+		return inside(func() []Statement { return l.typeSwitch(s) })
 	case *ast.ForStmt:
 		labels.continueLabel = l.newNumber()
 		return inside(func() []Statement { return l.forStatement(s, labels) })
@@ -624,7 +654,13 @@ func (l *lowerer) tuple(e ast.Expr) Expr {
 	if _, isCall := ast.Unparen(e).(*ast.CallExpr); isCall {
 		return l.expr(e)
 	}
-	return ExprRecord{[]Member{{"0", l.expr(e)}, {"1", ExprComputed{}}}}
+	var value Expr
+	if assertion, isAssertion := ast.Unparen(e).(*ast.TypeAssertExpr); isAssertion {
+		value = l.assertion(assertion, true)
+	} else {
+		value = l.expr(e)
+	}
+	return ExprRecord{[]Member{{"0", value}, {"1", ExprComputed{}}}}
 }
 
 func (l *lowerer) valueAs(e ast.Expr, wanted types.Type) Expr {
@@ -639,7 +675,10 @@ func (l *lowerer) convert(node ast.Node, value Expr, from, to types.Type) Expr {
 	if to == nil || !checked.IsInterface(to) || checked.IsInterface(from) {
 		return value
 	}
-	return l.unfollowed(node, "a value that's put in an interface", value)
+	if checked.IsParameter(from) {
+		return l.unfollowed(node, "a type parameter that's put in an interface", value)
+	}
+	return l.box(value, types.Default(from))
 }
 
 func (l *lowerer) unfollowed(node ast.Node, reason string, operands ...Expr) Expr {
@@ -675,6 +714,8 @@ func (l *lowerer) expr(e ast.Expr) Expr {
 			return ExprTest{l.condition(e)}
 		}
 		return ExprComputed{l.exprs(e.X, e.Y)}
+	case *ast.TypeAssertExpr:
+		return l.assertion(e, false)
 	case *ast.SliceExpr:
 		return l.reslice(e)
 	case *ast.CallExpr:
@@ -781,8 +822,11 @@ func (l *lowerer) method(node ast.Node, place Place, t types.Type, name string) 
 	found, indexes, _ := types.LookupFieldOrMethod(t, true, l.source.Root, name)
 	method := found.(*types.Func)
 	place, t = members(place, t, indexes[:len(indexes)-1])
-	if types.IsInterface(t) {
-		return l.unfollowed(node, "a call through an interface"), ExprContent{place}
+	if checked.IsParameter(t) {
+		return l.unfollowed(node, "a method of a type parameter"), ExprContent{place}
+	}
+	if checked.IsInterface(t) {
+		return ExprFunction{l.forwarder(node, t, name)}, ExprContent{place}
 	}
 
 	place, _ = throughPointer(place, t)
@@ -801,13 +845,17 @@ func (l *lowerer) forwarder(node ast.Node, t types.Type, name string) Int {
 	signature := types.NewSignatureType(receiver, nil, nil, method.Params(), method.Results(), method.Variadic())
 	key := functionKey{name, strconv.Itoa(l.typeID(t))}
 	return l.functionID(key, l.source.Name(checked.WithoutPointer(t))+"."+name, node.Pos(), signature, func(l *lowerer) Statement {
-		return l.block(node, l.returnLabel, l.forward(node, PlaceLocal{l.site(receiver)}, t, name))
+		place := PlaceLocal{l.site(receiver)}
+		if checked.IsInterface(t) {
+			return l.block(node, l.returnLabel, l.dispatch(node, ExprContent{place}, t, name))
+		}
+		callee, passed := l.method(node, place, t, name)
+		return l.block(node, l.returnLabel, l.forward(node, callee, passed))
 	})
 }
 
 // forward passes the function's parameters on to a method, and returns its results.
-func (l *lowerer) forward(node ast.Node, place Place, t types.Type, name string) []Statement {
-	callee, receiver := l.method(node, place, t, name)
+func (l *lowerer) forward(node ast.Node, callee, receiver Expr) []Statement {
 	call := ExprCall{l.newNumber(), callee, []Expr{receiver}}
 	for _, parameter := range l.function.Parameters[1:] {
 		call.Arguments = append(call.Arguments, ExprContent{PlaceLocal{parameter.Site}})
@@ -837,6 +885,98 @@ func (l *lowerer) functionLiteral(e *ast.FuncLit) Expr {
 	return ExprFunction{l.functionID(functionKey{source: e}, "a function literal", e.Pos(), l.typeOf(e).(*types.Signature), func(l *lowerer) Statement {
 		return l.block(e, l.returnLabel, l.statements(e.Body.List))
 	})}
+}
+
+// ---- Interfaces
+
+func (l *lowerer) box(value Expr, t types.Type) Expr {
+	l.boxed[l.typeID(t)] = true
+	return ExprBox{l.newNumber(), l.typeID(t), value}
+}
+
+func (l *lowerer) assertion(e *ast.TypeAssertExpr, orZero bool) Expr {
+	t := l.typeOf(e.Type)
+	if !types.IsInterface(t) {
+		return ExprUnbox{l.expr(e.X), l.typeID(t), orZero}
+	}
+	if checked.IsInterface(t) && !orZero {
+		return l.expr(e.X)
+	}
+	return l.unfollowed(e, "a test for an interface or a type parameter", l.expr(e.X))
+}
+
+// dispatch calls the method of whichever type an interface holds.
+func (l *lowerer) dispatch(node ast.Node, value Expr, t types.Type, name string) (lowered []Statement) {
+	implementers, isOpen := l.source.Implementers(t)
+	for _, each := range implementers {
+		callee, receiver := l.method(node, l.temporary(ExprUnbox{value, l.typeID(each), false}), each, name)
+		lowered = append(lowered, l.at(node, ActionBranch{ConditionHolds{value, l.typeID(each)}, l.forward(node, callee, receiver), nil}))
+	}
+	if isOpen {
+		return append(lowered, l.forward(node, l.unfollowed(node, "a call through an interface"), value)...)
+	}
+	return append(lowered, l.at(node, ActionStop{}))
+}
+
+// typeSwitch lowers a clause once for each type that it takes, so that `return x` is judged by the
+// type that x holds there.
+func (l *lowerer) typeSwitch(s *ast.TypeSwitchStmt) []Statement {
+	subject := checked.Subject(s)
+	held := PlaceLocal{l.newNumber()}
+	value := ExprContent{held}
+	lowered := append(l.statement(s.Init), l.at(s, ActionDeclare{held.Site, l.expr(subject)}))
+
+	// `t` is nil if the clause doesn't show which type is held.
+	body := func(clause *ast.CaseClause, t types.Type) (body []Statement) {
+		var bound Expr = value
+		if t != nil {
+			unboxed := ExprUnbox{value, l.typeID(t), false}
+			body = append(body, l.assignment(clause, held, l.box(unboxed, t)))
+			if variable, isLocal := l.existingPlace(subject).(PlaceLocal); isLocal {
+				body = append(body, l.assignment(clause, variable, value))
+			}
+			if len(clause.List) == 1 {
+				bound = unboxed
+			}
+		}
+		if variable := l.source.Implicits[clause]; variable != nil {
+			body = append(body, l.at(clause, ActionDeclare{l.site(variable), bound}))
+		}
+		return append(body, l.statements(clause.Body)...)
+	}
+
+	left, isOpen := l.source.Implementers(l.typeOf(subject))
+	var otherwise *ast.CaseClause
+	for _, clause := range s.Body.List {
+		clause := clause.(*ast.CaseClause)
+		if clause.List == nil {
+			otherwise = clause
+		}
+		for _, e := range clause.List {
+			switch t := l.typeOf(e); {
+			case l.source.Types[e].IsNil():
+				lowered = append(lowered, l.switchCase(e, ConditionIsZero{value}, body(clause, nil)))
+			case checked.IsParameter(t):
+				panic(l.doubt(e, "a test for a type parameter"))
+			case checked.IsInterface(t):
+				lowered = append(lowered, l.switchCase(e, ConditionIsZero{ExprComputed{}}, body(clause, nil)))
+			default:
+				lowered = append(lowered, l.switchCase(e, ConditionHolds{value, l.typeID(t)}, body(clause, t)))
+				left = slices.DeleteFunc(left, func(each types.Type) bool { return types.Identical(each, t) })
+			}
+		}
+	}
+
+	if !isOpen && (otherwise != nil || len(left) == 0) {
+		for _, t := range left {
+			lowered = append(lowered, l.switchCase(s, ConditionHolds{value, l.typeID(t)}, body(otherwise, t)))
+		}
+		lowered = append(lowered, l.at(s, ActionBranch{ConditionIsZero{value}, nil, []Statement{l.at(s, ActionStop{})}}))
+	}
+	if otherwise != nil {
+		lowered = append(lowered, body(otherwise, nil)...)
+	}
+	return lowered
 }
 
 // ---- Slices and built-in functions

@@ -36,10 +36,16 @@ pub type Shape =
   | map(key: TypeId, item: TypeId)
   | channel
   | function
-  | interface
+  | interface(holds: Holdings)
   | parameter  // a generic type's parameter
 
 pub data Field { name: Text, type_id: TypeId }
+
+pub data Holdings {
+  implementers: List<TypeId>,  // the package's types that have the interface's methods
+  is_open: Bool,               // It may hold other types too.
+  boxed: List<TypeId>,         // the types that the functions here could put in it
+}
 
 // A method that has one of the names that were asked for.
 pub data Method {
@@ -87,6 +93,7 @@ pub type LoopKind =
 pub type Condition =
   | is_zero(operand: Expr)
   | is_positive(operand: Expr)
+  | holds(operand: Expr, type_id: TypeId)
   | negation(inner: Condition)
   | conjunction(first: Condition, second: Condition)
 
@@ -117,6 +124,8 @@ pub type Expr =
   | append(site: Site, list: Expr, more: Expr)
   | copy_items(to: Expr, from: Expr)
   | remove_items(container: Expr)
+  | box(site: Site, type_id: TypeId, value: Expr)  // an interface that holds the value
+  | unbox(operand: Expr, type_id: TypeId, or_zero: Bool)
   | function(id: FunctionId)
   | call(site: Site, callee: Expr, arguments: List<Expr>)
   | after(effect: Expr, value: Expr)

@@ -1,9 +1,9 @@
 // The variables and other objects that a method has made, and reading and writing through pointers.
-part containers
+part containers, interfaces
 
 import graph
 import ./facts { Fact }
-import ./go_source { Doubt, Position }
+import ./go_source { Doubt, Position, TypeId }
 import ./routes { Index, Route, Step }
 import ./values { Address, Extent, ObjectId, Reach, Source, Value, any_of }
 
@@ -29,7 +29,11 @@ pub data Heap {
 
 // The object of the method's own that a source refers to.
 pub fn object_of(source: Source) -> ObjectId? {
-  if source is :address(address) | :list(address, _) { address.object } else { none }
+  if source is :address(address) | :list(address, _) | :boxed(_, address) {
+    address.object
+  } else {
+    none
+  }
 }
 
 fn objects_in(value: Value) -> List<ObjectId> { value.all_sources().filter_map(object_of) }

@@ -76,8 +76,15 @@ pub fn Source.map_routes(self, change: fn(Route) -> Route) -> Source {
     :into_original(route) => :into_original(change(route))
     :window(route, extent) => :window(change(route), extent.map_route(change))
     :list(address, extent) => :list(address, extent.map_route(change))
-    :delegated(call, route) => :delegated(Delegation { ..call, origin: change(call.origin) }, route)
-    :computed | :position(_, _) | :address(_) | :function(_) | :foreign(_) | :unknown(_) => self
+    :delegated(call, route) =>
+      :delegated(Delegation { ..call, origin: change(call.origin) }, change(route))
+    :computed
+      | :position(_, _)
+      | :address(_)
+      | :boxed(_, _)
+      | :function(_)
+      | :foreign(_)
+      | :unknown(_) => self
   }
 }
 
@@ -90,6 +97,7 @@ pub fn Source.map_address(self, change: fn(Address) -> Address) -> Source {
   match self {
     :address(address) => :address(change(address))
     :list(address, extent) => :list(change(address), extent)
+    :boxed(type_id, address) => :boxed(type_id, change(address))
     else => self
   }
 }

@@ -64,9 +64,13 @@ fn judge_source(
       found(:unknown, "the copy has the original's {name}, which may hold anything")
     :original(route) if routes.is_partial(route) => found(:unknown, only_some)
     :delegated(call, _) if heap.spoiled.get(call.site) is some(doubt) => doubted(doubt)
+    :delegated(_, route) if route.has(:somewhere) => found(:unknown, "can't tell which part it is")
     :delegated(call, _) if routes.is_partial(call.origin) => found(:unknown, only_some)
     :list(_, :part) => found(:unknown, only_some)
     :into_original(_) if not spot.is_frozen => found(:shared, "it points into the original")
+    :boxed(held, _)
+      if package.types[spot.type_id].shape is :interface(holds) and not holds.boxed.has(held) =>
+        found(:unknown, "it's asserted to be a {name}, which a {package.types[held].name} isn't")
     :foreign(doubt) if if_assigned != :fresh => doubted(doubt)
     :unknown(doubt) => doubted(doubt)
     else => {

@@ -5,7 +5,8 @@ pub type Step =
   | target       // what a pointer points to
   | item(Index)  // of a slice, an array or a map
   | key(Index)
-  | somewhere  // any number of steps
+  | holding(Text)  // what an interface holds, if its type has this name
+  | somewhere      // any number of steps
 
 pub type LoopId = Int
 
@@ -26,6 +27,7 @@ pub fn text(route: [Step]) -> Text {
       :target | :somewhere => ""
       :item(_) => "[]"
       :key(_) => "[key]"
+      :holding(name) => ".({name})"
     })
     .join("")
 }
@@ -33,12 +35,12 @@ pub fn text(route: [Step]) -> Text {
 // Splits a route around its last field, and returns the text before that, and its name.
 pub fn last_field(route: [Step]) -> (Text, Text)? {
   at = try route.find_last_where(step => step is :field(_))
-  (text(route[..at]), text(route[at..at + 1]))
+  (text(outline(route[..at])), text(route[at..at + 1]))
 }
 
 // The route as it's written, without its indexes or the steps that Go takes by itself.
 pub fn outline(route: [Step]) -> Route {
-  map_indexes(route.filter(step => step is not :target), _ => :all)
+  map_indexes(route.filter(step => step is not :target | :holding(_)), _ => :all)
 }
 
 pub fn map_indexes(route: [Step], change: fn(Index) -> Index) -> Route {
@@ -48,6 +50,9 @@ pub fn map_indexes(route: [Step], change: fn(Index) -> Index) -> Route {
     else => step
   })
 }
+
+// Whether the route leads to the value that it starts from, and not to a part of that.
+pub fn is_whole(route: [Step]) -> Bool { route.all(step => step is :target | :holding(_)) }
 
 // Whether the route leads to just one value.
 pub fn is_definite(route: [Step]) -> Bool {

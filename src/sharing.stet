@@ -31,7 +31,37 @@ pub fn verdict_if_assigned(package: Package, type_id: TypeId) -> Verdict? {
     :record(_) | :array(_, _) => none
     :pointer(target) if package.types[target].is_immutable or is_hollow(package, target) => :fresh
     :pointer(_) | :slice(_) | :map(_, _) | :channel => :shared
-    :function | :interface | :parameter => :unknown
+    :interface(_) => verdict_on_holdings(package, type_id)
+    :function | :parameter => :unknown
+  }
+}
+
+// An interface is as safe to share as the least safe value that it may hold.
+fn verdict_on_holdings(package: Package, interface: TypeId) -> Verdict {
+  var worst = Verdict.fresh
+  for type_id in graph.reachable([interface], outer => held_by_value(package, outer)) {
+    verdict = match package.types[type_id].shape {
+      :interface(holds) => if holds.is_open and not package.types[type_id].is_immutable {
+        :unknown
+      } else {
+        :fresh
+      }
+      else => verdict_if_assigned(package, type_id) else :fresh
+    }
+
+    if verdict.rank > worst.rank { worst = verdict }
+  }
+
+  worst
+}
+
+fn held_by_value(package: Package, type_id: TypeId) -> List<TypeId> {
+  if package.types[type_id].is_immutable { return [] }
+  match package.types[type_id].shape {
+    :record(fields) => fields.map(field => field.type_id)
+    :array(item, _) => [item]
+    :interface(holds) => holds.implementers
+    else => []
   }
 }
 
@@ -50,7 +80,8 @@ pub fn recursive_groups(package: Package) -> List<u32> {
     :record(fields) => fields.map(field => field.type_id)
     :pointer(inner) | :slice(inner) | :array(inner, _) => [inner]
     :map(key, item) => [key, item]
-    :scalar | :channel | :function | :interface | :parameter => []
+    :interface(holds) => holds.boxed
+    :scalar | :channel | :function | :parameter => []
   }))
 
   holds.strongly_connected_components().labels

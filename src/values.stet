@@ -2,7 +2,7 @@
 part items
 
 import ./facts { Fact }
-import ./go_source { Doubt, FunctionId, Position }
+import ./go_source { Doubt, FunctionId, Position, TypeId }
 import ./routes { Index, LoopId, Route, Step }
 
 // A variable, or something else that the method made.
@@ -42,6 +42,7 @@ pub type Source =
   | window(Route, Extent)         // a slice over the items that the original has there
   | address(Address)              // a pointer or a map
   | list(Address, Extent)         // a slice
+  | boxed(TypeId, Address)        // an interface
   | delegated(Delegation, Route)  // what the result of that call has there
   | function(FunctionId)
   | foreign(Doubt)  // It's been set, but by code that isn't followed.
@@ -61,7 +62,7 @@ pub fn Value.holding(take items: Value) -> Value {
   Value { parts: Map.of_pairs([(:items, items)]) }
 }
 
-fn Source.inner(self, step: Step) -> Source? {
+pub fn Source.inner(self, step: Step) -> Source? {
   match self {
     :original(route) => :original(route + [step])
     :delegated(call, route) => :delegated(call, route + [step])
@@ -94,7 +95,7 @@ pub fn Value.at(self, route: [Step]) -> Value {
     :item(index) if @part_at(index) is some(part) => @part(part).filled().at(route[1..])
     :item(_) => @any_item().narrowed(:unsure).filled().at(route[1..])
     :key(_) => @part(:keys).at(route[1..])
-    :target | :somewhere => panic("an address stays inside its object")
+    :target | :holding(_) | :somewhere => panic("an address stays inside its object")
   }
 }
 
@@ -229,7 +230,7 @@ pub fn Value.write(edit self, route: [Step], take value: Value, reach: Reach, he
     :item(index) if @part_at(index) is some(current) => (current, reach)
     :item(_) => (:items, some_items)
     :key(_) => (:keys, some_items)
-    :target | :somewhere => panic("an address stays inside its object")
+    :target | :holding(_) | :somewhere => panic("an address stays inside its object")
   }
 
   if part == :items { @untrack() }

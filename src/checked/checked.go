@@ -33,6 +33,8 @@ type Package struct {
 	Functions []*ast.FuncDecl // in the order of the source
 	Bodies    map[*types.Func]*ast.BlockStmt
 	immutable map[*types.TypeName]bool
+	concrete  []types.Type
+	pointedTo map[string]bool
 }
 
 // Load returns the package, or else the messages that say why the files aren't one.
@@ -45,6 +47,7 @@ func Load(files []File) (*Package, []string) {
 			Types:      map[ast.Expr]types.TypeAndValue{},
 			Defs:       map[*ast.Ident]types.Object{},
 			Uses:       map[*ast.Ident]types.Object{},
+			Implicits:  map[ast.Node]types.Object{},
 			Selections: map[*ast.SelectorExpr]*types.Selection{},
 		},
 	}

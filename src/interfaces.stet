@@ -1,0 +1,20 @@
+// The values that interfaces hold.
+part of heap
+
+// What an interface holds, if that has this type. `or_zero` is for `v, ok := x.(T)`.
+pub fn Heap.unbox(self, value: Value, type_id: TypeId, name: Str, or_zero: Bool = false) -> Value {
+  any_of(value.sources.map(source => match source {
+    :boxed(held, address) if held == type_id => @load(Value.of(:address(address)))
+    :boxed(_, _) => if or_zero { Value.zero() } else { Value {} }
+    :zero(_) => if or_zero { Value.of(source) } else { Value {} }
+    else => Value.of(source.inner(:holding(name)) else panic("an interface isn't a container"))
+  }))
+}
+
+// Whether an interface may hold a value of this type, and whether it may not.
+pub fn may_hold(value: Value, type_id: TypeId) -> (Bool, Bool) {
+  is_ruled_out =
+    value.sources.all(source => source is :zero(_) or source is :boxed(held, _) and held != type_id)
+  is_sure = value.sources.all(source => source is :boxed(held, _) and held == type_id)
+  (not is_ruled_out, not is_sure)
+}
