@@ -37,3 +37,4 @@ expect surprises("loops.go") == []
 expect surprises("calls.go") == []
 expect surprises("recursion.go") == []
 expect surprises("interfaces.go") == []
+expect surprises("generics.go") == []

@@ -69,7 +69,7 @@ func (d *describer) position(at token.Pos) Position {
 func (d *describer) addMethod(method *types.Func) {
 	described := Method{Owner: checked.Owner(method).Obj().Name(), Name: method.Name(), Position: d.position(method.Pos())}
 	if checked.ReturnsOwnType(method) {
-		described.Function = _ptr(d.declaredFunction(method))
+		described.Function = _ptr(d.declaredMethod(method))
 	}
 	d.out.Methods = append(d.out.Methods, described)
 }
@@ -163,11 +163,20 @@ type functionKey struct {
 	types  string
 }
 
+// A heading is all of a function but its body.
+type heading struct {
+	key           functionKey
+	name          string
+	start         token.Pos
+	signature     *types.Signature // as it's declared
+	typeArguments checked.TypeArguments
+}
+
 // A lowerer reduces one function's body to Statements. At anything that it can't express without
 // hiding an effect, it panics with a Doubt, and the whole function is marked as unfollowed.
 type lowerer struct {
 	*describer
-	signature   *types.Signature
+	heading
 	function    Function
 	sites       map[types.Object]Int
 	returnLabel Int
@@ -180,13 +189,20 @@ type breakable struct {
 	breakLabel, continueLabel Int
 }
 
-func (d *describer) declaredFunction(function *types.Func) Int {
-	function = function.Origin()
-	name := function.Name()
-	if function.Signature().Recv() != nil {
-		name = checked.Owner(function).Obj().Name() + "." + name
+func (d *describer) declaredMethod(method *types.Func) Int {
+	owner, declared := checked.Owner(method), method.Origin()
+	given := checked.TypeArguments{}.ApplyToList(owner.TypeArgs())
+	return d.declaredFunction(declared, owner.Obj().Name()+"."+method.Name(), declared.Signature().RecvTypeParams(), given)
+}
+
+// A generic function is lowered once for each list of types that it's given.
+func (d *describer) declaredFunction(function *types.Func, name string, parameters *types.TypeParamList, given []types.Type) Int {
+	h := heading{key: functionKey{source: function}, name: name, start: function.Pos(), signature: function.Signature(), typeArguments: checked.TypeArguments{}}
+	for i, t := range given {
+		h.typeArguments[parameters.At(i)] = t
+		h.key.types += strconv.Itoa(d.typeID(t)) + " "
 	}
-	return d.functionID(functionKey{source: function}, name, function.Pos(), function.Signature(), func(l *lowerer) Statement {
+	return d.functionID(h, func(l *lowerer) Statement {
 		body := d.source.Bodies[function]
 		if body == nil {
 			panic(Doubt{d.position(function.Pos()), "a function with no body"})
@@ -195,21 +211,21 @@ func (d *describer) declaredFunction(function *types.Func) Int {
 	})
 }
 
-func (d *describer) functionID(key functionKey, name string, at token.Pos, signature *types.Signature, lower func(*lowerer) Statement) Int {
-	if id, isKnown := d.functionIDs[key]; isKnown {
+func (d *describer) functionID(h heading, lower func(*lowerer) Statement) Int {
+	if id, isKnown := d.functionIDs[h.key]; isKnown {
 		return id
 	}
 	id := len(d.out.Functions)
-	d.functionIDs[key] = id
+	d.functionIDs[h.key] = id
 	d.out.Functions = append(d.out.Functions, Function{})
 
-	l := &lowerer{describer: d, signature: signature, sites: map[types.Object]Int{}, returnLabel: d.newNumber()}
-	l.function.Name, l.function.Position = name, d.position(at)
-	if receiver := signature.Recv(); receiver != nil {
+	l := &lowerer{describer: d, heading: h, sites: map[types.Object]Int{}, returnLabel: d.newNumber()}
+	l.function.Name, l.function.Position = h.name, d.position(h.start)
+	if receiver := h.signature.Recv(); receiver != nil {
 		l.function.Parameters = l.variables(types.NewTuple(receiver))
 	}
-	l.function.Parameters = append(l.function.Parameters, l.variables(signature.Params())...)
-	l.function.Results = l.variables(signature.Results())
+	l.function.Parameters = append(l.function.Parameters, l.variables(h.signature.Params())...)
+	l.function.Results = l.variables(h.signature.Results())
 	l.function.Body = l.body(lower)
 	d.out.Functions[id] = l.function
 	return id
@@ -230,7 +246,7 @@ func (l *lowerer) body(lower func(*lowerer) Statement) (body Body) {
 
 func (l *lowerer) variables(tuple *types.Tuple) (variables []Variable) {
 	for i := range tuple.Len() {
-		variables = append(variables, Variable{l.site(tuple.At(i)), l.typeID(tuple.At(i).Type())})
+		variables = append(variables, Variable{l.site(tuple.At(i)), l.typeID(l.typeArguments.Apply(tuple.At(i).Type()))})
 	}
 	return variables
 }
@@ -246,7 +262,7 @@ func (l *lowerer) doubt(node ast.Node, reason string) Doubt {
 	return Doubt{l.position(node.Pos()), reason}
 }
 
-func (l *lowerer) typeOf(e ast.Expr) types.Type { return l.source.TypeOf(e) }
+func (l *lowerer) typeOf(e ast.Expr) types.Type { return l.typeArguments.Apply(l.source.TypeOf(e)) }
 
 // ---- Statements
 
@@ -375,6 +391,9 @@ func (l *lowerer) assignment(node ast.Node, place Place, value Expr) Statement {
 }
 
 func (l *lowerer) declarations(declaration *ast.GenDecl) (lowered []Statement) {
+	if declaration.Tok == token.TYPE && len(l.typeArguments) > 0 {
+		panic(l.doubt(declaration, "a type that's declared in a generic function"))
+	}
 	if declaration.Tok != token.VAR {
 		return nil
 	}
@@ -425,9 +444,9 @@ func (l *lowerer) returnStatement(s *ast.ReturnStmt) []Statement {
 	}
 	var places []Place
 	var wanted []types.Type
-	for i, result := range l.function.Results {
+	for _, result := range l.function.Results {
 		places = append(places, PlaceLocal{result.Site})
-		wanted = append(wanted, l.signature.Results().At(i).Type())
+		wanted = append(wanted, l.described[result.TypeID])
 	}
 	return []Statement{l.at(s, ActionAssign{places, l.values(s.Results, wanted)}), leave}
 }
@@ -726,7 +745,15 @@ func (l *lowerer) expr(e ast.Expr) Expr {
 		}
 		return l.call(e)
 	case *ast.Ident:
-		return ExprFunction{l.declaredFunction(l.source.Uses[e].(*types.Func))}
+		function := l.source.Uses[e].(*types.Func)
+		given := l.typeArguments.ApplyToList(l.source.Instances[e].TypeArgs)
+		return ExprFunction{l.declaredFunction(function, function.Name(), function.Signature().TypeParams(), given)}
+	case *ast.IndexListExpr:
+		return l.expr(e.X)
+	case *ast.IndexExpr:
+		if _, isGeneric := l.source.TypeOf(e.X).(*types.Signature); isGeneric {
+			return l.expr(e.X)
+		}
 	case *ast.FuncLit:
 		return l.functionLiteral(e)
 	case *ast.SelectorExpr:
@@ -746,10 +773,11 @@ func (l *lowerer) literal(e *ast.CompositeLit, t types.Type) Expr {
 	case *types.Struct:
 		var members []Member
 		for i, element := range e.Elts {
-			field := t.Field(i)
 			if pair, isPair := element.(*ast.KeyValueExpr); isPair {
-				field, element = l.source.Uses[pair.Key.(*ast.Ident)].(*types.Var), pair.Value
+				_, indexes, _ := types.LookupFieldOrMethod(t, false, l.source.Root, pair.Key.(*ast.Ident).Name)
+				i, element = indexes[0], pair.Value
 			}
+			field := t.Field(i)
 			members = append(members, Member{field.Name(), l.valueAs(element, field.Type())})
 		}
 		return ExprRecord{members}
@@ -830,7 +858,7 @@ func (l *lowerer) method(node ast.Node, place Place, t types.Type, name string) 
 	}
 
 	place, _ = throughPointer(place, t)
-	callee = ExprFunction{l.declaredFunction(method)}
+	callee = ExprFunction{l.declaredMethod(method)}
 	if _, wantsPointer := types.Unalias(method.Signature().Recv().Type()).(*types.Pointer); wantsPointer {
 		return callee, ExprAddress{place}
 	}
@@ -844,7 +872,8 @@ func (l *lowerer) forwarder(node ast.Node, t types.Type, name string) Int {
 	receiver := types.NewParam(node.Pos(), l.source.Root, "", t)
 	signature := types.NewSignatureType(receiver, nil, nil, method.Params(), method.Results(), method.Variadic())
 	key := functionKey{name, strconv.Itoa(l.typeID(t))}
-	return l.functionID(key, l.source.Name(checked.WithoutPointer(t))+"."+name, node.Pos(), signature, func(l *lowerer) Statement {
+	h := heading{key, l.source.Name(checked.WithoutPointer(t)) + "." + name, node.Pos(), signature, nil}
+	return l.functionID(h, func(l *lowerer) Statement {
 		place := PlaceLocal{l.site(receiver)}
 		if checked.IsInterface(t) {
 			return l.block(node, l.returnLabel, l.dispatch(node, ExprContent{place}, t, name))
@@ -882,7 +911,8 @@ func (l *lowerer) functionLiteral(e *ast.FuncLit) Expr {
 	if len(captured) > 0 {
 		return l.unfollowed(e, "a closure", captured...)
 	}
-	return ExprFunction{l.functionID(functionKey{source: e}, "a function literal", e.Pos(), l.typeOf(e).(*types.Signature), func(l *lowerer) Statement {
+	h := heading{functionKey{e, l.key.types}, "a function literal", e.Pos(), l.source.TypeOf(e).(*types.Signature), l.typeArguments}
+	return ExprFunction{l.functionID(h, func(l *lowerer) Statement {
 		return l.block(e, l.returnLabel, l.statements(e.Body.List))
 	})}
 }
