@@ -91,7 +91,7 @@ fn facts_if_zero(source: Source) -> List<Fact> {
     else => []
   }
 
-  found.filter(fact => routes.is_definite(fact.route))
+  found.filter(fact => not fact.is_outline and routes.is_definite(fact.route))
 }
 
 // A write to the original may fill a place that was found to be empty.

@@ -5,10 +5,12 @@ fn Follower.call(edit self, site: Site, callee: Value, arguments: [Value]) -> Va
   [:function(id)] = callee.sources.keys()
     else return @give_up(Doubt { position: @here, reason: "a call of a function value" }, arguments)
 
-  // Entering a function again once it's known to recurse would try every order of the calls.
   if @stack.has(id) { @recursive.add(id) }
   if @delegate(site, id, arguments) is some(result) { return result }
-  if @recursive.has(id) {
+
+  // Entering such a function again from elsewhere would try every order of the calls.
+  if @stack.has(id) { @tangled.add(id) }
+  if @tangled.has(id) {
     reason = "a recursive call of {@package.functions[id].name}"
     return @give_up(Doubt { position: @here, reason }, arguments)
   }

@@ -3,7 +3,11 @@
 import ./routes { Route, Step }
 
 // The original has nothing at this route. An empty slice or map that isn't nil can still be shared.
-pub data Fact { route: Route, is_nil: Bool }
+pub data Fact {
+  route: Route,
+  is_nil: Bool,
+  is_outline: Bool = false,  // It's so at some route with this outline, which only makes an excuse.
+}
 
 // Whether the fact leaves nothing at a route, so that whatever is said of it holds.
 pub fn Fact.rules_out(self, route: [Step]) -> Bool {
@@ -13,8 +17,9 @@ pub fn Fact.rules_out(self, route: [Step]) -> Bool {
 
 pub fn implies(known: [Fact], fact: Fact) -> Bool {
   known.any(
-    each => each.rules_out(fact.route)
-      or each.route == fact.route and (each.is_nil or not fact.is_nil)
+    each => each.is_outline == fact.is_outline
+      and (each.rules_out(fact.route)
+        or each.route == fact.route and (each.is_nil or not fact.is_nil))
   )
 }
 
@@ -29,11 +34,20 @@ pub fn in_common(first: [Fact], second: [Fact]) -> List<Fact> {
 
 // The same, for why a value is empty, where the two may be about different items of one container.
 pub fn common_excuses(first: [Fact], second: [Fact]) -> List<Fact> {
-  both(in_common(first, second), in_common(of_all_items(first), of_all_items(second)))
+  both(in_common(first, second), in_common(outlines(first), outlines(second)))
 }
 
-fn of_all_items(known: [Fact]) -> List<Fact> {
-  map_routes(known, route => routes.map_indexes(route, _ => :all))
+fn outlines(known: [Fact]) -> List<Fact> {
+  var outlined = List<Fact>()
+  for fact in known {
+    outlined.push_unique(Fact {
+      route: routes.outline(fact.route),
+      is_nil: false,
+      is_outline: true,
+    })
+  }
+
+  outlined
 }
 
 pub fn both(first: [Fact], second: [Fact]) -> List<Fact> {

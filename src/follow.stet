@@ -22,6 +22,7 @@ type Follower {
   jumps: Map<Label, State> = Map(),  // the paths that have left for the end of each open block
   stack: List<FunctionId> = [],
   recursive: Set<FunctionId> = Set(),
+  tangled: Set<FunctionId> = Set(),   // those whose recursive calls couldn't be delegated
   frame: Int = -1,                    // the number of the call that's being followed
   numbers: Set<(Int, Site)> = Set(),  // A site's number in a frame is its position here.
 }

@@ -146,3 +146,35 @@ func (n Nest) Bare() Nest {
 	}
 	return c
 }
+
+type Part interface{ Duplicate() Part }
+
+type Frame struct{ Panes []Pane }
+
+type Pane struct{ Inner []Pane }
+
+func (p Pane) Duplicate() Part { return p.Nested() }
+
+func (f Frame) Duplicate() Part {
+	var c Frame
+	for _, pane := range f.Panes {
+		c.Panes = append(c.Panes, *pane.Nested())
+	}
+	return c
+}
+
+// want: nothing
+func (p *Pane) Nested() *Pane {
+	c := &Pane{}
+	for _, pane := range p.Inner {
+		c.Inner = append(c.Inner, *pane.Nested())
+	}
+	return c
+}
+
+type Window struct{ Content Part }
+
+// Nested is found to be recursive through Frame, and can still be entered through Pane.
+//
+// want: nothing
+func (w Window) Whole() Window { return Window{w.Content.Duplicate()} }

@@ -1,0 +1,229 @@
+//go:build ignore
+
+// Runs each subject's Clone on random values, sees what it really shares or loses, and compares that
+// with snapcheck's report, which is on standard input. It's built with a generated package.
+//
+// With "exact", the two have to agree. With "safe", all real sharing has to be in the report.
+package main
+
+import (
+	"bufio"
+	"fmt"
+	"math/rand"
+	"os"
+	"reflect"
+	"regexp"
+	"slices"
+	"strings"
+)
+
+const samples = 2000
+
+var random = rand.New(rand.NewSource(1))
+
+// fill gives a value random contents. Each pointer, slice or map on the way uses up some depth, and
+// to keep it small, only one of a value's parts gets all that's left.
+func fill(v reflect.Value, depth int) {
+	isNil := depth <= 0 || random.Intn(8) == 0
+	lucky := random.Intn(6)
+	share := func(part, parts int) int {
+		if part == lucky%parts {
+			return depth
+		}
+		return min(depth, 2)
+	}
+	switch t := v.Type(); {
+	case t.Kind() == reflect.Int:
+		v.SetInt(1 + random.Int63n(1<<30))
+	case t.Kind() == reflect.Struct:
+		for i := range t.NumField() {
+			fill(v.Field(i), share(i, t.NumField()))
+		}
+	case t.Kind() == reflect.Array:
+		for i := range t.Len() {
+			fill(v.Index(i), share(i, t.Len()))
+		}
+	case isNil:
+	case t.Kind() == reflect.Pointer:
+		v.Set(reflect.New(t.Elem()))
+		fill(v.Elem(), depth-1)
+	case t.Kind() == reflect.Slice:
+		length := random.Intn(4)
+		v.Set(reflect.MakeSlice(t, length, length+random.Intn(2)))
+		for i := range length {
+			fill(v.Index(i), share(i, length)-1)
+		}
+	case t.Kind() == reflect.Map:
+		v.Set(reflect.MakeMap(t))
+		size := random.Intn(3)
+		for i := range size {
+			item := reflect.New(t.Elem()).Elem()
+			fill(item, share(i, size)-1)
+			v.SetMapIndex(reflect.ValueOf(string(rune('a'+i))), item)
+		}
+	case t.Kind() == reflect.Interface:
+		choices := implementers(t)
+		v.Set(reflect.New(choices[random.Intn(len(choices))].Elem()))
+		fill(v.Elem().Elem(), depth-1)
+	}
+}
+
+var knownImplementers = map[reflect.Type][]reflect.Type{}
+
+func implementers(t reflect.Type) []reflect.Type {
+	if knownImplementers[t] == nil {
+		for _, subject := range subjects {
+			if reflect.TypeOf(subject).Implements(t) {
+				knownImplementers[t] = append(knownImplementers[t], reflect.TypeOf(subject))
+			}
+		}
+	}
+	return knownImplementers[t]
+}
+
+// walk visits a value and what's in it, beside the value that's at the same path in `twin`, if any.
+// It doesn't look inside where visit returns false.
+func walk(v, twin reflect.Value, path string, visit func(v, twin reflect.Value, path string) bool) {
+	if !v.IsValid() || !visit(v, twin, path) {
+		return
+	}
+	inner := func(step string, part func(reflect.Value) reflect.Value) {
+		var twinPart reflect.Value
+		if twin.IsValid() {
+			twinPart = part(twin)
+		}
+		walk(part(v), twinPart, path+step, visit)
+	}
+	switch v.Kind() {
+	case reflect.Pointer, reflect.Interface:
+		inner("", reflect.Value.Elem)
+	case reflect.Struct:
+		for i := range v.NumField() {
+			inner("."+v.Type().Field(i).Name, func(of reflect.Value) reflect.Value { return of.Field(i) })
+		}
+	case reflect.Slice, reflect.Array:
+		for i := range v.Len() {
+			inner("", func(of reflect.Value) reflect.Value { return of.Index(i) })
+		}
+	case reflect.Map:
+		for _, key := range v.MapKeys() {
+			inner("", func(of reflect.Value) reflect.Value { return of.MapIndex(key) })
+		}
+	}
+}
+
+// memory returns the addresses that can be written through a pointer, a slice or a map.
+func memory(v reflect.Value) (addresses []uintptr) {
+	switch kind := v.Kind(); {
+	case kind != reflect.Pointer && kind != reflect.Slice && kind != reflect.Map || v.IsNil():
+	case kind == reflect.Slice:
+		for i := range v.Cap() {
+			addresses = append(addresses, v.Pointer()+uintptr(i)*v.Type().Elem().Size())
+		}
+	default:
+		addresses = append(addresses, v.Pointer())
+	}
+	return addresses
+}
+
+// observe adds the faults of one call to `faults`, as "shared .A.B" or "omitted .A".
+func observe(t reflect.Type, findsLosses bool, faults map[string]bool) {
+	original := reflect.New(t.Elem())
+	fill(original.Elem(), 12)
+	copied := callClone(original)
+
+	owned := map[uintptr]bool{}
+	walk(original, reflect.Value{}, "", func(v, _ reflect.Value, _ string) bool {
+		for _, address := range memory(v) {
+			owned[address] = true
+		}
+		return true
+	})
+	walk(copied, reflect.Value{}, "", func(v, _ reflect.Value, path string) bool {
+		if slices.ContainsFunc(memory(v), func(address uintptr) bool { return owned[address] }) {
+			faults["shared "+path] = true
+			return false
+		}
+		return true
+	})
+	if !findsLosses {
+		return
+	}
+	walk(original, copied, "", func(v, twin reflect.Value, path string) bool {
+		isLost := false
+		switch v.Kind() {
+		case reflect.Int:
+			isLost = v.Int() != twin.Int()
+		case reflect.Pointer, reflect.Interface:
+			isLost = v.IsNil() != twin.IsNil()
+		case reflect.Slice, reflect.Map:
+			isLost = v.Len() != twin.Len()
+		}
+		if isLost {
+			faults["omitted "+path] = true
+		}
+		return !isLost
+	})
+}
+
+// A call that panics makes no copy.
+func callClone(original reflect.Value) (copied reflect.Value) {
+	defer func() { recover() }()
+	return original.MethodByName("Clone").Call(nil)[0]
+}
+
+// readReport returns each type's faults, in observe's form.
+func readReport() map[string][]string {
+	line := regexp.MustCompile(`: (\w+)\.Clone: \w+(\S*) is (\w+)`)
+	notField := regexp.MustCompile(`\[\]|\.\(.*?\)`)
+	report := map[string][]string{}
+	for lines := bufio.NewScanner(os.Stdin); lines.Scan(); {
+		if parts := line.FindStringSubmatch(lines.Text()); parts != nil {
+			report[parts[1]] = append(report[parts[1]], parts[3]+" "+notField.ReplaceAllString(parts[2], ""))
+		}
+	}
+	return report
+}
+
+// covers says whether a reported fault accounts for a real one. A recursive type's field is reported
+// at just one of its paths, so it goes by the last field's name, and each name is used once.
+func covers(reported, real string) bool {
+	verdict, path, _ := strings.Cut(reported, " ")
+	realVerdict, realPath, _ := strings.Cut(real, " ")
+	lastField := path[max(strings.LastIndex(path, "."), 0):]
+	return strings.Contains(realPath+".", lastField+".") && (verdict != "omitted" || realVerdict == "omitted")
+}
+
+func main() {
+	isExact, report := os.Args[1] == "exact", readReport()
+	mistakes, faulty := 0, 0
+	for _, subject := range subjects {
+		t := reflect.TypeOf(subject)
+		name, faults := t.Elem().Name(), map[string]bool{}
+		for range samples {
+			observe(t, isExact, faults)
+		}
+		unseen := slices.Clone(report[name])
+		for fault := range faults {
+			if !slices.ContainsFunc(report[name], func(reported string) bool { return covers(reported, fault) }) {
+				fmt.Printf("%s: missed: %s\n", name, fault)
+				mistakes++
+			}
+			unseen = slices.DeleteFunc(unseen, func(reported string) bool {
+				return reported[0] == fault[0] && covers(reported, fault)
+			})
+		}
+		if isExact && len(unseen) > 0 {
+			fmt.Printf("%s: reported, but not seen: %q\n", name, unseen)
+			mistakes++
+		}
+		if len(faults) > 0 {
+			faulty++
+		}
+	}
+
+	fmt.Printf("%d of %d methods are faulty, and there are %d disagreements\n", faulty, len(subjects), mistakes)
+	if mistakes > 0 || faulty == 0 || faulty == len(subjects) {
+		os.Exit(1)
+	}
+}
