@@ -19,3 +19,4 @@ try() {
 }
 
 try idioms exact
+try scramble safe

@@ -17,7 +17,8 @@ import (
 	"strings"
 )
 
-const samples = 2000
+// Seeing every reported fault takes more calls than looking for one that was missed.
+var samples = map[string]int{"exact": 2000, "safe": 150}
 
 var random = rand.New(rand.NewSource(1))
 
@@ -139,12 +140,18 @@ func observe(t reflect.Type, findsLosses bool, faults map[string]bool) {
 		}
 		return true
 	})
+	entered := map[uintptr]bool{}
 	walk(copied, reflect.Value{}, "", func(v, _ reflect.Value, path string) bool {
 		if slices.ContainsFunc(memory(v), func(address uintptr) bool { return owned[address] }) {
 			faults["shared "+path] = true
 			return false
 		}
-		return true
+		if v.Type() != t {
+			return true
+		}
+		isNew := !entered[v.Pointer()] // The copy may have a cycle.
+		entered[v.Pointer()] = true
+		return isNew
 	})
 	if !findsLosses {
 		return
@@ -175,7 +182,7 @@ func callClone(original reflect.Value) (copied reflect.Value) {
 // readReport returns each type's faults, in observe's form.
 func readReport() map[string][]string {
 	line := regexp.MustCompile(`: (\w+)\.Clone: \w+(\S*) is (\w+)`)
-	notField := regexp.MustCompile(`\[\]|\.\(.*?\)`)
+	notField := regexp.MustCompile(`\[\w*\]|\.\(.*?\)`)
 	report := map[string][]string{}
 	for lines := bufio.NewScanner(os.Stdin); lines.Scan(); {
 		if parts := line.FindStringSubmatch(lines.Text()); parts != nil {
@@ -200,7 +207,7 @@ func main() {
 	for _, subject := range subjects {
 		t := reflect.TypeOf(subject)
 		name, faults := t.Elem().Name(), map[string]bool{}
-		for range samples {
+		for range samples[os.Args[1]] {
 			observe(t, isExact, faults)
 		}
 		unseen := slices.Clone(report[name])

@@ -1,0 +1,108 @@
+//go:build ignore
+
+// Prints a package whose Clone methods are random statements, which tangle a few variables with
+// aliases, reslices, branches and early exits. The argument is the seed.
+package main
+
+import (
+	"fmt"
+	"math/rand"
+	"os"
+	"regexp"
+	"strconv"
+	"strings"
+)
+
+const methods = 400
+
+// A word in capitals stands for any of its rule's choices. The first is taken when it's too deep.
+var rules = map[string][]string{
+	"POINTER": {"p", "q", "d.P", "fresh(POINTER)", "fresh(d.P)", "new(int)", "nil", "PLACE", "PLACE", "&c.K", "pick(POINTER, POINTER)"},
+	"PLACE":   {"p", "q", "c.P", "e.P", "*pp", "LIST[i]", "LIST[i]", "LIST[0]", "c.R[i%2]", "c.R[i]", "r[i]", "MAP[k]", "d.A[i]"},
+	"LIST":    {"x", "y", "c.A", "c.A", "c.B", "e.A", "d.A", "d.B"},
+	"NEWLIST": {
+		"LIST", "nil", "make([]*int, len(LIST))", "make([]*int, len(d.A))", "make([]*int, 0, 4)", "LIST[:0]", "LIST[1:]", "LIST[:1]",
+		"append([]*int(nil), LIST...)", "append(LIST[:0:0], d.A...)", "append(LIST, POINTER)", "append(LIST, LIST...)",
+		"[]*int{POINTER}", "r[:]", "c.R[:]", "deep(LIST)", "deep(d.A)",
+	},
+	"MAP":    {"m", "c.M", "c.M", "d.M"},
+	"STRUCT": {"c", "e", "d", "d.N", "d.N.Clone()", "e.shallow()", "&TYPE{}"},
+	"TEST": {
+		"d.K%2 == 0", "d.K%3 == 0", "i == 0", "i > 0", "flag", "!flag", "PLACE == nil", "PLACE != nil", "d.P == nil", "LIST == nil",
+		"len(LIST) == 0", "len(LIST) > 0", "MAP == nil", "len(MAP) > 0", "e == nil", "TEST && TEST", "(TEST || TEST)",
+	},
+	"STEP": {
+		"PLACE = POINTER", "PLACE = fresh(p)", "LIST[i] = fresh(LIST[i])", "c.P = fresh(d.P)", "PLACE, PLACE = POINTER, POINTER",
+		"LIST = NEWLIST", "LIST = NEWLIST", "x = NEWLIST", "c.A = NEWLIST", "copy(LIST, LIST)", "pp = &p", "pp = &c.P", "pp = &LIST[i]",
+		"MAP = map[string]*int{}", "m = MAP", "MAP[k] = POINTER", "e = STRUCT", "c.N = STRUCT", "*c = *STRUCT", "r = c.R", "c.R = r", "c.R = d.R",
+		"flag = !flag", "flag = true", "if TEST { STEPS }", "if TEST { STEPS } else { STEPS }", "if TEST { return c }", "LOOP", "LOOP", "LOOP",
+	},
+	"STEPS": {"STEP", "STEP; STEP", "STEP; STEP; STEP"},
+	"BODY":  {"STEPS", "STEPS; FIX", "FIX", "FIX; STEPS", "if TEST { continue }; FIX", "FIX; if TEST { break }", "if TEST { FIX }"},
+	"FIX":   {"LIST[i] = fresh(p)", "c.A[i] = fresh(p)", "c.A[i] = fresh(p)", "c.R[i] = fresh(p)", "MAP[k] = fresh(p)", "c.A = append(c.A, fresh(p))"},
+	"LOOP": {
+		"for i, p = range LIST { TICK; BODY }", "for i, p = range d.A { TICK; BODY }", "for i, p = range c.R { TICK; BODY }", "for k, p = range MAP { TICK; BODY }",
+		"for j := 0; j < len(LIST); j++ { TICK; i = j; BODY }", "for e = d; e != nil; e = e.N { TICK; BODY }",
+	},
+	"TICK": {"tick(len(x) + len(y) + len(c.A) + len(c.B) + len(d.A) + len(d.B)); if e != nil { tick(len(e.A)) }"},
+	"START": {
+		"c.A = append([]*int(nil), d.A...)", "c.A = deep(d.A)", "c.B = deep(d.B)", "c.P = fresh(d.P)", "x = c.A", "y = deep(d.A)", "e = c",
+		"c.M = map[string]*int{}; for k, p = range d.M { c.M[k] = p }", "c.N = d.N.Clone()", "c.A = make([]*int, len(d.A))",
+	},
+}
+
+const helpers = `
+func fresh(p *int) *int { if p == nil { return nil }; n := *p; return &n }
+func pick(a, b *int) *int { if a != nil { return a }; return b }
+func deep(list []*int) (c []*int) { for _, p := range list { c = append(c, fresh(p)) }; return c }
+
+// A loop that doesn't end, or keeps doubling a list, is stopped by a panic.
+var ticks int
+func tick(size int) { ticks++; if ticks%1000 == 0 || size > 1000 { panic("too long") } }
+`
+
+const subject = `
+type TYPE struct { K int; P *int; A, B []*int; R [2]*int; M map[string]*int; N *TYPE }
+func (d *TYPE) shallow() *TYPE { c := *d; return &c }
+func (d *TYPE) Clone() *TYPE {
+	if d == nil { return nil }
+	tick(0)
+	var (p, q *int; x, y []*int; r [2]*int; i int; k string; flag bool)
+	c, e, m, pp := &TYPE{}, &TYPE{}, map[string]*int{}, &q
+	_, _, _, _, _, _, _, _, _, _, _ = p, x, y, r, i, k, flag, e, m, pp, c
+	START; START; START; START
+	STEPS
+	LOOP
+	STEPS
+	return c
+}
+`
+
+var random *rand.Rand
+var word = regexp.MustCompile(`[A-Z]{3,}`)
+
+func expand(text string, depth int) string {
+	return word.ReplaceAllStringFunc(text, func(name string) string {
+		choices, isRule := rules[name]
+		if !isRule {
+			return name
+		}
+		if depth > 6 {
+			choices = choices[:1]
+		}
+		return expand(choices[random.Intn(len(choices))], depth+1)
+	})
+}
+
+func main() {
+	seed, _ := strconv.Atoi(os.Args[1])
+	random = rand.New(rand.NewSource(int64(seed)))
+	fmt.Println("package main", helpers)
+	var subjects []string
+	for number := range methods {
+		name := fmt.Sprint("T", number)
+		fmt.Print(strings.ReplaceAll(expand(subject, 0), "TYPE", name))
+		subjects = append(subjects, "&"+name+"{}")
+	}
+	fmt.Printf("var subjects = []any{%s}\n", strings.Join(subjects, ", "))
+}
