@@ -14,7 +14,9 @@ try() {
     code=0
     "$PROGRAM" subjects.go > report || code=$?
     test "$code" = 1
-    go run compare.go subjects.go "$2" < report
+
+    # Go 1.26's optimizer was seen to drop a write in one of these methods, so it's turned off.
+    go run -gcflags="-N -l" compare.go subjects.go "$2" < report
   done
 }
 

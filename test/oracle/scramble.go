@@ -19,7 +19,7 @@ const methods = 400
 var rules = map[string][]string{
 	"POINTER": {"p", "q", "d.P", "fresh(POINTER)", "fresh(d.P)", "new(int)", "nil", "PLACE", "PLACE", "&c.K", "pick(POINTER, POINTER)"},
 	"PLACE":   {"p", "q", "c.P", "e.P", "*pp", "LIST[i]", "LIST[i]", "LIST[0]", "c.R[i%2]", "c.R[i]", "r[i]", "MAP[k]", "d.A[i]"},
-	"LIST":    {"x", "y", "c.A", "c.A", "c.B", "e.A", "d.A", "d.B"},
+	"LIST":    {"x", "x", "x", "y", "c.A", "c.A", "c.A", "c.A", "c.B", "e.A", "d.A", "d.B"},
 	"NEWLIST": {
 		"LIST", "nil", "make([]*int, len(LIST))", "make([]*int, len(d.A))", "make([]*int, 0, 4)", "LIST[:0]", "LIST[1:]", "LIST[:1]",
 		"append([]*int(nil), LIST...)", "append(LIST[:0:0], d.A...)", "append(LIST, POINTER)", "append(LIST, LIST...)",
@@ -37,16 +37,18 @@ var rules = map[string][]string{
 		"MAP = map[string]*int{}", "m = MAP", "MAP[k] = POINTER", "e = STRUCT", "c.N = STRUCT", "*c = *STRUCT", "r = c.R", "c.R = r", "c.R = d.R",
 		"flag = !flag", "flag = true", "if TEST { STEPS }", "if TEST { STEPS } else { STEPS }", "if TEST { return c }", "LOOP", "LOOP", "LOOP",
 	},
-	"STEPS": {"STEP", "STEP; STEP", "STEP; STEP; STEP"},
-	"BODY":  {"STEPS", "STEPS; FIX", "FIX", "FIX; STEPS", "if TEST { continue }; FIX", "FIX; if TEST { break }", "if TEST { FIX }"},
-	"FIX":   {"LIST[i] = fresh(p)", "c.A[i] = fresh(p)", "c.A[i] = fresh(p)", "c.R[i] = fresh(p)", "MAP[k] = fresh(p)", "c.A = append(c.A, fresh(p))"},
+	"STEPS": {"STEP", "STEP", "STEP; STEP", "if TEST { x = NEWLIST }", "if d.K%2 == 0 { x = y }"},
+	"MAYBE": {"{}", "STEPS"},
+	"BODY": {"STEPS", "STEPS; FIX", "FIX", "FIX; STEPS", "if TEST { continue }; FIX", "FIX; if TEST { break }", "if TEST { FIX }",
+		"if d.K%2 == 0 { break }; FIX", "if !flag { flag = true; continue }; FIX", "FIX; if i > 0 { return c }"},
+	"FIX": {"LIST[i] = fresh(p)", "x[i] = fresh(p)", "x[i] = fresh(x[i])", "c.A[i] = fresh(p)", "c.A[i] = fresh(p)", "c.R[i] = fresh(p)", "MAP[k] = fresh(p)", "c.A = append(c.A, fresh(p))"},
 	"LOOP": {
-		"for i, p = range LIST { TICK; BODY }", "for i, p = range d.A { TICK; BODY }", "for i, p = range c.R { TICK; BODY }", "for k, p = range MAP { TICK; BODY }",
+		"for i, p = range LIST { TICK; BODY }", "for i, p = range x { TICK; BODY }", "for i, p = range d.A { TICK; BODY }", "for i, p = range c.R { TICK; BODY }", "for k, p = range MAP { TICK; BODY }",
 		"for j := 0; j < len(LIST); j++ { TICK; i = j; BODY }", "for e = d; e != nil; e = e.N { TICK; BODY }",
 	},
 	"TICK": {"tick(len(x) + len(y) + len(c.A) + len(c.B) + len(d.A) + len(d.B)); if e != nil { tick(len(e.A)) }"},
 	"START": {
-		"c.A = append([]*int(nil), d.A...)", "c.A = deep(d.A)", "c.B = deep(d.B)", "c.P = fresh(d.P)", "x = c.A", "y = deep(d.A)", "e = c",
+		"{}", "c.R = d.R", "c.A = deep(d.A)", "c.B = deep(d.B)", "c.P = fresh(d.P)", "e = c",
 		"c.M = map[string]*int{}; for k, p = range d.M { c.M[k] = p }", "c.N = d.N.Clone()", "c.A = make([]*int, len(d.A))",
 	},
 }
@@ -70,10 +72,12 @@ func (d *TYPE) Clone() *TYPE {
 	var (p, q *int; x, y []*int; r [2]*int; i int; k string; flag bool)
 	c, e, m, pp := &TYPE{}, &TYPE{}, map[string]*int{}, &q
 	_, _, _, _, _, _, _, _, _, _, _ = p, x, y, r, i, k, flag, e, m, pp, c
-	START; START; START; START
-	STEPS
+	c.A, y = append([]*int(nil), d.A...), deep(d.A)
+	x = c.A
+	START
+	MAYBE
 	LOOP
-	STEPS
+	MAYBE
 	return c
 }
 `
