@@ -6,6 +6,7 @@ import (
 	"go/token"
 	"go/types"
 	"maps"
+	"reflect"
 	"slices"
 	"strconv"
 	"strings"
@@ -241,7 +242,34 @@ func (l *lowerer) body(lower func(*lowerer) Statement) (body Body) {
 			panic(failure)
 		}
 	}()
-	return BodyFollowed{lower(l)}
+	statement := lower(l)
+	if isTooDeep(reflect.ValueOf(statement), maxNesting) {
+		panic(Doubt{l.function.Position, "code that's nested so deeply"})
+	}
+	return BodyFollowed{statement}
+}
+
+// A value can only be passed to Stet if it has at most 256 levels, and the Package adds a few.
+const maxNesting = 240
+
+func isTooDeep(v reflect.Value, levels int) bool {
+	switch v.Kind() {
+	case reflect.Interface:
+		return isTooDeep(v.Elem(), levels)
+	case reflect.Slice:
+		for i := range v.Len() {
+			if isTooDeep(v.Index(i), levels) {
+				return true
+			}
+		}
+	case reflect.Struct:
+		for i := range v.NumField() {
+			if levels == 0 || isTooDeep(v.Field(i), levels-1) {
+				return true
+			}
+		}
+	}
+	return false
 }
 
 func (l *lowerer) variables(tuple *types.Tuple) (variables []Variable) {
@@ -377,11 +405,7 @@ func (l *lowerer) switchStatement(s *ast.SwitchStmt) []Statement {
 			otherwise = l.statements(clause.Body)
 			continue
 		}
-		condition := matches(clause.List[0])
-		for _, e := range clause.List[1:] {
-			condition = disjunction(condition, matches(e))
-		}
-		lowered = append(lowered, l.switchCase(clause, condition, l.statements(clause.Body)))
+		lowered = append(lowered, l.switchCase(clause, anyMatch(clause.List, matches), l.statements(clause.Body)))
 	}
 	return append(lowered, otherwise...)
 }
@@ -449,6 +473,15 @@ func (l *lowerer) returnStatement(s *ast.ReturnStmt) []Statement {
 		wanted = append(wanted, l.described[result.TypeID])
 	}
 	return []Statement{l.at(s, ActionAssign{places, l.values(s.Results, wanted)}), leave}
+}
+
+// anyMatch splits the list in halves, so that a long one doesn't nest deeply.
+func anyMatch(list []ast.Expr, matches func(ast.Expr) Condition) Condition {
+	if len(list) == 1 {
+		return matches(list[0])
+	}
+	half := len(list) / 2
+	return disjunction(anyMatch(list[:half], matches), anyMatch(list[half:], matches))
 }
 
 // ---- Loops
@@ -732,7 +765,11 @@ func (l *lowerer) expr(e ast.Expr) Expr {
 		if e.Op == token.LAND || e.Op == token.LOR {
 			return ExprTest{l.condition(e)}
 		}
-		return ExprComputed{l.exprs(e.X, e.Y)}
+		left := l.expr(e.X)
+		if sum, isComputed := left.(ExprComputed); isComputed { // This keeps a long sum flat.
+			return ExprComputed{append(sum.Operands, l.expr(e.Y))}
+		}
+		return ExprComputed{[]Expr{left, l.expr(e.Y)}}
 	case *ast.TypeAssertExpr:
 		return l.assertion(e, false)
 	case *ast.SliceExpr:

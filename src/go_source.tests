@@ -82,3 +82,16 @@ test "a selector's embedded fields and pointers are spelled out" {
 test "a function with a goto isn't followed" {
   expect body_of("goto end; end: return") is :unfollowed(_)
 }
+
+test "a long sum or a long case is followed" {
+  terms = List.filled_by(1000, n => "len(x) + {n}")
+  expect body_of("var x []int; _ = {terms.join(" + ")}; return") is :followed(_)
+  expect body_of("var x []int; switch 1 \{ case {terms.join(", ")}: }; return") is :followed(_)
+}
+
+test "nesting of any depth is either followed or given up on" {
+  depth = each(1, 75, 76, 77, 78, 79, 80, 81, 82, 120, 1000)
+  body = body_of("{"if d == nil \{ return } else ".repeat(depth)}\{ c = d }; return")
+  if depth <= 75 { expect body is :followed(_) }
+  if depth >= 120 { expect body is :unfollowed(_) }
+}
