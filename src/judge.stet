@@ -86,15 +86,18 @@ fn judge_source(
 
 // A field that's filled from another field, as in `Height: d.Width`, hasn't been copied.
 fn misplaced(spot: Spot, sources: [Source]) -> Finding? {
-  (owner, name) = try routes.last_field(spot.route)
   origins = sources.filter_map(source => routes.last_field(try origin(source)))
-  if origins.any(((_, other)) => other == name) { return none }
   (other_owner, other) = try origins.first()
+  reason = "it's filled from {other.trim_prefix(".")} instead"
+
+  // This is what a type gets if it only has the Clone of a field that it embeds.
+  if routes.is_whole(spot.route) { return found(:unknown, reason) }
+  (owner, name) = try routes.last_field(spot.route)
+  if origins.any(((_, field)) => field == name) { return none }
 
   // A container that's filled from another may be an index that's built afresh.
   is_plain = other_owner == owner and routes.outline(spot.route).last() is some(:field(_))
-  verdict: Verdict = if is_plain { :omitted } else { :unknown }
-  found(verdict, "it's filled from {other.trim_prefix(".")} instead")
+  found(if is_plain { :omitted } else { :unknown }, reason)
 }
 
 fn origin(source: Source) -> Route? {

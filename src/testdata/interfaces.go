@@ -102,3 +102,20 @@ func (s Settings) KnownKinds() Settings {
 	}
 	panic("unexpected")
 }
+
+type Shape interface{ Twin() Shape }
+
+type Circle struct{ Radius int }
+
+func (c Circle) Twin() Shape { return c }
+
+// Its Twin is Circle's, which drops the label.
+type Labeled struct {
+	Circle
+	Label string
+}
+
+type Drawing struct{ Shape Shape }
+
+// want: .Shape unknown
+func (d Drawing) Promoted() Drawing { return Drawing{d.Shape.Twin()} }
