@@ -67,11 +67,9 @@ pub fn map_routes(known: [Fact], change: fn(Route) -> Route) -> List<Fact> {
 // that's reached by another path too, as through an index, is matched by its last field.
 pub fn excuse(known: [Fact], place: [Step]) -> Bool {
   wanted = routes.outline(place)
-  wanted_item = wanted + [:item(:all)]
   known.any(fact => {
     empty = routes.outline(fact.route)
     wanted.first_items(empty.size) == empty
-      or empty == wanted_item  // Only nil items are left out.
       or routes.from_last_field(empty) is some(tail) and routes.from_last_field(wanted) == tail
   })
 }

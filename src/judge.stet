@@ -1,6 +1,6 @@
 // The verdict on one place in a copy, from where its value may have come. It doesn't look inside
 // the value, which classify.stet does.
-import ./facts
+import ./facts { Fact }
 import ./go_source { Doubt, Package, TypeId }
 import ./heap { Heap, object_of }
 import ./report { Finding, Verdict }
@@ -53,11 +53,11 @@ fn judge_source(
   if_assigned = if spot.is_frozen { :fresh } else { verdict_if_assigned(package, spot.type_id) }
   name = package.types[spot.type_id].name
   match source {
-    :zero(known) | :absent(known) if facts.excuse(known, spot.route) => found(:fresh)
+    :zero(known) if may_be_zero(package, spot, known) => found(:fresh)
+    :absent(known) if may_lack_items(package, spot, known) => found(:fresh)
     :zero(_) if all.size == 1 => found(:omitted, "the copy leaves it empty")
     :zero(_) => found(:omitted, "the copy may leave it empty")
-    :absent(_) if all.size == 1 => found(:omitted, "the copy has none of the items")
-    :absent(_) => found(:omitted, "the copy may not have all the items")
+    :absent(_) => found(:omitted, "the items aren't all copied")
     :original(_) | :window(_, _) if if_assigned == :shared =>
       found(:shared, "the copy has the original's {name}")
     :original(_) if if_assigned == :unknown =>
@@ -82,6 +82,24 @@ fn judge_source(
       found(:shared, "the original is given it at {at.file}:{at.line}")
     }
   }
+}
+
+// A copy may drop a container's nil pointers, but not its blank strings, zeros or empty lists.
+fn is_droppable(package: Package, item: TypeId) -> Bool {
+  package.types[item].shape is :pointer(_) | :interface(_)
+}
+
+fn may_be_zero(package: Package, spot: Spot, known: [Fact]) -> Bool {
+  if facts.excuse(known, spot.route) { return true }
+  (:slice(item) | :map(_, item)) = package.types[spot.type_id].shape else return false
+  is_droppable(package, item) and facts.excuse(known, spot.route + [:item(:all)])
+}
+
+// The spot is a container's items.
+fn may_lack_items(package: Package, spot: Spot, known: [Fact]) -> Bool {
+  container = spot.route[..spot.route.size - 1]
+  facts.excuse(known, container)
+    or is_droppable(package, spot.type_id) and facts.excuse(known, spot.route)
 }
 
 // A field that's filled from another field, as in `Height: d.Width`, hasn't been copied.

@@ -183,6 +183,29 @@ outer:
 	return c
 }
 
+// want: .Rows omitted
+func (t Table) DropsEmptyRows() (c Table) {
+	for _, row := range t.Rows {
+		if len(row) > 0 {
+			c.Rows = append(c.Rows, append([]int(nil), row...))
+		}
+	}
+	return c
+}
+
+type Lines []string
+
+// want: [] omitted
+func (l Lines) DropsBlanks() Lines {
+	c := make(Lines, 0, len(l))
+	for _, line := range l {
+		if line != "" {
+			c = append(c, line)
+		}
+	}
+	return c
+}
+
 type Index struct {
 	Marks  map[string][]int
 	Seen   map[*Para]struct{}
