@@ -81,7 +81,7 @@ fn Classifier.walk(edit self, visit: Visit) -> List<Finding> {
 // each object once, nearest first, and keeps one finding for each declared field.
 fn Classifier.walk_group(edit self, take start: Visit) -> List<Finding> {
   group = @groups[start.spot.type_id]
-  var queue = Deque<Visit>(), entered = Set<(Copier, Source, Bool, Bool)>()
+  var queue = Deque<Visit>(), entered = Set<(Copier, Source, TypeId, Bool, Bool)>()
   var worst = Map<((TypeId, Text)?, Text), Finding>()
   queue.push_back(Visit { ..start, field: "", within: "", declared: none })
   while queue.pop_front() is some(visit) {
@@ -93,7 +93,15 @@ fn Classifier.walk_group(edit self, take start: Visit) -> List<Finding> {
       var inner = @inner_value(visit)
       inner.sources.retain(source => {
         object_of(source) is none and source is not :delegated(_, _)
-          or entered.add((visit.context.copier, source, visit.spot.is_frozen, visit.is_shallow))
+          or entered.add(
+            (
+              visit.context.copier,
+              source,
+              visit.spot.type_id,
+              visit.spot.is_frozen,
+              visit.is_shallow,
+            )
+          )
       })
 
       for same in reverse @take_delegated(visit, edit inner) { queue.push_front(same) }

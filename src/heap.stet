@@ -38,6 +38,11 @@ pub fn object_of(source: Source) -> ObjectId? {
 
 fn objects_in(value: Value) -> List<ObjectId> { value.all_sources().filter_map(object_of) }
 
+// Such an address is into the original if the call returned that and not a copy.
+pub fn Heap.is_inside_delegated(self, address: Address) -> Bool {
+  not address.route.is_empty() and not @objects[address.object].delegated.sources.is_empty()
+}
+
 // `pointer` has to be a pointer. A nil one adds nothing, since the method would panic.
 pub fn Heap.load(self, pointer: Value) -> Value {
   any_of(pointer.sources.map(source => match source {

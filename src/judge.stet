@@ -71,6 +71,8 @@ fn judge_source(
     :boxed(held, _)
       if package.types[spot.type_id].shape is :interface(holds) and not holds.boxed.has(held) =>
         found(:unknown, "it's asserted to be a {name}, which a {package.types[held].name} isn't")
+    :address(address) | :list(address, _) if heap.is_inside_delegated(address) =>
+      found(:unknown, "it points into another function's result")
     :foreign(doubt) if if_assigned != :fresh => doubted(doubt)
     :unknown(doubt) => doubted(doubt)
     else => {

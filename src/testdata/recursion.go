@@ -62,6 +62,18 @@ func (n *Node) LinksTheOriginal() *Node {
 	return c
 }
 
+type Counter struct{ Count int }
+
+func (c *Counter) itself() *Counter { return c }
+
+type Tally struct {
+	Counter *Counter
+	Count   *int
+}
+
+// want: .Counter omitted, .Count unknown
+func (t Tally) PointsInside() Tally { return Tally{Count: &t.Counter.itself().Count} }
+
 type Doc struct{ Body, Trash *Node }
 
 // want: .Body.Tags shared, .Trash.Tags shared
