@@ -34,9 +34,10 @@ pub fn judge(package: Package, heap: Heap, spot: Spot, sources: [Source]) -> Fin
     }
   }
 
+  if_assigned = if spot.is_frozen { :fresh } else { verdict_if_assigned(package, spot.type_id) }
   var worst = misplaced(spot, sources) else found(:fresh)
   for source in sources {
-    finding = judge_source(package, heap, spot, source, sources)
+    finding = judge_source(package, heap, spot, if_assigned, source, sources)
     if finding.is_worse_than(worst) { worst = finding }
   }
 
@@ -47,10 +48,10 @@ fn judge_source(
   package: Package,
   heap: Heap,
   spot: Spot,
+  if_assigned: Verdict?,
   source: Source,
   all: [Source],
 ) -> Finding {
-  if_assigned = if spot.is_frozen { :fresh } else { verdict_if_assigned(package, spot.type_id) }
   name = package.types[spot.type_id].name
   match source {
     :zero(known) if may_be_zero(package, spot, known) => found(:fresh)

@@ -1,0 +1,43 @@
+#!/bin/sh
+# Runs the built program on packages that are far larger than hand-written ones, in each of the
+# ways that could make it slow.
+set -eu
+
+# Checks the last line that's printed for large.go.
+expect_totals() {
+  timeout 50 "$PROGRAM" large.go > out || true
+  test "$(tail -n 1 out)" = "$1" || { echo "expected '$1', but got: $(tail -n 1 out)"; exit 1; }
+}
+
+# A struct with 400 lists, each copied by a loop of its own.
+{
+  echo 'package p; type P struct{ X int }; type D struct {'
+  for i in $(seq 400); do echo "F$i []*P"; done
+  echo '}; func (d *D) Clone() *D { c := *d'
+  for i in $(seq 400); do
+    echo "c.F$i = make([]*P, len(d.F$i)); for i, p := range d.F$i { q := *p; c.F$i[i] = &q }"
+  done
+  echo 'c.F200[0] = d.F200[0]; return &c }'
+} > large.go
+expect_totals 'Checked 1 copy method: 1 shared, 0 omitted, 0 unknown.'
+
+# 200 layers of types, which have 2^200 paths.
+{
+  echo 'package p; type T0 struct{ X int }; func (t *T0) Clone() *T0 { return &T0{t.X} }'
+  for i in $(seq 200); do
+    echo "type T$i struct{ A, B *T$((i - 1)) }"
+    echo "func (t *T$i) Clone() *T$i { return &T$i{t.A.Clone(), t.B.Clone()} }"
+  done
+} > large.go
+expect_totals 'Checked 201 copy methods: 0 shared, 0 omitted, 0 unknown.'
+
+# 100 kinds of node, which can each hold any of the others. Each method reports each Tags once.
+{
+  echo 'package p; type Node interface{ Clone() Node }'
+  for i in $(seq 100); do
+    echo "type T$i struct{ Children []Node; Tags []string }"
+    echo "func (t *T$i) Clone() Node { c := &T$i{Tags: t.Tags}"
+    echo 'for _, child := range t.Children { c.Children = append(c.Children, child.Clone()) }; return c }'
+  done
+} > large.go
+expect_totals 'Checked 100 copy methods: 10000 shared, 0 omitted, 0 unknown.'
