@@ -21,3 +21,22 @@
 4. A field that a method forgets is reported, by its full path.
 5. Checking a recursive type comes to an end.
 6. Each faulty field is reported once per method.
+
+## Other rules
+- A folder's `_test.go` files, and those that its build constraints exclude on this machine, aren't
+  read. A file that's named on the command line always is.
+- A method with a copy method's name but another result, such as `(*Doc, error)`, is listed as not
+  checked, and doesn't affect the exit code. A package with nothing to check exits with 2.
+- If paths through a method disagree, shared wins over unknown, unknown over omitted, and omitted over
+  fresh. A condition is only understood if it tests for nil, zero, a length of 0 or a type.
+- Nothing is listed below a field that's wholly shared, omitted or unknown. If that's so of the copy
+  itself, as with `return d`, there's one line for the type.
+- A field may be left empty where the method has found the original's to be nil or empty. An empty
+  slice or map that isn't nil still may not be shared.
+- Dropping a container's nil pointers is accepted. Dropping any other items is an omission.
+- A field that's set to a constant other than zero, or to a computed value, is fresh. One that's
+  filled from another field beside it is omitted, and from anywhere else, unknown.
+- Whatever a method stores in the original, as by adding the copy to its history, is shared.
+- An interface with methods is taken to hold only this package's types, and may be shared if they all
+  may. A shared `any`, function or type parameter is unknown.
+- In a recursive type, a field is reported at the nearest path that has its worst verdict.

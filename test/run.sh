@@ -18,15 +18,11 @@ expect_text() {
   grep -qF -- "$2" "$1" || { echo "expected '$2' in $1, but got: $(cat "$1")"; exit 1; }
 }
 
-cat > doc.go <<'END'
-package editor
-
-type Doc struct{ Tags []string }
-
-func (d *Doc) Clone() *Doc { c := *d; return &c }
-END
-expect_exit 1 "$PROGRAM" .
-expect_text out "doc.go:5: Doc.Clone: Doc.Tags is shared"
+# The example in README.md.
+project=$(dirname "$0")/..
+cp -R "$project/example" .
+expect_exit 1 "$PROGRAM" example
+sed -n 's/^    \(example\/\|Checked\)/\1/p' "$project/README.md" | diff - out
 
 expect_exit 2 "$PROGRAM" missing
 expect_text err 'no such file or folder'
