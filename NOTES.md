@@ -1,17 +1,7 @@
 # Notes
 
 ## Open questions about the spec
-- **Does "self-contained" allow the standard library?** It's taken to mean no imports at all, so a
-  package that imports even `slices` is refused.
-- **How is a type declared unchanging?** By a `//snapshot:immutable` line in its doc comment. The
-  declaration is believed, and not checked.
-- **What is a copy method?** One named Clone, Copy, DeepClone, DeepCopy, Snapshot or Duplicate, in
-  any case, or named by `--method`, whose one result is its receiver's type.
-- **Is a field that's cleared on purpose a fault?** It's reported as omitted, since the snapshot
-  lacks it either way.
-- **Is `Header.Runs` the same field as `Footer.Runs`?** They're reported separately, as each can have
-  its own cause. Inside a recursive type, where there's no end to the paths, a declared field is
-  reported once.
+None.
 
 ## Rules that must always hold
 1. A field through which later typing could alter a snapshot is never called fresh. What can't be
@@ -23,10 +13,18 @@
 6. Each faulty field is reported once per method.
 
 ## Other rules
+- A package with an import is refused, even if that's of the standard library.
+- A type is declared unchanging by a `//snapshot:immutable` line in its doc comment. The declaration
+  is believed, and not checked.
+- A copy method is one named Clone, Copy, DeepClone, DeepCopy, Snapshot or Duplicate, in any case, or
+  named by `--method`, whose one result is its receiver's type. One with another result, such as
+  `(*Doc, error)`, is listed as not checked, and doesn't affect the exit code.
+- A field that's cleared on purpose is omitted, since the snapshot lacks it either way.
+- `Header.Runs` and `Footer.Runs` are separate fields. Inside a recursive type, where there's no end to
+  the paths, a declared field is reported once, at the nearest path that has its worst verdict.
 - A folder's `_test.go` files, and those that its build constraints exclude on this machine, aren't
   read. A file that's named on the command line always is.
-- A method with a copy method's name but another result, such as `(*Doc, error)`, is listed as not
-  checked, and doesn't affect the exit code. A package with nothing to check exits with 2.
+- A package with nothing to check exits with 2.
 - If paths through a method disagree, shared wins over unknown, unknown over omitted, and omitted over
   fresh. A condition is only understood if it tests for nil, zero, a length of 0 or a type.
 - Nothing is listed below a field that's wholly shared, omitted or unknown. If that's so of the copy
@@ -39,4 +37,3 @@
 - Whatever a method stores in the original, as by adding the copy to its history, is shared.
 - An interface with methods is taken to hold only this package's types, and may be shared if they all
   may. A shared `any`, function or type parameter is unknown.
-- In a recursive type, a field is reported at the nearest path that has its worst verdict.
