@@ -79,3 +79,111 @@ test "what can't be checked exits with 2" with scenarios {
     expect run_command("").exit_code == 2
   })
 }
+
+// Checks all that's printed for doc.go, which has this code from its second line on.
+fn expect_report(code: Str, exit_code: u8, lines: [Str], options: Str = "") {
+  with_tool(() => {
+    write_file("doc.go", "package editor\n{code}")
+    expect run_command("doc.go {options}")
+      == CommandResult { exit_code, stdout: "{lines.join("\n")}\n" }
+  })
+}
+
+const one_shared = "Checked 1 copy method: 1 shared, 0 omitted, 0 unknown."
+const one_omitted = "Checked 1 copy method: 0 shared, 1 omitted, 0 unknown."
+const one_unknown = "Checked 1 copy method: 0 shared, 0 omitted, 1 unknown."
+
+fn sections(last_statement: Str) -> Text {
+  """
+    func (d *Doc) Clone() *Doc \{
+      c := *d
+      c.Header.Runs = ints(d.Header.Runs)
+      {last_statement}
+      return &c
+    }
+    func ints(l []int) []int \{ return append([]int(nil), l...) }
+    type Section struct\{ Runs []int }
+    type Doc struct\{ Header, Footer Section }
+    """
+}
+
+test "a list that's filled from one of the same name is unknown" with scenarios {
+  expect_report(sections("c.Footer.Runs = ints(d.Header.Runs)"), 3, [
+    "doc.go:2: Doc.Clone: Doc.Footer.Runs[] is unknown: it's filled from Doc.Header.Runs instead",
+    one_unknown,
+  ])
+}
+
+test "a field that's both misplaced and shared is reported as shared" with scenarios {
+  expect_report(sections("c.Footer.Runs = d.Header.Runs"), 1, [
+    "doc.go:2: Doc.Clone: Doc.Footer.Runs is shared: the copy has the original's []int",
+    one_shared,
+  ])
+}
+
+test "a source that isn't beside the field is named by its full path" with scenarios {
+  name = each("Col", "Line")
+  code = """
+    func (s *Selection) Clone() *Selection \{
+      return &Selection\{Pos\{s.Start.Line, s.Start.Col}, Pos\{s.End.Line, s.Start.{name}}}
+    }
+    type Pos struct\{ Line, Col int }
+    type Selection struct\{ Start, End Pos }
+    """
+
+  reason = "it's filled from Selection.Start.{name} instead"
+  line = "doc.go:2: Selection.Clone: Selection.End.Col is unknown: {reason}"
+  expect_report(code, 3, [line, one_unknown])
+}
+
+test "an item's field that's filled from the document's is unknown" with scenarios {
+  code = """
+    func (d *Doc) Clone() *Doc \{
+      c := &Doc\{ID: d.ID}
+      for _, p := range d.Paras \{ c.Paras = append(c.Paras, Para\{ID: d.ID, Text: p.Text}) }
+      return c
+    }
+    type Para struct\{ ID int; Text string }
+    type Doc struct\{ ID int; Paras []Para }
+    """
+
+  expect_report(code, 3, [
+    "doc.go:2: Doc.Clone: Doc.Paras[].ID is unknown: it's filled from Doc.ID instead",
+    one_unknown,
+  ])
+}
+
+test "a field that's filled from the one beside it on just one path is omitted" with scenarios {
+  condition = each("d.Square", "d.Height == 0")
+  code = """
+    func (d *Page) Clone() *Page \{
+      c := *d
+      if {condition} \{ c.Height = d.Width }
+      return &c
+    }
+    type Page struct\{ Width, Height int; Square bool }
+    """
+
+  expect_report(code, 1, [
+    "doc.go:2: Page.Clone: Page.Height is omitted: it's filled from Width instead",
+    one_omitted,
+  ])
+}
+
+test "a link from a copied child back to the copy is fresh" with scenarios {
+  code = """
+    func (d *Doc) Clone() *Doc \{
+      c := &Doc\{ID: d.ID}
+      c.Header.Runs = ints(d.Header.Runs)
+      c.Footer.Runs = ints(d.Footer.Runs)
+      for _, p := range d.Paras \{ c.Paras = append(c.Paras, &Para\{p.ID, c}) }
+      return c
+    }
+    func ints(l []int) []int \{ return append([]int(nil), l...) }
+    type Section struct\{ Runs []int }
+    type Para struct\{ ID int; Owner *Doc }
+    type Doc struct\{ ID int; Header, Footer Section; Paras []*Para }
+    """
+
+  expect_report(code, 0, ["Checked 1 copy method: 0 shared, 0 omitted, 0 unknown."])
+}
