@@ -9,8 +9,8 @@ cp "$oracle/compare.go" .
 # Takes a generator, and how closely the report has to agree.
 try() {
   for seed in ${SEEDS:-1 2}; do
-    echo "$1, with seed $seed"
-    go run "$oracle/$1.go" "$seed" > subjects.go
+    echo "$1, $2, with seed $seed"
+    go run "$oracle/$1.go" "$seed" "$2" > subjects.go
     code=0
     "$PROGRAM" subjects.go > report || code=$?
     test "$code" = 1
@@ -21,4 +21,5 @@ try() {
 }
 
 try idioms exact
+try idioms placed
 try scramble safe

@@ -3,7 +3,9 @@
 // Runs each subject's Clone on random values, sees what it really shares or loses, and compares that
 // with snapcheck's report, which is on standard input. It's built with a generated package.
 //
-// With "exact", the two have to agree. With "safe", all real sharing has to be in the report.
+// With "exact", the two have to agree. With "safe", all real sharing has to be in the report. With
+// "placed", they have to agree on the faults' full paths, or if the type is recursive, on whether there
+// are any.
 package main
 
 import (
@@ -18,7 +20,7 @@ import (
 )
 
 // Seeing every reported fault takes more calls than looking for one that was missed.
-var samples = map[string]int{"exact": 2000, "safe": 150}
+var samples = map[string]int{"exact": 2000, "placed": 1000, "safe": 150}
 
 var random = rand.New(rand.NewSource(1))
 
@@ -162,7 +164,7 @@ func observe(t reflect.Type, findsLosses bool, faults map[string]bool) {
 		case reflect.Int:
 			isLost = v.Int() != twin.Int()
 		case reflect.Pointer, reflect.Interface:
-			isLost = v.IsNil() != twin.IsNil()
+			isLost = v.IsNil() != twin.IsNil() || !v.IsNil() && v.Elem().Type() != twin.Elem().Type()
 		case reflect.Slice, reflect.Map:
 			isLost = v.Len() != twin.Len()
 		}
@@ -201,8 +203,28 @@ func covers(reported, real string) bool {
 	return strings.Contains(realPath+".", lastField+".") && (verdict != "omitted" || realVerdict == "omitted")
 }
 
+// isAtOrBelow compares the paths of two faults.
+func isAtOrBelow(inner, outer string) bool {
+	_, innerPath, _ := strings.Cut(inner, " ")
+	_, outerPath, _ := strings.Cut(outer, " ")
+	return strings.HasPrefix(innerPath+".", outerPath+".")
+}
+
+// isRecursive takes the types that `t` was reached through.
+func isRecursive(t reflect.Type, outer ...reflect.Type) bool {
+	switch {
+	case t.Kind() == reflect.Interface || slices.Contains(outer, t):
+		return true
+	case t.Kind() == reflect.Struct:
+		return slices.ContainsFunc(reflect.VisibleFields(t), func(field reflect.StructField) bool {
+			return isRecursive(field.Type, append(outer, t)...)
+		})
+	}
+	return t.Kind() != reflect.Int && isRecursive(t.Elem(), outer...)
+}
+
 func main() {
-	isExact, report := os.Args[1] == "exact", readReport()
+	isExact, report := os.Args[1] != "safe", readReport()
 	mistakes, faulty := 0, 0
 	for _, subject := range subjects {
 		t := reflect.TypeOf(subject)
@@ -210,15 +232,23 @@ func main() {
 		for range samples[os.Args[1]] {
 			observe(t, isExact, faults)
 		}
+		accounts := covers
+		confirms := func(reported, real string) bool { return reported[0] == real[0] && covers(reported, real) }
+		if os.Args[1] == "placed" {
+			// A list that's built from another has the wrong length, but it's reported by its items' fields.
+			recurs := isRecursive(t)
+			accounts = func(reported, real string) bool {
+				return recurs || isAtOrBelow(real, reported) || isAtOrBelow(reported, real)
+			}
+			confirms = accounts
+		}
 		unseen := slices.Clone(report[name])
 		for fault := range faults {
-			if !slices.ContainsFunc(report[name], func(reported string) bool { return covers(reported, fault) }) {
+			if !slices.ContainsFunc(report[name], func(reported string) bool { return accounts(reported, fault) }) {
 				fmt.Printf("%s: missed: %s\n", name, fault)
 				mistakes++
 			}
-			unseen = slices.DeleteFunc(unseen, func(reported string) bool {
-				return reported[0] == fault[0] && covers(reported, fault)
-			})
+			unseen = slices.DeleteFunc(unseen, func(reported string) bool { return confirms(reported, fault) })
 		}
 		if isExact && len(unseen) > 0 {
 			fmt.Printf("%s: reported, but not seen: %q\n", name, unseen)

@@ -1,7 +1,8 @@
 //go:build ignore
 
 // Prints a package of random types, whose Clone methods are written in the usual ways, with a slip
-// here and there. The argument is the seed.
+// here and there. The first argument is the seed. If the second is "placed", the types have many
+// fields that look alike, and each slip takes one for another.
 package main
 
 import (
@@ -15,13 +16,22 @@ import (
 const families, typesInFamily = 60, 3
 
 var random *rand.Rand
-var lastName int
+var lastName, inlined int
+var misplaces bool
 
 // A shape's kind is "int", "string", "*", "[]", "[2]", "map[string]", "struct" or "interface".
 type shape struct {
 	kind, name string
 	inner      *shape
 }
+
+// A value is a field or an expression.
+type value struct {
+	name  string
+	shape *shape
+}
+
+var fieldsOf = map[string][]value{}
 
 func newName(prefix string) string {
 	lastName++
@@ -34,15 +44,16 @@ func newShape(family, byValue, depth int) *shape {
 	if depth == 3 {
 		kinds = kinds[:5]
 	}
+	mayRecur := !misplaces || family%2 == 0
 	switch kind := kinds[random.Intn(len(kinds))]; {
 	case kind == "struct" && byValue > 0:
 		return &shape{kind, fmt.Sprintf("T%d_%d", family, random.Intn(byValue)), nil}
-	case kind == "interface":
+	case kind == "interface" && mayRecur:
 		return &shape{kind, fmt.Sprintf("I%d", family), nil}
-	case kind == "int" || kind == "string" || kind == "struct":
+	case kind == "int" || kind == "string" || kind == "struct" || kind == "interface":
 		return &shape{"int", "int", nil}
 	default:
-		if kind != "[2]" {
+		if kind != "[2]" && mayRecur {
 			byValue = typesInFamily
 		}
 		inner := newShape(family, byValue, depth+1)
@@ -50,20 +61,66 @@ func newShape(family, byValue, depth int) *shape {
 	}
 }
 
-// copying returns statements that copy `from` to `to`, which is either zero or a shallow copy.
-func copying(to, from string, s *shape) string {
+func newFields(family, member int) (fields []value) {
+	for at := range 1 + random.Intn(3) {
+		field := value{newName("F"), newShape(family, member, 0)}
+		if misplaces {
+			field.name = fmt.Sprint("F", at)
+			if at > 0 && random.Intn(2) == 0 {
+				field.shape = fields[0].shape
+			}
+		}
+		fields = append(fields, field)
+	}
+	return fields
+}
+
+// lookalikes returns the expressions that have the wanted one's type, among values and their fields.
+func lookalikes(values []value, wanted value, depth int) (found []string) {
+	for _, each := range values {
+		if each.shape.name == wanted.shape.name && each.name != wanted.name {
+			found = append(found, each.name)
+		}
+		for _, field := range fieldsOf[strings.TrimPrefix(each.shape.name, "*")] {
+			if depth > 0 {
+				found = append(found, lookalikes([]value{{each.name + "." + field.name, field.shape}}, wanted, depth-1)...)
+			}
+		}
+	}
+	return found
+}
+
+// misplacing returns statements that copy `wrong` in place of `from`, always or on some path.
+func misplacing(to, from, wrong string, s *shape) string {
+	right, slip := copying(to, from, s, nil), copying(to, wrong, s, nil)
+	ways := []string{slip, "if coin() { " + right + " } else { " + slip + " }", "{ " + right + " }; if coin() { " + slip + " }"}
+	return ways[random.Intn(len(ways))]
+}
+
+// copying returns statements that copy `from` to `to`, which is either zero or a shallow copy. A slip
+// may read from what's in scope.
+func copying(to, from string, s *shape, scope []value) string {
 	switch slip := random.Intn(25); {
+	case misplaces:
+		if others := lookalikes(scope, value{from, s}, 2); slip < 2 && len(others) > 0 {
+			return misplacing(to, from, others[random.Intn(len(others))], s)
+		}
 	case slip == 0:
 		return "_ = " + from
-	case slip == 1 || s.kind == "int":
+	case slip == 1:
 		return to + " = " + from
 	}
 
 	i, v, w := newName("i"), newName("v"), newName("w")
 	var ways []string
 	switch s.kind {
+	case "int":
+		ways = []string{"TO = FROM"}
 	case "struct":
 		ways = []string{"TO = *FROM.Clone()", "$v := FROM; TO = *$v.Clone()"}
+		if misplaces && inlined < 3 && random.Intn(3) > 0 {
+			return copyingFields(to, from, s.name, scope)
+		}
 	case "interface":
 		ways = []string{"if FROM != nil { TO = FROM.Duplicate() }"}
 	case "*":
@@ -97,31 +154,46 @@ func copying(to, from string, s *shape) string {
 	fill := strings.NewReplacer("TO", to, "FROM", from, "TYPE", s.name, "ITEM", strings.TrimPrefix(s.name, s.kind), "$i", i, "$v", v, "$w", w).Replace
 	if bar := strings.Index(code, "|"); bar >= 0 {
 		start, end := strings.LastIndex(code[:bar], "<"), bar+strings.Index(code[bar:], ">")
-		inner := copying(fill(code[start+1:bar]), fill(code[bar+1:end]), s.inner)
+		inner := copying(fill(code[start+1:bar]), fill(code[bar+1:end]), s.inner, scope)
 		return fill(code[:start]) + inner + "; _ = " + fill(code[start+1:bar]) + fill(code[end+1:])
 	}
 	return fill(code)
 }
 
+func copyingFields(to, from, typeName string, scope []value) (code string) {
+	for _, field := range fieldsOf[typeName] {
+		scope = append(scope, value{from + "." + field.name, field.shape})
+	}
+	inlined++
+	for _, field := range fieldsOf[typeName] {
+		code += "{ " + copying(to+"."+field.name, from+"."+field.name, field.shape, scope) + " }\n\t"
+	}
+	inlined--
+	return code
+}
+
 func main() {
+	misplaces = os.Args[2] == "placed"
 	seed, _ := strconv.Atoi(os.Args[1])
 	random = rand.New(rand.NewSource(int64(seed)))
 	fmt.Println("package main")
+	fmt.Println("var flips uint32; func coin() bool { flips = flips*1664525 + 1013904223; return flips>>31 == 1 }")
 	var subjects []string
 	for family := range families {
 		fmt.Printf("type I%d interface { Duplicate() I%[1]d }\n", family)
 		for member := range typesInFamily {
+			fieldsOf[fmt.Sprintf("T%d_%d", family, member)] = newFields(family, member)
+		}
+		for member := range typesInFamily {
 			name := fmt.Sprintf("T%d_%d", family, member)
-			var fields, body string
-			for range 1 + random.Intn(3) {
-				field, s := newName("F"), newShape(family, member, 0)
-				fields += field + " " + s.name + "; "
-				body += "\t{ " + copying("c."+field, "d."+field, s) + " }\n"
+			fields, body := "", copyingFields("c", "d", name, nil)
+			for _, field := range fieldsOf[name] {
+				fields += field.name + " " + field.shape.name + "; "
 			}
 			start := []string{"c := *d", "var c " + name}[random.Intn(2)]
 			fmt.Printf("type %s struct { %s}\n", name, fields)
 			fmt.Printf("func (d *%s) Duplicate() I%d { return d.Clone() }\n", name, family)
-			fmt.Printf("func (d *%s) Clone() *%[1]s {\n\tif d == nil { return nil }\n\t%s\n%s\treturn &c\n}\n", name, start, body)
+			fmt.Printf("func (d *%s) Clone() *%[1]s {\n\tif d == nil { return nil }\n\t%s\n\t%sreturn &c\n}\n", name, start, body)
 			subjects = append(subjects, "&"+name+"{}")
 		}
 	}
