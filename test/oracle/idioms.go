@@ -63,28 +63,26 @@ func newShape(family, byValue, depth int) *shape {
 
 func newFields(family, member int) (fields []value) {
 	for at := range 1 + random.Intn(3) {
-		field := value{newName("F"), newShape(family, member, 0)}
-		if misplaces {
-			field.name = fmt.Sprint("F", at)
-			if at > 0 && random.Intn(2) == 0 {
-				field.shape = fields[0].shape
-			}
+		switch {
+		case !misplaces:
+			fields = append(fields, value{newName("F"), newShape(family, member, 0)})
+		case at > 0 && random.Intn(2) == 0:
+			fields = append(fields, value{fmt.Sprint("F", at), fields[0].shape})
+		default: // It's shallower, since the loops for the structs in it may be nested in its own.
+			fields = append(fields, value{fmt.Sprint("F", at), newShape(family, member, 1)})
 		}
-		fields = append(fields, field)
 	}
 	return fields
 }
 
 // lookalikes returns the expressions that have the wanted one's type, among values and their fields.
-func lookalikes(values []value, wanted value, depth int) (found []string) {
+func lookalikes(values []value, wanted value) (found []string) {
 	for _, each := range values {
 		if each.shape.name == wanted.shape.name && each.name != wanted.name {
 			found = append(found, each.name)
 		}
-		for _, field := range fieldsOf[strings.TrimPrefix(each.shape.name, "*")] {
-			if depth > 0 {
-				found = append(found, lookalikes([]value{{each.name + "." + field.name, field.shape}}, wanted, depth-1)...)
-			}
+		for _, field := range fieldsOf[each.shape.name] {
+			found = append(found, lookalikes([]value{{each.name + "." + field.name, field.shape}}, wanted)...)
 		}
 	}
 	return found
@@ -94,7 +92,7 @@ func lookalikes(values []value, wanted value, depth int) (found []string) {
 func misplacing(to, from, wrong string, s *shape) string {
 	right, slip := copying(to, from, s, nil), copying(to, wrong, s, nil)
 	ways := []string{slip, "if coin() { " + right + " } else { " + slip + " }", "{ " + right + " }; if coin() { " + slip + " }"}
-	return ways[random.Intn(len(ways))]
+	return "_ = " + from + "; " + ways[random.Intn(len(ways))]
 }
 
 // copying returns statements that copy `from` to `to`, which is either zero or a shallow copy. A slip
@@ -102,7 +100,7 @@ func misplacing(to, from, wrong string, s *shape) string {
 func copying(to, from string, s *shape, scope []value) string {
 	switch slip := random.Intn(25); {
 	case misplaces:
-		if others := lookalikes(scope, value{from, s}, 2); slip < 2 && len(others) > 0 {
+		if others := lookalikes(scope, value{from, s}); slip < 3 && len(others) > 0 {
 			return misplacing(to, from, others[random.Intn(len(others))], s)
 		}
 	case slip == 0:
@@ -151,6 +149,9 @@ func copying(to, from string, s *shape, scope []value) string {
 
 	// <a|b> stands for copying the inner value b to a.
 	code := ways[random.Intn(len(ways))]
+	if strings.Contains(code, "func(") {
+		scope = nil // It stands for a helper. One that captured variables wouldn't be followed.
+	}
 	fill := strings.NewReplacer("TO", to, "FROM", from, "TYPE", s.name, "ITEM", strings.TrimPrefix(s.name, s.kind), "$i", i, "$v", v, "$w", w).Replace
 	if bar := strings.Index(code, "|"); bar >= 0 {
 		start, end := strings.LastIndex(code[:bar], "<"), bar+strings.Index(code[bar:], ">")
