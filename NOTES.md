@@ -1,7 +1,9 @@
 # Notes
 
 ## Open questions about the spec
-None.
+- **Is a pointer to one of the copy's own fields, as in `c.Anchor = &c.Point`, a link back to the
+  copy?** It's taken to be, so what's behind it is only matched by name. It's fresh if `Point` was
+  filled field by field, and omitted if that was assigned whole. Rule 7 alone would report both.
 
 ## Rules that must always hold
 1. A field through which later typing could alter a snapshot is never called fresh. What can't be
@@ -11,6 +13,8 @@ None.
 4. A field that a method forgets is reported, by its full path.
 5. Checking a recursive type comes to an end.
 6. Each faulty field is reported once per method.
+7. A field that, on any path, gets another field's contents in place of its own is never called fresh.
+8. A method that copies every field from its own place isn't told that one is filled from another.
 
 ## Other rules
 - A package with an import is refused, even if that's of the standard library.
@@ -32,8 +36,14 @@ None.
 - A field may be left empty where the method has found the original's to be nil or empty. An empty
   slice or map that isn't nil still may not be shared.
 - Dropping a container's nil pointers is accepted. Dropping any other items is an omission.
-- A field that's set to a constant other than zero, or to a computed value, is fresh. One that's
-  filled from another field beside it is omitted, and from anywhere else, unknown.
+- A field that's set to a constant other than zero, or to a computed value, is fresh.
+- A field that's filled from another beside it, even as a fallback when the original's is empty, is
+  omitted, and the reason gives that field's name. For a container's items, it's unknown.
+- A field that's filled from anywhere else is unknown, whatever the two are called, and the reason
+  gives the source's path from the type's name to its last field. If the line names a helper, that may
+  be the type that the helper copies. Two types that one interface may hold are different places.
+- A link from a copied child back to the copy, or to a part of it that holds the child, is fresh. Any
+  other object that's put in two fields is in the wrong place in one of them.
 - Whatever a method stores in the original, as by adding the copy to its history, is shared.
 - An interface with methods is taken to hold only this package's types, and may be shared if they all
   may. A shared `any`, function or type parameter is unknown.

@@ -39,7 +39,9 @@ fn Follower.delegate(edit self, site: Site, id: FunctionId, arguments: [Value]) 
   origins = try @origins(arguments[copier.parameter], is_recursive)
 
   number = @object_id(site).site
-  calls = origins.map(origin => Delegation { site: number, copier, origin })
+  keeps_shape =
+    may_stand_for(package, result.type_id, function.parameters[copier.parameter].type_id)
+  calls = origins.map(origin => Delegation { site: number, copier, origin, keeps_shape })
   nil = Value.of_all(arguments[copier.parameter].sources.keys().filter(each => each is :zero(_)))
   delegated = Value.of_all(calls.map(call => :delegated(call, [])))
   if shape is not :pointer(_) { return delegated.either(nil) }
@@ -63,7 +65,12 @@ fn looks_like_copier(package: Package, function: Function) -> Bool {
   }
 }
 
-fn without_pointer(package: Package, type_id: TypeId) -> TypeId {
+fn may_stand_for(package: Package, result: TypeId, given: TypeId) -> Bool {
+  shape = package.types[without_pointer(package, result)].shape
+  shape is :interface(_) or shape == package.types[without_pointer(package, given)].shape
+}
+
+pub fn without_pointer(package: Package, type_id: TypeId) -> TypeId {
   if package.types[type_id].shape is :pointer(target) { target } else { type_id }
 }
 

@@ -4,9 +4,9 @@ import ./go_source { FunctionId, Package, TypeId }
 import ./heap { Heap, entry_pointer, object_of }
 import ./judge { Spot }
 import ./report { Finding }
-import ./routes { Step }
+import ./routes { Route, Step }
 import ./sharing
-import ./values { Address, Copier, Source, Value }
+import ./values { Address, Copier, Delegation, Source, Value }
 
 pub type Classifier {
   package: read Package,
@@ -27,7 +27,30 @@ data Visit {
   is_shallow: Bool = false,  // Another visit looks inside it.
   field: Text = "",  // With `within`, this is the path from where the walk began, as in a Finding.
   within: Text = "",
-  declared: (TypeId, Text)? = none,  // the struct and the name of the last field on that path
+  declared: Declared? = none,  // the last field on that path
+}
+
+// A struct, and the name of one of its fields.
+type Declared = (TypeId, Text)
+
+// The places at which a walk has looked into each object or delegated call.
+type Entries { places: Map<(Copier, Source, TypeId, Bool, Bool), Map<Route, Declared?>> = Map() }
+
+// An object can be the right one for only one place, so it's looked into again at another. Two for
+// each declared field are enough to find one that's wrong.
+fn Entries.admit(edit self, visit: Visit, source: Source) -> Bool {
+  if object_of(source) is none and source is not :delegated(_, _) { return true }
+  key = (visit.context.copier, source, visit.spot.type_id, visit.spot.is_frozen, visit.is_shallow)
+  is_first = not @places.has(key)
+  edit places = @places.get_or_insert(key, Map())
+  if visit.spot.matching == :by_name { return is_first }
+
+  // What such a call makes is judged by the copier's own routes, wherever it's put.
+  is_anywhere = source is :delegated(call, _) and call.keeps_shape
+  place: Route = if is_anywhere { [] } else { visit.spot.route }
+  if places.has(place) or places.count((_, field) => field == visit.declared) == 2 { return false }
+  places[place] = visit.declared
+  true
 }
 
 pub fn Classifier.new(package: Package, keeps_fresh: Bool) -> Classifier {
@@ -35,9 +58,9 @@ pub fn Classifier.new(package: Package, keeps_fresh: Bool) -> Classifier {
 }
 
 // A field may have several findings, about its different parts.
-pub fn Classifier.classify(edit self, method: FunctionId) -> List<Finding> {
+pub fn Classifier.classify(edit self, method: FunctionId, owner: Str) -> List<Finding> {
   context = Context { copier: Copier { function: method } }
-  spot = Spot { type_id: @package.functions[method].results[0].type_id }
+  spot = Spot { type_id: @package.functions[method].results[0].type_id, root: owner }
   @walk_group(Visit { spot, value: @result_at(context.copier, []), context })
     .filter(finding => finding.verdict != :fresh or not finding.field.is_empty())
 }
@@ -78,40 +101,39 @@ fn Classifier.walk(edit self, visit: Visit) -> List<Finding> {
 
 // Walks a value for as long as its types stay in one recursive group, and starts a new walk for
 // each part that leaves the group. The paths within a group have no end, so there it looks into
-// each object once, nearest first, and keeps one finding for each declared field.
+// each object only at its nearest places, and keeps one finding for each declared field.
 fn Classifier.walk_group(edit self, take start: Visit) -> List<Finding> {
   group = @groups[start.spot.type_id]
-  var queue = Deque<Visit>(), entered = Set<(Copier, Source, TypeId, Bool, Bool)>()
-  var worst = Map<((TypeId, Text)?, Text), Finding>()
+  var queue = Deque<Visit>(), entries = Entries {}, misplaced = Set<Text>()
+  var worst = Map<(Declared?, Text), Finding>()
   queue.push_back(Visit { ..start, field: "", within: "", declared: none })
-  while queue.pop_front() is some(visit) {
+  loop {
+    var visit = queue.pop_front() else break
+
+    // What's inside a misplaced value isn't fresh, but the slip has been reported already.
+    is_in_misplaced = misplaced.any(path => visit.is_within(path))
+    if is_in_misplaced { visit.spot.matching = :by_name }
+
     var found = List<Finding>()
     if @groups[visit.spot.type_id] != group {
       found = @walk(visit)
     } else {
       found.push(@own_finding(visit))
-      var inner = @inner_value(visit)
-      inner.sources.retain(source => {
-        object_of(source) is none and source is not :delegated(_, _)
-          or entered.add(
-            (
-              visit.context.copier,
-              source,
-              visit.spot.type_id,
-              visit.spot.is_frozen,
-              visit.is_shallow,
-            )
-          )
-      })
+      if judge.misplaced(visit.spot, @judged_sources(visit)) is not none {
+        misplaced.add(visit.path())
+      }
 
-      for same in reverse @take_delegated(visit, edit inner) { queue.push_front(same) }
+      var inner = @inner_value(visit)
+      links = @take_links(visit, edit inner)
+      inner.sources.retain(source => entries.admit(visit, source))
+      for same in reverse links + @take_delegated(visit, edit inner) { queue.push_front(same) }
       if not visit.is_shallow {
         for next in @inner_visits(visit, inner) { queue.push_back(next) }
       }
     }
 
     for finding in found {
-      if finding.verdict == :fresh and not @keeps_fresh { continue }
+      if finding.verdict == :fresh and (is_in_misplaced or not @keeps_fresh) { continue }
       key = (
         visit.declared,
         if finding.field.is_empty() { "" } else { visit.within + finding.field },
@@ -122,6 +144,13 @@ fn Classifier.walk_group(edit self, take start: Visit) -> List<Finding> {
   }
 
   worst.values()
+}
+
+fn Visit.path(self) -> Text { @field + @within }
+
+fn Visit.is_within(self, outer: Str) -> Bool {
+  path = @path()
+  path.starts_with(outer) and path.get(outer.size) is none | some('.' | '[')
 }
 
 fn Visit.with_full_path(self, inner: Finding) -> Finding {
@@ -143,9 +172,13 @@ fn Classifier.is_judged_whole(self, visit: Visit) -> Bool {
   not @is_composite(visit) or visit.value.parts.is_empty() and not routes.is_whole(visit.spot.route)
 }
 
-fn Classifier.own_finding(self, visit: Visit) -> Finding {
+fn Classifier.judged_sources(self, visit: Visit) -> List<Source> {
   is_judged = @is_judged_whole(visit) and not sharing.is_hollow(@package, visit.spot.type_id)
-  sources = visit.value.sources.keys().filter(source => is_judged or source is :absent(_))
+  visit.value.sources.keys().filter(source => is_judged or source is :absent(_))
+}
+
+fn Classifier.own_finding(self, visit: Visit) -> Finding {
+  sources = @judged_sources(visit)
   var finding = judge.judge(@package, @outcomes[visit.context.copier].heap, visit.spot, sources)
   if visit.context.is_delegated and finding.verdict != :fresh {
     finding.reason += " (in {@package.functions[visit.context.copier.function].name})"
@@ -169,6 +202,17 @@ fn Classifier.inner_value(self, visit: Visit) -> Value {
   }
 }
 
+// Takes the links back into the copy out of `value`, and returns visits to them, at the same path.
+fn Classifier.take_links(self, visit: Visit, edit value: Value) -> List<Visit> {
+  if visit.spot.matching == :by_name { return [] }
+  heap = @outcomes[visit.context.copier].heap
+  links = value.sources.filter(source => judge.is_link(@package, heap, visit.spot, source))
+  if links.is_empty() { return [] }
+  value.sources = value.sources.difference(links)
+  spot = Spot { ..visit.spot, matching: :by_name }
+  [Visit { ..visit, spot, value: Value { sources: links } }]
+}
+
 // Takes what delegated calls made out of `value`, and returns visits to that, at the same path.
 fn Classifier.take_delegated(edit self, visit: Visit, edit value: Value) -> List<Visit> {
   if not @is_judged_whole(visit) { return [] }
@@ -177,7 +221,7 @@ fn Classifier.take_delegated(edit self, visit: Visit, edit value: Value) -> List
     if source is :delegated(call, route) {
       value.sources.swap_remove(source)
       context = Context { copier: call.copier, is_delegated: true }
-      spot = Spot { ..visit.spot, route }
+      spot = @spot_in_copier(visit.spot, call, route)
       visits.push(Visit { ..visit, context, spot, value: @result_at(call.copier, route) })
     } else if source is :address(Address { object: id, route: [] }) {
       object = @outcomes[visit.context.copier].heap.objects[id]
@@ -189,6 +233,14 @@ fn Classifier.take_delegated(edit self, visit: Visit, edit value: Value) -> List
   }
 
   visits
+}
+
+// The spot as a delegated call's copier sees it. `route` is from the call's result.
+fn Classifier.spot_in_copier(self, spot: Spot, call: Delegation, route: Route) -> Spot {
+  if not call.keeps_shape { return Spot { ..spot, given: spot.given + call.origin } }
+  parameter = @package.functions[call.copier.function].parameters[call.copier.parameter]
+  root = @package.types[follow.without_pointer(@package, parameter.type_id)].name
+  Spot { ..spot, root, route, given: [] }
 }
 
 // The visits to what's directly inside `value`, which is all or some of the visit's own.
@@ -216,15 +268,23 @@ fn Classifier.inner_visits(self, visit: Visit, value: Value) -> List<Visit> {
     :scalar | :channel | :function | :parameter => {}
   }
 
-  inner.map(((step, type_id, content)) => visit.after(step, type_id, content, outer.is_immutable))
+  enters_chain =
+    visit.spot.matching == :exactly and value.sources.any(source => heap.is_chain(source))
+  inner.map(((step, type_id, content)) => {
+    var next = visit.after(step, type_id, content, outer.is_immutable)
+    if enters_chain { next.spot.matching = :along_chain }
+    next
+  })
 }
 
 fn Visit.after(self, step: Step, type_id: TypeId, take value: Value, freezes: Bool) -> Visit {
-  spot = Spot { type_id, route: @spot.route + [step], is_frozen: @spot.is_frozen or freezes }
+  spot = Spot { ..@spot, type_id, is_frozen: @spot.is_frozen or freezes }
   var next = Visit { ..self, spot, value }
 
   // If the method returns an interface, its paths still begin at its own type.
-  if @context.is_delegated or not routes.is_whole(spot.route) { next.within += routes.text([step]) }
+  if not @context.is_delegated and routes.is_whole(@spot.route + [step]) { return next }
+  next.spot.route.push(step)
+  next.within += routes.text([step])
   if step is :field(name) {
     next.field += replace(edit next.within, "")
     next.declared = (@spot.type_id, name)

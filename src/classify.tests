@@ -22,7 +22,8 @@ fn surprises(file_name: Str) -> List<Text> {
   var classifier = Classifier(package, keeps_fresh: false)
   package.methods.filter_map(method => {
     heading = Heading { owner: method.owner, name: method.name, position: method.position }
-    checked = MethodReport(heading, classifier.classify(method.function else panic("not a copy")))
+    function = method.function else panic("not a copy")
+    checked = MethodReport(heading, classifier.classify(function, method.owner))
     faults =
       checked.findings.map(each => "{each.field}{each.within} {each.verdict.name}".trim() + "")
     got = if faults.is_empty() { "nothing" } else { faults.join(", ") }
@@ -38,3 +39,5 @@ expect surprises("calls.go") == []
 expect surprises("recursion.go") == []
 expect surprises("interfaces.go") == []
 expect surprises("generics.go") == []
+expect surprises("places.go") == []
+expect surprises("links.go") == []

@@ -28,12 +28,10 @@ pub data Heap {
 }
 
 // The object of the method's own that a source refers to.
-pub fn object_of(source: Source) -> ObjectId? {
-  if source is :address(address) | :list(address, _) | :boxed(_, address) {
-    address.object
-  } else {
-    none
-  }
+pub fn object_of(source: Source) -> ObjectId? { address_of(source)?.object }
+
+fn address_of(source: Source) -> Address? {
+  if source is :address(address) | :list(address, _) | :boxed(_, address) { address } else { none }
 }
 
 fn objects_in(value: Value) -> List<ObjectId> { value.all_sources().filter_map(object_of) }
@@ -122,6 +120,36 @@ fn Object.add_leak(edit self, leak: Leak) {
 
 fn Heap.reachable(self, starts: [ObjectId]) -> Set<ObjectId> {
   graph.reachable(starts, id => objects_in(@objects[id].content))
+}
+
+// Whether the object that a source refers to has that very source at the end of an outline, which
+// is followed from one of the positions in `starts`.
+pub fn Heap.leads_back(self, source: Source, outline: [Step], starts: [Int]) -> Bool {
+  object = object_of(source) else return false
+  reached = graph.reachable(starts.map(at => (Address { object }, at)), ((address, at)) => {
+    value = @content_at(address)
+    if at < outline.size and not value.parts.is_empty() {
+      [(address.then(outline[at]), at + 1)]
+    } else {
+      value.sources.filter_map(address_of).map(target => (target, at))
+    }
+  })
+
+  reached.any(((address, at)) => at == outline.size and @content_at(address).sources.has(source))
+}
+
+fn Heap.content_at(self, address: Address) -> Value {
+  @objects[address.object].content.at(address.route)
+}
+
+// Whether a source refers to objects that a loop has made, and linked to one another.
+pub fn Heap.is_chain(self, source: Source) -> Bool {
+  id = object_of(source) else return false
+  id.is_many and graph.reachable(@many_in(id), inner => @many_in(inner)).has(id)
+}
+
+fn Heap.many_in(self, id: ObjectId) -> List<ObjectId> {
+  objects_in(@objects[id].content).filter(inner => inner.is_many)
 }
 
 // Takes in the objects of other paths. `mine` and `theirs` are the facts that only one side knows.

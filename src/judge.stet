@@ -1,16 +1,21 @@
 // The verdict on one place in a copy, from where its value may have come. It doesn't look inside
 // the value, which classify.stet does.
+part places
+
 import ./facts { Fact }
 import ./go_source { Doubt, Package, TypeId }
 import ./heap { Heap, object_of }
 import ./report { Finding, Verdict }
-import ./routes { Route }
+import ./routes { Route, Step }
 import ./sharing { verdict_if_assigned }
 import ./values { Source }
 
 pub data Spot {
   type_id: TypeId,
-  route: Route = [],        // from the value that the function returns
+  root: Text,         // the name of the type that the routes start at
+  route: Route = [],  // in the copy
+  given: Route = [],  // in the original, to what was passed to the function that fills the spot
+  matching: Matching = :exactly,
   is_frozen: Bool = false,  // It's inside a value whose type is declared unchanging.
 }
 
@@ -103,28 +108,4 @@ fn may_lack_items(package: Package, spot: Spot, known: [Fact]) -> Bool {
   container = spot.route[..spot.route.size - 1]
   facts.excuse(known, container)
     or is_droppable(package, spot.type_id) and facts.excuse(known, spot.route)
-}
-
-// A field that's filled from another field, as in `Height: d.Width`, hasn't been copied.
-fn misplaced(spot: Spot, sources: [Source]) -> Finding? {
-  origins = sources.filter_map(source => routes.last_field(try origin(source)))
-  (other_owner, other) = try origins.first()
-  reason = "it's filled from {other.trim_prefix(".")} instead"
-
-  // This is what a type gets if it only has the Clone of a field that it embeds.
-  if routes.is_whole(spot.route) { return found(:unknown, reason) }
-  (owner, name) = try routes.last_field(spot.route)
-  if origins.any(((_, field)) => field == name) { return none }
-
-  // A container that's filled from another may be an index that's built afresh.
-  is_plain = other_owner == owner and routes.outline(spot.route).last() is some(:field(_))
-  found(if is_plain { :omitted } else { :unknown }, reason)
-}
-
-fn origin(source: Source) -> Route? {
-  match source {
-    :original(route) => route
-    :delegated(call, route) => call.origin + route
-    else => none
-  }
 }

@@ -63,7 +63,7 @@ fn run(options: Options) -> u8 {
       continue
     }
 
-    checked = MethodReport(heading, classifier.classify(function))
+    checked = MethodReport(heading, classifier.classify(function, method.owner))
     output.add(checked.text())
     reports.push(checked)
   }

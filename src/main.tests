@@ -187,3 +187,36 @@ test "a link from a copied child back to the copy is fresh" with scenarios {
 
   expect_report(code, 0, ["Checked 1 copy method: 0 shared, 0 omitted, 0 unknown."])
 }
+
+test "a slip in a helper is named from the type that the helper copies" with scenarios {
+  code = """
+    func (d Doc) Clone() Doc \{ return Doc\{d.Selection.dup()} }
+    func (s *Selection) dup() *Selection \{ return &Selection\{s.Start, Pos\{s.Start.Col}} }
+    type Pos struct\{ Col int }
+    type Selection struct\{ Start, End Pos }
+    type Doc struct\{ Selection *Selection }
+    """
+
+  reason = "it's filled from Selection.Start.Col instead (in Selection.dup)"
+  line = "doc.go:2: Doc.Clone: Doc.Selection.End.Col is unknown: {reason}"
+  expect_report(code, 3, [line, one_unknown])
+}
+
+test "--all calls nothing fresh that's inside a misplaced field" with scenarios {
+  code = """
+    func (s Selection) Clone() Selection \{ s.End = {each("s.Start", "s.Start.dup()")}; return s }
+    func (p Pos) dup() Pos \{ return Pos\{p.Col} }
+    type Pos struct\{ Col int }
+    type Selection struct\{ Start, End Pos; Ended bool }
+    """
+
+  lines = [
+    "doc.go:2: Selection.Clone: Selection.Start is fresh",
+    "doc.go:2: Selection.Clone: Selection.Start.Col is fresh",
+    "doc.go:2: Selection.Clone: Selection.End is omitted: it's filled from Start instead",
+    "doc.go:2: Selection.Clone: Selection.Ended is fresh",
+    one_omitted,
+  ]
+
+  expect_report(code, 1, lines, "--all")
+}

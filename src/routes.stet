@@ -38,9 +38,36 @@ pub fn last_field(route: [Step]) -> (Text, Text)? {
   (text(outline(route[..at])), text(route[at..at + 1]))
 }
 
+pub fn to_last_field(route: [Step]) -> Route {
+  at = route.find_last_where(step => step is :field(_)) else return []
+  copy route[..at + 1]
+}
+
 // The route as it's written, without its indexes or the steps that Go takes by itself.
 pub fn outline(route: [Step]) -> Route {
   map_indexes(route.filter(step => step is not :target | :holding(_)), _ => :all)
+}
+
+// Whether a route leads to the same place as `outer` does, or inside it.
+pub fn is_within(route: [Step], outer: [Step]) -> Bool {
+  start = outline(outer)
+  outline(route).first_items(start.size) == start
+}
+
+// Whether two routes with the same outline find different types in one interface.
+pub fn differ_in_type(first: [Step], second: [Step]) -> Bool {
+  others = held_types(second)
+  held_types(first).any((at, name) => others.get(at) is some(other) and other != name)
+}
+
+// The types' names without their stars, by how far along the route's outline they are.
+fn held_types(route: [Step]) -> Map<Int, Text> {
+  var names = Map<Int, Text>()
+  for at, step in route {
+    if step is :holding(name) { names[outline(route[..at]).size] = name.trim_prefix("*") }
+  }
+
+  names
 }
 
 pub fn map_indexes(route: [Step], change: fn(Index) -> Index) -> Route {

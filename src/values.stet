@@ -19,7 +19,12 @@ pub fn Address.then(self, step: Step) -> Address { Address { ..self, route: @rou
 pub data Copier { function: FunctionId, parameter: Size = 0 }
 
 // A call that isn't entered. What the copier does to any original is found separately, just once.
-pub data Delegation { site: Int, copier: Copier, origin: Route }
+pub data Delegation {
+  site: Int,
+  copier: Copier,
+  origin: Route,
+  keeps_shape: Bool,  // It doesn't if it takes a node, say, and returns a list of its children.
+}
 
 // The length of a slice.
 pub type Extent =

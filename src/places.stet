@@ -1,0 +1,77 @@
+// Whether what the copy has at a spot came from the same place in the original.
+part of judge
+
+// How closely a source's route has to match the spot's.
+pub type Matching =
+  | exactly
+  | along_chain  // One object stands for many nodes of a linked list, which a loop has copied.
+  | by_name      // A value around this one has been judged as a whole, or at its own place.
+
+// Where in the original a source is from, by a route that starts where the spot's does.
+fn Spot.origin_of(self, source: Source) -> Route? {
+  match source {
+    :original(route) | :into_original(route) | :window(route, _) => @given + route
+    :delegated(call, route) if call.keeps_shape => @given + call.origin + route
+    else => none
+  }
+}
+
+// A field that's filled from another on any path, as in `Height: d.Width`, hasn't been copied.
+pub fn misplaced(spot: Spot, sources: [Source]) -> Finding? {
+  origins = sources.filter_map(source => spot.origin_of(source))
+  goes_by_name = match spot.matching {
+    :exactly => false
+    :along_chain =>
+      origins.any(origin => origin.has(:somewhere)) and origins.any(origin => spot.is_at(origin))
+    :by_name => true
+  }
+
+  origins
+    .filter(origin => not (if goes_by_name { spot.is_named(origin) } else { spot.is_at(origin) }))
+    .map(origin => filled_from(spot, origin))
+    .max_by(finding => finding.verdict.rank)
+}
+
+fn Spot.is_at(self, origin: [Step]) -> Bool {
+  routes.outline(origin) == routes.outline(@route)
+    and not routes.differ_in_type([Step.holding(@root)] + origin, @route)
+}
+
+fn Spot.is_named(self, origin: [Step]) -> Bool {
+  (_, name) = routes.last_field(@route) else return true
+  (_, other) = routes.last_field(origin) else return true
+  name == other
+}
+
+fn filled_from(spot: Spot, origin: [Step]) -> Finding {
+  (other_owner, other) = routes.last_field(origin) else ("", "")
+  is_beside = routes.last_field(spot.route) is some((owner, name))
+    and owner == other_owner
+    and other != name
+    and other != ""
+
+  if not is_beside {
+    path = routes.text(routes.to_last_field(origin))
+    return found(:unknown, "it's filled from {spot.root}{path} instead")
+  }
+
+  // A container that's filled from another may be an index that's built afresh.
+  is_plain = routes.outline(spot.route).last() is some(:field(_))
+  reason = "it's filled from {other.trim_prefix(".")} instead"
+  found(if is_plain { :omitted } else { :unknown }, reason)
+}
+
+// Whether a source leads back to the copy, or points into a part of it that the spot is inside, as
+// a child's pointer to its parent does.
+pub fn is_link(package: Package, heap: Heap, spot: Spot, source: Source) -> Bool {
+  id = object_of(source) else return false
+  place = routes.outline(spot.route)
+  is_pointer = package.types[spot.type_id].shape is :pointer(_)
+  starts = List.filled_by(place.size, at => at).filter(at => is_pointer or at == 0)
+
+  // A child may point to itself too, but it has its contents from this place.
+  heap.leads_back(source, place, starts)
+    and not heap.objects[id].content.all_sources().any(inner => {
+      spot.origin_of(inner) is some(origin) and routes.is_within(origin, place)
+    })
+}

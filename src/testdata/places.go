@@ -1,0 +1,168 @@
+package places
+
+func ints(l []int) []int { return append([]int(nil), l...) }
+
+type Section struct {
+	Size int
+	Runs []int
+}
+
+func (s *Section) dup() *Section { return &Section{s.Size, ints(s.Runs)} }
+
+type Page struct{ Header, Footer *Section }
+
+// want: .Footer.Size unknown, .Footer.Runs[] unknown
+func (p Page) OneForBoth() Page {
+	s := &Section{p.Header.Size, ints(p.Header.Runs)}
+	return Page{s, s}
+}
+
+// want: .Footer omitted, .Footer.Runs shared
+func (p Page) WholeStruct() Page {
+	s := *p.Header
+	return Page{p.Header.dup(), &s}
+}
+
+// want: .Footer omitted
+func (p Page) Patched() Page {
+	s := p.Header.dup()
+	s.Size = p.Footer.Size
+	return Page{p.Header.dup(), s}
+}
+
+// want: .Footer omitted
+func (p Page) FallsBack() Page {
+	if p.Footer == nil {
+		p.Footer = p.Header
+	}
+	return Page{p.Header.dup(), p.Footer.dup()}
+}
+
+type Edit struct{ At int }
+
+type History struct{ Undo, Redo []Edit }
+
+// want: .Redo[].At unknown
+func (h History) Items() History {
+	c := History{append([]Edit(nil), h.Undo...), make([]Edit, len(h.Undo))}
+	for i, e := range h.Undo {
+		c.Redo[i] = Edit{e.At}
+	}
+	return c
+}
+
+type Renames map[string]string
+
+// want: [key] unknown
+func (r Renames) Inverted() Renames {
+	c := Renames{}
+	for from, to := range r {
+		c[to] = from
+	}
+	return c
+}
+
+//snapshot:immutable
+type Font struct{ Names, Aliases []string }
+
+// want: .Aliases omitted
+func (f Font) Resliced() Font { return Font{f.Names, f.Names[1:]} }
+
+type Block interface{ twin() Block }
+
+type Heading struct{ Text string }
+
+type Quote struct{ Text string }
+
+func (h *Heading) twin() Block { return &Heading{h.Text} }
+func (q *Quote) twin() Block   { return &Heading{q.Text} }
+
+type Body struct{ First Block }
+
+// want: .First.(*Heading).Text unknown
+func (b Body) OtherType() Body { return Body{b.First.twin()} }
+
+type Node struct {
+	ID                  int
+	Left, Middle, Right *Node
+}
+
+func (n *Node) dup() *Node { return &Node{n.ID, n.Left.dup(), n.Middle.dup(), n.Right.dup()} }
+
+// want: .Middle omitted, .Right omitted
+func (n *Node) OneForAll() *Node {
+	left := n.Left.dup()
+	return &Node{n.ID, left, left, left}
+}
+
+// want: .Left unknown
+func (n *Node) SkipsALevel() *Node {
+	return &Node{n.ID, n.Left.Left.dup(), n.Middle.dup(), n.Right.dup()}
+}
+
+type Tree struct {
+	ID   int
+	Kids []Tree
+}
+
+// This doesn't return a copy of what it's given, but of a part of that.
+func kidsOf(t Tree) []Tree {
+	kids := make([]Tree, len(t.Kids))
+	for i, kid := range t.Kids {
+		kids[i] = Tree{kid.ID, kidsOf(kid)}
+	}
+	return kids
+}
+
+// want: nothing
+func (t Tree) ByParts() Tree { return Tree{t.ID, kidsOf(t)} }
+
+func heirsOf(t Tree) []Tree {
+	kids := make([]Tree, len(t.Kids))
+	for i, kid := range t.Kids {
+		kids[i] = Tree{t.ID, heirsOf(kid)}
+	}
+	return kids
+}
+
+// want: .Kids[].ID unknown
+func (t Tree) Inheriting() Tree { return Tree{t.ID, heirsOf(t)} }
+
+func treeOf(kids []Tree) Tree {
+	c := Tree{Kids: make([]Tree, len(kids))}
+	for i, kid := range kids {
+		c.Kids[i] = treeOf(kid.Kids)
+		c.Kids[i].ID = kid.ID
+	}
+	return c
+}
+
+// want: nothing
+func (t Tree) FromParts() Tree { return Tree{t.ID, treeOf(t.Kids).Kids} }
+
+type Step struct {
+	At   int
+	Next *Step
+}
+
+func steps(s *Step) *Step {
+	head := &Step{At: s.At}
+	tail := head
+	for s = s.Next; s != nil; s = s.Next {
+		tail.Next = &Step{At: s.At}
+		tail = tail.Next
+	}
+	return head
+}
+
+// want: .Next unknown
+func (s *Step) Iterated() *Step { return steps(s) }
+
+// want: .At unknown, .Next.Next unknown
+func (s *Step) TakesTheLast() *Step {
+	last := s
+	for last.Next != nil {
+		last = last.Next
+	}
+	return &Step{last.At, steps(s.Next)}
+}
