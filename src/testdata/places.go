@@ -166,3 +166,32 @@ func (s *Step) TakesTheLast() *Step {
 	}
 	return &Step{last.At, steps(s.Next)}
 }
+
+type Margin struct {
+	IsShown bool
+	Edits   []Edit
+}
+
+type Margins struct{ Left, Right Margin }
+
+// want: .Right.IsShown omitted, .Right.Edits omitted
+func (m Margins) TestsTheWrongPlace() (c Margins) {
+	if m.Left.IsShown {
+		c.Left.IsShown, c.Right.IsShown = true, true
+	}
+	if m.Left.Edits != nil {
+		c.Left.Edits = append([]Edit(nil), m.Left.Edits...)
+		c.Right.Edits = append([]Edit(nil), m.Right.Edits...)
+	}
+	return c
+}
+
+// want: .Right.Edits[].At unknown
+func (m Margins) LoopsOverTheWrongPlace() (c Margins) {
+	c.Left.IsShown, c.Right.IsShown = m.Left.IsShown, m.Right.IsShown
+	for _, e := range m.Left.Edits {
+		c.Left.Edits = append(c.Left.Edits, Edit{e.At})
+		c.Right.Edits = append(c.Right.Edits, Edit{e.At})
+	}
+	return c
+}
