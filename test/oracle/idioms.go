@@ -88,10 +88,14 @@ func lookalikes(values []value, wanted value) (found []string) {
 	return found
 }
 
-// misplacing returns statements that copy `wrong` in place of `from`, always or on some path.
+// misplacing returns statements that copy `wrong` in place of `from`, always or on some path, or that
+// test it in place of `from`.
 func misplacing(to, from, wrong string, s *shape) string {
 	right, slip := copying(to, from, s, nil), copying(to, wrong, s, nil)
 	ways := []string{slip, "if coin() { " + right + " } else { " + slip + " }", "{ " + right + " }; if coin() { " + slip + " }"}
+	if s.kind == "*" || s.kind == "[]" || s.kind == "map[string]" {
+		ways = append(ways, "if "+wrong+" != nil { "+right+" } else { "+to+" = nil }")
+	}
 	return "_ = " + from + "; " + ways[random.Intn(len(ways))]
 }
 
