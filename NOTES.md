@@ -33,8 +33,8 @@
   fresh. A condition is only understood if it tests for nil, zero, a length of 0 or a type.
 - Nothing is listed below a field that's wholly shared, omitted or unknown. If that's so of the copy
   itself, as with `return d`, there's one line for the type.
-- A field may be left empty where the method has found the original's to be nil or empty. An empty
-  slice or map that isn't nil still may not be shared.
+- A field may be left empty where the method has found the original's to be nil or empty, but not for
+  another field of the same name. An empty slice or map that isn't nil still may not be shared.
 - Dropping a container's nil pointers is accepted. Dropping any other items is an omission.
 - A field that's set to a constant other than zero, or to a computed value, is fresh.
 - A field that's filled from another beside it, even as a fallback when the original's is empty, is

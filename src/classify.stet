@@ -179,7 +179,8 @@ fn Classifier.judged_sources(self, visit: Visit) -> List<Source> {
 
 fn Classifier.own_finding(self, visit: Visit) -> Finding {
   sources = @judged_sources(visit)
-  var finding = judge.judge(@package, @outcomes[visit.context.copier].heap, visit.spot, sources)
+  heap = @outcomes[visit.context.copier].heap
+  var finding = judge.judge(@package, heap, visit.spot, visit.value, sources)
   if visit.context.is_delegated and finding.verdict != :fresh {
     finding.reason += " (in {@package.functions[visit.context.copier.function].name})"
   }

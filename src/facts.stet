@@ -62,14 +62,3 @@ pub fn map_routes(known: [Fact], change: fn(Route) -> Route) -> List<Fact> {
 
   changed
 }
-
-// Whether the facts say that the original has nothing to copy to this place in the copy. A value
-// that's reached by another path too, as through an index, is matched by its last field.
-pub fn excuse(known: [Fact], place: [Step]) -> Bool {
-  wanted = routes.outline(place)
-  known.any(fact => {
-    empty = routes.outline(fact.route)
-    wanted.first_items(empty.size) == empty
-      or routes.from_last_field(empty) is some(tail) and routes.from_last_field(wanted) == tail
-  })
-}

@@ -122,6 +122,12 @@ fn Heap.reachable(self, starts: [ObjectId]) -> Set<ObjectId> {
   graph.reachable(starts, id => objects_in(@objects[id].content))
 }
 
+// The sources of a value, and of all that can be reached from it.
+pub fn Heap.sources_within(self, value: Value) -> List<Source> {
+  value.all_sources()
+    + @reachable(objects_in(value)).keys().flat_map(id => @objects[id].content.all_sources())
+}
+
 // Whether the object that a source refers to has that very source at the end of an outline, which
 // is followed from one of the positions in `starts`.
 pub fn Heap.leads_back(self, source: Source, outline: [Step], starts: [Int]) -> Bool {

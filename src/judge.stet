@@ -8,7 +8,7 @@ import ./heap { Heap, object_of }
 import ./report { Finding, Verdict }
 import ./routes { Route, Step }
 import ./sharing { verdict_if_assigned }
-import ./values { Source }
+import ./values { Source, Value }
 
 pub data Spot {
   type_id: TypeId,
@@ -29,8 +29,8 @@ fn doubted(doubt: Doubt) -> Finding {
   found(:unknown, "can't follow {doubt.reason} at {doubt.position.file}:{doubt.position.line}")
 }
 
-// Returns the worst of the verdicts on the sources.
-pub fn judge(package: Package, heap: Heap, spot: Spot, sources: [Source]) -> Finding {
+// Returns the worst of the verdicts on `sources`, which are all or some of the value's.
+pub fn judge(package: Package, heap: Heap, spot: Spot, value: Value, sources: [Source]) -> Finding {
   // Whatever else happens on other paths, a slice, a map or a pointer that's the original's own on
   // one of them is shared.
   claim if not spot.is_frozen and verdict_if_assigned(package, spot.type_id) == :shared {
@@ -42,7 +42,7 @@ pub fn judge(package: Package, heap: Heap, spot: Spot, sources: [Source]) -> Fin
   if_assigned = if spot.is_frozen { :fresh } else { verdict_if_assigned(package, spot.type_id) }
   var worst = misplaced(spot, sources) else found(:fresh)
   for source in sources {
-    finding = judge_source(package, heap, spot, if_assigned, source, sources)
+    finding = judge_source(package, heap, spot, value, if_assigned, source, sources)
     if finding.is_worse_than(worst) { worst = finding }
   }
 
@@ -53,14 +53,18 @@ fn judge_source(
   package: Package,
   heap: Heap,
   spot: Spot,
+  value: Value,
   if_assigned: Verdict?,
   source: Source,
   all: [Source],
 ) -> Finding {
   name = package.types[spot.type_id].name
   match source {
-    :zero(known) if may_be_zero(package, spot, known) => found(:fresh)
-    :absent(known) if may_lack_items(package, spot, known) => found(:fresh)
+    :zero(known) if may_be_zero(package, spot, place => spot.excuses(heap, value, known, place)) =>
+      found(:fresh)
+    :absent(known)
+      if may_lack_items(package, spot, place => spot.excuses(heap, value, known, place)) =>
+        found(:fresh)
     :zero(_) if all.size == 1 => found(:omitted, "the copy leaves it empty")
     :zero(_) => found(:omitted, "the copy may leave it empty")
     :absent(_) => found(:omitted, "the items aren't all copied")
@@ -97,15 +101,14 @@ fn is_droppable(package: Package, item: TypeId) -> Bool {
   package.types[item].shape is :pointer(_) | :interface(_)
 }
 
-fn may_be_zero(package: Package, spot: Spot, known: [Fact]) -> Bool {
-  if facts.excuse(known, spot.route) { return true }
+fn may_be_zero(package: Package, spot: Spot, is_excused: fn([Step]) -> Bool) -> Bool {
+  if is_excused(spot.route) { return true }
   (:slice(item) | :map(_, item)) = package.types[spot.type_id].shape else return false
-  is_droppable(package, item) and facts.excuse(known, spot.route + [:item(:all)])
+  is_droppable(package, item) and is_excused(spot.route + [:item(:all)])
 }
 
 // The spot is a container's items.
-fn may_lack_items(package: Package, spot: Spot, known: [Fact]) -> Bool {
+fn may_lack_items(package: Package, spot: Spot, is_excused: fn([Step]) -> Bool) -> Bool {
   container = spot.route[..spot.route.size - 1]
-  facts.excuse(known, container)
-    or is_droppable(package, spot.type_id) and facts.excuse(known, spot.route)
+  is_excused(container) or is_droppable(package, spot.type_id) and is_excused(spot.route)
 }

@@ -71,7 +71,22 @@ pub fn is_link(package: Package, heap: Heap, spot: Spot, source: Source) -> Bool
 
   // A child may point to itself too, but it has its contents from this place.
   heap.leads_back(source, place, starts)
-    and not heap.objects[id].content.all_sources().any(inner => {
-      spot.origin_of(inner) is some(origin) and routes.is_within(origin, place)
-    })
+    and not spot.any_is_from(heap.objects[id].content.all_sources(), place)
+}
+
+// Whether the facts say that the original has nothing to copy to a place at or next to the spot.
+fn Spot.excuses(self, heap: Heap, value: Value, known: [Fact], place: [Step]) -> Bool {
+  tail = routes.from_last_field(routes.outline(place))
+  known.any(fact => {
+    empty = routes.outline(@given) + routes.outline(fact.route)
+    if routes.is_whole(fact.route) or routes.is_within(place, empty) { return true }
+    if tail is none or routes.from_last_field(empty) != tail { return false }
+
+    // If the value is filled from the namesake too, that's the slip to report.
+    @matching != :exactly or @any_is_from(heap.sources_within(value), empty)
+  })
+}
+
+fn Spot.any_is_from(self, sources: [Source], place: [Step]) -> Bool {
+  sources.any(source => @origin_of(source) is some(origin) and routes.is_within(origin, place))
 }
