@@ -229,7 +229,7 @@ func main() {
 	for _, subject := range subjects {
 		t := reflect.TypeOf(subject)
 		name, faults := t.Elem().Name(), map[string]bool{}
-		for range samples[os.Args[1]] {
+		for sample = range samples[os.Args[1]] { // The generated methods may branch on this.
 			observe(t, isExact, faults)
 		}
 		accounts := covers

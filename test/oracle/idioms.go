@@ -92,7 +92,8 @@ func lookalikes(values []value, wanted value) (found []string) {
 // test it in place of `from`.
 func misplacing(to, from, wrong string, s *shape) string {
 	right, slip := copying(to, from, s, nil), copying(to, wrong, s, nil)
-	ways := []string{slip, "if coin() { " + right + " } else { " + slip + " }", "{ " + right + " }; if coin() { " + slip + " }"}
+	sometimes := fmt.Sprintf("if sample&%d != 0 { %s }", 1<<random.Intn(6), slip)
+	ways := []string{slip, sometimes + " else { " + right + " }", "{ " + right + " }; " + sometimes}
 	if s.kind == "*" || s.kind == "[]" || s.kind == "map[string]" {
 		ways = append(ways, "if "+wrong+" != nil { "+right+" } else { "+to+" = nil }")
 	}
@@ -182,7 +183,7 @@ func main() {
 	seed, _ := strconv.Atoi(os.Args[1])
 	random = rand.New(rand.NewSource(int64(seed)))
 	fmt.Println("package main")
-	fmt.Println("var flips uint32; func coin() bool { flips = flips*1664525 + 1013904223; return flips>>31 == 1 }")
+	fmt.Println("var sample int")
 	var subjects []string
 	for family := range families {
 		fmt.Printf("type I%d interface { Duplicate() I%[1]d }\n", family)
