@@ -195,3 +195,38 @@ func (m Margins) LoopsOverTheWrongPlace() (c Margins) {
 	}
 	return c
 }
+
+func (t Tree) withID(id int) Tree {
+	c := Tree{ID: id}
+	for _, kid := range t.Kids {
+		c.Kids = append(c.Kids, kid.withID(kid.ID))
+	}
+	return c
+}
+
+// want: nothing
+func (t Tree) PassesItsOwn() Tree { return t.withID(t.ID) }
+
+func (t Tree) allWithID(id int) Tree {
+	c := Tree{ID: id}
+	for _, kid := range t.Kids {
+		c.Kids = append(c.Kids, kid.allWithID(id))
+	}
+	return c
+}
+
+// want: .Kids[].ID unknown
+func (t Tree) PassesTheRoots() Tree { return t.allWithID(t.ID) }
+
+func kidsWithID(list []Tree, id, depth int) (kids []Tree) {
+	for _, kid := range list {
+		if depth != 0 {
+			kid.ID = id
+		}
+		kids = append(kids, Tree{kid.ID, kidsWithID(kid.Kids, id, depth+1)})
+	}
+	return kids
+}
+
+// want: .Kids[].Kids[].ID unknown
+func (t Tree) PassesItFurther() Tree { return Tree{t.ID, kidsWithID(t.Kids, t.ID, 0)} }
