@@ -41,7 +41,8 @@ fn Follower.delegate(edit self, site: Site, id: FunctionId, arguments: [Value]) 
   number = @object_id(site).site
   keeps_shape =
     may_stand_for(package, result.type_id, function.parameters[copier.parameter].type_id)
-  calls = origins.map(origin => Delegation { site: number, copier, origin, keeps_shape })
+  scalars = traced_scalars(arguments, copier)
+  calls = origins.map(origin => Delegation { site: number, copier, origin, keeps_shape, scalars })
   nil = Value.of_all(arguments[copier.parameter].sources.keys().filter(each => each is :zero(_)))
   delegated = Value.of_all(calls.map(call => :delegated(call, [])))
   if shape is not :pointer(_) { return delegated.either(nil) }
@@ -51,6 +52,23 @@ fn Follower.delegate(edit self, site: Site, id: FunctionId, arguments: [Value]) 
   pointer = Value.of(:address(@allocate(site, Object { content, delegated })))
   if_nil = Value.of_all(origins.map(route => :zero([Fact { route, is_nil: false }])))
   pointer.either(if_nil).either(nil)
+}
+
+// The sources of a copier's other arguments that may be fields of the original, by parameter.
+fn traced_scalars(arguments: [Value], copier: Copier) -> List<(Size, Source)> {
+  var traced = List<(Size, Source)>()
+  for at, argument in arguments {
+    if at == copier.parameter { continue }
+    for source in argument.sources {
+      match source {
+        :original(_) | :argument(_) => traced.push((at, source))
+        :delegated(call, route) => traced.push((at, :original(call.origin + route)))
+        else => {}
+      }
+    }
+  }
+
+  traced
 }
 
 // It takes a struct or an interface, and returns another. A helper for a slice or a map is entered,

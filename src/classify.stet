@@ -6,7 +6,7 @@ import ./judge { Spot }
 import ./report { Finding }
 import ./routes { Route, Step }
 import ./sharing
-import ./values { Address, Copier, Delegation, Source, Value }
+import ./values { Address, Copier, Source, Value }
 
 pub type Classifier {
   package: read Package,
@@ -45,8 +45,7 @@ fn Entries.admit(edit self, visit: Visit, source: Source) -> Bool {
   edit places = @places.get_or_insert(key, Map())
   if visit.spot.matching == :by_name { return is_first }
 
-  // What such a call makes is judged by the copier's own routes, wherever it's put.
-  is_anywhere = source is :delegated(call, _) and call.keeps_shape
+  is_anywhere = source is :delegated(call, _) and visit.spot.starts_anew_in(call)
   place: Route = if is_anywhere { [] } else { visit.spot.route }
   if places.has(place) or places.count((_, field) => field == visit.declared) == 2 { return false }
   places[place] = visit.declared
@@ -222,7 +221,7 @@ fn Classifier.take_delegated(edit self, visit: Visit, edit value: Value) -> List
     if source is :delegated(call, route) {
       value.sources.swap_remove(source)
       context = Context { copier: call.copier, is_delegated: true }
-      spot = @spot_in_copier(visit.spot, call, route)
+      spot = visit.spot.in_copier(@package, call, route)
       visits.push(Visit { ..visit, context, spot, value: @result_at(call.copier, route) })
     } else if source is :address(Address { object: id, route: [] }) {
       object = @outcomes[visit.context.copier].heap.objects[id]
@@ -234,14 +233,6 @@ fn Classifier.take_delegated(edit self, visit: Visit, edit value: Value) -> List
   }
 
   visits
-}
-
-// The spot as a delegated call's copier sees it. `route` is from the call's result.
-fn Classifier.spot_in_copier(self, spot: Spot, call: Delegation, route: Route) -> Spot {
-  if not call.keeps_shape { return Spot { ..spot, given: spot.given + call.origin } }
-  parameter = @package.functions[call.copier.function].parameters[call.copier.parameter]
-  root = @package.types[follow.without_pointer(@package, parameter.type_id)].name
-  Spot { ..spot, root, route, given: [] }
 }
 
 // The visits to what's directly inside `value`, which is all or some of the visit's own.

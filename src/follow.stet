@@ -30,8 +30,7 @@ type Follower {
 pub fn outcome_of(package: Package, copier: Copier) -> Outcome {
   function = package.functions[copier.function]
   var follower = Follower { package, here: function.position }
-  other = Value.of(:foreign(Doubt { position: function.position, reason: "a parameter" }))
-  var arguments = List.filled(function.parameters.size, other)
+  var arguments = List.filled_by(function.parameters.size, at => Value.of(:argument(at)))
   arguments[copier.parameter] = Value.of(:original([]))
   result = follower.enter(copier.function, arguments)
 

@@ -76,9 +76,12 @@ pub fn Source.map_routes(self, change: fn(Route) -> Route) -> Source {
     :into_original(route) => :into_original(change(route))
     :window(route, extent) => :window(change(route), extent.map_route(change))
     :list(address, extent) => :list(address, extent.map_route(change))
-    :delegated(call, route) =>
-      :delegated(Delegation { ..call, origin: change(call.origin) }, change(route))
+    :delegated(call, route) => {
+      scalars = call.scalars.map(((at, source)) => (at, source.map_routes(change)))
+      :delegated(Delegation { ..call, origin: change(call.origin), scalars }, change(route))
+    }
     :computed
+      | :argument(_)
       | :position(_, _)
       | :address(_)
       | :boxed(_, _)

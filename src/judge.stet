@@ -3,18 +3,20 @@
 part places
 
 import ./facts { Fact }
+import ./follow
 import ./go_source { Doubt, Package, TypeId }
 import ./heap { Heap, object_of }
 import ./report { Finding, Verdict }
 import ./routes { Route, Step }
 import ./sharing { verdict_if_assigned }
-import ./values { Source, Value }
+import ./values { Delegation, Source, Value }
 
 pub data Spot {
   type_id: TypeId,
-  root: Text,         // the name of the type that the routes start at
+  root: Text,  // the name of the type that the routes start at
   route: Route = [],  // in the copy
   given: Route = [],  // in the original, to what was passed to the function that fills the spot
+  scalars: List<(Size, Route)> = [],  // the same for its other parameters, by their positions
   matching: Matching = :exactly,
   is_frozen: Bool = false,  // It's inside a value whose type is declared unchanging.
 }

@@ -7,18 +7,39 @@ pub type Matching =
   | along_chain  // One object stands for many nodes of a linked list, which a loop has copied.
   | by_name      // A value around this one has been judged as a whole, or at its own place.
 
-// Where in the original a source is from, by a route that starts where the spot's does.
-fn Spot.origin_of(self, source: Source) -> Route? {
+// Whether what a call makes can be judged by routes that start at the copier's own type.
+pub fn Spot.starts_anew_in(self, call: Delegation) -> Bool {
+  call.keeps_shape and @scalars_for(call).is_empty()
+}
+
+// The spot as a delegated call's copier sees it. `route` is from the call's result.
+pub fn Spot.in_copier(self, package: Package, call: Delegation, route: Route) -> Spot {
+  if not @starts_anew_in(call) {
+    return Spot { ..self, given: @given + call.origin, scalars: @scalars_for(call) }
+  }
+
+  parameter = package.functions[call.copier.function].parameters[call.copier.parameter]
+  root = package.types[follow.without_pointer(package, parameter.type_id)].name
+  Spot { ..self, root, route, given: [], scalars: [] }
+}
+
+fn Spot.scalars_for(self, call: Delegation) -> List<(Size, Route)> {
+  call.scalars.flat_map(((at, source)) => @origins_of(source).map(origin => (at, copy origin)))
+}
+
+// Where in the original a source may be from, by routes that start where the spot's does.
+fn Spot.origins_of(self, source: Source) -> List<Route> {
   match source {
-    :original(route) | :into_original(route) | :window(route, _) => @given + route
-    :delegated(call, route) if call.keeps_shape => @given + call.origin + route
-    else => none
+    :original(route) | :into_original(route) | :window(route, _) => [@given + route]
+    :delegated(call, route) if call.keeps_shape => [@given + call.origin + route]
+    :argument(parameter) => @scalars.filter(each => each.0 == parameter).map(each => each.1)
+    else => []
   }
 }
 
 // A field that's filled from another on any path, as in `Height: d.Width`, hasn't been copied.
 pub fn misplaced(spot: Spot, sources: [Source]) -> Finding? {
-  origins = sources.filter_map(source => spot.origin_of(source))
+  origins = sources.flat_map(source => spot.origins_of(source))
   goes_by_name = match spot.matching {
     :exactly => false
     :along_chain =>
@@ -88,5 +109,5 @@ fn Spot.excuses(self, heap: Heap, value: Value, known: [Fact], place: [Step]) ->
 }
 
 fn Spot.any_is_from(self, sources: [Source], place: [Step]) -> Bool {
-  sources.any(source => @origin_of(source) is some(origin) and routes.is_within(origin, place))
+  sources.any(source => @origins_of(source).any(origin => routes.is_within(origin, place)))
 }

@@ -24,6 +24,7 @@ pub data Delegation {
   copier: Copier,
   origin: Route,
   keeps_shape: Bool,  // It doesn't if it takes a node, say, and returns a list of its children.
+  scalars: List<(Size, Source)>,  // what its other parameters may have been given of the original's
 }
 
 // The length of a slice.
@@ -40,6 +41,7 @@ pub type Source =
   | zero(known: List<Fact>)       // nil or empty, on paths where all of these facts hold
   | absent(known: List<Fact>)     // the items of a container that has none, on such paths
   | computed                      // a number, a bool or a string that was worked out
+  | argument(Size)                // one that the copier's caller passed in that parameter
   | count(Extent)                 // a number that may be a length
   | position(LoopId, Extent)      // the index of a loop that counts up to that length
   | original(Route)               // the very value that the original has there
