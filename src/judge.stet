@@ -41,6 +41,13 @@ pub fn judge(package: Package, heap: Heap, spot: Spot, value: Value, sources: [S
     }
   }
 
+  // Nor is a value fresh if on one of them it's what the original has at another place.
+  claim if spot.matching == :exactly {
+    every source in sources {
+      if is_from_elsewhere(spot, source) { result.verdict != :fresh }
+    }
+  }
+
   if_assigned = if spot.is_frozen { :fresh } else { verdict_if_assigned(package, spot.type_id) }
   var worst = misplaced(spot, sources) else found(:fresh)
   for source in sources {

@@ -37,9 +37,22 @@ fn Spot.origins_of(self, source: Source) -> List<Route> {
   }
 }
 
+spec fn is_from_elsewhere(spot: Spot, source: Source) -> Bool {
+  source is :original(route) and routes.outline(spot.given + route) != routes.outline(spot.route)
+}
+
 // A field that's filled from another on any path, as in `Height: d.Width`, hasn't been copied.
 pub fn misplaced(spot: Spot, sources: [Source]) -> Finding? {
+  claim if result is some(finding) { finding.verdict != :fresh }
+  claim if spot.matching == :exactly and result is none {
+    every source in sources { not is_from_elsewhere(spot, source) }
+  }
+
   origins = sources.flat_map(source => spot.origins_of(source))
+  prove every source in sources {
+    if source is :original(route) { origins.has(spot.given + route) }
+  }
+
   goes_by_name = match spot.matching {
     :exactly => false
     :along_chain =>
@@ -65,6 +78,8 @@ fn Spot.is_named(self, origin: [Step]) -> Bool {
 }
 
 fn filled_from(spot: Spot, origin: [Step]) -> Finding {
+  claim result.verdict != :fresh
+
   (other_owner, other) = routes.last_field(origin) else ("", "")
   is_beside = routes.last_field(spot.route) is some((owner, name))
     and owner == other_owner
