@@ -41,3 +41,11 @@ expect_totals 'Checked 201 copy methods: 0 shared, 0 omitted, 0 unknown.'
   done
 } > large.go
 expect_totals 'Checked 100 copy methods: 10000 shared, 0 omitted, 0 unknown.'
+
+# 100 nodes that each have the one before on both sides, so that the first is at 2^100 places.
+{
+  echo 'package p; type N struct{ X int; A, B *N }; func (n *N) Clone() *N { n0 := n.A.Clone()'
+  for i in $(seq 100); do echo "n$i := &N{n.X, n$((i - 1)), n$((i - 1))}"; done
+  echo 'return n100 }'
+} > large.go
+expect_totals 'Checked 1 copy method: 0 shared, 0 omitted, 3 unknown.'
