@@ -4,6 +4,11 @@
 - **Is a pointer to one of the copy's own fields, as in `c.Anchor = &c.Point`, a link back to the
   copy?** It's taken to be, so what's behind it is only matched by name. It's fresh if `Point` was
   filled field by field, and omitted if that was assigned whole. Rule 7 alone would report both.
+- **Which wins where rules 7 and 8 can't both be kept?** Rule 7. A right method looks like a slip if it
+  passes several fields through one scratch list or map, or picks one by a condition that isn't
+  understood, so it's reported.
+- **Should a number or a string from code that isn't followed be unknown?** It counts as computed, so
+  it's fresh even if that code returns another field. Doubting it would fault right methods too.
 
 ## Rules that must always hold
 1. A field through which later typing could alter a snapshot is never called fresh. What can't be
