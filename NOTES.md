@@ -1,14 +1,7 @@
 # Notes
 
 ## Open questions about the spec
-- **Is a pointer to one of the copy's own fields, as in `c.Anchor = &c.Point`, a link back to the
-  copy?** It's taken to be, so what's behind it is only matched by name. It's fresh if `Point` was
-  filled field by field, and omitted if that was assigned whole. Rule 7 alone would report both.
-- **Which wins where rules 7 and 8 can't both be kept?** Rule 7. A right method looks like a slip if it
-  passes several fields through one scratch list or map, or picks one by a condition that isn't
-  understood, so it's reported.
-- **Should a number or a string from code that isn't followed be unknown?** It counts as computed, so
-  it's fresh even if that code returns another field. Doubting it would fault right methods too.
+None.
 
 ## Rules that must always hold
 1. A field through which later typing could alter a snapshot is never called fresh. What can't be
@@ -19,7 +12,8 @@
 5. Checking a recursive type comes to an end.
 6. Each faulty field is reported once per method.
 7. A field that, on any path, gets another field's contents in place of its own is never called fresh.
-8. A method that copies every field from its own place isn't told that one is filled from another.
+8. A method that copies every field from its own place isn't told that one is filled from another,
+   unless it can't be told from a slip. Then rule 7 wins, and it's reported.
 
 ## Other rules
 - A package with an import is refused, even if that's of the standard library.
@@ -41,7 +35,8 @@
 - A field may be left empty where the method has found the original's to be nil or empty, but not for
   another field of the same name. An empty slice or map that isn't nil still may not be shared.
 - Dropping a container's nil pointers is accepted. Dropping any other items is an omission.
-- A field that's set to a constant other than zero, or to a computed value, is fresh.
+- A field that's set to a constant other than zero, or to a computed value, is fresh. A number or a
+  string from code that isn't followed counts as computed.
 - A field that's filled from another beside it, even as a fallback when the original's is empty, is
   omitted, and the reason gives that field's name. For a container's items, it's unknown.
 - A field that's filled from anywhere else is unknown, whatever the two are called, and the reason
@@ -49,6 +44,8 @@
   be the type that the helper copies. Two types that one interface may hold are different places.
 - A link from a copied child back to the copy, or to a part of it that holds the child, is fresh. Any
   other object that's put in two fields is in the wrong place in one of them.
+- A pointer to one of the copy's own fields, as in `c.Anchor = &c.Point`, counts as a link back to the
+  copy. It's fresh if `Point` was filled field by field, and omitted if that was assigned whole.
 - Whatever a method stores in the original, as by adding the copy to its history, is shared.
 - An interface with methods is taken to hold only this package's types, and may be shared if they all
   may. A shared `any`, function or type parameter is unknown.
