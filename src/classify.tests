@@ -1,9 +1,20 @@
 // Each file in testdata/ is a Go package. Above each method to check is a line that lists all of
-// its faults, such as `// want: .Tags shared, .Title omitted` or `// want: nothing`.
+// its faults, such as `// want: .Tags shared, .Title omitted` or `// want: nothing`. If an
+// omitted field's reason names the one that it's filled from, that follows, as in `omitted (Name)`.
 import ./go_source { GoSource, SourceFile }
 import ./report { Heading, MethodReport }
 
 const packages = embed "testdata/"
+
+fn as_listed(finding: Finding) -> Text {
+  var fault: Text = "{finding.field}{finding.within} {finding.verdict.name}".trim()
+  if finding.verdict == :omitted
+      and finding.reason.strip_prefix("it's filled from ") is some(rest) {
+    fault += " ({rest.cut(' ').0})"
+  }
+
+  fault
+}
 
 // Returns a line for each method whose faults aren't the ones that it lists.
 fn surprises(file_name: Str) -> List<Text> {
@@ -24,8 +35,7 @@ fn surprises(file_name: Str) -> List<Text> {
     heading = Heading { owner: method.owner, name: method.name, position: method.position }
     function = method.function else panic("not a copy")
     checked = MethodReport(heading, classifier.classify(function, method.owner))
-    faults =
-      checked.findings.map(each => "{each.field}{each.within} {each.verdict.name}".trim() + "")
+    faults = checked.findings.map(as_listed)
     got = if faults.is_empty() { "nothing" } else { faults.join(", ") }
     if got == wanted[method.position.line] { none } else { heading.line(got) + checked.text() }
   })
@@ -41,3 +51,4 @@ expect surprises("interfaces.go") == []
 expect surprises("generics.go") == []
 expect surprises("places.go") == []
 expect surprises("links.go") == []
+expect surprises("neighbors.go") == []

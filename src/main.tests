@@ -220,3 +220,95 @@ test "--all calls nothing fresh that's inside a misplaced field" with scenarios 
 
   expect_report(code, 1, lines, "--all")
 }
+
+// `helper` is the body of a Section's dup.
+fn pointed_sections(body: Str, helper: Str) -> Text {
+  """
+    func (d *Doc) Clone() *Doc \{ {body} }
+    func (s *Section) dup() *Section \{ {helper} }
+    type Section struct\{ Runs []int }
+    type Doc struct\{ Header, Footer *Section }
+    """
+}
+
+const never_nil = "return &Section\{append([]int(nil), s.Runs...)}"
+const keeps_nil = "if s == nil \{ return nil }; {never_nil}"
+
+test "a pointer that's copied from the one beside it is told which" with scenarios {
+  body = each(
+    "return &Doc\{Header: d.Header.dup(), Footer: d.Header.dup()}",
+    "c := &Doc\{Header: d.Header.dup()}; if d.Footer != nil \{ c.Footer = d.Header.dup() }; return c",
+  )
+
+  expect_report(pointed_sections(body, each(keeps_nil, never_nil)), 1, [
+    "doc.go:2: Doc.Clone: Doc.Footer is omitted: it's filled from Header instead",
+    one_omitted,
+  ])
+}
+
+test "a pointer that's copied from its own place under the wrong test may be empty" with scenarios {
+  body = "c := &Doc\{Header: d.Header.dup()}; if d.Header != nil \{ c.Footer = d.Footer.dup() }; return c"
+  expect_report(pointed_sections(body, keeps_nil), 1, [
+    "doc.go:2: Doc.Clone: Doc.Footer is omitted: the copy may leave it empty",
+    one_omitted,
+  ])
+}
+
+test "a pointer that's the very one beside it is shared" with scenarios {
+  body = "return &Doc\{Header: d.Header.dup(), Footer: d.Header}"
+  expect_report(pointed_sections(body, keeps_nil), 1, [
+    "doc.go:2: Doc.Clone: Doc.Footer is shared: the copy has the original's *Section",
+    one_shared,
+  ])
+}
+
+test "a pointer to a number that's copied without a helper is told which" with scenarios {
+  code = """
+    func (r *Range) Clone() *Range \{
+      c := &Range\{}
+      if r.Min != nil \{ v := *r.Min; c.Min = &v }
+      if r.Min != nil \{ v := *r.Min; c.Max = &v }
+      return c
+    }
+    type Range struct\{ Min, Max *int }
+    """
+
+  expect_report(code, 1, [
+    "doc.go:2: Range.Clone: Range.Max is omitted: it's filled from Min instead",
+    one_omitted,
+  ])
+}
+
+test "each of a tree's swapped sides is told the other" with scenarios {
+  code = """
+    func (r *Rope) Clone() *Rope \{
+      if r == nil \{ return nil }
+      return &Rope\{Text: r.Text, Left: r.Right.Clone(), Right: r.Left.Clone()}
+    }
+    type Rope struct\{ Text string; Left, Right *Rope }
+    """
+
+  expect_report(code, 1, [
+    "doc.go:2: Rope.Clone: Rope.Left is omitted: it's filled from Right instead",
+    "doc.go:2: Rope.Clone: Rope.Right is omitted: it's filled from Left instead",
+    "Checked 1 copy method: 0 shared, 2 omitted, 0 unknown.",
+  ])
+}
+
+test "a reason that names the field beside it names the helper that did so" with scenarios {
+  code = """
+    func (d Doc) Clone() Doc \{
+      if d.Range.Max == nil \{ return Doc\{d.Range.open()} }
+      return Doc\{d.Range.dup()}
+    }
+    func (r Range) open() Range \{ low := *r.Min; return Range\{Min: &low} }
+    func (r Range) dup() Range \{ low, high := *r.Min, *r.Min; return Range\{&low, &high} }
+    type Range struct\{ Min, Max *int }
+    type Doc struct\{ Range Range }
+    """
+
+  expect_report(code, 1, [
+    "doc.go:2: Doc.Clone: Doc.Range.Max is omitted: it's filled from Min instead (in Range.dup)",
+    one_omitted,
+  ])
+}

@@ -29,7 +29,7 @@ func (d *Doc) Itself() *Doc { return d }
 // want: .Title omitted, .Font omitted, .Cursor omitted, .Layout omitted
 func (d *Doc) Empty() *Doc { return &Doc{} }
 
-// want: .Cursor.Column omitted, .Layout.Height omitted, .Layout.Tabs omitted
+// want: .Cursor.Column omitted, .Layout.Height omitted (Width), .Layout.Tabs omitted
 func (d *Doc) Slips() *Doc {
 	return &Doc{d.Title, d.Font, &Point{Line: d.Cursor.Line}, Layout{Width: d.Layout.Width, Height: d.Layout.Width}}
 }

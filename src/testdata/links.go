@@ -33,7 +33,7 @@ func (d Doc) ByValue() Doc {
 	return d
 }
 
-// want: .Redo omitted, .Redo[].ID unknown
+// want: .Redo omitted (Undo), .Redo[].ID unknown
 func (d *Doc) OneList() *Doc {
 	c := d.Clone()
 	c.Redo = c.Undo

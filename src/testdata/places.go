@@ -17,20 +17,20 @@ func (p Page) OneForBoth() Page {
 	return Page{s, s}
 }
 
-// want: .Footer omitted, .Footer.Runs shared
+// want: .Footer omitted (Header), .Footer.Runs shared
 func (p Page) WholeStruct() Page {
 	s := *p.Header
 	return Page{p.Header.dup(), &s}
 }
 
-// want: .Footer omitted
+// want: .Footer omitted (Header)
 func (p Page) Patched() Page {
 	s := p.Header.dup()
 	s.Size = p.Footer.Size
 	return Page{p.Header.dup(), s}
 }
 
-// want: .Footer omitted
+// want: .Footer omitted (Header)
 func (p Page) FallsBack() Page {
 	if p.Footer == nil {
 		p.Footer = p.Header
@@ -65,7 +65,7 @@ func (r Renames) Inverted() Renames {
 //snapshot:immutable
 type Font struct{ Names, Aliases []string }
 
-// want: .Aliases omitted
+// want: .Aliases omitted (Names)
 func (f Font) Resliced() Font { return Font{f.Names, f.Names[1:]} }
 
 type Block interface{ twin() Block }
@@ -89,7 +89,7 @@ type Node struct {
 
 func (n *Node) dup() *Node { return &Node{n.ID, n.Left.dup(), n.Middle.dup(), n.Right.dup()} }
 
-// want: .Middle omitted, .Right omitted
+// want: .Middle omitted (Left), .Right omitted (Left)
 func (n *Node) OneForAll() *Node {
 	left := n.Left.dup()
 	return &Node{n.ID, left, left, left}
