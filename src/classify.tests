@@ -52,3 +52,62 @@ expect surprises("generics.go") == []
 expect surprises("places.go") == []
 expect surprises("links.go") == []
 expect surprises("neighbors.go") == []
+
+// A field's type, and statements that copy to c.Last, in which `from` stands for a field.
+const ways_to_copy: List<(Text, Text)> = [
+  ("int", `c.Last = from`),
+  ("Pos", `c.Last = from`),
+  ("Pos", `c.Last = *from.dup()`),
+  ("*int", `if from != nil { n := *from; c.Last = &n }`),
+  ("**int", `n := **from; p := &n; c.Last = &p`),
+  ("*[2]int", `if from != nil { c.Last = new([2]int); *c.Last = *from }`),
+  (`*struct{}`, `if from != nil { e := *from; c.Last = &e }`),
+  ("*Pos", `c.Last = from.dup()`),
+  ("*Pos", `c.Last = from.dup(); c.Last.Col = from.Col`),
+  ("*Pos", `if from != nil { p := *from; c.Last = &p }`),
+  ("*Pos", `if from != nil { c.Last = &Pos{from.Line, from.Col} }`),
+  ("*Pos", `if from != nil { c.Last = &Pos{Line: from.Line} }`),
+  ("*Span", `if from != nil { c.Last = &Span{from.Start.dup(), &Pos{from.End.Line, 1}} }`),
+  ("*Doc", `c.Last = from.shell()`),
+  ("[]Pos", `for _, p := range from { c.Last = append(c.Last, Pos{p.Line, p.Col}) }`),
+  ("[]*Pos", `for _, p := range from { c.Last = append(c.Last, &Pos{p.Line, p.Col}) }`),
+  ("[2]*Pos", `for i, p := range from { c.Last[i] = &Pos{p.Line, p.Col} }`),
+  ("Mark", `if from != nil { c.Last = from.twin() }`),
+  ("Mark", `if p, ok := from.(*Pos); ok { q := *p; c.Last = &q }`),
+  ("Mark", `if p, ok := from.(*Pos); ok { c.Last = &Pos{p.Line, p.Col} }`),
+]
+
+test "an omitted field is told the one beside it exactly if it's filled from that" {
+  (type_name, copying) = each(ways_to_copy)
+  source = each("First", "Last")
+  statements = "\{ {copying.replace("from", "d.{source}")} }"
+  own = "\{ {copying.replace("from", "d.Last")} }"
+  body = each(
+    "if d.N > 1 {statements}",
+    "if d.N > 1 {own} else if d.N < 1 {statements}",
+    "if d.N > 1 \{ return c }; if d.N < 1 {statements} else {own}",
+  )
+
+  code = """
+    package editor
+    type Pos struct\{ Line, Col int }
+    type Span struct\{ Start, End *Pos }
+    type Mark interface\{ twin() Mark }
+    type Doc struct\{ N int; First, Last {type_name} }
+    func (p *Pos) dup() *Pos \{ if p == nil \{ return nil }; return &Pos\{p.Line, p.Col} }
+    func (p *Pos) twin() Mark \{ return p.dup() }
+    func (d *Doc) shell() *Doc \{ return &Doc\{N: d.N} }
+    func (d *Doc) Clone() (c Doc) \{ {body}; return c }
+    """
+
+  package = GoSource.load([SourceFile { name: "doc.go", text: copy code.bytes }], ["Clone"])
+  method = package.methods[0]
+  var classifier = Classifier(package, keeps_fresh: false)
+  found = classifier.classify(method.function else panic("it's a copy"), method.owner)
+  heading = Heading { owner: method.owner, name: method.name, position: method.position }
+  findings = MethodReport(heading, found).findings
+  last = findings.first_where(finding => finding.field == ".Last") else panic("it may be empty")
+  expect last.verdict == :omitted
+  expect (last.reason == "it's filled from First instead") == (source == "First")
+  expect source == "First" or not findings.any(finding => finding.reason.contains("filled from"))
+}

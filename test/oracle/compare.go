@@ -5,12 +5,13 @@
 //
 // With "exact", the two have to agree. With "safe", all real sharing has to be in the report. With
 // "placed", they have to agree on the faults' full paths, or if the type is recursive, on whether there
-// are any.
+// are any. An omitted field's reason also has to agree with where its numbers really came from.
 package main
 
 import (
 	"bufio"
 	"fmt"
+	"maps"
 	"math/rand"
 	"os"
 	"reflect"
@@ -130,11 +131,7 @@ func memory(v reflect.Value) (addresses []uintptr) {
 }
 
 // observe adds the faults of one call to `faults`, as "shared .A.B" or "omitted .A".
-func observe(t reflect.Type, findsLosses bool, faults map[string]bool) {
-	original := reflect.New(t.Elem())
-	fill(original.Elem(), 12)
-	copied := callClone(original)
-
+func observe(original, copied reflect.Value, findsLosses bool, faults map[string]bool) {
 	owned := map[uintptr]bool{}
 	walk(original, reflect.Value{}, "", func(v, _ reflect.Value, _ string) bool {
 		for _, address := range memory(v) {
@@ -148,7 +145,7 @@ func observe(t reflect.Type, findsLosses bool, faults map[string]bool) {
 			faults["shared "+path] = true
 			return false
 		}
-		if v.Type() != t {
+		if v.Type() != original.Type() {
 			return true
 		}
 		isNew := !entered[v.Pointer()] // The copy may have a cycle.
@@ -175,23 +172,86 @@ func observe(t reflect.Type, findsLosses bool, faults map[string]bool) {
 	})
 }
 
+// An omission is a field that's reported as omitted, and what the calls showed of it.
+type omission struct {
+	line       string
+	owner      []string // the steps to the struct that has the field
+	field      string
+	named      string // the field that the reason says it's filled from, if any
+	isCopy     bool   // It was a copy of a field beside it.
+	hasOfNamed bool   // It had a number from the named one.
+}
+
+// trace follows steps through an original and its copy, and sees where the field's numbers came from.
+// No two of an original's numbers are the same.
+func (o *omission) trace(v, twin reflect.Value, steps []string) {
+	switch kind := v.Kind(); {
+	case !v.IsValid() || !twin.IsValid() || v.Type() != twin.Type():
+	case kind == reflect.Pointer:
+		o.trace(v.Elem(), twin.Elem(), steps)
+	case len(steps) == 0:
+		got := twin.FieldByName(o.field)
+		has := numbers(got)
+		for i := range v.NumField() {
+			if name := v.Type().Field(i).Name; name != o.field && len(has) > 0 {
+				theirs := numbers(v.Field(i))
+				o.isCopy = o.isCopy || got.Type() == v.Field(i).Type() && maps.Equal(has, theirs)
+				for number := range has {
+					o.hasOfNamed = o.hasOfNamed || name == o.named && theirs[number]
+				}
+			}
+		}
+	case kind == reflect.Struct:
+		o.trace(v.FieldByName(steps[0][1:]), twin.FieldByName(steps[0][1:]), steps[1:])
+	case kind == reflect.Interface:
+		if !v.IsNil() && steps[0] == ".(*"+v.Elem().Type().Elem().Name()+")" {
+			o.trace(v.Elem(), twin.Elem(), steps[1:])
+		}
+	case kind == reflect.Map:
+		for _, key := range v.MapKeys() {
+			o.trace(v.MapIndex(key), twin.MapIndex(key), steps[1:])
+		}
+	default:
+		for i := range min(v.Len(), twin.Len()) {
+			o.trace(v.Index(i), twin.Index(i), steps[1:])
+		}
+	}
+}
+
+func numbers(v reflect.Value) map[int64]bool {
+	found := map[int64]bool{}
+	walk(v, reflect.Value{}, "", func(v, _ reflect.Value, _ string) bool {
+		if v.Kind() == reflect.Int && v.Int() != 0 {
+			found[v.Int()] = true
+		}
+		return true
+	})
+	return found
+}
+
 // A call that panics makes no copy.
 func callClone(original reflect.Value) (copied reflect.Value) {
 	defer func() { recover() }()
 	return original.MethodByName("Clone").Call(nil)[0]
 }
 
-// readReport returns each type's faults, in observe's form.
-func readReport() map[string][]string {
-	line := regexp.MustCompile(`: (\w+)\.Clone: \w+(\S*) is (\w+)`)
+// readReport returns each type's faults, in observe's form, and its omitted fields.
+func readReport() (map[string][]string, map[string][]*omission) {
+	line := regexp.MustCompile(`: (\w+)\.Clone: \w+(\S*) is (\w+)(?:: it's filled from (\w+) instead)?`)
+	step := regexp.MustCompile(`\.\w+|\[\w*\]|\.\(.*?\)`)
+	lastField := regexp.MustCompile(`(.*)\.(\w+)`)
 	notField := regexp.MustCompile(`\[\w*\]|\.\(.*?\)`)
-	report := map[string][]string{}
+	report, omissions := map[string][]string{}, map[string][]*omission{}
 	for lines := bufio.NewScanner(os.Stdin); lines.Scan(); {
 		if parts := line.FindStringSubmatch(lines.Text()); parts != nil {
 			report[parts[1]] = append(report[parts[1]], parts[3]+" "+notField.ReplaceAllString(parts[2], ""))
+			if path := lastField.FindStringSubmatch(parts[2]); path != nil && parts[3] == "omitted" {
+				omitted := omission{line: lines.Text(), owner: step.FindAllString(path[1], -1), field: path[2], named: parts[4]}
+				omissions[parts[1]] = append(omissions[parts[1]], &omitted)
+			}
 		}
 	}
-	return report
+	return report, omissions
 }
 
 // covers says whether a reported fault accounts for a real one. A recursive type's field is reported
@@ -224,13 +284,32 @@ func isRecursive(t reflect.Type, outer ...reflect.Type) bool {
 }
 
 func main() {
-	isExact, report := os.Args[1] != "safe", readReport()
+	isExact := os.Args[1] != "safe"
+	report, omissions := readReport()
 	mistakes, faulty := 0, 0
 	for _, subject := range subjects {
 		t := reflect.TypeOf(subject)
 		name, faults := t.Elem().Name(), map[string]bool{}
 		for sample = range samples[os.Args[1]] { // The generated methods may branch on this.
-			observe(t, isExact, faults)
+			original := reflect.New(t.Elem())
+			fill(original.Elem(), 12)
+			copied := callClone(original)
+			observe(original, copied, isExact, faults)
+			if isExact {
+				for _, omitted := range omissions[name] {
+					omitted.trace(original, copied, omitted.owner)
+				}
+			}
+		}
+		for _, omitted := range omissions[name] {
+			if isExact && omitted.named != "" && !omitted.hasOfNamed {
+				fmt.Printf("never filled from that field: %s\n", omitted.line)
+				mistakes++
+			}
+			if omitted.named == "" && omitted.isCopy {
+				fmt.Printf("filled from a field beside it: %s\n", omitted.line)
+				mistakes++
+			}
 		}
 		accounts := covers
 		confirms := func(reported, real string) bool { return reported[0] == real[0] && covers(reported, real) }
