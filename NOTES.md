@@ -1,7 +1,10 @@
 # Notes
 
 ## Open questions about the spec
-None.
+- **Does a helper's result come from what the helper is given, even if it takes nothing from that?**
+  In `End: s.Start.reset()`, a struct or an interface is omitted just for being made from `Start`, so
+  its reason names `Start`, in spite of rule 10. There's no other reason to give without changing the
+  verdict. A pointer has one, "the copy may leave it empty", and keeps that.
 
 ## Rules that must always hold
 1. A field through which later typing could alter a snapshot is never called fresh. What can't be
@@ -14,6 +17,9 @@ None.
 7. A field that, on any path, gets another field's contents in place of its own is never called fresh.
 8. A method that copies every field from its own place isn't told that one is filled from another,
    unless it can't be told from a slip. Then rule 7 wins, and it's reported.
+9. A field that's omitted, and on any path filled from one beside it, is told which one, whatever its
+   type, and even if the copy may also leave it empty. If there are several, it's told one of them.
+10. A reason never names a field that the value didn't come from, but for the exception in rule 8.
 
 ## Other rules
 - A package with an import is refused, even if that's of the standard library.
@@ -39,6 +45,11 @@ None.
   string from code that isn't followed counts as computed.
 - A field that's filled from another beside it, even as a fallback when the original's is empty, is
   omitted, and the reason gives that field's name. For a container's items, it's unknown.
+- What's built field by field is unknown in each field that's from the wrong place. If the pointer, list
+  or interface around it is omitted, its reason names the field beside it, so long as all that it has
+  of the original's may be from the same fields of that one.
+- A field that's filled from its own place, under a test of the wrong field, is told that the copy may
+  leave it empty. A reason is about the path on its line, and not the same declared field further down.
 - A field that's filled from anywhere else is unknown, whatever the two are called, and the reason
   gives the source's path from the type's name to its last field. If the line names a helper, that may
   be the type that the helper copies. Two types that one interface may hold are different places.

@@ -1,4 +1,6 @@
 // Walks a copy method's result beside its type, and gives every field a verdict.
+part neighbors
+
 import ./follow { Outcome }
 import ./go_source { FunctionId, Package, TypeId }
 import ./heap { Heap, entry_pointer, object_of }
@@ -60,8 +62,11 @@ pub fn Classifier.new(package: Package, keeps_fresh: Bool) -> Classifier {
 pub fn Classifier.classify(edit self, method: FunctionId, owner: Str) -> List<Finding> {
   context = Context { copier: Copier { function: method } }
   spot = Spot { type_id: @package.functions[method].results[0].type_id, root: owner }
-  @walk_group(Visit { spot, value: @result_at(context.copier, []), context })
-    .filter(finding => finding.verdict != :fresh or not finding.field.is_empty())
+  start = Visit { spot, value: @result_at(context.copier, []), context }
+  var findings =
+    @walk_group(start).filter(finding => finding.verdict != :fresh or not finding.field.is_empty())
+  @name_neighbors(start, edit findings)
+  findings
 }
 
 // What a copier's result has at a route.
@@ -122,13 +127,7 @@ fn Classifier.walk_group(edit self, take start: Visit) -> List<Finding> {
         misplaced.add(visit.path())
       }
 
-      var inner = @inner_value(visit)
-      links = @take_links(visit, edit inner)
-      inner.sources.retain(source => entries.admit(visit, source))
-      for same in reverse links + @take_delegated(visit, edit inner) { queue.push_front(same) }
-      if not visit.is_shallow {
-        for next in @inner_visits(visit, inner) { queue.push_back(next) }
-      }
+      @queue_next(visit, edit entries, edit queue)
     }
 
     for finding in found {
@@ -143,6 +142,23 @@ fn Classifier.walk_group(edit self, take start: Visit) -> List<Finding> {
   }
 
   worst.values()
+}
+
+// The visits at the same path go first, so that nearer paths are finished before further ones.
+fn Classifier.queue_next(edit self, visit: Visit, edit entries: Entries, edit queue: Deque<Visit>) {
+  (same_path, inner) = @split(visit, edit entries)
+  for same in reverse same_path { queue.push_front(same) }
+  if visit.is_shallow { return }
+  for next in @inner_visits(visit, inner) { queue.push_back(next) }
+}
+
+// Returns the further visits at the same path, and what's left of the value to look inside.
+fn Classifier.split(edit self, visit: Visit, edit entries: Entries) -> (List<Visit>, Value) {
+  var inner = @inner_value(visit)
+  links = @take_links(visit, edit inner)
+  inner.sources.retain(source => entries.admit(visit, source))
+  same_path = links + @take_delegated(visit, edit inner)
+  (same_path, inner)
 }
 
 fn Visit.path(self) -> Text { @field + @within }
@@ -180,11 +196,14 @@ fn Classifier.own_finding(self, visit: Visit) -> Finding {
   sources = @judged_sources(visit)
   heap = @outcomes[visit.context.copier].heap
   var finding = judge.judge(@package, heap, visit.spot, visit.value, sources)
-  if visit.context.is_delegated and finding.verdict != :fresh {
-    finding.reason += " (in {@package.functions[visit.context.copier.function].name})"
-  }
-
+  if finding.verdict != :fresh { finding.reason += @helper_note(visit) }
   finding
+}
+
+// What a reason ends with, if the value was made by a delegated call.
+fn Classifier.helper_note(self, visit: Visit) -> Text {
+  if not visit.context.is_delegated { return "" }
+  " (in {@package.functions[visit.context.copier.function].name})"
 }
 
 // The value without the sources that its own finding has settled.

@@ -60,7 +60,7 @@ const ways_to_copy: List<(Text, Text)> = [
   ("Pos", `c.Last = *from.dup()`),
   ("*int", `if from != nil { n := *from; c.Last = &n }`),
   ("**int", `n := **from; p := &n; c.Last = &p`),
-  ("*[2]int", `if from != nil { c.Last = new([2]int); *c.Last = *from }`),
+  ("*[1]Pos", `c.Last = &[1]Pos{{from[0].Line, from[0].Col}}`),
   (`*struct{}`, `if from != nil { e := *from; c.Last = &e }`),
   ("*Pos", `c.Last = from.dup()`),
   ("*Pos", `c.Last = from.dup(); c.Last.Col = from.Col`),

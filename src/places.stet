@@ -28,7 +28,7 @@ fn Spot.scalars_for(self, call: Delegation) -> List<(Size, Route)> {
 }
 
 // Where in the original a source may be from, by routes that start where the spot's does.
-fn Spot.origins_of(self, source: Source) -> List<Route> {
+pub fn Spot.origins_of(self, source: Source) -> List<Route> {
   match source {
     :original(route) | :into_original(route) | :window(route, _) => [@given + route]
     :delegated(call, route) if call.keeps_shape => [@given + call.origin + route]
@@ -88,14 +88,15 @@ fn filled_from(spot: Spot, origin: [Step]) -> Finding {
 
   if not is_beside {
     path = routes.text(routes.to_last_field(origin))
-    return found(:unknown, "it's filled from {spot.root}{path} instead")
+    return found(:unknown, instead("{spot.root}{path}"))
   }
 
   // A container that's filled from another may be an index that's built afresh.
   is_plain = routes.outline(spot.route).last() is some(:field(_))
-  reason = "it's filled from {other.trim_prefix(".")} instead"
-  found(if is_plain { :omitted } else { :unknown }, reason)
+  found(if is_plain { :omitted } else { :unknown }, instead(other.trim_prefix(".")))
 }
+
+pub fn instead(source: Str) -> Text { "it's filled from {source} instead" }
 
 // Whether a source leads back to the copy, or points into a part of it that the spot is inside, as
 // a child's pointer to its parent does.

@@ -54,6 +54,19 @@ pub fn is_within(route: [Step], outer: [Step]) -> Bool {
   outline(route).first_items(start.size) == start
 }
 
+// `place` is at or inside `field`. Returns the name of another field of the same struct, if
+// `origin` leads through that one, and then through the same fields as `place` does.
+pub fn neighbor(field: [Step], place: [Step], origin: [Step]) -> Text? {
+  own = outline(field)
+  [.., :field(own_name)] = own else return none
+  (from, at) = (outline(origin), own.size - 1)
+  :field(name) = try from.get(at) else return none
+  if name == own_name or from[..at] != own[..at] { return none }
+  if fields_in(from[own.size..]) == fields_in(outline(place)[own.size..]) { name } else { none }
+}
+
+fn fields_in(route: [Step]) -> Route { route.filter(step => step is :field(_)) }
+
 // Whether two routes with the same outline find different types in one interface.
 pub fn differ_in_type(first: [Step], second: [Step]) -> Bool {
   others = held_types(second)

@@ -69,6 +69,25 @@ func (p Page) OverwrittenWithItsOwn() Page {
 	return c
 }
 
+func (s *Section) blank() *Section { return &Section{Size: 1} }
+
+// want: .Footer omitted, .Footer.Runs omitted
+func (p Page) ByAHelperThatTakesNothing() Page { return Page{p.Header.dup(), p.Header.blank()} }
+
+type Book struct {
+	Cover Page
+	Blurb *Section
+}
+
+// want: .Blurb omitted, .Blurb.Size unknown, .Blurb.Runs[] unknown
+func (b Book) FromInsideIt() Book {
+	c := Book{Cover: Page{b.Cover.Header.dup(), b.Cover.Footer.dup()}}
+	if from := b.Cover.Header; from != nil {
+		c.Blurb = &Section{from.Size, ints(from.Runs)}
+	}
+	return c
+}
+
 type Edit struct{ At int }
 
 type History struct{ Undo, Redo []Edit }
@@ -156,15 +175,6 @@ func (n *Node) rightTwice() *Node { return &Node{n.ID, n.Right.rightTwice(), n.R
 // The Left that's reported isn't the one that's filled from a Right.
 // want: .Left omitted
 func (n *Node) OnlyFurtherDown() *Node { return &Node{ID: n.ID, Right: n.Right.rightTwice()} }
-
-// want: .Left omitted, .Left.ID unknown, .Left.Left unknown, .Left.Right unknown
-func (n *Node) FromInsideIt() *Node {
-	c := &Node{ID: n.ID, Right: n.Right.dup()}
-	if from := n.Right.Left; from.ID > 9 {
-		c.Left = &Node{from.ID, from.Left.dup(), from.Right.dup()}
-	}
-	return c
-}
 
 type Tree struct {
 	ID           int

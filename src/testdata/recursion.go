@@ -26,7 +26,7 @@ func (n *Node) Lopsided() *Node {
 	return &Node{Tags: append([]string(nil), n.Tags...), Left: n.Left.Lopsided()}
 }
 
-// want: .Right omitted
+// want: .Right omitted (Left)
 func (n *Node) Mirrored() *Node {
 	return &Node{append([]string(nil), n.Tags...), n.Left.Clone(), n.Left.Clone()}
 }
