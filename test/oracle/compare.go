@@ -180,6 +180,8 @@ type omission struct {
 	named      string // the field that the reason says it's filled from, if any
 	isCopy     bool   // It was a copy of a field beside it.
 	hasOfNamed bool   // It had a number from the named one.
+	isTestable bool   // The named one had a number to give.
+	isStray    bool   // It had a number from outside the struct, which must itself be misplaced.
 }
 
 // trace follows steps through an original and its copy, and sees where the field's numbers came from.
@@ -190,17 +192,7 @@ func (o *omission) trace(v, twin reflect.Value, steps []string) {
 	case kind == reflect.Pointer:
 		o.trace(v.Elem(), twin.Elem(), steps)
 	case len(steps) == 0:
-		got := twin.FieldByName(o.field)
-		has := numbers(got)
-		for i := range v.NumField() {
-			if name := v.Type().Field(i).Name; name != o.field && len(has) > 0 {
-				theirs := numbers(v.Field(i))
-				o.isCopy = o.isCopy || got.Type() == v.Field(i).Type() && maps.Equal(has, theirs)
-				for number := range has {
-					o.hasOfNamed = o.hasOfNamed || name == o.named && theirs[number]
-				}
-			}
-		}
+		o.compare(v, twin.FieldByName(o.field))
 	case kind == reflect.Struct:
 		o.trace(v.FieldByName(steps[0][1:]), twin.FieldByName(steps[0][1:]), steps[1:])
 	case kind == reflect.Interface:
@@ -214,6 +206,22 @@ func (o *omission) trace(v, twin reflect.Value, steps []string) {
 	default:
 		for i := range min(v.Len(), twin.Len()) {
 			o.trace(v.Index(i), twin.Index(i), steps[1:])
+		}
+	}
+}
+
+// compare takes the original's struct, and what the copy has in the field.
+func (o *omission) compare(owner, got reflect.Value) {
+	has, all := numbers(got), numbers(owner)
+	named := numbers(owner.FieldByName(o.named))
+	o.isTestable = o.isTestable || len(named) > 0
+	for number := range has {
+		o.hasOfNamed = o.hasOfNamed || named[number]
+		o.isStray = o.isStray || !all[number]
+	}
+	for i := range owner.NumField() {
+		if other := owner.Field(i); owner.Type().Field(i).Name != o.field && other.Type() == got.Type() {
+			o.isCopy = o.isCopy || len(has) > 0 && maps.Equal(has, numbers(other))
 		}
 	}
 }
@@ -302,7 +310,7 @@ func main() {
 			}
 		}
 		for _, omitted := range omissions[name] {
-			if isExact && omitted.named != "" && !omitted.hasOfNamed {
+			if omitted.isTestable && !omitted.isStray && !omitted.hasOfNamed {
 				fmt.Printf("never filled from that field: %s\n", omitted.line)
 				mistakes++
 			}
