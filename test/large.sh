@@ -49,3 +49,25 @@ expect_totals 'Checked 100 copy methods: 10000 shared, 0 omitted, 0 unknown.'
   echo 'return n100 }'
 } > large.go
 expect_totals 'Checked 1 copy method: 0 shared, 0 omitted, 3 unknown.'
+
+# 200 lists of pointers, each built field by field from the next, which its reason has to name.
+{
+  echo 'package p; type P struct{ X int }; type D struct {'
+  for i in $(seq 200); do echo "F$i []*P"; done
+  echo '}; func (d *D) Clone() *D { var c D'
+  for i in $(seq 200); do
+    echo "for _, p := range d.F$((i % 200 + 1)) { c.F$i = append(c.F$i, &P{p.X}) }"
+  done
+  echo 'return &c }'
+} > large.go
+expect_totals 'Checked 1 copy method: 0 shared, 200 omitted, 200 unknown.'
+test "$(grep -c "is omitted: it's filled from F[0-9]* instead" out)" = 200
+
+# An omitted field whose contents are at 2^100 places, with nothing in them to tell where it's from.
+{
+  echo 'package p; type N struct{ A, B *N }; type D struct{ K int; P *N }'
+  echo 'func (d *D) Clone() *D { if d.K > 1 { return &D{K: d.K} }; n0 := &N{}'
+  for i in $(seq 100); do echo "n$i := &N{n$((i - 1)), n$((i - 1))}"; done
+  echo 'return &D{d.K, n100} }'
+} > large.go
+expect_totals 'Checked 1 copy method: 0 shared, 3 omitted, 0 unknown.'
