@@ -8,7 +8,7 @@ import ./judge { Spot }
 import ./report { Finding }
 import ./routes { Route, Step }
 import ./sharing
-import ./values { Address, Copier, Source, Value }
+import ./values { Address, Copier, Delegation, Source, Value }
 
 pub type Classifier {
   package: read Package,
@@ -29,7 +29,8 @@ data Visit {
   is_shallow: Bool = false,  // Another visit looks inside it.
   field: Text = "",  // With `within`, this is the path from where the walk began, as in a Finding.
   within: Text = "",
-  declared: Declared? = none,  // the last field on that path
+  declared: Declared? = none,         // the last field on that path
+  calls: List<(Copier, Route)> = [],  // the parts of results that it came through, at this path
 }
 
 // A struct, and the name of one of its fields.
@@ -239,9 +240,7 @@ fn Classifier.take_delegated(edit self, visit: Visit, edit value: Value) -> List
   for source in value.sources.keys() {
     if source is :delegated(call, route) {
       value.sources.swap_remove(source)
-      context = Context { copier: call.copier, is_delegated: true }
-      spot = visit.spot.in_copier(@package, call, route)
-      visits.push(Visit { ..visit, context, spot, value: @result_at(call.copier, route) })
+      visits.push(@visit_in_copier(visit, call, route))
     } else if source is :address(Address { object: id, route: [] }) {
       object = @outcomes[visit.context.copier].heap.objects[id]
       if object.delegated.sources.is_empty() { continue }
@@ -252,6 +251,24 @@ fn Classifier.take_delegated(edit self, visit: Visit, edit value: Value) -> List
   }
 
   visits
+}
+
+// The visit to what a delegated call's result has at a route.
+fn Classifier.visit_in_copier(edit self, visit: Visit, call: Delegation, route: Route) -> Visit {
+  context = Context { copier: call.copier, is_delegated: true }
+  spot = visit.spot.in_copier(@package, call, route)
+  calls = visit.calls + [(call.copier, route)]
+  var value = @result_at(call.copier, route)
+  value.sources = Set.of(value.sources.map(source => cut_short(source, calls)))
+  Visit { ..visit, context, spot, value, calls }
+}
+
+// A result that's a part of itself, as with `return n.Next.Clone().Next`, leads to ever deeper
+// parts. So a deeper one is left open, which makes it unknown.
+fn cut_short(source: Source, calls: [(Copier, Route)]) -> Source {
+  :delegated(call, route) = source else return source
+  is_deeper = calls.any(((copier, earlier)) => copier == call.copier and earlier.size < route.size)
+  if is_deeper { :delegated(call, route + [:somewhere]) } else { source }
 }
 
 // The visits to what's directly inside `value`, which is all or some of the visit's own.
@@ -290,7 +307,7 @@ fn Classifier.inner_visits(self, visit: Visit, value: Value) -> List<Visit> {
 
 fn Visit.after(self, step: Step, type_id: TypeId, take value: Value, freezes: Bool) -> Visit {
   spot = Spot { ..@spot, type_id, is_frozen: @spot.is_frozen or freezes }
-  var next = Visit { ..self, spot, value }
+  var next = Visit { ..self, spot, value, calls: [] }
 
   // If the method returns an interface, its paths still begin at its own type.
   if not @context.is_delegated and routes.is_whole(@spot.route + [step]) { return next }

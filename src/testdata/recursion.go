@@ -190,3 +190,33 @@ type Window struct{ Content Part }
 //
 // want: nothing
 func (w Window) Whole() Window { return Window{w.Content.Duplicate()} }
+
+type Chain struct {
+	ID   int
+	Next *Chain
+}
+
+// Each of these returns a part of its own result, which is a part of that part, and so on.
+//
+// want: unknown
+func (c *Chain) Skipping() *Chain { return c.Next.Skipping().Next }
+
+// want: unknown
+func (c *Chain) SometimesSkipping() *Chain {
+	if c.ID > 3 {
+		return c.Next.SometimesSkipping().Next
+	}
+	return &Chain{c.ID, c.Next.SometimesSkipping()}
+}
+
+func (c *Chain) rest() *Chain { return c.Next.SkippingInAHelper().Next }
+
+// want: unknown
+func (c *Chain) SkippingInAHelper() *Chain { return c.Next.rest() }
+
+type Layer interface{ Peeled() Layer }
+
+type Wrapper struct{ Inner Layer }
+
+// want: unknown
+func (w Wrapper) Peeled() Layer { return w.Inner.Peeled().(Wrapper).Inner }
