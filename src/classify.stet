@@ -4,7 +4,7 @@ part neighbors
 import ./follow { Outcome }
 import ./go_source { FunctionId, Package, TypeId }
 import ./heap { Heap, entry_pointer, object_of }
-import ./judge { Spot }
+import ./judge { Holder, Spot }
 import ./report { Finding }
 import ./routes { Route, Step }
 import ./sharing
@@ -63,19 +63,22 @@ pub fn Classifier.new(package: Package, keeps_fresh: Bool) -> Classifier {
 pub fn Classifier.classify(edit self, method: FunctionId, owner: Str) -> List<Finding> {
   context = Context { copier: Copier { function: method } }
   spot = Spot { type_id: @package.functions[method].results[0].type_id, root: owner }
-  start = Visit { spot, value: @result_at(context.copier, []), context }
+  start = Visit { spot, value: @result_at(context.copier, []).0, context }
   var findings =
     @walk_group(start).filter(finding => finding.verdict != :fresh or not finding.field.is_empty())
   @name_neighbors(start, edit findings)
   findings
 }
 
-// What a copier's result has at a route.
-fn Classifier.result_at(edit self, copier: Copier, route: [Step]) -> Value {
+// What a copier's result has at a route, and what that's inside.
+fn Classifier.result_at(edit self, copier: Copier, route: [Step]) -> (Value, List<Frozen<Holder>>) {
   package = @package
   outcome = @outcomes.get_or_insert_by(copier, () => follow.outcome_of(package, copier))
-  var value = copy outcome.result
+  var value = copy outcome.result, holders = List<Frozen<Holder>>()
+  var types: List<TypeId> = [package.functions[copier.function].results[0].type_id]
   for step in route {
+    holders.append(types.map(type_id => judge.holder(type_id, value)))
+    types = types.flat_map(type_id => types_after(package, type_id, step))
     value = match step {
       :target => outcome.heap.load(value)
       :holding(name) => held_as(package, outcome.heap, value, name)
@@ -83,7 +86,19 @@ fn Classifier.result_at(edit self, copier: Copier, route: [Step]) -> Value {
     }
   }
 
-  value
+  (value, holders)
+}
+
+// The types that the method's own values may have, one step inside a value of this one.
+fn types_after(package: Package, outer: TypeId, step: Step) -> List<TypeId> {
+  match package.types[outer].shape {
+    :record(fields) =>
+      fields.filter(field => step == :field(field.name)).map(field => field.type_id)
+    :pointer(inner) | :slice(inner) | :array(inner, _) => [inner]
+    :map(key, item) => [if step is :key(_) { key } else { item }]
+    :interface(holds) => holds.boxed.filter(held => step == :holding(package.types[held].name))
+    :scalar | :channel | :function | :parameter => []
+  }
 }
 
 // Two functions may each declare a type with this name, so it's what either would give.
@@ -256,10 +271,10 @@ fn Classifier.take_delegated(edit self, visit: Visit, edit value: Value) -> List
 // The visit to what a delegated call's result has at a route.
 fn Classifier.visit_in_copier(edit self, visit: Visit, call: Delegation, route: Route) -> Visit {
   context = Context { copier: call.copier, is_delegated: true }
-  spot = visit.spot.in_copier(@package, call, route)
+  (made, holders) = @result_at(call.copier, route)
+  spot = Spot { ..visit.spot.in_copier(@package, call, route), holders }
   calls = visit.calls + [(call.copier, route)]
-  var value = @result_at(call.copier, route)
-  value.sources = Set.of(value.sources.map(source => cut_short(source, calls)))
+  value = Value { ..made, sources: Set.of(made.sources.map(source => cut_short(source, calls))) }
   Visit { ..visit, context, spot, value, calls }
 }
 
@@ -298,8 +313,10 @@ fn Classifier.inner_visits(self, visit: Visit, value: Value) -> List<Visit> {
 
   enters_chain =
     visit.spot.matching == :exactly and value.sources.any(source => heap.is_chain(source))
+  holder = judge.holder(visit.spot.type_id, value)
   inner.map(((step, type_id, content)) => {
     var next = visit.after(step, type_id, content, outer.is_immutable)
+    next.spot.holders.push(holder)
     if enters_chain { next.spot.matching = :along_chain }
     next
   })

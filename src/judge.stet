@@ -17,6 +17,7 @@ pub data Spot {
   route: Route = [],  // in the copy
   given: Route = [],  // in the original, to what was passed to the function that fills the spot
   scalars: List<(Size, Route)> = [],  // the same for its other parameters, by their positions
+  holders: List<Frozen<Holder>> = [],  // what it's inside, from the function's result on
   matching: Matching = :exactly,
   is_frozen: Bool = false,  // It's inside a value whose type is declared unchanging.
 }

@@ -91,7 +91,7 @@ fn Classifier.common_neighbors(
 
 // Whether a copier's result surely has nothing of what it's given.
 fn Classifier.is_blank(edit self, copier: Copier) -> Bool {
-  made = @result_at(copier, [])
+  (made, _) = @result_at(copier, [])
   heap = @outcomes[copier].heap
   heap.sources_within(made).all(source => match object_of(source) {
     some(id) => heap.objects[id].leak is none

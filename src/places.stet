@@ -7,6 +7,13 @@ pub type Matching =
   | along_chain  // One object stands for many nodes of a linked list, which a loop has copied.
   | by_name      // A value around this one has been judged as a whole, or at its own place.
 
+// A value that a spot is inside, with the sources of all its parts.
+pub data Holder { type_id: TypeId, sources: List<Source> }
+
+pub fn holder(type_id: TypeId, value: Value) -> Frozen<Holder> {
+  Frozen.of(Holder { type_id, sources: value.all_sources() })
+}
+
 // Whether what a call makes can be judged by routes that start at the copier's own type.
 pub fn Spot.starts_anew_in(self, call: Delegation) -> Bool {
   call.keeps_shape and @scalars_for(call).is_empty()
@@ -109,6 +116,23 @@ pub fn is_link(package: Package, heap: Heap, spot: Spot, source: Source) -> Bool
   // A child may point to itself too, but it has its contents from this place.
   heap.leads_back(source, place, starts)
     and not spot.any_is_from(heap.objects[id].content.all_sources(), place)
+    and spot.holders.any(outer => leads_to(package, heap, spot, source, outer))
+}
+
+// Whether a source refers to the same object as a holder does. A struct or an array may have been
+// returned by value from the variable that's pointed to, so it goes by its type and its contents.
+fn leads_to(package: Package, heap: Heap, spot: Spot, source: Source, outer: Holder) -> Bool {
+  if package.types[outer.type_id].shape is not :record(_) | :array(_, _) {
+    return outer.sources.any(own => object_of(own) == object_of(source))
+  }
+
+  (:address(address) | :list(address, _)) = source else return false
+  if address.route.is_empty() and package.types[spot.type_id].shape != :pointer(outer.type_id) {
+    return false
+  }
+
+  contents = heap.objects[address.object].content.all_sources()
+  contents.all(inner => spot.origins_of(inner).is_empty() or outer.sources.has(inner))
 }
 
 // Whether the facts say that the original has nothing to copy to a place at or next to the spot.

@@ -102,3 +102,55 @@ func (r Row) ThroughAnInterface() Row {
 	}
 	return c
 }
+
+type Ring struct {
+	ID   int
+	Open *Ring
+}
+
+// A ring that's closed on itself leads back along the path `.Open`, as a link to a Stack would.
+type Stack struct {
+	ID           int
+	Open, Closed *Ring
+}
+
+func ring(id int) *Ring {
+	r := &Ring{ID: id}
+	r.Open = r
+	return r
+}
+
+// want: nothing
+func (s Stack) OwnRings() Stack { return Stack{s.ID, ring(s.Open.ID), ring(s.Closed.ID)} }
+
+// want: .Open.ID unknown
+func (s Stack) OtherRing() Stack { return Stack{s.ID, ring(s.Closed.ID), ring(s.Closed.ID)} }
+
+// want: .Open.ID unknown
+func (s Stack) RingOfTheStack() Stack { return Stack{s.ID, ring(s.ID), ring(s.Closed.ID)} }
+
+type Pair struct {
+	ID          int
+	Left, Right *Pair
+}
+
+// want: .Right omitted, .Left.ID unknown
+func (p Pair) OtherSide() Pair {
+	side := &Pair{ID: p.Right.ID}
+	side.Left = side
+	return Pair{ID: p.ID, Left: side}
+}
+
+func (c *Cell) holds() {}
+
+type Frame struct {
+	Holder Holder
+	Spare  Cell
+}
+
+// want: .Holder.(*Cell).ID unknown, .Spare.Holder omitted
+func (f Frame) OtherCell() Frame {
+	cell := &Cell{ID: f.Spare.ID}
+	cell.Holder = cell
+	return Frame{cell.Holder, Cell{ID: f.Spare.ID}}
+}
