@@ -52,6 +52,7 @@ expect surprises("generics.go") == []
 expect surprises("places.go") == []
 expect surprises("links.go") == []
 expect surprises("neighbors.go") == []
+expect surprises("unchanging.go") == []
 
 // A field's type, and statements that copy to c.Last, in which `from` stands for a field.
 const ways_to_copy: List<(Text, Text)> = [

@@ -191,6 +191,7 @@ pub fn Heap.append(edit self, list: Value, more: Value, spare: ObjectId, here: P
         @let_out(Value.of(source).either(items), Leak { doubt })
         :unknown(doubt)
       }
+      :window(_, :part) => source
       :original(route) | :window(route, _) => :window(route, :unsure)
       else => source
     })

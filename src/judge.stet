@@ -87,6 +87,10 @@ fn judge_source(
     :delegated(_, route) if route.has(:somewhere) => found(:unknown, "can't tell which part it is")
     :delegated(call, _) if routes.is_partial(call.origin) => found(:unknown, only_some)
     :list(_, :part) => found(:unknown, only_some)
+    // If it's a slice of the wrong list, that's the slip to report.
+    :window(route, extent)
+      if (extent == :part or routes.is_partial(route)) and misplaced(spot, all) is none =>
+        found(:unknown, only_some)
     :into_original(_) if not spot.is_frozen => found(:shared, "it points into the original")
     :boxed(held, _)
       if package.types[spot.type_id].shape is :interface(holds) and not holds.boxed.has(held) =>
