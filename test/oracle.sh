@@ -3,20 +3,20 @@
 # Go runs them. SEEDS lists the seeds to try.
 set -eu
 oracle=$(cd "$(dirname "$0")/oracle" && pwd)
-export GOCACHE="$PWD/cache"
+export GOCACHE="$PWD/cache" GOGC=400
 
 # Takes a generator, how closely the report has to agree, and a seed.
 try_seed() {
   mkdir "$2$3"
   cd "$2$3"
-  cp "$oracle/compare.go" .
+  cp "$oracle/compare.go" "$oracle/paths.go" .
   go run "$oracle/$1.go" "$3" "$2" > subjects.go
   code=0
   "$PROGRAM" subjects.go > report || code=$?
   test "$code" = 1
 
   # Go 1.26's optimizer was seen to drop a write in one of these methods, so it's turned off.
-  go run -gcflags="-N -l" compare.go subjects.go "$2" < report
+  go run -gcflags="-N -l" compare.go paths.go subjects.go "$2" < report
 }
 
 # Tries all the seeds at once.

@@ -3,9 +3,9 @@
 // Runs each subject's Clone on random values, sees what it really shares or loses, and compares that
 // with snapcheck's report, which is on standard input. It's built with a generated package.
 //
-// With "exact", the two have to agree. With "safe", all real sharing has to be in the report. With
-// "placed", they have to agree on the faults' full paths, or if the type is recursive, on whether there
-// are any. An omitted field's reason also has to agree with where its numbers really came from.
+// With "exact" or "placed", the two have to agree on the faults' full paths and verdicts, and an omitted
+// field's reason has to agree with where its numbers really came from. With "safe", the real faults
+// have to be in the report, which may have others too.
 package main
 
 import (
@@ -17,19 +17,29 @@ import (
 	"reflect"
 	"regexp"
 	"slices"
-	"strings"
 )
+
+var mode = os.Args[1]
 
 // Seeing every reported fault takes more calls than looking for one that was missed.
 var samples = map[string]int{"exact": 2000, "placed": 1000, "safe": 150}
 
+// A fault that's reported deep inside a type may need more calls, on values that are made to reach it.
+const aimedSamples, aimedDepth = 5000, 6
+
 var random = rand.New(rand.NewSource(1))
 
 // fill gives a value random contents. Each pointer, slice or map on the way uses up some depth, and
-// to keep it small, only one of a value's parts gets all that's left.
-func fill(v reflect.Value, depth int) {
-	isNil := depth <= 0 || random.Intn(8) == 0
-	lucky := random.Intn(6)
+// to keep it small, only one of a value's parts gets all that's left. If there's an `aim`, the value
+// is sure to have something at that path.
+func fill(v reflect.Value, at, aim *path, depth int) {
+	isNil, least := depth <= 0 || random.Intn(8) == 0, 0
+	if aim.isWithin(at) {
+		isNil, least, depth = false, 1, aimedDepth
+	} else {
+		aim = nil
+	}
+	lucky, parts := random.Intn(6), at.parts()
 	share := func(part, parts int) int {
 		if part == lucky%parts {
 			return depth
@@ -38,81 +48,42 @@ func fill(v reflect.Value, depth int) {
 	}
 	switch t := v.Type(); {
 	case t.Kind() == reflect.Int:
-		v.SetInt(1 + random.Int63n(1<<30))
+		v.SetInt(1 + random.Int63n(1<<60))
 	case t.Kind() == reflect.Struct:
-		for i := range t.NumField() {
-			fill(v.Field(i), share(i, t.NumField()))
+		for i, field := range parts {
+			fill(v.Field(i), field, aim, share(i, len(parts)))
 		}
 	case t.Kind() == reflect.Array:
 		for i := range t.Len() {
-			fill(v.Index(i), share(i, t.Len()))
+			fill(v.Index(i), parts[0], aim, share(i, t.Len()))
 		}
 	case isNil:
 	case t.Kind() == reflect.Pointer:
 		v.Set(reflect.New(t.Elem()))
-		fill(v.Elem(), depth-1)
+		fill(v.Elem(), parts[0], aim, depth-1)
 	case t.Kind() == reflect.Slice:
-		length := random.Intn(4)
+		length := max(least, random.Intn(4))
 		v.Set(reflect.MakeSlice(t, length, length+random.Intn(2)))
 		for i := range length {
-			fill(v.Index(i), share(i, length)-1)
+			fill(v.Index(i), parts[0], aim, share(i, length)-1)
+			aim = nil
 		}
 	case t.Kind() == reflect.Map:
 		v.Set(reflect.MakeMap(t))
-		size := random.Intn(3)
+		size := max(least, random.Intn(3))
 		for i := range size {
 			item := reflect.New(t.Elem()).Elem()
-			fill(item, share(i, size)-1)
+			fill(item, parts[0], aim, share(i, size)-1)
 			v.SetMapIndex(reflect.ValueOf(string(rune('a'+i))), item)
+			aim = nil
 		}
 	case t.Kind() == reflect.Interface:
-		choices := implementers(t)
-		v.Set(reflect.New(choices[random.Intn(len(choices))].Elem()))
-		fill(v.Elem().Elem(), depth-1)
-	}
-}
-
-var knownImplementers = map[reflect.Type][]reflect.Type{}
-
-func implementers(t reflect.Type) []reflect.Type {
-	if knownImplementers[t] == nil {
-		for _, subject := range subjects {
-			if reflect.TypeOf(subject).Implements(t) {
-				knownImplementers[t] = append(knownImplementers[t], reflect.TypeOf(subject))
-			}
+		held := parts[random.Intn(len(parts))]
+		if aimed := slices.IndexFunc(parts, aim.isWithin); aimed >= 0 {
+			held = parts[aimed]
 		}
-	}
-	return knownImplementers[t]
-}
-
-// walk visits a value and what's in it, beside the value that's at the same path in `twin`, if any.
-// It doesn't look inside where visit returns false.
-func walk(v, twin reflect.Value, path string, visit func(v, twin reflect.Value, path string) bool) {
-	if !v.IsValid() || !visit(v, twin, path) {
-		return
-	}
-	inner := func(step string, part func(reflect.Value) reflect.Value) {
-		var twinPart reflect.Value
-		if twin.IsValid() {
-			twinPart = part(twin)
-		}
-		walk(part(v), twinPart, path+step, visit)
-	}
-	switch v.Kind() {
-	case reflect.Pointer, reflect.Interface:
-		inner("", reflect.Value.Elem)
-	case reflect.Struct:
-		for i := range v.NumField() {
-			inner("."+v.Type().Field(i).Name, func(of reflect.Value) reflect.Value { return of.Field(i) })
-		}
-	case reflect.Slice, reflect.Array:
-		for i := range v.Len() {
-			inner("", func(of reflect.Value) reflect.Value { return of.Index(i) })
-		}
-	case reflect.Map:
-		for _, key := range v.MapKeys() {
-			inner("", func(of reflect.Value) reflect.Value { return of.MapIndex(key) })
-		}
+		v.Set(reflect.New(held.t.Elem()))
+		fill(v.Elem().Elem(), held.parts()[0], aim, depth-1)
 	}
 }
 
@@ -130,19 +101,31 @@ func memory(v reflect.Value) (addresses []uintptr) {
 	return addresses
 }
 
-// observe adds the faults of one call to `faults`, as "shared .A.B" or "omitted .A".
-func observe(original, copied reflect.Value, findsLosses bool, faults map[string]bool) {
+// A fault is what a call was seen to do wrong at a path.
+type fault struct {
+	kind string
+	at   *path
+}
+
+const (
+	shared    = "shared"    // The copy has memory of the original's.
+	lost      = "lost"      // It lacks a number that the original has there.
+	misplaced = "misplaced" // It has a number from another path.
+	reshaped  = "reshaped"  // Its length or its type differs, or just one of the two is nil.
+)
+
+func findSharing(original, copied reflect.Value, start *path, faults map[fault]bool) {
 	owned := map[uintptr]bool{}
-	walk(original, reflect.Value{}, "", func(v, _ reflect.Value, _ string) bool {
+	walk(original, reflect.Value{}, start, func(v, _ reflect.Value, _ *path) bool {
 		for _, address := range memory(v) {
 			owned[address] = true
 		}
 		return true
 	})
 	entered := map[uintptr]bool{}
-	walk(copied, reflect.Value{}, "", func(v, _ reflect.Value, path string) bool {
+	walk(copied, reflect.Value{}, start, func(v, _ reflect.Value, at *path) bool {
 		if slices.ContainsFunc(memory(v), func(address uintptr) bool { return owned[address] }) {
-			faults["shared "+path] = true
+			faults[fault{shared, at}] = true
 			return false
 		}
 		if v.Type() != original.Type() {
@@ -152,85 +135,92 @@ func observe(original, copied reflect.Value, findsLosses bool, faults map[string
 		entered[v.Pointer()] = true
 		return isNew
 	})
-	if !findsLosses {
-		return
-	}
-	walk(original, copied, "", func(v, twin reflect.Value, path string) bool {
-		isLost := false
+}
+
+func findDifferences(original, copied reflect.Value, start *path, faults map[fault]bool) {
+	isSame := true
+	walk(original, copied, start, func(v, twin reflect.Value, at *path) bool {
+		kind, differs := reshaped, false
 		switch v.Kind() {
 		case reflect.Int:
-			isLost = v.Int() != twin.Int()
+			kind, differs = lost, v.Int() != twin.Int()
 		case reflect.Pointer, reflect.Interface:
-			isLost = v.IsNil() != twin.IsNil() || !v.IsNil() && v.Elem().Type() != twin.Elem().Type()
+			differs = v.IsNil() != twin.IsNil() || !v.IsNil() && v.Elem().Type() != twin.Elem().Type()
 		case reflect.Slice, reflect.Map:
-			isLost = v.Len() != twin.Len()
+			differs = v.Len() != twin.Len()
 		}
-		if isLost {
-			faults["omitted "+path] = true
+		if differs {
+			faults[fault{kind, at}], isSame = true, false
 		}
-		return !isLost
+		return !differs
+	})
+	if isSame {
+		return
+	}
+	homes := numbers(original, start)
+	walk(copied, reflect.Value{}, start, func(v, _ reflect.Value, at *path) bool {
+		if v.Kind() == reflect.Int && v.Int() != 0 && homes[v.Int()] != at {
+			faults[fault{misplaced, at}] = true
+		}
+		return true
 	})
 }
 
-// An omission is a field that's reported as omitted, and what the calls showed of it.
-type omission struct {
-	line       string
-	owner      []string // the steps to the struct that has the field
-	field      string
-	named      string // the field that the reason says it's filled from, if any
-	isCopy     bool   // It was a copy of a field beside it.
-	hasOfNamed bool   // It had a number from the named one.
-	isTestable bool   // The named one had a number to give.
-	isStray    bool   // It had a number from outside the struct, which must itself be misplaced.
+// A finding is a line of the report.
+type finding struct {
+	line    string
+	at      *path
+	verdict string
+	named   string // the field beside it that the reason says it's filled from, if any
+
+	// What the calls showed of an omitted field.
+	isCopy     bool // It was a copy of a field beside it.
+	hasOfNamed bool // It had a number from the named one.
+	isTestable bool // The named one had a number to give.
+	isStray    bool // It had a number from outside the struct, which must itself be misplaced.
 }
 
-// trace follows steps through an original and its copy, and sees where the field's numbers came from.
-// No two of an original's numbers are the same.
-func (o *omission) trace(v, twin reflect.Value, steps []string) {
-	switch kind := v.Kind(); {
-	case !v.IsValid() || !twin.IsValid() || v.Type() != twin.Type():
-	case kind == reflect.Pointer:
-		o.trace(v.Elem(), twin.Elem(), steps)
-	case len(steps) == 0:
-		o.compare(v, twin.FieldByName(o.field))
-	case kind == reflect.Struct:
-		o.trace(v.FieldByName(steps[0][1:]), twin.FieldByName(steps[0][1:]), steps[1:])
-	case kind == reflect.Interface:
-		if !v.IsNil() && steps[0] == ".(*"+v.Elem().Type().Elem().Name()+")" {
-			o.trace(v.Elem(), twin.Elem(), steps[1:])
+// trace goes through an original and its copy to the field, and sees where its numbers came from.
+func (f *finding) trace(original, copied reflect.Value, start *path) {
+	owner := f.at.field.outer
+	walk(original, copied, start, func(v, twin reflect.Value, at *path) bool {
+		if !twin.IsValid() || v.Type() != twin.Type() {
+			return false
 		}
-	case kind == reflect.Map:
-		for _, key := range v.MapKeys() {
-			o.trace(v.MapIndex(key), twin.MapIndex(key), steps[1:])
+		if at == owner {
+			f.compare(v, twin, owner)
 		}
-	default:
-		for i := range min(v.Len(), twin.Len()) {
-			o.trace(v.Index(i), twin.Index(i), steps[1:])
-		}
+		return at != owner && owner.isWithin(at)
+	})
+}
+
+// compare takes the struct that has the field, in the original and in the copy.
+func (f *finding) compare(owner, twin reflect.Value, at *path) {
+	field := f.at.field
+	has, all := numbers(twin.FieldByName(field.step[1:]), field), numbers(owner, at)
+	var named map[int64]*path
+	if other := owner.FieldByName(f.named); other.IsValid() {
+		named = numbers(other, at.follow("."+f.named))
 	}
-}
-
-// compare takes the original's struct, and what the copy has in the field.
-func (o *omission) compare(owner, got reflect.Value) {
-	has, all := numbers(got), numbers(owner)
-	named := numbers(owner.FieldByName(o.named))
-	o.isTestable = o.isTestable || len(named) > 0
+	f.isTestable = f.isTestable || len(named) > 0
 	for number := range has {
-		o.hasOfNamed = o.hasOfNamed || named[number]
-		o.isStray = o.isStray || !all[number]
+		f.hasOfNamed = f.hasOfNamed || named[number] != nil
+		f.isStray = f.isStray || all[number] == nil
 	}
-	for i := range owner.NumField() {
-		if other := owner.Field(i); owner.Type().Field(i).Name != o.field && other.Type() == got.Type() {
-			o.isCopy = o.isCopy || len(has) > 0 && maps.Equal(has, numbers(other))
+	for i, other := range at.parts() {
+		if other != field && other.t == field.t && len(has) > 0 {
+			isAnywhere := func(_, _ *path) bool { return true }
+			f.isCopy = f.isCopy || maps.EqualFunc(has, numbers(owner.Field(i), other), isAnywhere)
 		}
 	}
 }
 
-func numbers(v reflect.Value) map[int64]bool {
-	found := map[int64]bool{}
-	walk(v, reflect.Value{}, "", func(v, _ reflect.Value, _ string) bool {
+// numbers returns the path of each number in a value. No two of an original's are the same.
+func numbers(v reflect.Value, start *path) map[int64]*path {
+	found := map[int64]*path{}
+	walk(v, reflect.Value{}, start, func(v, _ reflect.Value, at *path) bool {
 		if v.Kind() == reflect.Int && v.Int() != 0 {
-			found[v.Int()] = true
+			found[v.Int()] = at
 		}
 		return true
 	})
@@ -243,104 +233,135 @@ func callClone(original reflect.Value) (copied reflect.Value) {
 	return original.MethodByName("Clone").Call(nil)[0]
 }
 
-// readReport returns each type's faults, in observe's form, and its omitted fields.
-func readReport() (map[string][]string, map[string][]*omission) {
+// readReport returns each subject's findings, by its name.
+func readReport(starts map[string]*path) map[string][]*finding {
 	line := regexp.MustCompile(`: (\w+)\.Clone: \w+(\S*) is (\w+)(?:: it's filled from (\w+) instead)?`)
-	step := regexp.MustCompile(`\.\w+|\[\w*\]|\.\(.*?\)`)
-	lastField := regexp.MustCompile(`(.*)\.(\w+)`)
-	notField := regexp.MustCompile(`\[\w*\]|\.\(.*?\)`)
-	report, omissions := map[string][]string{}, map[string][]*omission{}
+	report := map[string][]*finding{}
 	for lines := bufio.NewScanner(os.Stdin); lines.Scan(); {
 		if parts := line.FindStringSubmatch(lines.Text()); parts != nil {
-			report[parts[1]] = append(report[parts[1]], parts[3]+" "+notField.ReplaceAllString(parts[2], ""))
-			if path := lastField.FindStringSubmatch(parts[2]); path != nil && parts[3] == "omitted" {
-				omitted := omission{line: lines.Text(), owner: step.FindAllString(path[1], -1), field: path[2], named: parts[4]}
-				omissions[parts[1]] = append(omissions[parts[1]], &omitted)
+			found := finding{line: lines.Text(), at: starts[parts[1]].follow(parts[2]), verdict: parts[3], named: parts[4]}
+			report[parts[1]] = append(report[parts[1]], &found)
+		}
+	}
+	return report
+}
+
+// covers says whether a finding accounts for a real fault. It has to be about the same field, or one
+// that the fault is inside.
+func (f *finding) covers(real fault) bool {
+	if real.kind == shared && (f.verdict == "omitted" || mode != "safe" && f.verdict != "shared") {
+		return false
+	}
+
+	// What's behind a pointer, a list or a map needs a line of its own, unless that's unknown or
+	// another field's. A field has just one line, so one that's shared may be either of those too.
+	mayBeBoth := mode == "safe" || mode == "placed" && real.kind != shared
+	hidesInside := f.verdict == "unknown" || f.named != "" || f.verdict == "shared" && mayBeBoth
+	for at := real.at.field; at != nil; at = at.outer {
+		if at.declared == f.at.declared {
+			return true
+		}
+		if !hidesInside && !at.isByValue() {
+			break
+		}
+	}
+	return false
+}
+
+// isShownBy says whether a real fault is at the very path of a finding, or inside it.
+func (f *finding) isShownBy(real fault) bool {
+	switch {
+	case f.verdict == "shared":
+		at := real.at
+		if at.outer != nil && at.outer.t.Kind() == reflect.Interface {
+			at = at.outer // An interface is shared if the pointer in it is.
+		}
+		return real.kind == shared && at.text == f.at.text
+	case real.kind == reshaped && f.at.isWithin(real.at):
+		// A container that lacks items, or is built from another, is reported by what's inside it.
+		return real.at.field == f.at.field || f.verdict == "unknown"
+	}
+	return real.kind != shared && real.at.isWithin(f.at)
+}
+
+// observe calls a subject's method many times, and returns the faults that it sees.
+func observe(start *path, findings []*finding) []fault {
+	faults := map[fault]bool{}
+	call := func(aim *path) {
+		sample++ // The generated methods may branch on this.
+		original := reflect.New(start.t.Elem())
+		fill(original.Elem(), start.parts()[0], aim, 12)
+		copied := callClone(original)
+		findSharing(original, copied, start, faults)
+		if mode == "safe" {
+			return
+		}
+		findDifferences(original, copied, start, faults)
+		for _, f := range findings {
+			if f.verdict == "omitted" {
+				f.trace(original, copied, start)
 			}
 		}
 	}
-	return report, omissions
-}
+	seen := func() []fault { return slices.Collect(maps.Keys(faults)) }
 
-// covers says whether a reported fault accounts for a real one. A recursive type's field is reported
-// at just one of its paths, so it goes by the last field's name, and each name is used once.
-func covers(reported, real string) bool {
-	verdict, path, _ := strings.Cut(reported, " ")
-	realVerdict, realPath, _ := strings.Cut(real, " ")
-	lastField := path[max(strings.LastIndex(path, "."), 0):]
-	return strings.Contains(realPath+".", lastField+".") && (verdict != "omitted" || realVerdict == "omitted")
-}
-
-// isAtOrBelow compares the paths of two faults.
-func isAtOrBelow(inner, outer string) bool {
-	_, innerPath, _ := strings.Cut(inner, " ")
-	_, outerPath, _ := strings.Cut(outer, " ")
-	return strings.HasPrefix(innerPath+".", outerPath+".")
-}
-
-// isRecursive takes the types that `t` was reached through.
-func isRecursive(t reflect.Type, outer ...reflect.Type) bool {
-	switch {
-	case t.Kind() == reflect.Interface || slices.Contains(outer, t):
-		return true
-	case t.Kind() == reflect.Struct:
-		return slices.ContainsFunc(reflect.VisibleFields(t), func(field reflect.StructField) bool {
-			return isRecursive(field.Type, append(outer, t)...)
-		})
+	for range samples[mode] {
+		call(nil)
 	}
-	return t.Kind() != reflect.Int && isRecursive(t.Elem(), outer...)
+	for _, f := range findings {
+		for n := 0; n < aimedSamples && mode != "safe" && !slices.ContainsFunc(seen(), f.isShownBy); n++ {
+			call(f.at.field.outer)
+		}
+	}
+	return seen()
+}
+
+// disagreements compares one method's findings with what its calls did.
+func disagreements(findings []*finding, faults []fault) (found []string) {
+	for _, real := range faults {
+		if slices.ContainsFunc(findings, func(f *finding) bool { return f.covers(real) }) {
+			continue
+		}
+
+		// What's built from another field has that one's shape, and the numbers in it tell the slip.
+		isTold := real.kind == reshaped && slices.ContainsFunc(faults, func(inner fault) bool {
+			return inner.kind == misplaced && inner.at.isWithin(real.at)
+		})
+		if !isTold {
+			found = append(found, "missed: "+real.kind+" "+real.at.text)
+		}
+	}
+	for _, f := range findings {
+		if mode != "safe" && !slices.ContainsFunc(faults, f.isShownBy) {
+			found = append(found, "reported, but not seen: "+f.line)
+		}
+		if f.isTestable && !f.isStray && !f.hasOfNamed {
+			found = append(found, "never filled from that field: "+f.line)
+		}
+		if f.named == "" && f.isCopy {
+			found = append(found, "filled from a field beside it: "+f.line)
+		}
+	}
+	slices.SortFunc(found, func(a, b string) int { return len(a) - len(b) })
+	return found
 }
 
 func main() {
-	isExact := os.Args[1] != "safe"
-	report, omissions := readReport()
-	mistakes, faulty := 0, 0
+	starts := map[string]*path{}
 	for _, subject := range subjects {
 		t := reflect.TypeOf(subject)
-		name, faults := t.Elem().Name(), map[string]bool{}
-		for sample = range samples[os.Args[1]] { // The generated methods may branch on this.
-			original := reflect.New(t.Elem())
-			fill(original.Elem(), 12)
-			copied := callClone(original)
-			observe(original, copied, isExact, faults)
-			if isExact {
-				for _, omitted := range omissions[name] {
-					omitted.trace(original, copied, omitted.owner)
-				}
-			}
+		starts[t.Elem().Name()] = subjectPath(t)
+	}
+	report := readReport(starts)
+	mistakes, faulty := 0, 0
+	for _, subject := range subjects {
+		name := reflect.TypeOf(subject).Elem().Name()
+		faults := observe(starts[name], report[name])
+		found := disagreements(report[name], faults)
+		for _, text := range found[:min(len(found), 3)] {
+			fmt.Printf("%s: %s\n", name, text)
 		}
-		for _, omitted := range omissions[name] {
-			if omitted.isTestable && !omitted.isStray && !omitted.hasOfNamed {
-				fmt.Printf("never filled from that field: %s\n", omitted.line)
-				mistakes++
-			}
-			if omitted.named == "" && omitted.isCopy {
-				fmt.Printf("filled from a field beside it: %s\n", omitted.line)
-				mistakes++
-			}
-		}
-		accounts := covers
-		confirms := func(reported, real string) bool { return reported[0] == real[0] && covers(reported, real) }
-		if os.Args[1] == "placed" {
-			// A list that's built from another has the wrong length, but it's reported by its items' fields.
-			recurs := isRecursive(t)
-			accounts = func(reported, real string) bool {
-				return recurs || isAtOrBelow(real, reported) || isAtOrBelow(reported, real)
-			}
-			confirms = accounts
-		}
-		unseen := slices.Clone(report[name])
-		for fault := range faults {
-			if !slices.ContainsFunc(report[name], func(reported string) bool { return accounts(reported, fault) }) {
-				fmt.Printf("%s: missed: %s\n", name, fault)
-				mistakes++
-			}
-			unseen = slices.DeleteFunc(unseen, func(reported string) bool { return confirms(reported, fault) })
-		}
-		if isExact && len(unseen) > 0 {
-			fmt.Printf("%s: reported, but not seen: %q\n", name, unseen)
-			mistakes++
-		}
+		mistakes += len(found)
 		if len(faults) > 0 {
 			faulty++
 		}
