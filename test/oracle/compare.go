@@ -116,25 +116,60 @@ const (
 
 func findSharing(original, copied reflect.Value, start *path, faults map[fault]bool) {
 	owned := map[uintptr]bool{}
-	walk(original, reflect.Value{}, start, func(v, _ reflect.Value, _ *path) bool {
+	visitAll(original, start, func(v reflect.Value, _ *path) bool {
 		for _, address := range memory(v) {
 			owned[address] = true
 		}
 		return true
 	})
-	entered := map[uintptr]bool{}
-	walk(copied, reflect.Value{}, start, func(v, _ reflect.Value, at *path) bool {
-		if slices.ContainsFunc(memory(v), func(address uintptr) bool { return owned[address] }) {
+	visitAll(copied, start, func(v reflect.Value, at *path) bool {
+		isShared := slices.ContainsFunc(memory(v), func(address uintptr) bool { return owned[address] })
+		if isShared {
 			faults[fault{shared, at}] = true
-			return false
 		}
-		if v.Type() != original.Type() {
-			return true
-		}
-		isNew := !entered[v.Pointer()] // The copy may have a cycle.
-		entered[v.Pointer()] = true
-		return isNew
+		return !isShared
 	})
+}
+
+// findLosses is for a copy that needn't have the original's shape. Each number has to be at the same
+// path as before, at any index. `homes` has the original's numbers from before the call.
+func findLosses(original, copied reflect.Value, start *path, homes map[int64]*path, faults map[fault]bool) {
+	// There's no telling what a method that changes the original meant to copy.
+	if !copied.IsValid() || !maps.Equal(homes, numbers(original, start)) {
+		return
+	}
+	var links []*path
+	missing, reached := maps.Clone(homes), map[*path]reflect.Value{}
+	isLink := func(pointer reflect.Value, at *path) bool {
+		for outer := at.outer; outer != nil; outer = outer.outer {
+			if outer.t == start.t && pointer.Pointer()-reached[outer].Pointer() < outer.t.Elem().Size() {
+				return true
+			}
+		}
+		return false
+	}
+	visitAll(copied, start, func(v reflect.Value, at *path) bool {
+		reached[at] = v
+		switch {
+		case v.Kind() == reflect.Pointer && isLink(v, at):
+			links = append(links, at) // It leads back into a struct that holds it, which is accepted.
+			return false
+		case v.Kind() != reflect.Int || v.Int() == 0:
+		case homes[v.Int()] == at:
+			delete(missing, v.Int())
+		default:
+			faults[fault{misplaced, at}] = true
+		}
+		return true
+	})
+	for _, at := range missing {
+		for !reached[at].IsValid() {
+			at = at.outer
+		}
+		if !slices.ContainsFunc(links, at.isWithin) {
+			faults[fault{lost, at}] = true
+		}
+	}
 }
 
 func findDifferences(original, copied reflect.Value, start *path, faults map[fault]bool) {
@@ -158,7 +193,7 @@ func findDifferences(original, copied reflect.Value, start *path, faults map[fau
 		return
 	}
 	homes := numbers(original, start)
-	walk(copied, reflect.Value{}, start, func(v, _ reflect.Value, at *path) bool {
+	visitAll(copied, start, func(v reflect.Value, at *path) bool {
 		if v.Kind() == reflect.Int && v.Int() != 0 && homes[v.Int()] != at {
 			faults[fault{misplaced, at}] = true
 		}
@@ -218,7 +253,7 @@ func (f *finding) compare(owner, twin reflect.Value, at *path) {
 // numbers returns the path of each number in a value. No two of an original's are the same.
 func numbers(v reflect.Value, start *path) map[int64]*path {
 	found := map[int64]*path{}
-	walk(v, reflect.Value{}, start, func(v, _ reflect.Value, at *path) bool {
+	visitAll(v, start, func(v reflect.Value, at *path) bool {
 		if v.Kind() == reflect.Int && v.Int() != 0 {
 			found[v.Int()] = at
 		}
@@ -291,9 +326,14 @@ func observe(start *path, findings []*finding) []fault {
 		sample++ // The generated methods may branch on this.
 		original := reflect.New(start.t.Elem())
 		fill(original.Elem(), start.parts()[0], aim, 12)
+		var homes map[int64]*path
+		if mode == "safe" {
+			homes = numbers(original, start)
+		}
 		copied := callClone(original)
 		findSharing(original, copied, start, faults)
 		if mode == "safe" {
+			findLosses(original, copied, start, homes, faults)
 			return
 		}
 		findDifferences(original, copied, start, faults)
