@@ -41,6 +41,8 @@
 - A field may be left empty where the method has found the original's to be nil or empty, but not for
   another field of the same name. An empty slice or map that isn't nil still may not be shared.
 - Dropping a container's nil pointers is accepted. Dropping any other items is an omission.
+- What's read from a container by an index that may pass over other items is unknown, even if the
+  container is one that the method has filled with copies.
 - A list that may be shared is unknown if the copy has only a slice of it, as with `d.Palette[1:]`.
 - A field that's set to a constant other than zero, or to a computed value, is fresh. A number or a
   string from code that isn't followed counts as computed.

@@ -256,12 +256,12 @@ fn Classifier.take_delegated(edit self, visit: Visit, edit value: Value) -> List
     if source is :delegated(call, route) {
       value.sources.swap_remove(source)
       visits.push(@visit_in_copier(visit, call, route))
-    } else if source is :address(Address { object: id, route: [] }) {
-      object = @outcomes[visit.context.copier].heap.objects[id]
+    } else if source is :address(address) and address.route.is_empty() {
+      object = @outcomes[visit.context.copier].heap.objects[address.object]
       if object.delegated.sources.is_empty() { continue }
       if not object.is_patched { value.sources.swap_remove(source) }
       is_shallow = visit.is_shallow or object.is_patched
-      visits.push(Visit { ..visit, value: object.delegated, is_shallow })
+      visits.push(Visit { ..visit, value: address.view(object.delegated), is_shallow })
     }
   }
 

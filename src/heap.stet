@@ -49,7 +49,7 @@ pub fn Heap.load(self, pointer: Value) -> Value {
     :delegated(call, route) => Value.of(:delegated(call, route + [:target]))
     :address(address) => {
       object = @objects[address.object]
-      value = object.content.at(address.route)
+      value = address.view(object.content.at(address.route))
       if object.leak is some(leak) { value.either(Value.of(:unknown(leak.doubt))) } else { value }
     }
     :foreign(_) | :unknown(_) => Value.of(source)

@@ -11,9 +11,18 @@ pub data ObjectId {
   is_many: Bool = false,  // It stands for all that the site made in a loop's earlier iterations.
 }
 
-pub data Address { object: ObjectId, route: Route = [] }
+pub data Address {
+  object: ObjectId,
+  route: Route = [],
+  is_picked: Bool = false,  // It was read from a container, whose other items may be passed over.
+}
 
 pub fn Address.then(self, step: Step) -> Address { Address { ..self, route: @route + [step] } }
+
+// What's behind a picked address is picked too.
+pub fn Address.view(self, take content: Value) -> Value {
+  if @is_picked { content.picked() } else { content }
+}
 
 // A function, and the parameter that it's given the original in.
 pub data Copier { function: FunctionId, parameter: Size = 0 }
@@ -100,7 +109,7 @@ pub fn Value.at(self, route: [Step]) -> Value {
     :field(name) => @part(:field(name)).at(route[1..])
     :item(:all) => @any_item().at(route[1..])
     :item(index) if @part_at(index) is some(part) => @part(part).filled().at(route[1..])
-    :item(_) => @any_item().narrowed(:unsure).filled().at(route[1..])
+    :item(_) => @any_item().picked().filled().at(route[1..])
     :key(_) => @part(:keys).at(route[1..])
     :target | :holding(_) | :somewhere => panic("an address stays inside its object")
   }
@@ -109,6 +118,15 @@ pub fn Value.at(self, route: [Step]) -> Value {
 fn Value.narrowed(self, index: Index) -> Value {
   @map_sources(source => {
     if source is :original(route) { :original(routes.narrowed(route, index)) } else { source }
+  })
+}
+
+// The value stands for all of a container's items, and the result for just some of them.
+fn Value.picked(self) -> Value {
+  @map_sources(source => match source {
+    :original(_) | :window(_, _) | :delegated(_, _) =>
+      source.map_routes(route => routes.narrowed(route, :unsure))
+    else => source.map_address(address => Address { ..address, is_picked: true })
   })
 }
 

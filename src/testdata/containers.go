@@ -104,3 +104,47 @@ func (g *Grid) Sparse() *Grid {
 	c.View = append([]int(nil), g.View...)
 	return c
 }
+
+type Page struct{ Paras []*Para }
+
+func (p *Para) dup() *Para { return &Para{p.Text} }
+
+func rebuilt(paras []*Para) []*Para {
+	c := make([]*Para, len(paras))
+	for i, p := range paras {
+		c[i] = &Para{p.Text}
+	}
+	return c
+}
+
+// want: nothing
+func (p Page) AllTheCopies() (c Page) {
+	for _, para := range rebuilt(p.Paras) {
+		c.Paras = append(c.Paras, para)
+	}
+	return c
+}
+
+// want: .Paras[].Text unknown
+func (p Page) OneOfTheCopies() Page { return Page{[]*Para{rebuilt(p.Paras)[0]}} }
+
+// want: .Paras[].Text unknown
+func (p Page) ACopyOfOne() Page { return Page{[]*Para{rebuilt(p.Paras)[0].dup()}} }
+
+// want: .Paras[] unknown
+func (p Page) MostOfTheCopies() (c Page) {
+	for _, para := range p.Paras {
+		c.Paras = append(c.Paras, para.dup())
+	}
+	return Page{append([]*Para(nil), c.Paras[1:]...)}
+}
+
+type Column struct{ Paras []Para }
+
+// want: .Paras[] unknown
+func (p Column) OneByValue() (c Column) {
+	for i := range p.Paras {
+		c.Paras = append(c.Paras, *p.Paras[i].dup())
+	}
+	return Column{[]Para{c.Paras[0]}}
+}
