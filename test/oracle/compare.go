@@ -17,6 +17,7 @@ import (
 	"reflect"
 	"regexp"
 	"slices"
+	"strconv"
 )
 
 var mode = os.Args[1]
@@ -28,6 +29,21 @@ var samples = map[string]int{"exact": 2000, "placed": 1000, "safe": 150}
 const aimedSamples, aimedDepth = 5000, 6
 
 var random = rand.New(rand.NewSource(1))
+
+// No two of an original's numbers are the same. Each string spells one, so it's traced in the same way.
+func newNumber() int64  { return 1 + random.Int63n(1<<60) }
+func newString() string { return strconv.FormatInt(newNumber(), 32) }
+
+// number returns 0 for a zero, an empty string or a value of another kind.
+func number(v reflect.Value) (n int64) {
+	switch v.Kind() {
+	case reflect.Int:
+		n = v.Int()
+	case reflect.String:
+		n, _ = strconv.ParseInt(v.String(), 32, 64)
+	}
+	return n
+}
 
 // fill gives a value random contents. Each pointer, slice or map on the way uses up some depth, and
 // to keep it small, only one of a value's parts gets all that's left. If there's an `aim`, the value
@@ -48,7 +64,9 @@ func fill(v reflect.Value, at, aim *path, depth int) {
 	}
 	switch t := v.Type(); {
 	case t.Kind() == reflect.Int:
-		v.SetInt(1 + random.Int63n(1<<60))
+		v.SetInt(newNumber())
+	case t.Kind() == reflect.String:
+		v.SetString(newString())
 	case t.Kind() == reflect.Struct:
 		for i, field := range parts {
 			fill(v.Field(i), field, aim, share(i, len(parts)))
@@ -74,7 +92,7 @@ func fill(v reflect.Value, at, aim *path, depth int) {
 		for i := range size {
 			item := reflect.New(t.Elem()).Elem()
 			fill(item, parts[0], aim, share(i, size)-1)
-			v.SetMapIndex(reflect.ValueOf(string(rune('a'+i))), item)
+			v.SetMapIndex(reflect.ValueOf(newString()), item)
 			aim = nil
 		}
 	case t.Kind() == reflect.Interface:
@@ -111,7 +129,7 @@ const (
 	shared    = "shared"    // The copy has memory of the original's.
 	lost      = "lost"      // It lacks a number that the original has there.
 	misplaced = "misplaced" // It has a number from another path.
-	reshaped  = "reshaped"  // Its length or its type differs, or just one of the two is nil.
+	reshaped  = "reshaped"  // Its length, keys or type differ, or just one of the two is nil.
 )
 
 func findSharing(original, copied reflect.Value, start *path, faults map[fault]bool) {
@@ -150,16 +168,17 @@ func findLosses(original, copied reflect.Value, start *path, homes map[int64]*pa
 	}
 	visitAll(copied, start, func(v reflect.Value, at *path) bool {
 		reached[at] = v
-		switch {
-		case v.Kind() == reflect.Pointer && isLink(v, at):
+		if v.Kind() == reflect.Pointer && isLink(v, at) {
 			links = append(links, at) // It leads back into a struct that holds it, which is accepted.
 			return false
-		case v.Kind() != reflect.Int || v.Int() == 0:
-		case homes[v.Int()] == at:
-			delete(missing, v.Int())
-		default:
-			faults[fault{misplaced, at}] = true
 		}
+		ownNumbers(v, at, func(n int64, at *path) {
+			if homes[n] == at {
+				delete(missing, n)
+			} else {
+				faults[fault{misplaced, at}] = true
+			}
+		})
 		return true
 	})
 	for _, at := range missing {
@@ -177,12 +196,15 @@ func findDifferences(original, copied reflect.Value, start *path, faults map[fau
 	walk(original, copied, start, func(v, twin reflect.Value, at *path) bool {
 		kind, differs := reshaped, false
 		switch v.Kind() {
-		case reflect.Int:
-			kind, differs = lost, v.Int() != twin.Int()
+		case reflect.Int, reflect.String:
+			kind, differs = lost, !v.Equal(twin)
 		case reflect.Pointer, reflect.Interface:
 			differs = v.IsNil() != twin.IsNil() || !v.IsNil() && v.Elem().Type() != twin.Elem().Type()
-		case reflect.Slice, reflect.Map:
+		case reflect.Slice:
 			differs = v.Len() != twin.Len()
+		case reflect.Map:
+			isMissing := func(key reflect.Value) bool { return !twin.MapIndex(key).IsValid() }
+			differs = v.Len() != twin.Len() || slices.ContainsFunc(v.MapKeys(), isMissing)
 		}
 		if differs {
 			faults[fault{kind, at}], isSame = true, false
@@ -194,9 +216,11 @@ func findDifferences(original, copied reflect.Value, start *path, faults map[fau
 	}
 	homes := numbers(original, start)
 	visitAll(copied, start, func(v reflect.Value, at *path) bool {
-		if v.Kind() == reflect.Int && v.Int() != 0 && homes[v.Int()] != at {
-			faults[fault{misplaced, at}] = true
-		}
+		ownNumbers(v, at, func(n int64, at *path) {
+			if homes[n] != at {
+				faults[fault{misplaced, at}] = true
+			}
+		})
 		return true
 	})
 }
@@ -238,9 +262,9 @@ func (f *finding) compare(owner, twin reflect.Value, at *path) {
 		named = numbers(other, at.follow("."+f.named))
 	}
 	f.isTestable = f.isTestable || len(named) > 0
-	for number := range has {
-		f.hasOfNamed = f.hasOfNamed || named[number] != nil
-		f.isStray = f.isStray || all[number] == nil
+	for n := range has {
+		f.hasOfNamed = f.hasOfNamed || named[n] != nil
+		f.isStray = f.isStray || all[n] == nil
 	}
 	for i, other := range at.parts() {
 		if other != field && other.t == field.t && len(has) > 0 {
@@ -250,13 +274,22 @@ func (f *finding) compare(owner, twin reflect.Value, at *path) {
 	}
 }
 
-// numbers returns the path of each number in a value. No two of an original's are the same.
+// ownNumbers visits the number that a value is, or a map's keys, which go by the path of its items.
+func ownNumbers(v reflect.Value, at *path, visit func(n int64, at *path)) {
+	if v.Kind() == reflect.Map {
+		for _, key := range v.MapKeys() {
+			ownNumbers(key, at.parts()[0], visit)
+		}
+	} else if n := number(v); n != 0 {
+		visit(n, at)
+	}
+}
+
+// numbers returns the path of each number in a value.
 func numbers(v reflect.Value, start *path) map[int64]*path {
 	found := map[int64]*path{}
 	visitAll(v, start, func(v reflect.Value, at *path) bool {
-		if v.Kind() == reflect.Int && v.Int() != 0 {
-			found[v.Int()] = at
-		}
+		ownNumbers(v, at, func(n int64, at *path) { found[n] = at })
 		return true
 	})
 	return found

@@ -50,7 +50,9 @@ func newShape(family, byValue, depth int) *shape {
 		return &shape{kind, fmt.Sprintf("T%d_%d", family, random.Intn(byValue)), nil}
 	case kind == "interface" && mayRecur:
 		return &shape{kind, fmt.Sprintf("I%d", family), nil}
-	case kind == "int" || kind == "string" || kind == "struct" || kind == "interface":
+	case kind == "string":
+		return &shape{kind, kind, nil}
+	case kind == "int" || kind == "struct" || kind == "interface":
 		return &shape{"int", "int", nil}
 	default:
 		if kind != "[2]" && mayRecur {
@@ -117,7 +119,7 @@ func copying(to, from string, s *shape, scope []value) string {
 	i, v, w := newName("i"), newName("v"), newName("w")
 	var ways []string
 	switch s.kind {
-	case "int":
+	case "int", "string":
 		ways = []string{"TO = FROM"}
 	case "struct":
 		ways = []string{"TO = *FROM.Clone()", "$v := FROM; TO = *$v.Clone()"}
