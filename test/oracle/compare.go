@@ -45,15 +45,24 @@ func number(v reflect.Value) (n int64) {
 	return n
 }
 
+// Some types have dozens of maps in each node, so a value stops growing when it has this many parts.
+const maxParts = 1000
+
+var room int
+
 // fill gives a value random contents. Each pointer, slice or map on the way uses up some depth, and
 // to keep it small, only one of a value's parts gets all that's left. If there's an `aim`, the value
 // is sure to have something at that path.
 func fill(v reflect.Value, at, aim *path, depth int) {
-	isNil, least := depth <= 0 || random.Intn(8) == 0, 0
+	room--
+	isNil, least := depth <= 0 || room <= 0 || random.Intn(8) == 0, 0
 	if aim.isWithin(at) {
 		isNil, least, depth = false, 1, aimedDepth
 	} else {
 		aim = nil
+	}
+	if at == aim {
+		room = maxParts
 	}
 	lucky, parts := random.Intn(6), at.parts()
 	share := func(part, parts int) int {
@@ -142,7 +151,7 @@ func findSharing(original, copied reflect.Value, start *path, faults map[fault]b
 	})
 	visitAll(copied, start, func(v reflect.Value, at *path) bool {
 		isShared := slices.ContainsFunc(memory(v), func(address uintptr) bool { return owned[address] })
-		if isShared {
+		if isShared && !at.mayBeShared() {
 			faults[fault{shared, at}] = true
 		}
 		return !isShared
@@ -358,6 +367,7 @@ func observe(start *path, findings []*finding) []fault {
 	call := func(aim *path) {
 		sample++ // The generated methods may branch on this.
 		original := reflect.New(start.t.Elem())
+		room = maxParts
 		fill(original.Elem(), start.parts()[0], aim, 12)
 		var homes map[int64]*path
 		if mode == "safe" {

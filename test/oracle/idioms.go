@@ -9,6 +9,7 @@ import (
 	"fmt"
 	"math/rand"
 	"os"
+	"slices"
 	"strconv"
 	"strings"
 )
@@ -19,7 +20,7 @@ var random *rand.Rand
 var lastName, inlined int
 var misplaces bool
 
-// A shape's kind is "int", "string", "*", "[]", "[2]", "map[string]", "struct" or "interface".
+// A shape's kind is "int", "string", "Words", "*", "[]", "[2]", "map[string]", "struct" or "interface".
 type shape struct {
 	kind, name string
 	inner      *shape
@@ -32,6 +33,9 @@ type value struct {
 }
 
 var fieldsOf = map[string][]value{}
+
+// The types that are declared unchanging: a list of strings, and some of the structs.
+var unchanging = []string{"Words"}
 
 func newName(prefix string) string {
 	lastName++
@@ -50,6 +54,8 @@ func newShape(family, byValue, depth int) *shape {
 		return &shape{kind, fmt.Sprintf("T%d_%d", family, random.Intn(byValue)), nil}
 	case kind == "interface" && mayRecur:
 		return &shape{kind, fmt.Sprintf("I%d", family), nil}
+	case kind == "string" && random.Intn(3) == 0:
+		return &shape{"Words", "Words", nil}
 	case kind == "string":
 		return &shape{kind, kind, nil}
 	case kind == "int" || kind == "struct" || kind == "interface":
@@ -116,11 +122,17 @@ func copying(to, from string, s *shape, scope []value) string {
 		return to + " = " + from
 	}
 
+	if slices.Contains(unchanging, strings.TrimPrefix(s.name, "*")) && random.Intn(2) == 0 {
+		return to + " = " + from
+	}
+
 	i, v, w := newName("i"), newName("v"), newName("w")
 	var ways []string
 	switch s.kind {
 	case "int", "string":
 		ways = []string{"TO = FROM"}
+	case "Words":
+		ways = []string{"TO = append(Words(nil), FROM...)"}
 	case "struct":
 		ways = []string{"TO = *FROM.Clone()", "$v := FROM; TO = *$v.Clone()"}
 		if misplaces && inlined < 3 && random.Intn(3) > 0 {
@@ -186,11 +198,16 @@ func main() {
 	random = rand.New(rand.NewSource(int64(seed)))
 	fmt.Println("package main")
 	fmt.Println("var sample int")
+	fmt.Println("//snapshot:immutable\ntype Words []string")
 	var subjects []string
 	for family := range families {
 		fmt.Printf("type I%d interface { Duplicate() I%[1]d }\n", family)
 		for member := range typesInFamily {
-			fieldsOf[fmt.Sprintf("T%d_%d", family, member)] = newFields(family, member)
+			name := fmt.Sprintf("T%d_%d", family, member)
+			fieldsOf[name] = newFields(family, member)
+			if random.Intn(6) == 0 {
+				unchanging = append(unchanging, name)
+			}
 		}
 		for member := range typesInFamily {
 			name := fmt.Sprintf("T%d_%d", family, member)
@@ -199,6 +216,9 @@ func main() {
 				fields += field.name + " " + field.shape.name + "; "
 			}
 			start := []string{"c := *d", "var c " + name}[random.Intn(2)]
+			if slices.Contains(unchanging, name) {
+				fmt.Println("//snapshot:immutable")
+			}
 			fmt.Printf("type %s struct { %s}\n", name, fields)
 			fmt.Printf("func (d *%s) Duplicate() I%d { return d.Clone() }\n", name, family)
 			fmt.Printf("func (d *%s) Clone() *%[1]s {\n\tif d == nil { return nil }\n\t%s\n\t%sreturn &c\n}\n", name, start, body)
@@ -206,4 +226,5 @@ func main() {
 		}
 	}
 	fmt.Printf("var subjects = []any{%s}\n", strings.Join(subjects, ", "))
+	fmt.Printf("var unchanging = %#v\n", unchanging)
 }

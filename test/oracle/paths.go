@@ -76,6 +76,17 @@ func (p *path) isWithin(outer *path) bool {
 	return p != nil && (p == outer || p.outer.isWithin(outer))
 }
 
+// mayBeShared says whether a path leads to an unchanging value, into one or to a pointer to one.
+func (p *path) mayBeShared() bool {
+	if p.t.Kind() == reflect.Pointer {
+		p = p.parts()[0]
+	}
+	for p != nil && !slices.Contains(unchanging, p.t.Name()) {
+		p = p.outer
+	}
+	return p != nil
+}
+
 // isByValue says whether the last step stays in the same memory.
 func (p *path) isByValue() bool {
 	return p.outer != nil && (p.outer.t.Kind() == reflect.Struct || p.outer.t.Kind() == reflect.Array)

@@ -55,6 +55,7 @@ var rules = map[string][]string{
 
 const helpers = `
 var sample int
+var unchanging []string
 func fresh(p *int) *int { if p == nil { return nil }; n := *p; return &n }
 func pick(a, b *int) *int { if a != nil { return a }; return b }
 func deep(list []*int) (c []*int) { for _, p := range list { c = append(c, fresh(p)) }; return c }
