@@ -5,35 +5,36 @@ set -eu
 oracle=$(cd "$(dirname "$0")/oracle" && pwd)
 export GOCACHE="$PWD/cache" GOGC=400
 
-# Takes a generator, how closely the report has to agree, and a seed.
+# Takes a generator, the kind of methods that it's to write, how closely the report has to agree,
+# and a seed.
 try_seed() {
-  mkdir "$2$3"
-  cd "$2$3"
+  mkdir "$2$4"
+  cd "$2$4"
   cp "$oracle/compare.go" "$oracle/paths.go" .
-  go run "$oracle/$1.go" "$3" "$2" > subjects.go
+  "../$1" "$4" "$2" > subjects.go
   code=0
-  "$PROGRAM" subjects.go > report || code=$?
-  test "$code" = 1
+  timeout 100 "$PROGRAM" subjects.go > report || code=$?
+  test "$code" = 1 || { echo "expected exit code 1, but got $code"; exit 1; }
 
   # Go 1.26's optimizer was seen to drop a write in one of these methods, so it's turned off.
-  go run -gcflags="-N -l" compare.go paths.go subjects.go "$2" < report
+  go run -gcflags="-N -l" compare.go paths.go subjects.go "$3" < report
 }
 
-# Tries all the seeds at once.
-try() {
-  running= failed=0
-  for seed in ${SEEDS:-1 2}; do
-    try_seed "$1" "$2" "$seed" > "$2$seed.log" 2>&1 &
-    running="$running $!"
-  done
+start() {
+  try_seed "$@" > "$2$4.log" 2>&1 &
+  running="$running $!"
+}
+
+for generator in idioms scramble; do go build "$oracle/$generator.go"; done
+failed=0
+for seed in ${SEEDS:-1 2}; do
+  running=
+  start idioms exact exact "$seed"
+  start idioms placed placed "$seed"
+  start scramble tangled safe "$seed"
+  start scramble recursive safe "$seed"
   for job in $running; do wait "$job" || failed=1; done
-  for seed in ${SEEDS:-1 2}; do
-    echo "$1, $2, with seed $seed"
-    cat "$2$seed.log"
-  done
-  return "$failed"
-}
+done
 
-try idioms exact
-try idioms placed
-try scramble safe
+grep '' ./*.log
+exit "$failed"

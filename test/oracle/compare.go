@@ -18,6 +18,7 @@ import (
 	"regexp"
 	"slices"
 	"strconv"
+	"strings"
 )
 
 var mode = os.Args[1]
@@ -328,6 +329,12 @@ func readReport(starts map[string]*path) map[string][]*finding {
 func (f *finding) covers(real fault) bool {
 	if real.kind == shared && (f.verdict == "omitted" || mode != "safe" && f.verdict != "shared") {
 		return false
+	}
+
+	// If a helper returns the original's node, linking that to the copy shares the whole copy. Only the
+	// node is reported, which is one of README.md's limits.
+	if real.kind == shared && real.at.outer == nil && f.verdict == "shared" && f.at.t == real.at.t {
+		return f.at == real.at || strings.Contains(f.line, " (in ")
 	}
 
 	// What's behind a pointer, a list or a map needs a line of its own, unless that's unknown or

@@ -167,11 +167,14 @@ func walk(v, twin reflect.Value, at *path, visit func(v, twin reflect.Value, at 
 
 // visitAll walks one value, which may have a cycle through pointers of the type that it starts with.
 func visitAll(v reflect.Value, start *path, visit func(v reflect.Value, at *path) bool) {
-	entered := map[uintptr]bool{}
+	entered := map[*path]uintptr{}
 	walk(v, reflect.Value{}, start, func(v, _ reflect.Value, at *path) bool {
 		enters := visit(v, at)
 		if enters && at.t == start.t && v.Kind() == reflect.Pointer {
-			enters, entered[v.Pointer()] = !entered[v.Pointer()], true
+			entered[at] = v.Pointer()
+			for outer := at.outer; outer != nil && enters; outer = outer.outer {
+				enters = outer.t != start.t || entered[outer] != v.Pointer()
+			}
 		}
 		return enters
 	})

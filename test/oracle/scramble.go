@@ -1,7 +1,8 @@
 //go:build ignore
 
 // Prints a package whose Clone methods are random statements, which tangle a few variables with
-// aliases, reslices, branches and early exits. The argument is the seed.
+// aliases, reslices, branches and early exits. The first argument is the seed. If the second is
+// "recursive", they're trees' copiers, which call each other and take one another's results apart.
 package main
 
 import (
@@ -51,6 +52,19 @@ var rules = map[string][]string{
 		"{}", "c.R = d.R", "c.A = deep(d.A)", "c.B = deep(d.B)", "c.P = fresh(d.P)", "e = c",
 		"c.M = map[string]*int{}; for k, p = range d.M { c.M[k] = p }", "c.N = d.N.Clone()", "c.A = make([]*int, len(d.A))",
 	},
+
+	// The rest are for trees.
+	"SIDE":   {"L", "R"},
+	"COPIER": {"Clone", "helper"},
+	"TREE": {
+		"d.SIDE.COPIER()", "d.SIDE.COPIER().SIDE", "d.SIDE.COPIER().SIDE", "d.SIDE.SIDE.COPIER()", "d.SIDE.COPIER().SIDE.SIDE",
+		"d.SIDE.COPIER().COPIER()", "d.COPIER().SIDE", "d.SIDE.ring()", "ringTYPE(d.SIDE.K, d.SIDE.P)", "d.SIDE", "c.SIDE", "c", "nil",
+	},
+	"SLIP": {
+		"c.SIDE = TREE", "c.SIDE = TREE", "return TREE", "*c = *d.SIDE.COPIER()", "c.K = d.SIDE.COPIER().K", "c.P = d.SIDE.COPIER().SIDE.P",
+		"c.SIDE.SIDE = TREE", "c.SIDE.P = d.SIDE.P", "c.SIDE.K = d.SIDE.K", "c.L, c.R = c.R, c.L",
+	},
+	"DETOUR": {"{}", "{}", "if d.L != nil && d.R != nil { SLIP }", "if d.K%4 == 0 { SLIP }", "if d.K%4 == 0 { SLIP; SLIP }"},
 }
 
 const helpers = `
@@ -84,6 +98,21 @@ func (d *TYPE) Clone() *TYPE {
 }
 `
 
+const tree = `
+type TYPE struct { K int; P *int; L, R *TYPE }
+func ringTYPE(k int, p *int) *TYPE { c := &TYPE{K: k, P: fresh(p)}; c.L, c.R = c, c; return c }
+func (d *TYPE) ring() *TYPE { return ringTYPE(d.K, d.P) }
+func (d *TYPE) Clone() *TYPE ` + treeCopier + `
+func (d *TYPE) helper() *TYPE ` + treeCopier + "\n"
+
+const treeCopier = `{
+	if d == nil { return nil }
+	tick(0)
+	c := &TYPE{d.K, fresh(d.P), d.L.COPIER(), d.R.COPIER()}
+	DETOUR
+	return c
+}`
+
 var random *rand.Rand
 var word = regexp.MustCompile(`[A-Z]{3,}`)
 
@@ -104,10 +133,14 @@ func main() {
 	seed, _ := strconv.Atoi(os.Args[1])
 	random = rand.New(rand.NewSource(int64(seed)))
 	fmt.Println("package main", helpers)
+	template := subject
+	if os.Args[2] == "recursive" {
+		template = tree
+	}
 	var subjects []string
 	for number := range methods {
 		name := fmt.Sprint("T", number)
-		fmt.Print(strings.ReplaceAll(expand(subject, 0), "TYPE", name))
+		fmt.Print(strings.ReplaceAll(expand(template, 0), "TYPE", name))
 		subjects = append(subjects, "&"+name+"{}")
 	}
 	fmt.Printf("var subjects = []any{%s}\n", strings.Join(subjects, ", "))
