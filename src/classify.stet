@@ -37,19 +37,38 @@ data Visit {
 type Declared = (TypeId, Text)
 
 // The places at which a walk has looked into each object or delegated call.
-type Entries { places: Map<(Copier, Source, TypeId, Bool, Bool), Map<Route, Declared?>> = Map() }
+type Entries { places: Map<Entrance, Map<Route, Declared?>> = Map() }
+
+data Entrance {
+  copier: Copier,
+  source: Source,
+  type_id: TypeId,
+  is_frozen: Bool,
+  is_shallow: Bool,
+  field: Declared?,  // Only a call has this, since its result decides the field's own verdict.
+}
+
+fn Visit.entrance(self, take source: Source) -> Entrance {
+  Entrance {
+    copier: @context.copier,
+    type_id: @spot.type_id,
+    is_frozen: @spot.is_frozen,
+    is_shallow: @is_shallow,
+    field: if source is :delegated(_, _) { @declared } else { none },
+    source,
+  }
+}
 
 // An object can be the right one for only one place, so it's looked into again at another. Two for
 // each declared field are enough to find one that's wrong.
 fn Entries.admit(edit self, visit: Visit, source: Source) -> Bool {
   if object_of(source) is none and source is not :delegated(_, _) { return true }
-  key = (visit.context.copier, source, visit.spot.type_id, visit.spot.is_frozen, visit.is_shallow)
+  key = visit.entrance(source)
   is_first = not @places.has(key)
   edit places = @places.get_or_insert(key, Map())
   if visit.spot.matching == :by_name { return is_first }
 
-  is_anywhere = source is :delegated(call, _) and visit.spot.starts_anew_in(call)
-  place: Route = if is_anywhere { [] } else { visit.spot.route }
+  place = visit.spot.route
   if places.has(place) or places.count((_, field) => field == visit.declared) == 2 { return false }
   places[place] = visit.declared
   true
@@ -124,15 +143,19 @@ fn Classifier.walk(edit self, visit: Visit) -> List<Finding> {
 // each object only at its nearest places, and keeps one finding for each declared field.
 fn Classifier.walk_group(edit self, take start: Visit) -> List<Finding> {
   group = @groups[start.spot.type_id]
-  var queue = Deque<Visit>(), entries = Entries {}, misplaced = Set<Text>()
+  var queue = Deque<Visit>(), entries = Entries {}, misplaced = Set<(Context, Text)>()
   var worst = Map<(Declared?, Text), Finding>()
   queue.push_back(Visit { ..start, field: "", within: "", declared: none })
   loop {
     var visit = queue.pop_front() else break
 
     // What's inside a misplaced value isn't fresh, but the slip has been reported already.
-    is_in_misplaced = misplaced.any(path => visit.is_within(path))
-    if is_in_misplaced { visit.spot.matching = :by_name }
+    // A helper that fills the place rightly on other paths may still have slips of its own.
+    is_in_misplaced = misplaced.any(((_, path)) => visit.is_within(path))
+    if is_in_misplaced
+        and misplaced.any(((context, path)) => context == visit.context and visit.is_within(path)) {
+      visit.spot.matching = :by_name
+    }
 
     var found = List<Finding>()
     if @groups[visit.spot.type_id] != group {
@@ -140,7 +163,9 @@ fn Classifier.walk_group(edit self, take start: Visit) -> List<Finding> {
     } else {
       found.push(@own_finding(visit))
       if judge.misplaced(visit.spot, @judged_sources(visit)) is not none {
-        misplaced.add(visit.path())
+        // That starts here, so that an object is still looked into where it does belong.
+        misplaced.add((visit.context, visit.path()))
+        visit.spot.matching = :by_name
       }
 
       @queue_next(visit, edit entries, edit queue)

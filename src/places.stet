@@ -15,7 +15,7 @@ pub fn holder(type_id: TypeId, value: Value) -> Frozen<Holder> {
 }
 
 // Whether what a call makes can be judged by routes that start at the copier's own type.
-pub fn Spot.starts_anew_in(self, call: Delegation) -> Bool {
+fn Spot.starts_anew_in(self, call: Delegation) -> Bool {
   call.keeps_shape and @scalars_for(call).is_empty()
 }
 

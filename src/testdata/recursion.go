@@ -220,3 +220,36 @@ type Wrapper struct{ Inner Layer }
 
 // want: unknown
 func (w Wrapper) Peeled() Layer { return w.Inner.Peeled().(Wrapper).Inner }
+
+type Fork struct {
+	ID          int
+	Left, Right *Fork
+}
+
+func (f *Fork) faithful() *Fork { return &Fork{f.ID, f.Left.faithful(), f.Right.faithful()} }
+func (f *Fork) slipping() *Fork { return &Fork{f.Left.ID, f.Left.faithful(), f.Right.faithful()} }
+
+// The helper's slip isn't lost with the wrong place that its result is found at first.
+//
+// want: .Left omitted (Right), .Right.ID unknown
+func (f *Fork) TwoSlips() *Fork {
+	right := f.Right.slipping()
+	return &Fork{f.ID, right, right}
+}
+
+// want: .Left omitted (Right), .Left.ID unknown
+func (f *Fork) SometimesTwoSlips() *Fork {
+	c := &Fork{f.ID, f.Left.slipping(), f.Right.slipping()}
+	if f.ID > 3 {
+		c.Left = f.Right.faithful()
+	}
+	return c
+}
+
+func (f *Fork) itself() *Fork { return f }
+
+// want: .Left shared, .Right shared
+func (f *Fork) SharedTwice() *Fork {
+	left := f.Left.itself()
+	return &Fork{f.ID, left, left}
+}

@@ -341,13 +341,13 @@ func (f *finding) covers(real fault) bool {
 	// another field's. A field has just one line, so one that's shared may be either of those too.
 	mayBeBoth := mode == "safe" || mode == "placed" && real.kind != shared
 	hidesInside := f.verdict == "unknown" || f.named != "" || f.verdict == "shared" && mayBeBoth
-	for at := real.at.field; at != nil; at = at.outer {
-		if at.declared == f.at.declared {
+	for at, isBehind := real.at.field, false; at != nil; at = at.outer {
+		// A reason isn't about the same declared field at other paths, where it may be another field's.
+		isElsewhere := mode == "safe" && at.field != f.at.field
+		if at.declared == f.at.declared && (!isBehind || hidesInside || isElsewhere) {
 			return true
 		}
-		if !hidesInside && !at.isByValue() {
-			break
-		}
+		isBehind = isBehind || !at.isByValue()
 	}
 	return false
 }
