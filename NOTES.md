@@ -58,7 +58,7 @@
   be the type that the helper copies. Two types that one interface may hold are different places.
 - A link from a copied child back to the copy, or to a part of it that holds the child, is fresh. Any
   other object that's put in two fields is in the wrong place in one of them. Since a struct may be
-  returned by value, a link may be to another of its type that has nothing else of the original's.
+  returned by value, a link may be to another of its type that has nothing but that struct's contents.
 - A pointer to one of the copy's own fields, as in `c.Anchor = &c.Point`, counts as a link back to the
   copy. It's fresh if `Point` was filled field by field, and omitted if that was assigned whole.
 - Whatever a method stores in the original, as by adding the copy to its history, is shared.

@@ -132,7 +132,7 @@ fn leads_to(package: Package, heap: Heap, spot: Spot, source: Source, outer: Hol
   }
 
   contents = heap.objects[address.object].content.all_sources()
-  contents.all(inner => spot.origins_of(inner).is_empty() or outer.sources.has(inner))
+  contents.all(inner => inner is :zero(_) | :absent(_) or outer.sources.has(inner))
 }
 
 // Whether the facts say that the original has nothing to copy to a place at or next to the spot.

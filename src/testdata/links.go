@@ -154,3 +154,18 @@ func (f Frame) OtherCell() Frame {
 	cell.Holder = cell
 	return Frame{cell.Holder, Cell{ID: f.Spare.ID}}
 }
+
+type Bead struct {
+	ID          int
+	Size, Spare *Style
+	Next        *Bead
+}
+
+// The next bead is like this one, but for what its Size points to.
+//
+// want: .Next.ID unknown, .Next.Size.Size unknown, .Next.Spare.Size unknown
+func (b Bead) NearlyTheSame() Bead {
+	next := &Bead{ID: b.ID, Size: &Style{b.Spare.Size}, Spare: &Style{b.Spare.Size}}
+	next.Next = next
+	return Bead{b.ID, &Style{b.Size.Size}, next.Spare, next}
+}
