@@ -133,7 +133,11 @@ fn held_as(package: Package, heap: Heap, interface: Value, name: Str) -> Value {
 // A copier that many fields use is walked only once.
 fn Classifier.walk(edit self, visit: Visit) -> List<Finding> {
   if not visit.value.parts.is_empty() { return @walk_group(visit) }
-  key = (visit.context, copy visit.spot, visit.value.sources.keys())
+
+  // Its holders only matter to an object, which may be a link to one of them.
+  var spot = copy visit.spot
+  if visit.value.sources.all(source => object_of(source) is none) { spot.holders.clear() }
+  key = (visit.context, spot, visit.value.sources.keys())
   if not @walks.has(key) { @walks[key] = @walk_group(visit) }
   @walks[key]
 }
