@@ -5,7 +5,7 @@ part places
 import ./facts { Fact }
 import ./follow
 import ./go_source { Doubt, Package, TypeId }
-import ./heap { Heap, object_of }
+import ./heap { Heap, Leak, object_of }
 import ./report { Finding, Verdict }
 import ./routes { Route, Step }
 import ./sharing { verdict_if_assigned }
@@ -32,8 +32,17 @@ fn doubted(doubt: Doubt) -> Finding {
   found(:unknown, "can't follow {doubt.reason} at {doubt.position.file}:{doubt.position.line}")
 }
 
+// Who else has got hold of an object that the method made.
+spec fn leak_of(heap: Heap, source: Source) -> Leak? {
+  (:address(address) | :list(address, _) | :boxed(_, address)) = source else return none
+  (try heap.objects.get(address.object)).leak
+}
+
 // Returns the worst of the verdicts on `sources`, which are all or some of the value's.
 pub fn judge(package: Package, heap: Heap, spot: Spot, value: Value, sources: [Source]) -> Finding {
+  spec may_be_shared = spot.is_frozen or verdict_if_assigned(package, spot.type_id) == :fresh
+  spec is_shared_or_unknown = result.verdict is :shared | :unknown
+
   // Whatever else happens on other paths, a slice, a map or a pointer that's the original's own on
   // one of them is shared.
   claim if not spot.is_frozen and verdict_if_assigned(package, spot.type_id) == :shared {
@@ -42,7 +51,46 @@ pub fn judge(package: Package, heap: Heap, spot: Spot, value: Value, sources: [S
     }
   }
 
-  // Nor is a value fresh if on one of them it's what the original has at another place.
+  // So is a pointer into the original, and what's been stored in the original.
+  claim every source in sources {
+    if source is :into_original(_) and not spot.is_frozen { result.verdict == :shared }
+  }
+
+  claim every source in sources {
+    if leak_of(heap, source) is some(leak) and not may_be_shared {
+      if leak.is_to_original { result.verdict == :shared } else { is_shared_or_unknown }
+    }
+  }
+
+  // What can't be followed is unknown at best.
+  claim every source in sources {
+    match source {
+      :unknown(_) => is_shared_or_unknown
+      :foreign(_) => may_be_shared or is_shared_or_unknown
+      :delegated(call, route) => if heap.spoiled.has(call.site) or route.has(:somewhere) {
+        is_shared_or_unknown
+      }
+      :original(_) => if verdict_if_assigned(package, spot.type_id) == :unknown {
+        spot.is_frozen or is_shared_or_unknown
+      }
+      else => true
+    }
+  }
+
+  // Nothing is called shared without one of those causes.
+  claim if result.verdict == :shared {
+    any source in sources {
+      if source is :into_original(_) {
+        not spot.is_frozen
+      } else {
+        not may_be_shared
+          and (source is :original(_) | :window(_, _)
+            or leak_of(heap, source)?.is_to_original == true)
+      }
+    }
+  }
+
+  // A value isn't fresh if on some path it's what the original has at another place.
   claim if spot.matching == :exactly {
     every source in sources {
       if is_from_elsewhere(spot, source) { result.verdict != :fresh }
@@ -69,6 +117,17 @@ fn judge_source(
   all: [Source],
 ) -> Finding {
   name = package.types[spot.type_id].name
+  leak = if object_of(source) is some(id) and if_assigned != :fresh {
+    heap.objects[id].leak
+  } else {
+    none
+  }
+
+  if leak is some(Leak { doubt, is_to_original: true }) {
+    at = doubt.position
+    return found(:shared, "the original is given it at {at.file}:{at.line}")
+  }
+
   match source {
     :zero(known) if may_be_zero(package, spot, place => spot.excuses(heap, value, known, place)) =>
       found(:fresh)
@@ -99,14 +158,7 @@ fn judge_source(
       found(:unknown, "it points into another function's result")
     :foreign(doubt) if if_assigned != :fresh => doubted(doubt)
     :unknown(doubt) => doubted(doubt)
-    else => {
-      id = object_of(source) else return found(:fresh)
-      leak = heap.objects[id].leak else return found(:fresh)
-      if if_assigned == :fresh { return found(:fresh) }
-      if not leak.is_to_original { return doubted(leak.doubt) }
-      at = leak.doubt.position
-      found(:shared, "the original is given it at {at.file}:{at.line}")
-    }
+    else => if leak is some(Leak { doubt, .. }) { doubted(doubt) } else { found(:fresh) }
   }
 }
 

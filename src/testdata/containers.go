@@ -148,3 +148,9 @@ func (p Column) OneByValue() (c Column) {
 	}
 	return Column{[]Para{c.Paras[0]}}
 }
+
+// want: .Paras shared
+func (p *Page) CutAndGivenBack() *Page {
+	p.Paras = rebuilt(p.Paras)
+	return &Page{p.Paras[1:]}
+}
