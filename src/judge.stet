@@ -38,6 +38,15 @@ spec fn leak_of(heap: Heap, source: Source) -> Leak? {
   (try heap.objects.get(address.object)).leak
 }
 
+spec fn may_be_partial(source: Source) -> Bool {
+  match source {
+    :list(_, :part) | :window(_, :part) => true
+    :original(route) | :window(route, _) => route.has(:item(:unsure)) or route.has(:key(:unsure))
+    :delegated(call, _) => call.origin.has(:item(:unsure))
+    else => false
+  }
+}
+
 // Returns the worst of the verdicts on `sources`, which are all or some of the value's.
 pub fn judge(package: Package, heap: Heap, spot: Spot, value: Value, sources: [Source]) -> Finding {
   spec may_be_shared = spot.is_frozen or verdict_if_assigned(package, spot.type_id) == :fresh
@@ -90,16 +99,39 @@ pub fn judge(package: Package, heap: Heap, spot: Spot, value: Value, sources: [S
     }
   }
 
+  // What may be shared is fresh, if it's all from its own place, and that isn't inside an
+  // interface.
+  claim if may_be_shared
+      and spot.matching == :exactly
+      and spot.route.all(step => step is not :holding(_))
+      and sources.all(source => is_own(spot, source) and not may_be_partial(source)) {
+    result.verdict == :fresh
+  }
+
   // A value isn't fresh if on some path it's what the original has at another place.
-  claim if spot.matching == :exactly {
-    every source in sources {
-      if is_from_elsewhere(spot, source) { result.verdict != :fresh }
+  claim every source in sources {
+    if is_from_elsewhere(spot, source) { result.verdict != :fresh }
+  }
+
+  // Nor if it may be only some of a container's items.
+  claim every source in sources {
+    if may_be_partial(source) { result.verdict != :fresh }
+  }
+
+  // Nor if it may be left empty, unless a test of the original showed that there's nothing to copy.
+  claim every source in sources {
+    if source is :zero(known) | :absent(known) and result.verdict == :fresh {
+      any fact in known { may_excuse(heap, spot, value, fact) }
     }
   }
 
   if_assigned = if spot.is_frozen { :fresh } else { verdict_if_assigned(package, spot.type_id) }
   var worst = misplaced(spot, sources) else found(:fresh)
-  for source in sources {
+  for at, source in sources {
+    invariant if worst.verdict == :fresh {
+      misplaced(spot, sources) is none and not sources[..at].any(done => may_be_partial(done))
+    }
+
     finding = judge_source(package, heap, spot, value, if_assigned, source, sources)
     if finding.is_worse_than(worst) { worst = finding }
   }
@@ -116,6 +148,11 @@ fn judge_source(
   source: Source,
   all: [Source],
 ) -> Finding {
+  claim if may_be_partial(source) and misplaced(spot, all) is none { result.verdict != :fresh }
+  claim if source is :zero(known) | :absent(known) and result.verdict == :fresh {
+    any fact in known { may_excuse(heap, spot, value, fact) }
+  }
+
   name = package.types[spot.type_id].name
   leak = if object_of(source) is some(id) and if_assigned != :fresh {
     heap.objects[id].leak

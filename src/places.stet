@@ -44,20 +44,57 @@ pub fn Spot.origins_of(self, source: Source) -> List<Route> {
   }
 }
 
+// The same, for claims.
+spec fn traced_to(spot: Spot, source: Source) -> [[Step]] {
+  match source {
+    :original(route) | :into_original(route) | :window(route, _) => [spot.given + route]
+    :delegated(call, route) => if call.keeps_shape {
+      [spot.given + call.origin + route]
+    } else {
+      []
+    }
+    :argument(parameter) => spot.scalars.filter(each => each.0 == parameter).map(each => each.1)
+    else => []
+  }
+}
+
+// A field of another name is the wrong place, however loosely the spot is matched.
+spec fn is_wrong_place(spot: Spot, origin: [Step]) -> Bool {
+  if spot.matching == :by_name {
+    origin.last_where(step => step is :field(_)) is some(other)
+      and spot.route.last_where(step => step is :field(_)) is some(own)
+      and other != own
+  } else {
+    spot.matching == :exactly and routes.place_of(origin) != routes.place_of(spot.route)
+  }
+}
+
 spec fn is_from_elsewhere(spot: Spot, source: Source) -> Bool {
-  source is :original(route) and routes.outline(spot.given + route) != routes.outline(spot.route)
+  any origin in traced_to(spot, source) { is_wrong_place(spot, origin) }
+}
+
+spec fn is_own(spot: Spot, source: Source) -> Bool {
+  source is :original(route) and routes.place_of(spot.given + route) == routes.place_of(spot.route)
 }
 
 // A field that's filled from another on any path, as in `Height: d.Width`, hasn't been copied.
 pub fn misplaced(spot: Spot, sources: [Source]) -> Finding? {
   claim if result is some(finding) { finding.verdict != :fresh }
-  claim if spot.matching == :exactly and result is none {
+  claim if result is none {
     every source in sources { not is_from_elsewhere(spot, source) }
+  }
+
+  claim if spot.matching == :exactly
+      and spot.route.all(step => step is not :holding(_))
+      and sources.all(source => is_own(spot, source)) {
+    result is none
   }
 
   origins = sources.flat_map(source => spot.origins_of(source))
   prove every source in sources {
-    if source is :original(route) { origins.has(spot.given + route) }
+    every origin in traced_to(spot, source) {
+      any each in origins { each == origin }
+    }
   }
 
   goes_by_name = match spot.matching {
@@ -79,9 +116,9 @@ fn Spot.is_at(self, origin: [Step]) -> Bool {
 }
 
 fn Spot.is_named(self, origin: [Step]) -> Bool {
-  (_, name) = routes.last_field(@route) else return true
-  (_, other) = routes.last_field(origin) else return true
-  name == other
+  own = @route.last_where(step => step is :field(_)) else return true
+  other = origin.last_where(step => step is :field(_)) else return true
+  own == other
 }
 
 fn filled_from(spot: Spot, origin: [Step]) -> Finding {
@@ -135,8 +172,24 @@ fn leads_to(package: Package, heap: Heap, spot: Spot, source: Source, outer: Hol
   contents.all(inner => inner is :zero(_) | :absent(_) or outer.sources.has(inner))
 }
 
+// A test of some other place only counts where the spot isn't matched exactly, or where the value
+// is filled from that place too, which is then the slip.
+spec fn may_excuse(heap: Heap, spot: Spot, value: Value, fact: Fact) -> Bool {
+  tested = routes.place_of(routes.place_of(spot.given) + routes.place_of(fact.route))
+  routes.is_whole(fact.route)
+    or tested.is_prefix_of(routes.place_of(spot.route + [:item(:all)]))
+    or spot.matching != :exactly
+    or any source in heap.sources_within(value) {
+      any origin in traced_to(spot, source) { tested.is_prefix_of(routes.place_of(origin)) }
+    }
+}
+
 // Whether the facts say that the original has nothing to copy to a place at or next to the spot.
 fn Spot.excuses(self, heap: Heap, value: Value, known: [Fact], place: [Step]) -> Bool {
+  claim if result and routes.place_of(place).is_prefix_of(routes.place_of(@route + [:item(:all)])) {
+    any fact in known { may_excuse(heap, self, value, fact) }
+  }
+
   tail = routes.from_last_field(routes.outline(place))
   known.any(fact => {
     empty = routes.outline(@given) + routes.outline(fact.route)
@@ -149,5 +202,13 @@ fn Spot.excuses(self, heap: Heap, value: Value, known: [Fact], place: [Step]) ->
 }
 
 fn Spot.any_is_from(self, sources: [Source], place: [Step]) -> Bool {
+  claim if result {
+    any source in sources {
+      any origin in traced_to(self, source) {
+        routes.place_of(place).is_prefix_of(routes.place_of(origin))
+      }
+    }
+  }
+
   sources.any(source => @origins_of(source).any(origin => routes.is_within(origin, place)))
 }

@@ -43,13 +43,26 @@ pub fn to_last_field(route: [Step]) -> Route {
   copy route[..at + 1]
 }
 
+// Two routes lead to the same place if this is the same for both.
+pub spec fn place_of(route: [Step]) -> [Step] {
+  route.filter(step => step is :field(_) | :item(_) | :key(_) | :somewhere).map(step => match step {
+    :item(_) => :item(:all)
+    :key(_) => :key(:all)
+    else => step
+  })
+}
+
 // The route as it's written, without its indexes or the steps that Go takes by itself.
 pub fn outline(route: [Step]) -> Route {
+  claim result == place_of(route)
+
   map_indexes(route.filter(step => step is not :target | :holding(_)), _ => :all)
 }
 
 // Whether a route leads to the same place as `outer` does, or inside it.
 pub fn is_within(route: [Step], outer: [Step]) -> Bool {
+  claim result == place_of(outer).is_prefix_of(place_of(route))
+
   start = outline(outer)
   outline(route).first_items(start.size) == start
 }
@@ -75,6 +88,8 @@ pub fn differ_in_type(first: [Step], second: [Step]) -> Bool {
 
 // The types' names without their stars, by how far along the route's outline they are.
 fn held_types(route: [Step]) -> Map<Int, Text> {
+  claim if route.all(step => step is not :holding(_)) { result.is_empty() }
+
   var names = Map<Int, Text>()
   for at, step in route {
     if step is :holding(name) { names[outline(route[..at]).size] = name.trim_prefix("*") }
