@@ -1,5 +1,5 @@
 // Walks a copy method's result beside its type, and gives every field a verdict.
-part neighbors
+part entries, neighbors, visits
 
 import ./follow { Outcome }
 import ./go_source { FunctionId, Package, TypeId }
@@ -16,62 +16,6 @@ pub type Classifier {
   groups: List<u32>,
   outcomes: Map<Copier, Outcome> = Map(),
   walks: Map<(Context, Spot, List<Source>), List<Finding>> = Map(),  // those that are finished
-}
-
-// Whose outcome a value is from.
-data Context { copier: Copier, is_delegated: Bool = false }
-
-// A value that's still to be looked at.
-data Visit {
-  spot: Spot,
-  value: Value,
-  context: Context,
-  is_shallow: Bool = false,  // Another visit looks inside it.
-  field: Text = "",  // With `within`, this is the path from where the walk began, as in a Finding.
-  within: Text = "",
-  declared: Declared? = none,         // the last field on that path
-  calls: List<(Copier, Route)> = [],  // the parts of results that it came through, at this path
-}
-
-// A struct, and the name of one of its fields.
-type Declared = (TypeId, Text)
-
-// The places at which a walk has looked into each object or delegated call.
-type Entries { places: Map<Entrance, Map<Route, Declared?>> = Map() }
-
-data Entrance {
-  copier: Copier,
-  source: Source,
-  type_id: TypeId,
-  is_frozen: Bool,
-  is_shallow: Bool,
-  field: Declared?,  // Only a call has this, since its result decides the field's own verdict.
-}
-
-fn Visit.entrance(self, take source: Source) -> Entrance {
-  Entrance {
-    copier: @context.copier,
-    type_id: @spot.type_id,
-    is_frozen: @spot.is_frozen,
-    is_shallow: @is_shallow,
-    field: if source is :delegated(_, _) { @declared } else { none },
-    source,
-  }
-}
-
-// An object can be the right one for only one place, so it's looked into again at another. Two for
-// each declared field are enough to find one that's wrong.
-fn Entries.admit(edit self, visit: Visit, source: Source) -> Bool {
-  if object_of(source) is none and source is not :delegated(_, _) { return true }
-  key = visit.entrance(source)
-  is_first = not @places.has(key)
-  edit places = @places.get_or_insert(key, Map())
-  if visit.spot.matching == :by_name { return is_first }
-
-  place = visit.spot.route
-  if places.has(place) or places.count((_, field) => field == visit.declared) == 2 { return false }
-  places[place] = visit.declared
-  true
 }
 
 pub fn Classifier.new(package: Package, keeps_fresh: Bool) -> Classifier {
@@ -206,21 +150,6 @@ fn Classifier.split(edit self, visit: Visit, edit entries: Entries) -> (List<Vis
   (same_path, inner)
 }
 
-fn Visit.path(self) -> Text { @field + @within }
-
-fn Visit.is_within(self, outer: Str) -> Bool {
-  path = @path()
-  path.starts_with(outer) and path.get(outer.size) is none | some('.' | '[')
-}
-
-fn Visit.with_full_path(self, inner: Finding) -> Finding {
-  if inner.field.is_empty() {
-    Finding { ..inner, field: @field, within: @within + inner.within }
-  } else {
-    Finding { ..inner, field: @field + @within + inner.field }
-  }
-}
-
 // Go copies a struct or an array part by part.
 fn Classifier.is_composite(self, visit: Visit) -> Bool {
   @package.types[visit.spot.type_id].shape is :record(_) | :array(_, _)
@@ -313,56 +242,4 @@ fn cut_short(source: Source, calls: [(Copier, Route)]) -> Source {
   :delegated(call, route) = source else return source
   is_deeper = calls.any(((copier, earlier)) => copier == call.copier and earlier.size < route.size)
   if is_deeper { :delegated(call, route + [:somewhere]) } else { source }
-}
-
-// The visits to what's directly inside `value`, which is all or some of the visit's own.
-fn Classifier.inner_visits(self, visit: Visit, value: Value) -> List<Visit> {
-  if value == Value {} { return [] }
-  heap = @outcomes[visit.context.copier].heap
-  outer = @package.types[visit.spot.type_id]
-  var inner = List<(Step, TypeId, Value)>()
-  match outer.shape {
-    :record(fields) => for field in fields {
-      inner.push((:field(field.name), field.type_id, value.part(:field(field.name))))
-    }
-    :pointer(target) => inner.push((:target, target, heap.load(value)))
-    :slice(item) => inner.push((:item(:all), item, heap.items_of(value)))
-    :array(item, length) => if length > 0 { inner.push((:item(:all), item, value.part(:items))) }
-    :map(key, item) => for (step, type_id) in [(Step.key(:all), key), (Step.item(:all), item)] {
-      inner.push((step, type_id, heap.load(entry_pointer(value, step))))
-    }
-    :interface(holds) => for type_id in holds.boxed {
-      name = @package.types[type_id].name
-      if value.sources.any(source => source is :boxed(held, _) and held == type_id) {
-        inner.push((:holding(name), type_id, heap.unbox(value, type_id, name)))
-      }
-    }
-    :scalar | :channel | :function | :parameter => {}
-  }
-
-  enters_chain =
-    visit.spot.matching == :exactly and value.sources.any(source => heap.is_chain(source))
-  holder = judge.holder(visit.spot.type_id, value)
-  inner.map(((step, type_id, content)) => {
-    var next = visit.after(step, type_id, content, outer.is_immutable)
-    next.spot.holders.push(holder)
-    if enters_chain { next.spot.matching = :along_chain }
-    next
-  })
-}
-
-fn Visit.after(self, step: Step, type_id: TypeId, take value: Value, freezes: Bool) -> Visit {
-  spot = Spot { ..@spot, type_id, is_frozen: @spot.is_frozen or freezes }
-  var next = Visit { ..self, spot, value, calls: [] }
-
-  // If the method returns an interface, its paths still begin at its own type.
-  if not @context.is_delegated and routes.is_whole(@spot.route + [step]) { return next }
-  next.spot.route.push(step)
-  next.within += routes.text([step])
-  if step is :field(name) {
-    next.field += replace(edit next.within, "")
-    next.declared = (@spot.type_id, name)
-  }
-
-  next
 }
