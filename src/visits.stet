@@ -34,44 +34,137 @@ fn Visit.with_full_path(self, inner: Finding) -> Finding {
   }
 }
 
-// The visits to what's directly inside `value`, which is all or some of the visit's own.
-fn Classifier.inner_visits(self, visit: Visit, value: Value) -> List<Visit> {
-  if value == Value {} { return [] }
-  heap = @outcomes[visit.context.copier].heap
-  outer = @package.types[visit.spot.type_id]
-  var inner = List<(Step, TypeId, Value)>()
-  match outer.shape {
-    :record(fields) => for field in fields {
-      inner.push((:field(field.name), field.type_id, value.part(:field(field.name))))
-    }
-    :pointer(target) => inner.push((:target, target, heap.load(value)))
-    :slice(item) => inner.push((:item(:all), item, heap.items_of(value)))
-    :array(item, length) => if length > 0 { inner.push((:item(:all), item, value.part(:items))) }
-    :map(key, item) => for (step, type_id) in [(Step.key(:all), key), (Step.item(:all), item)] {
-      inner.push((step, type_id, heap.load(entry_pointer(value, step))))
-    }
-    :interface(holds) => for type_id in holds.boxed {
-      name = @package.types[type_id].name
-      if value.sources.any(source => source is :boxed(held, _) and held == type_id) {
-        inner.push((:holding(name), type_id, heap.unbox(value, type_id, name)))
-      }
-    }
-    :scalar | :channel | :function | :parameter => {}
+// Whether `next` is one step inside the visit, by its route and by the path that's reported.
+spec fn is_after(visit: Visit, step: Step, next: Visit) -> Bool {
+  route = visit.spot.route + [step]
+  is_unwritten = not visit.context.is_delegated and route.all(each => each is :target | :holding(_))
+  has_path = match step {
+    :field(name) => next.field == visit.field + visit.within + "." + name and next.within == ""
+    :item(_) => next.field == visit.field and next.within == visit.within + "[]"
+    else => next.field == visit.field
   }
 
-  enters_chain =
-    visit.spot.matching == :exactly and value.sources.any(source => heap.is_chain(source))
-  holder = judge.holder(visit.spot.type_id, value)
-  inner.map(((step, type_id, content)) => {
-    var next = visit.after(step, type_id, content, outer.is_immutable)
-    next.spot.holders.push(holder)
-    if enters_chain { next.spot.matching = :along_chain }
-    next
-  })
+  has_path and next.spot.route == if is_unwritten { visit.spot.route } else { route }
 }
 
-fn Visit.after(self, step: Step, type_id: TypeId, take value: Value, freezes: Bool) -> Visit {
-  spot = Spot { ..@spot, type_id, is_frozen: @spot.is_frozen or freezes }
+// The visits to what's directly inside `value`, which is all or some of the visit's own.
+fn Classifier.inner_visits(self, visit: Visit, value: Value) -> List<Visit> {
+  spec made = @outcomes[visit.context.copier].heap
+  spec parts = parts_of(@package, made, visit.spot.type_id, value)
+
+  // Every part gets a visit.
+  claim result.size == if value == Value {} { 0 } else { parts.size }
+  claim every at, next in result {
+    is_after(visit, parts[at].step, next)
+      and next.spot.type_id == parts[at].type_id
+      and identical(next.value, parts[at].value)
+  }
+
+  // Sharing is excused exactly inside an unchanging type.
+  claim every next in result {
+    next.spot.is_frozen == (visit.spot.is_frozen or @package.types[visit.spot.type_id].is_immutable)
+  }
+
+  // The matching changes only on the way into a chain that a loop has linked.
+  claim every next in result {
+    if next.spot.matching != visit.spot.matching {
+      visit.spot.matching == :exactly
+        and next.spot.matching == :along_chain
+        and any source in value.sources { made.is_chain(source) }
+    }
+  }
+
+  if value == Value {} { return [] }
+  heap = @outcomes[visit.context.copier].heap
+  var inside = copy visit.spot
+  inside.holders.push(judge.holder(inside.type_id, value))
+  if @package.types[inside.type_id].is_immutable { inside.is_frozen = true }
+  if inside.matching == :exactly and value.sources.any(source => heap.is_chain(source)) {
+    inside.matching = :along_chain
+  }
+
+  parts_of(@package, heap, visit.spot.type_id, value).map(part => visit.after(part, inside))
+}
+
+data InnerPart { step: Step, type_id: TypeId, value: Value }
+
+spec fn is_part(part: InnerPart, step: Step, type_id: TypeId, value: Value) -> Bool {
+  part.step == step and part.type_id == type_id and identical(part.value, value)
+}
+
+fn parts_of(package: Package, heap: Heap, outer: TypeId, value: Value) -> List<InnerPart> {
+  spec shape = package.types[outer].shape
+
+  // They go by the type, so a field that the method never mentions is among them.
+  claim if shape is :record(fields) {
+    result.size == fields.size and every at, field in fields {
+      is_part(result[at], :field(field.name), field.type_id, value.part(:field(field.name)))
+    }
+  }
+
+  claim if shape is :pointer(target) {
+    result is [part] and is_part(part, :target, target, heap.load(value))
+  }
+
+  // A container's items are a part of their own, however the container was made.
+  claim if shape is :slice(item) {
+    result is [part] and is_part(part, :item(:all), item, heap.items_of(value))
+  }
+
+  claim if shape is :array(item, length) and length > 0 {
+    result is [part] and is_part(part, :item(:all), item, value.part(:items))
+  }
+
+  claim if shape is :map(key, item) {
+    result is [keys, items]
+      and is_part(keys, :key(:all), key, heap.load(entry_pointer(value, :key(:all))))
+      and is_part(items, :item(:all), item, heap.load(entry_pointer(value, :item(:all))))
+  }
+
+  claim if shape is :interface(holds) {
+    every source in value.sources {
+      if source is :boxed(held, _) and holds.boxed.has(held) {
+        any part in result {
+          part.type_id == held
+            and identical(part.value, heap.unbox(value, held, package.types[held].name))
+        }
+      }
+    }
+  }
+
+  match package.types[outer].shape {
+    :record(fields) => fields.map(field => {
+      InnerPart(:field(field.name), field.type_id, value.part(:field(field.name)))
+    })
+    :pointer(target) => [InnerPart(:target, target, heap.load(value))]
+    :slice(item) => [InnerPart(:item(:all), item, heap.items_of(value))]
+    :array(item, length) if length > 0 => [InnerPart(:item(:all), item, value.part(:items))]
+    :map(key, item) => [
+      InnerPart(:key(:all), key, heap.load(entry_pointer(value, :key(:all)))),
+      InnerPart(:item(:all), item, heap.load(entry_pointer(value, :item(:all)))),
+    ]
+    :interface(holds) => holds.boxed
+      .filter(type_id => value.sources.any(source => source is :boxed(held, _) and held == type_id))
+      .map(type_id => {
+        name = package.types[type_id].name
+        InnerPart(:holding(name), type_id, heap.unbox(value, type_id, name))
+      })
+    :array(_, _) | :scalar | :channel | :function | :parameter => []
+  }
+}
+
+fn InnerPart.new(take step: Step, type_id: TypeId, take value: Value) -> InnerPart {
+  InnerPart { step, type_id, value }
+}
+
+// `inside` is the visit's spot, with what all of its parts have in common.
+fn Visit.after(self, part: InnerPart, inside: Spot) -> Visit {
+  claim if inside.route == @spot.route { is_after(self, part.step, result) }
+  claim result.spot.type_id == part.type_id and identical(result.value, part.value)
+  claim result.spot.is_frozen == inside.is_frozen and result.spot.matching == inside.matching
+
+  InnerPart { step, type_id, value } = part
+  spot = Spot { ..inside, type_id }
   var next = Visit { ..self, spot, value, calls: [] }
 
   // If the method returns an interface, its paths still begin at its own type.
