@@ -143,9 +143,27 @@ fn Classifier.queue_next(edit self, visit: Visit, edit entries: Entries, edit qu
 
 // Returns the further visits at the same path, and what's left of the value to look inside.
 fn Classifier.split(edit self, visit: Visit, edit entries: Entries) -> (List<Visit>, Value) {
+  claim every next in result.0 { is_same_place(visit, next) }
+
+  // Only a link back into the copy is matched more loosely than the visit is.
+  claim every next in result.0 {
+    if next.spot.matching != visit.spot.matching {
+      next.spot.matching == :by_name and (old self).has_only_links(visit, next.value)
+    }
+  }
+
+  // Without using up an entry, the walk can only go into a struct or an array, or turn to a link,
+  // which it does once on the way to any place.
+  claim entries.used() >= (old entries).used()
+  claim if entries.used() == (old entries).used() {
+    (@is_composite(visit) or result.1 == Value {}) and every next in result.0 {
+      visit.spot.matching != :by_name and next.spot.matching == :by_name
+    }
+  }
+
   var inner = @inner_value(visit)
   links = @take_links(visit, edit inner)
-  inner.sources.retain(source => entries.admit(visit, source))
+  inner.sources = entries.admitted(visit, inner.sources)
   same_path = links + @take_delegated(visit, edit inner)
   (same_path, inner)
 }
@@ -195,8 +213,24 @@ fn Classifier.inner_value(self, visit: Visit) -> Value {
   }
 }
 
+spec fn Classifier.has_only_links(self, visit: Visit, value: Value) -> Bool {
+  @outcomes.get(visit.context.copier) is some(outcome)
+    and value.parts.is_empty()
+    and every source in value.sources {
+      judge.leads_to_holder(@package, outcome.heap, visit.spot, source)
+    }
+}
+
 // Takes the links back into the copy out of `value`, and returns visits to them, at the same path.
 fn Classifier.take_links(self, visit: Visit, edit value: Value) -> List<Visit> {
+  claim every source in value.sources { (old value).sources.has(source) }
+  claim every next in result {
+    is_same_place(visit, next)
+      and visit.spot.matching != :by_name
+      and next.spot.matching == :by_name
+      and @has_only_links(visit, next.value)
+  }
+
   if visit.spot.matching == :by_name { return [] }
   heap = @outcomes[visit.context.copier].heap
   links = value.sources.filter(source => judge.is_link(@package, heap, visit.spot, source))
@@ -208,6 +242,14 @@ fn Classifier.take_links(self, visit: Visit, edit value: Value) -> List<Visit> {
 
 // Takes what delegated calls made out of `value`, and returns visits to that, at the same path.
 fn Classifier.take_delegated(edit self, visit: Visit, edit value: Value) -> List<Visit> {
+  claim every next in result {
+    is_same_place(visit, next) and next.spot.matching == visit.spot.matching
+  }
+
+  claim if every source in (old value).sources { not is_reference(source) } {
+    result.is_empty() and identical(value, old value)
+  }
+
   if not @is_judged_whole(visit) { return [] }
   var visits = List<Visit>()
   for source in value.sources.keys() {
@@ -228,6 +270,16 @@ fn Classifier.take_delegated(edit self, visit: Visit, edit value: Value) -> List
 
 // The visit to what a delegated call's result has at a route.
 fn Classifier.visit_in_copier(edit self, visit: Visit, call: Delegation, route: Route) -> Visit {
+  claim is_same_place(visit, result) and result.spot.matching == visit.spot.matching
+
+  // It never leads on to a deeper part of a result that's been entered at this path.
+  claim result.calls == visit.calls + [(call.copier, route)]
+  claim every source in result.value.sources {
+    if source is :delegated(next, part) and not part.has(:somewhere) {
+      every entered in result.calls { entered.0 != next.copier or part.size <= entered.1.size }
+    }
+  }
+
   context = Context { copier: call.copier, is_delegated: true }
   (made, holders) = @result_at(call.copier, route)
   spot = Spot { ..visit.spot.in_copier(@package, call, route), holders }

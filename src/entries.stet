@@ -3,6 +3,17 @@ part of classify
 
 // The places at which a walk has looked into each object or delegated call.
 type Entries { places: Map<Entrance, Map<Route, Declared?>> = Map() }
+  claim every _, entered in @places {
+    every field: Declared? { entered.values().count(each => each == field) <= 2 }
+  }
+
+// How many times the walk has looked into one, at most.
+spec fn Entries.used(self) -> Int { @places.values().sum(entered => 1 + entered.size) }
+
+// Only these can lead a walk back to where it has been.
+spec fn is_reference(source: Source) -> Bool {
+  source is :address(_) | :list(_, _) | :boxed(_, _) | :delegated(_, _)
+}
 
 data Entrance {
   copier: Copier,
@@ -27,6 +38,11 @@ fn Visit.entrance(self, take source: Source) -> Entrance {
 // An object can be the right one for only one place, so it's looked into again at another. Two for
 // each declared field are enough to find one that's wrong.
 fn Entries.admit(edit self, visit: Visit, source: Source) -> Bool {
+  // Nothing is passed over the first time that it's met.
+  claim result or is_reference(source) and (old @places).has(visit.entrance(source))
+  claim @used() >= (old self).used() + if result and is_reference(source) { 1 } else { 0 }
+  claim every key, _ in @places { (old @places).has(key) or key.source == source }
+
   if object_of(source) is none and source is not :delegated(_, _) { return true }
   key = visit.entrance(source)
   is_first = not @places.has(key)
@@ -37,4 +53,33 @@ fn Entries.admit(edit self, visit: Visit, source: Source) -> Bool {
   if places.has(place) or places.count((_, field) => field == visit.declared) == 2 { return false }
   places[place] = visit.declared
   true
+}
+
+// The sources that a visit is to look into.
+fn Entries.admitted(edit self, visit: Visit, sources: Set<Source>) -> Set<Source> {
+  claim every source in result { sources.has(source) }
+  claim every source in sources {
+    result.has(source) or is_reference(source) and (old @places).has(visit.entrance(source))
+  }
+
+  claim @used() >= (old self).used()
+  claim if any source in result { is_reference(source) } { @used() > (old self).used() }
+
+  var kept = Set<Source>()
+  for source in sources {
+    invariant every each in kept { sources.has(each) }
+    invariant every key, _ in @places { (old @places).has(key) or not _rest.has(key.source) }
+    invariant every each in sources {
+      _rest.has(each)
+        or kept.has(each)
+        or is_reference(each) and (old @places).has(visit.entrance(each))
+    }
+
+    invariant @used() >= (old self).used()
+    invariant if any each in kept { is_reference(each) } { @used() > (old self).used() }
+
+    if @admit(visit, source) { kept.add(source) }
+  }
+
+  kept
 }

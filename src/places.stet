@@ -142,9 +142,25 @@ fn filled_from(spot: Spot, origin: [Step]) -> Finding {
 
 pub fn instead(source: Str) -> Text { "it's filled from {source} instead" }
 
+// The source's object is one that the spot is inside, or has just what a struct around the spot
+// has.
+pub spec fn leads_to_holder(package: Package, heap: Heap, spot: Spot, source: Source) -> Bool {
+  object_of(source) is some(id) and any outer in spot.holders {
+    if package.types.get(outer.type_id)?.shape is some(:record(_) | :array(_, _)) {
+      heap.objects.get(id) is some(object) and every inner in object.content.all_sources() {
+        inner is :zero(_) | :absent(_) or outer.sources.has(inner)
+      }
+    } else {
+      any own in outer.sources { object_of(own) == id }
+    }
+  }
+}
+
 // Whether a source leads back to the copy, or points into a part of it that the spot is inside, as
 // a child's pointer to its parent does.
 pub fn is_link(package: Package, heap: Heap, spot: Spot, source: Source) -> Bool {
+  claim if result { leads_to_holder(package, heap, spot, source) }
+
   id = object_of(source) else return false
   place = routes.outline(spot.route)
   is_pointer = package.types[spot.type_id].shape is :pointer(_)

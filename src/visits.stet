@@ -34,6 +34,13 @@ fn Visit.with_full_path(self, inner: Finding) -> Finding {
   }
 }
 
+spec fn is_same_place(visit: Visit, next: Visit) -> Bool {
+  next.field == visit.field
+    and next.within == visit.within
+    and next.spot.type_id == visit.spot.type_id
+    and next.spot.is_frozen == visit.spot.is_frozen
+}
+
 // Whether `next` is one step inside the visit, by its route and by the path that's reported.
 spec fn is_after(visit: Visit, step: Step, next: Visit) -> Bool {
   route = visit.spot.route + [step]
