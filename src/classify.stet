@@ -1,10 +1,10 @@
 // Walks a copy method's result beside its type, and gives every field a verdict.
-part entries, neighbors, visits
+part entries, findings, neighbors, visits
 
 import ./follow { Outcome }
 import ./go_source { FunctionId, Package, TypeId }
 import ./heap { Heap, entry_pointer, object_of }
-import ./judge { Holder, Spot }
+import ./judge { Holder, Matching, Spot }
 import ./report { Finding }
 import ./routes { Route, Step }
 import ./sharing
@@ -24,13 +24,21 @@ pub fn Classifier.new(package: Package, keeps_fresh: Bool) -> Classifier {
 
 // A field may have several findings, about its different parts.
 pub fn Classifier.classify(edit self, method: FunctionId, owner: Str) -> List<Finding> {
-  context = Context { copier: Copier { function: method } }
-  spot = Spot { type_id: @package.functions[method].results[0].type_id, root: owner }
-  start = Visit { spot, value: @result_at(context.copier, []).0, context }
+  claim every Classifier.own_finding returned judged { is_told(judged, result) }
+
+  start = @first_visit(method, owner)
   var findings =
     @walk_group(start).filter(finding => finding.verdict != :fresh or not finding.field.is_empty())
   @name_neighbors(start, edit findings)
   findings
+}
+
+fn Classifier.first_visit(edit self, method: FunctionId, owner: Str) -> Visit {
+  claim result.spot.matching == :exactly and not result.spot.is_frozen and not result.is_shallow
+
+  context = Context { copier: Copier { function: method } }
+  spot = Spot { type_id: @package.functions[method].results[0].type_id, root: owner }
+  Visit { spot, value: @result_at(context.copier, []).0, context }
 }
 
 // What a copier's result has at a route, and what that's inside.
@@ -76,6 +84,8 @@ fn held_as(package: Package, heap: Heap, interface: Value, name: Str) -> Value {
 
 // A copier that many fields use is walked only once.
 fn Classifier.walk(edit self, visit: Visit) -> List<Finding> {
+  claim every Classifier.own_finding returned judged { is_told(judged, result) }
+
   if not visit.value.parts.is_empty() { return @walk_group(visit) }
 
   // Its holders only matter to an object, which may be a link to one of them.
@@ -90,47 +100,31 @@ fn Classifier.walk(edit self, visit: Visit) -> List<Finding> {
 // each part that leaves the group. The paths within a group have no end, so there it looks into
 // each object only at its nearest places, and keeps one finding for each declared field.
 fn Classifier.walk_group(edit self, take start: Visit) -> List<Finding> {
+  // No fault that's judged on the way is lost, or made to look milder.
+  claim every Classifier.own_finding returned judged { is_told(judged, result) }
+
   group = @groups[start.spot.type_id]
-  var queue = Deque<Visit>(), entries = Entries {}, misplaced = Set<(Context, Text)>()
-  var worst = Map<(Declared?, Text), Finding>()
+  var queue = Deque<Visit>(), entries = Entries {}, slips = Slips {}, worst = Worst {}
   queue.push_back(Visit { ..start, field: "", within: "", declared: none })
   loop {
-    var visit = queue.pop_front() else break
+    invariant every Classifier.own_finding returned judged { is_told(judged, worst.all()) }
 
-    // What's inside a misplaced value isn't fresh, but the slip has been reported already.
-    // A helper that fills the place rightly on other paths may still have slips of its own.
-    is_in_misplaced = misplaced.any(((_, path)) => visit.is_within(path))
-    if is_in_misplaced
-        and misplaced.any(((context, path)) => context == visit.context and visit.is_within(path)) {
-      visit.spot.matching = :by_name
-    }
+    var visit = queue.pop_front() else break
+    lists_fresh = @keeps_fresh and not slips.hides(visit)
+    visit.spot.matching = slips.matching_for(visit)
 
     var found = List<Finding>()
     if @groups[visit.spot.type_id] != group {
       found = @walk(visit)
     } else {
-      found.push(@own_finding(visit))
-      if judge.misplaced(visit.spot, @judged_sources(visit)) is not none {
-        // That starts here, so that an object is still looked into where it does belong.
-        misplaced.add((visit.context, visit.path()))
-        visit.spot.matching = :by_name
-      }
-
+      found.push(@own_finding(edit visit, edit slips))
       @queue_next(visit, edit entries, edit queue)
     }
 
-    for finding in found {
-      if finding.verdict == :fresh and (is_in_misplaced or not @keeps_fresh) { continue }
-      key = (
-        visit.declared,
-        if finding.field.is_empty() { "" } else { visit.within + finding.field },
-      )
-      if worst.get(key) is some(kept) and not finding.is_worse_than(kept) { continue }
-      worst[key] = visit.with_full_path(finding)
-    }
+    worst.keep_all(visit, found, lists_fresh)
   }
 
-  worst.values()
+  worst.all()
 }
 
 // The visits at the same path go first, so that nearer paths are finished before further ones.
@@ -184,11 +178,46 @@ fn Classifier.judged_sources(self, visit: Visit) -> List<Source> {
   visit.value.sources.keys().filter(source => is_judged or source is :absent(_))
 }
 
-fn Classifier.own_finding(self, visit: Visit) -> Finding {
+// If the value is misplaced, what's inside it is matched by name. That starts with this visit, so
+// that an object is still looked into where it does belong.
+fn Classifier.own_finding(self, edit visit: Visit, edit slips: Slips) -> Finding {
+  spec given = old visit
+
+  // Every source is judged, unless the value is a struct or an array, whose parts are.
+  claim if not @is_composite(given) {
+    result.verdict
+      == judge.judge(
+        @package,
+        @outcomes[given.context.copier].heap,
+        given.spot,
+        given.value,
+        given.value.sources.keys(),
+      ).verdict
+  }
+
+  // The matching is loosened only by a fault.
+  claim identical(visit, Visit {
+    ..given,
+    spot: Spot { ..given.spot, matching: visit.spot.matching },
+  })
+
+  claim if result.verdict == :fresh { visit.spot.matching == given.spot.matching }
+  claim every slip in slips.places {
+    (old slips).places.has(slip)
+      or result.verdict != :fresh and slip.1 == given.field + given.within
+  }
+
   sources = @judged_sources(visit)
   heap = @outcomes[visit.context.copier].heap
   var finding = judge.judge(@package, heap, visit.spot, visit.value, sources)
-  if finding.verdict != :fresh { finding.reason += @helper_note(visit) }
+  if finding.verdict == :fresh { return finding }
+
+  finding.reason += @helper_note(visit)
+  if judge.misplaced(visit.spot, sources) is not none {
+    slips.places.add((visit.context, visit.path()))
+    visit.spot.matching = :by_name
+  }
+
   finding
 }
 

@@ -2,8 +2,19 @@
 // mend, and the field's own finding may only be about a nil in front of it, or about another path.
 part of classify
 
-// Changes only the reasons of omitted fields. `start` is the visit that the findings came from.
+// `start` is the visit that the findings came from.
 fn Classifier.name_neighbors(edit self, take start: Visit, edit findings: [Finding]) {
+  // It changes only the reasons of omitted fields.
+  claim findings.size == (old findings).size
+  claim every at, before in old findings {
+    findings[at]
+      == if before.verdict == :omitted {
+        Finding { ..before, reason: findings[at].reason }
+      } else {
+        before
+      }
+  }
+
   omitted = findings.filter(each => each.verdict == :omitted).map(each => each.field).sorted()
   reasons = @neighbor_reasons(start, omitted)
   for edit finding in findings {
@@ -15,6 +26,11 @@ fn Classifier.name_neighbors(edit self, take start: Visit, edit findings: [Findi
 
 // Makes every visit to the fields with these paths, which are sorted, and those on the way to them.
 fn Classifier.neighbor_reasons(edit self, take start: Visit, fields: [Text]) -> Map<Text, Text> {
+  // It goes no further than those fields, however recursive their types are.
+  claim before Classifier.queue_next(_, visit, _, _) {
+    any field in fields { field.starts_with(visit.field) }
+  }
+
   var queue = Deque<Visit>(), entries = Map<Text, Entries>(), reasons = Map<Text, Text>()
   queue.push_back(start)
   loop {

@@ -27,6 +27,9 @@ fn Visit.is_within(self, outer: Str) -> Bool {
 }
 
 fn Visit.with_full_path(self, inner: Finding) -> Finding {
+  claim result.field + result.within == @field + @within + inner.field + inner.within
+  claim result.verdict == inner.verdict
+
   if inner.field.is_empty() {
     Finding { ..inner, field: @field, within: @within + inner.within }
   } else {
