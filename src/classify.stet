@@ -43,6 +43,8 @@ fn Classifier.first_visit(edit self, method: FunctionId, owner: Str) -> Visit {
 
 // What a copier's result has at a route, and what that's inside.
 fn Classifier.result_at(edit self, copier: Copier, route: [Step]) -> (Value, List<Frozen<Holder>>) {
+  claim every known, outcome in old @outcomes { identical(@outcomes.get(known), outcome) }
+
   package = @package
   outcome = @outcomes.get_or_insert_by(copier, () => follow.outcome_of(package, copier))
   var value = copy outcome.result, holders = List<Frozen<Holder>>()
@@ -85,6 +87,10 @@ fn held_as(package: Package, heap: Heap, interface: Value, name: Str) -> Value {
 // A copier that many fields use is walked only once.
 fn Classifier.walk(edit self, visit: Visit) -> List<Finding> {
   claim every Classifier.own_finding returned judged { is_told(judged, result) }
+  claim Classifier.next_visits.calls.size == Classifier.own_finding.calls.size
+  claim not any Classifier.next_visits returned further {
+    any next in further.0 + further.1 { not is_finished(next) }
+  }
 
   if not visit.value.parts.is_empty() { return @walk_group(visit) }
 
@@ -96,6 +102,18 @@ fn Classifier.walk(edit self, visit: Visit) -> List<Finding> {
   @walks[key]
 }
 
+spec fn has_same_value(one: Visit, other: Visit) -> Bool {
+  one.spot.type_id == other.spot.type_id
+    and one.spot.route == other.spot.route
+    and identical(one.value, other.value)
+}
+
+// A visit has been judged, or handed to the walk of another group.
+spec fn is_finished(visit: Visit) -> Bool {
+  (any Classifier.own_finding(_, judged, _) returned _ { has_same_value(judged, visit) })
+    or any Classifier.walk(_, handed) returned _ { has_same_value(handed, visit) }
+}
+
 // Walks a value for as long as its types stay in one recursive group, and starts a new walk for
 // each part that leaves the group. The paths within a group have no end, so there it looks into
 // each object only at its nearest places, and keeps one finding for each declared field.
@@ -103,11 +121,26 @@ fn Classifier.walk_group(edit self, take start: Visit) -> List<Finding> {
   // No fault that's judged on the way is lost, or made to look milder.
   claim every Classifier.own_finding returned judged { is_told(judged, result) }
 
+  // Each visit that's judged leads on to others, and all of those are made.
+  claim Classifier.next_visits.calls.size == Classifier.own_finding.calls.size
+  claim not any Classifier.next_visits returned further {
+    any next in further.0 + further.1 { not is_finished(next) }
+  }
+
+  claim is_finished(start)
+
   group = @groups[start.spot.type_id]
   var queue = Deque<Visit>(), entries = Entries {}, slips = Slips {}, worst = Worst {}
   queue.push_back(Visit { ..start, field: "", within: "", declared: none })
   loop {
     invariant every Classifier.own_finding returned judged { is_told(judged, worst.all()) }
+    invariant Classifier.next_visits.calls.size == Classifier.own_finding.calls.size
+    invariant is_finished(old start) or any waiting in queue { has_same_value(waiting, old start) }
+    invariant every Classifier.next_visits returned further {
+      every next in further.0 + further.1 {
+        is_finished(next) or any waiting in queue { has_same_value(waiting, next) }
+      }
+    }
 
     var visit = queue.pop_front() else break
     lists_fresh = @keeps_fresh and not slips.hides(visit)
@@ -118,7 +151,7 @@ fn Classifier.walk_group(edit self, take start: Visit) -> List<Finding> {
       found = @walk(visit)
     } else {
       found.push(@own_finding(edit visit, edit slips))
-      @queue_next(visit, edit entries, edit queue)
+      enqueue(edit queue, @next_visits(visit, edit entries))
     }
 
     worst.keep_all(visit, found, lists_fresh)
@@ -128,16 +161,63 @@ fn Classifier.walk_group(edit self, take start: Visit) -> List<Finding> {
 }
 
 // The visits at the same path go first, so that nearer paths are finished before further ones.
-fn Classifier.queue_next(edit self, visit: Visit, edit entries: Entries, edit queue: Deque<Visit>) {
+fn enqueue(edit queue: Deque<Visit>, take further: (List<Visit>, List<Visit>)) {
+  claim identical(queue.items(), further.0 + (old queue).items() + further.1)
+
+  spec given = further
+  (same_path, inner) = take further
+  for at, same in reverse same_path {
+    invariant identical(queue.items(), same_path[at..] + (old queue).items())
+
+    queue.push_front(same)
+  }
+
+  for at, next in take inner {
+    invariant identical(queue.items(), given.0 + (old queue).items() + given.1[..at])
+
+    queue.push_back(next)
+  }
+}
+
+// Returns the further visits at the same path, and those inside it.
+fn Classifier.next_visits(
+  edit self,
+  visit: Visit,
+  edit entries: Entries,
+) -> (List<Visit>, List<Visit>) {
+  claim last Classifier.split returned (same_path, rest)
+    and identical(result.0, same_path)
+    and (visit.is_shallow or identical(result.1, @inner_visits(visit, rest)))
+
   (same_path, inner) = @split(visit, edit entries)
-  for same in reverse same_path { queue.push_front(same) }
-  if visit.is_shallow { return }
-  for next in @inner_visits(visit, inner) { queue.push_back(next) }
+  (same_path, if visit.is_shallow { [] } else { @inner_visits(visit, inner) })
+}
+
+spec fn Classifier.is_own_object(self, visit: Visit, source: Source) -> Bool {
+  @outcomes.get(visit.context.copier) is some(outcome)
+    and object_of(source) is some(id)
+    and outcome.heap.objects.get(id) is some(object)
+    and object.leak is none
+    and (object.delegated.sources.is_empty() or object.is_patched)
 }
 
 // Returns the further visits at the same path, and what's left of the value to look inside.
 fn Classifier.split(edit self, visit: Visit, edit entries: Entries) -> (List<Visit>, Value) {
   claim every next in result.0 { is_same_place(visit, next) }
+
+  // A struct or an array that the method has filled is always looked inside. So is one of its own
+  // objects, unless it's a link, or the walk has been there.
+  claim if @is_composite(visit) {
+    identical(result.1.parts, visit.value.parts) or visit.value.parts.is_empty()
+  }
+
+  claim every source in visit.value.sources {
+    if (old self).is_own_object(visit, source) {
+      result.1.sources.has(source)
+        or (old entries).places.has(visit.entrance(source))
+        or any link in result.0 { link.value.sources.has(source) }
+    }
+  }
 
   // Only a link back into the copy is matched more loosely than the visit is.
   claim every next in result.0 {
@@ -229,6 +309,10 @@ fn Classifier.helper_note(self, visit: Visit) -> Text {
 
 // The value without the sources that its own finding has settled.
 fn Classifier.inner_value(self, visit: Visit) -> Value {
+  claim every source in visit.value.sources {
+    result.sources.has(source) or not @is_own_object(visit, source)
+  }
+
   if not @is_judged_whole(visit) { return visit.value }
   heap = @outcomes[visit.context.copier].heap
   is_accepted =
@@ -253,6 +337,10 @@ spec fn Classifier.has_only_links(self, visit: Visit, value: Value) -> Bool {
 // Takes the links back into the copy out of `value`, and returns visits to them, at the same path.
 fn Classifier.take_links(self, visit: Visit, edit value: Value) -> List<Visit> {
   claim every source in value.sources { (old value).sources.has(source) }
+  claim every source in (old value).sources {
+    value.sources.has(source) or result is [link] and link.value.sources.has(source)
+  }
+
   claim every next in result {
     is_same_place(visit, next)
       and visit.spot.matching != :by_name
@@ -279,9 +367,15 @@ fn Classifier.take_delegated(edit self, visit: Visit, edit value: Value) -> List
     result.is_empty() and identical(value, old value)
   }
 
+  claim every source in (old value).sources {
+    value.sources.has(source) or not (old self).is_own_object(visit, source)
+  }
+
   if not @is_judged_whole(visit) { return [] }
   var visits = List<Visit>()
   for source in value.sources.keys() {
+    invariant every known, outcome in old @outcomes { identical(@outcomes.get(known), outcome) }
+
     if source is :delegated(call, route) {
       value.sources.swap_remove(source)
       visits.push(@visit_in_copier(visit, call, route))
@@ -299,6 +393,7 @@ fn Classifier.take_delegated(edit self, visit: Visit, edit value: Value) -> List
 
 // The visit to what a delegated call's result has at a route.
 fn Classifier.visit_in_copier(edit self, visit: Visit, call: Delegation, route: Route) -> Visit {
+  claim every known, outcome in old @outcomes { identical(@outcomes.get(known), outcome) }
   claim is_same_place(visit, result) and result.spot.matching == visit.spot.matching
 
   // It never leads on to a deeper part of a result that's been entered at this path.

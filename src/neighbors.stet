@@ -27,7 +27,7 @@ fn Classifier.name_neighbors(edit self, take start: Visit, edit findings: [Findi
 // Makes every visit to the fields with these paths, which are sorted, and those on the way to them.
 fn Classifier.neighbor_reasons(edit self, take start: Visit, fields: [Text]) -> Map<Text, Text> {
   // It goes no further than those fields, however recursive their types are.
-  claim before Classifier.queue_next(_, visit, _, _) {
+  claim before Classifier.next_visits(_, visit, _) {
     any field in fields { field.starts_with(visit.field) }
   }
 
@@ -46,7 +46,7 @@ fn Classifier.neighbor_reasons(edit self, take start: Visit, fields: [Text]) -> 
       }
     }
 
-    @queue_next(visit, edit entries.get_or_insert(visit.field, Entries {}), edit queue)
+    enqueue(edit queue, @next_visits(visit, edit entries.get_or_insert(visit.field, Entries {})))
   }
 
   reasons
