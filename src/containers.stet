@@ -88,7 +88,31 @@ fn Heap.extent_at(self, address: Address) -> Extent? {
   if address.route.is_empty() { @objects[address.object].extent } else { none }
 }
 
+// Wherever `list` may be the original's, `items` may be the very items that it has.
+spec fn has_items_of(items: Value, list: Value) -> Bool {
+  every source in list.sources {
+    if source is :original(route) { items.has_original(route + [:item(:all)]) }
+  }
+}
+
+// The same, for the items of an array that the method made.
+spec fn Heap.shares_items(self, array: ObjectId, list: Value) -> Bool {
+  @items_in(array) is some(items) and has_items_of(items, list)
+}
+
 pub fn Heap.items_of(self, list: Value) -> Value {
+  claim has_items_of(result, list)
+
+  // What's been put in one of the method's own lists is still there when it's read.
+  claim every source in list.sources {
+    if source is :list(Address { object: id, route: [], is_picked: false }, extent)
+        and extent != :part
+        and @objects.get(id)?.extent == extent
+        and @items_in(id) is some(items) {
+      result.keeps_originals(items)
+    }
+  }
+
   of_nil = list.sources.filter_map(source => if source is :zero(known) {
     Source.absent(known)
   } else {
@@ -96,6 +120,27 @@ pub fn Heap.items_of(self, list: Value) -> Value {
   })
 
   pointer = @item_pointer(list, extent => if extent == :part { :unsure } else { :all })
+  prove every source in list.sources {
+    if source is :original(route) {
+      any each in pointer.sources {
+        each is :into_original(inner) and inner == route + [:item(:all)]
+      }
+    }
+  }
+
+  prove every source in list.sources {
+    if source is :list(Address { object: id, route: [], is_picked: false }, extent)
+        and extent != :part
+        and @objects.get(id)?.extent == extent {
+      any each in pointer.sources {
+        each is :address(inner)
+          and inner.object == id
+          and inner.route is [:item(:all)]
+          and not inner.is_picked
+      }
+    }
+  }
+
   @load(pointer).either(Value.of_all(of_nil))
 }
 
@@ -160,6 +205,13 @@ pub fn new_map() -> Object { Object { content: Value.holding(Value.of(:absent([]
 
 // Go's `copy`.
 pub fn Heap.copy_items(edit self, to: Value, from: Value, here: Position) {
+  // Copying a list never counts as copying what its items point to.
+  claim if to.sources.keys() is [:list(address, _)]
+      and address.route.is_empty()
+      and as_extent((old self).length_of(to)) != :fixed(0) {
+    @shares_items(address.object, from)
+  }
+
   if as_extent(@length_of(to)) == :fixed(0) { return }
   length = as_extent(@length_of(from))
   pointer =
@@ -170,34 +222,52 @@ pub fn Heap.copy_items(edit self, to: Value, from: Value, here: Position) {
 // Go's `append(list, more...)`. It may write into the array that `list` has, so the result is only
 // a new one, with the id `spare`, if `list` is nil.
 pub fn Heap.append(edit self, list: Value, more: Value, spare: ObjectId, here: Position) -> Value {
+  // Nor does appending it.
+  claim before Heap.append_items(_, _, given, _, _, _) { has_items_of(given, more) }
+
   items = @items_of(more)
   added = as_extent(@length_of(more))
-  var results = List<Source>()
-  for source in list.sources {
-    if @leak_through(source, here) is some(leak) { @let_out(items, leak) }
-    results.push(match source {
-      :zero(_) => {
-        @objects[spare] = new_list(items, added)
-        :list(Address { object: spare }, added)
-      }
-      :list(address, extent) if @extent_at(address) is some(before) => {
-        after: Extent = if before == :fixed(0) { added } else { :unsure }
-        @objects[address.object].content.add_items(items)
-        @objects[address.object].extent = after
-        :list(address, if extent == :part { :part } else { after })
-      }
-      :list(_, _) => {
-        doubt = Doubt { position: here, reason: "an append to a slice of an array" }
-        @let_out(Value.of(source).either(items), Leak { doubt })
-        :unknown(doubt)
-      }
-      :window(_, :part) => source
-      :original(route) | :window(route, _) => :window(route, :unsure)
-      else => source
-    })
+  Value.of_all(list.sources.map(source => @append_items(source, items, added, spare, here)))
+}
+
+fn Heap.append_items(
+  edit self,
+  source: Source,
+  items: Value,
+  added: Extent,
+  spare: ObjectId,
+  here: Position,
+) -> Source {
+  claim if source is :zero(_) and added != :fixed(0)
+      or source is :list(own, _) and (old self).extent_at(own) is not none {
+    result is :list(address, _)
+      and @items_in(address.object) is some(held)
+      and held.keeps_originals(items)
   }
 
-  Value.of_all(results)
+  claim if source is :original(_) | :window(_, _) { result is :window(_, _) }
+
+  if @leak_through(source, here) is some(leak) { @let_out(items, leak) }
+  match source {
+    :zero(_) => {
+      @objects[spare] = new_list(items, added)
+      :list(Address { object: spare }, added)
+    }
+    :list(address, extent) if @extent_at(address) is some(before) => {
+      after: Extent = if before == :fixed(0) { added } else { :unsure }
+      @objects[address.object].content.add_items(items)
+      @objects[address.object].extent = after
+      :list(address, if extent == :part { :part } else { after })
+    }
+    :list(_, _) => {
+      doubt = Doubt { position: here, reason: "an append to a slice of an array" }
+      @let_out(Value.of(source).either(items), Leak { doubt })
+      :unknown(doubt)
+    }
+    :window(_, :part) => source
+    :original(route) | :window(route, _) => :window(route, :unsure)
+    else => source
+  }
 }
 
 // Go's `delete` and `clear`, after which there's no telling which items are left.

@@ -41,8 +41,26 @@ pub fn Heap.is_inside_delegated(self, address: Address) -> Bool {
   not address.route.is_empty() and not @objects[address.object].delegated.sources.is_empty()
 }
 
+// What the method has put in an array or a map of its own.
+spec fn Heap.items_in(self, id: ObjectId) -> Value? {
+  (try @objects.get(id)).content.parts.get(:items)
+}
+
 // `pointer` has to be a pointer. A nil one adds nothing, since the method would panic.
 pub fn Heap.load(self, pointer: Value) -> Value {
+  claim every source in pointer.sources {
+    if source is :into_original(route) { result.sources.has(:original(route)) }
+  }
+
+  claim every source in pointer.sources {
+    if source is :address(address)
+        and not address.is_picked
+        and address.route is [:item(:all)]
+        and @items_in(address.object) is some(items) {
+      result.keeps_originals(items)
+    }
+  }
+
   any_of(pointer.sources.map(source => match source {
     :original(route) => Value.of(:original(route + [:target]))
     :into_original(route) => Value.of(:original(route))
@@ -72,6 +90,11 @@ pub fn field_pointer(pointer: Value, name: Str) -> Value { inner_pointer(pointer
 
 // `here` is the statement that stores the value.
 pub fn Heap.store(edit self, pointer: Value, value: Value, here: Position) {
+  claim if pointer.sources.keys() is [:address(address)]
+      and address.route is [:item(:all | :unsure)] {
+    @items_in(address.object) is some(items) and items.keeps_originals(value)
+  }
+
   places = pointer.sources.count(source => source is not :zero(_))
   is_many = pointer.sources.any(source => object_of(source)?.is_many == true)
   reach: Reach = if places == 1 and not is_many { :surely } else { :perhaps }
@@ -101,6 +124,12 @@ fn Heap.leak_through(self, pointer: Source, here: Position) -> Leak? {
 
 // Marks all that can be reached from a value as leaked.
 pub fn Heap.let_out(edit self, value: Value, leak: Leak) {
+  claim every id, before in old @objects {
+    @objects.get(id) is some(object)
+      and identical(object.content, before.content)
+      and object.extent == before.extent
+  }
+
   @spoil(value, leak.doubt)
   for id in @reachable(objects_in(value)) {
     @objects[id].add_leak(leak)

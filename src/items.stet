@@ -20,6 +20,8 @@ fn Value.part_at(self, index: Index) -> Part? {
 }
 
 fn Value.any_item(self) -> Value {
+  claim if @parts.get(:items) is some(items) { result.keeps_originals(items) }
+
   var item = @part(:items)
   for part, content in @parts {
     if part is :current(_) | :done(_) { item = item.either(content) }

@@ -70,6 +70,16 @@ pub type Part = field(Text) | items | keys | current(LoopId) | done(LoopId)
 // no room for the fields that nothing has touched. A value with no sources never occurs.
 pub data Value { sources: Set<Source> = Set(), parts: Map<Part, Value> = Map() }
 
+// On some path, the value is the very one that the original has at this route.
+pub spec fn Value.has_original(self, route: [Step]) -> Bool {
+  any source in @sources { source is :original(own) and own == route }
+}
+
+// It has all of the original's that `other` has.
+pub spec fn Value.keeps_originals(self, other: Value) -> Bool {
+  every source in other.sources { source is not :original(_) or @sources.has(source) }
+}
+
 pub fn Value.of(source: Source) -> Value { Value { sources: Set.of([source]) } }
 pub fn Value.zero() -> Value { Value.of(:zero([])) }
 pub fn Value.of_all(sources: [Source]) -> Value { Value { sources: tidied(sources) } }
@@ -101,9 +111,18 @@ fn Value.implied(self, part: Part) -> Value {
   Value.of_all(@sources.filter_map(source => source.inner(step)))
 }
 
-pub fn Value.part(self, part: Part) -> Value { @parts.get(part) else @implied(part) }
+pub fn Value.part(self, part: Part) -> Value {
+  claim if @parts.get(part) is some(set) { identical(result, set) }
+
+  @parts.get(part) else @implied(part)
+}
 
 pub fn Value.at(self, route: [Step]) -> Value {
+  claim if route.is_empty() { identical(result, self) }
+  claim if route is [:item(:all)] and @parts.get(:items) is some(items) {
+    result.keeps_originals(items)
+  }
+
   [step, ..] = route else return self
   match step {
     :field(name) => @part(:field(name)).at(route[1..])
@@ -142,10 +161,18 @@ fn Value.without_absent(take self) -> Value {
 }
 
 // A value that may be either of the two.
-pub fn Value.either(take self, other: Value) -> Value { @join([], other, []) }
+pub fn Value.either(take self, other: Value) -> Value {
+  claim result.keeps_originals(self) and result.keeps_originals(other)
+
+  @join([], other, [])
+}
 
 // The same, where each of the two is from paths on which some facts hold.
 pub fn Value.join(take self, mine: [Fact], other: Value, theirs: [Fact]) -> Value {
+  // Only a fact about the original can rule out that a value is the original's.
+  claim if mine.is_empty() { result.keeps_originals(self) }
+  claim if theirs.is_empty() { result.keeps_originals(other) }
+
   if self == other { return self }
   if @tracked_loop() is some(one) and other.tracked_loop() is some(another) and one != another {
     @untrack()
@@ -196,6 +223,8 @@ fn Source.given(self, known: [Fact]) -> Source? {
 // Keeps one `zero` and one `absent`. It drops the zero if that only stands for a value of the
 // original's that's nil, so that a value which was only tested is the same afterward.
 fn tidied(sources: [Source]) -> Set<Source> {
+  claim every source in sources { source is :zero(_) | :absent(_) or result.has(source) }
+
   var kept = Set<Source>(), zero: List<Fact>? = none, absent: List<Fact>? = none
   for source in sources {
     match source {
@@ -216,6 +245,8 @@ fn tidied(sources: [Source]) -> Set<Source> {
 }
 
 pub fn any_of(values: [Value]) -> Value {
+  claim every value in values { result.keeps_originals(value) }
+
   var joined = Value {}
   for value in values { joined = joined.either(value) }
   joined
@@ -243,6 +274,11 @@ pub type Reach =
   | perhaps     // The pointer may be to another object.
 
 pub fn Value.write(edit self, route: [Step], take value: Value, reach: Reach, here: Position) {
+  claim if route.is_empty() { @keeps_originals(value) }
+  claim if route is [:item(:all | :unsure)] {
+    @parts.get(:items) is some(items) and items.keeps_originals(value)
+  }
+
   [step, ..] = route else {
     self = if reach == :surely { value } else { value.either(@overwritten(reach, here)) }
     return
@@ -279,6 +315,8 @@ fn Value.overwritten(self, reach: Reach, here: Position) -> Value {
 
 // The container is still empty only if both it and what's added may be.
 pub fn Value.add_items(edit self, take added: Value) {
+  claim @parts.get(:items) is some(items) and items.keeps_originals(added)
+
   @untrack()
   before = @part(:items)
   may_be_empty = before.sources.any(source => source is :absent(_))
