@@ -28,6 +28,9 @@ pub fn in_common(first: [Fact], second: [Fact]) -> List<Fact> {
   // Nothing is assumed that only one of the two paths has found out.
   claim every fact in result { implies(first, fact) and implies(second, fact) }
 
+  // Nothing is forgotten that both have.
+  claim every fact in first { result.has(fact) or not second.has(fact) }
+
   kept = first.filter(fact => implies(second, fact))
   kept + second.filter(fact => implies(first, fact) and not implies(kept, fact))
 }

@@ -124,14 +124,19 @@ fn Heap.leak_through(self, pointer: Source, here: Position) -> Leak? {
 
 // Marks all that can be reached from a value as leaked.
 pub fn Heap.let_out(edit self, value: Value, leak: Leak) {
+  claim every id in (old self).reachable(objects_in(value)) {
+    @objects.get(id)?.leak is some(known) and (known.is_to_original or not leak.is_to_original)
+  }
+
   claim every id, before in old @objects {
     @objects.get(id) is some(object)
       and identical(object.content, before.content)
       and object.extent == before.extent
   }
 
+  reached = @reachable(objects_in(value))
   @spoil(value, leak.doubt)
-  for id in @reachable(objects_in(value)) {
+  for id in reached {
     @objects[id].add_leak(leak)
     @spoil(@objects[id].content, leak.doubt)
   }

@@ -1,6 +1,6 @@
 // What a type holds, and whether the copy and the original may both have the same value of it.
 import graph
-import ./go_source { Package, TypeId }
+import ./go_source { Holdings, Package, TypeId }
 import ./report { Verdict }
 
 // The verdict on a value that the copy takes from the original as it is. It's none for a struct or
@@ -25,6 +25,12 @@ pub fn verdict_if_assigned(package: Package, type_id: TypeId) -> Verdict? {
       or package.types[target].shape is :record([]) | :array(_, 0)
   }
 
+  // Nor is an interface that may hold such a thing, or what may hold anything at all.
+  claim if not given.is_immutable and given.shape is :function | :parameter { result == :unknown }
+  claim if not given.is_immutable and given.shape is :interface(holds) {
+    result is some(verdict) and is_strict_enough(package, holds, verdict)
+  }
+
   if package.types[type_id].is_immutable { return :fresh }
   match package.types[type_id].shape {
     :scalar => :fresh
@@ -36,10 +42,45 @@ pub fn verdict_if_assigned(package: Package, type_id: TypeId) -> Verdict? {
   }
 }
 
+spec fn is_strict_enough(package: Package, holds: Holdings, verdict: Verdict) -> Bool {
+  if any held in holds.implementers { is_writable(package, held) } {
+    verdict == :shared
+  } else {
+    verdict != :fresh or not holds.is_open
+  }
+}
+
+spec fn is_writable(package: Package, type_id: TypeId) -> Bool {
+  given = package.types.get(type_id) else return false
+  not given.is_immutable and match given.shape {
+    :slice(_) | :map(_, _) | :channel => true
+    :pointer(target) => package.types.get(target) is some(inner)
+      and not inner.is_immutable
+      and inner.shape is not :record([]) | :array(_, 0)
+    else => false
+  }
+}
+
 // An interface is as safe to share as the least safe value that it may hold.
 fn verdict_on_holdings(package: Package, interface: TypeId) -> Verdict {
+  claim if not package.types[interface].is_immutable
+      and package.types[interface].shape is :interface(holds) {
+    is_strict_enough(package, holds, result)
+  }
+
   var worst = Verdict.fresh
-  for type_id in graph.reachable([interface], outer => held_by_value(package, outer)) {
+  held = graph.reachable([interface], outer => held_by_value(package, outer))
+  prove held.has(interface)
+  prove every inner in held_by_value(package, interface) { held.has(inner) }
+  for type_id in held {
+    invariant every done in held {
+      _rest.has(done) or not is_writable(package, done) or worst == :shared
+    }
+
+    invariant if not _rest.has(interface) and package.types[interface].shape is :interface(own) {
+      worst != :fresh or not own.is_open or package.types[interface].is_immutable
+    }
+
     verdict = match package.types[type_id].shape {
       :interface(holds) => if holds.is_open and not package.types[type_id].is_immutable {
         :unknown
