@@ -164,7 +164,6 @@ fn Classifier.walk_group(edit self, take start: Visit) -> List<Finding> {
 fn enqueue(edit queue: Deque<Visit>, take further: (List<Visit>, List<Visit>)) {
   claim identical(queue.items(), further.0 + (old queue).items() + further.1)
 
-  spec given = further
   (same_path, inner) = take further
   for at, same in reverse same_path {
     invariant identical(queue.items(), same_path[at..] + (old queue).items())
@@ -172,11 +171,7 @@ fn enqueue(edit queue: Deque<Visit>, take further: (List<Visit>, List<Visit>)) {
     queue.push_front(same)
   }
 
-  for at, next in take inner {
-    invariant identical(queue.items(), given.0 + (old queue).items() + given.1[..at])
-
-    queue.push_back(next)
-  }
+  for next in take inner { queue.push_back(next) }
 }
 
 // Returns the further visits at the same path, and those inside it.
