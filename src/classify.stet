@@ -24,6 +24,7 @@ pub fn Classifier.new(package: Package, keeps_fresh: Bool) -> Classifier {
 
 // A field may have several findings, about its different parts.
 pub fn Classifier.classify(edit self, method: FunctionId, owner: Str) -> List<Finding> {
+  claim after Classifier.first_visit returned first { is_finished(first) }
   claim every Classifier.own_finding returned judged { is_told(judged, result) }
 
   start = @first_visit(method, owner)
@@ -102,16 +103,18 @@ fn Classifier.walk(edit self, visit: Visit) -> List<Finding> {
   @walks[key]
 }
 
-spec fn has_same_value(one: Visit, other: Visit) -> Bool {
+spec fn is_same_visit(one: Visit, other: Visit) -> Bool {
   one.spot.type_id == other.spot.type_id
     and one.spot.route == other.spot.route
+    and one.spot.is_frozen == other.spot.is_frozen
+    and one.is_shallow == other.is_shallow
     and identical(one.value, other.value)
 }
 
 // A visit has been judged, or handed to the walk of another group.
 spec fn is_finished(visit: Visit) -> Bool {
-  (any Classifier.own_finding(_, judged, _) returned _ { has_same_value(judged, visit) })
-    or any Classifier.walk(_, handed) returned _ { has_same_value(handed, visit) }
+  (any Classifier.own_finding(_, judged, _) returned _ { is_same_visit(judged, visit) })
+    or any Classifier.walk(_, handed) returned _ { is_same_visit(handed, visit) }
 }
 
 // Walks a value for as long as its types stay in one recursive group, and starts a new walk for
@@ -135,10 +138,10 @@ fn Classifier.walk_group(edit self, take start: Visit) -> List<Finding> {
   loop {
     invariant every Classifier.own_finding returned judged { is_told(judged, worst.all()) }
     invariant Classifier.next_visits.calls.size == Classifier.own_finding.calls.size
-    invariant is_finished(old start) or any waiting in queue { has_same_value(waiting, old start) }
+    invariant is_finished(old start) or any waiting in queue { is_same_visit(waiting, old start) }
     invariant every Classifier.next_visits returned further {
       every next in further.0 + further.1 {
-        is_finished(next) or any waiting in queue { has_same_value(waiting, next) }
+        is_finished(next) or any waiting in queue { is_same_visit(waiting, next) }
       }
     }
 
