@@ -403,21 +403,32 @@ func observe(start *path, findings []*finding) []fault {
 			call(f.at.field.outer)
 		}
 	}
+
+	// The misplaced numbers that account for a wrong shape may be as hard to reach.
+	for range aimedSamples {
+		all := seen()
+		odd := slices.IndexFunc(all, func(real fault) bool { return real.kind == reshaped && !real.isReported(findings, all) })
+		if odd < 0 {
+			break
+		}
+		call(all[odd].at.field.outer)
+	}
 	return seen()
+}
+
+// isReported takes all the faults that were seen. What's built from another field has that one's shape,
+// and it's enough that the misplaced numbers in it have to be reported.
+func (real fault) isReported(findings []*finding, faults []fault) bool {
+	return slices.ContainsFunc(findings, func(f *finding) bool { return f.covers(real) }) ||
+		real.kind == reshaped && slices.ContainsFunc(faults, func(inner fault) bool {
+			return inner.kind == misplaced && inner.at.isWithin(real.at)
+		})
 }
 
 // disagreements compares one method's findings with what its calls did.
 func disagreements(findings []*finding, faults []fault) (found []string) {
 	for _, real := range faults {
-		if slices.ContainsFunc(findings, func(f *finding) bool { return f.covers(real) }) {
-			continue
-		}
-
-		// What's built from another field has that one's shape, and the numbers in it tell the slip.
-		isTold := real.kind == reshaped && slices.ContainsFunc(faults, func(inner fault) bool {
-			return inner.kind == misplaced && inner.at.isWithin(real.at)
-		})
-		if !isTold {
+		if !real.isReported(findings, faults) {
 			found = append(found, "missed: "+real.kind+" "+real.at.text)
 		}
 	}
