@@ -111,7 +111,11 @@ func misplacing(to, from, wrong string, s *shape) string {
 // copying returns statements that copy `from` to `to`, which is either zero or a shallow copy. A slip
 // may read from what's in scope.
 func copying(to, from string, s *shape, scope []value) string {
-	switch slip := random.Intn(25); {
+	rarity := 25
+	if s.kind == "string" || s.kind == "Words" {
+		rarity = 6 // There are few of these, and every seed should have some slips in them.
+	}
+	switch slip := random.Intn(rarity); {
 	case misplaces:
 		if others := lookalikes(scope, value{from, s}); slip < 3 && len(others) > 0 {
 			return misplacing(to, from, others[random.Intn(len(others))], s)
