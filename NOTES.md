@@ -5,6 +5,9 @@
   In `End: s.Start.reset()`, a struct or an interface is omitted just for being made from `Start`, so
   its reason names `Start`, in spite of rule 10. There's no other reason to give without changing the
   verdict. A pointer has one, "the copy may leave it empty", and keeps that.
+- **Should a copy be called wholly shared if it's linked to a node that a helper failed to copy?** The
+  original can then reach all of it, so rule 1 says yes. But only that node is reported, since one line
+  for the type would hide the slip to mend. The run fails either way.
 
 ## Rules that must always hold
 1. A field through which later typing could alter a snapshot is never called fresh. What can't be
