@@ -253,3 +253,45 @@ func (f *Fork) SharedTwice() *Fork {
 	left := f.Left.itself()
 	return &Fork{f.ID, left, left}
 }
+
+type Word struct {
+	Text            string
+	Up, Left, Right *Word
+}
+
+type Lexicon struct{ Root *Word }
+
+func (l *Lexicon) insert(text string) {
+	var up *Word
+	at := &l.Root
+	for *at != nil {
+		if up = *at; text < up.Text {
+			at = &up.Left
+		} else {
+			at = &up.Right
+		}
+	}
+	*at = &Word{Text: text, Up: up}
+}
+
+// want: .Root unknown
+func (l *Lexicon) InOrder() *Lexicon {
+	c, w := &Lexicon{}, l.Root
+	for w != nil && w.Left != nil {
+		w = w.Left
+	}
+	for w != nil {
+		c.insert(w.Text)
+		if w.Right != nil {
+			for w = w.Right; w.Left != nil; {
+				w = w.Left
+			}
+			continue
+		}
+		for w.Up != nil && w.Up.Right == w {
+			w = w.Up
+		}
+		w = w.Up
+	}
+	return c
+}
