@@ -54,6 +54,17 @@ expect surprises("links.go") == []
 expect surprises("neighbors.go") == []
 expect surprises("unchanging.go") == []
 
+// The faults of the first Clone in a package that has this code.
+fn faults_of(code: Str) -> List<Finding> {
+  text = concat(["package editor\n", code])
+  package = GoSource.load([SourceFile { name: "doc.go", text }], ["Clone"])
+  method = package.methods[0]
+  var classifier = Classifier(package, keeps_fresh: false)
+  found = classifier.classify(method.function else panic("it's a copy"), method.owner)
+  heading = Heading { owner: method.owner, name: method.name, position: method.position }
+  MethodReport(heading, found).findings
+}
+
 // A field's type, and statements that copy to c.Last, in which `from` stands for a field.
 const ways_to_copy: List<(Text, Text)> = [
   ("int", `c.Last = from`),
@@ -90,7 +101,6 @@ test "an omitted field is told the one beside it exactly if it's filled from tha
   )
 
   code = """
-    package editor
     type Pos struct\{ Line, Col int }
     type Span struct\{ Start, End *Pos }
     type Mark interface\{ twin() Mark }
@@ -101,14 +111,28 @@ test "an omitted field is told the one beside it exactly if it's filled from tha
     func (d *Doc) Clone() (c Doc) \{ {body}; return c }
     """
 
-  package = GoSource.load([SourceFile { name: "doc.go", text: copy code.bytes }], ["Clone"])
-  method = package.methods[0]
-  var classifier = Classifier(package, keeps_fresh: false)
-  found = classifier.classify(method.function else panic("it's a copy"), method.owner)
-  heading = Heading { owner: method.owner, name: method.name, position: method.position }
-  findings = MethodReport(heading, found).findings
+  findings = faults_of(code)
   last = findings.first_where(finding => finding.field == ".Last") else panic("it may be empty")
   expect last.verdict == :omitted
   expect (last.reason == "it's filled from First instead") == (source == "First")
   expect source == "First" or not findings.any(finding => finding.reason.contains("filled from"))
+}
+
+test "a check ends, however many ways there are to go down a recursive type" {
+  fields = ["A", "B", "C", "Kids[0]", "Any.(*Node)"][..each(2, 5)]
+  step = "switch \{ {fields.map(field => "case n.ID > 1: n = n.{field}").join("; ")} }; "
+  descent = each(
+    step.repeat(40),
+    "for n.ID > 1 \{ {step.repeat(8)} }",
+    "for n.ID > 1 \{ {step} }; ".repeat(8),
+    "for n.ID > 1 \{ {step}".repeat(3) + "}".repeat(3),
+  )
+
+  faults = faults_of("""
+    type Node struct\{ ID int; A, B, C *Node; Kids []*Node; Any any }
+    type Doc struct\{ Root *Node }
+    func (d Doc) Clone() Doc \{ n := d.Root; {descent}; return Doc\{n} }
+    """)
+
+  expect faults.map(as_listed) == [".Root shared"]
 }
