@@ -80,8 +80,9 @@ fn Follower.run(edit self, statement: Statement) {
     :declare(site, initial) => _ = @declare(site, @value(initial))
     :assign(places, exprs) => {
       pointers = places.map(place => @locate_to_write(place))
-      values = @values(exprs)
+      var values = @values(exprs)
       for at, pointer in pointers {
+        values[at].limit_origins()
         @state.heap.store(pointer, values[at], statement.position)
         @state.forget_facts(pointer)
       }

@@ -259,6 +259,28 @@ pub fn Value.all_sources(self) -> List<Source> {
   found
 }
 
+// Each branch that goes down a recursive type can double the fields that a value may be from. The
+// copy's can be right for just one of them, so beyond this many they aren't told apart.
+const max_origins = 16
+
+pub fn Value.limit_origins(edit self) {
+  for _, edit part in @parts { part.limit_origins() }
+  if @sources.size <= max_origins { return }
+  fields = Set.of(@sources.filter_map(source => source.origin()).map(routes.to_last_field))
+  if fields.size > max_origins {
+    @sources = tidied(@sources.map(source => source.map_routes(route => routes.blurred(route))))
+  }
+}
+
+// The part of the original that a source is, points to or is made from.
+pub fn Source.origin(self) -> Route? {
+  match self {
+    :original(route) | :into_original(route) | :window(route, _) => route
+    :delegated(call, route) => call.origin + route
+    else => none
+  }
+}
+
 fn merged(earlier: List<Fact>?, known: [Fact]) -> List<Fact> {
   if earlier is some(first) and first != known {
     facts.common_excuses(first, known)
