@@ -230,3 +230,13 @@ func kidsWithID(list []Tree, id, depth int) (kids []Tree) {
 
 // want: .Kids[].Kids[].ID unknown
 func (t Tree) PassesItFurther() Tree { return Tree{t.ID, kidsWithID(t.Kids, t.ID, 0)} }
+
+// want: .Kids[].ID unknown
+func (t Tree) PassesThePreviousOnes() Tree {
+	c, id := Tree{ID: t.ID}, t.ID
+	for _, kid := range t.Kids {
+		copied := kid.withID(id)
+		c.Kids, id = append(c.Kids, copied), copied.ID
+	}
+	return c
+}
