@@ -59,10 +59,13 @@ var rules = map[string][]string{
 	"TREE": {
 		"d.SIDE.COPIER()", "d.SIDE.COPIER().SIDE", "d.SIDE.COPIER().SIDE", "d.SIDE.SIDE.COPIER()", "d.SIDE.COPIER().SIDE.SIDE",
 		"d.SIDE.COPIER().COPIER()", "d.COPIER().SIDE", "d.SIDE.ring()", "ringTYPE(d.SIDE.K, d.SIDE.P)", "d.SIDE", "c.SIDE", "c", "nil",
+		"d.SIDE.numbered(NUMBER)", "d.SIDE.numbered(NUMBER)",
 	},
+	"NUMBER": {"c.SIDE.K", "c.SIDE.K", "c.K", "d.SIDE.K"},
 	"SLIP": {
 		"c.SIDE = TREE", "c.SIDE = TREE", "return TREE", "*c = *d.SIDE.COPIER()", "c.K = d.SIDE.COPIER().K", "c.P = d.SIDE.COPIER().SIDE.P",
 		"c.SIDE.SIDE = TREE", "c.SIDE.P = d.SIDE.P", "c.SIDE.K = d.SIDE.K", "c.L, c.R = c.R, c.L",
+		"for range d.K % 3 { c.L = TREE; c.R = TREE }", "for range d.K % 3 { SLIP }",
 	},
 	"DETOUR": {"{}", "{}", "if d.L != nil && d.R != nil { SLIP }", "if d.K%4 == 0 { SLIP }", "if d.K%4 == 0 { SLIP; SLIP }"},
 }
@@ -102,6 +105,11 @@ const tree = `
 type TYPE struct { K int; P *int; L, R *TYPE }
 func ringTYPE(k int, p *int) *TYPE { c := &TYPE{K: k, P: fresh(p)}; c.L, c.R = c, c; return c }
 func (d *TYPE) ring() *TYPE { return ringTYPE(d.K, d.P) }
+func (d *TYPE) numbered(k int) *TYPE {
+	c := &TYPE{k, fresh(d.P), nil, d.R.helper()}
+	if d.L != nil { c.L = d.L.numbered(d.L.K) }
+	return c
+}
 func (d *TYPE) Clone() *TYPE ` + treeCopier + `
 func (d *TYPE) helper() *TYPE ` + treeCopier + "\n"
 
