@@ -54,15 +54,16 @@ fn Follower.delegate(edit self, site: Site, id: FunctionId, arguments: [Value]) 
   pointer.either(if_nil).either(nil)
 }
 
-// The sources of a copier's other arguments that may be fields of the original, by parameter.
+// The sources of a copier's other arguments that may be fields of the original, by parameter. Each
+// is listed once, or the list would keep growing in a loop that passes on part of the last result.
 fn traced_scalars(arguments: [Value], copier: Copier) -> List<(Size, Source)> {
   var traced = List<(Size, Source)>()
   for at, argument in arguments {
     if at == copier.parameter { continue }
     for source in argument.sources {
       match source {
-        :original(_) | :argument(_) => traced.push((at, source))
-        :delegated(call, route) => traced.push((at, :original(call.origin + route)))
+        :original(_) | :argument(_) => traced.push_unique((at, source))
+        :delegated(call, route) => traced.push_unique((at, :original(call.origin + route)))
         else => {}
       }
     }
