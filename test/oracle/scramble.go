@@ -61,11 +61,11 @@ var rules = map[string][]string{
 		"d.SIDE.COPIER().COPIER()", "d.COPIER().SIDE", "d.SIDE.ring()", "ringTYPE(d.SIDE.K, d.SIDE.P)", "d.SIDE", "c.SIDE", "c", "nil",
 		"d.SIDE.numbered(NUMBER)", "d.SIDE.numbered(NUMBER)",
 	},
-	"NUMBER": {"c.SIDE.K", "c.SIDE.K", "c.K", "d.SIDE.K"},
+	"NUMBER": {"d.K", "d.SIDE.K", "d.SIDE.numbered(NUMBER).K"},
 	"SLIP": {
 		"c.SIDE = TREE", "c.SIDE = TREE", "return TREE", "*c = *d.SIDE.COPIER()", "c.K = d.SIDE.COPIER().K", "c.P = d.SIDE.COPIER().SIDE.P",
 		"c.SIDE.SIDE = TREE", "c.SIDE.P = d.SIDE.P", "c.SIDE.K = d.SIDE.K", "c.L, c.R = c.R, c.L",
-		"for range d.K % 3 { c.L = TREE; c.R = TREE }", "for range d.K % 3 { SLIP }",
+		"{ k := NUMBER; for range d.K % 3 { e := d.SIDE.numbered(k); c.SIDE, k = e, e.K } }", "for range d.K % 3 { SLIP }",
 	},
 	"DETOUR": {"{}", "{}", "if d.L != nil && d.R != nil { SLIP }", "if d.K%4 == 0 { SLIP }", "if d.K%4 == 0 { SLIP; SLIP }"},
 }
