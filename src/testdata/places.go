@@ -240,3 +240,14 @@ func (t Tree) PassesThePreviousOnes() Tree {
 	}
 	return c
 }
+
+func (t Tree) withoutKidsIDs(id int) Tree {
+	c := Tree{ID: id}
+	for _, kid := range t.Kids {
+		c.Kids = append(c.Kids, kid.withoutKidsIDs(0))
+	}
+	return c
+}
+
+// want: .Kids[].ID unknown
+func (t Tree) PassesZero() Tree { return t.withoutKidsIDs(t.ID) }
