@@ -61,7 +61,7 @@ var rules = map[string][]string{
 		"d.SIDE.COPIER().COPIER()", "d.COPIER().SIDE", "d.SIDE.ring()", "ringTYPE(d.SIDE.K, d.SIDE.P)", "d.SIDE", "c.SIDE", "c", "nil",
 		"d.SIDE.numbered(NUMBER)", "d.SIDE.numbered(NUMBER)",
 	},
-	"NUMBER": {"d.K", "d.SIDE.K", "d.SIDE.numbered(NUMBER).K"},
+	"NUMBER": {"d.K", "d.SIDE.K", "d.SIDE.numbered(NUMBER).K", "0", "new(TYPE).K", "d.SIDE.COPIER().SIDE.K"},
 	"SLIP": {
 		"c.SIDE = TREE", "c.SIDE = TREE", "return TREE", "*c = *d.SIDE.COPIER()", "c.K = d.SIDE.COPIER().K", "c.P = d.SIDE.COPIER().SIDE.P",
 		"c.SIDE.SIDE = TREE", "c.SIDE.P = d.SIDE.P", "c.SIDE.K = d.SIDE.K", "c.L, c.R = c.R, c.L",
