@@ -41,7 +41,8 @@ fn Follower.delegate(edit self, site: Site, id: FunctionId, arguments: [Value]) 
   number = @object_id(site).site
   keeps_shape =
     may_stand_for(package, result.type_id, function.parameters[copier.parameter].type_id)
-  scalars = traced_scalars(arguments, copier)
+  doubt = Doubt { position: @here, reason: "what's passed to {function.name}" }
+  scalars = traced_scalars(arguments, copier, doubt)
   calls = origins.map(origin => Delegation { site: number, copier, origin, keeps_shape, scalars })
   nil = Value.of_all(arguments[copier.parameter].sources.keys().filter(each => each is :zero(_)))
   delegated = Value.of_all(calls.map(call => :delegated(call, [])))
@@ -54,17 +55,17 @@ fn Follower.delegate(edit self, site: Site, id: FunctionId, arguments: [Value]) 
   pointer.either(if_nil).either(nil)
 }
 
-// The sources of a copier's other arguments that may be fields of the original, by parameter. Each
-// is listed once, or the list would keep growing in a loop that passes on part of the last result.
-fn traced_scalars(arguments: [Value], copier: Copier) -> List<(Size, Source)> {
+// The sources of a copier's other arguments, by parameter, apart from those that count as computed.
+// Each is listed once, or the list would keep growing in a loop that passes on the last result.
+fn traced_scalars(arguments: [Value], copier: Copier, doubt: Doubt) -> List<(Size, Source)> {
   var traced = List<(Size, Source)>()
   for at, argument in arguments {
     if at == copier.parameter { continue }
     for source in argument.sources {
       match source {
         :original(_) | :argument(_) => traced.push_unique((at, source))
-        :delegated(call, route) => traced.push_unique((at, :original(call.origin + route)))
-        else => {}
+        :computed | :count(_) | :position(_, _) | :foreign(_) => {}
+        else => traced.push_unique((at, :unknown(doubt)))
       }
     }
   }

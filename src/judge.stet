@@ -17,6 +17,7 @@ pub data Spot {
   route: Route = [],  // in the copy
   given: Route = [],  // in the original, to what was passed to the function that fills the spot
   scalars: List<(Size, Route)> = [],  // the same for its other parameters, by their positions
+  doubts: List<(Size, Doubt)> = [],  // those of them that may be given something empty or unknown
   holders: List<Frozen<Holder>> = [],  // what it's inside, from the function's result on
   matching: Matching = :exactly,
   is_frozen: Bool = false,  // It's inside a value whose type is declared unchanging.
@@ -75,6 +76,7 @@ pub fn judge(package: Package, heap: Heap, spot: Spot, value: Value, sources: [S
   claim every source in sources {
     match source {
       :unknown(_) => is_shared_or_unknown
+      :argument(at) => if spot.doubts.any(each => each.0 == at) { is_shared_or_unknown }
       :foreign(_) => may_be_shared or is_shared_or_unknown
       :delegated(call, route) => if heap.spoiled.has(call.site) or route.has(:somewhere) {
         is_shared_or_unknown
@@ -194,7 +196,7 @@ fn judge_source(
     :address(address) | :list(address, _) if heap.is_inside_delegated(address) =>
       found(:unknown, "it points into another function's result")
     :foreign(doubt) if if_assigned != :fresh => doubted(doubt)
-    :unknown(doubt) => doubted(doubt)
+    :unknown(_) | :argument(_) if spot.doubt_about(source) is some(doubt) => doubted(doubt)
     else => if leak is some(Leak { doubt, .. }) { doubted(doubt) } else { found(:fresh) }
   }
 }

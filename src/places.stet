@@ -21,13 +21,22 @@ fn Spot.starts_anew_in(self, call: Delegation) -> Bool {
 
 // The spot as a delegated call's copier sees it. `route` is from the call's result.
 pub fn Spot.in_copier(self, package: Package, call: Delegation, route: Route) -> Spot {
+  doubts = call.scalars.filter_map(((at, source)) => (at, try @doubt_about(source)))
   if not @starts_anew_in(call) {
-    return Spot { ..self, given: @given + call.origin, scalars: @scalars_for(call) }
+    return Spot { ..self, given: @given + call.origin, scalars: @scalars_for(call), doubts }
   }
 
   parameter = package.functions[call.copier.function].parameters[call.copier.parameter]
   root = package.types[follow.without_pointer(package, parameter.type_id)].name
-  Spot { ..self, root, route, given: [], scalars: [] }
+  Spot { ..self, root, route, given: [], scalars: [], doubts }
+}
+
+fn Spot.doubt_about(self, source: Source) -> Doubt? {
+  match source {
+    :unknown(doubt) => doubt
+    :argument(parameter) => (try @doubts.first_where(each => each.0 == parameter)).1
+    else => none
+  }
 }
 
 fn Spot.scalars_for(self, call: Delegation) -> List<(Size, Route)> {

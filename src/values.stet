@@ -33,7 +33,7 @@ pub data Delegation {
   copier: Copier,
   origin: Route,
   keeps_shape: Bool,  // It doesn't if it takes a node, say, and returns a list of its children.
-  scalars: List<(Size, Source)>,  // what its other parameters may have been given of the original's
+  scalars: List<(Size, Source)>,  // what its other parameters may be given, unless it's computed
 }
 
 // The length of a slice.
