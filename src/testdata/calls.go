@@ -108,3 +108,19 @@ func (n *Node) cloneWith(seen map[*Node]*Node) *Node {
 
 // want: unknown
 func (n *Node) Remembering() *Node { return n.cloneWith(map[*Node]*Node{}) }
+
+// want: unknown
+func (s *Style) IntoTheCallers(out *Style) *Style { *out = *s; return out }
+
+// want: .Fonts unknown
+func (s *Style) FromTheLast(last *Style) *Style { return &Style{last.Fonts} }
+
+type Options struct{ Title string }
+
+type Draft struct {
+	Title string
+	Tags  []string
+}
+
+// want: nothing
+func (d Draft) Renamed(o Options) Draft { return Draft{o.Title, cloneStrings(d.Tags)} }
