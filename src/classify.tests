@@ -136,3 +136,27 @@ test "a check ends, however many ways there are to go down a recursive type" {
 
   expect faults.map(as_listed) == [".Root shared"]
 }
+
+// A parameter's type, and a place inside the parameter `p` that holds a list.
+const parameters: List<(Text, Text)> = [
+  ("[]int", "p"),
+  ("...int", "p"),
+  ("*[]int", "*p"),
+  ("Doc", "p.Runs"),
+  ("*Doc", "p.Runs"),
+  ("[]Doc", "p[0].Runs"),
+  ("[1]Doc", "p[0].Runs"),
+  ("map[int][]int", "p[0]"),
+  ("any", "p.(*Doc).Runs"),
+]
+
+test "no list that comes by way of a parameter is fresh, since it may be the original's" {
+  (type_name, place) = each(parameters)
+  before = each("", "{place} = d.Runs")
+  faults = faults_of("""
+    type Doc struct\{ Runs []int }
+    func (d *Doc) Clone(p {type_name}) *Doc \{ {before}; return &Doc\{{place}} }
+    """)
+
+  expect faults is [Finding { field: ".Runs", verdict: :shared | :unknown, .. }]
+}
