@@ -30,8 +30,14 @@ type Follower {
 pub fn outcome_of(package: Package, copier: Copier) -> Outcome {
   function = package.functions[copier.function]
   var follower = Follower { package, here: function.position }
-  var arguments = List.filled_by(function.parameters.size, at => Value.of(:argument(at)))
-  arguments[copier.parameter] = Value.of(:original([]))
+  arguments = List.filled_by(function.parameters.size, at => {
+    type_id = function.parameters[at].type_id
+    if at == copier.parameter { return Value.of(:original([])) }
+    if package.types[type_id].shape is :scalar { return Value.of(:argument(at)) }
+    reason = "what's passed to {function.name}"
+    from_caller(package, type_id, Doubt { position: function.position, reason })
+  })
+
   result = follower.enter(copier.function, arguments)
 
   // A function that always panics makes no copy to find fault with, but that isn't a pass.
@@ -42,6 +48,20 @@ pub fn outcome_of(package: Package, copier: Copier) -> Outcome {
 
   follower.state.heap.sweep(0, result, function.position)
   Outcome { result, heap: follower.state.heap }
+}
+
+// What a method's caller passes may be, or lead to, a part of the original.
+fn from_caller(package: Package, type_id: TypeId, doubt: Doubt) -> Value {
+  var value = Value.of(:foreign(doubt))
+  match package.types[type_id].shape {
+    :record(fields) => for field in fields {
+      value.parts[:field(field.name)] = from_caller(package, field.type_id, doubt)
+    }
+    :array(item, _) => value.parts[:items] = from_caller(package, item, doubt)
+    else => {}
+  }
+
+  value
 }
 
 // A function's sites make different objects for each chain of calls that reaches it.
