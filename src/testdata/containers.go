@@ -154,3 +154,18 @@ func (p *Page) CutAndGivenBack() *Page {
 	p.Paras = rebuilt(p.Paras)
 	return &Page{p.Paras[1:]}
 }
+
+func fill(to, from []string) { to = append(to, from...) }
+
+// The array is filled, but the copy's slice of it is still empty.
+//
+// want: .Tags unknown, .Body unknown
+func (n Notes) DropsWhatAppendReturns() Notes {
+	body := make([]byte, 0, len(n.Body))
+	c := Notes{make([]string, 0, len(n.Tags)), body}
+	fill(c.Tags, n.Tags)
+	for _, b := range n.Body {
+		body = append(body, b)
+	}
+	return c
+}
