@@ -2,7 +2,8 @@
 
 // Prints a package whose Clone methods are random statements, which tangle a few variables with
 // aliases, reslices, branches and early exits. The first argument is the seed. If the second is
-// "recursive", they're trees' copiers, which call each other and take one another's results apart.
+// "recursive", they're trees' copiers, which call each other and take one another's results apart. If
+// it's "gathered", they only build one list, so that a slip isn't hidden by other faults.
 package main
 
 import (
@@ -53,6 +54,14 @@ var rules = map[string][]string{
 		"c.M = map[string]*int{}; for k, p = range d.M { c.M[k] = p }", "c.N = d.N.Clone()", "c.A = make([]*int, len(d.A))",
 	},
 
+	// These gather one list.
+	"OWN":     {"c.A", "c.A", "x"},
+	"EMPTY":   {"nil", "[]*int{}", "make([]*int, 0, len(d.A))", "d.A[:0:0]"},
+	"PREPARE": {"{}", "OWN = EMPTY", "x = EMPTY; c.A = x"},
+	"ADD":     {"c.A = append(c.A, fresh(p))", "OWN = append(OWN, fresh(p))", "OWN = with(OWN, fresh(p))", "with(OWN, fresh(p))", "FINISH; ADD"},
+	"GATHER":  {"for _, p = range d.A { ADD }", "for _, p = range d.A { if p != nil { ADD } }", "OWN = append(OWN, deep(d.A)...)"},
+	"FINISH":  {"{}", "{}", "c.A = x"},
+
 	// The rest are for trees.
 	"SIDE":   {"L", "R"},
 	"COPIER": {"Clone", "helper"},
@@ -75,6 +84,7 @@ var sample int
 var unchanging []string
 func fresh(p *int) *int { if p == nil { return nil }; n := *p; return &n }
 func pick(a, b *int) *int { if a != nil { return a }; return b }
+func with(list []*int, p *int) []*int { return append(list, p) }
 func deep(list []*int) (c []*int) { for _, p := range list { c = append(c, fresh(p)) }; return c }
 
 // A loop that doesn't end, or keeps doubling a list, is stopped by a panic.
@@ -97,6 +107,19 @@ func (d *TYPE) Clone() *TYPE {
 	MAYBE
 	LOOP
 	MAYBE
+	return c
+}
+`
+
+const gatherer = `
+type TYPE struct { K int; A []*int }
+func (d *TYPE) Clone() *TYPE {
+	var (p *int; x []*int)
+	_, _ = p, x
+	c := &TYPE{K: d.K}
+	PREPARE
+	GATHER
+	FINISH
 	return c
 }
 `
@@ -141,10 +164,7 @@ func main() {
 	seed, _ := strconv.Atoi(os.Args[1])
 	random = rand.New(rand.NewSource(int64(seed)))
 	fmt.Println("package main", helpers)
-	template := subject
-	if os.Args[2] == "recursive" {
-		template = tree
-	}
+	template := map[string]string{"tangled": subject, "gathered": gatherer, "recursive": tree}[os.Args[2]]
 	var subjects []string
 	for number := range methods {
 		name := fmt.Sprint("T", number)
