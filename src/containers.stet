@@ -227,7 +227,39 @@ pub fn Heap.append(edit self, list: Value, more: Value, spare: ObjectId, here: P
 
   items = @items_of(more)
   added = as_extent(@length_of(more))
+  if added != :fixed(0) { @outgrow(list) }
   Value.of_all(list.sources.map(source => @append_items(source, items, added, spare, here)))
+}
+
+// Only what `append` returns has the new items. Wherever else the slice is kept, it's now just a
+// part of its array.
+fn Heap.outgrow(edit self, list: Value) {
+  for source in list.sources {
+    :list(grown, before) = source else continue
+
+    // A list that a loop is building stands for those that an outer loop has finished too. They're
+    // kept in items, or in objects that are themselves many.
+    spares_finished = grown.object.is_many and before != :fixed(0)
+    for id, edit object in @objects {
+      if spares_finished and id.is_many { continue }
+      cut_short(edit object.content, grown.object, before, spares_finished)
+    }
+  }
+}
+
+fn cut_short(edit value: Value, array: ObjectId, length: Extent, spares_items: Bool) {
+  if value.sources.any(source => object_of(source) == array) {
+    value.sources = Set.of(value.sources.map(source => match source {
+      :list(address, extent) if address.object == array and extent == length =>
+        :list(address, :part)
+      else => source
+    }))
+  }
+
+  for part, edit content in value.parts {
+    if spares_items and part is :items | :done(_) { continue }
+    cut_short(edit content, array, length, spares_items)
+  }
 }
 
 fn Heap.append_items(
