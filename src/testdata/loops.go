@@ -268,3 +268,39 @@ func (l *Link) Iterated() *Link {
 	}
 	return head
 }
+
+// want: [] unknown
+func (l Lines) AppendsToTheWrongList() (c Lines) {
+	var none Lines
+	for _, line := range l {
+		c = append(none, line)
+	}
+	return c
+}
+
+// Every pointer is to the one variable, which ends up as the last paragraph.
+//
+// want: .Paras[].Text unknown, .Paras[].Runs[] unknown
+func (d Doc) OneVariable() (c Doc) {
+	var q Para
+	for _, p := range d.Paras {
+		q = Para{p.Text, append([]int(nil), p.Runs...)}
+		c.Paras = append(c.Paras, &q)
+	}
+	return c
+}
+
+// want: nothing
+func (d Doc) ReusedVariables() (c Doc) {
+	var p, q *Para
+	var runs []int
+	for _, p = range d.Paras {
+		runs = nil
+		for _, run := range p.Runs {
+			runs = append(runs, run)
+		}
+		q = &Para{p.Text, runs}
+		c.Paras = append(c.Paras, q)
+	}
+	return c
+}
