@@ -58,9 +58,13 @@ var rules = map[string][]string{
 	"OWN":     {"c.A", "c.A", "x"},
 	"EMPTY":   {"nil", "[]*int{}", "make([]*int, 0, len(d.A))", "d.A[:0:0]"},
 	"PREPARE": {"{}", "OWN = EMPTY", "x = EMPTY; c.A = x"},
-	"ADD":     {"c.A = append(c.A, fresh(p))", "OWN = append(OWN, fresh(p))", "OWN = with(OWN, fresh(p))", "with(OWN, fresh(p))", "FINISH; ADD"},
 	"GATHER":  {"for _, p = range d.A { ADD }", "for _, p = range d.A { if p != nil { ADD } }", "OWN = append(OWN, deep(d.A)...)"},
 	"FINISH":  {"{}", "{}", "c.A = x"},
+	"ADD": {
+		"c.A = append(c.A, fresh(p))", "OWN = append(OWN, fresh(p))", "OWN = with(OWN, fresh(p))", "with(OWN, fresh(p))", "FINISH; ADD",
+		"OWN = []*int{fresh(p)}", "if *p%2 == 0 { PREPARE }; ADD", "n = *p; OWN = append(OWN, &n)", "r[0] = *p; OWN = append(OWN, &r[0])",
+		"for j := range r { r[j] = *p }; for j := range r { OWN = append(OWN, &r[j]) }",
+	},
 
 	// The rest are for trees.
 	"SIDE":   {"L", "R"},
@@ -114,8 +118,8 @@ func (d *TYPE) Clone() *TYPE {
 const gatherer = `
 type TYPE struct { K int; A []*int }
 func (d *TYPE) Clone() *TYPE {
-	var (p *int; x []*int)
-	_, _ = p, x
+	var (p *int; x []*int; n int; r [1]int)
+	_, _, _, _ = p, x, n, r
 	c := &TYPE{K: d.K}
 	PREPARE
 	GATHER
