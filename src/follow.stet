@@ -25,6 +25,9 @@ type Follower {
   tangled: Set<FunctionId> = Set(),   // those whose recursive calls couldn't be delegated
   frame: Int = -1,                    // the number of the call that's being followed
   numbers: Set<(Int, Site)> = Set(),  // A site's number in a frame is its position here.
+
+  // the variables and fields in which a loop writes over what it got from earlier items
+  overwritten: Set<(LoopId, Address)> = Set(),
 }
 
 pub fn outcome_of(package: Package, copier: Copier) -> Outcome {
@@ -103,6 +106,7 @@ fn Follower.run(edit self, statement: Statement) {
       var values = @values(exprs)
       for at, pointer in pointers {
         values[at].limit_origins()
+        @note_overwriting(pointer, values[at])
         @state.heap.store(pointer, values[at], statement.position)
         @state.forget_facts(pointer)
       }

@@ -40,6 +40,7 @@ fn Follower.run_passes(edit self, each: Loop, loop_id: LoopId, extent: Extent) -
     @run_all(each.body)
     if @state.is_reached {
       if @extent_of(each.kind) != extent and each.kind is :counted(_, _) { is_complete = false }
+      @doubt_overwritten(loop_id, older)
       @state.advance(loop_id, if pass == 1 { :first_iteration_ended } else { :iteration_ended })
       @state.heap.age(older, @here)
     }
@@ -84,6 +85,54 @@ fn Follower.begin_iteration(edit self, kind: LoopKind, loop_id: LoopId, extent: 
       keys = heap.entry_pointer(@opened(map), :key(:unsure))
       _ = @declare(key, @state.heap.load(keys))
     }
+  }
+}
+
+// `value` is about to be stored through the pointer.
+fn Follower.note_overwriting(edit self, pointer: Value, value: Value) {
+  for source in pointer.sources {
+    :address(address) = source else continue
+    if address.object.is_many or routes.is_partial(address.route) { continue }
+    had = @state.loops_behind(@state.heap.load(Value.of(source)))
+    if had.is_empty() { continue }
+
+    end = address.route.find_where(step => step is not :field(_)) else address.route.size
+    field = Address { object: address.object, route: address.route[..end] }
+    for loop_id in had.difference(@state.loops_behind(value)) {
+      if not routes.has_index(address.route, :current(loop_id)) {
+        @overwritten.add((loop_id, field))
+      }
+    }
+  }
+}
+
+// The loops whose earlier items a value has something of.
+fn State.loops_behind(self, value: Value) -> Set<LoopId> {
+  var loops = Set<LoopId>()
+  for source in @heap.sources_within(value) {
+    origin = source.origin() else continue
+    for step in origin {
+      if step is :item(:earlier(loop_id)) | :key(:earlier(loop_id)) { loops.add(loop_id) }
+    }
+  }
+
+  loops
+}
+
+// What an iteration leaves in such a place mustn't come to stand for all of the items. Only the
+// first `older` objects are the same ones in each iteration.
+fn Follower.doubt_overwritten(edit self, loop_id: LoopId, older: Size) {
+  for (owner, address) in @overwritten {
+    at = @state.heap.objects.position(address.object) else continue
+    if owner != loop_id or at >= older { continue }
+    edit content = @state.heap.objects[address.object].content
+    latest = content.at(address.route).map_sources(source => {
+      source
+        .map_routes(route => route_after(route, loop_id, :abandoned))
+        .map_address(inner => Address { ..inner, is_picked: true })
+    })
+
+    content.write(address.route, latest, :surely, @here)
   }
 }
 
