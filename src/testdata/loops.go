@@ -304,3 +304,26 @@ func (d Doc) ReusedVariables() (c Doc) {
 	}
 	return c
 }
+
+// want: [] omitted
+func (l Lines) DropsRepeats() (c Lines) {
+	previous := ""
+	for _, line := range l {
+		if len(c) == 0 || line != previous {
+			c = append(c, line)
+		}
+		previous = line
+	}
+	return c
+}
+
+// want: [] omitted
+func (l Lines) DropsBlanksAfterAHeading() Lines {
+	c := Lines{"Copy"}
+	for _, line := range l {
+		if line != "" {
+			c = append(c, line)
+		}
+	}
+	return c
+}
