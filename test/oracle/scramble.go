@@ -59,11 +59,13 @@ var rules = map[string][]string{
 	"EMPTY":   {"nil", "[]*int{}", "make([]*int, 0, len(d.A))", "d.A[:0:0]"},
 	"PREPARE": {"{}", "OWN = EMPTY", "x = EMPTY; c.A = x"},
 	"GATHER":  {"for _, p = range d.A { ADD }", "for _, p = range d.A { if p != nil { ADD } }", "OWN = append(OWN, deep(d.A)...)"},
+	"FIRST":   {"len(OWN) == 0", "OWN == nil", "n == 0"},
 	"FINISH":  {"{}", "{}", "c.A = x"},
 	"ADD": {
 		"c.A = append(c.A, fresh(p))", "OWN = append(OWN, fresh(p))", "OWN = with(OWN, fresh(p))", "with(OWN, fresh(p))", "FINISH; ADD",
 		"OWN = []*int{fresh(p)}", "if *p%2 == 0 { PREPARE }; ADD", "n = *p; OWN = append(OWN, &n)", "r[0] = *p; OWN = append(OWN, &r[0])",
 		"for j := range r { r[j] = *p }; for j := range r { OWN = append(OWN, &r[j]) }",
+		"if FIRST { ADD }", "if FIRST || *p%2 == 0 { ADD }", "if FIRST || *p%2 == 0 { c.A = append(c.A, fresh(p)) }; n = 1",
 	},
 
 	// The rest are for trees.
