@@ -7,7 +7,7 @@ import ./go_source {
   Site, Statement, TypeId,
 }
 import ./heap { Heap, Leak, Object, field_pointer }
-import ./routes { LoopId, Route }
+import ./routes { Index, LoopId, Route }
 import ./values {
   Address, Copier, Delegation, Extent, ObjectId, Progress, Source, Value, any_of, index_after,
 }
@@ -28,6 +28,9 @@ type Follower {
 
   // the variables and fields in which a loop writes over what it got from earlier items
   overwritten: Set<(LoopId, Address)> = Set(),
+
+  // the arrays that the innermost loop appends single items to, and which items those are made from
+  gathered: Set<(Index, ObjectId)> = Set(),
 }
 
 pub fn outcome_of(package: Package, copier: Copier) -> Outcome {
@@ -205,7 +208,9 @@ fn Follower.value(edit self, expr: Expr) -> Value {
     :append(site, list, more) => {
       (before, added) = (@opened(list), @opened(more))
       spare = @object_id(site)
-      @state.heap.append(before, added, spare, @here)
+      longer = @state.heap.append(before, added, spare, @here)
+      @note_gathering(longer, added)
+      longer
     }
     :copy_items(to, from) => {
       (target, source) = (@opened(to), @opened(from))

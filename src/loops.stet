@@ -16,7 +16,9 @@ fn Follower.run_loop(edit self, each: Loop) {
 
   outer_jumps = replace(edit @jumps, Map())
   loop_id = @object_id(each.site).site
+  outer_gathered = replace(edit @gathered, Set())
   is_complete = @run_passes(each, loop_id, extent)
+  @gathered = outer_gathered
   @state.advance(loop_id, if is_complete { :completed } else { :abandoned })
   if each.kind is :endless { @state.is_reached = false }
   @state.join(skipped)
@@ -37,6 +39,7 @@ fn Follower.run_passes(edit self, each: Loop, loop_id: LoopId, extent: Extent) -
     pass += 1
     before = copy @state
     @begin_iteration(each.kind, loop_id, extent)
+    @await_items(loop_id)
     @run_all(each.body)
     if @state.is_reached {
       if @extent_of(each.kind) != extent and each.kind is :counted(_, _) { is_complete = false }
@@ -93,30 +96,14 @@ fn Follower.note_overwriting(edit self, pointer: Value, value: Value) {
   for source in pointer.sources {
     :address(address) = source else continue
     if address.object.is_many or routes.is_partial(address.route) { continue }
-    had = @state.loops_behind(@state.heap.load(Value.of(source)))
-    if had.is_empty() { continue }
-
-    end = address.route.find_where(step => step is not :field(_)) else address.route.size
-    field = Address { object: address.object, route: address.route[..end] }
-    for loop_id in had.difference(@state.loops_behind(value)) {
-      if not routes.has_index(address.route, :current(loop_id)) {
-        @overwritten.add((loop_id, field))
-      }
+    for index in @state.indexes_behind(@state.heap.load(Value.of(source))) {
+      :earlier(loop_id) = index else continue
+      if routes.has_index(address.route, :current(loop_id)) { continue }
+      if @state.indexes_behind(value).has(index) { continue }
+      end = address.route.find_where(step => step is not :field(_)) else address.route.size
+      @overwritten.add((loop_id, Address { object: address.object, route: address.route[..end] }))
     }
   }
-}
-
-// The loops whose earlier items a value has something of.
-fn State.loops_behind(self, value: Value) -> Set<LoopId> {
-  var loops = Set<LoopId>()
-  for source in @heap.sources_within(value) {
-    origin = source.origin() else continue
-    for step in origin {
-      if step is :item(:earlier(loop_id)) | :key(:earlier(loop_id)) { loops.add(loop_id) }
-    }
-  }
-
-  loops
 }
 
 // What an iteration leaves in such a place mustn't come to stand for all of the items. Only the
@@ -134,6 +121,30 @@ fn Follower.doubt_overwritten(edit self, loop_id: LoopId, older: Size) {
 
     content.write(address.route, latest, :surely, @here)
   }
+}
+
+// `added` has just been appended, to make `list`.
+fn Follower.note_gathering(edit self, list: Value, added: Value) {
+  if heap.as_extent(@state.heap.length_of(added)) is not :fixed(_) { return }
+  for index in @state.indexes_behind(added) {
+    for array in list.sources.filter_map(heap.object_of) { @gathered.add((index, array)) }
+  }
+}
+
+// However many items such an array has, it lacks this iteration's until that's appended.
+fn Follower.await_items(edit self, loop_id: LoopId) {
+  for (index, made) in @gathered {
+    if index != :current(loop_id) { continue }
+    array = if @state.heap.objects.has(made) { made } else { ObjectId { ..made, is_many: true } }
+    edit object = @state.heap.objects.get(array) else continue
+    object.content.parts[:items] = object.content.part(:items).either(Value.of(:absent([])))
+  }
+}
+
+// Which items of the original's containers a value has something of.
+fn State.indexes_behind(self, value: Value) -> Set<Index> {
+  steps = @heap.sources_within(value).flat_map(source => source.origin() else [])
+  Set.of(steps.filter_map(step => if step is :item(index) | :key(index) { index } else { none }))
 }
 
 // What was said of the current item now applies to an earlier one, or to all of them.

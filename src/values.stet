@@ -48,7 +48,7 @@ pub fn Extent.is_sure(self) -> Bool { self is :fixed(_) | :of_original(_) }
 // One thing that a value may be.
 pub type Source =
   | zero(known: List<Fact>)       // nil or empty, on paths where all of these facts hold
-  | absent(known: List<Fact>)     // the items of a container that has none, on such paths
+  | absent(known: List<Fact>)     // items that a container lacks, on such paths
   | computed                      // a number, a bool or a string that was worked out
   | argument(Size)                // one that the copier's caller passed in that parameter
   | count(Extent)                 // a number that may be a length
