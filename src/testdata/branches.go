@@ -124,3 +124,66 @@ func (d *Doc) FallsThrough() *Doc {
 	}
 	return &Doc{}
 }
+
+type Run struct {
+	Marks []int
+	Next  *Run
+}
+
+func (r *Run) next() *Run { return r.Next }
+
+func (r *Run) dup() *Run {
+	if r == nil {
+		return nil
+	}
+	c := &Run{Marks: append([]int(nil), r.Marks...)}
+	if next := r.Next.dup(); next != nil {
+		c.Next = next
+	}
+	return c
+}
+
+type Line struct{ First *Run }
+
+// want: .First.Marks shared, .First.Next shared
+func (l Line) TestsAGetter() Line {
+	if l.First.next() == nil {
+		only := *l.First
+		return Line{&only}
+	}
+	return Line{l.First.dup()}
+}
+
+// want: nothing
+func (l Line) TestsACopy() (c Line) {
+	if first := l.First.dup(); first != nil {
+		c.First = first
+	}
+	return c
+}
+
+// want: .Marks shared
+func (r *Run) TestsAnEmptySlice() *Run {
+	c := r.dup()
+	if r.Marks[:0:0] != nil {
+		c.Marks = r.Marks
+	}
+	return c
+}
+
+type Format struct {
+	IsBold *bool
+	Extra  any
+}
+
+// want: .IsBold omitted, .Extra omitted
+func (f Format) TestsWhatIsInside() (c Format) {
+	if f.IsBold != nil && *f.IsBold {
+		isBold := *f.IsBold
+		c.IsBold = &isBold
+	}
+	if run, _ := f.Extra.(*Run); run != nil {
+		c.Extra = run.dup()
+	}
+	return c
+}
