@@ -160,3 +160,63 @@ test "no list that comes by way of a parameter is fresh, since it may be the ori
 
   expect faults is [Finding { field: ".Runs", verdict: :shared | :unknown, .. }]
 }
+
+// A Clone that runs `otherwise` if the condition holds, and else makes a right copy.
+fn copying_unless(condition: Str, otherwise: Str) -> Text {
+  """
+    type Node struct\{ ID int; Next *Node }
+    type Mark interface\{ twin() Mark }
+    type Flag bool
+    type Doc struct\{ Node *Node; Size *int; Runs *[]int; Mark Mark; Tags []int }
+    func (d Doc) Clone() (c Doc) \{
+      c = Doc\{Node: d.Node.dup(), Tags: append(d.Tags[:0:0], d.Tags...)}
+      if d.Size != nil \{ n := *d.Size; c.Size = &n }
+      if d.Runs != nil \{ l := append([]int(nil), *d.Runs...); c.Runs = &l }
+      if d.Mark != nil \{ c.Mark = d.Mark.twin() }
+      if {condition} \{ {otherwise} }
+      return c
+    }
+    func (f Flag) twin() Mark \{ return f }
+    func (n *Node) twin() Mark \{ return n.dup() }
+    func (n *Node) dup() *Node \{ if n == nil \{ return nil }; return &Node\{n.ID, n.Next.dup()} }
+    func (n *Node) next() *Node \{ return n.Next }
+    func (n *Node) rest() *Node \{ return n.Next.dup() }
+    func (n *Node) live() *Node \{ if n.ID < 0 \{ return nil }; return n.dup() }
+    func (n *Node) last() *Node \{ if l := n.Next.last(); l != nil \{ return l }; return n.live() }
+    """
+}
+
+// A field, and a condition that may hold though the original has something there.
+const misleading_tests: List<(Text, Text)> = [
+  ("Node", "d.Node.ID == 0"),
+  ("Node", "d.Node.next() == nil"),
+  ("Node", "d.Node.rest() == nil"),
+  ("Node", "d.Node.live() == nil"),
+  ("Node", "d.Node.last() == nil"),
+  ("Tags", "d.Tags[:0:0] != nil"),
+  ("Tags", "len(d.Tags[1:]) == 0"),
+  ("Size", "*d.Size == 0"),
+  ("Runs", "*d.Runs == nil"),
+  ("Runs", "len(*d.Runs) == 0"),
+  ("Mark", "_, ok := d.Mark.(*Node); !ok"),
+  ("Mark", "n, _ := d.Mark.(*Node); n == nil"),
+  ("Mark", "n, ok := d.Mark.(*Node); n == nil && !ok"),
+  ("Mark", "f, _ := d.Mark.(Flag); !f"),
+]
+
+test "no test excuses a field that may have something in it" {
+  (field, condition) = each(misleading_tests)
+  (value, verdict) = each(("nil", "omitted"), ("d.{field}", "shared"))
+  faults = faults_of(copying_unless(condition, "c.{field} = {value}"))
+  expect faults.map(as_listed) == [".{field} {verdict}"]
+}
+
+test "a field that's found to be nil may be left empty" {
+  (field, condition) = each(
+    ("Node", "d.Node.dup() == nil"),
+    ("Size", "d.Size == nil"),
+    ("Mark", "n, ok := d.Mark.(*Node); ok && n == nil"),
+  )
+
+  expect faults_of(copying_unless(condition, "c.{field} = nil")) == []
+}
