@@ -72,7 +72,9 @@ fn Follower.split_at_zero(edit self, value: Value) -> State {
   if value.sources.all(source => source is :zero(_)) { otherwise.is_reached = false }
   match value.sources.keys().filter(may_be_zero) {
     [] => @state.is_reached = false
-    [only] => @state.facts = facts.both(@state.facts, facts_if_zero(only))
+    [only] => if @copiers_behind(value).all(copier => @is_nil_only_for_nil(copier)) {
+      @state.facts = facts.both(@state.facts, facts_if_zero(only))
+    }
     else => {}
   }
 

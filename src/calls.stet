@@ -55,6 +55,31 @@ fn Follower.delegate(edit self, site: Site, id: FunctionId, arguments: [Value]) 
   pointer.either(if_nil).either(nil)
 }
 
+// The copiers whose results a pointer may be.
+fn Follower.copiers_behind(self, pointer: Value) -> List<Copier> {
+  pointer.sources.filter_map(heap.object_of)
+    .flat_map(id => @state.heap.objects[id].delegated.sources.keys())
+    .filter_map(source => if source is :delegated(call, _) { call.copier } else { none })
+}
+
+// Whether a nil result shows that a copier was given nothing, as a getter's doesn't. Its recursive
+// calls are assumed to pass while it's looked at.
+fn Follower.is_nil_only_for_nil(edit self, copier: Copier) -> Bool {
+  if @nil_answers.get(copier) is some(answer) { return answer }
+  var inner = Follower { package: @package, here: copy @here, nil_answers: @nil_answers }
+  inner.nil_answers[copier] = true
+  passes = inner.outcome(copier).result.sources.all(source => {
+    not may_be_zero(source) or facts_if_zero(source).any(fact => fact.route.is_empty())
+  })
+
+  for other, answer in inner.nil_answers {
+    if passes or not answer { @nil_answers[other] = answer }
+  }
+
+  @nil_answers[copier] = passes
+  passes
+}
+
 // The sources of a copier's other arguments, by parameter, apart from those that count as computed.
 // Each is listed once, or the list would keep growing in a loop that passes on the last result.
 fn traced_scalars(arguments: [Value], copier: Copier, doubt: Doubt) -> List<(Size, Source)> {

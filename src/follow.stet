@@ -31,11 +31,17 @@ type Follower {
 
   // the arrays that the innermost loop appends single items to, and which items those are made from
   gathered: Set<(Index, ObjectId)> = Set(),
+  nil_answers: Map<Copier, Bool> = Map(),  // those of is_nil_only_for_nil
 }
 
 pub fn outcome_of(package: Package, copier: Copier) -> Outcome {
+  var follower = Follower { package, here: package.functions[copier.function].position }
+  follower.outcome(copier)
+}
+
+fn Follower.outcome(edit self, copier: Copier) -> Outcome {
+  package = @package
   function = package.functions[copier.function]
-  var follower = Follower { package, here: function.position }
   arguments = List.filled_by(function.parameters.size, at => {
     type_id = function.parameters[at].type_id
     if at == copier.parameter { return Value.of(:original([])) }
@@ -44,16 +50,16 @@ pub fn outcome_of(package: Package, copier: Copier) -> Outcome {
     from_caller(package, type_id, Doubt { position: function.position, reason })
   })
 
-  result = follower.enter(copier.function, arguments)
+  result = @enter(copier.function, arguments)
 
   // A function that always panics makes no copy to find fault with, but that isn't a pass.
-  if not follower.state.is_reached {
+  if not @state.is_reached {
     doubt = Doubt { position: function.position, reason: "a function that never returns" }
     return Outcome { result: Value.of(:unknown(doubt)), heap: Heap {} }
   }
 
-  follower.state.heap.sweep(0, result, function.position)
-  Outcome { result, heap: follower.state.heap }
+  @state.heap.sweep(0, result, function.position)
+  Outcome { result, heap: @state.heap }
 }
 
 // What a method's caller passes may be, or lead to, a part of the original.
