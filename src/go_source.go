@@ -1081,10 +1081,10 @@ func (l *lowerer) reslice(e *ast.SliceExpr) Expr {
 		return lowered
 	}
 
-	// With no capacity, as in s[:0:0], nothing can be reached through the slice.
+	// With no capacity, as in s[:0:0], nothing can be reached through the slice. It may not be nil.
 	limit := l.expr(e.Max)
 	if _, isZero := limit.(ExprZero); isZero {
-		return ExprAfter{lowered, ExprZero{}}
+		return ExprAfter{lowered, ExprList{l.newNumber(), ExprZero{}, nil}}
 	}
 	return ExprAfter{limit, lowered}
 }
