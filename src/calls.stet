@@ -51,7 +51,10 @@ fn Follower.delegate(edit self, site: Site, id: FunctionId, arguments: [Value]) 
   // The caller may set fields of the result, such as a child's pointer to its parent.
   content = Value.of_all(calls.map(call => :delegated(call, [:target])))
   pointer = Value.of(:address(@allocate(site, Object { content, delegated })))
-  if_nil = Value.of_all(origins.map(route => :zero([Fact { route, is_nil: false }])))
+  if_nil = Value.of_all(origins.map(route => :zero([
+    Fact { route, is_nil: false },
+    Fact { route: routes.outline(route), is_nil: false, is_outline: true },  // It may be given *p.
+  ])))
   pointer.either(if_nil).either(nil)
 }
 

@@ -44,7 +44,7 @@ fn outlines(known: [Fact]) -> List<Fact> {
   var outlined = List<Fact>()
   for fact in known {
     outlined.push_unique(Fact {
-      route: routes.outline(fact.route),
+      route: routes.outline(fact.route) + routes.final_targets(fact.route),
       is_nil: false,
       is_outline: true,
     })

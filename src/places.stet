@@ -218,7 +218,12 @@ fn Spot.excuses(self, heap: Heap, value: Value, known: [Fact], place: [Step]) ->
   tail = routes.from_last_field(routes.outline(place))
   known.any(fact => {
     empty = routes.outline(@given) + routes.outline(fact.route)
-    if routes.is_whole(fact.route) or routes.is_within(place, empty) { return true }
+    if routes.is_whole(fact.route) { return true }
+
+    // A pointer to a zero isn't nil.
+    is_behind = routes.final_targets(fact.route).size > routes.final_targets(place).size
+    if is_behind and routes.outline(place).size <= empty.size { return false }
+    if routes.is_within(place, empty) { return true }
     if tail is none or routes.from_last_field(empty) != tail { return false }
 
     // If the value is filled from the namesake too, that's the slip to report.

@@ -59,6 +59,12 @@ pub fn outline(route: [Step]) -> Route {
   map_indexes(route.filter(step => step is not :target | :holding(_)), _ => :all)
 }
 
+// The pointers that a route goes through after the last step of its outline.
+pub fn final_targets(route: [Step]) -> Route {
+  last = route.find_last_where(step => step is not :target | :holding(_)) else -1
+  route[last + 1..].filter(step => step is :target)
+}
+
 // Whether a route leads to the same place as `outer` does, or inside it.
 pub fn is_within(route: [Step], outer: [Step]) -> Bool {
   claim result == place_of(outer).is_prefix_of(place_of(route))

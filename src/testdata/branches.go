@@ -187,3 +187,13 @@ func (f Format) TestsWhatIsInside() (c Format) {
 	}
 	return c
 }
+
+func (r Run) byValue() *Run { return r.dup() }
+
+// want: nothing
+func (l Line) CopiesWhatIsInside() (c Line) {
+	if l.First != nil {
+		c.First = l.First.byValue()
+	}
+	return c
+}
