@@ -332,8 +332,7 @@ func (l *lowerer) statement(s ast.Stmt) []Statement {
 	case *ast.ReturnStmt:
 		return l.returnStatement(s)
 	case *ast.IfStmt:
-		lowered := l.statement(s.Init)
-		return append(lowered, l.at(s, ActionBranch{l.condition(s.Cond), l.statement(s.Body), l.statement(s.Else)}))
+		return l.ifStatement(s)
 	case *ast.BranchStmt:
 		return []Statement{l.at(s, ActionLeave{l.jumpLabel(s)})}
 	case *ast.LabeledStmt:
@@ -342,6 +341,23 @@ func (l *lowerer) statement(s ast.Stmt) []Statement {
 		return l.breakableStatement(s, "")
 	}
 	panic(l.doubt(s, "a defer, go, select or send statement"))
+}
+
+func (l *lowerer) ifStatement(s *ast.IfStmt) []Statement {
+	lowered := l.statement(s.Init)
+	condition, then, otherwise := l.condition(s.Cond), l.statement(s.Body), l.statement(s.Else)
+
+	// A guarded assertion is lowered as if it can't fail, and gets its zero where it may have.
+	if guard, isGuard := l.source.Guards[s]; isGuard {
+		zero := l.assignment(s, PlaceLocal{l.site(guard.Value)}, ExprZero{})
+		failure := l.at(s, ActionBranch{ConditionIsZero{ExprComputed{}}, []Statement{zero}, nil})
+		if guard.IsForFailure {
+			then = slices.Insert(then, 0, failure)
+		} else {
+			otherwise = slices.Insert(otherwise, 0, failure)
+		}
+	}
+	return append(lowered, l.at(s, ActionBranch{condition, then, otherwise}))
 }
 
 func (l *lowerer) breakableStatement(s ast.Stmt, name string) []Statement {
@@ -964,7 +980,7 @@ func (l *lowerer) box(value Expr, t types.Type) Expr {
 func (l *lowerer) assertion(e *ast.TypeAssertExpr, orZero bool) Expr {
 	t := l.typeOf(e.Type)
 	if !types.IsInterface(t) {
-		return ExprUnbox{l.expr(e.X), l.typeID(t), orZero}
+		return ExprUnbox{l.expr(e.X), l.typeID(t), orZero && !l.source.IsGuarded[e]}
 	}
 	if checked.IsInterface(t) && !orZero {
 		return l.expr(e.X)

@@ -7,6 +7,7 @@ pub fn Heap.unbox(self, value: Value, type_id: TypeId, name: Str, or_zero: Bool 
     :boxed(held, address) if held == type_id => @load(Value.of(:address(address)))
     :boxed(_, _) => if or_zero { Value.zero() } else { Value {} }
     :zero(_) => if or_zero { Value.of(source) } else { Value {} }
+    :original(route) if or_zero => Value.of_all([:original(route + [:holding(name)]), :zero([])])
     else => Value.of(source.inner(:holding(name)) else panic("an interface isn't a container"))
   }))
 }

@@ -32,6 +32,8 @@ type Package struct {
 	Positions *token.FileSet
 	Functions []*ast.FuncDecl // in the order of the source
 	Bodies    map[*types.Func]*ast.BlockStmt
+	Guards    map[*ast.IfStmt]Guard
+	IsGuarded map[*ast.TypeAssertExpr]bool
 	immutable map[*types.TypeName]bool
 	concrete  []types.Type
 	pointedTo map[string]bool
@@ -42,6 +44,8 @@ func Load(files []File) (*Package, []string) {
 	p := &Package{
 		Positions: token.NewFileSet(),
 		Bodies:    map[*types.Func]*ast.BlockStmt{},
+		Guards:    map[*ast.IfStmt]Guard{},
+		IsGuarded: map[*ast.TypeAssertExpr]bool{},
 		immutable: map[*types.TypeName]bool{},
 		Info: &types.Info{
 			Types:      map[ast.Expr]types.TypeAndValue{},
@@ -67,6 +71,7 @@ func Load(files []File) (*Package, []string) {
 	}
 
 	for _, tree := range trees {
+		p.findGuards(tree)
 		for _, declaration := range tree.Decls {
 			switch declaration := declaration.(type) {
 			case *ast.FuncDecl:

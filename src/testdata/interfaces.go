@@ -119,3 +119,30 @@ type Drawing struct{ Shape Shape }
 
 // want: .Shape unknown
 func (d Drawing) Promoted() Drawing { return Drawing{d.Shape.Twin()} }
+
+// want: nothing
+func (s Settings) GuardedAssertions() Settings {
+	if text, ok := s.Extra.(string); ok {
+		return Settings{s.Margin, text}
+	}
+	number, ok := s.Extra.(int)
+	if !ok || number < 0 {
+		panic("unexpected")
+	}
+	return Settings{s.Margin, number}
+}
+
+// want: .Extra.(string) omitted
+func (s Settings) IgnoresOk() Settings {
+	text, _ := s.Extra.(string)
+	return Settings{s.Margin, text}
+}
+
+// want: .Extra.(string) omitted
+func (s Settings) OnlyWarns() Settings {
+	text, ok := s.Extra.(string)
+	if !ok {
+		println("unexpected")
+	}
+	return Settings{s.Margin, text}
+}
