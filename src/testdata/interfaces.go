@@ -146,3 +146,18 @@ func (s Settings) OnlyWarns() Settings {
 	}
 	return Settings{s.Margin, text}
 }
+
+type Span interface{ isSpan() }
+
+type Italic struct{ Text string }
+
+type Bold struct {
+	Text   string
+	Weight int
+}
+
+func (*Italic) isSpan() {}
+func (*Bold) isSpan()   {}
+
+// want: unknown
+func (b *Bold) Pasted() Span { return &Italic{b.Text} }
