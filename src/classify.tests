@@ -220,3 +220,22 @@ test "a field that's found to be nil may be left empty" {
 
   expect faults_of(copying_unless(condition, "c.{field} = nil")) == []
 }
+
+test "a method that returns an interface passes only if that holds its own type" {
+  receiver = each("Bold", "*Bold")
+  returned = each("Span", "any")
+  made = each("Bold\{b.Text}", "&Bold\{b.Text}", "Italic\{b.Text}", "&Italic\{b.Text}", "Rule\{}")
+  body = each("return {made}", `if b.Text > "a" ` + "\{ return {made} }; return Bold\{b.Text}")
+  faults = faults_of("""
+    type Span interface\{ isSpan() }
+    type Rule struct\{}
+    type Bold struct\{ Text string }
+    type Italic Bold
+    func (Rule) isSpan() \{}
+    func (Bold) isSpan() \{}
+    func (Italic) isSpan() \{}
+    func (b {receiver}) Clone() {returned} \{ {body} }
+    """)
+
+  expect faults.is_empty() == made.contains("Bold")
+}
