@@ -2,7 +2,7 @@
 part entries, findings, neighbors, visits
 
 import ./follow { Outcome }
-import ./go_source { FunctionId, Package, TypeId }
+import ./go_source { Doubt, FunctionId, Package, TypeId }
 import ./heap { Heap, entry_pointer, object_of }
 import ./judge { Holder, Matching, Spot }
 import ./report { Finding }
@@ -39,7 +39,19 @@ fn Classifier.first_visit(edit self, method: FunctionId, owner: Str) -> Visit {
 
   context = Context { copier: Copier { function: method } }
   spot = Spot { type_id: @package.functions[method].results[0].type_id, root: owner }
-  Visit { spot, value: @result_at(context.copier, []).0, context }
+  var value = @result_at(context.copier, []).0
+
+  // The walk goes by the type that an interface holds, and another needn't have the owner's fields.
+  function = @package.functions[method]
+  own = follow.without_pointer(@package, function.parameters[0].type_id)
+  for source in value.sources.keys() {
+    if source is :boxed(held, _) and follow.without_pointer(@package, held) != own {
+      reason = "a {owner} that's copied as a {@package.types[held].name}"
+      value.sources.add(:unknown(Doubt { position: function.position, reason }))
+    }
+  }
+
+  Visit { spot, value, context }
 }
 
 // What a copier's result has at a route, and what that's inside.
