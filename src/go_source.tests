@@ -42,6 +42,11 @@ test "a method is found by its name, and has to return its own type" {
     == [("A", 4, true), ("B", 6, false)]
 }
 
+test "a method that returns a type parameter doesn't return its own type" {
+  package = load(`type Box[T any] struct{ V T }; func (b Box[T]) Clone() T { return b.V }`)
+  expect package.methods[0].function is none
+}
+
 test "a package that doesn't compile by itself is refused" {
   expect load("type") fails InvalidPackage { .. }
   expect load("var x Missing") fails InvalidPackage { messages: ["doc.go:2:7: undefined: Missing"] }
