@@ -163,8 +163,8 @@ func ReturnsOwnType(method *types.Func) bool {
 		return false
 	}
 	result, owner := results.At(0).Type(), Owner(method)
-	if wanted, isInterface := result.Underlying().(*types.Interface); isInterface {
-		return types.Implements(types.NewPointer(owner), wanted)
+	if IsInterface(result) {
+		return types.AssignableTo(types.NewPointer(owner), result)
 	}
 	return types.Identical(WithoutPointer(result), owner)
 }
