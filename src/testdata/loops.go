@@ -327,3 +327,15 @@ func (l Lines) DropsBlanksAfterAHeading() Lines {
 	}
 	return c
 }
+
+type Counts struct{ Words map[string]int }
+
+// want: .Words[] omitted
+func (n Counts) ReadsTheNilMap() (c Counts) {
+	words := map[string]int{}
+	for word := range n.Words {
+		words[word] = c.Words[word]
+	}
+	c.Words = words
+	return c
+}
