@@ -239,3 +239,27 @@ test "a method that returns an interface passes only if that holds its own type"
 
   expect faults.is_empty() == made.contains("Bold")
 }
+
+test "a field is omitted however the method comes by its zero" {
+  zero = each(
+    "c.Size",
+    "new(Doc).Size",
+    "make([]int, 1)[0]",
+    `[1]Doc{}[0].Size`,
+    `map[int]int{}[0]`,
+    `map[int]Doc{}[0].Size`,
+    "map[int]int(nil)[0]",
+    "map[int]Doc(nil)[0].Size",
+    "map[int][1]int(nil)[0][0]",
+    "map[int]map[int]int(nil)[0][0]",
+    "len(map[int][]int(nil)[0])",
+    `func() (n int) { return }()`,
+  )
+
+  faults = faults_of("""
+    type Doc struct\{ Size int }
+    func (d Doc) Clone() (c Doc) \{ return Doc\{{zero}} }
+    """)
+
+  expect faults.map(as_listed) == [".Size omitted"]
+}
