@@ -144,15 +144,17 @@ fn Follower.locate(edit self, place: Place) -> Value {
       (container, at) = (@opened(list), @value(index))
       @state.heap.item_pointer(container, extent => heap.index_in(extent, at))
     }
-    :map_item(map, key) => {
+    :map_item(map, key, site) => {
       (container, at) = (@opened(map), @value(key))
-      @state.heap.map_item_pointer(container, at)
+      pointer = @state.heap.map_item_pointer(container, at)
+      nil = container.sources.keys().first_where(source => source is :zero(_)) else return pointer
+      pointer.either(@declare(site, Value.of(nil)))
     }
   }
 }
 
 fn Follower.locate_to_write(edit self, place: Place) -> Value {
-  :map_item(map, key) = place else return @locate(place)
+  :map_item(map, key, _) = place else return @locate(place)
   container = @opened(map)
   @add_key(container, @value(key))
 }

@@ -546,7 +546,7 @@ func (l *lowerer) rangeStatement(s *ast.RangeStmt, labels breakable) []Statement
 		items := ExprSliceOfArray{array, Int(t.Len())}
 		kind, item, itemType = LoopKindCounted{ExprNumber{Int(t.Len())}, at}, ExprContent{PlaceSliceItem{items, key}}, t.Elem()
 	case *types.Map:
-		kind, item, keyType, itemType = LoopKindKeyed{container, at}, ExprContent{PlaceMapItem{container, key}}, t.Key(), t.Elem()
+		kind, item, keyType, itemType = LoopKindKeyed{container, at}, ExprContent{PlaceMapItem{container, key, l.newNumber()}}, t.Key(), t.Elem()
 	case *types.Basic:
 		kind, item, keyType, itemType = LoopKindCounted{container, at}, ExprComputed{}, t, types.Typ[types.Rune]
 	default:
@@ -661,7 +661,7 @@ func (l *lowerer) existingPlace(e ast.Expr) Place {
 	case *ast.IndexExpr:
 		switch t := l.typeOf(e.X).Underlying().(type) {
 		case *types.Map:
-			return PlaceMapItem{l.expr(e.X), l.valueAs(e.Index, t.Key())}
+			return PlaceMapItem{l.expr(e.X), l.valueAs(e.Index, t.Key()), l.newNumber()}
 		case *types.Slice, *types.Array, *types.Pointer, *types.Basic:
 			return PlaceSliceItem{l.slice(e.X), l.expr(e.Index)}
 		}

@@ -104,8 +104,8 @@ pub type Place =
   | global(doubt: Doubt)
   | target(pointer: Expr)
   | member(owner: Place, name: Text)
-  | slice_item(list: Expr, index: Expr)  // An array is sliced first.
-  | map_item(map: Expr, key: Expr)
+  | slice_item(list: Expr, index: Expr)         // An array is sliced first.
+  | map_item(map: Expr, key: Expr, site: Site)  // The site is for the zero that a nil map gives.
 
 pub type Expr =
   | zero                            // nil, 0, "", false, or a struct of those
