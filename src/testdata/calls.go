@@ -124,3 +124,13 @@ type Draft struct {
 
 // want: nothing
 func (d Draft) Renamed(o Options) Draft { return Draft{o.Title, cloneStrings(d.Tags)} }
+
+func (s *Style) take(fonts []string) int { s.Fonts = fonts; return len(fonts) }
+
+// want: .Fonts shared
+func (s *Style) InOrder() (c Style) {
+	if c.take(cloneStrings(s.Fonts)) > c.take(s.Fonts) {
+		panic("it grew")
+	}
+	return c
+}

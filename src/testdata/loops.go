@@ -339,3 +339,13 @@ func (n Counts) ReadsTheNilMap() (c Counts) {
 	c.Words = words
 	return c
 }
+
+// Each line goes where the one before it belongs, since c[i] is found before i is set.
+//
+// want: [] unknown
+func (l Lines) AssignsInTheHeader() Lines {
+	c, i := make(Lines, len(l)), 0
+	for i, c[i] = range l {
+	}
+	return c
+}
