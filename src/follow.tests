@@ -29,3 +29,14 @@ test "nothing after a return is run" {
   expect copy_made_by("c := *d; return &c; c.A = nil; return nil").part(:field("A"))
     == original("A")
 }
+
+test "an operator's left side is evaluated first" {
+  operator = each("==", "!=", "<", "<=", ">", ">=", "+ 1 == 1 +")
+  made = copy_made_by("""
+    c, set := &Doc\{}, func(c *Doc, p *int) int \{ c.A = p; return *p }
+    if set(c, d.A) {operator} set(c, d.B) \{}
+    return c
+    """)
+
+  expect made.part(:field("A")) == original("B")
+}
