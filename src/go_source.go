@@ -554,15 +554,17 @@ func (l *lowerer) rangeStatement(s *ast.RangeStmt, labels breakable) []Statement
 	}
 
 	var body []Statement
+	var both ActionAssign
 	bind := func(e ast.Expr, value Expr, from types.Type) {
 		if e != nil {
 			place, to := l.destination(e, &body)
-			body = append(body, l.assignment(s, place, l.convert(e, value, from, to)))
+			both.Places, both.Values = append(both.Places, place), append(both.Values, l.convert(e, value, from, to))
 		}
 	}
 	bind(s.Key, key, keyType)
 	bind(s.Value, item, itemType)
-	return []Statement{l.at(s, ActionDeclare{held.Site, l.expr(s.X)}), l.loop(s, kind, append(body, l.iteration(s.Body, labels))...)}
+	body = append(body, l.at(s, both), l.iteration(s.Body, labels))
+	return []Statement{l.at(s, ActionDeclare{held.Site, l.expr(s.X)}), l.loop(s, kind, body...)}
 }
 
 // ---- Conditions
@@ -586,9 +588,9 @@ func (l *lowerer) condition(e ast.Expr) Condition {
 		case token.LSS:
 			return less(l.expr(e.X), l.expr(e.Y))
 		case token.GTR:
-			return less(l.expr(e.Y), l.expr(e.X))
+			return greater(l.expr(e.X), l.expr(e.Y))
 		case token.LEQ:
-			return ConditionNegation{less(l.expr(e.Y), l.expr(e.X))}
+			return ConditionNegation{greater(l.expr(e.X), l.expr(e.Y))}
 		case token.GEQ:
 			return ConditionNegation{less(l.expr(e.X), l.expr(e.Y))}
 		}
@@ -602,6 +604,15 @@ func less(left, right Expr) Condition {
 	}
 	if number, isNumber := right.(ExprNumber); isNumber && number.Value == 1 {
 		return ConditionNegation{ConditionIsPositive{left}}
+	}
+	return ConditionIsZero{ExprComputed{[]Expr{left, right}}}
+}
+
+// The sides can only change places if one is a constant, since both may have effects.
+func greater(left, right Expr) Condition {
+	_, isNumber := left.(ExprNumber)
+	if _, isZero := right.(ExprZero); isZero || isNumber {
+		return less(right, left)
 	}
 	return ConditionIsZero{ExprComputed{[]Expr{left, right}}}
 }
