@@ -134,3 +134,52 @@ func (s *Style) InOrder() (c Style) {
 	}
 	return c
 }
+
+// want: .Tags unknown
+func (d *Draft) Detached() *Draft {
+	tags := d.Tags
+	d.Tags = nil
+	c := &Draft{d.Title, cloneStrings(d.Tags)}
+	d.Tags = tags
+	return c
+}
+
+// want: .Tags shared
+func (d *Draft) TestedWhileDetached() *Draft {
+	c, tags := *d, d.Tags
+	d.Tags = nil
+	if d.Tags != nil {
+		c.Tags = cloneStrings(d.Tags)
+	}
+	d.Tags = tags
+	return &c
+}
+
+func (d *Draft) prepare() { defer println(); d.Tags = []string{"new"} }
+
+// want: .Tags shared
+func (d *Draft) PreparedLate() Draft {
+	if d.Tags == nil {
+		d.prepare()
+		return *d
+	}
+	return Draft{d.Title, cloneStrings(d.Tags)}
+}
+
+func (d *Draft) dup() *Draft { return &Draft{d.Title, cloneStrings(d.Tags)} }
+
+type Outbox struct {
+	IsDirty bool
+	Drafts  []*Draft
+}
+
+// want: nothing
+func (o *Outbox) ClearedAfterward() *Outbox {
+	c := &Outbox{IsDirty: o.IsDirty}
+	for i := range o.Drafts {
+		c.Drafts = append(c.Drafts, o.Drafts[i].dup())
+		o.Drafts[i].Tags = nil
+	}
+	o.IsDirty = false
+	return c
+}
