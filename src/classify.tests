@@ -263,3 +263,36 @@ test "a field is omitted however the method comes by its zero" {
 
   expect faults.map(as_listed) == [".Size omitted"]
 }
+
+// A place in the original, and a statement that may empty it.
+const emptyings: List<(Text, Text)> = [
+  ("d.Node", "d.Node = nil"),
+  ("d.Node.ID", "d.Node.ID = 0"),
+  ("d.Node.Next.Next", "d.Node.Next.Next = nil"),
+  ("*d.Node", `*d.Node = Node{}`),
+  ("*d", `*d = Doc{}`),
+  ("d.Runs[0]", "d.Runs[0] = 0"),
+  ("d.Runs[0]", "copy(d.Runs, make([]int, 1))"),
+  ("d.Runs[0]", "clear(d.Runs[:1])"),
+  ("d.Marks[0]", "delete(d.Marks, 0)"),
+]
+
+test "a field isn't fresh if it's emptied while it's copied, and then put back" {
+  (place, emptying) = each(emptyings)
+  copying = """
+    *c = *d
+    c.Node, c.Runs, c.Marks = c.Node.dup(), append([]int(nil), c.Runs...), map[int]int\{}
+    for k, n := range d.Marks \{ c.Marks[k] = n }
+    """
+
+  is_emptied_first = each(true, false)
+  steps = if is_emptied_first { "{emptying}; {copying}" } else { "{copying}; {emptying}" }
+  faults = faults_of("""
+    type Node struct\{ ID int; Next *Node }
+    type Doc struct\{ Node *Node; Runs []int; Marks map[int]int }
+    func (n *Node) dup() *Node \{ if n == nil \{ return nil }; return &Node\{n.ID, n.Next.dup()} }
+    func (d *Doc) Clone() *Doc \{ c, kept := new(Doc), {place}; {steps}; {place} = kept; return c }
+    """)
+
+  expect faults.is_empty() != is_emptied_first
+}
