@@ -37,6 +37,8 @@ fn Follower.delegate(edit self, site: Site, id: FunctionId, arguments: [Value]) 
   if shape is :scalar or is_scalar.count(each => not each) != 1 { return none }
   copier = Copier { function: id, parameter: try is_scalar.find(false) }
   origins = try @origins(arguments[copier.parameter], is_recursive)
+  if origins.any(route => @state.heap.has_changed(route)) { return none }
+  @state.forget_facts(arguments[copier.parameter])
 
   number = @object_id(site).site
   keeps_shape =
@@ -176,6 +178,10 @@ fn Follower.enter(edit self, id: FunctionId, arguments: [Value]) -> Value {
 
 // Code that isn't followed may keep or change whatever it's given, and may return anything.
 fn Follower.give_up(edit self, doubt: Doubt, given: [Value]) -> Value {
-  for value in given { @state.heap.let_out(value, Leak { doubt }) }
+  for value in given {
+    @state.heap.let_out(value, Leak { doubt })
+    @state.forget_facts(Value.of_all(@state.heap.sources_within(value)))
+  }
+
   Value.of(:foreign(doubt))
 }

@@ -305,6 +305,10 @@ fn Heap.append_items(
 // Go's `delete` and `clear`, after which there's no telling which items are left.
 pub fn Heap.remove_items(edit self, container: Value, doubt: Doubt) {
   for source in container.sources {
+    if source is :original(route) | :window(route, _) {
+      _ = @changed.get_or_insert(route + [:item(:unsure)], doubt.position)
+    }
+
     (:address(address) | :list(address, _)) = source else continue
     for step in [Step.item(:unsure), :key(:unsure)] {
       route = address.then(step).route

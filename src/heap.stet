@@ -1,5 +1,5 @@
 // The variables and other objects that a method has made, and reading and writing through pointers.
-part containers, interfaces
+part changes, containers, interfaces
 
 import graph
 import ./facts { Fact }
@@ -25,6 +25,7 @@ pub data Heap {
   objects: Map<ObjectId, Object> = Map(),
   // the sites of the delegated calls whose results may have changed
   spoiled: Map<Int, Doubt> = Map(),
+  changed: Map<Route, Position> = Map(),  // the places in the original that have been written
 }
 
 // The object of the method's own that a source refers to.
@@ -62,8 +63,8 @@ pub fn Heap.load(self, pointer: Value) -> Value {
   }
 
   any_of(pointer.sources.map(source => match source {
-    :original(route) => Value.of(:original(route + [:target]))
-    :into_original(route) => Value.of(:original(route))
+    :original(route) => @original_at(route + [:target])
+    :into_original(route) => @original_at(route)
     :delegated(call, route) => Value.of(:delegated(call, route + [:target]))
     :address(address) => {
       object = @objects[address.object]
@@ -107,6 +108,7 @@ pub fn Heap.store(edit self, pointer: Value, value: Value, here: Position) {
     }
 
     if @leak_through(source, here) is some(leak) { @let_out(value, leak) }
+    @note_change(source, value, here)
   }
 }
 
@@ -207,6 +209,7 @@ pub fn Heap.join(edit self, mine: [Fact], other: Heap, theirs: [Fact]) {
   }
 
   for site, doubt in other.spoiled { _ = @spoiled.get_or_insert(site, doubt) }
+  for route, position in other.changed { _ = @changed.get_or_insert(route, position) }
 }
 
 fn Object.join(edit self, mine: [Fact], other: Object, theirs: [Fact]) {
@@ -258,6 +261,10 @@ pub fn Heap.map_routes(edit self, change: fn(Route) -> Route) {
     object.content = object.content.map_sources(source => source.map_routes(change))
     object.delegated = object.delegated.map_sources(source => source.map_routes(change))
     object.extent = object.extent.map(extent => extent.map_route(change))
+  }
+
+  for route, position in replace(edit @changed, Map()) {
+    _ = @changed.get_or_insert(change(route), position)
   }
 }
 

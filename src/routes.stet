@@ -73,6 +73,21 @@ pub fn is_within(route: [Step], outer: [Step]) -> Bool {
   outline(route).first_items(start.size) == start
 }
 
+// Whether one route may lead to the same value as the other does, or through it.
+pub fn may_overlap(first: [Step], second: [Step]) -> Bool {
+  for at, step in first.first_items(second.size) {
+    is_apart = match (step, second[at]) {
+      (:item(:earlier(one)), :item(:current(other))) => one == other
+      (:item(_), :item(_)) | (:key(_), :key(_)) => false
+      else => step != second[at]
+    }
+
+    if is_apart { return false }
+  }
+
+  true
+}
+
 // `place` is at or inside `field`. Returns the name of another field of the same struct, if
 // `origin` leads through that one, and then through the same fields as `place` does.
 pub fn neighbor(field: [Step], place: [Step], origin: [Step]) -> Text? {

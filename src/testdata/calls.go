@@ -135,11 +135,11 @@ func (s *Style) InOrder() (c Style) {
 	return c
 }
 
-// want: .Tags unknown
+// want: .Tags[] unknown
 func (d *Draft) Detached() *Draft {
 	tags := d.Tags
 	d.Tags = nil
-	c := &Draft{d.Title, cloneStrings(d.Tags)}
+	c := &Draft{d.Title, append([]string(nil), d.Tags...)}
 	d.Tags = tags
 	return c
 }
