@@ -24,6 +24,7 @@ pub fn Classifier.new(package: Package, keeps_fresh: Bool) -> Classifier {
 
 // A field may have several findings, about its different parts.
 pub fn Classifier.classify(edit self, method: FunctionId, owner: Str) -> List<Finding> {
+  claim Classifier.first_visit.calls.size == 1
   claim after Classifier.first_visit returned first { is_finished(first) }
   claim every Classifier.own_finding returned judged { is_told(judged, result) }
 
