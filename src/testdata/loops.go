@@ -349,3 +349,13 @@ func (l Lines) AssignsInTheHeader() Lines {
 	}
 	return c
 }
+
+// want: [] omitted
+func (l Lines) OnlyTheFirst() (c Lines) {
+	for _, line := range l {
+		if len(c) == 0 {
+			c = Lines{line}
+		}
+	}
+	return c
+}
