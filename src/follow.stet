@@ -29,7 +29,7 @@ type Follower {
   // the variables and fields in which a loop writes over what it got from earlier items
   overwritten: Set<(LoopId, Address)> = Set(),
 
-  // the arrays that the innermost loop appends single items to, and which items those are made from
+  // the arrays that the innermost loop puts single items in, and which items those are made from
   gathered: Set<(Index, ObjectId)> = Set(),
   nil_answers: Map<Copier, Bool> = Map(),  // those of is_nil_only_for_nil
 }
@@ -192,7 +192,9 @@ fn Follower.value(edit self, expr: Expr) -> Value {
     :array(items) => Value.holding(any_of(@values(items)))
     :list(site, length, items) => {
       extent = heap.as_extent(@value(length))
-      @make_list(site, any_of(@values(items)), extent)
+      list = @make_list(site, any_of(@values(items)), extent)
+      @note_gathering(list, list)
+      list
     }
     :map(site, entries) => {
       map = Value.of(:address(@allocate(site, heap.new_map())))

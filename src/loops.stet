@@ -123,7 +123,7 @@ fn Follower.doubt_overwritten(edit self, loop_id: LoopId, older: Size) {
   }
 }
 
-// `added` has just been appended, to make `list`.
+// The items of `added` have just been put in `list`.
 fn Follower.note_gathering(edit self, list: Value, added: Value) {
   if heap.as_extent(@state.heap.length_of(added)) is not :fixed(_) { return }
   for index in @state.indexes_behind(added) {
