@@ -8,6 +8,18 @@
 - **Should a copy be called wholly shared if it's linked to a node that a helper failed to copy?** The
   original can then reach all of it, so rule 1 says yes. But only that node is reported, since one line
   for the type would hide the slip to mend. The run fails either way.
+- **Should a constant or computed value be fresh even if it has nothing of its own field?** It is, so
+  these slips pass: `Height: int64(d.Width)`, `c.Version++` on a field that wasn't copied, and appending
+  a loop's index in place of its item. So does a filtered list that a constant is appended to afterward,
+  and a value of an unchanging type from code that isn't followed. They could be unknown, but then so
+  would a new ID or a timestamp be.
+- **Do items have to keep their positions?** They don't, so a reversed list passes, as do a transposed
+  grid and one scratch map that's filled from every row and given to them all. Checking it would fault
+  a method that reorders on purpose.
+- **Should a pointer to the copy itself be fresh in any field?** It is, so `c.Left = c` passes, as
+  `child.Parent = c` does. Telling them apart would need links to be declared.
+- **Can an interface hold a `*T` that only the package's callers make?** It's taken not to, if `T`
+  implements it and the package never has a `*T`. Otherwise no such interface could be shared.
 
 ## Rules that must always hold
 1. A field through which later typing could alter a snapshot is never called fresh. What can't be
@@ -43,12 +55,20 @@
   itself, as with `return d`, there's one line for the type.
 - A field may be left empty where the method has found the original's to be nil or empty, but not for
   another field of the same name. An empty slice or map that isn't nil still may not be shared.
+- A pointer may not be left nil because what it points to is zero. An interface may, if it's known to
+  hold a zero. A helper's nil result only shows that a field is nil if it returns nil for nothing else.
+- After `v, ok := x.(T)`, `v` may be empty, unless the next thing is an `if` that begins by testing `ok`.
+- A slice that's kept from before an `append` to it is unknown. So is a variable or a field in which a
+  loop writes over what it got from earlier items, once the iteration has ended.
 - Dropping a container's nil pointers is accepted. Dropping any other items is an omission.
 - What's read from a container by an index that may pass over other items is unknown, even if the
   container is one that the method has filled with copies.
 - A list that may be shared is unknown if the copy has only a slice of it, as with `d.Palette[1:]`.
 - A field that's set to a constant other than zero, or to a computed value, is fresh. A number or a
   string from code that isn't followed counts as computed.
+- What a copy method is passed counts as coming from code that isn't followed, so a slice, a map or a
+  pointer is unknown. A field is unknown if a recursive helper fills it from an argument that may be zero.
+- A copy is unknown if it's an interface that holds neither the original's type nor a pointer to that.
 - A field that's filled from another beside it, even as a fallback when the original's is empty, is
   omitted, and the reason gives that field's name. For a container's items, it's unknown.
 - What's built field by field is unknown in each field that's from the wrong place. If the pointer, list
@@ -64,6 +84,8 @@
   returned by value, a link may be to another of its type that has nothing but that struct's contents.
 - A pointer to one of the copy's own fields, as in `c.Anchor = &c.Point`, counts as a link back to the
   copy. It's fresh if `Point` was filled field by field, and omitted if that was assigned whole.
-- Whatever a method stores in the original, as by adding the copy to its history, is shared.
+- Whatever a method stores in the original, as by adding the copy to its history, is shared. What it
+  reads from a place there after writing to it is unknown, unless what it wrote was computed or a
+  constant other than zero.
 - An interface with methods is taken to hold only this package's types, and may be shared if they all
   may. A shared `any`, function or type parameter is unknown.
