@@ -79,7 +79,7 @@ pub fn Source.map_routes(self, change: fn(Route) -> Route) -> Source {
     :window(route, extent) => :window(change(route), extent.map_route(change))
     :list(address, extent) => :list(address, extent.map_route(change))
     :delegated(call, route) => {
-      scalars = Set.of(call.scalars.map(((at, source)) => (at, source.map_routes(change)))).keys()
+      scalars = call.scalars.map(((at, source)) => (at, source.map_routes(change)))
       :delegated(Delegation { ..call, origin: change(call.origin), scalars }, change(route))
     }
     :computed
