@@ -29,6 +29,14 @@ test "a folder is read without its tests" with scenarios {
   })
 }
 
+test "a subfolder isn't read, even if its name ends in .go" with scenarios {
+  with_tool(() => {
+    alone = run_command("editor")
+    write_file("editor/old.go/notes.txt", "Not part of the package.")
+    expect alone.exit_code == 1 and run_command("editor") == alone
+  })
+}
+
 test "--all lists the fresh fields too" with scenarios {
   with_tool(() => {
     write_file("p.go", "package p\ntype P struct \{ X int }\nfunc (p P) Copy() P \{ return p }")
