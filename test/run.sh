@@ -24,6 +24,21 @@ cp -R "$project/example" .
 expect_exit 1 "$PROGRAM" example
 sed -n 's/^    \(example\/\|Checked\)/\1/p' "$project/README.md" | diff - out
 
+# Nothing that `go build` passes over changes the report.
+mv out alone
+for name in _old.go .old.go old_test.go old.txt old.go; do
+  for make in mkdir 'ln -s .' 'ln -s missing'; do
+    $make "example/$name"
+    if [ "$make $name" = 'ln -s missing old.go' ]; then
+      expect_exit 2 "$PROGRAM" example  # One of the package's own files is missing.
+    else
+      expect_exit 1 "$PROGRAM" example
+      diff alone out
+    fi
+    rm -d "example/$name"
+  done
+done
+
 expect_exit 2 "$PROGRAM" missing
 expect_text err 'no such file or folder'
 
