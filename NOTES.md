@@ -46,8 +46,8 @@
 - A field that's cleared on purpose is omitted, since the snapshot lacks it either way.
 - `Header.Runs` and `Footer.Runs` are separate fields. Inside a recursive type, where there's no end to
   the paths, a declared field is reported once, at the nearest path that has its worst verdict.
-- A folder's `_test.go` files, and those that its build constraints exclude on this machine, aren't
-  read. A file that's named on the command line always is.
+- A folder's subfolders, its `_test.go` files, names that begin with `_` or `.`, and files that build
+  constraints exclude on this machine, aren't read. A file that's named on the command line always is.
 - A package with nothing to check exits with 2.
 - If paths through a method disagree, shared wins over unknown, unknown over omitted, and omitted over
   fresh. A condition is only understood if it tests for nil, zero, a length of 0 or a type.

@@ -35,9 +35,12 @@ fn read_sources(named: cli.File) -> List<SourceFile> {
   }
 
   folder = if named.text() == "." { "" } else { "{named.text().trim_suffix("/")}/" }
+
+  // What Go passes over for its name isn't even looked at, since it may be a broken link.
   io.list_names(path)
     .filter(name => name.ends_with(".go") and not name.ends_with("_test.go"))
-    .filter(name => not name.starts_with("."))  // An editor's lock file may be a broken link.
+    .filter(name => not name.starts_with(".") and not name.starts_with("_"))
+    .filter(name => io.stat("{path}/{name}")?.kind != :folder)
     .map(name => SourceFile {
       name: "{folder}{name}",
       text: io.read("{path}/{name}"),
