@@ -44,3 +44,19 @@ func (t Theme) AllTheFirst() (c Theme) {
 	}
 	return c
 }
+
+type style struct{ Tabs []int }
+
+//snapshot:immutable
+type Style = style
+
+//snapshot:immutable
+type Stops = []int
+
+type Ruler struct {
+	Style *Style
+	Stops Stops
+}
+
+// want: .Stops shared
+func (r Ruler) ThroughAliases() Ruler { return r }
