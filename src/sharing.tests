@@ -1,6 +1,6 @@
 import ./go_source { GoSource, SourceFile }
 
-fn verdict_on(type_name: Str) -> Verdict? {
+fn verdict_on(type_name: Str, declarations: Str = "") -> Verdict? {
   code = """
     package doc
     //snapshot:immutable
@@ -9,6 +9,7 @@ fn verdict_on(type_name: Str) -> Verdict? {
     type Frozen []int
     type Thawed Frozen
     type Alias = Style
+    {declarations}
     type Doc struct \{ Field {type_name} }
     func (d Doc) Clone() Doc \{ return d }
     """
@@ -32,3 +33,33 @@ test "what holds them may not be" {
 expect verdict_on("chan int") == :shared
 expect verdict_on(each("func()", "any")) == :unknown
 expect verdict_on("[2]*int") is none
+
+const lists: List<Text> = ["[]int", "Tabs", "Stops", "Pairs[int, int]", "Pairs[int, bool]"]
+
+// What follows an alias's name, and those of the lists that it's a name for.
+const aliases: List<(Text, List<Text>)> = [
+  ("= Tabs", ["Tabs"]),
+  ("= Other", ["Tabs"]),
+  ("= Stops", ["Stops"]),
+  ("= Pairs[int, bool]", ["Pairs[int, bool]"]),
+  ("[K, V any] = Pairs[K, V]", ["Pairs[int, int]", "Pairs[int, bool]"]),
+  ("[K any] = Pairs[K, K]", ["Pairs[int, int]"]),
+  ("[K any] = Pairs[K, bool]", ["Pairs[int, bool]"]),
+  ("= []int", []),
+  ("= *Tabs", []),
+  ("= []Tabs", []),
+]
+
+test "a comment above an alias declares exactly the named type that it stands for" {
+  (alias, declared) = each(aliases)
+  code = """
+    type Tabs []int
+    type Other = Tabs
+    type Stops Tabs
+    type Pairs[K, V any] []struct\{ Key K; Value V }
+    //snapshot:immutable
+    type Name{alias}
+    """
+
+  expect lists.filter(name => verdict_on(name, code) == :fresh) == declared
+}
