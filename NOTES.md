@@ -39,7 +39,8 @@
 ## Other rules
 - A package with an import is refused, even if that's of the standard library.
 - A type is declared unchanging by a `//snapshot:immutable` line in its doc comment. The declaration
-  is believed, and not checked.
+  is believed, and not checked. Above an alias of a named type, it declares that type, or just the
+  instances of a generic one that the alias names. Above any other alias, it does nothing.
 - A copy method is one named Clone, Copy, DeepClone, DeepCopy, Snapshot or Duplicate, in any case, or
   named by `--method`, whose one result is its receiver's type. One with another result, such as
   `(*Doc, error)`, is listed as not checked, and doesn't affect the exit code.

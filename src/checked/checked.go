@@ -34,7 +34,7 @@ type Package struct {
 	Bodies    map[*types.Func]*ast.BlockStmt
 	Guards    map[*ast.IfStmt]Guard
 	IsGuarded map[*ast.TypeAssertExpr]bool
-	immutable map[*types.TypeName]bool
+	immutable map[*types.TypeName][]*types.Named // An alias may name just one instance of a generic type.
 	concrete  []types.Type
 	pointedTo map[string]bool
 }
@@ -46,7 +46,7 @@ func Load(files []File) (*Package, []string) {
 		Bodies:    map[*types.Func]*ast.BlockStmt{},
 		Guards:    map[*ast.IfStmt]Guard{},
 		IsGuarded: map[*ast.TypeAssertExpr]bool{},
-		immutable: map[*types.TypeName]bool{},
+		immutable: map[*types.TypeName][]*types.Named{},
 		Info: &types.Info{
 			Types:      map[ast.Expr]types.TypeAndValue{},
 			Defs:       map[*ast.Ident]types.Object{},
@@ -122,7 +122,9 @@ func (p *Package) readDirectives(declaration *ast.GenDecl) {
 	for _, spec := range declaration.Specs {
 		spec, isType := spec.(*ast.TypeSpec)
 		if isType && (hasDirective(declaration.Doc) || hasDirective(spec.Doc)) {
-			p.immutable[p.Defs[spec.Name].(*types.TypeName)] = true
+			if named, isNamed := types.Unalias(p.Defs[spec.Name].Type()).(*types.Named); isNamed {
+				p.immutable[named.Obj()] = append(p.immutable[named.Obj()], named)
+			}
 		}
 	}
 }
@@ -135,7 +137,9 @@ func hasDirective(comments *ast.CommentGroup) bool {
 
 func (p *Package) IsImmutable(t types.Type) bool {
 	named, isNamed := types.Unalias(t).(*types.Named)
-	return isNamed && p.immutable[named.Obj()]
+	return isNamed && slices.ContainsFunc(p.immutable[named.Obj()], func(declared *types.Named) bool {
+		return isInstance(named, declared)
+	})
 }
 
 // Name spells a type as the package's own code would.

@@ -72,3 +72,15 @@ func (a TypeArguments) applyToTuple(tuple *types.Tuple) *types.Tuple {
 	}
 	return types.NewTuple(variables...)
 }
+
+// isInstance says whether t is `general`, or is what that gives for some choice of its type parameters.
+// The two have the same declaration.
+func isInstance(t, general *types.Named) bool {
+	chosen := TypeArguments{}
+	for i := range general.TypeArgs().Len() {
+		if parameter, isParameter := general.TypeArgs().At(i).(*types.TypeParam); isParameter {
+			chosen[parameter] = t.TypeArgs().At(i)
+		}
+	}
+	return general == t.Origin() || types.Identical(t, chosen.Apply(general))
+}
