@@ -97,3 +97,15 @@ type Ring struct {
 
 // want: .Tags shared
 func (r *Ring) Closed() *Ring { c := *r; c.Next = &c; return &c }
+
+type noCopy struct{}
+
+type guards struct{ a, b noCopy }
+
+type Buffer struct {
+	guards guards
+	Text   string
+}
+
+// want: nothing
+func (b *Buffer) WithoutItsGuards() *Buffer { return &Buffer{Text: b.Text} }
