@@ -296,3 +296,41 @@ test "a field isn't fresh if it's emptied while it's copied, and then put back" 
 
   expect faults.is_empty() != is_emptied_first
 }
+
+test "a field may be left out exactly if its type has just one value" {
+  (inner, has_one_value) = each(
+    (`struct{}`, true),
+    ("[0]int", true),
+    ("bool", false),
+    (`*struct{}`, false),
+    (`[]struct{}`, false),
+  )
+
+  around = [`struct{ A, B T }`, `struct{ A struct{}; B T }`, "[2]T"]
+  type_name = each(around).replace("T", each(around).replace("T", inner))
+  faults = faults_of("""
+    type Doc struct\{ Guards {type_name} }
+    func (d Doc) Clone() Doc \{ return Doc\{} }
+    """)
+
+  expect faults.map(as_listed) == if has_one_value { [] } else { [".Guards omitted"] }
+}
+
+test "a list of empty structs still has a length to lose" {
+  (list, is_right) = each(
+    ("append([]Guards(nil), d.List...)", true),
+    ("make([]Guards, len(d.List))", true),
+    ("append([]Guards(nil), d.List[1:]...)", false),
+    ("make([]Guards, len(d.Title))", false),
+    ("make([]Guards, 1)", false),
+    (`[]Guards{}`, false),
+  )
+
+  faults = faults_of("""
+    type Guards struct\{ A, B struct\{} }
+    type Doc struct\{ Title string; List []Guards }
+    func (d Doc) Clone() Doc \{ return Doc\{d.Title, {list}} }
+    """)
+
+  expect faults.is_empty() == is_right
+}
