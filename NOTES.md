@@ -45,6 +45,7 @@
   named by `--method`, whose one result is its receiver's type. One with another result, such as
   `(*Doc, error)`, is listed as not checked, and doesn't affect the exit code.
 - A field that's cleared on purpose is omitted, since the snapshot lacks it either way.
+- A struct or an array that holds only empty structs may be left out. A list of them keeps its length.
 - `Header.Runs` and `Footer.Runs` are separate fields. Inside a recursive type, where there's no end to
   the paths, a declared field is reported once, at the nearest path that has its worst verdict.
 - A folder's subfolders, its `_test.go` files, names that begin with `_` or `.`, and files that build

@@ -266,7 +266,11 @@ fn Classifier.is_judged_whole(self, visit: Visit) -> Bool {
 
 fn Classifier.judged_sources(self, visit: Visit) -> List<Source> {
   is_judged = @is_judged_whole(visit) and not sharing.is_hollow(@package, visit.spot.type_id)
-  visit.value.sources.keys().filter(source => is_judged or source is :absent(_))
+  visit.value.sources.keys().filter(source => match source {
+    :absent(_) => true
+    :zero(_) => is_judged and not sharing.has_one_value(@package, visit.spot.type_id)
+    else => is_judged
+  })
 }
 
 // If the value is misplaced, what's inside it is matched by name. That starts with this visit, so

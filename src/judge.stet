@@ -9,7 +9,7 @@ import ./heap { Heap, Leak, object_of }
 import ./report { Finding, Verdict }
 import ./routes { Route, Step }
 import ./sharing { verdict_if_assigned }
-import ./values { Delegation, Source, Value }
+import ./values { Address, Delegation, Source, Value }
 
 pub data Spot {
   type_id: TypeId,
@@ -24,6 +24,7 @@ pub data Spot {
 }
 
 const only_some = "can't tell that all the items are copied"
+const not_all = "the items aren't all copied"
 
 fn found(verdict: Verdict, take reason: Text = "") -> Finding {
   Finding { field: "", verdict, reason }
@@ -175,7 +176,7 @@ fn judge_source(
         found(:fresh)
     :zero(_) if all.size == 1 => found(:omitted, "the copy leaves it empty")
     :zero(_) => found(:omitted, "the copy may leave it empty")
-    :absent(_) => found(:omitted, "the items aren't all copied")
+    :absent(_) => found(:omitted, not_all)
     :original(_) | :window(_, _) if if_assigned == :shared =>
       found(:shared, "the copy has the original's {name}")
     :original(_) if if_assigned == :unknown =>
@@ -197,8 +198,26 @@ fn judge_source(
       found(:unknown, "it points into another function's result")
     :foreign(doubt) if if_assigned != :fresh => doubted(doubt)
     :unknown(_) | :argument(_) if spot.doubt_about(source) is some(doubt) => doubted(doubt)
+    :list(address, _) if leak is none and lacks_length(package, heap, spot, address) =>
+      found(:omitted, not_all)
     else => if leak is some(Leak { doubt, .. }) { doubted(doubt) } else { found(:fresh) }
   }
+}
+
+// A list of empty structs needn't be filled, but then it has to be made with the original's length.
+// That's no longer known of one that a loop made.
+fn lacks_length(package: Package, heap: Heap, spot: Spot, list: Address) -> Bool {
+  :slice(item) = package.types[spot.type_id].shape else return false
+  array = heap.objects[list.object]
+  may_be_right = match array.extent {
+    some(:of_original(route)) => spot.matching != :exactly or spot.is_at(spot.given + route)
+    some(:unsure) => list.object.is_many
+    else => false
+  }
+
+  not may_be_right
+    and sharing.has_one_value(package, item)
+    and array.content.part(:items).sources.keys() is [:zero(_)]
 }
 
 // A copy may drop a container's nil pointers, but not its blank strings, zeros or empty lists.

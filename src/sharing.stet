@@ -115,6 +115,17 @@ pub fn is_hollow(package: Package, type_id: TypeId) -> Bool {
   }
 }
 
+// It's hollow, or holds only what is, so leaving it empty loses nothing.
+pub fn has_one_value(package: Package, type_id: TypeId) -> Bool {
+  held = graph.reachable([type_id], outer => match package.types[outer].shape {
+    :record(fields) => fields.map(field => field.type_id)
+    :array(item, length) if length > 0 => [item]
+    else => []
+  })
+
+  held.all(inner => package.types[inner].shape is :record(_) | :array(_, _))
+}
+
 // Gives each type a number, which is the same for types that can each hold the other.
 pub fn recursive_groups(package: Package) -> List<u32> {
   holds = graph.Graph.of(package.types, (edges, holder) => edges.add_all(match holder.shape {
