@@ -320,3 +320,16 @@ test "a reason that names the field beside it names the helper that did so" with
     one_omitted,
   ])
 }
+
+test "a default doesn't hide a forgotten field" with scenarios {
+  code = """
+    func (d *Doc) Clone() *Doc \{ c := NewDoc(); c.Title = d.Title; return c }
+    func NewDoc() *Doc \{ return &Doc\{Title: "Untitled", Zoom: 100} }
+    type Doc struct\{ Title string; Zoom int }
+    """
+
+  expect_report(code, 1, [
+    "doc.go:2: Doc.Clone: Doc.Zoom is omitted: the copy has a constant instead",
+    one_omitted,
+  ])
+}
