@@ -1,6 +1,7 @@
 // Each file in testdata/ is a Go package. Above each method to check is a line that lists all of
 // its faults, such as `// want: .Tags shared, .Title omitted` or `// want: nothing`. If an
 // omitted field's reason names the one that it's filled from, that follows, as in `omitted (Name)`.
+// One that has a constant instead is `omitted (constant)`.
 import ./go_source { GoSource, SourceFile }
 import ./report { Heading, MethodReport }
 
@@ -13,6 +14,7 @@ fn as_listed(finding: Finding) -> Text {
     fault += " ({rest.cut(' ').0})"
   }
 
+  if finding.reason.starts_with("the copy has a constant instead") { fault += " (constant)" }
   fault
 }
 
@@ -53,6 +55,7 @@ expect surprises("places.go") == []
 expect surprises("links.go") == []
 expect surprises("neighbors.go") == []
 expect surprises("unchanging.go") == []
+expect surprises("constants.go") == []
 
 // The faults of the first Clone in a package that has this code.
 fn faults_of(code: Str) -> List<Finding> {
@@ -333,4 +336,70 @@ test "a list of empty structs still has a length to lose" {
     """)
 
   expect faults.is_empty() == is_right
+}
+
+test "a field that's given a constant is omitted, unless it's copied afterward" {
+  (type_name, constant) = each(
+    ("int", "100"),
+    ("int", "-1"),
+    ("uint64", "1 << 63"),
+    ("float64", "0.5"),
+    ("string", `"Untitled"`),
+    ("bool", "true"),
+  )
+
+  giving = each(
+    "c.Field = usual",
+    `c = &Doc{d.N, usual}`,
+    "c = newDoc(); c.N = d.N",
+    "c.Field = newDoc().Field",
+    "v, p := Kind(usual), &c.Field; *p = v",
+    `c.Field = []Kind{usual}[0]`,
+    `c.Field = map[int]Kind{1: usual}[1]`,
+    "c.Field = any(Kind(usual)).(Kind)",
+    `if d.N > 1 { c.Field = usual }`,
+    `if d.N > 1 { c.Field = usual } else { c.Field = d.Field }`,
+    `c.Field = d.Field; for range d.N { c.Field = usual }`,
+  )
+
+  (copying, wanted) = each(("", ".Field omitted (constant)"), ("c.Field = d.Field", ""))
+  faults = faults_of("""
+    const usual = {constant}
+    type Kind {type_name}
+    type Doc struct\{ N int; Field Kind }
+    func newDoc() *Doc \{ return &Doc\{Field: usual} }
+    func (d *Doc) Clone() *Doc \{ c := &Doc\{N: d.N}; {giving}; {copying}; return c }
+    """)
+
+  expect faults.map(as_listed).join(", ") == wanted
+}
+
+test "true is fresh exactly where the original's own field was found to be true" {
+  (holds, is_not) = each(
+    ("FLAG", "!FLAG"),
+    ("FLAG == true", "true != FLAG"),
+    ("false != FLAG", "FLAG == false"),
+    ("isSet(FLAG)", "!isSet(FLAG)"),
+  )
+
+  is_reversed = each(false, true)
+  (yes, no) = if is_reversed { (is_not, holds) } else { (holds, is_not) }
+  setting = each(
+    "if {yes} \{ c.Own = true }",
+    "c.Own = d.Own; if {yes} && d.N > 1 \{ c.Own = true }",
+    "c.Own = true; if {no} \{ c.Own = false }",
+    "if {no} \{ return c }; c.Own = true",
+    "if {no} \{ panic(0) }; c.Own = true",
+    "switch \{ case {no}: default: c.Own = true }",
+  )
+
+  flag = each("d.Own", "d.Other")
+  faults = faults_of("""
+    type Doc struct\{ N int; Own, Other bool }
+    func isSet(flag bool) bool \{ switch flag \{ case true: return true }; return false }
+    func (d Doc) Clone() Doc \{ c := Doc\{d.N, false, d.Other}; {setting.replace("FLAG", flag)}; return c }
+    """)
+
+  is_right = flag == "d.Own" and not is_reversed
+  expect faults.map(as_listed) == if is_right { [] } else { [".Own omitted (constant)"] }
 }

@@ -37,6 +37,9 @@ var fieldsOf = map[string][]value{}
 // The types that are declared unchanging: a list of strings, and some of the structs.
 var unchanging = []string{"Words"}
 
+// What a slip may leave in place of a value, by its kind.
+var constants = map[string]string{"int": "100", "string": `"?"`}
+
 func newName(prefix string) string {
 	lastName++
 	return prefix + strconv.Itoa(lastName)
@@ -124,6 +127,8 @@ func copying(to, from string, s *shape, scope []value) string {
 		return "_ = " + from
 	case slip == 1:
 		return to + " = " + from
+	case slip == 2 && constants[s.kind] != "":
+		return "_ = " + from + "; " + to + " = " + constants[s.kind]
 	}
 
 	if slices.Contains(unchanging, strings.TrimPrefix(s.name, "*")) && random.Intn(2) == 0 {
