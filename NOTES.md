@@ -52,7 +52,7 @@
   constraints exclude on this machine, aren't read. A file that's named on the command line always is.
 - A package with nothing to check exits with 2.
 - If paths through a method disagree, shared wins over unknown, unknown over omitted, and omitted over
-  fresh. A condition is only understood if it tests for nil, zero, a length of 0 or a type.
+  fresh. A condition is only understood if it tests for nil, zero, true, a length of 0 or a type.
 - Nothing is listed below a field that's wholly shared, omitted or unknown. If that's so of the copy
   itself, as with `return d`, there's one line for the type.
 - A field may be left empty where the method has found the original's to be nil or empty, but not for
@@ -66,8 +66,10 @@
 - What's read from a container by an index that may pass over other items is unknown, even if the
   container is one that the method has filled with copies.
 - A list that may be shared is unknown if the copy has only a slice of it, as with `d.Palette[1:]`.
-- A field that's set to a constant other than zero, or to a computed value, is fresh. A number or a
-  string from code that isn't followed counts as computed.
+- A field that's left with a constant on any path is omitted, even if that's on purpose. A reason that
+  names the field beside it comes first, and one that says it may be empty comes last. `true` is fresh
+  where the original's own field was found to be true, and as the value of each copied key of a set.
+- A computed value is fresh. A number or a string from code that isn't followed counts as computed.
 - What a copy method is passed counts as coming from code that isn't followed, so a slice, a map or a
   pointer is unknown. A field is unknown if a recursive helper fills it from an argument that may be zero.
 - A copy is unknown if it's an interface that holds neither the original's type nor a pointer to that.
@@ -87,7 +89,7 @@
 - A pointer to one of the copy's own fields, as in `c.Anchor = &c.Point`, counts as a link back to the
   copy. It's fresh if `Point` was filled field by field, and omitted if that was assigned whole.
 - Whatever a method stores in the original, as by adding the copy to its history, is shared. What it
-  reads from a place there after writing to it is unknown, unless what it wrote was computed or a
-  constant other than zero.
+  reads from a place there after writing to it is unknown. But if it wrote a constant other than zero,
+  that's a constant, and if what it wrote was computed, it's fresh.
 - An interface with methods is taken to hold only this package's types, and may be shared if they all
   may. A shared `any`, function or type parameter is unknown.

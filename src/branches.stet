@@ -2,7 +2,12 @@
 part of follow
 
 // What's known at one point in the code, over all the paths that reach it.
-type State { heap: Heap = Heap {}, facts: List<Fact> = [], is_reached: Bool = true }
+type State {
+  heap: Heap = Heap {},
+  facts: List<Fact> = [],
+  found_true: List<Route> = [],  // bools of the original's
+  is_reached: Bool = true,
+}
 
 // The facts that only one side knows are lost here, so they're first applied to that side's values.
 fn State.join(edit self, take other: State) {
@@ -17,6 +22,7 @@ fn State.join(edit self, take other: State) {
   theirs = other.facts.filter(fact => not facts.implies(common, fact))
   @heap.join(mine, other.heap, theirs)
   @facts = common
+  @found_true.retain(route => other.found_true.has(route))
 }
 
 // Sets the current path aside until the end of a block.
@@ -41,10 +47,16 @@ fn Follower.branch(edit self, condition: Condition, then: [Statement], otherwise
 fn Follower.split(edit self, condition: Condition) -> State {
   match condition {
     :is_zero(operand) => @split_at_zero(@value(operand))
+    :is_true(operand) => {
+      value = @value(operand)
+      var if_true = @split_at_zero(value)
+      if_true.learn_true(value.implies_true())
+      replace(edit @state, if_true)
+    }
     :is_positive(operand) => {
       // Only a length can't be negative.
       value = @value(operand)
-      is_length = value.sources.all(source => source is :zero(_) | :count(_))
+      is_length = value.sources.all(source => source is :zero(_) | :number(_) | :count(_))
       if_positive = @split_at_zero(if is_length { value } else { Value.of(:computed) })
       replace(edit @state, if_positive)
     }
@@ -82,7 +94,11 @@ fn Follower.split_at_zero(edit self, value: Value) -> State {
 }
 
 fn may_be_zero(source: Source) -> Bool {
-  source is not :address(_) | :into_original(_) | :count(:fixed(_)) | :boxed(_, _) | :function(_)
+  match source {
+    :number(_) | :truth(_) | :count(:fixed(_)) => false
+    :address(_) | :into_original(_) | :boxed(_, _) | :function(_) => false
+    else => true
+  }
 }
 
 fn facts_if_zero(source: Source) -> List<Fact> {
@@ -94,6 +110,13 @@ fn facts_if_zero(source: Source) -> List<Fact> {
   }
 
   found.filter(fact => not fact.is_outline and routes.is_definite(fact.route))
+}
+
+// This applies to a `true` that's already been stored too, such as a default.
+fn State.learn_true(edit self, found: [Route]) {
+  if found.is_empty() { return }
+  for route in found { @found_true.push_unique(route) }
+  for _, edit object in @heap.objects { object.content.learn_true(found) }
 }
 
 // A write to the original may fill a place that was found to be empty.

@@ -94,6 +94,7 @@ fn traced_scalars(arguments: [Value], copier: Copier, doubt: Doubt) -> List<(Siz
     for source in argument.sources {
       match source {
         :original(_) | :argument(_) => traced.push_unique((at, source))
+        :number(_) | :truth(_) | :constant => traced.push_unique((at, :constant))
         :computed | :count(_) | :position(_, _) | :foreign(_) => {}
         else => traced.push_unique((at, :unknown(doubt)))
       }

@@ -7,6 +7,7 @@ part of heap
 pub fn as_extent(number: Value) -> Extent {
   match number.sources.keys() {
     [:zero(_)] => :fixed(0)
+    [:number(length)] => :fixed(length)
     [:count(extent)] => extent
     [:count(:of_original(route)), :zero(known)]
       if facts.implies(known, Fact { route, is_nil: false }) => :of_original(route)
@@ -33,7 +34,7 @@ pub fn Heap.length_of(self, container: Value) -> Value {
   })
 }
 
-pub fn count(extent: Extent) -> Source {
+fn count(extent: Extent) -> Source {
   match extent {
     :fixed(0) => :zero([])
     :fixed(_) | :of_original(_) => :count(extent)
@@ -57,8 +58,9 @@ pub fn slice_of_array(pointer: Value, length: Int) -> Value {
 
 // `high` is none for `list[low:]`. The result has the same array behind it.
 pub fn Heap.reslice(self, list: Value, low: Value, high: Value?) -> Value {
+  length = as_extent(@length_of(list))
   is_whole = as_extent(low) == :fixed(0)
-    and (high is none or high is some(end) and as_extent(end).is_sure() and end == @length_of(list))
+    and (high is none or high is some(end) and length.is_sure() and as_extent(end) == length)
 
   if is_whole { return list }
   list.map_sources(source => match source {
@@ -306,7 +308,7 @@ fn Heap.append_items(
 pub fn Heap.remove_items(edit self, container: Value, doubt: Doubt) {
   for source in container.sources {
     if source is :original(route) | :window(route, _) {
-      _ = @changed.get_or_insert(route + [:item(:unsure)], doubt.position)
+      @changed.add((route + [:item(:unsure)], changed_at(doubt.position)))
     }
 
     (:address(address) | :list(address, _)) = source else continue

@@ -169,8 +169,10 @@ fn Follower.values(edit self, exprs: [Expr]) -> List<Value> { exprs.map(expr => 
 
 fn Follower.value(edit self, expr: Expr) -> Value {
   match expr {
-    :zero => Value.zero()
-    :number(number) => Value.of(heap.count(:fixed(number)))
+    :zero | :number(0) => Value.zero()
+    :number(number) => Value.of(:number(number))
+    :truth => Value.of(:truth(@state.found_true))
+    :constant => Value.of(:constant)
     :computed(operands) => {
       _ = @values(operands)
       Value.of(:computed)

@@ -411,7 +411,9 @@ func (l *lowerer) switchStatement(s *ast.SwitchStmt) []Statement {
 	if s.Tag != nil {
 		tag := l.newNumber()
 		lowered = append(lowered, l.at(s, ActionDeclare{tag, l.expr(s.Tag)}))
-		matches = func(e ast.Expr) Condition { return equal(ExprContent{PlaceLocal{tag}}, l.exprAs(e, s.Tag)) }
+		matches = func(e ast.Expr) Condition {
+			return equal(l.typeOf(s.Tag), ExprContent{PlaceLocal{tag}}, l.exprAs(e, s.Tag))
+		}
 	}
 
 	var otherwise []Statement
@@ -582,9 +584,9 @@ func (l *lowerer) condition(e ast.Expr) Condition {
 		case token.LOR:
 			return disjunction(l.condition(e.X), l.condition(e.Y))
 		case token.EQL:
-			return equal(l.exprAs(e.X, e.Y), l.exprAs(e.Y, e.X))
+			return equal(l.typeOf(e.X), l.exprAs(e.X, e.Y), l.exprAs(e.Y, e.X))
 		case token.NEQ:
-			return ConditionNegation{equal(l.exprAs(e.X, e.Y), l.exprAs(e.Y, e.X))}
+			return ConditionNegation{equal(l.typeOf(e.X), l.exprAs(e.X, e.Y), l.exprAs(e.Y, e.X))}
 		case token.LSS:
 			return less(l.expr(e.X), l.expr(e.Y))
 		case token.GTR:
@@ -595,7 +597,7 @@ func (l *lowerer) condition(e ast.Expr) Condition {
 			return ConditionNegation{less(l.expr(e.X), l.expr(e.Y))}
 		}
 	}
-	return ConditionNegation{ConditionIsZero{l.expr(e)}}
+	return ConditionIsTrue{l.expr(e)}
 }
 
 func less(left, right Expr) Condition {
@@ -625,11 +627,18 @@ func (l *lowerer) exprAs(e, other ast.Expr) Expr {
 	return l.expr(e)
 }
 
-func equal(left, right Expr) Condition {
-	if _, isZero := left.(ExprZero); isZero {
-		return ConditionIsZero{right}
+func equal(t types.Type, left, right Expr) Condition {
+	switch left.(type) {
+	case ExprZero, ExprTruth:
+		left, right = right, left
 	}
-	if _, isZero := right.(ExprZero); isZero {
+	switch right.(type) {
+	case ExprTruth:
+		return ConditionIsTrue{left}
+	case ExprZero:
+		if checked.IsBool(t) {
+			return ConditionNegation{ConditionIsTrue{left}}
+		}
 		return ConditionIsZero{left}
 	}
 	return ConditionIsZero{ExprComputed{[]Expr{left, right}}}
@@ -770,8 +779,10 @@ func (l *lowerer) expr(e ast.Expr) Expr {
 	} else if known.Value != nil {
 		if count, isCount := checked.Count(known.Value); isCount {
 			return ExprNumber{count}
+		} else if checked.IsBool(known.Type) {
+			return ExprTruth{}
 		}
-		return ExprComputed{}
+		return ExprConstant{}
 	}
 	if place := l.existingPlace(e); place != nil {
 		return ExprContent{place}

@@ -92,6 +92,7 @@ pub type LoopKind =
 
 pub type Condition =
   | is_zero(operand: Expr)
+  | is_true(operand: Expr)
   | is_positive(operand: Expr)
   | holds(operand: Expr, type_id: TypeId)
   | negation(inner: Condition)
@@ -109,7 +110,9 @@ pub type Place =
 
 pub type Expr =
   | zero                            // nil, 0, "", false, or a struct of those
-  | number(value: Int)              // a constant that may be a length, or 1 for true
+  | number(value: Int)              // a constant that may be a length
+  | truth                           // true
+  | constant                        // any other constant
   | computed(operands: List<Expr>)  // any other number, bool or string
   | test(condition: Condition)      // a bool whose operands may not all be evaluated
   | content(place: Place)

@@ -5,7 +5,7 @@ import graph
 import ./facts { Fact }
 import ./go_source { Doubt, Position, TypeId }
 import ./routes { Index, Route, Step }
-import ./values { Address, Extent, ObjectId, Reach, Source, Value, any_of }
+import ./values { Address, Extent, ObjectId, Part, Reach, Source, Value, any_of }
 
 // The original, or code that isn't followed, can reach an object.
 pub data Leak { doubt: Doubt, is_to_original: Bool = false }
@@ -25,7 +25,8 @@ pub data Heap {
   objects: Map<ObjectId, Object> = Map(),
   // the sites of the delegated calls whose results may have changed
   spoiled: Map<Int, Doubt> = Map(),
-  changed: Map<Route, Position> = Map(),  // the places in the original that have been written
+  // the places in the original that have been written, and what else they may now hold
+  changed: Set<(Route, Source)> = Set(),
 }
 
 // The object of the method's own that a source refers to.
@@ -209,7 +210,7 @@ pub fn Heap.join(edit self, mine: [Fact], other: Heap, theirs: [Fact]) {
   }
 
   for site, doubt in other.spoiled { _ = @spoiled.get_or_insert(site, doubt) }
-  for route, position in other.changed { _ = @changed.get_or_insert(route, position) }
+  @changed.add_all(other.changed)
 }
 
 fn Object.join(edit self, mine: [Fact], other: Object, theirs: [Fact]) {
@@ -263,9 +264,7 @@ pub fn Heap.map_routes(edit self, change: fn(Route) -> Route) {
     object.extent = object.extent.map(extent => extent.map_route(change))
   }
 
-  for route, position in replace(edit @changed, Map()) {
-    _ = @changed.get_or_insert(change(route), position)
-  }
+  @changed = Set.of(@changed.map(((route, source)) => (change(route), source)))
 }
 
 // All the routes into the original that the objects mention.

@@ -73,6 +73,7 @@ pub fn Source.map_routes(self, change: fn(Route) -> Route) -> Source {
   match self {
     :zero(known) => :zero(facts.map_routes(known, change))
     :absent(known) => :absent(facts.map_routes(known, change))
+    :truth(found) => :truth(Set.of(found.map(change)).keys())
     :count(extent) => if extent.map_route(change) == extent { self } else { :computed }
     :original(route) => :original(change(route))
     :into_original(route) => :into_original(change(route))
@@ -82,7 +83,9 @@ pub fn Source.map_routes(self, change: fn(Route) -> Route) -> Source {
       scalars = call.scalars.map(((at, source)) => (at, source.map_routes(change)))
       :delegated(Delegation { ..call, origin: change(call.origin), scalars }, change(route))
     }
-    :computed
+    :number(_)
+      | :constant
+      | :computed
       | :argument(_)
       | :position(_, _)
       | :address(_)

@@ -18,6 +18,7 @@ pub data Spot {
   given: Route = [],  // in the original, to what was passed to the function that fills the spot
   scalars: List<(Size, Route)> = [],  // the same for its other parameters, by their positions
   doubts: List<(Size, Doubt)> = [],  // those of them that may be given something empty or unknown
+  constants: List<Size> = [],  // those that may be given a constant
   holders: List<Frozen<Holder>> = [],  // what it's inside, from the function's result on
   matching: Matching = :exactly,
   is_frozen: Bool = false,  // It's inside a value whose type is declared unchanging.
@@ -121,6 +122,18 @@ pub fn judge(package: Package, heap: Heap, spot: Spot, value: Value, sources: [S
     if may_be_partial(source) { result.verdict != :fresh }
   }
 
+  // Nor if it's a field that may have a constant, unless that's true, and so is the original's.
+  claim if result.verdict == :fresh and routes.place_of(spot.route) is [.., :field(_)] {
+    every source in sources {
+      match source {
+        :number(_) | :constant => false
+        :argument(at) => not spot.constants.has(at)
+        :truth(bools) => any route in bools { not is_wrong_place(spot, spot.given + route) }
+        else => true
+      }
+    }
+  }
+
   // Nor if it may be left empty, unless a test of the original showed that there's nothing to copy.
   claim every source in sources {
     if source is :zero(known) | :absent(known) and result.verdict == :fresh {
@@ -182,6 +195,8 @@ fn judge_source(
     :original(_) if if_assigned == :unknown =>
       found(:unknown, "the copy has the original's {name}, which may hold anything")
     :original(route) if routes.is_partial(route) => found(:unknown, only_some)
+    :truth(bools) if bools.any(route => spot.is_own_bool(route) and routes.is_partial(route)) =>
+      found(:unknown, only_some)
     :delegated(call, _) if heap.spoiled.get(call.site) is some(doubt) => doubted(doubt)
     :delegated(_, route) if route.has(:somewhere) => found(:unknown, "can't tell which part it is")
     :delegated(call, _) if routes.is_partial(call.origin) => found(:unknown, only_some)
@@ -200,6 +215,8 @@ fn judge_source(
     :unknown(_) | :argument(_) if spot.doubt_about(source) is some(doubt) => doubted(doubt)
     :list(address, _) if leak is none and lacks_length(package, heap, spot, address) =>
       found(:omitted, not_all)
+    _ if spot.is_stand_in(source) and routes.outline(spot.route) is [] | [.., :field(_)] =>
+      found(:omitted, "the copy has a constant instead")
     else => if leak is some(Leak { doubt, .. }) { doubted(doubt) } else { found(:fresh) }
   }
 }

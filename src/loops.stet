@@ -143,7 +143,11 @@ fn Follower.await_items(edit self, loop_id: LoopId) {
 
 // Which items of the original's containers a value has something of.
 fn State.indexes_behind(self, value: Value) -> Set<Index> {
-  steps = @heap.sources_within(value).flat_map(source => source.origin() else [])
+  steps = @heap.sources_within(value).flat_map(source => match source {
+    :truth(found) => found.flat_map(route => route)
+    else => source.origin() else []
+  })
+
   Set.of(steps.filter_map(step => if step is :item(index) | :key(index) { index } else { none }))
 }
 
@@ -151,6 +155,7 @@ fn State.indexes_behind(self, value: Value) -> Set<Index> {
 fn State.advance(edit self, loop_id: LoopId, progress: Progress) {
   if not @is_reached { return }
   @facts.retain(fact => not routes.has_index(fact.route, :current(loop_id)))
+  @found_true.retain(route => not routes.has_index(route, :current(loop_id)))
 
   // This comes first, so that the current item's facts match the earlier ones' when they're joined.
   @heap.map_routes(route => route_after(route, loop_id, progress))

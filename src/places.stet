@@ -22,13 +22,15 @@ fn Spot.starts_anew_in(self, call: Delegation) -> Bool {
 // The spot as a delegated call's copier sees it. `route` is from the call's result.
 pub fn Spot.in_copier(self, package: Package, call: Delegation, route: Route) -> Spot {
   doubts = call.scalars.filter_map(((at, source)) => (at, try @doubt_about(source)))
+  constants = call.scalars.filter(each => @is_stand_in(each.1)).map(each => each.0)
   if not @starts_anew_in(call) {
-    return Spot { ..self, given: @given + call.origin, scalars: @scalars_for(call), doubts }
+    scalars = @scalars_for(call)
+    return Spot { ..self, given: @given + call.origin, scalars, doubts, constants }
   }
 
   parameter = package.functions[call.copier.function].parameters[call.copier.parameter]
   root = package.types[follow.without_pointer(package, parameter.type_id)].name
-  Spot { ..self, root, route, given: [], scalars: [], doubts }
+  Spot { ..self, root, route, given: [], scalars: [], doubts, constants }
 }
 
 fn Spot.doubt_about(self, source: Source) -> Doubt? {
@@ -37,6 +39,19 @@ fn Spot.doubt_about(self, source: Source) -> Doubt? {
     :argument(parameter) => (try @doubts.first_where(each => each.0 == parameter)).1
     else => none
   }
+}
+
+// Whether a source is a constant that the copy has in place of what the original has.
+fn Spot.is_stand_in(self, source: Source) -> Bool {
+  match source {
+    :truth(bools) => not bools.any(route => @is_own_bool(route))
+    :argument(parameter) => @constants.has(parameter)
+    else => source.is_constant()
+  }
+}
+
+fn Spot.is_own_bool(self, route: [Step]) -> Bool {
+  if @matching == :exactly { @is_at(@given + route) } else { @is_named(@given + route) }
 }
 
 fn Spot.scalars_for(self, call: Delegation) -> List<(Size, Route)> {

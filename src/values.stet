@@ -1,5 +1,5 @@
 // What a Go value may be at some point in a method, in terms of where it came from.
-part items
+part constants, items
 
 import ./facts { Fact }
 import ./go_source { Doubt, FunctionId, Position, TypeId }
@@ -49,9 +49,12 @@ pub fn Extent.is_sure(self) -> Bool { self is :fixed(_) | :of_original(_) }
 pub type Source =
   | zero(known: List<Fact>)       // nil or empty, on paths where all of these facts hold
   | absent(known: List<Fact>)     // items that a container lacks, on such paths
+  | number(Int)                   // a constant that may be a length
+  | truth(found: List<Route>)     // true, on paths where these bools of the original's are too
+  | constant                      // any other constant
   | computed                      // a number, a bool or a string that was worked out
   | argument(Size)                // one that the copier's caller passed in that parameter
-  | count(Extent)                 // a number that may be a length
+  | count(Extent)                 // a length that was measured
   | position(LoopId, Extent)      // the index of a loop that counts up to that length
   | original(Route)               // the very value that the original has there
   | into_original(Route)          // a pointer to that place in the original
@@ -220,20 +223,25 @@ fn Source.given(self, known: [Fact]) -> Source? {
   }
 }
 
-// Keeps one `zero` and one `absent`. It drops the zero if that only stands for a value of the
-// original's that's nil, so that a value which was only tested is the same afterward.
+// Keeps one `zero`, one `absent` and one `truth`. It drops the zero if that only stands for a value
+// of the original's that's nil, so that a value which was only tested is the same afterward.
 fn tidied(sources: [Source]) -> Set<Source> {
-  claim every source in sources { source is :zero(_) | :absent(_) or result.has(source) }
+  claim every source in sources {
+    source is :zero(_) | :absent(_) | :truth(_) or result.has(source)
+  }
 
   var kept = Set<Source>(), zero: List<Fact>? = none, absent: List<Fact>? = none
+  var truth: List<Route>? = none
   for source in sources {
     match source {
       :zero(known) => zero = merged(zero, known)
       :absent(known) => absent = merged(absent, known)
+      :truth(found) => truth = true_in_both(truth, found)
       else => kept.add(source)
     }
   }
 
+  if truth is some(found) { kept.add(:truth(found)) }
   if absent is some(known) { kept.add(:absent(known)) }
   known = zero else return kept
   is_covered = kept.any(source => {

@@ -204,6 +204,11 @@ func IsScalar(t types.Type) bool {
 	return isBasic && basic.Kind() != types.UntypedNil
 }
 
+func IsBool(t types.Type) bool {
+	basic, isBasic := t.Underlying().(*types.Basic)
+	return isBasic && basic.Info()&types.IsBoolean != 0
+}
+
 // Builtin returns the name of the built-in function that's called, or "" for any other call.
 func (p *Package) Builtin(call *ast.CallExpr) string {
 	if name, isName := ast.Unparen(call.Fun).(*ast.Ident); isName {
@@ -214,11 +219,8 @@ func (p *Package) Builtin(call *ast.CallExpr) string {
 	return ""
 }
 
-// Count returns a constant that's a whole number above 0 as itself, and true as 1.
+// Count returns a constant that's a whole number above 0.
 func Count(value constant.Value) (count int, isCount bool) {
-	if value.Kind() == constant.Bool {
-		return 1, constant.BoolVal(value)
-	}
 	if value.Kind() != constant.Int {
 		return 0, false
 	}

@@ -89,7 +89,7 @@ func (d *Doc) OneCase() *Doc {
 	return c
 }
 
-// want: .Cursor unknown, .Anchor unknown
+// want: .Cursor unknown, .Cursor.Line omitted (constant), .Cursor.Column omitted (constant), .Anchor unknown, .Anchor.Line omitted (constant), .Anchor.Column omitted (constant)
 func (d *Doc) EitherField() *Doc {
 	c := *d
 	field := &c.Cursor
@@ -101,7 +101,7 @@ func (d *Doc) EitherField() *Doc {
 	return &c
 }
 
-// want: .Cursor shared
+// want: .Cursor shared, .Cursor.Line omitted (constant), .Cursor.Column omitted (constant)
 func (d *Doc) FillsTheOriginal() *Doc {
 	anchor := *d.Anchor
 	c := &Doc{d.Dirty, d.Kind, &Point{1, 1}, &anchor}

@@ -71,7 +71,7 @@ func (p Page) OverwrittenWithItsOwn() Page {
 
 func (s *Section) blank() *Section { return &Section{Size: 1} }
 
-// want: .Footer omitted, .Footer.Runs omitted
+// want: .Footer omitted, .Footer.Size omitted (constant), .Footer.Runs omitted
 func (p Page) ByAHelperThatTakesNothing() Page { return Page{p.Header.dup(), p.Header.blank()} }
 
 type Book struct {

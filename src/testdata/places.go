@@ -174,7 +174,7 @@ type Margin struct {
 
 type Margins struct{ Left, Right Margin }
 
-// want: .Right.IsShown omitted, .Right.Edits omitted
+// want: .Right.IsShown omitted (constant), .Right.Edits omitted
 func (m Margins) TestsTheWrongPlace() (c Margins) {
 	if m.Left.IsShown {
 		c.Left.IsShown, c.Right.IsShown = true, true

@@ -1,0 +1,37 @@
+// A constant has nothing of the original's. But `true` is a bool's only value besides zero, so it's
+// as good as a copy of one that's been found to be true.
+part of values
+
+// Whether it's a constant other than zero.
+pub fn Source.is_constant(self) -> Bool { self is :constant | :number(_) | :truth(_) }
+
+// The original's bools that are true if this value is.
+pub fn Value.implies_true(self) -> List<Route> {
+  var common: List<Route>? = none
+  for source in @sources {
+    match source {
+      :zero(_) => {}
+      :original(route) if routes.is_definite(route) => common = true_in_both(common, [route])
+      :truth(found) => common = true_in_both(common, found)
+      else => return []
+    }
+  }
+
+  common else []
+}
+
+// These bools of the original's have just been found to be true.
+pub fn Value.learn_true(edit self, found: [Route]) {
+  for _, edit part in @parts { part.learn_true(found) }
+  if not @sources.any(source => source is :truth(_)) { return }
+  @sources = Set.of(@sources.map(source => {
+    if source is :truth(earlier) { :truth(Set.of(earlier + found).keys()) } else { source }
+  }))
+}
+
+// The two may be about different items of one container.
+fn true_in_both(take earlier: List<Route>?, found: [Route]) -> List<Route> {
+  first = earlier else return copy found
+  common = Set.of(first.map(routes.outline)).intersection(Set.of(found.map(routes.outline)))
+  Set.of(first + found).keys().filter(route => common.has(routes.outline(route)))
+}
