@@ -333,3 +333,23 @@ test "a default doesn't hide a forgotten field" with scenarios {
     one_omitted,
   ])
 }
+
+test "an index or a constant doesn't hide a list's missing items" with scenarios {
+  filling = each(
+    `for b := range d.Breaks { c.Breaks = append(c.Breaks, b) }`,
+    """
+      for _, b := range d.Breaks \{ if b != 7 \{ c.Breaks = append(c.Breaks, b) } }
+      c.Breaks = append(c.Breaks, 80)
+      """,
+  )
+
+  code = """
+    func (d *Doc) Clone() *Doc \{ c := &Doc\{make([]int, 0, len(d.Breaks))}; {filling}; return c }
+    type Doc struct\{ Breaks []int }
+    """
+
+  expect_report(code, 1, [
+    "doc.go:2: Doc.Clone: Doc.Breaks[] is omitted: the items aren't all copied",
+    one_omitted,
+  ])
+}
