@@ -403,3 +403,60 @@ test "true is fresh exactly where the original's own field was found to be true"
   is_right = flag == "d.Own" and not is_reversed
   expect faults.map(as_listed) == if is_right { [] } else { [".Own omitted (constant)"] }
 }
+
+// An item's type, a copy of the item `v`, and a constant of that type.
+const item_kinds: List<(Text, Text, Text)> = [
+  ("int", "v", "7"),
+  ("string", "v", `"saved"`),
+  ("any", "v.(int)", "7"),
+  ("Para", "v", `Para{Text: "end"}`),
+  ("Para", `Para{v.ID, v.Text}`, `Para{1, "end"}`),
+  ("*Para", `&Para{v.ID, v.Text}`, `&Para{Text: "end"}`),
+  ("[]int", "append([]int(nil), v...)", `[]int{7}`),
+]
+
+// In `body`, OWN stands for a copy of `v`, and OTHER for a constant.
+fn expect_items(container: Str, body: Str, has_all: Bool) {
+  (item, own, other) = each(item_kinds)
+  faults = faults_of("""
+    type Para struct\{ ID int; Text string }
+    type Items {container}{item}
+    type Doc struct\{ N int; Items Items }
+    func (d Doc) Clone() Doc \{
+      c := {each("Items(nil)", `Items{}`)}
+      {body.replace("OWN", own).replace("OTHER", other)}
+      return Doc\{d.N, c}
+    }
+    """)
+
+  lines = faults.map(fault => "{as_listed(fault)}: {fault.reason}")
+  expect lines == if has_all { [] } else { [".Items[] omitted: the items aren't all copied"] }
+}
+
+test "constants make no difference to whether a list has all of its own items" {
+  (step, has_all) = each(
+    ("c = append(c, OWN)", true),
+    ("c = append(c, OWN, OTHER)", true),
+    ("c = append(c, OTHER); c = append(c, OWN)", true),
+    ("c = append(c, OTHER)", false),
+    (`if d.N > 1 { c = append(c, OWN) }; c = append(c, OTHER)`, false),
+    (`if d.N > 1 { c = append(c, OWN) } else { c = append(c, OTHER) }`, false),
+  )
+
+  (before, after) = each(("", ""), (`c = Items{OTHER}`, ""), ("", "c = append(c, OTHER)"))
+  expect_items("[]", "{before}; for _, v := range d.Items \{ _ = v; {step} }; {after}", has_all)
+}
+
+test "constants make no difference to whether a map has all of its own items" {
+  (step, has_all) = each(
+    ("c[k] = OWN", true),
+    ("c[k] = OWN; c[-1] = OTHER", true),
+    ("c[-1] = OTHER", false),
+    (`if d.N > 1 { c[k] = OWN }`, false),
+    (`if d.N > 1 { c[k] = OWN } else { c[-1] = OTHER }`, false),
+  )
+
+  (first, after) = each(("", ""), ("0: OTHER", ""), ("", "c[1] = OTHER"), ("", "c[d.N+1] = OTHER"))
+  body = "c = Items\{{first}}; for k, v := range d.Items \{ _, _ = k, v; {step} }; {after}"
+  expect_items("map[int]", body, has_all)
+}

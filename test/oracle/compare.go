@@ -31,8 +31,11 @@ const aimedSamples, aimedDepth = 5000, 6
 
 var random = rand.New(rand.NewSource(1))
 
+// The methods' own constants are no larger than this, so they aren't taken for the original's numbers.
+const maxConstant = 100
+
 // No two of an original's numbers are the same. Each string spells one, so it's traced in the same way.
-func newNumber() int64  { return 1 + random.Int63n(1<<60) }
+func newNumber() int64  { return maxConstant + 1 + random.Int63n(1<<60) }
 func newString() string { return strconv.FormatInt(newNumber(), 32) }
 
 // number returns 0 for a zero, an empty string or a value of another kind.
@@ -290,7 +293,7 @@ func ownNumbers(v reflect.Value, at *path, visit func(n int64, at *path)) {
 		for _, key := range v.MapKeys() {
 			ownNumbers(key, at.parts()[0], visit)
 		}
-	} else if n := number(v); n != 0 {
+	} else if n := number(v); n > maxConstant {
 		visit(n, at)
 	}
 }

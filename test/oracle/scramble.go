@@ -56,15 +56,16 @@ var rules = map[string][]string{
 
 	// These gather one list.
 	"OWN":     {"c.A", "c.A", "x"},
-	"EMPTY":   {"nil", "[]*int{}", "make([]*int, 0, len(d.A))", "d.A[:0:0]"},
+	"EMPTY":   {"nil", "[]*int{}", "make([]*int, 0, len(d.A))", "d.A[:0:0]", "[]*int{one()}"},
 	"PREPARE": {"{}", "OWN = EMPTY", "x = EMPTY; c.A = x"},
 	"GATHER":  {"for _, p = range d.A { ADD }", "for _, p = range d.A { if p != nil { ADD } }", "OWN = append(OWN, deep(d.A)...)"},
 	"FIRST":   {"len(OWN) == 0", "OWN == nil", "n == 0"},
-	"FINISH":  {"{}", "{}", "c.A = x"},
+	"FINISH":  {"{}", "{}", "c.A = x", "OWN = append(OWN, one())"},
 	"ADD": {
 		"c.A = append(c.A, fresh(p))", "OWN = append(OWN, fresh(p))", "OWN = with(OWN, fresh(p))", "with(OWN, fresh(p))", "FINISH; ADD",
 		"OWN = []*int{fresh(p)}", "if *p%2 == 0 { PREPARE }; ADD", "n = *p; OWN = append(OWN, &n)", "r[0] = *p; OWN = append(OWN, &r[0])",
 		"for j := range r { r[j] = *p }; for j := range r { OWN = append(OWN, &r[j]) }",
+		"if *p%2 == 0 { ADD } else { OWN = append(OWN, one()) }", "if *p%2 == 0 { p = one() }; ADD",
 		"if FIRST { ADD }", "if FIRST || *p%2 == 0 { ADD }", "if FIRST || *p%2 == 0 { c.A = append(c.A, fresh(p)) }; n = 1",
 	},
 
@@ -89,6 +90,7 @@ const helpers = `
 var sample int
 var unchanging []string
 func fresh(p *int) *int { if p == nil { return nil }; n := *p; return &n }
+func one() *int { n := 1; return &n }
 func pick(a, b *int) *int { if a != nil { return a }; return b }
 func with(list []*int, p *int) []*int { return append(list, p) }
 func deep(list []*int) (c []*int) { for _, p := range list { c = append(c, fresh(p)) }; return c }
