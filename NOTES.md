@@ -62,7 +62,11 @@
 - After `v, ok := x.(T)`, `v` may be empty, unless the next thing is an `if` that begins by testing `ok`.
 - A slice that's kept from before an `append` to it is unknown. So is a variable or a field in which a
   loop writes over what it got from earlier items, once the iteration has ended.
-- Dropping a container's nil pointers is accepted. Dropping any other items is an omission.
+- Dropping a container's nil pointers is accepted. Dropping any other items is an omission, and so is
+  putting a constant or a loop's index in place of an item or a key. An item's field may be numbered
+  from the index.
+- What's only added to a container is fresh, even a struct of constants, and makes up for nothing that
+  the container lacks. A map's entry under a constant key counts as added, but a zero there is omitted.
 - What's read from a container by an index that may pass over other items is unknown, even if the
   container is one that the method has filled with copies.
 - A list that may be shared is unknown if the copy has only a slice of it, as with `d.Palette[1:]`.

@@ -95,7 +95,7 @@ fn traced_scalars(arguments: [Value], copier: Copier, doubt: Doubt) -> List<(Siz
       match source {
         :original(_) | :argument(_) => traced.push_unique((at, source))
         :number(_) | :truth(_) | :constant => traced.push_unique((at, :constant))
-        :computed | :count(_) | :position(_, _) | :foreign(_) => {}
+        :computed | :count(_) | :position(_, _) | :index | :foreign(_) => {}
         else => traced.push_unique((at, :unknown(doubt)))
       }
     }

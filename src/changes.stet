@@ -11,7 +11,7 @@ fn Heap.note_change(edit self, pointer: Source, written: Value, here: Position) 
   }
 
   for source in written.all_sources() {
-    if source is :computed | :count(_) { continue }
+    if source is :computed | :count(_) | :index | :extra(_) { continue }
     @changed.add((copy place, if source.is_constant() { :constant } else { changed_at(here) }))
   }
 }

@@ -5,6 +5,31 @@ part of values
 // Whether it's a constant other than zero.
 pub fn Source.is_constant(self) -> Bool { self is :constant | :number(_) | :truth(_) }
 
+pub fn Source.is_index(self) -> Bool { self is :position(_, _) | :index }
+
+// The value as an item that's added to a container, where its constants stand in for nothing.
+pub fn Value.as_extra(self) -> Value {
+  claim result.keeps_originals(self)
+
+  var extra = Value.of_all(@sources.map(source => match source {
+    :zero(_) | :absent(_) => :extra(:zero([]))
+    _ if source.is_constant() => :extra(:constant)
+    _ if source.is_index() => :extra(:index)
+    else => source.map_address(address => Address { ..address, is_extra: true })
+  }))
+
+  for part, content in @parts { extra.parts[part] = content.as_extra() }
+  extra
+}
+
+// Gives a map an entry that's none of the original's, so it still lacks any that it did.
+pub fn Value.add_entry(edit self, key: Value, item: Value) {
+  @parts[:keys] = @part(:keys).either(key)
+  for part, edit content in @parts {
+    if part != :keys { content = content.either(item) }
+  }
+}
+
 // The original's bools that are true if this value is.
 pub fn Value.implies_true(self) -> List<Route> {
   var common: List<Route>? = none

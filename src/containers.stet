@@ -107,7 +107,7 @@ pub fn Heap.items_of(self, list: Value) -> Value {
 
   // What's been put in one of the method's own lists is still there when it's read.
   claim every source in list.sources {
-    if source is :list(Address { object: id, route: [], is_picked: false }, extent)
+    if source is :list(Address { object: id, route: [], is_picked: false, .. }, extent)
         and extent != :part
         and @objects.get(id)?.extent == extent
         and @items_in(id) is some(items) {
@@ -131,7 +131,7 @@ pub fn Heap.items_of(self, list: Value) -> Value {
   }
 
   prove every source in list.sources {
-    if source is :list(Address { object: id, route: [], is_picked: false }, extent)
+    if source is :list(Address { object: id, route: [], is_picked: false, .. }, extent)
         and extent != :part
         and @objects.get(id)?.extent == extent {
       any each in pointer.sources {
@@ -205,6 +205,31 @@ pub fn new_list(take items: Value, take extent: Extent) -> Object {
 
 pub fn new_map() -> Object { Object { content: Value.holding(Value.of(:absent([]))) } }
 
+// Whether nothing in a value is traced to the original.
+pub fn Heap.is_new(self, value: Value) -> Bool {
+  @sources_within(value).all(source => source.origin() is none)
+}
+
+// Whether a container has been given items of the original's, and no loop is still doing that.
+// Anything new that it gets then is an extra.
+pub fn Heap.is_finished(self, container: Value) -> Bool {
+  origins = @sources_within(container).filter_map(source => source.origin())
+  origins.any(route => routes.has_index(route, :all))
+    and not origins.any(route => route.any(step => step is :item(:earlier(_)) | :key(:earlier(_))))
+}
+
+// Gives a map an extra entry.
+pub fn Heap.add_entry(edit self, map: Value, key: Value, item: Value, here: Position) {
+  for source in map.sources {
+    if source is :address(address) and @objects[address.object].leak is none {
+      @objects[address.object].content.add_entry(key, item)
+    } else {
+      @store(entry_pointer(Value.of(source), :key(:unsure)), key, here)
+      @store(entry_pointer(Value.of(source), :item(:unsure)), item, here)
+    }
+  }
+}
+
 // Go's `copy`.
 pub fn Heap.copy_items(edit self, to: Value, from: Value, here: Position) {
   // Copying a list never counts as copying what its items point to.
@@ -227,7 +252,11 @@ pub fn Heap.append(edit self, list: Value, more: Value, spare: ObjectId, here: P
   // Nor does appending it.
   claim before Heap.append_items(_, _, given, _, _, _) { has_items_of(given, more) }
 
-  items = @items_of(more)
+  var items = @items_of(more)
+  if @is_new(items) and @is_finished(list) {
+    items = items.as_extra().either(Value.of(:absent([])))
+  }
+
   added = as_extent(@length_of(more))
   if added != :fixed(0) { @outgrow(list) }
   Value.of_all(list.sources.map(source => @append_items(source, items, added, spare, here)))
@@ -283,8 +312,10 @@ fn Heap.append_items(
 
   if @leak_through(source, here) is some(leak) { @let_out(items, leak) }
   match source {
-    :zero(_) => {
-      @objects[spare] = new_list(items, added)
+    :zero(known) => {
+      var content = Value.holding(Value.of(:absent(known)))
+      content.add_items(items)
+      @objects[spare] = Object { content, extent: added }
       :list(Address { object: spare }, added)
     }
     :list(address, extent) if @extent_at(address) is some(before) => {

@@ -1,5 +1,5 @@
 // Follows a function's statements for every original at once, to find what it may return.
-part branches, calls, loops
+part branches, calls, extras, loops
 
 import ./facts { Fact }
 import ./go_source {
@@ -22,9 +22,10 @@ type Follower {
   jumps: Map<Label, State> = Map(),  // the paths that have left for the end of each open block
   stack: List<FunctionId> = [],
   recursive: Set<FunctionId> = Set(),
-  tangled: Set<FunctionId> = Set(),   // those whose recursive calls couldn't be delegated
-  frame: Int = -1,                    // the number of the call that's being followed
+  tangled: Set<FunctionId> = Set(),  // those whose recursive calls couldn't be delegated
+  frame: Int = -1,  // the number of the call that's being followed
   numbers: Set<(Int, Site)> = Set(),  // A site's number in a frame is its position here.
+  is_in_loop: Bool = false,  // One with a fixed count, which can't copy a slice, doesn't count.
 
   // the variables and fields in which a loop writes over what it got from earlier items
   overwritten: Set<(LoopId, Address)> = Set(),
@@ -111,13 +112,14 @@ fn Follower.run(edit self, statement: Statement) {
   match statement.action {
     :declare(site, initial) => _ = @declare(site, @value(initial))
     :assign(places, exprs) => {
-      pointers = places.map(place => @locate_to_write(place))
+      targets = places.map(place => @locate_to_write(place))
       var values = @values(exprs)
-      for at, pointer in pointers {
+      for at, target in targets {
         values[at].limit_origins()
-        @note_overwriting(pointer, values[at])
-        @state.heap.store(pointer, values[at], statement.position)
-        @state.forget_facts(pointer)
+        match target {
+          :pointer(pointer) => @assign(pointer, values[at])
+          :entry(map, key) => @put_entry(map, key, values[at])
+        }
       }
     }
     :evaluate(operand) => _ = @value(operand)
@@ -153,16 +155,18 @@ fn Follower.locate(edit self, place: Place) -> Value {
   }
 }
 
-fn Follower.locate_to_write(edit self, place: Place) -> Value {
-  :map_item(map, key, _) = place else return @locate(place)
+type Target = pointer(Value) | entry(map: Value, key: Value)
+
+fn Follower.locate_to_write(edit self, place: Place) -> Target {
+  :map_item(map, key, _) = place else return :pointer(@locate(place))
   container = @opened(map)
-  @add_key(container, @value(key))
+  :entry(container, @value(key))
 }
 
-// Returns a pointer to the key's item.
-fn Follower.add_key(edit self, map: Value, key: Value) -> Value {
-  @state.heap.store(heap.entry_pointer(map, :key(:unsure)), key, @here)
-  @state.heap.map_item_pointer(map, key)
+fn Follower.assign(edit self, pointer: Value, value: Value) {
+  @note_overwriting(pointer, value)
+  @state.heap.store(pointer, value, @here)
+  @state.forget_facts(pointer)
 }
 
 fn Follower.values(edit self, exprs: [Expr]) -> List<Value> { exprs.map(expr => @value(expr)) }
@@ -194,16 +198,16 @@ fn Follower.value(edit self, expr: Expr) -> Value {
     :array(items) => Value.holding(any_of(@values(items)))
     :list(site, length, items) => {
       extent = heap.as_extent(@value(length))
-      list = @make_list(site, any_of(@values(items)), extent)
+      given = @values(items)
+      list = @make_list(site, if given.is_empty() { Value.zero() } else { @listed(given) }, extent)
       @note_gathering(list, list)
       list
     }
     :map(site, entries) => {
       map = Value.of(:address(@allocate(site, heap.new_map())))
       for entry in entries {
-        pointer = @add_key(map, @value(entry.key))
-        item = @value(entry.item)
-        @state.heap.store(pointer, item, @here)
+        (key, item) = (@value(entry.key), @value(entry.item))
+        @put_entry(map, key, item)
       }
 
       map

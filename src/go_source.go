@@ -1160,7 +1160,7 @@ func (l *lowerer) builtin(name string, e *ast.CallExpr) Expr {
 	case "make":
 		switch l.typeOf(e).Underlying().(type) {
 		case *types.Slice:
-			return ExprAfter{ExprComputed{l.exprs(e.Args[2:]...)}, ExprList{l.newNumber(), l.expr(e.Args[1]), []Expr{ExprZero{}}}}
+			return ExprAfter{ExprComputed{l.exprs(e.Args[2:]...)}, ExprList{l.newNumber(), l.expr(e.Args[1]), nil}}
 		case *types.Map:
 			return ExprAfter{ExprComputed{l.exprs(e.Args[1:]...)}, ExprMap{l.newNumber(), nil}}
 		case *types.Chan:

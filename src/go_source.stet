@@ -119,7 +119,7 @@ pub type Expr =
   | address(place: Place)
   | record(members: List<Member>)
   | array(items: List<Expr>)                           // Each of its items is one of these.
-  | list(site: Site, length: Expr, items: List<Expr>)  // a slice with a new array
+  | list(site: Site, length: Expr, items: List<Expr>)  // a new slice, of zeros if none are given
   | map(site: Site, entries: List<Entry>)
   | length(container: Expr)
   | slice_of_array(array: Place, length: Int)

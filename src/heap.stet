@@ -36,7 +36,11 @@ fn address_of(source: Source) -> Address? {
   if source is :address(address) | :list(address, _) | :boxed(_, address) { address } else { none }
 }
 
-fn objects_in(value: Value) -> List<ObjectId> { value.all_sources().filter_map(object_of) }
+pub fn objects_in(value: Value) -> List<ObjectId> { value.all_sources().filter_map(object_of) }
+
+pub fn Heap.refers_to(self, id: ObjectId) -> Bool {
+  @objects.any((_, object) => objects_in(object.content).has(id))
+}
 
 // Such an address is into the original if the call returned that and not a copy.
 pub fn Heap.is_inside_delegated(self, address: Address) -> Bool {
@@ -178,7 +182,8 @@ pub fn Heap.leads_back(self, source: Source, outline: [Step], starts: [Int]) -> 
     }
   })
 
-  reached.any(((address, at)) => at == outline.size and @content_at(address).sources.has(source))
+  stored = source.map_address(address => Address { ..address, is_extra: false })
+  reached.any(((address, at)) => at == outline.size and @content_at(address).sources.has(stored))
 }
 
 fn Heap.content_at(self, address: Address) -> Value {

@@ -88,6 +88,8 @@ pub fn Source.map_routes(self, change: fn(Route) -> Route) -> Source {
       | :computed
       | :argument(_)
       | :position(_, _)
+      | :index
+      | :extra(_)
       | :address(_)
       | :boxed(_, _)
       | :function(_)

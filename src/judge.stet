@@ -134,6 +134,13 @@ pub fn judge(package: Package, heap: Heap, spot: Spot, value: Value, sources: [S
     }
   }
 
+  // Nor if it's an item or a key that may be a constant or an index, unless that was only added.
+  claim if result.verdict == :fresh and routes.place_of(spot.route) is [.., :item(_) | :key(_)] {
+    every source in sources {
+      source is not :number(_) | :constant | :position(_, _) | :index
+    }
+  }
+
   // Nor if it may be left empty, unless a test of the original showed that there's nothing to copy.
   claim every source in sources {
     if source is :zero(known) | :absent(known) and result.verdict == :fresh {
@@ -215,8 +222,12 @@ fn judge_source(
     :unknown(_) | :argument(_) if spot.doubt_about(source) is some(doubt) => doubted(doubt)
     :list(address, _) if leak is none and lacks_length(package, heap, spot, address) =>
       found(:omitted, not_all)
-    _ if spot.is_stand_in(source) and routes.outline(spot.route) is [] | [.., :field(_)] =>
+    _ if spot.is_stand_in(source) and not spot.is_item() =>
       found(:omitted, "the copy has a constant instead")
+    // The copier was followed without knowing that it's a constant, and so may be an extra.
+    :argument(_) if all.any(other => other.origin() is not none) => found(:fresh)
+    _ if spot.is_stand_in(source) or source.is_index() and spot.is_item() =>
+      found(:omitted, not_all)
     else => if leak is some(Leak { doubt, .. }) { doubted(doubt) } else { found(:fresh) }
   }
 }

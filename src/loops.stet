@@ -17,8 +17,11 @@ fn Follower.run_loop(edit self, each: Loop) {
   outer_jumps = replace(edit @jumps, Map())
   loop_id = @object_id(each.site).site
   outer_gathered = replace(edit @gathered, Set())
+  was_in_loop = @is_in_loop
+  @is_in_loop = was_in_loop or extent is not :fixed(_)
   is_complete = @run_passes(each, loop_id, extent)
   @gathered = outer_gathered
+  @is_in_loop = was_in_loop
   @state.advance(loop_id, if is_complete { :completed } else { :abandoned })
   if each.kind is :endless { @state.is_reached = false }
   @state.join(skipped)
@@ -78,10 +81,8 @@ fn Follower.extent_of(edit self, kind: LoopKind) -> Extent {
 fn Follower.begin_iteration(edit self, kind: LoopKind, loop_id: LoopId, extent: Extent) {
   match kind {
     :endless => {}
-    :counted(_, index) => _ = @declare(
-      index,
-      Value.of(if extent.is_sure() { :position(loop_id, extent) } else { :computed }),
-    )
+    :counted(_, index) => _ =
+      @declare(index, Value.of(if extent.is_sure() { :position(loop_id, extent) } else { :index }))
     :keyed(_, key) if extent is :of_original(route) =>
       _ = @declare(key, Value.of(:original(route + [:key(:current(loop_id))])))
     :keyed(map, key) => {
@@ -161,7 +162,7 @@ fn State.advance(edit self, loop_id: LoopId, progress: Progress) {
   @heap.map_routes(route => route_after(route, loop_id, progress))
   for _, edit object in @heap.objects {
     object.content = object.content.map_sources(source => match source {
-      :position(owner, _) if owner == loop_id => :computed
+      :position(owner, _) if owner == loop_id => :index
       else => source.map_address(address => {
         Address { ..address, route: route_after(address.route, loop_id, :abandoned) }
       })

@@ -50,6 +50,8 @@ fn Spot.is_stand_in(self, source: Source) -> Bool {
   }
 }
 
+fn Spot.is_item(self) -> Bool { routes.outline(@route) is [.., :item(_) | :key(_)] }
+
 fn Spot.is_own_bool(self, route: [Step]) -> Bool {
   if @matching == :exactly { @is_at(@given + route) } else { @is_named(@given + route) }
 }

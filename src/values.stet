@@ -15,13 +15,15 @@ pub data Address {
   object: ObjectId,
   route: Route = [],
   is_picked: Bool = false,  // It was read from a container, whose other items may be passed over.
+  is_extra: Bool = false,   // It's in an item that was added to a container, besides its own.
 }
 
 pub fn Address.then(self, step: Step) -> Address { Address { ..self, route: @route + [step] } }
 
-// What's behind a picked address is picked too.
+// What's behind a picked address is picked too, and likewise for an extra.
 pub fn Address.view(self, take content: Value) -> Value {
-  if @is_picked { content.picked() } else { content }
+  seen = if @is_extra { content.as_extra() } else { content }
+  if @is_picked { seen.picked() } else { seen }
 }
 
 // A function, and the parameter that it's given the original in.
@@ -56,6 +58,8 @@ pub type Source =
   | argument(Size)                // one that the copier's caller passed in that parameter
   | count(Extent)                 // a length that was measured
   | position(LoopId, Extent)      // the index of a loop that counts up to that length
+  | index                         // that of any other loop, or of an earlier iteration
+  | extra(Source)                 // a constant or an index, in an item that was only added
   | original(Route)               // the very value that the original has there
   | into_original(Route)          // a pointer to that place in the original
   | window(Route, Extent)         // a slice over the items that the original has there
@@ -130,9 +134,10 @@ pub fn Value.at(self, route: [Step]) -> Value {
   match step {
     :field(name) => @part(:field(name)).at(route[1..])
     :item(:all) => @any_item().at(route[1..])
-    :item(index) if @part_at(index) is some(part) => @part(part).filled().at(route[1..])
-    :item(_) => @any_item().picked().filled().at(route[1..])
-    :key(_) => @part(:keys).at(route[1..])
+    :item(index) if @part_at(index) is some(part) => @part(part).taken_out().at(route[1..])
+    :item(_) => @any_item().picked().taken_out().at(route[1..])
+    :key(:all) => @part(:keys).at(route[1..])
+    :key(_) => @part(:keys).taken_out().at(route[1..])
     :target | :holding(_) | :somewhere => panic("an address stays inside its object")
   }
 }
@@ -152,10 +157,13 @@ fn Value.picked(self) -> Value {
   })
 }
 
-// Reading an item that a map doesn't have gives zero.
-fn Value.filled(take self) -> Value {
-  sources = @sources.map(source => if source is :absent(known) { :zero(known) } else { source })
-  Value { ..self, sources: tidied(sources) }
+// Reading an item that a map doesn't have gives zero. An extra is only that in its container.
+fn Value.taken_out(self) -> Value {
+  @map_sources(source => match source {
+    :absent(known) => :zero(known)
+    :extra(added) => added
+    else => source.map_address(address => Address { ..address, is_extra: false })
+  })
 }
 
 fn Value.without_absent(take self) -> Value {
@@ -325,7 +333,9 @@ pub fn Value.write(edit self, route: [Step], take value: Value, reach: Reach, he
   }
 
   if part == :items { @untrack() }
-  var inner = @part(part).without_absent()
+
+  // Only a map gains an item by a write.
+  var inner = if @parts.has(:keys) { @part(part).without_absent() } else { @part(part) }
   inner.write(route[1..], value, inner_reach, here)
   @parts[part] = inner
 }
@@ -343,15 +353,27 @@ fn Value.overwritten(self, reach: Reach, here: Position) -> Value {
   })
 }
 
-// The container is still empty only if both it and what's added may be.
+// The container still lacks items only if both it and what's added may.
 pub fn Value.add_items(edit self, take added: Value) {
   claim @parts.get(:items) is some(items) and items.keeps_originals(added)
 
   @untrack()
   before = @part(:items)
-  may_be_empty = before.sources.any(source => source is :absent(_))
-  @parts[:items] =
-    before.without_absent().either(if may_be_empty { added } else { added.without_absent() })
+  lacking = match (before.absence(), added.absence()) {
+    (some(first), some(second)) => Value.of(:absent(facts.both(first, second)))
+    else => Value {}
+  }
+
+  @parts[:items] = before.without_absent().either(added.without_absent()).either(lacking)
+}
+
+// What's known on the paths where a container lacks these items, if there are any such.
+fn Value.absence(self) -> List<Fact>? {
+  for source in @sources {
+    if source is :absent(known) { return known }
+  }
+
+  none
 }
 
 pub fn Value.map_sources(self, change: fn(Source) -> Source) -> Value {

@@ -42,7 +42,7 @@ func (l *List) Partly() *List {
 
 // The result of append may have the array that was passed to it.
 //
-// want: .Paras[] shared, .Paras[].Text omitted (constant)
+// want: .Paras[] shared
 func (l *List) ThroughAppend() *List {
 	first := append(make([]*Para, 0, 2), &Para{"a"})
 	second := append(first, &Para{"b"})

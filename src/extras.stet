@@ -1,0 +1,53 @@
+// A constant that's added to a container is an extra. It does no harm, but the container lacks
+// whatever it lacked before. An item that a loop makes for one of the original's isn't an extra,
+// even if it has constants in some of its fields.
+part of follow
+
+fn Follower.is_extra(self, item: Value) -> Bool {
+  if item.sources.is_empty() { return false }
+  if item.sources.all(source => source.is_index()) { return true }
+  leaves = @state.heap.sources_within(item).filter(source => heap.object_of(source) is none)
+  has_constant = leaves.any(is_for_any_item)
+  is_constant = leaves.all(source => source is :zero(_) | :absent(_) or is_for_any_item(source))
+  if not @is_in_loop { return has_constant or is_constant }
+
+  // What a variable still points to may be filled in once it's been added.
+  may_be_filled = heap.objects_in(item).any(id => @state.heap.refers_to(id))
+  has_constant and is_constant and not may_be_filled
+}
+
+// A `true` may be a copy of the item that a loop is at.
+fn is_for_any_item(source: Source) -> Bool {
+  match source {
+    :truth(found) => not found.any(route => route.any(step => step is :item(_) | :key(_)))
+    :extra(_) => true
+    else => source.is_constant()
+  }
+}
+
+// The items of a list that has just these.
+fn Follower.listed(self, items: [Value]) -> Value {
+  extras = items.filter(item => @is_extra(item))
+  joined = any_of(items.map(item => if extras.has(item) { item.as_extra() } else { item }))
+  if extras.size == items.size { joined.either(Value.of(:absent([]))) } else { joined }
+}
+
+fn Follower.put_entry(edit self, map: Value, key: Value, item: Value) {
+  is_extra_item = @is_extra(item)
+  is_added = (is_extra_item or @state.heap.is_new(item))
+    and @state.heap.is_new(key)
+    and (@is_extra(key) or is_extra_item and not @is_in_loop or @state.heap.is_finished(map))
+
+  if is_added {
+    // A zero may be meant to clear one of the map's own items.
+    is_zero = @state.heap.sources_within(item)
+      .all(source => source is :zero(_) | :absent(_) or heap.object_of(source) is not none)
+    @state.heap.add_entry(map, key.as_extra(), if is_zero { item } else { item.as_extra() }, @here)
+    return
+  }
+
+  // The `true` of a set's key is worked out from that key.
+  sources = item.sources.map(source => if source is :truth(_) { :computed } else { source })
+  @state.heap.store(heap.entry_pointer(map, :key(:unsure)), key, @here)
+  @assign(@state.heap.map_item_pointer(map, key), Value { ..item, sources: Set.of(sources) })
+}
