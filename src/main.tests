@@ -353,3 +353,18 @@ test "an index or a constant doesn't hide a list's missing items" with scenarios
     one_omitted,
   ])
 }
+
+test "a conversion doesn't hide the wrong field" with scenarios {
+  code = """
+    func (d *Page) Clone() *Page \{
+      return &Page\{d.Width, int64(d.Width), []rune(string(d.Title)), []rune(string(d.Title))}
+    }
+    type Page struct\{ Width int32; Height int64; Title, Body []rune }
+    """
+
+  expect_report(code, 1, [
+    "doc.go:2: Page.Clone: Page.Height is omitted: it's filled from Width instead",
+    "doc.go:2: Page.Clone: Page.Body[] is unknown: it's filled from Title instead",
+    "Checked 1 copy method: 0 shared, 1 omitted, 1 unknown.",
+  ])
+}
