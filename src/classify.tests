@@ -460,3 +460,30 @@ test "constants make no difference to whether a map has all of its own items" {
   body = "c = Items\{{first}}; for k, v := range d.Items \{ _, _ = k, v; {step} }; {after}"
   expect_items("map[int]", body, has_all)
 }
+
+// A field's type, a plain copy of `from`, and one that's made by conversions.
+const conversions: List<(Text, Text, Text)> = [
+  ("int", "from", "int(int64(from))"),
+  ("int", "from", "int(float64(uint8(from)))"),
+  ("int", "from", "as[int](as[int64](from))"),
+  ("rune", "from", "[]rune(string(from))[0]"),
+  ("string", "from", "string([]rune(from))"),
+  ("string", "from", "string(append([]byte(nil), from...))"),
+  ("[]rune", "append([]rune(nil), from...)", "[]rune(string(from))"),
+  ("[]byte", "append([]byte(nil), from...)", "append([]byte(nil), string(from[:])...)"),
+]
+
+test "a conversion makes no difference to what's reported" {
+  (type_name, plain, converted) = each(conversions)
+  from = each("d.Last", "d.First", "d.Inner.Last", "d.List[0]", "c.Last", "newDoc().Last")
+  reports = [plain, converted].map(copying => faults_of("""
+    type Doc struct\{ First, Last Kind; Inner struct\{ Last Kind }; List []Kind }
+    type Kind = {type_name}
+    func as[To, From int | int64](n From) To \{ return To(n) }
+    func newDoc() Doc \{ return Doc\{Last: Kind{if type_name[0] == '[' { `{65}` } else { "(65)" }}} }
+    func (d Doc) Clone() (c Doc) \{ c.Last = {copying.replace("from", from)}; return c }
+    """))
+
+  expect reports[1].any(fault => fault.field == ".Last") == (from != "d.Last")
+  expect reports[1] == reports[0]
+}

@@ -251,3 +251,47 @@ func (t Tree) withoutKidsIDs(id int) Tree {
 
 // want: .Kids[].ID unknown
 func (t Tree) PassesZero() Tree { return t.withoutKidsIDs(t.ID) }
+
+type Note struct {
+	Size       int
+	Title      string
+	Head, Body []byte
+}
+
+func (n Note) dup() Note {
+	return Note{n.Size, n.Title, []byte(string(n.Head)), []byte(string(n.Body))}
+}
+
+// want: nothing
+func (n Note) ThroughABuffer() Note {
+	c, buffer := n.dup(), make([]byte, len(n.Title))
+	copy(buffer, n.Title)
+	c.Title = string(append(buffer, " (copy)"...))
+	return c
+}
+
+// A conversion may give zero for what isn't.
+//
+// want: .Size omitted
+func (n Note) TestsAConversion() Note {
+	c := n.dup()
+	if uint8(n.Size) == 0 {
+		c.Size = 0
+	}
+	return c
+}
+
+func (n Note) headTwice() Note { n.Body = append([]byte(nil), n.Head...); return n }
+
+type Pad struct{ Note Note }
+
+// want: .Note.Body[] unknown
+func (p Pad) ConvertsAHelpersSlip() Pad { return Pad{p.Note.headTwice().dup()} }
+
+type Box[T ~int32] struct {
+	Width  T
+	Height int64
+}
+
+// want: .Width unknown, .Height omitted (Width)
+func (b Box[T]) ConvertsAParameter() Box[T] { return Box[T]{b.Width, int64(b.Width)} }

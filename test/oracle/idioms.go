@@ -138,8 +138,10 @@ func copying(to, from string, s *shape, scope []value) string {
 	i, v, w := newName("i"), newName("v"), newName("w")
 	var ways []string
 	switch s.kind {
-	case "int", "string":
-		ways = []string{"TO = FROM"}
+	case "int":
+		ways = []string{"TO = FROM", "TO = FROM", "TO = int(int64(FROM))"}
+	case "string":
+		ways = []string{"TO = FROM", "TO = FROM", "TO = string([]rune(FROM))"}
 	case "Words":
 		ways = []string{"TO = append(Words(nil), FROM...)"}
 	case "struct":
