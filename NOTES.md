@@ -73,6 +73,8 @@
 - A field that's left with a constant on any path is omitted, even if that's on purpose. A reason that
   names the field beside it comes first, and one that says it may be empty comes last. `true` is fresh
   where the original's own field was found to be true, and as the value of each copied key of a set.
+- What's converted, between numbers or between text and a list, is from the same place as before. A
+  test of it shows nothing about that place.
 - A computed value is fresh. A number or a string from code that isn't followed counts as computed.
 - What a copy method is passed counts as coming from code that isn't followed, so a slice, a map or a
   pointer is unknown. A field is unknown if a recursive helper fills it from an argument that may be zero.

@@ -93,7 +93,7 @@ fn traced_scalars(arguments: [Value], copier: Copier, doubt: Doubt) -> List<(Siz
     if at == copier.parameter { continue }
     for source in argument.sources {
       match source {
-        :original(_) | :argument(_) => traced.push_unique((at, source))
+        :original(_) | :converted(_) | :argument(_) => traced.push_unique((at, source))
         :number(_) | :truth(_) | :constant => traced.push_unique((at, :constant))
         :computed | :count(_) | :position(_, _) | :index | :foreign(_) => {}
         else => traced.push_unique((at, :unknown(doubt)))

@@ -65,10 +65,12 @@ fn Classifier.result_at(edit self, copier: Copier, route: [Step]) -> (Value, Lis
   var types: List<TypeId> = [package.functions[copier.function].results[0].type_id]
   for step in route {
     holders.append(types.map(type_id => judge.holder(type_id, value)))
+    is_slice = types.any(type_id => package.types[type_id].shape is :slice(_))
     types = types.flat_map(type_id => types_after(package, type_id, step))
     value = match step {
       :target => outcome.heap.load(value)
       :holding(name) => held_as(package, outcome.heap, value, name)
+      :item(_) if is_slice => outcome.heap.items_of(value)
       else => value.at([step])
     }
   }

@@ -181,6 +181,12 @@ fn Follower.value(edit self, expr: Expr) -> Value {
       _ = @values(operands)
       Value.of(:computed)
     }
+    :converted(operand) => heap.converted(@value(operand))
+    :characters(site, text) => @make_list(site, heap.characters(@value(text)), :unsure)
+    :text_of(list) => {
+      characters = @value(list)
+      @state.heap.text_of(characters)
+    }
     :test(condition) => {
       @branch(condition, [], [])
       Value.of(:computed)

@@ -636,7 +636,7 @@ func equal(t types.Type, left, right Expr) Condition {
 	case ExprTruth:
 		return ConditionIsTrue{left}
 	case ExprZero:
-		if checked.IsBool(t) {
+		if checked.Is(t, types.IsBoolean) {
 			return ConditionNegation{ConditionIsTrue{left}}
 		}
 		return ConditionIsZero{left}
@@ -682,8 +682,10 @@ func (l *lowerer) existingPlace(e ast.Expr) Place {
 		switch t := l.typeOf(e.X).Underlying().(type) {
 		case *types.Map:
 			return PlaceMapItem{l.expr(e.X), l.valueAs(e.Index, t.Key()), l.newNumber()}
-		case *types.Slice, *types.Array, *types.Pointer, *types.Basic:
+		case *types.Slice, *types.Array, *types.Pointer:
 			return PlaceSliceItem{l.slice(e.X), l.expr(e.Index)}
+		case *types.Basic:
+			return l.temporary(ExprComputed{l.exprs(e.X, e.Index)})
 		}
 	}
 	return nil
@@ -779,7 +781,7 @@ func (l *lowerer) expr(e ast.Expr) Expr {
 	} else if known.Value != nil {
 		if count, isCount := checked.Count(known.Value); isCount {
 			return ExprNumber{count}
-		} else if checked.IsBool(known.Type) {
+		} else if checked.Is(known.Type, types.IsBoolean) {
 			return ExprTruth{}
 		}
 		return ExprConstant{}
@@ -1099,7 +1101,7 @@ func (l *lowerer) slice(e ast.Expr) Expr {
 	case *types.Pointer:
 		return ExprSliceOfArray{PlaceTarget{l.expr(e)}, Int(t.Elem().Underlying().(*types.Array).Len())}
 	case *types.Basic:
-		return ExprList{l.newNumber(), ExprComputed{l.exprs(e)}, []Expr{ExprComputed{}}}
+		return ExprCharacters{l.newNumber(), l.expr(e)}
 	}
 	panic(l.doubt(e, "the items of a type parameter"))
 }
@@ -1134,10 +1136,14 @@ func (l *lowerer) conversion(e ast.Expr, to types.Type) Expr {
 	switch {
 	case l.source.Types[e].IsNil() || checked.IsInterface(to):
 		return l.valueAs(e, to)
+	case checked.IsScalar(to) && isFromSlice:
+		return ExprTextOf{l.expr(e)}
+	case checked.Is(to, types.IsString) && checked.Is(from, types.IsInteger):
+		return ExprTextOf{ExprList{l.newNumber(), ExprNumber{1}, []Expr{ExprConverted{l.expr(e)}}}}
+	case checked.IsScalar(to) && !types.Identical(from.Underlying(), to.Underlying()):
+		return ExprConverted{l.expr(e)}
 	case checked.IsParameter(from) || checked.IsParameter(to):
 		return l.unfollowed(e, "a conversion of a type parameter", l.expr(e))
-	case checked.IsScalar(to) && !types.Identical(from.Underlying(), to.Underlying()):
-		return ExprComputed{l.exprs(e)}
 	case isToSlice:
 		return l.slice(e)
 	case isFromSlice:

@@ -109,12 +109,15 @@ pub type Place =
   | map_item(map: Expr, key: Expr, site: Site)  // The site is for the zero that a nil map gives.
 
 pub type Expr =
-  | zero                            // nil, 0, "", false, or a struct of those
-  | number(value: Int)              // a constant that may be a length
-  | truth                           // true
-  | constant                        // any other constant
-  | computed(operands: List<Expr>)  // any other number, bool or string
-  | test(condition: Condition)      // a bool whose operands may not all be evaluated
+  | zero                                // nil, 0, "", false, or a struct of those
+  | number(value: Int)                  // a constant that may be a length
+  | truth                               // true
+  | constant                            // any other constant
+  | computed(operands: List<Expr>)      // any other number, bool or string
+  | converted(operand: Expr)            // a number as another type
+  | characters(site: Site, text: Expr)  // a string as a new slice of bytes or runes
+  | text_of(list: Expr)                 // bytes or runes as a string
+  | test(condition: Condition)          // a bool whose operands may not all be evaluated
   | content(place: Place)
   | address(place: Place)
   | record(members: List<Member>)

@@ -1,5 +1,5 @@
 // The variables and other objects that a method has made, and reading and writing through pointers.
-part changes, containers, interfaces
+part changes, containers, conversions, interfaces
 
 import graph
 import ./facts { Fact }

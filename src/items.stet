@@ -76,6 +76,7 @@ pub fn Source.map_routes(self, change: fn(Route) -> Route) -> Source {
     :truth(found) => :truth(Set.of(found.map(change)).keys())
     :count(extent) => if extent.map_route(change) == extent { self } else { :computed }
     :original(route) => :original(change(route))
+    :converted(route) => :converted(change(route))
     :into_original(route) => :into_original(change(route))
     :window(route, extent) => :window(change(route), extent.map_route(change))
     :list(address, extent) => :list(address, extent.map_route(change))

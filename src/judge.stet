@@ -44,7 +44,8 @@ spec fn leak_of(heap: Heap, source: Source) -> Leak? {
 spec fn may_be_partial(source: Source) -> Bool {
   match source {
     :list(_, :part) | :window(_, :part) => true
-    :original(route) | :window(route, _) => route.has(:item(:unsure)) or route.has(:key(:unsure))
+    :original(route) | :converted(route) | :window(route, _) =>
+      route.has(:item(:unsure)) or route.has(:key(:unsure))
     :delegated(call, _) => call.origin.has(:item(:unsure))
     else => false
   }
@@ -201,7 +202,7 @@ fn judge_source(
       found(:shared, "the copy has the original's {name}")
     :original(_) if if_assigned == :unknown =>
       found(:unknown, "the copy has the original's {name}, which may hold anything")
-    :original(route) if routes.is_partial(route) => found(:unknown, only_some)
+    :original(route) | :converted(route) if routes.is_partial(route) => found(:unknown, only_some)
     :truth(bools) if bools.any(route => spot.is_own_bool(route) and routes.is_partial(route)) =>
       found(:unknown, only_some)
     :delegated(call, _) if heap.spoiled.get(call.site) is some(doubt) => doubted(doubt)

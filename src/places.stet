@@ -63,7 +63,9 @@ fn Spot.scalars_for(self, call: Delegation) -> List<(Size, Route)> {
 // Where in the original a source may be from, by routes that start where the spot's does.
 pub fn Spot.origins_of(self, source: Source) -> List<Route> {
   match source {
-    :original(route) | :into_original(route) | :window(route, _) => [@given + route]
+    :original(route) | :converted(route) | :into_original(route) | :window(route, _) => [
+      @given + route,
+    ]
     :delegated(call, route) if call.keeps_shape => [@given + call.origin + route]
     :argument(parameter) => @scalars.filter(each => each.0 == parameter).map(each => each.1)
     else => []
@@ -73,7 +75,9 @@ pub fn Spot.origins_of(self, source: Source) -> List<Route> {
 // The same, for claims.
 spec fn traced_to(spot: Spot, source: Source) -> [[Step]] {
   match source {
-    :original(route) | :into_original(route) | :window(route, _) => [spot.given + route]
+    :original(route) | :converted(route) | :into_original(route) | :window(route, _) => [
+      spot.given + route,
+    ]
     :delegated(call, route) => if call.keeps_shape {
       [spot.given + call.origin + route]
     } else {
@@ -100,7 +104,8 @@ spec fn is_from_elsewhere(spot: Spot, source: Source) -> Bool {
 }
 
 spec fn is_own(spot: Spot, source: Source) -> Bool {
-  source is :original(route) and routes.place_of(spot.given + route) == routes.place_of(spot.route)
+  source is :original(route) | :converted(route)
+    and routes.place_of(spot.given + route) == routes.place_of(spot.route)
 }
 
 // A field that's filled from another on any path, as in `Height: d.Width`, hasn't been copied.

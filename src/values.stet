@@ -61,6 +61,7 @@ pub type Source =
   | index                         // that of any other loop, or of an earlier iteration
   | extra(Source)                 // a constant or an index, in an item that was only added
   | original(Route)               // the very value that the original has there
+  | converted(Route)              // a number, a string or a character that's converted from that
   | into_original(Route)          // a pointer to that place in the original
   | window(Route, Extent)         // a slice over the items that the original has there
   | address(Address)              // a pointer or a map
@@ -143,15 +144,16 @@ pub fn Value.at(self, route: [Step]) -> Value {
 }
 
 fn Value.narrowed(self, index: Index) -> Value {
-  @map_sources(source => {
-    if source is :original(route) { :original(routes.narrowed(route, index)) } else { source }
+  @map_sources(source => match source {
+    :original(_) | :converted(_) => source.map_routes(route => routes.narrowed(route, index))
+    else => source
   })
 }
 
 // The value stands for all of a container's items, and the result for just some of them.
 fn Value.picked(self) -> Value {
   @map_sources(source => match source {
-    :original(_) | :window(_, _) | :delegated(_, _) =>
+    :original(_) | :converted(_) | :window(_, _) | :delegated(_, _) =>
       source.map_routes(route => routes.narrowed(route, :unsure))
     else => source.map_address(address => Address { ..address, is_picked: true })
   })
@@ -291,7 +293,7 @@ pub fn Value.limit_origins(edit self) {
 // The part of the original that a source is, points to or is made from.
 pub fn Source.origin(self) -> Route? {
   match self {
-    :original(route) | :into_original(route) | :window(route, _) => route
+    :original(route) | :converted(route) | :into_original(route) | :window(route, _) => route
     :delegated(call, route) => call.origin + route
     else => none
   }

@@ -204,9 +204,10 @@ func IsScalar(t types.Type) bool {
 	return isBasic && basic.Kind() != types.UntypedNil
 }
 
-func IsBool(t types.Type) bool {
+// Is says whether a type is a scalar of some kind, such as types.IsString.
+func Is(t types.Type, kind types.BasicInfo) bool {
 	basic, isBasic := t.Underlying().(*types.Basic)
-	return isBasic && basic.Info()&types.IsBoolean != 0
+	return isBasic && basic.Info()&kind != 0
 }
 
 // Builtin returns the name of the built-in function that's called, or "" for any other call.
