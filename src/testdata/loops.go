@@ -359,3 +359,39 @@ func (l Lines) OnlyTheFirst() (c Lines) {
 	}
 	return c
 }
+
+type Draft struct {
+	Marks map[string]int
+	Tags  []string
+}
+
+func (d *Draft) mark(name string, at int) {
+	if d.Marks == nil {
+		d.Marks = map[string]int{}
+	}
+	d.Marks[name] = at
+}
+
+// want: nothing
+func (d *Draft) MadeOnTheFirstItem() *Draft {
+	c := &Draft{}
+	for name, at := range d.Marks {
+		c.mark(name, at)
+	}
+	for _, t := range d.Tags {
+		if c.Tags == nil {
+			c.Tags = make([]string, 0, len(d.Tags))
+		}
+		c.Tags = append(c.Tags, t)
+	}
+	return c
+}
+
+// want: [] unknown
+func (l Lines) MadeForEveryItem() (c Lines) {
+	for _, line := range l {
+		c = make(Lines, 0, len(l))
+		c = append(c, line)
+	}
+	return c
+}
