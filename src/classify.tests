@@ -489,3 +489,41 @@ test "a conversion makes no difference to what's reported" {
   // The text for a zero rune isn't empty, so that's omitted as a constant.
   if (type_name, from) != ("rune", "c.Last") { expect reports[1] == reports[0] }
 }
+
+// A container's type, what makes one, and a statement that gives it the copy `&n` of item `k`.
+const fillings: List<(Text, Text, Text)> = [
+  ("[]*int", "make(Items, 0, len(d.Items))", "c.Items = append(c.Items, &n)"),
+  ("[]*int", "make(Items, len(d.Items))", "c.Items[k] = &n"),
+  ("map[int]*int", `Items{}`, "c.Items[k] = &n"),
+]
+
+test "a container may be made inside its loop exactly if that loses no items" {
+  (type_name, making, adding) = each(fillings)
+  (step, is_right) = each(
+    (`if c.Items == nil { MAKE }; ADD`, true),
+    (`if c.Items != nil { ADD; return }; MAKE; ADD`, true),
+    ("MAKE; ADD", false),
+    (`if c.Items == nil || n > 1 { MAKE }; ADD`, false),
+    (`if c.Items != nil { MAKE }; if c.Items == nil { MAKE }; ADD`, false),
+    (`if other := Items(nil); other == nil { MAKE }; ADD`, false),
+    (`if n > 1 { c.Items = nil }; if c.Items == nil { MAKE }; ADD`, false),
+    (`if c.Items == nil { MAKE; ADD }`, false),
+    (`if c.Items == nil { MAKE } else { ADD }`, false),
+    (`if c.Items == nil { MAKE; ADD } else if n > 1 { ADD }`, false),
+    (`if n > 1 { if c.Items == nil { MAKE }; ADD }`, false),
+  )
+
+  faults = faults_of("""
+    type Items {type_name}
+    type Doc struct\{ Items Items }
+    func (d Doc) Clone() (c Doc) \{
+      for k, p := range d.Items \{ {each("", `if p == nil { continue }`)}; c.set(d, k, *p) }
+      return c
+    }
+    func (c *Doc) set(d Doc, k, n int) \{
+      {step.replace("MAKE", "c.Items = {making}").replace("ADD", adding)}
+    }
+    """)
+
+  expect faults.is_empty() == is_right
+}

@@ -33,6 +33,7 @@ for seed in ${SEEDS:-1 2}; do
   start idioms placed placed "$seed"
   start scramble tangled safe "$seed"
   start scramble gathered safe "$seed"
+  start scramble mapped safe "$seed"
   start scramble recursive safe "$seed"
   for job in $running; do wait "$job" || failed=1; done
 done

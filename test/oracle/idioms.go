@@ -164,6 +164,7 @@ func copying(to, from string, s *shape, scope []value) string {
 			"TO = make(TYPE, len(FROM)); for $i := range FROM { <TO[$i]|FROM[$i]> }",
 			"if FROM != nil { TO = make(TYPE, len(FROM)); for $i := 0; $i < len(FROM); $i++ { <TO[$i]|FROM[$i]> } }",
 			"TO = nil; for _, $v := range FROM { var $w ITEM; <$w|$v>; TO = append(TO, $w) }",
+			"TO = nil; for _, $v := range FROM { var $w ITEM; <$w|$v>; if TO == nil { TO = TYPE{} }; TO = append(TO, $w) }",
 			"TO = append(FROM[:0:0], FROM...); for $i, $v := range TO { <TO[$i]|$v> }",
 			"TO = make(TYPE, len(FROM)); copy(TO, FROM); for $i := range TO { <TO[$i]|FROM[$i]> }",
 			"TO = func($v TYPE) TYPE { if len($v) == 0 { return nil }; $w := make(TYPE, len($v)); for $i := range $v { <$w[$i]|$v[$i]> }; return $w }(FROM)",
@@ -173,6 +174,7 @@ func copying(to, from string, s *shape, scope []value) string {
 	case "map[string]":
 		ways = []string{
 			"TO = TYPE{}; for $i, $v := range FROM { var $w ITEM; <$w|$v>; TO[$i] = $w }",
+			"TO = nil; for $i, $v := range FROM { var $w ITEM; <$w|$v>; if TO == nil { TO = TYPE{} }; TO[$i] = $w }",
 			"if FROM != nil { TO = make(TYPE); for $i := range FROM { $v := FROM[$i]; $w := $v; <$w|$v>; TO[$i] = $w } }",
 		}
 	}

@@ -3,7 +3,8 @@
 // Prints a package whose Clone methods are random statements, which tangle a few variables with
 // aliases, reslices, branches and early exits. The first argument is the seed. If the second is
 // "recursive", they're trees' copiers, which call each other and take one another's results apart. If
-// it's "gathered", they only build one list, so that a slip isn't hidden by other faults.
+// it's "gathered", they only build one list, so that a slip isn't hidden by other faults, and if it's
+// "mapped", one map.
 package main
 
 import (
@@ -66,7 +67,18 @@ var rules = map[string][]string{
 		"OWN = []*int{fresh(p)}", "if *p%2 == 0 { PREPARE }; ADD", "n = *p; OWN = append(OWN, &n)", "r[0] = *p; OWN = append(OWN, &r[0])",
 		"for j := range r { r[j] = *p }; for j := range r { OWN = append(OWN, &r[j]) }",
 		"if *p%2 == 0 { ADD } else { OWN = append(OWN, one()) }", "if *p%2 == 0 { p = one() }; ADD",
+		"if OWN == nil { PREPARE }; ADD", "if c.A == nil { c.A = EMPTY }; ADD",
 		"if FIRST { ADD }", "if FIRST || *p%2 == 0 { ADD }", "if FIRST || *p%2 == 0 { c.A = append(c.A, fresh(p)) }; n = 1",
+	},
+
+	// These fill one map.
+	"TABLE": {"c.M", "c.M", "c.M", "m"},
+	"MAKE":  {"c.M = map[string]*int{}", "TABLE = map[string]*int{}", "TABLE = map[string]*int{k: fresh(p)}", "m = map[string]*int{}; c.M = m"},
+	"ASIDE": {"{}", "{}", "{}", "c.M = m", "TABLE = nil", "if TABLE == nil { MAKE }", `if c.M != nil { c.M["?"] = one() }`},
+	"ENTER": {
+		"c.M[k] = fresh(p)", "TABLE[k] = fresh(p)", "if c.M == nil { MAKE }; c.M[k] = fresh(p)", "if TABLE == nil { MAKE }; ENTER", "MAKE; ENTER",
+		"if TABLE == nil { MAKE; ENTER }", "if TABLE == nil { MAKE } else { ENTER }", "if TABLE == nil || *p%2 == 0 { MAKE }; ENTER",
+		"if *p%2 == 0 { ENTER }", "if p != nil { ENTER }", "if *p%2 == 0 { ASIDE }; ENTER", "ENTER; ASIDE",
 	},
 
 	// The rest are for trees.
@@ -132,6 +144,18 @@ func (d *TYPE) Clone() *TYPE {
 }
 `
 
+const mapper = `
+type TYPE struct { K int; M map[string]*int }
+func (d *TYPE) Clone() *TYPE {
+	var (p *int; m map[string]*int; k string)
+	_, _, _ = p, m, k
+	c := &TYPE{K: d.K}
+	for k, p = range d.M { ENTER }
+	ASIDE
+	return c
+}
+`
+
 const tree = `
 type TYPE struct { K int; P *int; L, R *TYPE }
 func ringTYPE(k int, p *int) *TYPE { c := &TYPE{K: k, P: fresh(p)}; c.L, c.R = c, c; return c }
@@ -172,7 +196,7 @@ func main() {
 	seed, _ := strconv.Atoi(os.Args[1])
 	random = rand.New(rand.NewSource(int64(seed)))
 	fmt.Println("package main", helpers)
-	template := map[string]string{"tangled": subject, "gathered": gatherer, "recursive": tree}[os.Args[2]]
+	template := map[string]string{"tangled": subject, "gathered": gatherer, "mapped": mapper, "recursive": tree}[os.Args[2]]
 	var subjects []string
 	for number := range methods {
 		name := fmt.Sprint("T", number)
