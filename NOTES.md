@@ -62,6 +62,7 @@
 - After `v, ok := x.(T)`, `v` may be empty, unless the next thing is an `if` that begins by testing `ok`.
 - A slice that's kept from before an `append` to it is unknown. So is a variable or a field in which a
   loop writes over what it got from earlier items, once the iteration has ended.
+- A loop may make a list or a map on its first item, under a test that the copy's own is still nil.
 - Dropping a container's nil pointers is accepted. Dropping any other items is an omission, and so is
   putting a constant or a loop's index in place of an item or a key. An item's field may be numbered
   from the index.

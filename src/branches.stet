@@ -46,6 +46,14 @@ fn Follower.branch(edit self, condition: Condition, then: [Statement], otherwise
 // Goes on along the paths where the condition holds, and returns the state of the others.
 fn Follower.split(edit self, condition: Condition) -> State {
   match condition {
+    :is_zero(:content(place)) => {
+      pointer = @locate(place)
+      value = @state.heap.load(pointer)
+      if value.sources.keys() is [:zero(_)] { @has_found_nil = true }
+      otherwise = @split_at_zero(value)
+      @state.heap.learn_nil(pointer, @here)
+      otherwise
+    }
     :is_zero(operand) => @split_at_zero(@value(operand))
     :is_true(operand) => {
       value = @value(operand)
@@ -82,7 +90,8 @@ fn Follower.split_at_zero(edit self, value: Value) -> State {
   var otherwise = copy @state
   if value.sources.is_empty() { return otherwise }
   if value.sources.all(source => source is :zero(_)) { otherwise.is_reached = false }
-  match value.sources.keys().filter(may_be_zero) {
+  match value.sources.keys()
+      .filter(source => may_be_zero(source) and not @state.heap.is_made(source)) {
     [] => @state.is_reached = false
     [only] => if @copiers_behind(value).all(copier => @is_nil_only_for_nil(copier)) {
       @state.facts = facts.both(@state.facts, facts_if_zero(only))

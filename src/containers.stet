@@ -200,10 +200,12 @@ fn Heap.has_all_keys_of(self, map: ObjectId) -> Route? {
 
 pub fn new_list(take items: Value, take extent: Extent) -> Object {
   held = if extent == :fixed(0) { Value.of(:absent([])) } else { items }
-  Object { content: Value.holding(held), extent }
+  Object { content: Value.holding(held), extent, is_made: true }
 }
 
-pub fn new_map() -> Object { Object { content: Value.holding(Value.of(:absent([]))) } }
+pub fn new_map() -> Object {
+  Object { content: Value.holding(Value.of(:absent([]))), is_made: true }
+}
 
 // Whether nothing in a value is traced to the original.
 pub fn Heap.is_new(self, value: Value) -> Bool {
@@ -315,7 +317,8 @@ fn Heap.append_items(
     :zero(known) => {
       var content = Value.holding(Value.of(:absent(known)))
       content.add_items(items)
-      @objects[spare] = Object { content, extent: added }
+      is_made = added is :fixed(length) and length > 0
+      @objects[spare] = Object { content, extent: added, is_made }
       :list(Address { object: spare }, added)
     }
     :list(address, extent) if @extent_at(address) is some(before) => {

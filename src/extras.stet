@@ -50,4 +50,6 @@ fn Follower.put_entry(edit self, map: Value, key: Value, item: Value) {
   sources = item.sources.map(source => if source is :truth(_) { :computed } else { source })
   @state.heap.store(heap.entry_pointer(map, :key(:unsure)), key, @here)
   @assign(@state.heap.map_item_pointer(map, key), Value { ..item, sources: Set.of(sources) })
+  @note_gathering(map, key)
+  @note_gathering(map, item)
 }

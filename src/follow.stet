@@ -25,12 +25,13 @@ type Follower {
   tangled: Set<FunctionId> = Set(),  // those whose recursive calls couldn't be delegated
   frame: Int = -1,  // the number of the call that's being followed
   numbers: Set<(Int, Site)> = Set(),  // A site's number in a frame is its position here.
+  has_found_nil: Bool = false,  // The innermost loop has tested something that's surely nil.
   is_in_loop: Bool = false,  // One with a fixed count, which can't copy a slice, doesn't count.
 
   // the variables and fields in which a loop writes over what it got from earlier items
   overwritten: Set<(LoopId, Address)> = Set(),
 
-  // the arrays that the innermost loop puts single items in, and which items those are made from
+  // the containers that the innermost loop puts single items in, and which items those are from
   gathered: Set<(Index, ObjectId)> = Set(),
   nil_answers: Map<Copier, Bool> = Map(),  // those of is_nil_only_for_nil
 }
@@ -165,6 +166,7 @@ fn Follower.locate_to_write(edit self, place: Place) -> Target {
 
 fn Follower.assign(edit self, pointer: Value, value: Value) {
   @note_overwriting(pointer, value)
+  @state.heap.pass_on_excuses(pointer, value)
   @state.heap.store(pointer, value, @here)
   @state.forget_facts(pointer)
 }
@@ -172,6 +174,11 @@ fn Follower.assign(edit self, pointer: Value, value: Value) {
 fn Follower.values(edit self, exprs: [Expr]) -> List<Value> { exprs.map(expr => @value(expr)) }
 
 fn Follower.value(edit self, expr: Expr) -> Value {
+  if expr is :list(site, _, _) | :map(site, _) | :append(site, _, _) | :characters(site, _) {
+    id = @object_id(site)
+    @state.heap.make_way(id)
+  }
+
   match expr {
     :zero | :number(0) => Value.zero()
     :number(number) => Value.of(:number(number))
@@ -206,7 +213,7 @@ fn Follower.value(edit self, expr: Expr) -> Value {
       extent = heap.as_extent(@value(length))
       given = @values(items)
       list = @make_list(site, if given.is_empty() { Value.zero() } else { @listed(given) }, extent)
-      @note_gathering(list, list)
+      @note_appending(list, list)
       list
     }
     :map(site, entries) => {
@@ -231,7 +238,7 @@ fn Follower.value(edit self, expr: Expr) -> Value {
       (before, added) = (@opened(list), @opened(more))
       spare = @object_id(site)
       longer = @state.heap.append(before, added, spare, @here)
-      @note_gathering(longer, added)
+      @note_appending(longer, added)
       longer
     }
     :copy_items(to, from) => {

@@ -1121,10 +1121,11 @@ func (l *lowerer) reslice(e *ast.SliceExpr) Expr {
 		return lowered
 	}
 
-	// With no capacity, as in s[:0:0], nothing can be reached through the slice. It may not be nil.
+	// With no capacity, as in s[:0:0], nothing can be reached through the slice. What an append
+	// of nothing returns is the same: it's empty, and may or may not be nil.
 	limit := l.expr(e.Max)
 	if _, isZero := limit.(ExprZero); isZero {
-		return ExprAfter{lowered, ExprList{l.newNumber(), ExprZero{}, nil}}
+		return ExprAfter{lowered, ExprAppend{l.newNumber(), ExprZero{}, ExprZero{}}}
 	}
 	return ExprAfter{limit, lowered}
 }

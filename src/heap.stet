@@ -1,10 +1,10 @@
 // The variables and other objects that a method has made, and reading and writing through pointers.
-part changes, containers, conversions, interfaces
+part changes, containers, conversions, interfaces, lazy
 
 import graph
 import ./facts { Fact }
 import ./go_source { Doubt, Position, TypeId }
-import ./routes { Index, Route, Step }
+import ./routes { Index, LoopId, Route, Step }
 import ./values { Address, Extent, ObjectId, Part, Reach, Source, Value, any_of }
 
 // The original, or code that isn't followed, can reach an object.
@@ -13,6 +13,7 @@ pub data Leak { doubt: Doubt, is_to_original: Bool = false }
 pub data Object {
   content: Value,
   extent: Extent? = none,  // how much it holds, if it was made to be a slice's array
+  is_made: Bool = false,   // It's a map, or such an array whose slices aren't nil.
   leak: Leak? = none,
 
   // If this stands for what a delegated call's result points to, these are that result, and whether
@@ -222,6 +223,7 @@ fn Object.join(edit self, mine: [Fact], other: Object, theirs: [Fact]) {
   @content = @content.join(mine, other.content, theirs)
   @delegated = @delegated.either(other.delegated)
   @is_patched = @is_patched or other.is_patched
+  @is_made = @is_made and other.is_made
   if @extent != other.extent { @extent = :unsure }
   if other.leak is some(leak) { @add_leak(leak) }
 }
@@ -243,11 +245,20 @@ pub fn Heap.sweep(edit self, older: Size, result: Value, here: Position) {
 }
 
 // Ends an iteration. What it made joins what earlier ones did, so that the next can make its own.
-pub fn Heap.age(edit self, older: Size, here: Position) {
+// `lazy` is the loop, if it may have made a container just once.
+pub fn Heap.age(edit self, older: Size, lazy: LoopId?, here: Position) {
   @sweep(older, Value {}, here)
-  young = Set.of(@objects.keys()[older..].filter(id => not id.is_many))
+  var young = Set.of(@objects.keys()[older..].filter(id => not id.is_many))
+  if lazy is some(loop_id) { young = young.difference(@carried_over(older, loop_id)) }
+  @retire(young)
+  @objects.retain((id, _) => not young.has(id))
+}
+
+// Joins each object to the many that its site has made, so that nothing refers to it any more.
+fn Heap.retire(edit self, young: Set<ObjectId>) {
   for id in young {
-    object = @objects.swap_remove(id) else panic("it's one of the keys")
+    object = copy @objects[id]
+    @objects[id].content = Value {}
     @objects.get_or_insert(ObjectId { ..id, is_many: true }, object).join([], object, [])
   }
 

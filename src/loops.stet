@@ -17,11 +17,12 @@ fn Follower.run_loop(edit self, each: Loop) {
   outer_jumps = replace(edit @jumps, Map())
   loop_id = @object_id(each.site).site
   outer_gathered = replace(edit @gathered, Set())
-  was_in_loop = @is_in_loop
+  (was_in_loop, had_found_nil) = (@is_in_loop, replace(edit @has_found_nil, false))
   @is_in_loop = was_in_loop or extent is not :fixed(_)
   is_complete = @run_passes(each, loop_id, extent)
   @gathered = outer_gathered
   @is_in_loop = was_in_loop
+  if had_found_nil { @has_found_nil = true }
   @state.advance(loop_id, if is_complete { :completed } else { :abandoned })
   if each.kind is :endless { @state.is_reached = false }
   @state.join(skipped)
@@ -42,13 +43,13 @@ fn Follower.run_passes(edit self, each: Loop, loop_id: LoopId, extent: Extent) -
     pass += 1
     before = copy @state
     @begin_iteration(each.kind, loop_id, extent)
-    @await_items(loop_id)
+    @await_items(loop_id, older)
     @run_all(each.body)
     if @state.is_reached {
       if @extent_of(each.kind) != extent and each.kind is :counted(_, _) { is_complete = false }
       @doubt_overwritten(loop_id, older)
       @state.advance(loop_id, if pass == 1 { :first_iteration_ended } else { :iteration_ended })
-      @state.heap.age(older, @here)
+      @state.heap.age(older, if @has_found_nil { loop_id } else { none }, @here)
     }
 
     if pass > exact_passes {
@@ -125,20 +126,29 @@ fn Follower.doubt_overwritten(edit self, loop_id: LoopId, older: Size) {
 }
 
 // The items of `added` have just been put in `list`.
-fn Follower.note_gathering(edit self, list: Value, added: Value) {
-  if heap.as_extent(@state.heap.length_of(added)) is not :fixed(_) { return }
+fn Follower.note_appending(edit self, list: Value, added: Value) {
+  if heap.as_extent(@state.heap.length_of(added)) is :fixed(_) { @note_gathering(list, added) }
+}
+
+fn Follower.note_gathering(edit self, container: Value, added: Value) {
   for index in @state.indexes_behind(added) {
-    for array in list.sources.filter_map(heap.object_of) { @gathered.add((index, array)) }
+    for id in container.sources.filter_map(heap.object_of) { @gathered.add((index, id)) }
   }
 }
 
-// However many items such an array has, it lacks this iteration's until that's appended.
-fn Follower.await_items(edit self, loop_id: LoopId) {
+// However many items such a container has, it lacks this iteration's until that's added. It may
+// have joined the many from its site by now, unless those are an outer loop's. A map from before
+// the loop may have all of its keys already.
+fn Follower.await_items(edit self, loop_id: LoopId, older: Size) {
   for (index, made) in @gathered {
     if index != :current(loop_id) { continue }
-    array = if @state.heap.objects.has(made) { made } else { ObjectId { ..made, is_many: true } }
-    edit object = @state.heap.objects.get(array) else continue
-    object.content.parts[:items] = object.content.part(:items).either(Value.of(:absent([])))
+    is_apart = @state.heap.objects.has(made)
+    for id in [made, ObjectId { ..made, is_many: true }] {
+      at = @state.heap.objects.position(id) else continue
+      edit object = @state.heap.objects[id]
+      if at < older and (id != made and is_apart or object.extent is none) { continue }
+      object.content.parts[:items] = object.content.part(:items).either(Value.of(:absent([])))
+    }
   }
 }
 

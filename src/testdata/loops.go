@@ -395,3 +395,14 @@ func (l Lines) MadeForEveryItem() (c Lines) {
 	}
 	return c
 }
+
+// want: .Words[] omitted
+func (n Counts) OnlyTheFirstAfterAConstant() (c Counts) {
+	for word, count := range n.Words {
+		if c.Words == nil {
+			c.Words = map[string]int{"the": 1}
+			c.Words[word] = count
+		}
+	}
+	return c
+}

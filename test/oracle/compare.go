@@ -194,6 +194,16 @@ func findLosses(original, copied reflect.Value, start *path, homes map[int64]*pa
 		})
 		return true
 	})
+	visitAll(original, start, func(v reflect.Value, _ *path) bool {
+		if v.Kind() == reflect.Map {
+			for key, item := range v.Seq2() {
+				if item.Kind() == reflect.Pointer && item.IsNil() {
+					delete(missing, number(key)) // A nil pointer may be dropped, and its key goes with it.
+				}
+			}
+		}
+		return true
+	})
 	for _, at := range missing {
 		for !reached[at].IsValid() {
 			at = at.outer
