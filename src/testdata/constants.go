@@ -172,6 +172,13 @@ func (n Notes) IntoTooLittleRoom() Notes {
 	return c
 }
 
+// want: .Tags[] omitted
+func (n Notes) AppendedOverTheFirst() Notes {
+	c := n.filtered(all)
+	_ = append(c.Tags[:0], "new")
+	return c
+}
+
 type Words map[string]bool
 
 func (w Words) add(word string) { w[word] = true }
