@@ -323,7 +323,15 @@ fn Heap.append_items(
     }
     :list(address, extent) if @extent_at(address) is some(before) => {
       after: Extent = if before == :fixed(0) { added } else { :unsure }
-      @objects[address.object].content.add_items(items)
+      edit content = @objects[address.object].content
+
+      // Appending to a part of an array may write over the rest.
+      if extent == :part {
+        content.write([:item(:unsure)], items, :surely, here)
+      } else {
+        content.add_items(items)
+      }
+
       @objects[address.object].extent = after
       :list(address, if extent == :part { :part } else { after })
     }
