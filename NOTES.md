@@ -1,40 +1,30 @@
 # Notes
 
 ## Open questions about the spec
-- **Does a helper's result come from what the helper is given, even if it takes nothing from that?**
-  In `End: s.Start.reset()`, a struct or an interface is omitted just for being made from `Start`, so
-  its reason names `Start`, in spite of rule 10. There's no other reason to give without changing the
-  verdict. A pointer has one, "the copy may leave it empty", and keeps that.
-- **Should a copy be called wholly shared if it's linked to a node that a helper failed to copy?** The
-  original can then reach all of it, so rule 1 says yes. But only that node is reported, since one line
-  for the type would hide the slip to mend. The run fails either way.
-- **Should a constant or computed value be fresh even if it has nothing of its own field?** It is, so
-  these slips pass: `Height: int64(d.Width)`, `c.Version++` on a field that wasn't copied, and appending
-  a loop's index in place of its item. So does a filtered list that a constant is appended to afterward,
-  and a value of an unchanging type from code that isn't followed. They could be unknown, but then so
-  would a new ID or a timestamp be.
-- **Do items have to keep their positions?** They don't, so a reversed list passes, as do a transposed
-  grid and one scratch map that's filled from every row and given to them all. Checking it would fault
-  a method that reorders on purpose.
-- **Should a pointer to the copy itself be fresh in any field?** It is, so `c.Left = c` passes, as
-  `child.Parent = c` does. Telling them apart would need links to be declared.
-- **Can an interface hold a `*T` that only the package's callers make?** It's taken not to, if `T`
-  implements it and the package never has a `*T`. Otherwise no such interface could be shared.
+- **Is a default for an empty list only added to it?** It's taken to be, so
+  `if len(d.Tags) == 0 { c.Tags = []string{"new"} }` passes: the list has all of its own items, though it
+  also has only constants. The same default for a zero number is omitted.
+- **Is a function a constant?** It isn't one in Go, so a hook that's left with a default function is
+  still fresh, though the original's is forgotten.
 
 ## Rules that must always hold
 1. A field through which later typing could alter a snapshot is never called fresh. What can't be
-   followed is unknown, and a run with an unknown field doesn't pass.
+   followed is unknown, and a run with an unknown field doesn't pass. But where the copy is linked to a
+   node that a helper failed to copy, only that node is reported.
 2. Copying a list of pointers never counts as copying what they point to.
 3. Sharing a string, or a type that's declared unchanging, is never a fault. Leaving one out is.
-4. A field that a method forgets is reported, by its full path.
+4. A field or an item that a method forgets is reported, by its full path, even if a constant stands in
+   its place.
 5. Checking a recursive type comes to an end.
 6. Each faulty field is reported once per method.
 7. A field that, on any path, gets another field's contents in place of its own is never called fresh.
+   A conversion never hides which field a value came from.
 8. A method that copies every field from its own place isn't told that one is filled from another,
    unless it can't be told from a slip. Then rule 7 wins, and it's reported.
 9. A field that's omitted, and on any path filled from one beside it, is told which one, whatever its
    type, and even if the copy may also leave it empty. If there are several, it's told one of them.
-10. A reason never names a field that the value didn't come from, but for the exception in rule 8.
+10. A reason never names a field that the value didn't come from, but for the exception in rule 8. A
+    struct or an interface that a helper makes from a field counts as filled from that field.
 
 ## Other rules
 - A package with an import is refused, even if that's of the standard library.
@@ -76,7 +66,9 @@
   where the original's own field was found to be true, and as the value of each copied key of a set.
 - What's converted, between numbers or between text and a list, is from the same place as before. A
   test of it shows nothing about that place.
-- A computed value is fresh. A number or a string from code that isn't followed counts as computed.
+- Any other computed value is fresh, even `c.Version++` on a field that wasn't copied. So is a number, a
+  string or an unchanging value from code that isn't followed.
+- Items' positions aren't checked.
 - What a copy method is passed counts as coming from code that isn't followed, so a slice, a map or a
   pointer is unknown. A field is unknown if a recursive helper fills it from an argument that may be zero.
 - A copy is unknown if it's an interface that holds neither the original's type nor a pointer to that.
@@ -93,10 +85,12 @@
 - A link from a copied child back to the copy, or to a part of it that holds the child, is fresh. Any
   other object that's put in two fields is in the wrong place in one of them. Since a struct may be
   returned by value, a link may be to another of its type that has nothing but that struct's contents.
+- A pointer to the copy itself is fresh in any field.
 - A pointer to one of the copy's own fields, as in `c.Anchor = &c.Point`, counts as a link back to the
   copy. It's fresh if `Point` was filled field by field, and omitted if that was assigned whole.
 - Whatever a method stores in the original, as by adding the copy to its history, is shared. What it
   reads from a place there after writing to it is unknown. But if it wrote a constant other than zero,
   that's a constant, and if what it wrote was computed, it's fresh.
 - An interface with methods is taken to hold only this package's types, and may be shared if they all
-  may. A shared `any`, function or type parameter is unknown.
+  may. It's taken not to hold a pointer that only the package's callers make. A shared `any`, function
+  or type parameter is unknown.

@@ -213,3 +213,10 @@ func (k Caret) AsALink() *Caret {
 	}
 	return c
 }
+
+func (e Edit) reset() Edit { return Edit{} }
+
+type Selection struct{ Start, End Edit }
+
+// want: .End omitted (Start), .End.At omitted
+func (s Selection) ByAHelperThatResetsIt() Selection { return Selection{s.Start, s.Start.reset()} }
