@@ -138,7 +138,11 @@ pub fn judge(package: Package, heap: Heap, spot: Spot, value: Value, sources: [S
   // Nor if it's an item or a key that may be a constant or an index, unless that was only added.
   claim if result.verdict == :fresh and routes.place_of(spot.route) is [.., :item(_) | :key(_)] {
     every source in sources {
-      source is not :number(_) | :constant | :position(_, _) | :index
+      match source {
+        :number(_) | :constant | :position(_, _) | :index => false
+        :truth(bools) => any route in bools { not is_wrong_place(spot, spot.given + route) }
+        else => true
+      }
     }
   }
 
