@@ -71,3 +71,16 @@ test "$(grep -c "is omitted: it's filled from F[0-9]* instead" out)" = 200
   echo 'return &D{d.K, n100} }'
 } > large.go
 expect_totals 'Checked 1 copy method: 0 shared, 3 omitted, 0 unknown.'
+
+# 400 defaults that are put right, and 400 maps that are made on their first items and given a constant.
+{
+  echo 'package p; type D struct {'
+  for i in $(seq 400); do echo "B$i bool; M$i map[int]int"; done
+  echo '}; func (d *D) Clone() *D { var c D'
+  for i in $(seq 400); do
+    echo "c.B$i = true; if !d.B$i { c.B$i = false }"
+    echo "for k, v := range d.M$i { if c.M$i == nil { c.M$i = map[int]int{0: 1} }; c.M$i[k] = int(int64(v)) }"
+  done
+  echo 'c.B200 = true; return &c }'
+} > large.go
+expect_totals 'Checked 1 copy method: 0 shared, 1 omitted, 0 unknown.'
