@@ -34,9 +34,10 @@ fn Follower.listed(self, items: [Value]) -> Value {
 
 fn Follower.put_entry(edit self, map: Value, key: Value, item: Value) {
   is_extra_item = @is_extra(item)
+  is_constant_key = @is_extra(key) or key == Value.zero()
   is_added = (is_extra_item or @state.heap.is_new(item))
     and @state.heap.is_new(key)
-    and (@is_extra(key) or is_extra_item and not @is_in_loop or @state.heap.is_finished(map))
+    and (is_constant_key or is_extra_item and not @is_in_loop or @state.heap.is_finished(map))
 
   if is_added {
     // A zero may be meant to clear one of the map's own items.
