@@ -245,6 +245,12 @@ pub fn Heap.copy_items(edit self, to: Value, from: Value, here: Position) {
   length = as_extent(@length_of(from))
   pointer =
     @item_pointer(to, extent => if length.is_sure() and extent == length { :all } else { :unsure })
+  prove if to.sources.keys() is [:list(address, _)] and address.route.is_empty() {
+    pointer.sources.keys() is [:address(inner)]
+      and inner.object == address.object
+      and inner.route is [:item(:all | :unsure)]
+  }
+
   @store(pointer, @items_of(from), here)
 }
 
