@@ -1,11 +1,7 @@
 # Notes
 
 ## Open questions about the spec
-- **Is a default for an empty list only added to it?** It's taken to be, so
-  `if len(d.Tags) == 0 { c.Tags = []string{"new"} }` passes: the list has all of its own items, though it
-  also has only constants. The same default for a zero number is omitted.
-- **Is a function a constant?** It isn't one in Go, so a hook that's left with a default function is
-  still fresh, though the original's is forgotten.
+None.
 
 ## Rules that must always hold
 1. A field through which later typing could alter a snapshot is never called fresh. What can't be
@@ -25,9 +21,14 @@
    type, and even if the copy may also leave it empty. If there are several, it's told one of them.
 10. A reason never names a field that the value didn't come from, but for the exception in rule 8. A
     struct or an interface that a helper makes from a field counts as filled from that field.
+11. Nothing imported is taken on trust. Beyond the standard names that README.md lists and the types
+    that are declared unchanging, a field that an imported type or call could leave shared is never
+    called fresh.
+12. A standard copier gets the same verdicts as the loop that it stands for, and locking never changes one.
+13. A package that compiles is never refused for what it imports, and no rule about imports changes the
+    answers for a package that has none.
 
 ## Other rules
-- A package with an import is refused, even if that's of the standard library.
 - A type is declared unchanging by a `//snapshot:immutable` line in its doc comment. The declaration
   is believed, and not checked. Above an alias of a named type, it declares that type, or just the
   instances of a generic one that the alias names. Above any other alias, it does nothing.
@@ -64,6 +65,8 @@
 - A field that's left with a constant on any path is omitted, even if that's on purpose. A reason that
   names the field beside it comes first, and one that says it may be empty comes last. `true` is fresh
   where the original's own field was found to be true, and as the value of each copied key of a set.
+- A function that captures nothing is a constant, so a hook that's left with a default one is omitted.
+- A default list that's set only where the original's is empty counts as added, and passes.
 - What's converted, between numbers or between text and a list, is from the same place as before. A
   test of it shows nothing about that place.
 - Any other computed value is fresh, even `c.Version++` on a field that wasn't copied. So is a number, a
@@ -94,3 +97,8 @@
 - An interface with methods is taken to hold only this package's types, and may be shared if they all
   may. It's taken not to hold a pointer that only the package's callers make. A shared `any`, function
   or type parameter is unknown.
+- Imported code isn't read. In a package with imports, a function that has a mistake isn't followed.
+- An imported type that isn't understood may hold anything, and so may a type that's defined as one.
+  It's unknown if it's assigned from the original, and omitted if it's left out. Nothing is listed inside it.
+- Any other imported function or method is code that isn't followed, but it doesn't hide the faults of
+  fields that it doesn't touch. In a number or a string, an imported name that's only read is a constant.
