@@ -66,6 +66,7 @@ None.
   names the field beside it comes first, and one that says it may be empty comes last. `true` is fresh
   where the original's own field was found to be true, and as the value of each copied key of a set.
 - A function that captures nothing is a constant, so a hook that's left with a default one is omitted.
+  So are the items of a container that has nothing but such functions.
 - A default list that's set only where the original's is empty counts as added, and passes.
 - What's converted, between numbers or between text and a list, is from the same place as before. A
   test of it shows nothing about that place.

@@ -13,6 +13,7 @@ pub fn Value.as_extra(self) -> Value {
 
   var extra = Value.of_all(@sources.map(source => match source {
     :zero(_) | :absent(_) => :extra(:zero([]))
+    :function(_) => :extra(source)  // It may be taken out again, and called.
     _ if source.is_constant() => :extra(:constant)
     _ if source.is_index() => :extra(:index)
     else => source.map_address(address => Address { ..address, is_extra: true })

@@ -127,7 +127,7 @@ pub fn judge(package: Package, heap: Heap, spot: Spot, value: Value, sources: [S
   claim if result.verdict == :fresh and routes.place_of(spot.route) is [.., :field(_)] {
     every source in sources {
       match source {
-        :number(_) | :constant => false
+        :number(_) | :constant | :function(_) => false
         :argument(at) => not spot.constants.has(at)
         :truth(bools) => any route in bools { not is_wrong_place(spot, spot.given + route) }
         else => true
@@ -229,8 +229,8 @@ fn judge_source(
       found(:omitted, not_all)
     _ if spot.is_stand_in(source) and not spot.is_item() =>
       found(:omitted, "the copy has a constant instead")
-    // The copier was followed without knowing that it's a constant, and so may be an extra.
-    :argument(_) if all.any(other => other.origin() is not none) => found(:fresh)
+    // These are traced without knowing that they're constants, and so may be extras.
+    :argument(_) | :function(_) if all.any(other => other.origin() is not none) => found(:fresh)
     _ if spot.is_stand_in(source) or source.is_index() and spot.is_item() =>
       found(:omitted, not_all)
     else => if leak is some(Leak { doubt, .. }) { doubted(doubt) } else { found(:fresh) }

@@ -46,6 +46,7 @@ fn Spot.is_stand_in(self, source: Source) -> Bool {
   match source {
     :truth(bools) => not bools.any(route => @is_own_bool(route))
     :argument(parameter) => @constants.has(parameter)
+    :function(_) => true
     else => source.is_constant()
   }
 }

@@ -33,7 +33,7 @@ func (d *Doc) shallow() (*Doc, bool) {
 	return &c, true
 }
 
-// want: nothing
+// want: .Hook omitted (constant)
 func (d *Doc) Helpers() *Doc {
 	c, _ := d.shallow()
 	d.copyInto(&c.Style)
