@@ -99,6 +99,9 @@ None.
   may. It's taken not to hold a pointer that only the package's callers make. A shared `any`, function
   or type parameter is unknown.
 - Imported code isn't read. In a package with imports, a function that has a mistake isn't followed.
+  Files of two packages, a method of no declared type and generics that grow without end are still refused.
+- An import that isn't renamed goes by the name in the file that's most like its path. If a name could
+  be any of several imports, its types are none of theirs, so they aren't declared unchanging with them.
 - An imported type that isn't understood may hold anything, and so may a type that's defined as one.
   It's unknown if it's assigned from the original, and omitted if it's left out. Nothing is listed inside it.
 - Any other imported function or method is code that isn't followed, but it doesn't hide the faults of

@@ -86,7 +86,7 @@ fn types_after(package: Package, outer: TypeId, step: Step) -> List<TypeId> {
     :pointer(inner) | :slice(inner) | :array(inner, _) => [inner]
     :map(key, item) => [if step is :key(_) { key } else { item }]
     :interface(holds) => holds.boxed.filter(held => step == :holding(package.types[held].name))
-    :scalar | :channel | :function | :parameter => []
+    :scalar | :channel | :function | :parameter | :opaque => []
   }
 }
 

@@ -57,6 +57,7 @@ expect surprises("neighbors.go") == []
 expect surprises("unchanging.go") == []
 expect surprises("constants.go") == []
 expect surprises("hooks.go") == []
+expect surprises("imported_types.go") == []
 expect surprises("limits.go") == []
 
 // The faults of the first Clone in a package that has this code.

@@ -14,7 +14,7 @@ import (
 	"snapcheck/src/checked"
 )
 
-func Load(files []SourceFile, methodNames []string) (Package, error) {
+func Load(files []SourceFile, methodNames []string) (_ Package, err error) {
 	var sources []checked.File
 	for _, file := range files {
 		sources = append(sources, checked.File(file))
@@ -27,10 +27,19 @@ func Load(files []SourceFile, methodNames []string) (Package, error) {
 		return Package{}, InvalidPackage{problems}
 	}
 
+	defer func() {
+		switch failure := recover().(type) {
+		case nil:
+		case InvalidPackage:
+			err = failure
+		default:
+			panic(failure)
+		}
+	}()
 	d := &describer{
 		source:      source,
-		typeIDs:     map[types.Type]Int{},
-		typesByName: map[string][]types.Type{},
+		typeIDs:     map[typeKey]Int{},
+		typesByName: map[string][]Int{},
 		functionIDs: map[functionKey]Int{},
 		boxed:       map[Int]bool{},
 	}
@@ -48,8 +57,8 @@ func Load(files []SourceFile, methodNames []string) (Package, error) {
 type describer struct {
 	source      *checked.Package
 	out         Package
-	typeIDs     map[types.Type]Int
-	typesByName map[string][]types.Type
+	typeIDs     map[typeKey]Int
+	typesByName map[string][]Int
 	functionIDs map[functionKey]Int
 	described   []types.Type // by their ids
 	boxed       map[Int]bool
@@ -77,31 +86,53 @@ func (d *describer) addMethod(method *types.Func) {
 
 // ---- Types
 
-func (d *describer) typeID(t types.Type) Int {
+// A field's type is named as its own file writes it, since files may call an import different things.
+type typeKey struct {
+	t    types.Type
+	file *token.File
+}
+
+func (d *describer) typeID(t types.Type) Int { return d.typeIDIn(t, nil) }
+
+func (d *describer) typeIDIn(t types.Type, file *token.File) Int {
 	t = types.Unalias(t)
-	if id, isKnown := d.typeIDs[t]; isKnown {
+	key := typeKey{t, file}
+	if id, isKnown := d.typeIDs[key]; isKnown {
 		return id
 	}
-	name := d.source.Name(t)
+	name := d.source.NameIn(t, file)
 	for _, other := range d.typesByName[name] {
-		if types.Identical(t, other) {
-			d.typeIDs[t] = d.typeIDs[other]
-			return d.typeIDs[t]
+		if types.Identical(t, d.described[other]) {
+			d.typeIDs[key] = other
+			return other
 		}
+	}
+	if named, isNamed := t.(*types.Named); isNamed {
+		file = d.source.Positions.File(named.Obj().Pos())
+		d.refuseIfEndless(named.Obj(), checked.TypeArguments{}.ApplyToList(named.TypeArgs()))
 	}
 
 	// The type gets its id before its parts do, since they may lead back to it.
 	id := len(d.out.Types)
-	d.typeIDs[t] = id
-	d.typesByName[name] = append(d.typesByName[name], t)
+	d.typeIDs[key] = id
+	d.typesByName[name] = append(d.typesByName[name], id)
 	d.described = append(d.described, t)
 	d.out.Types = append(d.out.Types, Type{Name: name, IsImmutable: d.source.IsImmutable(t)})
-	shape := d.shape(t)
+	shape := d.shape(t, file)
 	d.out.Types[id].Shape = shape
 	return id
 }
 
-func (d *describer) shape(t types.Type) Shape {
+func (d *describer) refuseIfEndless(generic types.Object, given []types.Type) {
+	if slices.ContainsFunc(given, d.source.IsEndless) {
+		panic(InvalidPackage{[]string{"there's no end to the instances of " + generic.Name()}})
+	}
+}
+
+func (d *describer) shape(t types.Type, file *token.File) Shape {
+	if checked.IsOpaque(t) {
+		return ShapeOpaque{}
+	}
 	if checked.IsParameter(t) {
 		return ShapeParameter{}
 	}
@@ -112,18 +143,18 @@ func (d *describer) shape(t types.Type) Shape {
 		var fields []Field
 		for i := range t.NumFields() {
 			if field := t.Field(i); field.Name() != "_" {
-				fields = append(fields, Field{field.Name(), d.typeID(field.Type())})
+				fields = append(fields, Field{field.Name(), d.typeIDIn(field.Type(), d.source.Positions.File(field.Pos()))})
 			}
 		}
 		return ShapeRecord{fields}
 	case *types.Pointer:
-		return ShapePointer{d.typeID(t.Elem())}
+		return ShapePointer{d.typeIDIn(t.Elem(), file)}
 	case *types.Slice:
-		return ShapeSlice{d.typeID(t.Elem())}
+		return ShapeSlice{d.typeIDIn(t.Elem(), file)}
 	case *types.Array:
-		return ShapeArray{d.typeID(t.Elem()), Int(t.Len())}
+		return ShapeArray{d.typeIDIn(t.Elem(), file), Int(t.Len())}
 	case *types.Map:
-		return ShapeMap{d.typeID(t.Key()), d.typeID(t.Elem())}
+		return ShapeMap{d.typeIDIn(t.Key(), file), d.typeIDIn(t.Elem(), file)}
 	case *types.Chan:
 		return ShapeChannel{}
 	case *types.Signature:
@@ -198,6 +229,7 @@ func (d *describer) declaredMethod(method *types.Func) Int {
 
 // A generic function is lowered once for each list of types that it's given.
 func (d *describer) declaredFunction(function *types.Func, name string, parameters *types.TypeParamList, given []types.Type) Int {
+	d.refuseIfEndless(function, given)
 	h := heading{key: functionKey{source: function}, name: name, start: function.Pos(), signature: function.Signature(), typeArguments: checked.TypeArguments{}}
 	for i, t := range given {
 		h.typeArguments[parameters.At(i)] = t
@@ -207,6 +239,9 @@ func (d *describer) declaredFunction(function *types.Func, name string, paramete
 		body := d.source.Bodies[function]
 		if body == nil {
 			panic(Doubt{d.position(function.Pos()), "a function with no body"})
+		}
+		if at, isFound := d.source.MistakeBetween(function.Pos(), body.End()); isFound {
+			panic(Doubt{d.position(at), "code that doesn't seem to compile"})
 		}
 		return l.block(body, l.returnLabel, l.statements(body.List))
 	})

@@ -38,6 +38,7 @@ pub type Shape =
   | function
   | interface(holds: Holdings)
   | parameter  // a generic type's parameter
+  | opaque     // an imported type, of which nothing is known
 
 pub data Field { name: Text, type_id: TypeId }
 
@@ -140,7 +141,7 @@ pub type Expr =
 pub data Member { name: Text, value: Expr }
 pub data Entry { key: Expr, item: Expr }
 
-// The files aren't one self-contained package that compiles.
+// The files aren't one package that compiles. If they have imports, few mistakes lead to this.
 pub data InvalidPackage { messages: List<Text> }
 
 pub port GoSource {

@@ -50,8 +50,29 @@ test "a method that returns a type parameter doesn't return its own type" {
 test "a package that doesn't compile by itself is refused" {
   expect load("type") fails InvalidPackage { .. }
   expect load("var x Missing") fails InvalidPackage { messages: ["doc.go:2:7: undefined: Missing"] }
-  expect load(`import "fmt"`) fails InvalidPackage {
-    messages: [`doc.go:2:8: the package has to be self-contained, but it imports "fmt"`],
+}
+
+test "no package is refused for what it imports" {
+  path = each("fmt", "C", "unsafe", "doc", "gopkg.in/yaml.v3", "./near")
+  expect load("import {each("", "_", ".", "other")} \"{path}\"") succeeds
+}
+
+test "with imports, a package is still refused if its methods can't be found or described" {
+  code = each(
+    "type",
+    `func (m Missing) Clone() Missing { return m }`,
+    `func (s fmt.State) Clone() fmt.State { return s }`,
+    `type L[T any] struct{ A *L[[]T]; B *L[*T] }; func (l L[T]) Clone() L[T] { return l }`,
+    `type N int; func f[T any](t T) { f([]T{t}) }; func (n N) Clone() N { f(n); return n }`,
+  )
+
+  expect load("import \"fmt\"; var _ = fmt.Sprint; {code}") fails InvalidPackage { .. }
+}
+
+test "files of two packages are refused, even with imports" {
+  files = [file("a.go", `package a; import _ "fmt"`), file("b.go", "package b")]
+  expect GoSource.load(files, []) fails InvalidPackage {
+    messages: ["b.go:1:9: b isn't the package a"],
   }
 }
 

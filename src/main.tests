@@ -368,3 +368,38 @@ test "a conversion doesn't hide the wrong field" with scenarios {
     "Checked 1 copy method: 0 shared, 1 omitted, 1 unknown.",
   ])
 }
+
+test "an imported type is known by its path, and named as each file writes it" with scenarios {
+  with_tool(() => {
+    write_file(
+      "a.go",
+      """
+        package editor
+        import ("crypto/sha256"; "example.com/go-uuid/v2")
+        //snapshot:immutable
+        type ID = uuid.UUID
+        type Doc struct\{ Owner ID; Readers uuid.List; Sum *[sha256.Size]byte; More }
+        func (d Doc) Clone() Doc \{ return d }
+        """,
+    )
+
+    write_file(
+      "b.go",
+      """
+        package editor
+        import (ids "example.com/go-uuid/v2"; "example.org/uuid"; . "net/url")
+        type More struct\{ Author ids.UUID; Readers []ids.List; Other uuid.UUID; Home URL }
+        """,
+    )
+
+    expect run_command("a.go b.go").stdout.replace("a.go:6: Doc.Clone: Doc.", "") == """
+      Readers is unknown: the copy has the original's uuid.List, which may hold anything
+      Sum is shared: the copy has the original's *[sha256.Size]byte
+      More.Readers is shared: the copy has the original's []ids.List
+      More.Other is unknown: the copy has the original's uuid.UUID, which may hold anything
+      More.Home is unknown: the copy has the original's URL, which may hold anything
+      Checked 1 copy method: 2 shared, 0 omitted, 3 unknown.
+
+      """
+  })
+}

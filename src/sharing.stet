@@ -26,7 +26,10 @@ pub fn verdict_if_assigned(package: Package, type_id: TypeId) -> Verdict? {
   }
 
   // Nor is an interface that may hold such a thing, or what may hold anything at all.
-  claim if not given.is_immutable and given.shape is :function | :parameter { result == :unknown }
+  claim if not given.is_immutable and given.shape is :function | :parameter | :opaque {
+    result == :unknown
+  }
+
   claim if not given.is_immutable and given.shape is :interface(holds) {
     result is some(verdict) and is_strict_enough(package, holds, verdict)
   }
@@ -38,7 +41,7 @@ pub fn verdict_if_assigned(package: Package, type_id: TypeId) -> Verdict? {
     :pointer(target) if package.types[target].is_immutable or is_hollow(package, target) => :fresh
     :pointer(_) | :slice(_) | :map(_, _) | :channel => :shared
     :interface(_) => verdict_on_holdings(package, type_id)
-    :function | :parameter => :unknown
+    :function | :parameter | :opaque => :unknown
   }
 }
 
@@ -133,7 +136,7 @@ pub fn recursive_groups(package: Package) -> List<u32> {
     :pointer(inner) | :slice(inner) | :array(inner, _) => [inner]
     :map(key, item) => [key, item]
     :interface(holds) => holds.boxed
-    :scalar | :channel | :function | :parameter => []
+    :scalar | :channel | :function | :parameter | :opaque => []
   }))
 
   holds.strongly_connected_components().labels

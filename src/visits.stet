@@ -159,7 +159,7 @@ fn parts_of(package: Package, heap: Heap, outer: TypeId, value: Value) -> List<I
         name = package.types[type_id].name
         InnerPart(:holding(name), type_id, heap.unbox(value, type_id, name))
       })
-    :array(_, _) | :scalar | :channel | :function | :parameter => []
+    :array(_, _) | :scalar | :channel | :function | :parameter | :opaque => []
   }
 }
 

@@ -1,5 +1,5 @@
-// Package checked parses and type-checks a self-contained Go package, and answers the questions
-// about it that need nothing but go/ast and go/types.
+// Package checked parses and type-checks a Go package, and answers the questions about it that
+// need nothing but go/ast and go/types.
 package checked
 
 import (
@@ -37,24 +37,22 @@ type Package struct {
 	immutable map[*types.TypeName][]*types.Named // An alias may name just one instance of a generic type.
 	concrete  []types.Type
 	pointedTo map[string]bool
+
+	HasImports bool
+	qualifiers map[spelling]string
+	lengths    []string    // the imported lengths of arrays, as they're written
+	mistakes   []token.Pos // in order
 }
 
 // Load returns the package, or else the messages that say why the files aren't one.
 func Load(files []File) (*Package, []string) {
 	p := &Package{
-		Positions: token.NewFileSet(),
-		Bodies:    map[*types.Func]*ast.BlockStmt{},
-		Guards:    map[*ast.IfStmt]Guard{},
-		IsGuarded: map[*ast.TypeAssertExpr]bool{},
-		immutable: map[*types.TypeName][]*types.Named{},
-		Info: &types.Info{
-			Types:      map[ast.Expr]types.TypeAndValue{},
-			Defs:       map[*ast.Ident]types.Object{},
-			Uses:       map[*ast.Ident]types.Object{},
-			Implicits:  map[ast.Node]types.Object{},
-			Instances:  map[*ast.Ident]types.Instance{},
-			Selections: map[*ast.SelectorExpr]*types.Selection{},
-		},
+		Positions:  token.NewFileSet(),
+		Bodies:     map[*types.Func]*ast.BlockStmt{},
+		Guards:     map[*ast.IfStmt]Guard{},
+		IsGuarded:  map[*ast.TypeAssertExpr]bool{},
+		immutable:  map[*types.TypeName][]*types.Named{},
+		qualifiers: map[spelling]string{},
 	}
 	trees, problems := p.parse(files)
 	if len(problems) > 0 {
@@ -64,8 +62,15 @@ func Load(files []File) (*Package, []string) {
 		return nil, []string{"there are no Go files to check"}
 	}
 
-	config := types.Config{Error: func(err error) { problems = append(problems, err.Error()) }}
-	p.Root, _ = config.Check(trees[0].Name.Name, p.Positions, trees, p.Info)
+	var refusals []types.Error
+	if p.HasImports {
+		refusals = p.noteMistakes(trees, p.checkWithImports(trees))
+	} else {
+		refusals = p.check(trees, nil)
+	}
+	for _, refusal := range refusals {
+		problems = append(problems, refusal.Error())
+	}
 	if len(problems) > 0 {
 		return nil, problems
 	}
@@ -85,6 +90,24 @@ func Load(files []File) (*Package, []string) {
 	return p, nil
 }
 
+// check replaces all that's known of the files' types, and returns go/types' complaints.
+func (p *Package) check(trees []*ast.File, stubs map[string]stub) (complaints []types.Error) {
+	p.Info = &types.Info{
+		Types:      map[ast.Expr]types.TypeAndValue{},
+		Defs:       map[*ast.Ident]types.Object{},
+		Uses:       map[*ast.Ident]types.Object{},
+		Implicits:  map[ast.Node]types.Object{},
+		Instances:  map[*ast.Ident]types.Instance{},
+		Selections: map[*ast.SelectorExpr]*types.Selection{},
+	}
+	config := types.Config{
+		Importer: p.checkStubs(stubs),
+		Error:    func(err error) { complaints = append(complaints, err.(types.Error)) },
+	}
+	p.Root, _ = config.Check(trees[0].Name.Name, p.Positions, trees, p.Info)
+	return complaints
+}
+
 func (p *Package) parse(files []File) (trees []*ast.File, problems []string) {
 	for _, file := range files {
 		if file.IsFromFolder && isLeftOut(file) {
@@ -98,10 +121,7 @@ func (p *Package) parse(files []File) (trees []*ast.File, problems []string) {
 			}
 			continue
 		}
-		for _, imported := range tree.Imports {
-			problems = append(problems, p.Positions.Position(imported.Pos()).String()+
-				": the package has to be self-contained, but it imports "+imported.Path.Value)
-		}
+		p.HasImports = p.HasImports || len(tree.Imports) > 0
 		trees = append(trees, tree)
 	}
 	return trees, problems
@@ -143,9 +163,7 @@ func (p *Package) IsImmutable(t types.Type) bool {
 }
 
 // Name spells a type as the package's own code would.
-func (p *Package) Name(t types.Type) string {
-	return types.TypeString(t, types.RelativeTo(p.Root))
-}
+func (p *Package) Name(t types.Type) string { return p.NameIn(t, nil) }
 
 // Owner returns the named type that a method belongs to.
 func Owner(method *types.Func) *types.Named {
@@ -201,7 +219,7 @@ func IsTuple(t types.Type) bool {
 
 func IsScalar(t types.Type) bool {
 	basic, isBasic := t.Underlying().(*types.Basic)
-	return isBasic && basic.Kind() != types.UntypedNil
+	return isBasic && basic.Kind() != types.UntypedNil && !IsOpaque(t)
 }
 
 // Is says whether a type is a scalar of some kind, such as types.IsString.
