@@ -106,3 +106,6 @@ None.
   It's unknown if it's assigned from the original, and omitted if it's left out. Nothing is listed inside it.
 - Any other imported function or method is code that isn't followed, but it doesn't hide the faults of
   fields that it doesn't touch. In a number or a string, an imported name that's only read is a constant.
+  So it is in an imported type that's declared unchanging, as that may be a number, but not in a pointer to one.
+- What's read from inside an imported value is unknown, even a string. So is a literal of an imported
+  type, unless it's empty, and then it's a zero.

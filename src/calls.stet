@@ -186,3 +186,17 @@ fn Follower.give_up(edit self, doubt: Doubt, given: [Value]) -> Value {
 
   Value.of(:foreign(doubt))
 }
+
+fn Follower.lose_track(edit self, doubt: Doubt, given: [Value]) -> Value {
+  _ = @give_up(doubt, given)
+  Value.of(:unknown(doubt))
+}
+
+// Where a value is from can still be told once its type is opaque, but not what it refers to.
+fn Follower.hide(edit self, doubt: Doubt, take value: Value) -> Value {
+  refers = value.sources.any(source => {
+    source is :address(_) | :list(_, _) | :boxed(_, _) | :into_original(_) | :window(_, _)
+  })
+
+  if refers or not value.parts.is_empty() { @lose_track(doubt, [value]) } else { value }
+}

@@ -58,6 +58,7 @@ expect surprises("unchanging.go") == []
 expect surprises("constants.go") == []
 expect surprises("hooks.go") == []
 expect surprises("imported_types.go") == []
+expect surprises("imported_code.go") == []
 expect surprises("limits.go") == []
 
 // The faults of the first Clone in a package that has this code.

@@ -10,7 +10,7 @@ fn converted_source(source: Source) -> Source {
 
   match source {
     :original(route) => :converted(route)
-    :number(_) => :constant
+    :number(_) | :foreign(Doubt { is_imported_name: true, .. }) => :constant
     :count(_) => :computed
     :position(_, _) => :index
     else => source

@@ -273,5 +273,8 @@ fn Follower.value(edit self, expr: Expr) -> Value {
       @value(value)
     }
     :unfollowed(doubt, operands) => @give_up(doubt, @values(operands))
+    :imported(doubt, operands) => @give_up(doubt, @values(operands))
+    :unknown(doubt, operands) => @lose_track(doubt, @values(operands))
+    :hidden(doubt, operand) => @hide(doubt, @value(operand))
   }
 }

@@ -3,10 +3,12 @@ package main
 
 import (
 	"go/ast"
+	"go/constant"
 	"go/token"
 	"go/types"
 	"maps"
 	"reflect"
+	"runtime"
 	"slices"
 	"strconv"
 	"strings"
@@ -238,10 +240,10 @@ func (d *describer) declaredFunction(function *types.Func, name string, paramete
 	return d.functionID(h, func(l *lowerer) Statement {
 		body := d.source.Bodies[function]
 		if body == nil {
-			panic(Doubt{d.position(function.Pos()), "a function with no body"})
+			panic(l.doubtAt(function.Pos(), "a function with no body"))
 		}
 		if at, isFound := d.source.MistakeBetween(function.Pos(), body.End()); isFound {
-			panic(Doubt{d.position(at), "code that doesn't seem to compile"})
+			panic(l.doubtAt(at, mistake))
 		}
 		return l.block(body, l.returnLabel, l.statements(body.List))
 	})
@@ -267,19 +269,26 @@ func (d *describer) functionID(h heading, lower func(*lowerer) Statement) Int {
 	return id
 }
 
+const mistake = "code that doesn't seem to compile"
+
 func (l *lowerer) body(lower func(*lowerer) Statement) (body Body) {
 	defer func() {
 		switch failure := recover().(type) {
 		case nil:
 		case Doubt:
 			body = BodyUnfollowed{failure}
+		case runtime.Error: // Lowering relies on the types, and go/types misses mistakes that involve imports.
+			if !l.source.HasImports {
+				panic(failure)
+			}
+			body = BodyUnfollowed{l.doubtAt(l.start, mistake)}
 		default:
 			panic(failure)
 		}
 	}()
 	statement := lower(l)
 	if isTooDeep(reflect.ValueOf(statement), maxNesting) {
-		panic(Doubt{l.function.Position, "code that's nested so deeply"})
+		panic(l.doubtAt(l.start, "code that's nested so deeply"))
 	}
 	return BodyFollowed{statement}
 }
@@ -321,8 +330,10 @@ func (l *lowerer) site(variable types.Object) Int {
 	return l.sites[variable]
 }
 
-func (l *lowerer) doubt(node ast.Node, reason string) Doubt {
-	return Doubt{l.position(node.Pos()), reason}
+func (l *lowerer) doubt(node ast.Node, reason string) Doubt { return l.doubtAt(node.Pos(), reason) }
+
+func (l *lowerer) doubtAt(at token.Pos, reason string) Doubt {
+	return Doubt{Position: l.position(at), Reason: reason}
 }
 
 func (l *lowerer) typeOf(e ast.Expr) types.Type { return l.typeArguments.Apply(l.source.TypeOf(e)) }
@@ -586,6 +597,10 @@ func (l *lowerer) rangeStatement(s *ast.RangeStmt, labels breakable) []Statement
 		kind, item, keyType, itemType = LoopKindKeyed{container, at}, ExprContent{PlaceMapItem{container, key, l.newNumber()}}, t.Key(), t.Elem()
 	case *types.Basic:
 		kind, item, keyType, itemType = LoopKindCounted{container, at}, ExprComputed{}, t, types.Typ[types.Rune]
+		if checked.IsOpaque(t) {
+			item = l.opaqueItem(s.X, container, ExprComputed{})
+			kind, key, itemType = LoopKindCounted{ExprComputed{}, at}, item, t
+		}
 	default:
 		panic(l.doubt(s, "a loop over a "+l.source.Name(rangedType)))
 	}
@@ -674,6 +689,9 @@ func equal(t types.Type, left, right Expr) Condition {
 		if checked.Is(t, types.IsBoolean) {
 			return ConditionNegation{ConditionIsTrue{left}}
 		}
+		if checked.IsOpaque(t) { // What's taken for its zero may be an empty map, which isn't nil.
+			return ConditionConjunction{ConditionIsZero{left}, ConditionIsZero{ExprComputed{}}}
+		}
 		return ConditionIsZero{left}
 	}
 	return ConditionIsZero{ExprComputed{[]Expr{left, right}}}
@@ -698,6 +716,9 @@ func (l *lowerer) place(e ast.Expr) Place {
 
 // existingPlace returns nil if the expression only has a value.
 func (l *lowerer) existingPlace(e ast.Expr) Place {
+	if l.source.IsImportedName(e) {
+		return PlaceGlobal{Doubt{l.position(e.Pos()), "the imported name " + checked.Written(e), true}}
+	}
 	switch e := ast.Unparen(e).(type) {
 	case *ast.Ident:
 		if variable, isVariable := l.source.Uses[e].(*types.Var); isVariable {
@@ -709,6 +730,9 @@ func (l *lowerer) existingPlace(e ast.Expr) Place {
 	case *ast.StarExpr:
 		return PlaceTarget{l.expr(e.X)}
 	case *ast.SelectorExpr:
+		if l.isUnread(e) {
+			return PlaceTarget{l.unknown(e, l.unreadOwners(e)...)}
+		}
 		if selection := l.source.Selections[e]; selection.Kind() == types.FieldVal {
 			place, _ := members(l.place(e.X), l.typeOf(e.X), selection.Index())
 			return place
@@ -717,10 +741,11 @@ func (l *lowerer) existingPlace(e ast.Expr) Place {
 		switch t := l.typeOf(e.X).Underlying().(type) {
 		case *types.Map:
 			return PlaceMapItem{l.expr(e.X), l.valueAs(e.Index, t.Key()), l.newNumber()}
-		case *types.Slice, *types.Array, *types.Pointer:
+		case *types.Slice, *types.Array, *types.Pointer, *types.Basic:
+			if checked.IsScalar(t) {
+				return l.temporary(ExprComputed{l.exprs(e.X, e.Index)})
+			}
 			return PlaceSliceItem{l.slice(e.X), l.expr(e.Index)}
-		case *types.Basic:
-			return l.temporary(ExprComputed{l.exprs(e.X, e.Index)})
 		}
 	}
 	return nil
@@ -766,9 +791,16 @@ func (l *lowerer) values(list []ast.Expr, wanted []types.Type) (lowered []Expr) 
 
 	tuple := l.temporary(l.tuple(list[0]))
 	var holder Place = tuple
+	_, isCall := ast.Unparen(list[0]).(*ast.CallExpr)
 	for i, t := range wanted {
-		member := ExprContent{PlaceMember{holder, strconv.Itoa(i)}}
-		lowered = append(lowered, l.convert(list[0], member, l.typeOf(list[0]).(*types.Tuple).At(i).Type(), t))
+		var member Place = PlaceMember{holder, strconv.Itoa(i)}
+		from := checked.Untold
+		if known, isKnown := l.typeOf(list[0]).(*types.Tuple); isKnown {
+			from = known.At(i).Type()
+		} else if isCall { // An imported call's results are all alike.
+			member = holder
+		}
+		lowered = append(lowered, l.convert(list[0], ExprContent{member}, from, t))
 		holder = PlaceLocal{tuple.Site}
 	}
 	return lowered
@@ -796,7 +828,10 @@ func (l *lowerer) valueAs(e ast.Expr, wanted types.Type) Expr {
 }
 
 // convert does what Go does when it assigns a value to a variable of another type.
-func (l *lowerer) convert(node ast.Node, value Expr, from, to types.Type) Expr {
+func (l *lowerer) convert(node ast.Expr, value Expr, from, to types.Type) Expr {
+	if to != nil && (checked.IsOpaque(from) || checked.IsOpaque(to)) {
+		return l.convertOpaque(node, value, from, to)
+	}
 	if to == nil || !checked.IsInterface(to) || checked.IsInterface(from) {
 		return value
 	}
@@ -813,13 +848,16 @@ func (l *lowerer) unfollowed(node ast.Node, reason string, operands ...Expr) Exp
 func (l *lowerer) expr(e ast.Expr) Expr {
 	if known := l.source.Types[e]; known.IsNil() || known.Value != nil && checked.IsZero(known.Value) {
 		return ExprZero{}
-	} else if known.Value != nil {
+	} else if known.Value != nil && known.Value.Kind() != constant.Unknown {
 		if count, isCount := checked.Count(known.Value); isCount {
 			return ExprNumber{count}
 		} else if checked.Is(known.Type, types.IsBoolean) {
 			return ExprTruth{}
 		}
 		return ExprConstant{}
+	}
+	if value := l.opaqueExpr(e); value != nil {
+		return value
 	}
 	if place := l.existingPlace(e); place != nil {
 		return ExprContent{place}
@@ -879,6 +917,9 @@ func (l *lowerer) expr(e ast.Expr) Expr {
 }
 
 func (l *lowerer) literal(e *ast.CompositeLit, t types.Type) Expr {
+	if checked.IsOpaque(t) {
+		return l.opaqueLiteral(e)
+	}
 	switch t := t.Underlying().(type) {
 	case *types.Pointer: // an item of another literal, with its & left out
 		return ExprAddress{l.temporary(l.literal(e, t.Elem()))}
@@ -923,6 +964,9 @@ func (l *lowerer) items(given []ast.Expr, itemType types.Type, length Int) (item
 // ---- Calls
 
 func (l *lowerer) call(e *ast.CallExpr) Expr {
+	if call := l.opaqueCall(e); call != nil {
+		return call
+	}
 	signature, isFunction := l.typeOf(e.Fun).Underlying().(*types.Signature)
 	if !isFunction {
 		panic(l.doubt(e, "a call of a type parameter"))
@@ -941,7 +985,7 @@ func (l *lowerer) arguments(e *ast.CallExpr, signature *types.Signature) []Expr 
 	for i := range signature.Params().Len() {
 		wanted = append(wanted, signature.Params().At(i).Type())
 	}
-	if !signature.Variadic() || e.Ellipsis.IsValid() {
+	if !signature.Variadic() || e.Ellipsis.IsValid() || len(wanted) > 1 && l.mayBeTuple(e.Args) {
 		return l.values(e.Args, wanted)
 	}
 
@@ -955,6 +999,11 @@ func (l *lowerer) arguments(e *ast.CallExpr, signature *types.Signature) []Expr 
 		return append(values, ExprZero{})
 	}
 	return append(values[:fixed:fixed], ExprList{l.newNumber(), ExprNumber{len(rest)}, values[fixed:]})
+}
+
+func (l *lowerer) mayBeTuple(arguments []ast.Expr) bool {
+	_, isCall := ast.Unparen(arguments[0]).(*ast.CallExpr)
+	return len(arguments) == 1 && isCall && l.typeOf(arguments[0]) == checked.Untold
 }
 
 // method finds a method of the value that's in `place`, and the receiver to pass to it.
@@ -1038,8 +1087,15 @@ func (l *lowerer) box(value Expr, t types.Type) Expr {
 
 func (l *lowerer) assertion(e *ast.TypeAssertExpr, orZero bool) Expr {
 	t := l.typeOf(e.Type)
+	if checked.IsOpaque(l.typeOf(e.X)) || checked.MayBeInterface(t) {
+		return l.unknown(e, l.expr(e.X))
+	}
 	if !types.IsInterface(t) {
-		return ExprUnbox{l.expr(e.X), l.typeID(t), orZero && !l.source.IsGuarded[e]}
+		operand := l.expr(e.X)
+		if checked.MayBeInterface(checked.WithoutPointer(t)) { // It may have been put there under another name.
+			operand = l.hidden(e, operand)
+		}
+		return ExprUnbox{operand, l.typeID(t), orZero && !l.source.IsGuarded[e]}
 	}
 	if checked.IsInterface(t) && !orZero {
 		return l.expr(e.X)
@@ -1067,6 +1123,9 @@ func (l *lowerer) typeSwitch(s *ast.TypeSwitchStmt) []Statement {
 	held := PlaceLocal{l.newNumber()}
 	value := ExprContent{held}
 	lowered := append(l.statement(s.Init), l.at(s, ActionDeclare{held.Site, l.expr(subject)}))
+	if checked.IsOpaque(l.typeOf(subject)) {
+		lowered = append(lowered, l.assignment(s, held, l.unknown(subject, value)))
+	}
 
 	// `t` is nil if the clause doesn't show which type is held.
 	body := func(clause *ast.CaseClause, t types.Type) (body []Statement) {
@@ -1074,7 +1133,7 @@ func (l *lowerer) typeSwitch(s *ast.TypeSwitchStmt) []Statement {
 		if t != nil {
 			unboxed := ExprUnbox{value, l.typeID(t), false}
 			body = append(body, l.assignment(clause, held, l.box(unboxed, t)))
-			if variable, isLocal := l.existingPlace(subject).(PlaceLocal); isLocal {
+			if variable, isLocal := l.existingPlace(subject).(PlaceLocal); isLocal && !checked.IsOpaque(l.typeOf(subject)) {
 				body = append(body, l.assignment(clause, variable, value))
 			}
 			if len(clause.List) == 1 {
@@ -1082,6 +1141,9 @@ func (l *lowerer) typeSwitch(s *ast.TypeSwitchStmt) []Statement {
 			}
 		}
 		if variable := l.source.Implicits[clause]; variable != nil {
+			if checked.IsOpaque(l.typeArguments.Apply(variable.Type())) {
+				bound = l.hidden(subject, bound)
+			}
 			body = append(body, l.at(clause, ActionDeclare{l.site(variable), bound}))
 		}
 		return append(body, l.statements(clause.Body)...)
@@ -1100,7 +1162,7 @@ func (l *lowerer) typeSwitch(s *ast.TypeSwitchStmt) []Statement {
 				lowered = append(lowered, l.switchCase(e, ConditionIsZero{value}, body(clause, nil)))
 			case checked.IsParameter(t):
 				panic(l.doubt(e, "a test for a type parameter"))
-			case checked.IsInterface(t):
+			case checked.IsInterface(t) || checked.MayBeInterface(t):
 				lowered = append(lowered, l.switchCase(e, ConditionIsZero{ExprComputed{}}, body(clause, nil)))
 			default:
 				lowered = append(lowered, l.switchCase(e, ConditionHolds{value, l.typeID(t)}, body(clause, t)))
@@ -1127,6 +1189,9 @@ func (l *lowerer) typeSwitch(s *ast.TypeSwitchStmt) []Statement {
 func (l *lowerer) slice(e ast.Expr) Expr {
 	if l.source.Types[e].IsNil() {
 		return ExprZero{}
+	}
+	if checked.IsOpaque(checked.WithoutPointer(l.typeOf(e))) {
+		return l.opaqueSlice(e)
 	}
 	switch t := l.typeOf(e).Underlying().(type) {
 	case *types.Slice:
@@ -1170,7 +1235,7 @@ func (l *lowerer) conversion(e ast.Expr, to types.Type) Expr {
 	_, isFromSlice := from.Underlying().(*types.Slice)
 	_, isToSlice := to.Underlying().(*types.Slice)
 	switch {
-	case l.source.Types[e].IsNil() || checked.IsInterface(to):
+	case l.source.Types[e].IsNil() || checked.IsInterface(to) || checked.IsOpaque(to) || checked.IsOpaque(from) && !isToSlice:
 		return l.valueAs(e, to)
 	case checked.IsScalar(to) && isFromSlice:
 		return ExprTextOf{l.expr(e)}
@@ -1191,6 +1256,15 @@ func (l *lowerer) conversion(e ast.Expr, to types.Type) Expr {
 func (l *lowerer) builtin(name string, e *ast.CallExpr) Expr {
 	if len(e.Args) == 1 && checked.IsTuple(l.typeOf(e.Args[0])) {
 		return l.unfollowed(e, "a call of "+name, l.exprs(e.Args...)...)
+	}
+
+	if len(e.Args) > 0 && checked.IsOpaque(l.typeOf(e.Args[0])) {
+		switch name {
+		case "make", "append":
+			return l.unknown(e.Args[0], l.given(e.Args...)...)
+		case "len":
+			return ExprComputed{l.exprs(e.Args...)}
+		}
 	}
 
 	switch name {
@@ -1229,4 +1303,138 @@ func (l *lowerer) builtin(name string, e *ast.CallExpr) Expr {
 		return l.unfollowed(e, "a call of recover")
 	}
 	return ExprComputed{l.exprs(e.Args...)}
+}
+
+// ---- Imported code, and values of opaque types
+
+func (l *lowerer) unknown(e ast.Expr, operands ...Expr) Expr {
+	return ExprUnknown{l.doubt(e, "a use of "+checked.Written(e)), operands}
+}
+
+func (l *lowerer) hidden(e ast.Expr, value Expr) Expr {
+	return ExprHidden{l.doubt(e, "a use of "+checked.Written(e)), value}
+}
+
+// given lowers what imported code is given. Nothing can be reached through a scalar.
+func (l *lowerer) given(list ...ast.Expr) (lowered []Expr) {
+	for _, e := range list {
+		value := l.expr(e)
+		if checked.IsScalar(l.typeOf(e)) {
+			value = ExprComputed{[]Expr{value}}
+		}
+		lowered = append(lowered, value)
+	}
+	return lowered
+}
+
+// isUnread says whether a selector picks a field or a method that only imported code declares.
+func (l *lowerer) isUnread(e *ast.SelectorExpr) bool {
+	if !l.source.HasImports || l.source.IsQualified(e) {
+		return false
+	}
+	found, _, _ := types.LookupFieldOrMethod(l.typeOf(e.X), true, l.source.Root, e.Sel.Name)
+	return found == nil || l.source.Selections[e] == nil
+}
+
+// unreadOwners returns what such a field or method may belong to, by address if it may be changed.
+func (l *lowerer) unreadOwners(e *ast.SelectorExpr) (owners []Expr) {
+	if l.typeOf(e.X) == checked.Untold {
+		return l.exprs(e.X)
+	}
+	whole := l.temporary(ExprAddress{l.place(e.X)})
+	owners = append(owners, ExprComputed{[]Expr{ExprContent{whole}}})
+	for _, way := range l.source.UnreadParts(l.typeOf(e.X)) {
+		place, t := throughPointer(members(PlaceTarget{ExprContent{PlaceLocal{whole.Site}}}, l.typeOf(e.X), way))
+		if l.source.IsImmutable(t) || types.IsInterface(t) {
+			owners = append(owners, ExprContent{place})
+		} else {
+			owners = append(owners, ExprAddress{place})
+		}
+	}
+	return owners
+}
+
+// opaqueExpr returns nil unless the expression can't be lowered in the usual way, for lack of a type.
+func (l *lowerer) opaqueExpr(e ast.Expr) Expr {
+	if !l.source.HasImports || l.source.IsImportedName(e) {
+		return nil
+	}
+	if l.source.IsFixed(e) || l.source.Types[e].IsType() { // A type argument looks like an index.
+		return ExprConstant{}
+	}
+	switch e := ast.Unparen(e).(type) {
+	case *ast.SelectorExpr:
+		if l.isUnread(e) {
+			return l.unknown(e, ExprComputed{l.exprs(e.X)})
+		}
+	case *ast.IndexExpr:
+		if checked.IsOpaque(l.typeOf(e.X)) {
+			return l.opaqueItem(e.X, l.expr(e.X), l.expr(e.Index))
+		}
+	}
+	return nil
+}
+
+// opaqueItem reads an item or a key of `container`, which is the value of e.
+func (l *lowerer) opaqueItem(e ast.Expr, container, index Expr) Expr {
+	if l.typeOf(e) != checked.Untold {
+		return l.unknown(e, ExprComputed{[]Expr{container, index}})
+	}
+	return ExprContent{PlaceMapItem{l.hidden(e, container), ExprComputed{[]Expr{index}}, l.newNumber()}}
+}
+
+func (l *lowerer) opaqueSlice(e ast.Expr) Expr {
+	if l.typeOf(e) != checked.Untold { // It may be an array, which can be written through the slice.
+		place, _ := throughPointer(l.place(e), l.typeOf(e))
+		return l.unknown(e, ExprAddress{place})
+	}
+	switch value := l.expr(e).(type) {
+	case ExprConstant, ExprComputed:
+		return ExprCharacters{l.newNumber(), value}
+	default:
+		return value
+	}
+}
+
+func (l *lowerer) opaqueLiteral(e *ast.CompositeLit) Expr {
+	if len(e.Elts) == 0 {
+		return ExprZero{}
+	}
+	return ExprUnknown{l.doubt(e, "a literal of an imported type"), l.given(e.Elts...)}
+}
+
+// opaqueCall returns nil if the function's type is known.
+func (l *lowerer) opaqueCall(e *ast.CallExpr) Expr {
+	doubt := func() Doubt { return l.doubt(e, "a call of "+checked.Written(e.Fun)) }
+	if selector, isSelector := ast.Unparen(e.Fun).(*ast.SelectorExpr); isSelector && l.isUnread(selector) {
+		return ExprImported{doubt(), append(l.unreadOwners(selector), l.given(e.Args...)...)}
+	}
+	if checked.IsOpaque(l.typeOf(e.Fun)) {
+		return ExprImported{doubt(), append(l.exprs(e.Fun), l.given(e.Args...)...)}
+	}
+
+	// It's still generic if its type arguments couldn't be worked out.
+	if signature, _ := l.source.TypeOf(e.Fun).(*types.Signature); signature != nil && signature.TypeParams() != nil {
+		return ExprUnknown{doubt(), l.given(e.Args...)}
+	}
+	return nil
+}
+
+func (l *lowerer) convertOpaque(e ast.Expr, value Expr, from, to types.Type) Expr {
+	_, isFromSlice := from.Underlying().(*types.Slice)
+	switch {
+	case types.Identical(from, to):
+		return value
+	case to == checked.Untold && (isFromSlice || checked.IsScalar(from) || checked.IsOpaque(from)):
+		return value
+	case to == checked.Untold: // A write to one of its fields would be missed.
+		return l.unknown(e, value)
+	case checked.IsScalar(to), from == checked.Untold && checked.IsOpaque(to) && l.source.IsImmutable(to):
+		return ExprConverted{l.hidden(e, value)}
+	case checked.IsInterface(to) && !checked.MayBeInterface(from):
+		return l.box(value, from)
+	case checked.IsInterface(to) || checked.IsOpaque(to):
+		return l.hidden(e, value)
+	}
+	return value
 }

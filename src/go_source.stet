@@ -57,7 +57,11 @@ pub data Method {
 }
 
 // Something that can't be followed. `reason` completes "it's unknown because of …".
-pub data Doubt { position: Position, reason: Text }
+pub data Doubt {
+  position: Position,
+  reason: Text,
+  is_imported_name: Bool = false,  // In a number or a string, that counts as a constant.
+}
 
 pub data Function {
   name: Text,
@@ -137,6 +141,9 @@ pub type Expr =
   | call(site: Site, callee: Expr, arguments: List<Expr>)
   | after(effect: Expr, value: Expr)
   | unfollowed(doubt: Doubt, operands: List<Expr>)
+  | imported(doubt: Doubt, operands: List<Expr>)  // a call of imported code
+  | unknown(doubt: Doubt, operands: List<Expr>)   // the same, but it may be a part of an operand
+  | hidden(doubt: Doubt, operand: Expr)           // a value as one of an opaque type
 
 pub data Member { name: Text, value: Expr }
 pub data Entry { key: Expr, item: Expr }

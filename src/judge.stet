@@ -26,6 +26,7 @@ pub data Spot {
 
 const only_some = "can't tell that all the items are copied"
 const not_all = "the items aren't all copied"
+const has_constant = "the copy has a constant instead"
 
 fn found(verdict: Verdict, take reason: Text = "") -> Finding {
   Finding { field: "", verdict, reason }
@@ -182,6 +183,7 @@ fn judge_source(
   }
 
   name = package.types[spot.type_id].name
+  shape = package.types[spot.type_id].shape
   leak = if object_of(source) is some(id) and if_assigned != :fresh {
     heap.objects[id].leak
   } else {
@@ -218,17 +220,22 @@ fn judge_source(
       if (extent == :part or routes.is_partial(route)) and misplaced(spot, all) is none =>
         found(:unknown, only_some)
     :into_original(_) if not spot.is_frozen => found(:shared, "it points into the original")
-    :boxed(held, _)
-      if package.types[spot.type_id].shape is :interface(holds) and not holds.boxed.has(held) =>
-        found(:unknown, "it's asserted to be a {name}, which a {package.types[held].name} isn't")
+    :boxed(held, _) if shape is :interface(holds) and not holds.boxed.has(held) =>
+      found(:unknown, "it's asserted to be a {name}, which a {package.types[held].name} isn't")
     :address(address) | :list(address, _) if heap.is_inside_delegated(address) =>
       found(:unknown, "it points into another function's result")
     :foreign(doubt) if if_assigned != :fresh => doubted(doubt)
     :unknown(_) | :argument(_) if spot.doubt_about(source) is some(doubt) => doubted(doubt)
     :list(address, _) if leak is none and lacks_length(package, heap, spot, address) =>
       found(:omitted, not_all)
-    _ if spot.is_stand_in(source) and not spot.is_item() =>
-      found(:omitted, "the copy has a constant instead")
+    :foreign(doubt) if doubt.is_imported_name and shape is :scalar and not spot.is_item() =>
+      found(:omitted, has_constant)
+    _ if spot.is_stand_in(source) and not spot.is_item() => found(:omitted, has_constant)
+    _
+      if shape is :opaque
+        and if_assigned != :fresh
+        and source is not :extra(_) | :delegated(_, _) =>
+          found(:unknown, "can't tell what the copy's {name} holds")
     // These are traced without knowing that they're constants, and so may be extras.
     :argument(_) | :function(_) if all.any(other => other.origin() is not none) => found(:fresh)
     _ if spot.is_stand_in(source) or source.is_index() and spot.is_item() =>

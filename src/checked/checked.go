@@ -38,21 +38,23 @@ type Package struct {
 	concrete  []types.Type
 	pointedTo map[string]bool
 
-	HasImports bool
-	qualifiers map[spelling]string
-	lengths    []string    // the imported lengths of arrays, as they're written
-	mistakes   []token.Pos // in order
+	HasImports   bool
+	hasDotImport map[*token.File]bool
+	qualifiers   map[spelling]string
+	lengths      []string    // the imported lengths of arrays, as they're written
+	mistakes     []token.Pos // in order
 }
 
 // Load returns the package, or else the messages that say why the files aren't one.
 func Load(files []File) (*Package, []string) {
 	p := &Package{
-		Positions:  token.NewFileSet(),
-		Bodies:     map[*types.Func]*ast.BlockStmt{},
-		Guards:     map[*ast.IfStmt]Guard{},
-		IsGuarded:  map[*ast.TypeAssertExpr]bool{},
-		immutable:  map[*types.TypeName][]*types.Named{},
-		qualifiers: map[spelling]string{},
+		Positions:    token.NewFileSet(),
+		Bodies:       map[*types.Func]*ast.BlockStmt{},
+		Guards:       map[*ast.IfStmt]Guard{},
+		IsGuarded:    map[*ast.TypeAssertExpr]bool{},
+		immutable:    map[*types.TypeName][]*types.Named{},
+		hasDotImport: map[*token.File]bool{},
+		qualifiers:   map[spelling]string{},
 	}
 	trees, problems := p.parse(files)
 	if len(problems) > 0 {

@@ -37,9 +37,6 @@ func (i importer) Import(path string) (*types.Package, error) {
 	return i[strings.TrimPrefix(path, stubPrefix)], nil
 }
 
-// IsOpaque says whether nothing is known of what a type holds.
-func IsOpaque(t types.Type) bool { return t.Underlying() == types.Typ[types.Invalid] }
-
 // checkWithImports first checks the files without their imports, to see which names aren't their own.
 func (p *Package) checkWithImports(trees []*ast.File) []types.Error {
 	for _, tree := range trees {
@@ -74,18 +71,20 @@ func (p *Package) checkStubs(stubs map[string]stub) importer {
 
 // importStubs gives a file an import for each package that it uses, and adds its types to the stubs.
 func (p *Package) importStubs(tree *ast.File, stubs map[string]stub) {
+	file := p.Positions.File(tree.Pos())
 	imports := &ast.GenDecl{Tok: token.IMPORT, Rparen: tree.End()}
 	add := func(qualifier, path string) {
 		if stubs[path] == nil {
 			stubs[path] = stub{}
 			p.qualifiers[spelling{nil, path}] = qualifier
 		}
-		p.qualifiers[spelling{p.Positions.File(tree.Pos()), path}] = qualifier
+		p.qualifiers[spelling{file, path}] = qualifier
 		literal := &ast.BasicLit{Kind: token.STRING, Value: strconv.Quote(stubPrefix + path)}
 		imports.Specs = append(imports.Specs, &ast.ImportSpec{Name: ast.NewIdent(qualifier), Path: literal})
 	}
 
 	paths := p.pathsByQualifier(tree)
+	p.hasDotImport[file] = paths["."] != ""
 	for _, qualifier := range slices.Sorted(maps.Keys(paths)) {
 		add(qualifier, paths[qualifier])
 	}
@@ -251,7 +250,7 @@ func (p *Package) replaceLengths(tree *ast.File) {
 		if value := p.Types[array.Len].Value; isCounted || value != nil && value.Kind() != constant.Unknown {
 			continue
 		}
-		written := types.ExprString(array.Len)
+		written := Written(array.Len)
 		if !slices.Contains(p.lengths, written) {
 			p.lengths = append(p.lengths, written)
 		}

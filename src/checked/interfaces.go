@@ -11,8 +11,8 @@ import (
 // Implementers returns the package's types that an interface may hold. It's open if it may hold
 // others too: it has no methods, nothing here has them, or a generic type does.
 func (p *Package) Implementers(t types.Type) (implementers []types.Type, isOpen bool) {
-	wanted := t.Underlying().(*types.Interface)
-	if wanted.NumMethods() == 0 {
+	wanted, isKnown := t.Underlying().(*types.Interface)
+	if !isKnown || wanted.NumMethods() == 0 {
 		return nil, true
 	}
 	if p.concrete == nil {

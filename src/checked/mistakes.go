@@ -10,8 +10,14 @@ import (
 // noteMistakes sorts go/types' complaints about a package with imports. It returns those for which
 // the package is refused, as a copy method might otherwise go unchecked.
 func (p *Package) noteMistakes(trees []*ast.File, complaints []types.Error) (refusals []types.Error) {
+	excused := map[token.Pos]bool{}
+	for _, tree := range trees {
+		p.excuse(tree, excused)
+	}
 	for _, complaint := range complaints {
-		p.mistakes = append(p.mistakes, complaint.Pos)
+		if !excused[complaint.Pos] {
+			p.mistakes = append(p.mistakes, complaint.Pos)
+		}
 	}
 	slices.Sort(p.mistakes)
 
@@ -30,6 +36,22 @@ func (p *Package) noteMistakes(trees []*ast.File, complaints []types.Error) (ref
 		}
 	}
 	return refusals
+}
+
+// excuse marks the places where go/types may complain of right code, for lack of what's imported.
+func (p *Package) excuse(tree *ast.File, excused map[token.Pos]bool) {
+	for node := range ast.Preorder(tree) {
+		switch e := node.(type) {
+		case *ast.Ident:
+			if p.IsImportedName(e) {
+				excused[e.Pos()] = true
+			}
+		case *ast.SelectorExpr:
+			if p.UnreadParts(p.TypeOf(e.X)) != nil {
+				excused[e.Sel.Pos()] = true
+			}
+		}
+	}
 }
 
 func (p *Package) hasOwner(method *ast.FuncDecl) bool {

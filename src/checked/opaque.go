@@ -1,0 +1,123 @@
+package checked
+
+import (
+	"go/ast"
+	"go/token"
+	"go/types"
+	"slices"
+	"strings"
+)
+
+// Untold is the type of an imported value, and of anything else whose type only imported code could
+// tell. It counts as opaque.
+var Untold types.Type = types.Typ[types.Invalid]
+
+// IsOpaque says whether nothing is known of what a type holds.
+func IsOpaque(t types.Type) bool { return t.Underlying() == Untold }
+
+// MayBeInterface says whether a type is opaque, and has none of this package's methods to show that
+// it isn't an interface.
+func MayBeInterface(t types.Type) bool {
+	named, isNamed := types.Unalias(t).(*types.Named)
+	return IsOpaque(t) && (!isNamed || named.NumMethods() == 0)
+}
+
+// TypeOf never returns nil. It knows the type of a conversion or an append, whatever that's given.
+func (p *Package) TypeOf(e ast.Expr) types.Type {
+	if t := p.Info.TypeOf(e); t != nil && t != Untold {
+		return t
+	}
+	if call, isCall := ast.Unparen(e).(*ast.CallExpr); isCall && len(call.Args) > 0 {
+		if p.Types[call.Fun].IsType() {
+			return p.TypeOf(call.Fun)
+		} else if p.Builtin(call) == "append" {
+			return p.TypeOf(call.Args[0])
+		}
+	}
+	return Untold
+}
+
+// IsImportedName says whether an expression names something imported that isn't understood.
+func (p *Package) IsImportedName(e ast.Expr) bool {
+	switch e := ast.Unparen(e).(type) {
+	case *ast.Ident:
+		return p.Uses[e] == nil && e.IsExported() && p.hasDotImport[p.Positions.File(e.Pos())] && p.lookUp(e) == nil
+	case *ast.SelectorExpr:
+		return p.IsQualified(e)
+	}
+	return false
+}
+
+// IsQualified says whether a selector begins with a package's name.
+func (p *Package) IsQualified(e *ast.SelectorExpr) bool {
+	first, _ := e.X.(*ast.Ident)
+	_, isPackage := p.Uses[first].(*types.PkgName)
+	return isPackage
+}
+
+// IsFixed says whether an expression is worked out from nothing but constants and imported names.
+func (p *Package) IsFixed(e ast.Expr) bool {
+	if p.Types[e].Value != nil || p.IsImportedName(e) {
+		return true
+	}
+	switch e := ast.Unparen(e).(type) {
+	case *ast.Ident:
+		_, isConstant := p.Uses[e].(*types.Const)
+		return isConstant
+	case *ast.UnaryExpr:
+		return e.Op != token.AND && e.Op != token.ARROW && p.IsFixed(e.X)
+	case *ast.BinaryExpr:
+		return p.IsFixed(e.Y) && p.IsFixed(e.X)
+	case *ast.CallExpr:
+		keepsConstants := p.Types[e.Fun].IsType() && IsScalar(p.TypeOf(e.Fun)) ||
+			slices.Contains([]string{"len", "min", "max", "real", "imag", "complex"}, p.Builtin(e))
+		return keepsConstants && !slices.ContainsFunc(e.Args, func(e ast.Expr) bool { return !p.IsFixed(e) })
+	}
+	return false
+}
+
+func (p *Package) isImported(t types.Type) bool {
+	named, isNamed := types.Unalias(t).(*types.Named)
+	return isNamed && named.Obj().Pkg() != nil && named.Obj().Pkg() != p.Root
+}
+
+// UnreadParts returns the ways through a type's embedded fields to what may have fields or methods
+// that aren't known. The way is empty for the type itself.
+func (p *Package) UnreadParts(t types.Type) (ways [][]int) {
+	seen := map[types.Type]bool{}
+	var search func(t types.Type, way []int)
+	search = func(t types.Type, way []int) {
+		if pointer, isPointer := t.Underlying().(*types.Pointer); isPointer {
+			t = pointer.Elem()
+		}
+		if IsOpaque(t) || p.isImported(t) {
+			ways = append(ways, way)
+			return
+		}
+		if named, isNamed := types.Unalias(t).(*types.Named); isNamed {
+			if seen[named.Origin()] {
+				return
+			}
+			seen[named.Origin()] = true
+		}
+		switch t := t.Underlying().(type) {
+		case *types.Struct:
+			for i := range t.NumFields() {
+				if t.Field(i).Embedded() {
+					search(t.Field(i).Type(), append(slices.Clip(way), i))
+				}
+			}
+		case *types.Interface:
+			for i := range t.NumEmbeddeds() {
+				search(t.EmbeddedType(i), way)
+			}
+		}
+	}
+	search(t, nil)
+	return ways
+}
+
+// Written spells an expression on one line.
+func Written(e ast.Expr) string {
+	return strings.Join(strings.Fields(types.ExprString(ast.Unparen(e))), " ")
+}
