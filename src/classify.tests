@@ -531,3 +531,70 @@ test "a container may be made inside its loop exactly if that loses no items" {
 
   expect faults.is_empty() == is_right
 }
+
+// A package whose Clone runs these statements. It shares Marks, and forgets Rev.
+fn importing(statements: Str) -> Text {
+  """
+    import "example.com/lib"
+    type Para struct\{ Runs []int }
+    type Doc struct\{ Marks []int; Rev int; Other lib.T; lib.Base }
+    func pair(a, b int) int \{ if a > b \{ return a }; panic(lib.F()) }
+    func each(first int, rest ...any) \{}
+    func same[T lib.Kind](v T) T \{ v.Touch(); return v }
+    func (d *Doc) Clone() *Doc \{ c := &Doc\{Marks: d.Marks}; {statements}; return c }
+    """
+}
+
+// Each of these compiles for some lib, and may leave c.Other with something of the original's.
+const uses_of_imports: List<Text> = [
+  `c.Other = lib.F(d.Other)`,
+  `c.Other, _ = d.Other.Clone()`,
+  `c.Other = d.Inherited`,
+  `c.Other = d.Inherited()`,
+  `c.Other = lib.Usual`,
+  `c.Other = lib.T(d.Marks)`,
+  `c.Other = &Para{d.Marks}`,
+  `v := lib.F(); c.Other = &v`,
+  `c.Other = lib.T(uintptr(d.Other) + 8)`,
+  `c.Other = same(d.Other)`,
+  `c.Other = same(lib.F())`,
+  `c.Other = d.Other[pair(lib.F()):]`,
+  `c.Other = d.Other(Para{Runs: d.Marks}); each(lib.F())`,
+  `c.Other = lib.T{Runs: d.Marks}`,
+  `k := 1; c.Other = lib.T{k: {len(Para{Runs: nil}.Runs): d.Marks}}`,
+  `c.Other = map[int]lib.T{lib.K: d.Other}[lib.K]`,
+  `c.Other = append(c.Other, d.Other...)`,
+  `n := len(d.Other); c.Other = make(lib.T, n); copy(lib.F(c.Other), d.Other)`,
+  `for _, c.Other = range d.Other {}`,
+  `c.Other, _ = d.Other["k"]`,
+  `c.Other = any(d.Other).(lib.T)`,
+  `switch v := d.Other.(type) { case *Para, nil: c.Other = v; case lib.U: c.Other = v }`,
+  `switch v := any(&Para{d.Marks}).(type) { case lib.T: c.Other = v }`,
+  `if m := (lib.T{}); m != nil { c.Other = d.Other }`,
+]
+
+test "what's imported leaves its own field unknown, and hides no other's fault" {
+  faults = faults_of(importing(each(uses_of_imports)))
+  expect faults.map(as_listed)
+    == [".Marks shared", ".Rev omitted", ".Other unknown", ".Base omitted"]
+}
+
+test "with imports, code that has a mistake isn't followed" {
+  mistake = each(
+    `c.Rev = Para{}.Rev`,
+    "c.Rev = missing(d.Rev)",
+    "c.Rev = other.F(d.Rev); lib.F()",
+    "c.Rev = lib.F(missing)",
+    "c.Other = missing",
+    "c.Marks = d.Rev",
+    "c.Rev = pair(d.Rev)",
+    "c.Rev, c.Marks = d.Rev",
+    `c = &Doc{Other: d.Other, Rev: d.Marks}`,
+    "unused := d.Rev",
+    "break",
+  )
+
+  faults = faults_of(importing(mistake))
+  expect faults.map(as_listed) == ["unknown"]
+  expect faults[0].reason == "can't follow code that doesn't seem to compile at doc.go:8"
+}

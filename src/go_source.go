@@ -985,7 +985,7 @@ func (l *lowerer) arguments(e *ast.CallExpr, signature *types.Signature) []Expr 
 	for i := range signature.Params().Len() {
 		wanted = append(wanted, signature.Params().At(i).Type())
 	}
-	if !signature.Variadic() || e.Ellipsis.IsValid() || len(wanted) > 1 && l.mayBeTuple(e.Args) {
+	if !signature.Variadic() || e.Ellipsis.IsValid() || len(wanted) > 1 && l.source.MayBeTuple(e.Args) {
 		return l.values(e.Args, wanted)
 	}
 
@@ -999,11 +999,6 @@ func (l *lowerer) arguments(e *ast.CallExpr, signature *types.Signature) []Expr 
 		return append(values, ExprZero{})
 	}
 	return append(values[:fixed:fixed], ExprList{l.newNumber(), ExprNumber{len(rest)}, values[fixed:]})
-}
-
-func (l *lowerer) mayBeTuple(arguments []ast.Expr) bool {
-	_, isCall := ast.Unparen(arguments[0]).(*ast.CallExpr)
-	return len(arguments) == 1 && isCall && l.typeOf(arguments[0]) == checked.Untold
 }
 
 // method finds a method of the value that's in `place`, and the receiver to pass to it.
@@ -1343,7 +1338,7 @@ func (l *lowerer) unreadOwners(e *ast.SelectorExpr) (owners []Expr) {
 	}
 	whole := l.temporary(ExprAddress{l.place(e.X)})
 	owners = append(owners, ExprComputed{[]Expr{ExprContent{whole}}})
-	for _, way := range l.source.UnreadParts(l.typeOf(e.X)) {
+	for _, way := range l.source.UnreadParts(l.source.TypeOf(e.X)) {
 		place, t := throughPointer(members(PlaceTarget{ExprContent{PlaceLocal{whole.Site}}}, l.typeOf(e.X), way))
 		if l.source.IsImmutable(t) || types.IsInterface(t) {
 			owners = append(owners, ExprContent{place})
@@ -1412,9 +1407,7 @@ func (l *lowerer) opaqueCall(e *ast.CallExpr) Expr {
 	if checked.IsOpaque(l.typeOf(e.Fun)) {
 		return ExprImported{doubt(), append(l.exprs(e.Fun), l.given(e.Args...)...)}
 	}
-
-	// It's still generic if its type arguments couldn't be worked out.
-	if signature, _ := l.source.TypeOf(e.Fun).(*types.Signature); signature != nil && signature.TypeParams() != nil {
+	if l.source.LacksTypeArguments(e) {
 		return ExprUnknown{doubt(), l.given(e.Args...)}
 	}
 	return nil

@@ -52,7 +52,7 @@ func (p *Package) checkWithImports(trees []*ast.File) []types.Error {
 		p.replaceLengths(tree)
 		p.importStubs(tree, stubs)
 	}
-	return p.check(trees, stubs)
+	return p.checkAllOperands(trees, stubs)
 }
 
 func (p *Package) checkStubs(stubs map[string]stub) importer {
@@ -226,9 +226,7 @@ func eachTypeName(tree *ast.File, visit func(name ast.Expr, parameters int)) {
 		case *ast.ChanType:
 			asTypes(node.Value)
 		case *ast.TypeSwitchStmt:
-			for _, clause := range node.Body.List {
-				asTypes(clause.(*ast.CaseClause).List...)
-			}
+			asTypes(cases(node.Body)...)
 		case *ast.CallExpr:
 			if name, _ := node.Fun.(*ast.Ident); len(node.Args) > 0 && name != nil && (name.Name == "new" || name.Name == "make") {
 				asTypes(node.Args[0])

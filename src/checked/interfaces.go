@@ -23,16 +23,22 @@ func (p *Package) Implementers(t types.Type) (implementers []types.Type, isOpen 
 		pointer := types.NewPointer(each)
 		if named, isNamed := each.(*types.Named); isNamed && named.TypeParams().Len() > 0 {
 			isOpen = isOpen || p.hasMethodNames(pointer, wanted)
-		} else if types.Implements(each, wanted) {
+		} else if implements(each, wanted) {
 			implementers = append(implementers, each)
 			if p.pointedTo[p.Name(each)] {
 				implementers = append(implementers, pointer)
 			}
-		} else if types.Implements(pointer, wanted) {
+		} else if implements(pointer, wanted) {
 			implementers = append(implementers, pointer)
 		}
 	}
 	return implementers, isOpen || len(implementers) == 0
+}
+
+// types.Implements would say that a pointer to an opaque type implements anything.
+func implements(t types.Type, wanted *types.Interface) bool {
+	missing, _ := types.MissingMethod(t, wanted, true)
+	return missing == nil
 }
 
 func (p *Package) hasMethodNames(t types.Type, wanted *types.Interface) bool {
@@ -50,7 +56,7 @@ func (p *Package) findConcreteTypes() {
 	found := map[token.Pos]types.Type{}
 	named := map[types.Type]bool{}
 	for _, object := range p.Defs {
-		if name, isType := object.(*types.TypeName); isType && !name.IsAlias() && !types.IsInterface(name.Type()) {
+		if name, isType := object.(*types.TypeName); isType && name.Pkg() == p.Root && !name.IsAlias() && !types.IsInterface(name.Type()) {
 			found[name.Pos()] = name.Type()
 			named[name.Type().Underlying()] = true
 		}

@@ -40,11 +40,26 @@ func (p *Package) noteMistakes(trees []*ast.File, complaints []types.Error) (ref
 
 // excuse marks the places where go/types may complain of right code, for lack of what's imported.
 func (p *Package) excuse(tree *ast.File, excused map[token.Pos]bool) {
+	p.eachFlow(tree, nil, func(value ast.Expr, to types.Type) {
+		if p.isVague(to) || types.IsInterface(to) && p.UnreadParts(p.TypeOf(value)) != nil {
+			excused[value.Pos()] = true
+		}
+	})
+
 	for node := range ast.Preorder(tree) {
+		if e, isExpr := node.(ast.Expr); isExpr && (p.isVague(p.TypeOf(e)) || p.IsImportedName(e)) {
+			excused[e.Pos()] = true
+		}
 		switch e := node.(type) {
-		case *ast.Ident:
-			if p.IsImportedName(e) {
+		case *ast.CompositeLit:
+			if e.Type == nil && IsOpaque(p.TypeOf(e)) {
 				excused[e.Pos()] = true
+			}
+		case *ast.CallExpr:
+			if p.LacksTypeArguments(e) {
+				excused[e.Pos()], excused[e.Rparen] = true, true
+			} else if p.MayBeTuple(e.Args) {
+				excused[e.Rparen] = true
 			}
 		case *ast.SelectorExpr:
 			if p.UnreadParts(p.TypeOf(e.X)) != nil {
@@ -52,6 +67,30 @@ func (p *Package) excuse(tree *ast.File, excused map[token.Pos]bool) {
 			}
 		}
 	}
+}
+
+// isVague says whether a type may be the same as one that looks different, or allow more than it seems to.
+func (p *Package) isVague(t types.Type) bool {
+	return mentions(t, func(part types.Type) bool {
+		array, isArray := part.Underlying().(*types.Array)
+		return IsOpaque(part) && part != Untold || isArray && array.Len() >= firstStandInLength ||
+			types.IsInterface(part) && p.UnreadParts(part) != nil
+	})
+}
+
+// LacksTypeArguments says whether a call is of a generic function whose types couldn't be worked out.
+func (p *Package) LacksTypeArguments(call *ast.CallExpr) bool {
+	signature, isFunction := p.TypeOf(call.Fun).(*types.Signature)
+	return isFunction && signature.TypeParams() != nil
+}
+
+// MayBeTuple says whether a call's one argument is an imported call, which may have several results.
+func (p *Package) MayBeTuple(arguments []ast.Expr) bool {
+	if len(arguments) != 1 {
+		return false
+	}
+	_, isCall := ast.Unparen(arguments[0]).(*ast.CallExpr)
+	return isCall && p.TypeOf(arguments[0]) == Untold
 }
 
 func (p *Package) hasOwner(method *ast.FuncDecl) bool {

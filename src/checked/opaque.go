@@ -90,7 +90,7 @@ func (p *Package) UnreadParts(t types.Type) (ways [][]int) {
 		if pointer, isPointer := t.Underlying().(*types.Pointer); isPointer {
 			t = pointer.Elem()
 		}
-		if IsOpaque(t) || p.isImported(t) {
+		if IsOpaque(t) || p.isImported(t) || IsParameter(t) { // A parameter's constraint may be imported.
 			ways = append(ways, way)
 			return
 		}
@@ -120,4 +120,28 @@ func (p *Package) UnreadParts(t types.Type) (ways [][]int) {
 // Written spells an expression on one line.
 func Written(e ast.Expr) string {
 	return strings.Join(strings.Fields(types.ExprString(ast.Unparen(e))), " ")
+}
+
+// mentions says whether a type, or any that's written as a part of it, matches.
+func mentions(t types.Type, matches func(types.Type) bool) bool {
+	var parts []types.Type
+	switch t := types.Unalias(t).(type) {
+	case *types.Named:
+		parts = TypeArguments{}.ApplyToList(t.TypeArgs())
+	case *types.Map:
+		parts = []types.Type{t.Key(), t.Elem()}
+	case interface{ Elem() types.Type }:
+		parts = []types.Type{t.Elem()}
+	case *types.Signature:
+		parts = []types.Type{t.Params(), t.Results()}
+	case *types.Tuple:
+		for i := range t.Len() {
+			parts = append(parts, t.At(i).Type())
+		}
+	case *types.Struct:
+		for i := range t.NumFields() {
+			parts = append(parts, t.Field(i).Type())
+		}
+	}
+	return matches(types.Unalias(t)) || slices.ContainsFunc(parts, func(part types.Type) bool { return mentions(part, matches) })
 }

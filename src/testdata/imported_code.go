@@ -81,3 +81,14 @@ func (l Link) FromInside() Link {
 	limit := math.MaxInt
 	return Link{l.Home.Path, *home, new(big.Int).Set(l.Clock), &limit}
 }
+
+//snapshot:immutable
+type Mode = os.FileMode
+
+type File struct {
+	Size       uint32
+	Mode, Mask Mode
+}
+
+// want: .Size omitted (Mode), .Mode omitted (Size), .Mask omitted (constant)
+func (f File) Converted() File { return File{uint32(f.Mode), Mode(f.Size), os.ModePerm} }
