@@ -109,3 +109,5 @@ None.
   So it is in an imported type that's declared unchanging, as that may be a number, but not in a pointer to one.
 - What's read from inside an imported value is unknown, even a string. So is a literal of an imported
   type, unless it's empty, and then it's a zero.
+- Imported code that's given a field's address leaves just that field unknown, whatever is put there
+  later. Calling a method of an imported type gives it the address, unless the type is unchanging.

@@ -38,9 +38,10 @@ fn Follower.delegate(edit self, site: Site, id: FunctionId, arguments: [Value]) 
   copier = Copier { function: id, parameter: try is_scalar.find(false) }
   origins = try @origins(arguments[copier.parameter], is_recursive)
   if origins.any(route => @state.heap.has_changed(route)) { return none }
+  number = @object_id(site).site
+  if @entered.has(number) and not @stack.has(id) { return none }
   @state.forget_facts(arguments[copier.parameter])
 
-  number = @object_id(site).site
   keeps_shape =
     may_stand_for(package, result.type_id, function.parameters[copier.parameter].type_id)
   doubt = Doubt { position: @here, reason: "what's passed to {function.name}" }
@@ -185,18 +186,4 @@ fn Follower.give_up(edit self, doubt: Doubt, given: [Value]) -> Value {
   }
 
   Value.of(:foreign(doubt))
-}
-
-fn Follower.lose_track(edit self, doubt: Doubt, given: [Value]) -> Value {
-  _ = @give_up(doubt, given)
-  Value.of(:unknown(doubt))
-}
-
-// Where a value is from can still be told once its type is opaque, but not what it refers to.
-fn Follower.hide(edit self, doubt: Doubt, take value: Value) -> Value {
-  refers = value.sources.any(source => {
-    source is :address(_) | :list(_, _) | :boxed(_, _) | :into_original(_) | :window(_, _)
-  })
-
-  if refers or not value.parts.is_empty() { @lose_track(doubt, [value]) } else { value }
 }

@@ -59,6 +59,7 @@ expect surprises("constants.go") == []
 expect surprises("hooks.go") == []
 expect surprises("imported_types.go") == []
 expect surprises("imported_code.go") == []
+expect surprises("loans.go") == []
 expect surprises("limits.go") == []
 
 // The faults of the first Clone in a package that has this code.
@@ -564,7 +565,15 @@ const uses_of_imports: List<Text> = [
   `k := 1; c.Other = lib.T{k: {len(Para{Runs: nil}.Runs): d.Marks}}`,
   `c.Other = map[int]lib.T{lib.K: d.Other}[lib.K]`,
   `c.Other = append(c.Other, d.Other...)`,
-  `n := len(d.Other); c.Other = make(lib.T, n); copy(lib.F(c.Other), d.Other)`,
+  `n := len(d.Other); c.Other = make(lib.T, n); copy(c.Other, d.Other)`,
+  `c.Other.Write(d.Other.Bytes())`,
+  `c.Other.Inner.Set(d.Marks)`,
+  `c.Other.Runs = d.Marks`,
+  `c.Other[0] = d.Marks`,
+  `c.Other.Rows[0] = d.Marks`,
+  `copy(c.Other[:], d.Other[:])`,
+  `lib.Decode(d.Marks, &c.Other)`,
+  `var w lib.Writer = &c.Other; w.Write(d.Marks)`,
   `for _, c.Other = range d.Other {}`,
   `c.Other, _ = d.Other["k"]`,
   `c.Other = any(d.Other).(lib.T)`,

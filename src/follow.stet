@@ -1,5 +1,5 @@
 // Follows a function's statements for every original at once, to find what it may return.
-part branches, calls, extras, loops
+part branches, calls, extras, imports, loops
 
 import ./facts { Fact }
 import ./go_source {
@@ -34,11 +34,28 @@ type Follower {
   // the containers that the innermost loop puts single items in, and which items those are from
   gathered: Set<(Index, ObjectId)> = Set(),
   nil_answers: Map<Copier, Bool> = Map(),  // those of is_nil_only_for_nil
+
+  // the calls that aren't to be delegated, and those of whose results imported code is given a part
+  entered: Set<Int> = Set(),
+  partly_given: Set<Int> = Set(),
 }
+
+// Each retry may enter one more layer of helpers, which can multiply the work.
+const max_retries = 3
 
 pub fn outcome_of(package: Package, copier: Copier) -> Outcome {
   var follower = Follower { package, here: package.functions[copier.function].position }
-  follower.outcome(copier)
+  var outcome = follower.outcome(copier)
+
+  // A delegated call's result can only be spoiled as a whole, which would hide its other faults.
+  for _ in 0..max_retries {
+    if follower.entered.has_all(follower.partly_given) { break }
+    entered = follower.entered.union(follower.partly_given)
+    follower = Follower { package, here: follower.here, numbers: follower.numbers, entered }
+    outcome = follower.outcome(copier)
+  }
+
+  outcome
 }
 
 fn Follower.outcome(edit self, copier: Copier) -> Outcome {
@@ -168,6 +185,7 @@ fn Follower.assign(edit self, pointer: Value, value: Value) {
   @note_overwriting(pointer, value)
   @state.heap.pass_on_excuses(pointer, value)
   @state.heap.store(pointer, value, @here)
+  @state.heap.renew_loans(pointer)
   @state.forget_facts(pointer)
 }
 
@@ -238,12 +256,14 @@ fn Follower.value(edit self, expr: Expr) -> Value {
       (before, added) = (@opened(list), @opened(more))
       spare = @object_id(site)
       longer = @state.heap.append(before, added, spare, @here)
+      @state.heap.renew_loans(longer)
       @note_appending(longer, added)
       longer
     }
     :copy_items(to, from) => {
       (target, source) = (@opened(to), @opened(from))
       @state.heap.copy_items(target, source, @here)
+      @state.heap.renew_loans(target)
       Value.of(:computed)
     }
     :remove_items(container) => {
@@ -273,7 +293,7 @@ fn Follower.value(edit self, expr: Expr) -> Value {
       @value(value)
     }
     :unfollowed(doubt, operands) => @give_up(doubt, @values(operands))
-    :imported(doubt, operands) => @give_up(doubt, @values(operands))
+    :imported(doubt, operands) => @hand_over(doubt, @values(operands))
     :unknown(doubt, operands) => @lose_track(doubt, @values(operands))
     :hidden(doubt, operand) => @hide(doubt, @value(operand))
   }

@@ -731,7 +731,7 @@ func (l *lowerer) existingPlace(e ast.Expr) Place {
 		return PlaceTarget{l.expr(e.X)}
 	case *ast.SelectorExpr:
 		if l.isUnread(e) {
-			return PlaceTarget{l.unknown(e, l.unreadOwners(e)...)}
+			return PlaceTarget{l.unknown(e, l.unreadOwners(e, false)...)}
 		}
 		if selection := l.source.Selections[e]; selection.Kind() == types.FieldVal {
 			place, _ := members(l.place(e.X), l.typeOf(e.X), selection.Index())
@@ -1331,18 +1331,21 @@ func (l *lowerer) isUnread(e *ast.SelectorExpr) bool {
 	return found == nil || l.source.Selections[e] == nil
 }
 
-// unreadOwners returns what such a field or method may belong to, by address if it may be changed.
-func (l *lowerer) unreadOwners(e *ast.SelectorExpr) (owners []Expr) {
-	if l.typeOf(e.X) == checked.Untold {
+// unreadOwners returns the addresses of what such a field or method may belong to. It leaves out what
+// a method can't change.
+func (l *lowerer) unreadOwners(e *ast.SelectorExpr, isMethod bool) []Expr {
+	if _, isName := ast.Unparen(e.X).(*ast.Ident); isName && l.typeOf(e.X) == checked.Untold {
 		return l.exprs(e.X)
 	}
 	whole := l.temporary(ExprAddress{l.place(e.X)})
-	owners = append(owners, ExprComputed{[]Expr{ExprContent{whole}}})
+	owners := []Expr{ExprComputed{[]Expr{ExprAddress{whole}}}}
 	for _, way := range l.source.UnreadParts(l.source.TypeOf(e.X)) {
-		place, t := throughPointer(members(PlaceTarget{ExprContent{PlaceLocal{whole.Site}}}, l.typeOf(e.X), way))
-		if l.source.IsImmutable(t) || types.IsInterface(t) {
+		place, t := members(PlaceTarget{ExprContent{PlaceLocal{whole.Site}}}, l.typeOf(e.X), way)
+		switch target := checked.WithoutPointer(t); {
+		case isMethod && l.source.IsImmutable(target):
+		case types.IsInterface(t) || !types.Identical(target, t):
 			owners = append(owners, ExprContent{place})
-		} else {
+		default:
 			owners = append(owners, ExprAddress{place})
 		}
 	}
@@ -1379,7 +1382,8 @@ func (l *lowerer) opaqueItem(e ast.Expr, container, index Expr) Expr {
 }
 
 func (l *lowerer) opaqueSlice(e ast.Expr) Expr {
-	if l.typeOf(e) != checked.Untold { // It may be an array, which can be written through the slice.
+	// It may be an array, which can be written through the slice.
+	if field, isField := ast.Unparen(e).(*ast.SelectorExpr); isField && l.isUnread(field) || l.typeOf(e) != checked.Untold {
 		place, _ := throughPointer(l.place(e), l.typeOf(e))
 		return l.unknown(e, ExprAddress{place})
 	}
@@ -1402,7 +1406,7 @@ func (l *lowerer) opaqueLiteral(e *ast.CompositeLit) Expr {
 func (l *lowerer) opaqueCall(e *ast.CallExpr) Expr {
 	doubt := func() Doubt { return l.doubt(e, "a call of "+checked.Written(e.Fun)) }
 	if selector, isSelector := ast.Unparen(e.Fun).(*ast.SelectorExpr); isSelector && l.isUnread(selector) {
-		return ExprImported{doubt(), append(l.unreadOwners(selector), l.given(e.Args...)...)}
+		return ExprImported{doubt(), append(l.unreadOwners(selector, true), l.given(e.Args...)...)}
 	}
 	if checked.IsOpaque(l.typeOf(e.Fun)) {
 		return ExprImported{doubt(), append(l.exprs(e.Fun), l.given(e.Args...)...)}

@@ -1,5 +1,5 @@
 // The variables and other objects that a method has made, and reading and writing through pointers.
-part changes, containers, conversions, interfaces, lazy
+part changes, containers, conversions, interfaces, lazy, loans
 
 import graph
 import ./facts { Fact }
@@ -15,6 +15,7 @@ pub data Object {
   extent: Extent? = none,  // how much it holds, if it was made to be a slice's array
   is_made: Bool = false,   // It's a map, or such an array whose slices aren't nil.
   leak: Leak? = none,
+  loans: Map<Route, Doubt> = Map(),  // the fields whose addresses imported code has been given
 
   // If this stands for what a delegated call's result points to, these are that result, and whether
   // the caller has written to it since.
@@ -226,6 +227,7 @@ fn Object.join(edit self, mine: [Fact], other: Object, theirs: [Fact]) {
   @is_made = @is_made and other.is_made
   if @extent != other.extent { @extent = :unsure }
   if other.leak is some(leak) { @add_leak(leak) }
+  for route, doubt in other.loans { _ = @loans.get_or_insert(route, doubt) }
 }
 
 fn Object.assume(edit self, known: [Fact]) { @content = @content.join(known, Value {}, []) }
