@@ -110,4 +110,6 @@ None.
 - What's read from inside an imported value is unknown, even a string. So is a literal of an imported
   type, unless it's empty, and then it's a zero.
 - Imported code that's given a field's address leaves just that field unknown, whatever is put there
-  later. Calling a method of an imported type gives it the address, unless the type is unchanging.
+  later. Calling a method of an imported type gives it the address, unless the type is unchanging, or it's
+  a time that isn't being decoded.
+- A type that's defined as a lock or a time is one. One that's defined as `regexp.Regexp` isn't unchanging.

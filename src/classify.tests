@@ -60,6 +60,7 @@ expect surprises("hooks.go") == []
 expect surprises("imported_types.go") == []
 expect surprises("imported_code.go") == []
 expect surprises("loans.go") == []
+expect surprises("standard.go") == []
 expect surprises("limits.go") == []
 
 // The faults of the first Clone in a package that has this code.
@@ -606,4 +607,33 @@ test "with imports, code that has a mistake isn't followed" {
   faults = faults_of(importing(mistake))
   expect faults.map(as_listed) == ["unknown"]
   expect faults[0].reason == "can't follow code that doesn't seem to compile at doc.go:8"
+}
+
+// Bodies for Clone, in which LOCK stands for statements that lock `x`.
+const lockable_bodies: List<Text> = [
+  `x := d; LOCK; c := *x; return &c`,
+  `x := &Doc{Tags: append([]int(nil), d.Tags...)}; LOCK; return x`,
+  `x := d.shallow(); LOCK; x.Tags = nil; return x`,
+  `x := d; return func(d *Doc) *Doc { LOCK; return &Doc{Tags: d.Tags} }(x)`,
+  `x := &Doc{}; n, ok := d.Any.(int); LOCK; if !ok { panic(0) }; x.Any = n; return x`,
+  `c := &Doc{}; for _, x := range d.Kids { LOCK; c.Kids = append(c.Kids, x.Clone()) }; return c`,
+]
+
+test "locking never changes a verdict" {
+  body = each(lockable_bodies)
+  locking = each(
+    "x.Lock(); x.Unlock()",
+    "x.mu.RLock(); defer x.mu.RUnlock()",
+    "x.shared.Lock(); defer (*sync.RWMutex).Unlock(x.shared)",
+  )
+
+  reports = ["", "{locking};"].map(statements => faults_of("""
+    import "sync"
+    type Doc struct\{ sync.Mutex; mu sync.RWMutex; shared *sync.RWMutex; Tags []int; Any any; Kids []*Doc }
+    func (d *Doc) shallow() *Doc \{ c := *d; return &c }
+    func (d *Doc) Clone() *Doc \{ {body.replace("LOCK;", statements)} }
+    """))
+
+  expect reports[1] == reports[0]
+  expect reports[1].any(fault => fault.field == ".shared")
 }

@@ -119,7 +119,7 @@ func (d *describer) typeIDIn(t types.Type, file *token.File) Int {
 	d.typeIDs[key] = id
 	d.typesByName[name] = append(d.typesByName[name], id)
 	d.described = append(d.described, t)
-	d.out.Types = append(d.out.Types, Type{Name: name, IsImmutable: d.source.IsImmutable(t)})
+	d.out.Types = append(d.out.Types, Type{Name: name, IsImmutable: d.source.IsImmutable(t), IsLock: checked.IsLock(t)})
 	shape := d.shape(t, file)
 	d.out.Types[id].Shape = shape
 	return id
@@ -132,15 +132,17 @@ func (d *describer) refuseIfEndless(generic types.Object, given []types.Type) {
 }
 
 func (d *describer) shape(t types.Type, file *token.File) Shape {
-	if checked.IsOpaque(t) {
+	switch {
+	case checked.IsOpaque(t):
 		return ShapeOpaque{}
-	}
-	if checked.IsParameter(t) {
+	case checked.IsParameter(t):
 		return ShapeParameter{}
+	case checked.IsScalar(t):
+		return ShapeScalar{}
+	case checked.IsLock(t):
+		return ShapeRecord{}
 	}
 	switch t := t.Underlying().(type) {
-	case *types.Basic:
-		return ShapeScalar{}
 	case *types.Struct:
 		var fields []Field
 		for i := range t.NumFields() {
@@ -385,6 +387,10 @@ func (l *lowerer) statement(s ast.Stmt) []Statement {
 		return l.breakableStatement(s.Stmt, s.Label.Name)
 	case *ast.SwitchStmt, *ast.TypeSwitchStmt, *ast.ForStmt, *ast.RangeStmt:
 		return l.breakableStatement(s, "")
+	case *ast.DeferStmt:
+		if l.source.IsLocking(s.Call) { // The lock is found at once, and nothing else matters.
+			return []Statement{l.at(s, ActionEvaluate{l.expr(s.Call)})}
+		}
 	}
 	panic(l.doubt(s, "a defer, go, select or send statement"))
 }
@@ -917,7 +923,7 @@ func (l *lowerer) expr(e ast.Expr) Expr {
 }
 
 func (l *lowerer) literal(e *ast.CompositeLit, t types.Type) Expr {
-	if checked.IsOpaque(t) {
+	if checked.IsOpaque(t) || checked.IsScalar(t) { // A time is a scalar.
 		return l.opaqueLiteral(e)
 	}
 	switch t := t.Underlying().(type) {
@@ -1342,7 +1348,7 @@ func (l *lowerer) unreadOwners(e *ast.SelectorExpr, isMethod bool) []Expr {
 	for _, way := range l.source.UnreadParts(l.source.TypeOf(e.X)) {
 		place, t := members(PlaceTarget{ExprContent{PlaceLocal{whole.Site}}}, l.typeOf(e.X), way)
 		switch target := checked.WithoutPointer(t); {
-		case isMethod && l.source.IsImmutable(target):
+		case isMethod && !l.source.MayChange(target, e.Sel.Name):
 		case types.IsInterface(t) || !types.Identical(target, t):
 			owners = append(owners, ExprContent{place})
 		default:

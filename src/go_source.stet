@@ -24,11 +24,14 @@ pub data Package { types: List<Type>, functions: List<Function>, methods: List<M
 pub data Type {
   name: Text,
   shape: Shape,
-  is_immutable: Bool,  // It's declared with //snapshot:immutable.
+  // It's declared with //snapshot:immutable, or is a standard type that counts as that.
+  is_immutable: Bool,
+  // It holds nothing of the document, so its shape is a record with no fields.
+  is_lock: Bool = false,
 }
 
 pub type Shape =
-  | scalar  // a number, a bool or a string
+  | scalar  // a number, a bool, a string or a time
   | record(fields: List<Field>)
   | pointer(target: TypeId)
   | slice(item: TypeId)

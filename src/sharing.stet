@@ -23,6 +23,7 @@ pub fn verdict_if_assigned(package: Package, type_id: TypeId) -> Verdict? {
     given.is_immutable
       or package.types[target].is_immutable
       or package.types[target].shape is :record([]) | :array(_, 0)
+        and not package.types[target].is_lock
   }
 
   // Nor is an interface that may hold such a thing, or what may hold anything at all.
@@ -38,7 +39,8 @@ pub fn verdict_if_assigned(package: Package, type_id: TypeId) -> Verdict? {
   match package.types[type_id].shape {
     :scalar => :fresh
     :record(_) | :array(_, _) => none
-    :pointer(target) if package.types[target].is_immutable or is_hollow(package, target) => :fresh
+    :pointer(target) if package.types[target].is_immutable => :fresh
+    :pointer(target) if is_hollow(package, target) and not package.types[target].is_lock => :fresh
     :pointer(_) | :slice(_) | :map(_, _) | :channel => :shared
     :interface(_) => verdict_on_holdings(package, type_id)
     :function | :parameter | :opaque => :unknown
@@ -59,7 +61,7 @@ spec fn is_writable(package: Package, type_id: TypeId) -> Bool {
     :slice(_) | :map(_, _) | :channel => true
     :pointer(target) => package.types.get(target) is some(inner)
       and not inner.is_immutable
-      and inner.shape is not :record([]) | :array(_, 0)
+      and (inner.is_lock or inner.shape is not :record([]) | :array(_, 0))
     else => false
   }
 }

@@ -78,18 +78,26 @@ func Load(files []File) (*Package, []string) {
 	}
 
 	for _, tree := range trees {
+		p.dropLocking(tree)
 		p.findGuards(tree)
-		for _, declaration := range tree.Decls {
-			switch declaration := declaration.(type) {
-			case *ast.FuncDecl:
-				p.Functions = append(p.Functions, declaration)
-				p.Bodies[p.Defs[declaration.Name].(*types.Func)] = declaration.Body
-			case *ast.GenDecl:
-				p.readDirectives(declaration)
-			}
-		}
+		p.Functions = append(p.Functions, p.readDeclarations(tree)...)
 	}
 	return p, nil
+}
+
+func (p *Package) readDeclarations(tree *ast.File) (functions []*ast.FuncDecl) {
+	for _, declaration := range tree.Decls {
+		switch declaration := declaration.(type) {
+		case *ast.FuncDecl:
+			functions = append(functions, declaration)
+			if function, isDeclared := p.Defs[declaration.Name].(*types.Func); isDeclared { // A name may be taken.
+				p.Bodies[function] = declaration.Body
+			}
+		case *ast.GenDecl:
+			p.readDirectives(declaration)
+		}
+	}
+	return functions
 }
 
 // check replaces all that's known of the files' types, and returns go/types' complaints.
@@ -221,7 +229,7 @@ func IsTuple(t types.Type) bool {
 
 func IsScalar(t types.Type) bool {
 	basic, isBasic := t.Underlying().(*types.Basic)
-	return isBasic && basic.Kind() != types.UntypedNil && !IsOpaque(t)
+	return isBasic && basic.Kind() != types.UntypedNil && !IsOpaque(t) || isTime(t)
 }
 
 // Is says whether a type is a scalar of some kind, such as types.IsString.

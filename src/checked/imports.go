@@ -1,8 +1,8 @@
 package checked
 
-// Imported code isn't read. Each package is replaced by a stub, which declares the names that are
-// used as types. Their underlying type is go/types' invalid one, which it asks no more about, and so
-// is the type of any imported value. Here such types are called opaque.
+// Imported code isn't read. Each package is replaced by a stub, which declares the standard names that
+// are understood, and any others that are used as types. Their underlying type is go/types' invalid
+// one, which it asks little about, and so is the type of any imported value. Here such types are called opaque.
 
 import (
 	"fmt"
@@ -59,12 +59,14 @@ func (p *Package) checkStubs(stubs map[string]stub) importer {
 	packages := importer{}
 	for _, path := range slices.Sorted(maps.Keys(stubs)) {
 		text := "package stub\n" + strings.Join(slices.Sorted(maps.Values(stubs[path])), "\n")
-		tree, err := parser.ParseFile(p.Positions, path, text, parser.SkipObjectResolution)
+		tree, err := parser.ParseFile(p.Positions, path, text, parser.ParseComments|parser.SkipObjectResolution)
 		if err != nil {
 			panic(err)
 		}
 		config := types.Config{Error: func(error) {}} // An opaque type is defined as one that's missing.
 		packages[path], _ = config.Check(path, p.Positions, []*ast.File{tree}, p.Info)
+		packages[path].SetName(stubName)
+		p.readDeclarations(tree)
 	}
 	return packages
 }
@@ -76,6 +78,7 @@ func (p *Package) importStubs(tree *ast.File, stubs map[string]stub) {
 	add := func(qualifier, path string) {
 		if stubs[path] == nil {
 			stubs[path] = stub{}
+			maps.Copy(stubs[path], standard[path])
 			p.qualifiers[spelling{nil, path}] = qualifier
 		}
 		p.qualifiers[spelling{file, path}] = qualifier
@@ -83,6 +86,12 @@ func (p *Package) importStubs(tree *ast.File, stubs map[string]stub) {
 		imports.Specs = append(imports.Specs, &ast.ImportSpec{Name: ast.NewIdent(qualifier), Path: literal})
 	}
 
+	// Of two dot imports with a name, the first counts. So a standard name is its own package's.
+	for _, path := range importedAs(tree, ".") {
+		if standard[path] != nil {
+			add(".", path)
+		}
+	}
 	paths := p.pathsByQualifier(tree)
 	p.hasDotImport[file] = paths["."] != ""
 	for _, qualifier := range slices.Sorted(maps.Keys(paths)) {
@@ -170,7 +179,9 @@ func (p *Package) pathsByQualifier(tree *ast.File) map[string]string {
 				candidates[qualifier], claimed = found, append(claimed, found...)
 			}
 		}
-		unclaimed = slices.DeleteFunc(unclaimed, func(path string) bool { return slices.Contains(claimed, path) })
+		unclaimed = slices.DeleteFunc(unclaimed, func(path string) bool {
+			return slices.Contains(claimed, path) || standard[path] != nil // Its name is its path.
+		})
 	}
 
 	paths := map[string]string{}

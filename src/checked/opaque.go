@@ -76,9 +76,9 @@ func (p *Package) IsFixed(e ast.Expr) bool {
 	return false
 }
 
-func (p *Package) isImported(t types.Type) bool {
+func isImported(t types.Type) bool {
 	named, isNamed := types.Unalias(t).(*types.Named)
-	return isNamed && named.Obj().Pkg() != nil && named.Obj().Pkg() != p.Root
+	return isNamed && IsFromStub(named.Obj())
 }
 
 // UnreadParts returns the ways through a type's embedded fields to what may have fields or methods
@@ -90,7 +90,7 @@ func (p *Package) UnreadParts(t types.Type) (ways [][]int) {
 		if pointer, isPointer := t.Underlying().(*types.Pointer); isPointer {
 			t = pointer.Elem()
 		}
-		if IsOpaque(t) || p.isImported(t) || IsParameter(t) { // A parameter's constraint may be imported.
+		if IsOpaque(t) || isImported(t) || IsParameter(t) { // A parameter's constraint may be imported.
 			ways = append(ways, way)
 			return
 		}
