@@ -61,6 +61,7 @@ expect surprises("imported_types.go") == []
 expect surprises("imported_code.go") == []
 expect surprises("loans.go") == []
 expect surprises("standard.go") == []
+expect surprises("copiers.go") == []
 expect surprises("limits.go") == []
 
 // The faults of the first Clone in a package that has this code.
@@ -636,4 +637,63 @@ test "locking never changes a verdict" {
 
   expect reports[1] == reports[0]
   expect reports[1].any(fault => fault.field == ".shared")
+}
+
+const list_loop = `if from != nil { to = make(Items, len(from)); for i := 0; i < len(from); i++ { to[i] = from[i] } }`
+
+// A container's type, a use of a standard copier, and the loop that it stands for.
+const standard_copies: List<(Text, Text, Text)> = [
+  ("[]byte", "to = bytes.Clone(from)", list_loop),
+  ("[]string", "to = slices.Clone(from)", list_loop),
+  ("[]*int", "to = slices.Clone[Items](from)", list_loop),
+  (`[]struct{ N int; Runs []int }`, "to = slices.Clone(from)", list_loop),
+  (
+    "map[int]int",
+    "to = maps.Clone(from)",
+    `if from != nil { to = Items{} }; for k, v := range from { to[k] = v }`,
+  ),
+  (
+    "map[int][]int",
+    "to = maps.Clone(from)",
+    `if from != nil { to = Items{} }; for k, v := range from { to[k] = v }`,
+  ),
+  (
+    "map[int]int",
+    `to = Items{}; maps.Copy(to, from)`,
+    `to = Items{}; for k := range from { to[k] = from[k] }`,
+  ),
+  (
+    "map[*int]int",
+    `to = Items{}; maps.Copy(to, from)`,
+    `to = Items{}; for k := range from { to[k] = from[k] }`,
+  ),
+  (
+    "map[int]int",
+    "to = d.Last; maps.Copy(to, from)",
+    `to = d.Last; for k, v := range from { to[k] = v }`,
+  ),
+  ("string", "to = strings.Clone(from)", "to = from"),
+]
+
+test "a standard copier gets the same verdicts and reasons as its loop" {
+  (type_name, copier, plain) = each(standard_copies)
+  from = each("d.Last", "d.First", "d.Inner.Last", "d.List[0]", "c.Last", "usual")
+  condition = each("true", "len(d.Last) > 0", "len(d.First) > 0")
+  reports = [copier, plain].map(copying => faults_of("""
+    import ("bytes"; "maps"; "slices"; "strings")
+    type Items = {type_name}
+    type Doc struct\{ First, Last Items; Inner struct\{ Last Items }; List []Items }
+    var usual Items
+    func (d Doc) Clone() (c Doc) \{
+      if {condition} \{ var to Items; from := {from}; {copying}; c.Last = to }
+      return c
+    }
+    """))
+
+  expect reports[0] == reports[1]
+  if from != "usual" {
+    shares = type_name.contains("*int") or type_name.contains("[]int") or copier.contains("d.Last")
+    is_right = from == "d.Last" and not condition.contains("First") and not shares
+    expect reports[0].any(fault => fault.field.starts_with(".Last")) != is_right
+  }
 }

@@ -2,6 +2,7 @@
 package main
 
 import (
+	"cmp"
 	"go/ast"
 	"go/constant"
 	"go/token"
@@ -197,6 +198,7 @@ func (d *describer) describeInterfaces() {
 type functionKey struct {
 	source any
 	types  string
+	usedAt token.Pos // A standard copier is lowered for each use, and all of its code is said to be there.
 }
 
 // A heading is all of a function but its body.
@@ -228,13 +230,13 @@ type breakable struct {
 func (d *describer) declaredMethod(method *types.Func) Int {
 	owner, declared := checked.Owner(method), method.Origin()
 	given := checked.TypeArguments{}.ApplyToList(owner.TypeArgs())
-	return d.declaredFunction(declared, owner.Obj().Name()+"."+method.Name(), declared.Signature().RecvTypeParams(), given)
+	return d.declaredFunction(declared, owner.Obj().Name()+"."+method.Name(), declared.Signature().RecvTypeParams(), given, token.NoPos)
 }
 
 // A generic function is lowered once for each list of types that it's given.
-func (d *describer) declaredFunction(function *types.Func, name string, parameters *types.TypeParamList, given []types.Type) Int {
+func (d *describer) declaredFunction(function *types.Func, name string, parameters *types.TypeParamList, given []types.Type, usedAt token.Pos) Int {
 	d.refuseIfEndless(function, given)
-	h := heading{key: functionKey{source: function}, name: name, start: function.Pos(), signature: function.Signature(), typeArguments: checked.TypeArguments{}}
+	h := heading{key: functionKey{source: function, usedAt: usedAt}, name: name, start: function.Pos(), signature: function.Signature(), typeArguments: checked.TypeArguments{}}
 	for i, t := range given {
 		h.typeArguments[parameters.At(i)] = t
 		h.key.types += strconv.Itoa(d.typeID(t)) + " "
@@ -244,7 +246,7 @@ func (d *describer) declaredFunction(function *types.Func, name string, paramete
 		if body == nil {
 			panic(l.doubtAt(function.Pos(), "a function with no body"))
 		}
-		if at, isFound := d.source.MistakeBetween(function.Pos(), body.End()); isFound {
+		if at, isFound := d.source.MistakeBetween(function.Pos(), body.End()); isFound && !checked.IsFromStub(function) {
 			panic(l.doubtAt(at, mistake))
 		}
 		return l.block(body, l.returnLabel, l.statements(body.List))
@@ -260,7 +262,7 @@ func (d *describer) functionID(h heading, lower func(*lowerer) Statement) Int {
 	d.out.Functions = append(d.out.Functions, Function{})
 
 	l := &lowerer{describer: d, heading: h, sites: map[types.Object]Int{}, returnLabel: d.newNumber()}
-	l.function.Name, l.function.Position = h.name, d.position(h.start)
+	l.function.Name, l.function.Position = h.name, l.position(h.start)
 	if receiver := h.signature.Recv(); receiver != nil {
 		l.function.Parameters = l.variables(types.NewTuple(receiver))
 	}
@@ -330,6 +332,10 @@ func (l *lowerer) site(variable types.Object) Int {
 		l.sites[variable] = l.newNumber()
 	}
 	return l.sites[variable]
+}
+
+func (l *lowerer) position(at token.Pos) Position {
+	return l.describer.position(cmp.Or(l.key.usedAt, at))
 }
 
 func (l *lowerer) doubt(node ast.Node, reason string) Doubt { return l.doubtAt(node.Pos(), reason) }
@@ -739,7 +745,7 @@ func (l *lowerer) existingPlace(e ast.Expr) Place {
 		if l.isUnread(e) {
 			return PlaceTarget{l.unknown(e, l.unreadOwners(e, false)...)}
 		}
-		if selection := l.source.Selections[e]; selection.Kind() == types.FieldVal {
+		if selection := l.source.Selections[e]; selection != nil && selection.Kind() == types.FieldVal {
 			place, _ := members(l.place(e.X), l.typeOf(e.X), selection.Index())
 			return place
 		}
@@ -903,7 +909,11 @@ func (l *lowerer) expr(e ast.Expr) Expr {
 	case *ast.Ident:
 		function := l.source.Uses[e].(*types.Func)
 		given := l.typeArguments.ApplyToList(l.source.Instances[e].TypeArgs)
-		return ExprFunction{l.declaredFunction(function, function.Name(), function.Signature().TypeParams(), given)}
+		usedAt := token.NoPos
+		if checked.IsFromStub(function) {
+			usedAt = e.Pos()
+		}
+		return ExprFunction{l.declaredFunction(function, function.Name(), function.Signature().TypeParams(), given, usedAt)}
 	case *ast.IndexListExpr:
 		return l.expr(e.X)
 	case *ast.IndexExpr:
@@ -913,6 +923,9 @@ func (l *lowerer) expr(e ast.Expr) Expr {
 	case *ast.FuncLit:
 		return l.functionLiteral(e)
 	case *ast.SelectorExpr:
+		if l.source.IsQualified(e) {
+			return l.expr(e.Sel)
+		}
 		if l.source.Selections[e].Kind() == types.MethodExpr {
 			return ExprFunction{l.forwarder(e, l.typeOf(e.X), e.Sel.Name)}
 		}
@@ -1033,7 +1046,7 @@ func (l *lowerer) forwarder(node ast.Node, t types.Type, name string) Int {
 	method := found.(*types.Func).Signature()
 	receiver := types.NewParam(node.Pos(), l.source.Root, "", t)
 	signature := types.NewSignatureType(receiver, nil, nil, method.Params(), method.Results(), method.Variadic())
-	key := functionKey{name, strconv.Itoa(l.typeID(t))}
+	key := functionKey{source: name, types: strconv.Itoa(l.typeID(t))}
 	h := heading{key, l.source.Name(checked.WithoutPointer(t)) + "." + name, node.Pos(), signature, nil}
 	return l.functionID(h, func(l *lowerer) Statement {
 		place := PlaceLocal{l.site(receiver)}
@@ -1073,7 +1086,7 @@ func (l *lowerer) functionLiteral(e *ast.FuncLit) Expr {
 	if len(captured) > 0 {
 		return l.unfollowed(e, "a closure", captured...)
 	}
-	h := heading{functionKey{e, l.key.types}, "a function literal", e.Pos(), l.source.TypeOf(e).(*types.Signature), l.typeArguments}
+	h := heading{functionKey{source: e, types: l.key.types}, "a function literal", e.Pos(), l.source.TypeOf(e).(*types.Signature), l.typeArguments}
 	return ExprFunction{l.functionID(h, func(l *lowerer) Statement {
 		return l.block(e, l.returnLabel, l.statements(e.Body.List))
 	})}
@@ -1417,10 +1430,20 @@ func (l *lowerer) opaqueCall(e *ast.CallExpr) Expr {
 	if checked.IsOpaque(l.typeOf(e.Fun)) {
 		return ExprImported{doubt(), append(l.exprs(e.Fun), l.given(e.Args...)...)}
 	}
-	if l.source.LacksTypeArguments(e) {
-		return ExprUnknown{doubt(), l.given(e.Args...)}
+	if !l.source.LacksTypeArguments(e) {
+		return nil
 	}
-	return nil
+
+	// An opaque argument is to blame. As with maps.Copy, it may be an empty map that's to be filled.
+	blamed, operands := e.Args[0], []Expr(nil)
+	for _, argument := range e.Args {
+		if checked.IsOpaque(l.typeOf(argument)) {
+			blamed, operands = argument, append(operands, l.opaqueSlice(argument))
+		} else {
+			operands = append(operands, l.given(argument)...)
+		}
+	}
+	return l.unknown(blamed, operands...)
 }
 
 func (l *lowerer) convertOpaque(e ast.Expr, value Expr, from, to types.Type) Expr {

@@ -43,7 +43,8 @@ func (p *Package) IsImportedName(e ast.Expr) bool {
 	case *ast.Ident:
 		return p.Uses[e] == nil && e.IsExported() && p.hasDotImport[p.Positions.File(e.Pos())] && p.lookUp(e) == nil
 	case *ast.SelectorExpr:
-		return p.IsQualified(e)
+		_, isCopier := p.Uses[e.Sel].(*types.Func)
+		return p.IsQualified(e) && !isCopier
 	}
 	return false
 }

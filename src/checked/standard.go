@@ -7,8 +7,33 @@ import (
 	"strings"
 )
 
-// The standard names that are understood, by their packages' paths.
+// The standard names that are understood, by their packages' paths. A copier is followed as the loop
+// that it stands for.
 var standard = map[string]stub{
+	"slices": {"Clone": `func Clone[S ~[]E, E any](s S) S {
+		if s == nil { return nil }
+		c := make(S, len(s))
+		for i, item := range s { c[i] = item }
+		return c
+	}`},
+	"bytes": {"Clone": `func Clone(s []byte) []byte {
+		if s == nil { return nil }
+		c := make([]byte, len(s))
+		for i, item := range s { c[i] = item }
+		return c
+	}`},
+	"maps": {
+		"Clone": `func Clone[M ~map[K]V, K comparable, V any](m M) M {
+			if m == nil { return nil }
+			c := make(M)
+			for key, item := range m { c[key] = item }
+			return c
+		}`,
+		"Copy": `func Copy[To, From ~map[K]V, K comparable, V any](to To, from From) {
+			for key, item := range from { to[key] = item }
+		}`,
+	},
+	"strings": {"Clone": "func Clone(s string) string { return s }"},
 	"sync": {
 		"Mutex": `type Mutex struct{ lock bool }
 			func (*Mutex) Lock() {}
