@@ -98,6 +98,8 @@ None.
 - An interface with methods is taken to hold only this package's types, and may be shared if they all
   may. It's taken not to hold a pointer that only the package's callers make. A shared `any`, function
   or type parameter is unknown.
+- An interface may hold anything if its methods are all exported and any code in the package puts an
+  imported value in it, or if a type may get its methods from an imported one that it embeds.
 - Imported code isn't read. In a package with imports, a function that has a mistake isn't followed.
   Files of two packages, a method of no declared type and generics that grow without end are still refused.
 - An import that isn't renamed goes by the name in the file that's most like its path. If a name could

@@ -697,3 +697,39 @@ test "a standard copier gets the same verdicts and reasons as its loop" {
     expect reports[0].any(fault => fault.field.starts_with(".Last")) != is_right
   }
 }
+
+// Code beside a Clone that shares its Label, and whether that may then hold something imported.
+const label_uses: List<(Text, Bool)> = [
+  (
+    `func (d *Doc) show() { lib.Print(d.Label, d.Label.String()); d.Label = Name(lib.Text()) }`,
+    false,
+  ),
+  (
+    `type Guarded struct{ sync.Mutex; Body lib.Buffer }; func (d *Doc) clear() { d.Label = nil }`,
+    false,
+  ),
+  (`type Rich struct{ *lib.Buffer }`, true),
+  (`func (d *Doc) set(b *lib.Buffer) { d.Label = b }`, true),
+  (`func (d *Doc) set(t *time.Time) { d.Label = t }`, true),
+  (`func (d *Doc) set() { d.Label, _ = lib.Parse() }`, true),
+  (`func (d *Doc) set() { lib.Decode(&d.Label) }`, true),
+  (`func (d *Doc) set() { var v any = lib.Usual; d.Label = v.(Label) }`, true),
+  (`func usual() (Label, error) { return lib.Parse() }`, true),
+  (`func with(...Label) { with(nil, lib.Usual) }`, true),
+  (`var docs = []*Doc{{lib.Usual}}`, true),
+]
+
+test "an interface may be shared only if the package puts nothing imported in it" {
+  (code, may_hold_imported) = each(label_uses)
+  faults = faults_of("""
+    import ("sync"; "time"; "example.com/lib")
+    type Label interface\{ String() string }
+    type Name string
+    func (n Name) String() string \{ return string(n) }
+    type Doc struct\{ Label Label }
+    func (d Doc) Clone() Doc \{ return d }
+    {code}
+    """)
+
+  expect faults.map(as_listed) == if may_hold_imported { [".Label unknown"] } else { [] }
+}

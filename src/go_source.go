@@ -184,7 +184,7 @@ func (d *describer) describeInterfaces() {
 			holds.Implementers = append(holds.Implementers, d.typeID(each))
 		}
 		for _, each := range boxed {
-			if types.AssignableTo(d.described[each], t) {
+			if types.AssignableTo(d.described[each], t) || isOpen && d.source.HasUnreadMethods(d.described[each]) {
 				holds.Boxed = append(holds.Boxed, each)
 			}
 		}
@@ -1358,8 +1358,8 @@ func (l *lowerer) unreadOwners(e *ast.SelectorExpr, isMethod bool) []Expr {
 	}
 	whole := l.temporary(ExprAddress{l.place(e.X)})
 	owners := []Expr{ExprComputed{[]Expr{ExprAddress{whole}}}}
-	for _, way := range l.source.UnreadParts(l.source.TypeOf(e.X)) {
-		place, t := members(PlaceTarget{ExprContent{PlaceLocal{whole.Site}}}, l.typeOf(e.X), way)
+	for _, part := range l.source.UnreadParts(l.source.TypeOf(e.X)) {
+		place, t := members(PlaceTarget{ExprContent{PlaceLocal{whole.Site}}}, l.typeOf(e.X), part.Way)
 		switch target := checked.WithoutPointer(t); {
 		case isMethod && !l.source.MayChange(target, e.Sel.Name):
 		case types.IsInterface(t) || !types.Identical(target, t):

@@ -38,11 +38,12 @@ type Package struct {
 	concrete  []types.Type
 	pointedTo map[string]bool
 
-	HasImports   bool
-	hasDotImport map[*token.File]bool
-	qualifiers   map[spelling]string
-	lengths      []string    // the imported lengths of arrays, as they're written
-	mistakes     []token.Pos // in order
+	HasImports    bool
+	hasDotImport  map[*token.File]bool
+	holdsImported map[string]bool // interfaces, by their methodNames
+	qualifiers    map[spelling]string
+	lengths       []string    // the imported lengths of arrays, as they're written
+	mistakes      []token.Pos // in order
 }
 
 // Load returns the package, or else the messages that say why the files aren't one.
@@ -67,6 +68,7 @@ func Load(files []File) (*Package, []string) {
 	var refusals []types.Error
 	if p.HasImports {
 		refusals = p.noteMistakes(trees, p.checkWithImports(trees))
+		p.findImportedHoldings(trees)
 	} else {
 		refusals = p.check(trees, nil)
 	}

@@ -7,17 +7,25 @@ import (
 )
 
 // eachFlow visits the values that are assigned, passed, returned, converted, compared or put in a
-// container, each with the type that it's taken as. `results` are those of the function around `root`.
-func (p *Package) eachFlow(root ast.Node, results *types.Tuple, visit func(value ast.Expr, to types.Type)) {
+// container, each with its type and the one that it's taken as. `results` are those of the function
+// around `root`.
+func (p *Package) eachFlow(root ast.Node, results *types.Tuple, flow func(value ast.Expr, from, to types.Type)) {
+	visit := func(value ast.Expr, to types.Type) { flow(value, p.TypeOf(value), to) }
+
 	// One value may stand for several, as a call's results do.
 	pair := func(values []ast.Expr, count int, wanted func(int) types.Type) {
 		for i := 0; i < count && len(values) > 0; i++ {
-			visit(values[min(i, len(values)-1)], wanted(i))
+			value := values[min(i, len(values)-1)]
+			if tuple, _ := p.TypeOf(value).(*types.Tuple); i < tuple.Len() {
+				flow(value, tuple.At(i).Type(), wanted(i))
+			} else {
+				visit(value, wanted(i))
+			}
 		}
 	}
 	inFunction := func(t types.Type, body *ast.BlockStmt) {
 		if signature, isKnown := t.(*types.Signature); isKnown && body != nil {
-			p.eachFlow(body, signature.Results(), visit)
+			p.eachFlow(body, signature.Results(), flow)
 		}
 	}
 

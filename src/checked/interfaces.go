@@ -6,10 +6,11 @@ import (
 	"go/types"
 	"maps"
 	"slices"
+	"strings"
 )
 
 // Implementers returns the package's types that an interface may hold. It's open if it may hold
-// others too: it has no methods, nothing here has them, or a generic type does.
+// others too: it has no methods, nothing here has them, a generic type does, or an imported one may.
 func (p *Package) Implementers(t types.Type) (implementers []types.Type, isOpen bool) {
 	wanted, isKnown := t.Underlying().(*types.Interface)
 	if !isKnown || wanted.NumMethods() == 0 {
@@ -30,9 +31,76 @@ func (p *Package) Implementers(t types.Type) (implementers []types.Type, isOpen 
 			}
 		} else if implements(pointer, wanted) {
 			implementers = append(implementers, pointer)
+		} else {
+			isOpen = isOpen || p.mayInherit(each, wanted)
 		}
 	}
-	return implementers, isOpen || len(implementers) == 0
+	return implementers, isOpen || len(implementers) == 0 || p.holdsImported[methodNames(wanted)]
+}
+
+// HasUnreadMethods says whether a type is or embeds an imported one, other than a lock.
+func (p *Package) HasUnreadMethods(t types.Type) bool {
+	return p.HasImports && slices.ContainsFunc(p.UnreadParts(t), func(part Part) bool {
+		return !IsLock(part.Type) && !IsParameter(part.Type)
+	})
+}
+
+// mayInherit says whether a type may get the methods that it lacks from an imported one that it embeds.
+func (p *Package) mayInherit(t types.Type, wanted *types.Interface) bool {
+	if IsOpaque(t) || !p.HasUnreadMethods(t) {
+		return false
+	}
+	isOwn := func(t types.Type) bool {
+		named, isNamed := t.(*types.Named)
+		return isNamed && named.Obj().Pkg() == p.Root
+	}
+	for i := range wanted.NumMethods() {
+		method := wanted.Method(i)
+		found, _, _ := types.LookupFieldOrMethod(t, true, p.Root, method.Name())
+		if found == nil && (!method.Exported() || mentions(method.Type(), isOwn)) {
+			return false
+		}
+	}
+	return true
+}
+
+// These stand for an interface, whatever its type arguments are.
+func methodNames(t *types.Interface) (names string) {
+	for i := range t.NumMethods() {
+		names += t.Method(i).Name() + " "
+	}
+	return names
+}
+
+// findImportedHoldings finds the interfaces that any of the code puts an imported value in, even by
+// way of another interface, or lets imported code set.
+func (p *Package) findImportedHoldings(trees []*ast.File) {
+	var reached []*types.Interface
+	onward := map[string][]*types.Interface{}
+	for _, tree := range trees {
+		p.eachFlow(tree, nil, func(_ ast.Expr, from, to types.Type) {
+			target, isToInterface := to.Underlying().(*types.Interface)
+			switch source, _ := WithoutPointer(from).Underlying().(*types.Interface); {
+			case isToInterface && types.IsInterface(from):
+				onward[methodNames(source)] = append(onward[methodNames(source)], target)
+			case isToInterface && (MayBeInterface(WithoutPointer(from)) || isImported(WithoutPointer(from))),
+				isToInterface && from != types.Typ[types.UntypedNil] && !implements(from, target):
+				reached = append(reached, target)
+			case IsOpaque(to) && source != nil && !types.IsInterface(from):
+				reached = append(reached, source)
+			}
+		})
+	}
+
+	p.holdsImported = map[string]bool{}
+	for i := 0; i < len(reached); i++ {
+		names := methodNames(reached[i])
+		isSealed := slices.ContainsFunc(strings.Fields(names), func(name string) bool { return !token.IsExported(name) })
+		if !isSealed && !p.holdsImported[names] {
+			p.holdsImported[names] = true
+			reached = append(reached, onward[names]...)
+		}
+	}
 }
 
 // types.Implements would say that a pointer to an opaque type implements anything.

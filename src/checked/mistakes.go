@@ -40,8 +40,8 @@ func (p *Package) noteMistakes(trees []*ast.File, complaints []types.Error) (ref
 
 // excuse marks the places where go/types may complain of right code, for lack of what's imported.
 func (p *Package) excuse(tree *ast.File, excused map[token.Pos]bool) {
-	p.eachFlow(tree, nil, func(value ast.Expr, to types.Type) {
-		if p.isVague(to) || types.IsInterface(to) && p.UnreadParts(p.TypeOf(value)) != nil {
+	p.eachFlow(tree, nil, func(value ast.Expr, from, to types.Type) {
+		if p.isVague(to) || types.IsInterface(to) && p.UnreadParts(from) != nil {
 			excused[value.Pos()] = true
 		}
 	})

@@ -82,9 +82,14 @@ func isImported(t types.Type) bool {
 	return isNamed && IsFromStub(named.Obj())
 }
 
-// UnreadParts returns the ways through a type's embedded fields to what may have fields or methods
-// that aren't known. The way is empty for the type itself.
-func (p *Package) UnreadParts(t types.Type) (ways [][]int) {
+// A Part is a type itself, or one that it embeds.
+type Part struct {
+	Way  []int      // the indexes of the fields that lead to it
+	Type types.Type // without its pointer
+}
+
+// UnreadParts returns the parts of a type that may have fields or methods that aren't known.
+func (p *Package) UnreadParts(t types.Type) (parts []Part) {
 	seen := map[types.Type]bool{}
 	var search func(t types.Type, way []int)
 	search = func(t types.Type, way []int) {
@@ -92,7 +97,7 @@ func (p *Package) UnreadParts(t types.Type) (ways [][]int) {
 			t = pointer.Elem()
 		}
 		if IsOpaque(t) || isImported(t) || IsParameter(t) { // A parameter's constraint may be imported.
-			ways = append(ways, way)
+			parts = append(parts, Part{way, t})
 			return
 		}
 		if named, isNamed := types.Unalias(t).(*types.Named); isNamed {
@@ -115,7 +120,7 @@ func (p *Package) UnreadParts(t types.Type) (ways [][]int) {
 		}
 	}
 	search(t, nil)
-	return ways
+	return parts
 }
 
 // Written spells an expression on one line.
