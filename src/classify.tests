@@ -733,3 +733,15 @@ test "an interface may be shared only if the package puts nothing imported in it
 
   expect faults.map(as_listed) == if may_hold_imported { [".Label unknown"] } else { [] }
 }
+
+test "no reason names a standard copier, even one that's given an imported type" {
+  copying = each("bytes.Clone(d.Raw)", "slices.Clone(d.Raw)", "maps.Clone(maps.Clone(d.Raw))")
+  faults = faults_of("""
+    import ("bytes"; "maps"; "slices"; "example.com/lib")
+    type Doc struct\{ Raw lib.Raw }
+    func (d Doc) Clone() Doc \{ return Doc\{{copying}} }
+    """)
+
+  expect faults.map(as_listed) == [".Raw unknown"]
+  expect not faults[0].reason.contains("Clone")
+}

@@ -1435,15 +1435,15 @@ func (l *lowerer) opaqueCall(e *ast.CallExpr) Expr {
 	}
 
 	// An opaque argument is to blame. As with maps.Copy, it may be an empty map that's to be filled.
-	blamed, operands := e.Args[0], []Expr(nil)
+	var operands []Expr
 	for _, argument := range e.Args {
 		if checked.IsOpaque(l.typeOf(argument)) {
-			blamed, operands = argument, append(operands, l.opaqueSlice(argument))
+			operands = append(operands, l.opaqueSlice(argument))
 		} else {
 			operands = append(operands, l.given(argument)...)
 		}
 	}
-	return l.unknown(blamed, operands...)
+	return ExprUnknown{l.doubt(e, "a generic function that's given an imported value"), operands}
 }
 
 func (l *lowerer) convertOpaque(e ast.Expr, value Expr, from, to types.Type) Expr {
@@ -1460,7 +1460,7 @@ func (l *lowerer) convertOpaque(e ast.Expr, value Expr, from, to types.Type) Exp
 	case checked.IsInterface(to) && !checked.MayBeInterface(from):
 		return l.box(value, from)
 	case checked.IsInterface(to) || checked.IsOpaque(to):
-		return l.hidden(e, value)
+		return ExprHidden{l.doubt(e, "a conversion to "+l.source.NameIn(to, l.source.Positions.File(e.Pos()))), value}
 	}
 	return value
 }

@@ -47,6 +47,11 @@ func asArguments(list ...ast.Expr) ast.Expr {
 	return &ast.CallExpr{Fun: &ast.BadExpr{From: list[0].Pos()}, Args: list, Rparen: list[0].End() - 1}
 }
 
+// A list has its type, even if its item has none.
+func listOf(itemType, item ast.Expr) ast.Expr {
+	return &ast.CompositeLit{Type: &ast.ArrayType{Lbrack: item.Pos(), Elt: itemType}, Elts: []ast.Expr{item}}
+}
+
 // expose returns false if the node needs no rewriting.
 func (r *rewriter) expose(node ast.Node) bool {
 	before := len(r.undos)
@@ -56,8 +61,9 @@ func (r *rewriter) expose(node ast.Node) bool {
 		if t := r.TypeOf(e.Fun); t != Untold && IsOpaque(t) || isGivenOpaque && r.Builtin(e) == "make" {
 			replace(r, &e.Fun, asArguments(e.Fun))
 		} else if isGivenOpaque && r.Builtin(e) == "panic" { // It only ends a function if its argument has a type.
-			list := &ast.ArrayType{Lbrack: e.Lparen, Elt: &ast.InterfaceType{Methods: &ast.FieldList{}}}
-			replace(r, &e.Args, []ast.Expr{&ast.CompositeLit{Type: list, Elts: e.Args, Rbrace: e.Rparen}})
+			replace(r, &e.Args[0], listOf(&ast.InterfaceType{Methods: &ast.FieldList{}}, e.Args[0]))
+		} else if r.LacksTypeArguments(e) {
+			r.giveBasicTypes(e)
 		}
 	case *ast.SliceExpr:
 		if t := r.TypeOf(e.X); t != Untold && IsOpaque(WithoutPointer(t)) {
@@ -81,6 +87,18 @@ func (r *rewriter) expose(node ast.Node) bool {
 		}
 	}
 	return len(r.undos) > before
+}
+
+// giveBasicTypes keeps an imported number or string from stopping the search for a call's type arguments.
+func (r *rewriter) giveBasicTypes(call *ast.CallExpr) {
+	for i, argument := range call.Args {
+		wanted, isBasic := r.parameterType(call, r.TypeOf(call.Fun).(*types.Signature), i).(*types.Basic)
+		if at := argument.Pos(); isBasic && wanted != Untold && r.TypeOf(argument) == Untold {
+			list := listOf(&ast.Ident{NamePos: at, Name: wanted.Name()}, argument)
+			first := &ast.BasicLit{ValuePos: at, Kind: token.INT, Value: "0"}
+			replace[ast.Expr](r, &call.Args[i], &ast.IndexExpr{X: list, Index: first})
+		}
+	}
 }
 
 // flatten puts an opaque literal's keys among its items for good, apart from the names of fields. It

@@ -92,3 +92,8 @@ type File struct {
 
 // want: .Size omitted (Mode), .Mode omitted (Size), .Mask omitted (constant)
 func (f File) Converted() File { return File{uint32(f.Mode), Mode(f.Size), os.ModePerm} }
+
+func capped[T any](list []T, most int) []T { return list[:min(most, len(list))] }
+
+// want: .Tags shared
+func (d *Doc) ThroughAGeneric() *Doc { return &Doc{d.Title, d.Limit, capped(d.Tags, math.MaxInt)} }

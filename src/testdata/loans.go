@@ -88,3 +88,19 @@ func (n *Node) LinkedBack() *Node {
 	c.Next = c
 	return c
 }
+
+type Page struct{ Head *Para }
+
+// want: .Head.Buffer omitted, .Head.Tags unknown, .Head.Marks shared
+func (p Page) InsideACopiersResult() Page {
+	c := Page{p.Head.wrapped()}
+	sort.Strings(c.Head.Tags)
+	return c
+}
+
+// want: .Clock omitted, .Marks omitted, .Next unknown
+func (n *Node) InsideItsOwnResult() *Node {
+	c := &Node{Next: n.Next.InsideItsOwnResult()}
+	sort.Ints(c.Next.Marks)
+	return c
+}
