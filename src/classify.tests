@@ -708,6 +708,11 @@ const label_uses: List<(Text, Bool)> = [
     `type Guarded struct{ sync.Mutex; Body lib.Buffer }; func (d *Doc) clear() { d.Label = nil }`,
     false,
   ),
+  (`func (d *Doc) drop() { _ = &d.Label }`, false),
+  (`type Other interface{ String() string }; var other Other = lib.Usual`, false),
+  (`func set[T Label](d *Doc, v T) { d.Label = v }; var _ = set[*lib.Buffer]`, true),
+  (`func get[T any]() T { return lib.Usual.(T) }; var _ = Doc{get[Label]()}`, true),
+  (`func set[T Label](d *Doc, v T) { d.Label = v; set(d, lib.Usual) }`, true),
   (`type Rich struct{ *lib.Buffer }`, true),
   (`func (d *Doc) set(b *lib.Buffer) { d.Label = b }`, true),
   (`func (d *Doc) set(t *time.Time) { d.Label = t }`, true),

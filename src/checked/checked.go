@@ -40,7 +40,7 @@ type Package struct {
 
 	HasImports    bool
 	hasDotImport  map[*token.File]bool
-	holdsImported map[string]bool // interfaces, by their methodNames
+	holdsImported map[any]bool // by interfaceKey
 	qualifiers    map[spelling]string
 	lengths       []string    // the imported lengths of arrays, as they're written
 	mistakes      []token.Pos // in order

@@ -40,7 +40,7 @@ func (p *Package) eachFlow(root ast.Node, results *types.Tuple, flow func(value 
 		case *ast.ReturnStmt:
 			pair(e.Results, results.Len(), func(i int) types.Type { return results.At(i).Type() })
 		case *ast.AssignStmt:
-			pair(e.Rhs, len(e.Lhs), func(i int) types.Type { return p.TypeOf(e.Lhs[i]) })
+			pair(e.Rhs, len(e.Lhs), func(i int) types.Type { return p.destinationType(e.Lhs[i]) })
 		case *ast.ValueSpec:
 			pair(e.Values, len(e.Names), func(i int) types.Type { return p.TypeOf(e.Names[i]) })
 		case *ast.RangeStmt:
@@ -79,6 +79,14 @@ func (p *Package) eachFlow(root ast.Node, results *types.Tuple, flow func(value 
 		}
 		return true
 	})
+}
+
+// What's assigned to `_` goes nowhere.
+func (p *Package) destinationType(e ast.Expr) types.Type {
+	if name, isName := e.(*ast.Ident); isName && name.Name == "_" {
+		return types.Typ[types.UntypedNil]
+	}
+	return p.TypeOf(e)
 }
 
 func cases(body *ast.BlockStmt) (list []ast.Expr) {

@@ -97,7 +97,7 @@ func (p *Package) importStubs(tree *ast.File, stubs map[string]stub) {
 	for _, qualifier := range slices.Sorted(maps.Keys(paths)) {
 		add(qualifier, paths[qualifier])
 	}
-	eachTypeName(tree, func(e ast.Expr, parameters int) {
+	p.eachTypeName(tree, func(e ast.Expr, parameters int) {
 		qualifier, name := p.outsideName(e)
 		if path, isImported := paths[qualifier]; isImported && stubs[path][name] == "" {
 			list := ""
@@ -195,7 +195,7 @@ func (p *Package) pathsByQualifier(tree *ast.File) map[string]string {
 
 // eachTypeName visits the names that stand where only a type can, and says how many type arguments
 // each one is given.
-func eachTypeName(tree *ast.File, visit func(name ast.Expr, parameters int)) {
+func (p *Package) eachTypeName(tree *ast.File, visit func(name ast.Expr, parameters int)) {
 	var asTypes func(list ...ast.Expr)
 	asTypes = func(list ...ast.Expr) {
 		for _, e := range list {
@@ -236,6 +236,12 @@ func eachTypeName(tree *ast.File, visit func(name ast.Expr, parameters int)) {
 			asTypes(node.Key, node.Value)
 		case *ast.ChanType:
 			asTypes(node.Value)
+		case *ast.IndexExpr:
+			if p.isGeneric(node.X) {
+				asTypes(node.Index)
+			}
+		case *ast.IndexListExpr:
+			asTypes(node.Indices...)
 		case *ast.TypeSwitchStmt:
 			asTypes(cases(node.Body)...)
 		case *ast.CallExpr:
@@ -244,6 +250,15 @@ func eachTypeName(tree *ast.File, visit func(name ast.Expr, parameters int)) {
 			}
 		}
 	}
+}
+
+func (p *Package) isGeneric(indexed ast.Expr) bool {
+	name, _ := indexed.(*ast.Ident)
+	switch p.Uses[name].(type) {
+	case *types.Func, *types.TypeName:
+		return true
+	}
+	return false
 }
 
 // An array's length that's imported is replaced by a number from here on, which no real one has.

@@ -35,7 +35,7 @@ func (p *Package) Implementers(t types.Type) (implementers []types.Type, isOpen 
 			isOpen = isOpen || p.mayInherit(each, wanted)
 		}
 	}
-	return implementers, isOpen || len(implementers) == 0 || p.holdsImported[methodNames(wanted)]
+	return implementers, isOpen || len(implementers) == 0 || p.holdsImported[interfaceKey(t)]
 }
 
 // HasUnreadMethods says whether a type is or embeds an imported one, other than a lock.
@@ -64,10 +64,18 @@ func (p *Package) mayInherit(t types.Type, wanted *types.Interface) bool {
 	return true
 }
 
-// These stand for an interface, whatever its type arguments are.
-func methodNames(t *types.Interface) (names string) {
-	for i := range t.NumMethods() {
-		names += t.Method(i).Name() + " "
+// interfaceKey stands for an interface, whatever its type arguments are.
+func interfaceKey(t types.Type) any {
+	if named, isNamed := types.Unalias(t).(interface{ Obj() *types.TypeName }); isNamed {
+		return named.Obj()
+	}
+	return strings.Join(methodNames(t), " ")
+}
+
+func methodNames(t types.Type) (names []string) {
+	methods := t.Underlying().(*types.Interface)
+	for i := range methods.NumMethods() {
+		names = append(names, methods.Method(i).Name())
 	}
 	return names
 }
@@ -75,30 +83,40 @@ func methodNames(t *types.Interface) (names string) {
 // findImportedHoldings finds the interfaces that any of the code puts an imported value in, even by
 // way of another interface, or lets imported code set.
 func (p *Package) findImportedHoldings(trees []*ast.File) {
-	var reached []*types.Interface
-	onward := map[string][]*types.Interface{}
+	var reached []types.Type
+	onward := map[any][]types.Type{}
+	note := func(_ ast.Expr, from, to types.Type) {
+		target, isToInterface := to.Underlying().(*types.Interface)
+		switch source := WithoutPointer(from); {
+		case isToInterface && types.IsInterface(from):
+			onward[interfaceKey(from)] = append(onward[interfaceKey(from)], to)
+		case isToInterface && (MayBeInterface(source) || isImported(source)),
+			isToInterface && from != types.Typ[types.UntypedNil] && !implements(from, target):
+			reached = append(reached, to)
+		case IsOpaque(to) && types.IsInterface(source) && !types.IsInterface(from):
+			reached = append(reached, source)
+		}
+	}
 	for _, tree := range trees {
-		p.eachFlow(tree, nil, func(_ ast.Expr, from, to types.Type) {
-			target, isToInterface := to.Underlying().(*types.Interface)
-			switch source, _ := WithoutPointer(from).Underlying().(*types.Interface); {
-			case isToInterface && types.IsInterface(from):
-				onward[methodNames(source)] = append(onward[methodNames(source)], target)
-			case isToInterface && (MayBeInterface(WithoutPointer(from)) || isImported(WithoutPointer(from))),
-				isToInterface && from != types.Typ[types.UntypedNil] && !implements(from, target):
-				reached = append(reached, target)
-			case IsOpaque(to) && source != nil && !types.IsInterface(from):
-				reached = append(reached, source)
-			}
-		})
+		p.eachFlow(tree, nil, note)
 	}
 
-	p.holdsImported = map[string]bool{}
+	// Values pass both ways between a type parameter and what it stands for.
+	for name, instance := range p.Instances {
+		generic := p.ObjectOf(name).Type().(interface{ TypeParams() *types.TypeParamList })
+		for i := range min(instance.TypeArgs.Len(), generic.TypeParams().Len()) {
+			note(name, instance.TypeArgs.At(i), generic.TypeParams().At(i))
+			note(name, generic.TypeParams().At(i), instance.TypeArgs.At(i))
+		}
+	}
+
+	p.holdsImported = map[any]bool{}
 	for i := 0; i < len(reached); i++ {
-		names := methodNames(reached[i])
-		isSealed := slices.ContainsFunc(strings.Fields(names), func(name string) bool { return !token.IsExported(name) })
-		if !isSealed && !p.holdsImported[names] {
-			p.holdsImported[names] = true
-			reached = append(reached, onward[names]...)
+		key := interfaceKey(reached[i])
+		isSealed := slices.ContainsFunc(methodNames(reached[i]), func(name string) bool { return !token.IsExported(name) })
+		if !isSealed && !p.holdsImported[key] {
+			p.holdsImported[key] = true
+			reached = append(reached, onward[key]...)
 		}
 	}
 }
