@@ -84,3 +84,26 @@ expect_totals 'Checked 1 copy method: 0 shared, 3 omitted, 0 unknown.'
   echo 'c.B200 = true; return &c }'
 } > large.go
 expect_totals 'Checked 1 copy method: 0 shared, 1 omitted, 0 unknown.'
+
+# 400 lists and maps that the standard library copies, and 400 imported values that are lent out.
+{
+  echo 'package p; import ("bytes"; "maps"; "slices"; "sync"); type D struct { sync.Mutex'
+  for i in $(seq 400); do echo "L$i []int; M$i map[int]int; B$i bytes.Buffer"; done
+  echo '}; func (d *D) Clone() *D { d.Lock(); defer d.Unlock(); var c D'
+  for i in $(seq 400); do
+    echo "c.L$i, c.M$i = slices.Clone(d.L$i), maps.Clone(d.M$i); c.B$i.Write(d.B$i.Bytes())"
+  done
+  echo 'return &c }'
+} > large.go
+expect_totals 'Checked 1 copy method: 0 shared, 0 omitted, 400 unknown.'
+
+# 100 layers of helpers, which each give imported code a part of what the next one made.
+{
+  echo 'package p; import "sort"; type T0 struct{ L []int }; func (t *T0) dup() *T0 { return &T0{} }'
+  for i in $(seq 100); do
+    echo "type T$i struct{ L []int; A, B *T$((i - 1)) }; func (t *T$i) dup() *T$i {"
+    echo "sort.Ints(t.A.dup().L); sort.Ints(t.B.dup().L); return &T$i{t.L, t.A, t.B} }"
+  done
+  echo 'func (t *T100) Clone() *T100 { return t.dup() }'
+} > large.go
+expect_totals 'Checked 1 copy method: 3 shared, 0 omitted, 0 unknown.'

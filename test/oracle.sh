@@ -31,6 +31,7 @@ for seed in ${SEEDS:-1 2}; do
   running=
   start idioms exact exact "$seed"
   start idioms placed placed "$seed"
+  start idioms standard exact "$seed"
   start scramble tangled safe "$seed"
   start scramble gathered safe "$seed"
   start scramble mapped safe "$seed"

@@ -2,7 +2,8 @@
 
 // Prints a package of random types, whose Clone methods are written in the usual ways, with a slip
 // here and there. The first argument is the seed. If the second is "placed", the types have many
-// fields that look alike, and each slip takes one for another.
+// fields that look alike, and each slip takes one for another. If it's "standard", the methods lock,
+// and often use the standard copiers.
 package main
 
 import (
@@ -18,7 +19,7 @@ const families, typesInFamily = 60, 3
 
 var random *rand.Rand
 var lastName, inlined int
-var misplaces bool
+var misplaces, imports bool
 
 // A shape's kind is "int", "string", "Words", "*", "[]", "[2]", "map[string]", "struct" or "interface".
 type shape struct {
@@ -39,6 +40,21 @@ var unchanging = []string{"Words"}
 
 // What a slip may leave in place of a value, by its kind.
 var constants = map[string]string{"int": "100", "string": `"?"`}
+
+// The ways to copy with the standard library, by kind.
+var standardWays = map[string][]string{
+	"string": {"TO = strings.Clone(FROM)"},
+	"[]": {
+		"TO = slices.Clone(FROM)",
+		"TO = slices.Clone(FROM); for $i, $v := range TO { <TO[$i]|$v> }",
+		"TO = slices.Clone(FROM); for $i := range FROM { <TO[$i]|FROM[$i]> }",
+	},
+	"map[string]": {
+		"TO = maps.Clone(FROM)",
+		"TO = maps.Clone(FROM); for $i, $v := range FROM { $w := $v; <$w|$v>; TO[$i] = $w }",
+		"TO = TYPE{}; maps.Copy(TO, FROM); for $i, $v := range TO { var $w ITEM; <$w|$v>; TO[$i] = $w }",
+	},
+}
 
 func newName(prefix string) string {
 	lastName++
@@ -179,6 +195,10 @@ func copying(to, from string, s *shape, scope []value) string {
 		}
 	}
 
+	if imports && standardWays[s.kind] != nil && random.Intn(4) > 0 {
+		ways = standardWays[s.kind]
+	}
+
 	// <a|b> stands for copying the inner value b to a.
 	code := ways[random.Intn(len(ways))]
 	if strings.Contains(code, "func(") {
@@ -206,10 +226,13 @@ func copyingFields(to, from, typeName string, scope []value) (code string) {
 }
 
 func main() {
-	misplaces = os.Args[2] == "placed"
+	misplaces, imports = os.Args[2] == "placed", os.Args[2] == "standard"
 	seed, _ := strconv.Atoi(os.Args[1])
 	random = rand.New(rand.NewSource(int64(seed)))
 	fmt.Println("package main")
+	if imports {
+		fmt.Println(`import ("maps"; "slices"; "strings"; "sync"); var mu sync.RWMutex`)
+	}
 	fmt.Println("var sample int")
 	fmt.Println("//snapshot:immutable\ntype Words []string")
 	var subjects []string
@@ -229,6 +252,9 @@ func main() {
 				fields += field.name + " " + field.shape.name + "; "
 			}
 			start := []string{"c := *d", "var c " + name}[random.Intn(2)]
+			if imports {
+				start = "mu.RLock(); defer mu.RUnlock(); " + start
+			}
 			if slices.Contains(unchanging, name) {
 				fmt.Println("//snapshot:immutable")
 			}
