@@ -1443,7 +1443,7 @@ func (l *lowerer) opaqueCall(e *ast.CallExpr) Expr {
 			operands = append(operands, l.given(argument)...)
 		}
 	}
-	return ExprUnknown{l.doubt(e, "a generic function that's given an imported value"), operands}
+	return ExprUnknown{l.doubt(e, "a generic call whose types can't be told"), operands}
 }
 
 func (l *lowerer) convertOpaque(e ast.Expr, value Expr, from, to types.Type) Expr {
