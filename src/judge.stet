@@ -92,6 +92,17 @@ pub fn judge(package: Package, heap: Heap, spot: Spot, value: Value, sources: [S
     }
   }
 
+  // Nothing imported is taken on trust. Whatever a value of an opaque type is made from, it's only
+  // fresh if it's empty, only added, or left for the visit to the copier that made it.
+  claim if not spot.is_frozen
+      and package.types[spot.type_id].shape is :opaque
+      and not package.types[spot.type_id].is_immutable
+      and result.verdict == :fresh {
+    every source in sources {
+      source is :zero(_) | :absent(_) | :extra(_) | :delegated(_, _)
+    }
+  }
+
   // Nothing is called shared without one of those causes.
   claim if result.verdict == :shared {
     any source in sources {
@@ -129,6 +140,8 @@ pub fn judge(package: Package, heap: Heap, spot: Spot, value: Value, sources: [S
     every source in sources {
       match source {
         :number(_) | :constant | :function(_) => false
+        :foreign(doubt) =>
+          not doubt.is_imported_name or package.types[spot.type_id].shape is not :scalar
         :argument(at) => not spot.constants.has(at)
         :truth(bools) => any route in bools { not is_wrong_place(spot, spot.given + route) }
         else => true
