@@ -1,7 +1,10 @@
 # Notes
 
 ## Open questions about the spec
-None.
+- **Should a closure that's only passed to imported code hide other fields?** It's taken to keep today's
+  rule, so `sort.Slice(c.Tags, func(i, j int) bool { … c.Tags … })` makes all of `c` unknown.
+- **Is `Zone: time.UTC` a forgotten field?** A pointer isn't a number or a string, so it's taken as an
+  unchanging value from code that isn't followed, and passes, as one from a package variable does.
 
 ## Rules that must always hold
 1. A field through which later typing could alter a snapshot is never called fresh. What can't be
@@ -98,7 +101,7 @@ None.
 - An interface with methods is taken to hold only this package's types, and may be shared if they all
   may. It's taken not to hold a pointer that only the package's callers make. A shared `any`, function
   or type parameter is unknown.
-- An interface may hold anything if its methods are all exported and any code in the package puts an
+- But an interface may hold anything if its methods are all exported and any code in the package puts an
   imported value in it, or if a type may get its methods from an imported one that it embeds.
 - Imported code isn't read. In a package with imports, a function that has a mistake isn't followed.
   Files of two packages, a method of no declared type and generics that grow without end are still refused.
@@ -109,8 +112,9 @@ None.
 - Any other imported function or method is code that isn't followed, but it doesn't hide the faults of
   fields that it doesn't touch. In a number or a string, an imported name that's only read is a constant.
   So it is in an imported type that's declared unchanging, as that may be a number, but not in a pointer to one.
-- What's read from inside an imported value is unknown, even a string. So is a literal of an imported
-  type, unless it's empty, and then it's a zero.
+- A field that's read from an imported value is unknown, even a string, and so is an item of an imported
+  type. So is a literal of an imported type, unless it's empty, and then it's a zero.
+- A hook that's left with an imported name is unknown, since that may be a variable.
 - Imported code that's given a field's address leaves just that field unknown, whatever is put there
   later. Calling a method of an imported type gives it the address, unless the type is unchanging, or it's
   a time that isn't being decoded.
