@@ -57,6 +57,10 @@ test "no package is refused for what it imports" {
   expect load("import {each("", "_", ".", "other")} \"{path}\"") succeeds
 }
 
+test "a package with imports may embed a pointer to a generic type" {
+  expect load(`import _ "fmt"; type L[T any] struct{}; type Doc struct{ *L[int] }`) succeeds
+}
+
 test "with imports, a package is still refused if its methods can't be found or described" {
   code = each(
     "type",

@@ -103,7 +103,7 @@ func (p *Package) findImportedHoldings(trees []*ast.File) {
 
 	// Values pass both ways between a type parameter and what it stands for.
 	for name, instance := range p.Instances {
-		generic := p.ObjectOf(name).Type().(interface{ TypeParams() *types.TypeParamList })
+		generic := p.Uses[name].Type().(interface{ TypeParams() *types.TypeParamList })
 		for i := range min(instance.TypeArgs.Len(), generic.TypeParams().Len()) {
 			note(name, instance.TypeArgs.At(i), generic.TypeParams().At(i))
 			note(name, generic.TypeParams().At(i), instance.TypeArgs.At(i))
