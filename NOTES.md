@@ -1,19 +1,22 @@
 # Notes
 
 ## Open questions about the spec
-- **Should a closure that's only passed to imported code hide other fields?** It's taken to keep today's
-  rule, so `sort.Slice(c.Tags, func(i, j int) bool { … c.Tags … })` makes all of `c` unknown.
-- **Is `Zone: time.UTC` a forgotten field?** A pointer isn't a number or a string, so it's taken as an
-  unchanging value from code that isn't followed, and passes, as one from a package variable does.
+- **Should `//snapshot:skip` silence a field that's still shared?** Its ticket says that a marked field
+  isn't reported, but makes an exception only to rules 3 and 4. So rules 1, 2, 7 and 11 are taken to hold.
+  After `c := *d`, a marked cache or parent is shared until it's reset. One that can't be followed, or
+  that's filled from another field, is reported too.
+- **May an array of structs that have only marked fields be left out?** An array of locks may. But the
+  ticket says that a container around a marked field is still omitted, so this one is.
 
 ## Rules that must always hold
 1. A field through which later typing could alter a snapshot is never called fresh. What can't be
    followed is unknown, and a run with an unknown field doesn't pass. But where the copy is linked to a
    node that a helper failed to copy, only that node is reported.
 2. Copying a list of pointers never counts as copying what they point to.
-3. Sharing a string, or a type that's declared unchanging, is never a fault. Leaving one out is.
+3. Sharing a string, or a type that's declared unchanging, is never a fault. Leaving one out is, but
+   for rule 14.
 4. A field or an item that a method forgets is reported, by its full path, even if a constant stands in
-   its place.
+   its place. Rule 14 is the exception.
 5. Checking a recursive type comes to an end.
 6. Each faulty field is reported once per method.
 7. A field that, on any path, gets another field's contents in place of its own is never called fresh.
@@ -30,16 +33,26 @@
 12. A standard copier gets the same verdicts as the loop that it stands for, and locking never changes one.
 13. A package that compiles is never refused for what it imports, and no rule about imports changes the
     answers for a package that has none.
+14. A field that's marked `//snapshot:skip`, and is left out or reset to a constant, never fails a run.
+15. A mark excuses no field beside it, nor one of the same name in another type. No rule about marks
+    changes the answers for a package that has none.
 
 ## Other rules
 - A type is declared unchanging by a `//snapshot:immutable` line in its doc comment. The declaration
   is believed, and not checked. Above an alias of a named type, it declares that type, or just the
   instances of a generic one that the alias names. Above any other alias, it does nothing.
+- A field is marked by a `//snapshot:skip` line in the comment just above it or at the end of its line.
+  If its type takes several lines, that's the first or the last. Of fields that share a line, as in
+  `A int; B int`, a mark above is the first's, and one at the end is the last's.
+- A mark goes with its struct, into a type that's defined as that one and each instance of a generic one.
+- A mark covers all that's inside its field, where anything may be missing or constant, even just some
+  of a container's items. Any other fault there is reported by its full path, but no fresh field is listed.
 - A copy method is one named Clone, Copy, DeepClone, DeepCopy, Snapshot or Duplicate, in any case, or
   named by `--method`, whose one result is its receiver's type. One with another result, such as
   `(*Doc, error)`, is listed as not checked, and doesn't affect the exit code.
-- A field that's cleared on purpose is omitted, since the snapshot lacks it either way.
-- A struct or an array that holds only empty structs may be left out. A list of them keeps its length.
+- An unmarked field that's cleared on purpose is omitted, since the snapshot lacks it either way.
+- A struct or an array that holds only empty structs may be left out. So may a struct whose other fields
+  are all marked, or are such structs. A list of any of these keeps its length.
 - `Header.Runs` and `Footer.Runs` are separate fields. Inside a recursive type, where there's no end to
   the paths, a declared field is reported once, at the nearest path that has its worst verdict.
 - A folder's subfolders, its `_test.go` files, names that begin with `_` or `.`, and files that build
@@ -65,7 +78,7 @@
 - What's read from a container by an index that may pass over other items is unknown, even if the
   container is one that the method has filled with copies.
 - A list that may be shared is unknown if the copy has only a slice of it, as with `d.Palette[1:]`.
-- A field that's left with a constant on any path is omitted, even if that's on purpose. A reason that
+- An unmarked field that's left with a constant on any path is omitted, even on purpose. A reason that
   names the field beside it comes first, and one that says it may be empty comes last. `true` is fresh
   where the original's own field was found to be true, and as the value of each copied key of a set.
 - A function that captures nothing is a constant, so a hook that's left with a default one is omitted.
