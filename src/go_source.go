@@ -105,7 +105,8 @@ func (d *describer) typeIDIn(t types.Type, file *token.File) Int {
 	}
 	name := d.source.NameIn(t, file)
 	for _, other := range d.typesByName[name] {
-		if types.Identical(t, d.described[other]) {
+		// A field's type keeps its own marks. Any other is told from the rest just as Go would tell it.
+		if types.Identical(t, d.described[other]) && (file == nil || d.source.HaveSameMarks(t, d.described[other])) {
 			d.typeIDs[key] = other
 			return other
 		}
@@ -148,7 +149,8 @@ func (d *describer) shape(t types.Type, file *token.File) Shape {
 		var fields []Field
 		for i := range t.NumFields() {
 			if field := t.Field(i); field.Name() != "_" {
-				fields = append(fields, Field{field.Name(), d.typeIDIn(field.Type(), d.source.Positions.File(field.Pos()))})
+				id := d.typeIDIn(field.Type(), d.source.Positions.File(field.Pos()))
+				fields = append(fields, Field{field.Name(), id, d.source.IsMarked(field)})
 			}
 		}
 		return ShapeRecord{fields}

@@ -43,7 +43,11 @@ pub type Shape =
   | parameter  // a generic type's parameter
   | opaque     // an imported type, of which nothing is known
 
-pub data Field { name: Text, type_id: TypeId }
+pub data Field {
+  name: Text,
+  type_id: TypeId,
+  is_marked: Bool = false,  // It's declared with //snapshot:skip, as no part of a snapshot.
+}
 
 pub data Holdings {
   implementers: List<TypeId>,  // the package's types that have the interface's methods

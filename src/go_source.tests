@@ -125,3 +125,65 @@ test "nesting of any depth is either followed or given up on" {
   if depth <= 75 { expect body is :followed(_) }
   if depth >= 120 { expect body is :unfollowed(_) }
 }
+
+// The paths of the marked fields that a type leads to. It mustn't be recursive.
+fn marks_in(package: Package, outer: TypeId) -> List<Text> {
+  match package.types[outer].shape {
+    :record(fields) => fields.flat_map(field => {
+      inner = marks_in(package, field.type_id).map(path => "{field.name}.{path}")
+      if field.is_marked { [field.name] + inner } else { inner }
+    })
+    :pointer(inner) | :slice(inner) | :array(inner, _) => marks_in(package, inner)
+    :map(key, item) => marks_in(package, key) + marks_in(package, item)
+    else => []
+  }
+}
+
+// Those of a Doc with these fields, where `|` ends a line and `@` is the mark.
+fn marks_of(fields: Str, line_end: Str = "\n") -> Text {
+  code = """
+    import "bytes"
+    type Pos struct\{ X int } @
+    @
+    type Box[T any] struct \{ Item T; Hits int @
+    }
+    type Ints Box[int]
+    type Doc struct \{{fields}}
+    func (d Doc) Clone() Doc \{ return d }
+    """
+
+  package = load(code.replace("@", "//snapshot:skip").replace("|", "\n").replace("\n", line_end))
+  doc = package.types.find_where(each => each.name == "Doc") else panic("Clone returns it")
+  marks_in(package, doc).join(" ")
+}
+
+const markings: List<(Text, Text)> = [
+  ("|A int|@|B int|C int|", "B"),
+  ("|A int|B int @|// C is next.|C int|", "B"),
+  ("|A int // first|// Above.|@ and why|// Below.|B int|C int|", "B"),
+  ("|A, B int `json:\"a\"` /* both */ @\tand why|C int|", "A B"),
+  ("|A int; B int @|@|C int; D int|", "B C"),
+  ("|Pos @|*bytes.Buffer @|*Box[bytes.Reader] @|", "Pos Buffer Box Box.Hits"),
+  ("|A Box[string]|B Ints|X int|Hits int|", "A.Hits B.Hits"),
+  ("|_ int @|A int|", ""),
+  (`|A struct{ X int } @|B struct { @|X int|}|C []struct {|X int|} @|`, "A B C"),
+  (`|A struct { X int @|Y int|}|B struct { C struct { @|X int|}|}|`, "A.X B.C"),
+  (`|A struct {|@|X int|}|`, "A.X"),
+  ("|A int // snapshot:skip|B int @ped|C int /*snapshot:skip*/|D int // not @|", ""),
+  (" @|A int|@||B int|@|", ""),
+  (`|A func(|@|x int, @|)|B interface {|@|M() @|}|`, ""),
+]
+
+test "a mark is for the field that it's just above, or whose line it ends" {
+  (fields, marked) = each(markings)
+  expect marks_of(fields, each("\n", "\r\n")) == marked
+}
+
+test "structs with no name have their own marks, even if they're otherwise alike" {
+  around = each("T", "*T", "[]T", "[2]T", "map[int]T", "map[T]int")
+  (marked, plain) =
+    (around.replace("T", `struct{ X int @|}`), around.replace("T", `struct{ X int }`))
+  expect marks_of("A {marked}; B {plain}") == "A.X"
+  expect marks_of("A {plain}; B {marked}") == "B.X"
+  expect marks_of("A struct\{ I {marked} }; B struct\{ I {plain} }") == "A.I.X"
+}

@@ -35,6 +35,7 @@ type Package struct {
 	Guards    map[*ast.IfStmt]Guard
 	IsGuarded map[*ast.TypeAssertExpr]bool
 	immutable map[*types.TypeName][]*types.Named // An alias may name just one instance of a generic type.
+	marked    map[token.Pos]bool                 // the names of the fields that are no part of a snapshot
 	concrete  []types.Type
 	pointedTo map[string]bool
 
@@ -54,6 +55,7 @@ func Load(files []File) (*Package, []string) {
 		Guards:       map[*ast.IfStmt]Guard{},
 		IsGuarded:    map[*ast.TypeAssertExpr]bool{},
 		immutable:    map[*types.TypeName][]*types.Named{},
+		marked:       map[token.Pos]bool{},
 		hasDotImport: map[*token.File]bool{},
 		qualifiers:   map[spelling]string{},
 	}
@@ -82,6 +84,7 @@ func Load(files []File) (*Package, []string) {
 	for _, tree := range trees {
 		p.dropLocking(tree)
 		p.findGuards(tree)
+		p.findMarks(tree)
 		p.Functions = append(p.Functions, p.readDeclarations(tree)...)
 	}
 	return p, nil
@@ -153,7 +156,7 @@ func isLeftOut(file File) bool {
 func (p *Package) readDirectives(declaration *ast.GenDecl) {
 	for _, spec := range declaration.Specs {
 		spec, isType := spec.(*ast.TypeSpec)
-		if isType && (hasDirective(declaration.Doc) || hasDirective(spec.Doc)) {
+		if isType && (hasDirective(declaration.Doc, immutableDirective) || hasDirective(spec.Doc, immutableDirective)) {
 			if named, isNamed := types.Unalias(p.Defs[spec.Name].Type()).(*types.Named); isNamed {
 				p.immutable[named.Obj()] = append(p.immutable[named.Obj()], named)
 			}
@@ -161,9 +164,9 @@ func (p *Package) readDirectives(declaration *ast.GenDecl) {
 	}
 }
 
-func hasDirective(comments *ast.CommentGroup) bool {
+func hasDirective(comments *ast.CommentGroup, directive string) bool {
 	return comments != nil && slices.ContainsFunc(comments.List, func(comment *ast.Comment) bool {
-		return strings.Fields(comment.Text)[0] == immutableDirective
+		return strings.Fields(comment.Text)[0] == directive
 	})
 }
 
