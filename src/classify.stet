@@ -149,7 +149,7 @@ fn Classifier.walk_group(edit self, take start: Visit) -> List<Finding> {
 
   group = @groups[start.spot.type_id]
   var queue = Deque<Visit>(), entries = Entries {}, slips = Slips {}, worst = Worst {}
-  queue.push_back(Visit { ..start, field: "", within: "", declared: none })
+  queue.push_back(Visit { ..start, field: "", within: "", declared: none, is_unlisted: false })
   loop {
     invariant every Classifier.own_finding returned judged { is_told(judged, worst.all()) }
     invariant Classifier.next_visits.calls.size == Classifier.own_finding.calls.size
@@ -161,7 +161,7 @@ fn Classifier.walk_group(edit self, take start: Visit) -> List<Finding> {
     }
 
     var visit = queue.pop_front() else break
-    lists_fresh = @keeps_fresh and not slips.hides(visit)
+    lists_fresh = @keeps_fresh and not visit.is_unlisted and not slips.hides(visit)
     visit.spot.matching = slips.matching_for(visit)
 
     var found = List<Finding>()
@@ -227,7 +227,7 @@ fn Classifier.split(edit self, visit: Visit, edit entries: Entries) -> (List<Vis
   claim every source in visit.value.sources {
     if (old self).is_own_object(visit, source) {
       result.1.sources.has(source)
-        or (old entries).places.has(visit.entrance(source))
+        or (old entries).has_met(visit.entrance(source))
         or any link in result.0 { link.value.sources.has(source) }
     }
   }

@@ -63,6 +63,7 @@ expect surprises("loans.go") == []
 expect surprises("standard.go") == []
 expect surprises("copiers.go") == []
 expect surprises("limits.go") == []
+expect surprises("marks.go") == []
 
 // The faults of the first Clone in a package that has this code.
 fn faults_of(code: Str) -> List<Finding> {
@@ -749,4 +750,76 @@ test "no reason names a standard copier, even one that's given an imported type"
 
   expect faults.map(as_listed) == [".Raw unknown"]
   expect not faults[0].reason.contains("Clone")
+}
+
+// A type, and ways to give it nothing of the original's.
+const resets: List<(Text, List<Text>)> = [
+  ("int", ["0", "-1", "math.MaxInt"]),
+  ("bool", ["false", "true"]),
+  ("time.Duration", ["time.Second"]),
+  ("fs.FileMode", ["0", "0o644", "fs.FileMode(1)", "usual"]),
+  ("[]fs.FileMode", ["nil", `[]fs.FileMode{1}`, "make([]fs.FileMode, 3)"]),
+  ("[]byte", [`[]byte("?")`, `[]byte{}`]),
+  ("[2]int", [`[2]int{}`, `[2]int{1, 2}`, `[2]int{1: 2}`]),
+  (`[]struct{}`, [`make([]struct{}, 2)`]),
+  ("map[string]bool", ["nil", `map[string]bool{}`, `map[string]bool{"a": true, "b": false}`]),
+  ("Pos", [`Pos{}`, `Pos{Line: 1}`, "start()"]),
+  ("*Pos", ["nil", "new(Pos)", `&Pos{1, []int{8}}`]),
+  ("*Doc", ["nil", `&Doc{}`]),
+  ("any", ["nil", "1", `&Pos{}`]),
+  ("chan int", ["nil", "make(chan int)"]),
+  ("[]func() Pos", ["nil", `[]func() Pos{start}`]),
+  ("big.Int", [`big.Int{}`]),
+  ("*big.Int", ["nil", "new(big.Int)"]),
+]
+
+test "a marked field that's left out or reset is no fault, wherever its struct is" {
+  (type_name, values) = each(resets)
+  value = each(values)
+  body =
+    each(`c.N = p.N`, "c = p; c.Cache = {value}", "c.N = p.N; if p.N > 1 \{ c.Cache = {value} }")
+
+  faults = faults_of("""
+    import ("io/fs"; "math"; "math/big"; "time")
+    const usual fs.FileMode = 0o600
+    type Pos struct\{ Line int; Tabs []int }
+    type Page struct \{
+      Cache {type_name} //snapshot:skip
+      N int
+    }
+    type Doc struct\{ First Page; Rest []Page; Cache bool }
+    func start() Pos \{ return Pos\{Line: 1} }
+    func (p Page) dup() (c Page) \{ {body}; return c }
+    func (d Doc) Clone() (c Doc) \{
+      for _, page := range d.Rest \{ c.Rest = append(c.Rest, page.dup()) }
+      return Doc\{First: d.First.dup(), Rest: c.Rest}
+    }
+    """)
+
+  expect faults.map(as_listed) == [".Cache omitted"]
+}
+
+test "a mark never hides that a field is filled from the one beside it" {
+  // An empty struct has no contents to be filled from.
+  (type_name, copying) = each(ways_to_copy.filter(way => way.0 != `*struct{}`))
+  source = each("First", "Last")
+  faults = faults_of("""
+    type Pos struct\{ Line, Col int }
+    type Span struct\{ Start, End *Pos }
+    type Mark interface\{ twin() Mark }
+    type Doc struct \{
+      N int
+      First, Last {type_name} //snapshot:skip
+    }
+    func (p *Pos) dup() *Pos \{ if p == nil \{ return nil }; return &Pos\{p.Line, p.Col} }
+    func (p *Pos) twin() Mark \{ return p.dup() }
+    func (d *Doc) shell() *Doc \{ return &Doc\{N: d.N} }
+    func (d *Doc) Clone() (c Doc) \{
+      if c.N = d.N; d.N > 1 \{ {copying.replace("from", "d.{source}")} }
+      return c
+    }
+    """)
+
+  expect faults.is_empty() == (source == "Last")
+  expect faults.all(fault => fault.field.starts_with(".Last") and fault.reason.contains("First"))
 }

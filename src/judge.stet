@@ -4,7 +4,7 @@ part places
 
 import ./facts { Fact }
 import ./follow
-import ./go_source { Doubt, Package, TypeId }
+import ./go_source { Doubt, Package, Shape, TypeId }
 import ./heap { Heap, Leak, object_of }
 import ./report { Finding, Verdict }
 import ./routes { Route, Step }
@@ -22,6 +22,7 @@ pub data Spot {
   holders: List<Frozen<Holder>> = [],  // what it's inside, from the function's result on
   matching: Matching = :exactly,
   is_frozen: Bool = false,  // It's inside a value whose type is declared unchanging.
+  is_marked: Bool = false,  // It's at or inside a field that's marked as no part of a snapshot.
 }
 
 const only_some = "can't tell that all the items are copied"
@@ -208,7 +209,10 @@ fn judge_source(
     return found(:shared, "the original is given it at {at.file}:{at.line}")
   }
 
+  // A mark excuses what the copy lacks, and nothing that it has.
+  needs_all = not spot.is_marked
   match source {
+    _ if spot.is_marked and spot.is_filler(shape, source) => found(:fresh)
     :zero(known) if may_be_zero(package, spot, place => spot.excuses(heap, value, known, place)) =>
       found(:fresh)
     :absent(known)
@@ -221,17 +225,20 @@ fn judge_source(
       found(:shared, "the copy has the original's {name}")
     :original(_) if if_assigned == :unknown =>
       found(:unknown, "the copy has the original's {name}, which may hold anything")
-    :original(route) | :converted(route) if routes.is_partial(route) => found(:unknown, only_some)
+    :original(route) | :converted(route) if needs_all and routes.is_partial(route) =>
+      found(:unknown, only_some)
     :truth(bools) if bools.any(route => spot.is_own_bool(route) and routes.is_partial(route)) =>
       found(:unknown, only_some)
     :delegated(call, _) if heap.spoiled.get(call.site) is some(doubt) => doubted(doubt)
     :delegated(_, route) if route.has(:somewhere) => found(:unknown, "can't tell which part it is")
-    :delegated(call, _) if routes.is_partial(call.origin) => found(:unknown, only_some)
-    :list(_, :part) => found(:unknown, only_some)
+    :delegated(call, _) if needs_all and routes.is_partial(call.origin) =>
+      found(:unknown, only_some)
+    :list(_, :part) if needs_all => found(:unknown, only_some)
     // If it's a slice of the wrong list, that's the slip to report.
     :window(route, extent)
-      if (extent == :part or routes.is_partial(route)) and misplaced(spot, all) is none =>
-        found(:unknown, only_some)
+      if needs_all
+        and (extent == :part or routes.is_partial(route))
+        and misplaced(spot, all) is none => found(:unknown, only_some)
     :into_original(_) if not spot.is_frozen => found(:shared, "it points into the original")
     :boxed(held, _) if shape is :interface(holds) and not holds.boxed.has(held) =>
       found(:unknown, "it's asserted to be a {name}, which a {package.types[held].name} isn't")
@@ -239,8 +246,9 @@ fn judge_source(
       found(:unknown, "it points into another function's result")
     :foreign(doubt) if if_assigned != :fresh => doubted(doubt)
     :unknown(_) | :argument(_) if spot.doubt_about(source) is some(doubt) => doubted(doubt)
-    :list(address, _) if leak is none and lacks_length(package, heap, spot, address) =>
-      found(:omitted, not_all)
+    :list(address, _)
+      if needs_all and leak is none and lacks_length(package, heap, spot, address) =>
+        found(:omitted, not_all)
     :foreign(doubt) if doubt.is_imported_name and shape is :scalar and not spot.is_item() =>
       found(:omitted, has_constant)
     _ if spot.is_stand_in(source) and not spot.is_item() => found(:omitted, has_constant)

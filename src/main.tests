@@ -679,3 +679,204 @@ test "bad syntax is refused, even with imports" with scenarios {
     expect ran.exit_code == 2 and ran.stdout == "" and ran.stderr.contains("doc.go:8")
   })
 }
+
+test "a marked field may be left out or given a constant" with scenarios {
+  code = """
+
+    import "slices"
+
+    type Doc struct \{
+      Lines []string
+      // layout has the breaks of each line.
+      //snapshot:skip rebuilt on demand
+      layout   map[int][]int
+      Dirty    bool //snapshot:skip
+      ReadOnly bool //snapshot:skip always set in a snapshot
+    }
+
+    func (d *Doc) Snapshot() *Doc \{
+      return &Doc\{Lines: slices.Clone(d.Lines), ReadOnly: true}
+    }
+
+    func (d *Doc) Clone() *Doc \{
+      return &Doc\{Lines: slices.Clone(d.Lines), layout: map[int][]int\{}, Dirty: d.Dirty}
+    }
+    """
+
+  expect_report(code, 0, ["Checked 2 copy methods: 0 shared, 0 omitted, 0 unknown."])
+}
+
+test "--all calls a marked field of any type fresh, and lists nothing below it" with scenarios {
+  code = """
+
+    import "bytes"
+
+    type Stats struct\{ Words, Chars int }
+
+    type Layout struct\{ Breaks []int }
+
+    type Doc struct \{
+      Stats //snapshot:skip
+      Title string
+      //snapshot:skip
+      layout  *Layout
+      X, Y    int          //snapshot:skip
+      scratch bytes.Buffer //snapshot:skip
+    }
+
+    func (d *Doc) Clone() *Doc \{
+      return &Doc\{Title: d.Title, layout: &Layout\{}, X: -1}
+    }
+    """
+
+  expect_report(
+    code,
+    0,
+    [
+      "doc.go:18: Doc.Clone: Doc.Stats is fresh",
+      "doc.go:18: Doc.Clone: Doc.Title is fresh",
+      "doc.go:18: Doc.Clone: Doc.layout is fresh",
+      "doc.go:18: Doc.Clone: Doc.X is fresh",
+      "doc.go:18: Doc.Clone: Doc.Y is fresh",
+      "doc.go:18: Doc.Clone: Doc.scratch is fresh",
+      "Checked 1 copy method: 0 shared, 0 omitted, 0 unknown.",
+    ],
+    "--all",
+  )
+}
+
+test "a mark excuses no field beside it" with scenarios {
+  code = """
+
+    type Doc struct \{
+      Title string
+      Dirty bool //snapshot:skip
+      Rev   int
+      //snapshot:skip
+      words []string
+      Tags  []string
+    }
+
+    func (d *Doc) Clone() *Doc \{
+      return &Doc\{Tags: d.Tags}
+    }
+    """
+
+  expect_report(code, 1, [
+    "doc.go:12: Doc.Clone: Doc.Title is omitted: the copy leaves it empty",
+    "doc.go:12: Doc.Clone: Doc.Rev is omitted: the copy leaves it empty",
+    "doc.go:12: Doc.Clone: Doc.Tags is shared: the copy has the original's []string",
+    "Checked 1 copy method: 1 shared, 2 omitted, 0 unknown.",
+  ])
+}
+
+test "a mark holds in a helper, but not for a namesake in another type" with scenarios {
+  code = """
+
+    type Para struct \{
+      Text  string
+      Width int //snapshot:skip measured again when it's drawn
+    }
+
+    type Doc struct \{
+      Paras []*Para
+      Width int
+    }
+
+    func copyPara(p *Para) *Para \{
+      return &Para\{Text: p.Text}
+    }
+
+    func (d *Doc) Clone() *Doc \{
+      c := &Doc\{}
+      for _, p := range d.Paras \{
+        c.Paras = append(c.Paras, copyPara(p))
+      }
+      return c
+    }
+    """
+
+  expect_report(code, 1, [
+    "doc.go:17: Doc.Clone: Doc.Width is omitted: the copy leaves it empty",
+    "Checked 1 copy method: 0 shared, 1 omitted, 0 unknown.",
+  ])
+}
+
+test "a tree may leave out its marked parents" with scenarios {
+  code = """
+
+    type Node struct \{
+      Text   string
+      Kids   []*Node
+      Parent *Node //snapshot:skip set when the snapshot is restored
+    }
+
+    func (n *Node) Clone() *Node \{
+      c := &Node\{Text: n.Text}
+      for _, kid := range n.Kids \{
+        c.Kids = append(c.Kids, kid.Clone())
+      }
+      return c
+    }
+    """
+
+  expect_report(code, 0, ["Checked 1 copy method: 0 shared, 0 omitted, 0 unknown."])
+}
+
+test "only the exact mark counts, and only on a field" with scenarios {
+  code = """
+
+    //snapshot:skip
+    type Stats struct\{ Words int }
+
+    type Doc struct \{
+      Stats Stats
+      A     int // snapshot:skip
+      B     int //snapshot:skipped
+      C     int //snapshot:skip
+    }
+
+    //snapshot:skip
+    func (d *Doc) Clone() *Doc \{
+      return &Doc\{}
+    }
+    """
+
+  expect_report(code, 1, [
+    "doc.go:14: Doc.Clone: Doc.Stats is omitted: the copy leaves it empty",
+    "doc.go:14: Doc.Clone: Doc.A is omitted: the copy leaves it empty",
+    "doc.go:14: Doc.Clone: Doc.B is omitted: the copy leaves it empty",
+    "Checked 1 copy method: 0 shared, 3 omitted, 0 unknown.",
+  ])
+}
+
+test "--all lists only the faults below a marked field, however it's reached" with scenarios {
+  code = """
+    type Pos struct\{ Line int; Tabs []int }
+    type Node struct \{
+      draft *Node //snapshot:skip
+      spots []Pos //snapshot:skip
+      At    Pos
+    }
+    func (n *Node) Clone() *Node \{
+      c := &Node\{n.draft.Clone(), append([]Pos(nil), n.spots...), n.At}
+      c.At.Tabs = append([]int(nil), n.At.Tabs...)
+      return c
+    }
+    """
+
+  expect_report(
+    code,
+    1,
+    [
+      "doc.go:8: Node.Clone: Node.draft is fresh",
+      "doc.go:8: Node.Clone: Node.spots is fresh",
+      "doc.go:8: Node.Clone: Node.spots[].Tabs is shared: the copy has the original's []int",
+      "doc.go:8: Node.Clone: Node.At is fresh",
+      "doc.go:8: Node.Clone: Node.At.Line is fresh",
+      "doc.go:8: Node.Clone: Node.At.Tabs is fresh",
+      one_shared,
+    ],
+    "--all",
+  )
+}

@@ -51,6 +51,16 @@ fn Spot.is_stand_in(self, source: Source) -> Bool {
   }
 }
 
+// Whether a source is nothing, or only takes the place of something, as a constant or an index
+// does.
+fn Spot.is_filler(self, shape: Shape, source: Source) -> Bool {
+  match source {
+    :zero(_) | :absent(_) => true
+    :foreign(doubt) => doubt.is_imported_name and shape is :scalar
+    else => source.is_index() or @is_stand_in(source) and @doubt_about(source) is none
+  }
+}
+
 fn Spot.is_item(self) -> Bool { routes.outline(@route) is [.., :item(_) | :key(_)] }
 
 fn Spot.is_own_bool(self, route: [Step]) -> Bool {

@@ -10,6 +10,7 @@ data Visit {
   value: Value,
   context: Context,
   is_shallow: Bool = false,  // Another visit looks inside it.
+  is_unlisted: Bool = false,  // It's in a field below a marked one, so only its faults are told.
   field: Text = "",  // With `within`, this is the path from where the walk began, as in a Finding.
   within: Text = "",
   declared: Declared? = none,         // the last field on that path
@@ -96,7 +97,7 @@ fn Classifier.inner_visits(self, visit: Visit, value: Value) -> List<Visit> {
   parts_of(@package, heap, visit.spot.type_id, value).map(part => visit.after(part, inside))
 }
 
-data InnerPart { step: Step, type_id: TypeId, value: Value }
+data InnerPart { step: Step, type_id: TypeId, value: Value, is_marked: Bool }
 
 spec fn is_part(part: InnerPart, step: Step, type_id: TypeId, value: Value) -> Bool {
   part.step == step and part.type_id == type_id and identical(part.value, value)
@@ -144,7 +145,7 @@ fn parts_of(package: Package, heap: Heap, outer: TypeId, value: Value) -> List<I
 
   match package.types[outer].shape {
     :record(fields) => fields.map(field => {
-      InnerPart(:field(field.name), field.type_id, value.part(:field(field.name)))
+      InnerPart(:field(field.name), field.type_id, value.part(:field(field.name)), field.is_marked)
     })
     :pointer(target) => [InnerPart(:target, target, heap.load(value))]
     :slice(item) => [InnerPart(:item(:all), item, heap.items_of(value))]
@@ -163,8 +164,13 @@ fn parts_of(package: Package, heap: Heap, outer: TypeId, value: Value) -> List<I
   }
 }
 
-fn InnerPart.new(take step: Step, type_id: TypeId, take value: Value) -> InnerPart {
-  InnerPart { step, type_id, value }
+fn InnerPart.new(
+  take step: Step,
+  type_id: TypeId,
+  take value: Value,
+  is_marked: Bool = false,
+) -> InnerPart {
+  InnerPart { step, type_id, value, is_marked }
 }
 
 // `inside` is the visit's spot, with what all of its parts have in common.
@@ -173,8 +179,8 @@ fn Visit.after(self, part: InnerPart, inside: Spot) -> Visit {
   claim result.spot.type_id == part.type_id and identical(result.value, part.value)
   claim result.spot.is_frozen == inside.is_frozen and result.spot.matching == inside.matching
 
-  InnerPart { step, type_id, value } = part
-  spot = Spot { ..inside, type_id }
+  InnerPart { step, type_id, value, is_marked } = part
+  spot = Spot { ..inside, type_id, is_marked: inside.is_marked or is_marked }
   var next = Visit { ..self, spot, value, calls: [] }
 
   // If the method returns an interface, its paths still begin at its own type.
@@ -184,6 +190,7 @@ fn Visit.after(self, part: InnerPart, inside: Spot) -> Visit {
   if step is :field(name) {
     next.field += replace(edit next.within, "")
     next.declared = (@spot.type_id, name)
+    next.is_unlisted = inside.is_marked
   }
 
   next
