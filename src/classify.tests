@@ -823,3 +823,38 @@ test "a mark never hides that a field is filled from the one beside it" {
   expect faults.is_empty() == (source == "Last")
   expect faults.all(fault => fault.field.starts_with(".Last") and fault.reason.contains("First"))
 }
+
+// A field's type, what it's given, and its fault.
+const around_marks: List<(Text, Text, Text)> = [
+  ("Cache", `Cache{}`, ""),
+  ("Cache", `Cache{hits: 1}`, ""),
+  ("Cache", "d.F", ".F.seen shared"),
+  (`struct{ A, B Cache; mu [2]sync.Mutex }`, `Doc{}.F`, ""),
+  (`struct{ A Cache; N int }`, `Doc{}.F`, ".F omitted"),
+  (`struct{ A *Cache }`, `Doc{}.F`, ".F omitted"),
+  ("*Cache", "nil", ".F omitted"),
+  ("*Cache", "new(Cache)", ""),
+  ("*Cache", "d.F", ".F shared"),
+  ("[2]Cache", `Doc{}.F`, ".F omitted"),
+  ("[2]Cache", `[2]Cache{}`, ""),  // A literal gives it items, which may be empty.
+  ("map[int]Cache", "nil", ".F omitted"),
+  ("[]Cache", "make([]Cache, len(d.F))", ""),
+  ("[]Cache", "make([]Cache, 1)", ".F omitted"),
+  ("[]Cache", `[]Cache{}`, ".F[] omitted"),
+]
+
+test "only a struct may be left out for its marks, and a list of them keeps its length" {
+  (type_name, value, fault) = each(around_marks)
+  faults = faults_of("""
+    import "sync"
+    type Cache struct \{
+      sync.Mutex
+      hits int //snapshot:skip
+      seen []int //snapshot:skip
+    }
+    type Doc struct\{ F {type_name} }
+    func (d Doc) Clone() Doc \{ return Doc\{{value}} }
+    """)
+
+  expect faults.map(as_listed).join(", ") == fault
+}

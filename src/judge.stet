@@ -277,7 +277,7 @@ fn lacks_length(package: Package, heap: Heap, spot: Spot, list: Address) -> Bool
   }
 
   not may_be_right
-    and sharing.has_one_value(package, item)
+    and sharing.may_be_left_out(package, item)
     and array.content.part(:items).sources.keys() is [:zero(_)]
 }
 

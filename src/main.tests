@@ -823,6 +823,41 @@ test "a tree may leave out its marked parents" with scenarios {
   expect_report(code, 0, ["Checked 1 copy method: 0 shared, 0 omitted, 0 unknown."])
 }
 
+test "a struct with only marked fields may be left out, but nothing else around one"
+    with scenarios {
+  code = """
+
+    type Cache struct \{
+      hits int            //snapshot:skip
+      seen map[string]int //snapshot:skip
+    }
+
+    type View struct \{
+      Zoom   int
+      scroll int //snapshot:skip
+    }
+
+    type Doc struct \{
+      Title  string
+      Cache  Cache
+      View   View
+      Spare  *Cache
+      Caches []Cache
+    }
+
+    func (d *Doc) Clone() *Doc \{
+      return &Doc\{Title: d.Title}
+    }
+    """
+
+  expect_report(code, 1, [
+    "doc.go:21: Doc.Clone: Doc.View is omitted: the copy leaves it empty",
+    "doc.go:21: Doc.Clone: Doc.Spare is omitted: the copy leaves it empty",
+    "doc.go:21: Doc.Clone: Doc.Caches is omitted: the copy leaves it empty",
+    "Checked 1 copy method: 0 shared, 3 omitted, 0 unknown.",
+  ])
+}
+
 test "only the exact mark counts, and only on a field" with scenarios {
   code = """
 

@@ -121,7 +121,7 @@ pub fn is_hollow(package: Package, type_id: TypeId) -> Bool {
 }
 
 // It's hollow, or holds only what is, so leaving it empty loses nothing.
-pub fn has_one_value(package: Package, type_id: TypeId) -> Bool {
+fn has_one_value(package: Package, type_id: TypeId) -> Bool {
   held = graph.reachable([type_id], outer => match package.types[outer].shape {
     :record(fields) => fields.map(field => field.type_id)
     :array(item, length) if length > 0 => [item]
@@ -129,6 +129,16 @@ pub fn has_one_value(package: Package, type_id: TypeId) -> Bool {
   })
 
   held.all(inner => package.types[inner].shape is :record(_) | :array(_, _))
+}
+
+// Leaving it empty loses nothing but marked fields. Those only count in structs, and not in arrays.
+pub fn may_be_left_out(package: Package, type_id: TypeId) -> Bool {
+  held = graph.reachable([type_id], outer => match package.types[outer].shape {
+    :record(fields) => fields.filter(field => not field.is_marked).map(field => field.type_id)
+    else => []
+  })
+
+  held.all(inner => package.types[inner].shape is :record(_) or has_one_value(package, inner))
 }
 
 // Gives each type a number, which is the same for types that can each hold the other.
