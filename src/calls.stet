@@ -97,6 +97,7 @@ fn traced_scalars(arguments: [Value], copier: Copier, doubt: Doubt) -> List<(Siz
         :original(_) | :converted(_) | :argument(_) => traced.push_unique((at, source))
         :number(_) | :truth(_) | :constant => traced.push_unique((at, :constant))
         :computed | :count(_) | :position(_, _) | :index | :foreign(_) => {}
+        :zero(_) => traced.push_unique((at, :unknown(Doubt { ..doubt, is_about_zero: true })))
         else => traced.push_unique((at, :unknown(doubt)))
       }
     }

@@ -731,7 +731,7 @@ func (l *lowerer) place(e ast.Expr) Place {
 // existingPlace returns nil if the expression only has a value.
 func (l *lowerer) existingPlace(e ast.Expr) Place {
 	if l.source.IsImportedName(e) {
-		return PlaceGlobal{Doubt{l.position(e.Pos()), "the imported name " + checked.Written(e), true}}
+		return PlaceGlobal{Doubt{Position: l.position(e.Pos()), Reason: "the imported name " + checked.Written(e), IsImportedName: true}}
 	}
 	switch e := ast.Unparen(e).(type) {
 	case *ast.Ident:

@@ -68,6 +68,7 @@ pub data Doubt {
   position: Position,
   reason: Text,
   is_imported_name: Bool = false,  // In a number or a string, that counts as a constant.
+  is_about_zero: Bool = false,     // It's only that a recursive copier may be passed a zero.
 }
 
 pub data Function {

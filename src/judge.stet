@@ -245,7 +245,7 @@ fn judge_source(
     :address(address) | :list(address, _) if heap.is_inside_delegated(address) =>
       found(:unknown, "it points into another function's result")
     :foreign(doubt) if if_assigned != :fresh => doubted(doubt)
-    :unknown(_) | :argument(_) if spot.doubt_about(source) is some(doubt) => doubted(doubt)
+    :unknown(_) | :argument(_) if spot.doubts_about(source) is [doubt, ..] => doubted(doubt)
     :list(address, _)
       if needs_all and leak is none and lacks_length(package, heap, spot, address) =>
         found(:omitted, not_all)

@@ -21,7 +21,9 @@ fn Spot.starts_anew_in(self, call: Delegation) -> Bool {
 
 // The spot as a delegated call's copier sees it. `route` is from the call's result.
 pub fn Spot.in_copier(self, package: Package, call: Delegation, route: Route) -> Spot {
-  doubts = call.scalars.filter_map(((at, source)) => (at, try @doubt_about(source)))
+  passed =
+    call.scalars.flat_map(((at, source)) => @doubts_about(source).map(doubt => (at, copy doubt)))
+  doubts = Set.of(passed).keys()
   constants = call.scalars.filter(each => @is_stand_in(each.1)).map(each => each.0)
   if not @starts_anew_in(call) {
     scalars = @scalars_for(call)
@@ -33,11 +35,11 @@ pub fn Spot.in_copier(self, package: Package, call: Delegation, route: Route) ->
   Spot { ..self, root, route, given: [], scalars: [], doubts, constants }
 }
 
-fn Spot.doubt_about(self, source: Source) -> Doubt? {
+fn Spot.doubts_about(self, source: Source) -> List<Doubt> {
   match source {
-    :unknown(doubt) => doubt
-    :argument(parameter) => (try @doubts.first_where(each => each.0 == parameter)).1
-    else => none
+    :unknown(doubt) => [doubt]
+    :argument(parameter) => @doubts.filter(each => each.0 == parameter).map(each => each.1)
+    else => []
   }
 }
 
@@ -57,7 +59,8 @@ fn Spot.is_filler(self, shape: Shape, source: Source) -> Bool {
   match source {
     :zero(_) | :absent(_) => true
     :foreign(doubt) => doubt.is_imported_name and shape is :scalar
-    else => source.is_index() or @is_stand_in(source) and @doubt_about(source) is none
+    :argument(_) => @doubts_about(source).all(doubt => doubt.is_about_zero)
+    else => source.is_index() or @is_stand_in(source)
   }
 }
 

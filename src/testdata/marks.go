@@ -169,3 +169,46 @@ func (t *Table) WithTheOldLinks() *Table {
 	}
 	return c
 }
+
+type Tree struct {
+	Size  int
+	depth int //snapshot:skip
+	Kids  []*Tree
+}
+
+func (t *Tree) at(depth int) *Tree {
+	c := &Tree{Size: t.Size, depth: depth}
+	for _, kid := range t.Kids {
+		c.Kids = append(c.Kids, kid.at(0))
+	}
+	return c
+}
+
+// want: nothing
+func (t *Tree) ResetByARecursiveHelper() *Tree { return t.at(-1) }
+
+func (t *Tree) sized(size int) *Tree {
+	c := &Tree{Size: size}
+	for _, kid := range t.Kids {
+		c.Kids = append(c.Kids, kid.sized(0))
+	}
+	return c
+}
+
+// want: .Kids[].Size unknown
+func (t *Tree) EmptiedByARecursiveHelper() *Tree { return t.sized(t.Size) }
+
+func (t *Tree) borrowing(depth int) *Tree {
+	c := &Tree{Size: t.Size, depth: depth}
+	for _, kid := range t.Kids {
+		next := 0
+		if t.Size > 1 {
+			next = kid.borrowing(0).Size
+		}
+		c.Kids = append(c.Kids, kid.borrowing(next))
+	}
+	return c
+}
+
+// want: .Kids[].depth unknown
+func (t *Tree) PassedAZeroOrAnother() *Tree { return t.borrowing(0) }
