@@ -97,6 +97,19 @@ expect_totals 'Checked 1 copy method: 0 shared, 1 omitted, 0 unknown.'
 } > large.go
 expect_totals 'Checked 1 copy method: 0 shared, 0 omitted, 400 unknown.'
 
+# 200 layers of types with a marked field in each, and 400 marked lists, of which one is shared.
+{
+  echo 'package p; type T0 struct{ X int }; func (t *T0) Clone() *T0 { return &T0{t.X} }'
+  for i in $(seq 200); do
+    printf '%s\n' "type T$i struct{ A *T$((i - 1)) //snapshot:skip" "B *T$((i - 1)) }"
+    echo "func (t *T$i) Clone() *T$i { return &T$i{t.A.Clone(), t.B.Clone()} }"
+  done
+  echo 'type D struct {'
+  for i in $(seq 400); do echo "F$i []struct{ X int } //snapshot:skip"; done
+  echo '}; func (d *D) Clone() *D { return &D{F200: d.F200} }'
+} > large.go
+expect_totals 'Checked 202 copy methods: 1 shared, 0 omitted, 0 unknown.'
+
 # 100 layers of helpers, which each give imported code a part of what the next one made.
 {
   echo 'package p; import "sort"; type T0 struct{ L []int }; func (t *T0) dup() *T0 { return &T0{} }'

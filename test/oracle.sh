@@ -6,12 +6,12 @@ oracle=$(cd "$(dirname "$0")/oracle" && pwd)
 export GOCACHE="$PWD/cache" GOGC=400
 
 # Takes a generator, the kind of methods that it's to write, how closely the report has to agree,
-# and a seed.
+# and a seed. "marked" may follow.
 try_seed() {
-  mkdir "$2$4"
-  cd "$2$4"
+  mkdir "$2$4${5:-}"
+  cd "$2$4${5:-}"
   cp "$oracle/compare.go" "$oracle/paths.go" .
-  "../$1" "$4" "$2" > subjects.go
+  "../$1" "$4" "$2" "${5:-}" > subjects.go
   code=0
   timeout 100 "$PROGRAM" subjects.go > report || code=$?
   test "$code" = 1 || { echo "expected exit code 1, but got $code"; exit 1; }
@@ -21,7 +21,7 @@ try_seed() {
 }
 
 start() {
-  try_seed "$@" > "$2$4.log" 2>&1 &
+  try_seed "$@" > "$2$4${5:-}.log" 2>&1 &
   running="$running $!"
 }
 
@@ -36,6 +36,9 @@ for seed in ${SEEDS:-1 2}; do
   start scramble gathered safe "$seed"
   start scramble mapped safe "$seed"
   start scramble recursive safe "$seed"
+  start idioms exact exact "$seed" marked
+  start scramble tangled safe "$seed" marked
+  start scramble recursive safe "$seed" marked
   for job in $running; do wait "$job" || failed=1; done
 done
 

@@ -145,6 +145,11 @@ const (
 	reshaped  = "reshaped"  // Its length, keys or type differ, or just one of the two is nil.
 )
 
+// A marked field may lack anything, but it may not have the original's memory or another field's numbers.
+func (real fault) isExcused() bool {
+	return real.at.isMarked && (real.kind == lost || real.kind == reshaped)
+}
+
 func findSharing(original, copied reflect.Value, start *path, faults map[fault]bool) {
 	owned := map[uintptr]bool{}
 	visitAll(original, start, func(v reflect.Value, _ *path) bool {
@@ -406,7 +411,7 @@ func observe(start *path, findings []*finding) []fault {
 			}
 		}
 	}
-	seen := func() []fault { return slices.Collect(maps.Keys(faults)) }
+	seen := func() []fault { return slices.DeleteFunc(slices.Collect(maps.Keys(faults)), fault.isExcused) }
 
 	for range samples[mode] {
 		call(nil)

@@ -3,7 +3,7 @@
 // Prints a package of random types, whose Clone methods are written in the usual ways, with a slip
 // here and there. The first argument is the seed. If the second is "placed", the types have many
 // fields that look alike, and each slip takes one for another. If it's "standard", the methods lock,
-// and often use the standard copiers.
+// and often use the standard copiers. With a third, "marked", some fields are marked.
 package main
 
 import (
@@ -248,8 +248,12 @@ func main() {
 		for member := range typesInFamily {
 			name := fmt.Sprintf("T%d_%d", family, member)
 			fields, body := "", copyingFields("c", "d", name, nil)
-			for _, field := range fieldsOf[name] {
-				fields += field.name + " " + field.shape.name + "; "
+			for at, field := range fieldsOf[name] {
+				end := "; "
+				if at > 0 && slices.Contains(os.Args, "marked") && random.Intn(2) == 0 {
+					end = " `marked` //snapshot:skip\n"
+				}
+				fields += field.name + " " + field.shape.name + end
 			}
 			start := []string{"c := *d", "var c " + name}[random.Intn(2)]
 			if imports {

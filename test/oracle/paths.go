@@ -22,6 +22,8 @@ type path struct {
 	// The declared fields on the way, without the earlier ones that can lead back to their own struct.
 	// The paths that have the same ones share a line of the report.
 	declared string
+
+	isMarked bool // It's at or inside a marked field, which the generators also give a tag.
 }
 
 func subjectPath(t reflect.Type) *path {
@@ -36,7 +38,7 @@ func (p *path) parts() []*path {
 		return p.inner
 	}
 	add := func(step string, t reflect.Type) *path {
-		next := &path{outer: p, t: t, text: p.text + step, step: step, field: p.field, declared: p.declared}
+		next := &path{outer: p, t: t, text: p.text + step, step: step, field: p.field, declared: p.declared, isMarked: p.isMarked}
 		p.inner = append(p.inner, next)
 		return next
 	}
@@ -44,6 +46,7 @@ func (p *path) parts() []*path {
 		switch p.t.Kind() {
 		case reflect.Struct:
 			next := add("."+p.t.Field(i).Name, t)
+			next.isMarked = p.isMarked || p.t.Field(i).Tag == "marked"
 			if owner := p.field.outer; owner != nil && mayHold(p.field.t, owner.t) {
 				next.declared = p.declared[:strings.LastIndex(p.declared, " ")]
 			}

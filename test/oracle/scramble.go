@@ -4,7 +4,7 @@
 // aliases, reslices, branches and early exits. The first argument is the seed. If the second is
 // "recursive", they're trees' copiers, which call each other and take one another's results apart. If
 // it's "gathered", they only build one list, so that a slip isn't hidden by other faults, and if it's
-// "mapped", one map.
+// "mapped", one map. With a third, "marked", every field but K is marked.
 package main
 
 import (
@@ -12,6 +12,7 @@ import (
 	"math/rand"
 	"os"
 	"regexp"
+	"slices"
 	"strconv"
 	"strings"
 )
@@ -197,6 +198,11 @@ func main() {
 	random = rand.New(rand.NewSource(int64(seed)))
 	fmt.Println("package main", helpers)
 	template := map[string]string{"tangled": subject, "gathered": gatherer, "mapped": mapper, "recursive": tree}[os.Args[2]]
+	if slices.Contains(os.Args, "marked") {
+		const mark = " `marked` //snapshot:skip\n"
+		fields := regexp.MustCompile(`struct { K int; (.*) }`).FindStringSubmatch(template)[1]
+		template = strings.Replace(template, fields, strings.ReplaceAll(fields, "; ", mark)+mark, 1)
+	}
 	var subjects []string
 	for number := range methods {
 		name := fmt.Sprint("T", number)
