@@ -227,7 +227,7 @@ fn Classifier.split(edit self, visit: Visit, edit entries: Entries) -> (List<Vis
   claim every source in visit.value.sources {
     if (old self).is_own_object(visit, source) {
       result.1.sources.has(source)
-        or (old entries).has_met(visit.entrance(source))
+        or (old entries).has_met(visit, source)
         or any link in result.0 { link.value.sources.has(source) }
     }
   }

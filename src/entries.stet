@@ -22,37 +22,41 @@ data Entrance {
   is_frozen: Bool,
   is_marked: Bool,
   is_shallow: Bool,
-  field: Declared?,  // Only a call has this, since its result decides the field's own verdict.
+
+  // A call has this, since its result decides the field's own verdict. So has all that's marked,
+  // where a nil that comes with a helper's misplaced result isn't there to fault the field.
+  field: Declared?,
 }
 
-fn Visit.entrance(self, take source: Source) -> Entrance {
+fn Visit.entrance(self, take source: Source, is_marked: Bool) -> Entrance {
   Entrance {
     copier: @context.copier,
     type_id: @spot.type_id,
     is_frozen: @spot.is_frozen,
-    is_marked: @spot.is_marked,
+    is_marked,
     is_shallow: @is_shallow,
-    field: if source is :delegated(_, _) { @declared } else { none },
+    field: if source is :delegated(_, _) or is_marked { @declared } else { none },
     source,
   }
 }
 
 // What's been judged outside a marked field has been judged well enough for the inside of one.
-fn Entries.has_met(self, key: Entrance) -> Bool {
-  @places.has(key) or @places.has(Entrance { ..key, is_marked: false })
+fn Entries.has_met(self, visit: Visit, source: Source) -> Bool {
+  @places.has(visit.entrance(source, visit.spot.is_marked))
+    or @places.has(visit.entrance(source, false))
 }
 
 // An object can be the right one for only one place, so it's looked into again at another. Two for
 // each declared field are enough to find one that's wrong.
 fn Entries.admit(edit self, visit: Visit, source: Source) -> Bool {
   // Nothing is passed over the first time that it's met.
-  claim result or is_reference(source) and (old self).has_met(visit.entrance(source))
+  claim result or is_reference(source) and (old self).has_met(visit, source)
   claim @used() >= (old self).used() + if result and is_reference(source) { 1 } else { 0 }
   claim every key, _ in @places { (old @places).has(key) or key.source == source }
 
   if object_of(source) is none and source is not :delegated(_, _) { return true }
-  key = visit.entrance(source)
-  is_first = not @has_met(key)
+  key = visit.entrance(source, visit.spot.is_marked)
+  is_first = not @has_met(visit, source)
   edit places = @places.get_or_insert(key, Map())
   if visit.spot.matching == :by_name { return is_first }
 
@@ -66,7 +70,7 @@ fn Entries.admit(edit self, visit: Visit, source: Source) -> Bool {
 fn Entries.admitted(edit self, visit: Visit, sources: Set<Source>) -> Set<Source> {
   claim every source in result { sources.has(source) }
   claim every source in sources {
-    result.has(source) or is_reference(source) and (old self).has_met(visit.entrance(source))
+    result.has(source) or is_reference(source) and (old self).has_met(visit, source)
   }
 
   claim @used() >= (old self).used()
@@ -77,9 +81,7 @@ fn Entries.admitted(edit self, visit: Visit, sources: Set<Source>) -> Set<Source
     invariant every each in kept { sources.has(each) }
     invariant every key, _ in @places { (old @places).has(key) or not _rest.has(key.source) }
     invariant every each in sources {
-      _rest.has(each)
-        or kept.has(each)
-        or is_reference(each) and (old self).has_met(visit.entrance(each))
+      _rest.has(each) or kept.has(each) or is_reference(each) and (old self).has_met(visit, each)
     }
 
     invariant @used() >= (old self).used()

@@ -212,3 +212,13 @@ func (t *Tree) borrowing(depth int) *Tree {
 
 // want: .Kids[].depth unknown
 func (t *Tree) PassedAZeroOrAnother() *Tree { return t.borrowing(0) }
+
+type Pair struct {
+	Size        int
+	left, right *Pair //snapshot:skip
+}
+
+func (p *Pair) skipping() *Pair { return p.left.BothMisplaced() }
+
+// want: .left unknown, .right unknown
+func (p *Pair) BothMisplaced() *Pair { return &Pair{p.Size, p.left.skipping(), p.right.skipping()} }
