@@ -37,6 +37,7 @@ pub fn Classifier.classify(edit self, method: FunctionId, owner: Str) -> List<Fi
 
 fn Classifier.first_visit(edit self, method: FunctionId, owner: Str) -> Visit {
   claim result.spot.matching == :exactly and not result.spot.is_frozen and not result.is_shallow
+  claim not result.spot.is_marked
 
   context = Context { copier: Copier { function: method } }
   spot = Spot { type_id: @package.functions[method].results[0].type_id, root: owner }
@@ -122,6 +123,7 @@ spec fn is_same_visit(one: Visit, other: Visit) -> Bool {
   one.spot.type_id == other.spot.type_id
     and one.spot.route == other.spot.route
     and one.spot.is_frozen == other.spot.is_frozen
+    and one.spot.is_marked == other.spot.is_marked
     and one.is_shallow == other.is_shallow
     and identical(one.value, other.value)
 }
@@ -267,6 +269,8 @@ fn Classifier.is_judged_whole(self, visit: Visit) -> Bool {
 }
 
 fn Classifier.judged_sources(self, visit: Visit) -> List<Source> {
+  claim every source in result { visit.value.sources.has(source) }
+
   is_judged = @is_judged_whole(visit) and not sharing.is_hollow(@package, visit.spot.type_id)
   visit.value.sources.keys().filter(source => match source {
     :absent(_) => true
@@ -290,6 +294,12 @@ fn Classifier.own_finding(self, edit visit: Visit, edit slips: Slips) -> Finding
         given.value,
         given.value.sources.keys(),
       ).verdict
+  }
+
+  // A marked field of any type is fresh if it's left out or reset to a constant.
+  claim if given.spot.is_marked
+      and every source in given.value.sources { judge.is_reset(@package, given.spot, source) } {
+    result.verdict == :fresh
   }
 
   // The matching is loosened only by a fault.

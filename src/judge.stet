@@ -53,10 +53,39 @@ spec fn may_be_partial(source: Source) -> Bool {
   }
 }
 
+spec fn may_fill_field(package: Package, spot: Spot, source: Source) -> Bool {
+  match source {
+    :number(_) | :constant | :function(_) => false
+    :foreign(doubt) =>
+      not doubt.is_imported_name or package.types[spot.type_id].shape is not :scalar
+    :argument(at) => not spot.constants.has(at)
+    :truth(bools) => any route in bools { not is_wrong_place(spot, spot.given + route) }
+    else => true
+  }
+}
+
+spec fn may_fill_item(spot: Spot, source: Source) -> Bool {
+  match source {
+    :number(_) | :constant | :position(_, _) | :index => false
+    :truth(bools) => any route in bools { not is_wrong_place(spot, spot.given + route) }
+    else => true
+  }
+}
+
+// It's nothing, or a constant.
+pub spec fn is_reset(package: Package, spot: Spot, source: Source) -> Bool {
+  match source {
+    :zero(_) | :absent(_) | :number(_) | :truth(_) | :constant | :function(_) => true
+    :foreign(doubt) => doubt.is_imported_name and package.types[spot.type_id].shape is :scalar
+    else => false
+  }
+}
+
 // Returns the worst of the verdicts on `sources`, which are all or some of the value's.
 pub fn judge(package: Package, heap: Heap, spot: Spot, value: Value, sources: [Source]) -> Finding {
   spec may_be_shared = spot.is_frozen or verdict_if_assigned(package, spot.type_id) == :fresh
   spec is_shared_or_unknown = result.verdict is :shared | :unknown
+  spec is_fresh_unmarked = result.verdict == :fresh and not spot.is_marked
 
   // Whatever else happens on other paths, a slice, a map or a pointer that's the original's own on
   // one of them is shared.
@@ -81,7 +110,11 @@ pub fn judge(package: Package, heap: Heap, spot: Spot, value: Value, sources: [S
   claim every source in sources {
     match source {
       :unknown(_) => is_shared_or_unknown
-      :argument(at) => if spot.doubts.any(each => each.0 == at) { is_shared_or_unknown }
+      :argument(at) => every each in spot.doubts {
+        if each.0 == at {
+          is_shared_or_unknown or spot.is_marked and each.1.is_about_zero
+        }
+      }
       :foreign(_) => may_be_shared or is_shared_or_unknown
       :delegated(call, route) => if heap.spoiled.has(call.site) or route.has(:somewhere) {
         is_shared_or_unknown
@@ -94,13 +127,16 @@ pub fn judge(package: Package, heap: Heap, spot: Spot, value: Value, sources: [S
   }
 
   // Nothing imported is taken on trust. Whatever a value of an opaque type is made from, it's only
-  // fresh if it's empty, only added, or left for the visit to the copier that made it.
+  // fresh if it's empty, only added, or left for the visit to the copier that made it. In a marked
+  // field, it may also be a constant, an index or a number that a copier is passed.
   claim if not spot.is_frozen
       and package.types[spot.type_id].shape is :opaque
       and not package.types[spot.type_id].is_immutable
       and result.verdict == :fresh {
     every source in sources {
       source is :zero(_) | :absent(_) | :extra(_) | :delegated(_, _)
+        or spot.is_marked
+          and (is_reset(package, spot, source) or source is :position(_, _) | :index | :argument(_))
     }
   }
 
@@ -131,39 +167,32 @@ pub fn judge(package: Package, heap: Heap, spot: Spot, value: Value, sources: [S
     if is_from_elsewhere(spot, source) { result.verdict != :fresh }
   }
 
-  // Nor if it may be only some of a container's items.
+  // A marked field that's left out or reset to a constant is fresh. Whatever it has, it's only
+  // omitted if that's from another place.
+  claim if spot.is_marked and every source in sources { is_reset(package, spot, source) } {
+    result.verdict == :fresh
+  }
+
+  claim if spot.is_marked and result.verdict == :omitted { misplaced(spot, sources) is not none }
+
+  // An unmarked value isn't fresh if it may be only some of a container's items.
   claim every source in sources {
-    if may_be_partial(source) { result.verdict != :fresh }
+    if may_be_partial(source) and not spot.is_marked { result.verdict != :fresh }
   }
 
   // Nor if it's a field that may have a constant, unless that's true, and so is the original's.
-  claim if result.verdict == :fresh and routes.place_of(spot.route) is [.., :field(_)] {
-    every source in sources {
-      match source {
-        :number(_) | :constant | :function(_) => false
-        :foreign(doubt) =>
-          not doubt.is_imported_name or package.types[spot.type_id].shape is not :scalar
-        :argument(at) => not spot.constants.has(at)
-        :truth(bools) => any route in bools { not is_wrong_place(spot, spot.given + route) }
-        else => true
-      }
-    }
+  claim if is_fresh_unmarked and routes.place_of(spot.route) is [.., :field(_)] {
+    every source in sources { may_fill_field(package, spot, source) }
   }
 
   // Nor if it's an item or a key that may be a constant or an index, unless that was only added.
-  claim if result.verdict == :fresh and routes.place_of(spot.route) is [.., :item(_) | :key(_)] {
-    every source in sources {
-      match source {
-        :number(_) | :constant | :position(_, _) | :index => false
-        :truth(bools) => any route in bools { not is_wrong_place(spot, spot.given + route) }
-        else => true
-      }
-    }
+  claim if is_fresh_unmarked and routes.place_of(spot.route) is [.., :item(_) | :key(_)] {
+    every source in sources { may_fill_item(spot, source) }
   }
 
   // Nor if it may be left empty, unless a test of the original showed that there's nothing to copy.
   claim every source in sources {
-    if source is :zero(known) | :absent(known) and result.verdict == :fresh {
+    if source is :zero(known) | :absent(known) and is_fresh_unmarked {
       any fact in known { may_excuse(heap, spot, value, fact) }
     }
   }
@@ -172,7 +201,12 @@ pub fn judge(package: Package, heap: Heap, spot: Spot, value: Value, sources: [S
   var worst = misplaced(spot, sources) else found(:fresh)
   for at, source in sources {
     invariant if worst.verdict == :fresh {
-      misplaced(spot, sources) is none and not sources[..at].any(done => may_be_partial(done))
+      misplaced(spot, sources) is none
+        and (spot.is_marked or not sources[..at].any(done => may_be_partial(done)))
+    }
+
+    invariant if worst.verdict == :fresh and not spot.is_marked {
+      every done in sources[..at] { may_fill(package, spot, done) }
     }
 
     finding = judge_source(package, heap, spot, value, if_assigned, source, sources)
@@ -180,6 +214,14 @@ pub fn judge(package: Package, heap: Heap, spot: Spot, value: Value, sources: [S
   }
 
   worst
+}
+
+spec fn may_fill(package: Package, spot: Spot, source: Source) -> Bool {
+  match routes.place_of(spot.route) {
+    [.., :field(_)] => may_fill_field(package, spot, source)
+    [.., :item(_) | :key(_)] => may_fill_item(spot, source)
+    else => true
+  }
 }
 
 fn judge_source(
@@ -191,10 +233,17 @@ fn judge_source(
   source: Source,
   all: [Source],
 ) -> Finding {
-  claim if may_be_partial(source) and misplaced(spot, all) is none { result.verdict != :fresh }
-  claim if source is :zero(known) | :absent(known) and result.verdict == :fresh {
+  claim if may_be_partial(source) and not spot.is_marked and misplaced(spot, all) is none {
+    result.verdict != :fresh
+  }
+
+  claim if source is :zero(known) | :absent(known)
+      and result.verdict == :fresh
+      and not spot.is_marked {
     any fact in known { may_excuse(heap, spot, value, fact) }
   }
+
+  claim if result.verdict == :fresh and not spot.is_marked { may_fill(package, spot, source) }
 
   name = package.types[spot.type_id].name
   shape = package.types[spot.type_id].shape

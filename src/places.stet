@@ -57,10 +57,10 @@ fn Spot.is_stand_in(self, source: Source) -> Bool {
 // does.
 fn Spot.is_filler(self, shape: Shape, source: Source) -> Bool {
   match source {
-    :zero(_) | :absent(_) => true
+    :zero(_) | :absent(_) | :function(_) => true
     :foreign(doubt) => doubt.is_imported_name and shape is :scalar
     :argument(_) => @doubts_about(source).all(doubt => doubt.is_about_zero)
-    else => source.is_index() or @is_stand_in(source)
+    else => source.is_constant() or source.is_index()
   }
 }
 

@@ -43,6 +43,7 @@ spec fn is_same_place(visit: Visit, next: Visit) -> Bool {
     and next.within == visit.within
     and next.spot.type_id == visit.spot.type_id
     and next.spot.is_frozen == visit.spot.is_frozen
+    and next.spot.is_marked == visit.spot.is_marked
 }
 
 // Whether `next` is one step inside the visit, by its route and by the path that's reported.
@@ -74,6 +75,13 @@ fn Classifier.inner_visits(self, visit: Visit, value: Value) -> List<Visit> {
   // Sharing is excused exactly inside an unchanging type.
   claim every next in result {
     next.spot.is_frozen == (visit.spot.is_frozen or @package.types[visit.spot.type_id].is_immutable)
+  }
+
+  // A mark covers its own field and what's inside that, and no other.
+  claim every at, next in result {
+    next.spot.is_marked
+      == (visit.spot.is_marked
+        or @package.types[visit.spot.type_id].shape is :record(fields) and fields[at].is_marked)
   }
 
   // The matching changes only on the way into a chain that a loop has linked.
@@ -111,6 +119,10 @@ fn parts_of(package: Package, heap: Heap, outer: TypeId, value: Value) -> List<I
     result.size == fields.size and every at, field in fields {
       is_part(result[at], :field(field.name), field.type_id, value.part(:field(field.name)))
     }
+  }
+
+  claim every at, part in result {
+    part.is_marked == (shape is :record(fields) and fields[at].is_marked)
   }
 
   claim if shape is :pointer(target) {
@@ -178,6 +190,7 @@ fn Visit.after(self, part: InnerPart, inside: Spot) -> Visit {
   claim if inside.route == @spot.route { is_after(self, part.step, result) }
   claim result.spot.type_id == part.type_id and identical(result.value, part.value)
   claim result.spot.is_frozen == inside.is_frozen and result.spot.matching == inside.matching
+  claim result.spot.is_marked == (inside.is_marked or part.is_marked)
 
   InnerPart { step, type_id, value, is_marked } = part
   spot = Spot { ..inside, type_id, is_marked: inside.is_marked or is_marked }

@@ -222,3 +222,18 @@ func (p *Pair) skipping() *Pair { return p.left.BothMisplaced() }
 
 // want: .left unknown, .right unknown
 func (p *Pair) BothMisplaced() *Pair { return &Pair{p.Size, p.left.skipping(), p.right.skipping()} }
+
+type Folds struct {
+	open []bool //snapshot:skip
+}
+
+// want: nothing
+func (f Folds) WithSomeThatAreTrue() (c Folds) {
+	for _, isOpen := range f.open {
+		if isOpen {
+			c.open = append(c.open, true)
+			break
+		}
+	}
+	return c
+}
