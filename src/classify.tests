@@ -858,3 +858,18 @@ test "only a struct may be left out for its marks, and a list of them keeps its 
 
   expect faults.map(as_listed).join(", ") == fault
 }
+
+test "a zone from an imported name passes, and a closure that captures the copy hides all of it" {
+  (statement, faults) = each(
+    ("c.Zone = time.UTC", ""),
+    (`sort.Slice(c.Tags, func(i, j int) bool { return c.Tags[i] < c.Tags[j] })`, "unknown"),
+  )
+
+  found = faults_of("""
+    import ("slices"; "sort"; "time")
+    type Doc struct\{ Tags []string; Zone *time.Location }
+    func (d *Doc) Clone() *Doc \{ c := &Doc\{slices.Clone(d.Tags), d.Zone}; {statement}; return c }
+    """)
+
+  expect found.map(as_listed).join(", ") == faults
+}
