@@ -270,6 +270,7 @@ fn Classifier.is_judged_whole(self, visit: Visit) -> Bool {
 
 fn Classifier.judged_sources(self, visit: Visit) -> List<Source> {
   claim every source in result { visit.value.sources.has(source) }
+  claim if not @is_composite(visit) { identical(result, visit.value.sources.keys()) }
 
   is_judged = @is_judged_whole(visit) and not sharing.is_hollow(@package, visit.spot.type_id)
   visit.value.sources.keys().filter(source => match source {
