@@ -90,7 +90,8 @@
   string or an unchanging value from code that isn't followed.
 - Items' positions aren't checked.
 - What a copy method is passed counts as coming from code that isn't followed, so a slice, a map or a
-  pointer is unknown. A field is unknown if a recursive helper fills it from an argument that may be zero.
+  pointer is unknown. An unmarked field is unknown if a recursive helper fills it from an argument that
+  may be zero.
 - A copy is unknown if it's an interface that holds neither the original's type nor a pointer to that.
 - A field that's filled from another beside it, even as a fallback when the original's is empty, is
   omitted, and the reason gives that field's name. For a container's items, it's unknown.

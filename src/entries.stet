@@ -23,19 +23,20 @@ data Entrance {
   is_marked: Bool,
   is_shallow: Bool,
 
-  // A call has this, since its result decides the field's own verdict. So has all that's marked,
-  // where a nil that comes with a helper's misplaced result isn't there to fault the field.
+  // A call has this, since its result decides the field's own verdict. So has a pointer that a call
+  // returns to a marked field. It may be a misplaced call's, whose nil would fault any other field.
   field: Declared?,
 }
 
 fn Visit.entrance(self, take source: Source, is_marked: Bool) -> Entrance {
+  is_returned = source is :address(_) and not @calls.is_empty()
   Entrance {
     copier: @context.copier,
     type_id: @spot.type_id,
     is_frozen: @spot.is_frozen,
     is_marked,
     is_shallow: @is_shallow,
-    field: if source is :delegated(_, _) or is_marked { @declared } else { none },
+    field: if source is :delegated(_, _) or is_marked and is_returned { @declared } else { none },
     source,
   }
 }

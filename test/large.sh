@@ -42,6 +42,10 @@ expect_totals 'Checked 201 copy methods: 0 shared, 0 omitted, 0 unknown.'
 } > large.go
 expect_totals 'Checked 100 copy methods: 10000 shared, 0 omitted, 0 unknown.'
 
+# The same, with the children marked.
+sed -i 's|Children \[\]Node;|Children []Node //snapshot:skip\n|' large.go
+expect_totals 'Checked 100 copy methods: 10000 shared, 0 omitted, 0 unknown.'
+
 # 100 nodes that each have the one before on both sides, so that the first is at 2^100 places.
 {
   echo 'package p; type N struct{ X int; A, B *N }; func (n *N) Clone() *N { n0 := n.A.Clone()'
