@@ -915,3 +915,36 @@ test "--all lists only the faults below a marked field, however it's reached" wi
     "--all",
   )
 }
+
+test "a pointer in an interface is shared, however its method spells an imported type"
+    with scenarios {
+  code = """
+    import (
+      "io/fs"
+      "os"
+    )
+
+    type Part interface\{ mode() fs.FileMode }
+
+    type Link string
+
+    type File struct\{ Data []byte }
+
+    func (Link) mode() fs.FileMode  \{ return os.ModeSymlink }
+    func (*File) mode() os.FileMode \{ return 0 }
+
+    type Doc struct\{ Cover Part }
+
+    func New() *Doc \{ return &Doc\{&File\{}} }
+
+    func (d *Doc) Clone() *Doc \{
+      c := *d
+      return &c
+    }
+    """
+
+  expect_report(code, 1, [
+    "doc.go:20: Doc.Clone: Doc.Cover is shared: the copy has the original's Part",
+    one_shared,
+  ])
+}
