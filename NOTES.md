@@ -115,7 +115,9 @@
 - An interface with methods is taken to hold only this package's types, and may be shared if they all
   may. It's taken not to hold a pointer that only the package's callers make. A shared `any`, function
   or type parameter is unknown.
-- But an interface may hold anything if its methods are all exported and any code in the package puts an
+- A type that fits an interface only by README.md's rule on imported names counts as any other that
+  fits. That rule takes every imported name, even `time.Duration`, to be perhaps any type or length.
+- An interface may hold anything if its methods are all exported and any code in the package puts an
   imported value in it, or if a type may get its methods from an imported one that it embeds.
 - Imported code isn't read. In a package with imports, a function that has a mistake isn't followed.
   Files of two packages, a method of no declared type and generics that grow without end are still refused.

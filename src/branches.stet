@@ -69,7 +69,7 @@ fn Follower.split(edit self, condition: Condition) -> State {
       replace(edit @state, if_positive)
     }
     :holds(operand, type_id) => {
-      (may_hold, may_not) = heap.may_hold(@value(operand), type_id)
+      (may_hold, may_not) = heap.may_hold(@tested_for(type_id, operand), type_id)
       otherwise = State { ..@state, is_reached: @state.is_reached and may_not }
       if not may_hold { @state.is_reached = false }
       otherwise
@@ -84,6 +84,12 @@ fn Follower.split(edit self, condition: Condition) -> State {
       if_false
     }
   }
+}
+
+// Evaluates an interface that's about to be asked for a value of this type.
+fn Follower.tested_for(edit self, type_id: TypeId, operand: Expr) -> Value {
+  value = @value(operand)
+  heap.respelled(value, type_id, @package.types[type_id].spellings)
 }
 
 fn Follower.split_at_zero(edit self, value: Value) -> State {

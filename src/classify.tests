@@ -935,11 +935,16 @@ test "a type that fits by another spelling is followed into the interface and ou
     `switch f := d.Cover.(type) { case *File: d.Cover = &File{f.Data}; default: d.Cover = f }`,
     `d.Cover = &File{d.Cover.(*File).Data}`,
     `d.Cover = Part(&File{d.Cover.(*File).Data})`,
-    `d.Cover = twin(d.Cover.(*File))`,
   )
 
   expect faults_with_parts(wanted, given, "(d Doc) Clone() Doc \{ {body}; return d }")
     == ".Cover.(*File).Data shared"
+}
+
+test "a generic call is unknown if its argument only meets the constraint by another spelling" {
+  (wanted, given, _) = each(spellings[..2])
+  clone = `(d Doc) Clone() Doc { return Doc{twin(d.Cover.(*File))} }`
+  expect faults_with_parts(wanted, given, clone) == ".Cover unknown"
 }
 
 test "a copier is checked if its type fits its result by another spelling" {

@@ -280,7 +280,7 @@ fn Follower.value(edit self, expr: Expr) -> Value {
       Value.of(:boxed(type_id, @allocate(site, Object { content })))
     }
     :unbox(operand, type_id, or_zero) => {
-      boxed = @value(operand)
+      boxed = @tested_for(type_id, operand)
       @state.heap.unbox(boxed, type_id, @package.types[type_id].name, or_zero)
     }
     :function(id) => Value.of(:function(id))

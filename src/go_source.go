@@ -81,7 +81,7 @@ func (d *describer) position(at token.Pos) Position {
 
 func (d *describer) addMethod(method *types.Func) {
 	described := Method{Owner: checked.Owner(method).Obj().Name(), Name: method.Name(), Position: d.position(method.Pos())}
-	if checked.ReturnsOwnType(method) {
+	if d.source.ReturnsOwnType(method) {
 		described.Function = _ptr(d.declaredMethod(method))
 	}
 	d.out.Methods = append(d.out.Methods, described)
@@ -178,6 +178,9 @@ func (d *describer) describeInterfaces() {
 	for id := 0; id < len(d.described); id++ { // Describing the implementers may add more.
 		t := d.described[id]
 		if !checked.IsInterface(t) {
+			d.out.Types[id].Spellings = slices.DeleteFunc(slices.Clone(boxed), func(other Int) bool {
+				return other == id || !d.source.MayBeSame(t, d.described[other])
+			})
 			continue
 		}
 		implementers, isOpen := d.source.Implementers(t)
@@ -186,7 +189,7 @@ func (d *describer) describeInterfaces() {
 			holds.Implementers = append(holds.Implementers, d.typeID(each))
 		}
 		for _, each := range boxed {
-			if types.AssignableTo(d.described[each], t) || isOpen && d.source.HasUnreadMethods(d.described[each]) {
+			if d.source.MayHold(t, d.described[each]) || isOpen && d.source.HasUnreadMethods(d.described[each]) {
 				holds.Boxed = append(holds.Boxed, each)
 			}
 		}

@@ -28,6 +28,8 @@ pub data Type {
   is_immutable: Bool,
   // It holds nothing of the document, so its shape is a record with no fields.
   is_lock: Bool = false,
+  // the other types that are put in interfaces, and that may be this one by another spelling
+  spellings: List<TypeId> = [],
 }
 
 pub type Shape =

@@ -19,3 +19,14 @@ pub fn may_hold(value: Value, type_id: TypeId) -> (Bool, Bool) {
   is_sure = value.sources.all(source => source is :boxed(held, _) and held == type_id)
   (not is_ruled_out, not is_sure)
 }
+
+// What was put in an interface by one of the `spellings` may be taken out as this type.
+pub fn respelled(take value: Value, type_id: TypeId, spellings: [TypeId]) -> Value {
+  for source in value.sources.keys() {
+    if source is :boxed(held, address) and spellings.has(held) {
+      value.sources.add(:boxed(type_id, address))
+    }
+  }
+
+  value
+}

@@ -194,14 +194,14 @@ func WithoutPointer(t types.Type) types.Type {
 
 // ReturnsOwnType says whether a method's one result is its owner, a pointer to that, or an
 // interface that it implements.
-func ReturnsOwnType(method *types.Func) bool {
+func (p *Package) ReturnsOwnType(method *types.Func) bool {
 	results := method.Signature().Results()
 	if results.Len() != 1 {
 		return false
 	}
 	result, owner := results.At(0).Type(), Owner(method)
 	if IsInterface(result) {
-		return types.AssignableTo(types.NewPointer(owner), result)
+		return p.MayHold(result, types.NewPointer(owner))
 	}
 	return types.Identical(WithoutPointer(result), owner)
 }

@@ -24,12 +24,12 @@ func (p *Package) Implementers(t types.Type) (implementers []types.Type, isOpen 
 		pointer := types.NewPointer(each)
 		if named, isNamed := each.(*types.Named); isNamed && named.TypeParams().Len() > 0 {
 			isOpen = isOpen || p.hasMethodNames(pointer, wanted)
-		} else if implements(each, wanted) {
+		} else if p.fits(each, wanted) {
 			implementers = append(implementers, each)
 			if p.pointedTo[p.Name(each)] {
 				implementers = append(implementers, pointer)
 			}
-		} else if implements(pointer, wanted) {
+		} else if p.fits(pointer, wanted) {
 			implementers = append(implementers, pointer)
 		} else {
 			isOpen = isOpen || p.mayInherit(each, wanted)
@@ -91,7 +91,7 @@ func (p *Package) findImportedHoldings(trees []*ast.File) {
 		case isToInterface && types.IsInterface(from):
 			onward[interfaceKey(from)] = append(onward[interfaceKey(from)], to)
 		case isToInterface && (MayBeInterface(source) || isImported(source)),
-			isToInterface && from != types.Typ[types.UntypedNil] && !implements(from, target):
+			isToInterface && from != types.Typ[types.UntypedNil] && !p.fits(from, target):
 			reached = append(reached, to)
 		case IsOpaque(to) && types.IsInterface(source) && !types.IsInterface(from):
 			reached = append(reached, source)
@@ -119,12 +119,6 @@ func (p *Package) findImportedHoldings(trees []*ast.File) {
 			reached = append(reached, onward[key]...)
 		}
 	}
-}
-
-// types.Implements would say that a pointer to an opaque type implements anything.
-func implements(t types.Type, wanted *types.Interface) bool {
-	missing, _ := types.MissingMethod(t, wanted, true)
-	return missing == nil
 }
 
 func (p *Package) hasMethodNames(t types.Type, wanted *types.Interface) bool {

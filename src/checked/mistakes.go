@@ -41,7 +41,8 @@ func (p *Package) noteMistakes(trees []*ast.File, complaints []types.Error) (ref
 // excuse marks the places where go/types may complain of right code, for lack of what's imported.
 func (p *Package) excuse(tree *ast.File, excused map[token.Pos]bool) {
 	p.eachFlow(tree, nil, func(value ast.Expr, from, to types.Type) {
-		if p.isVague(to) || types.IsInterface(to) && p.UnreadParts(from) != nil {
+		if p.isVague(to) || types.IsInterface(to) && p.UnreadParts(from) != nil ||
+			p.fitsBySpelling(from, to) || p.fitsBySpelling(to, from) {
 			excused[value.Pos()] = true
 		}
 	})
@@ -64,6 +65,12 @@ func (p *Package) excuse(tree *ast.File, excused map[token.Pos]bool) {
 		case *ast.SelectorExpr:
 			if p.UnreadParts(p.TypeOf(e.X)) != nil {
 				excused[e.Sel.Pos()] = true
+			}
+		case *ast.TypeSwitchStmt:
+			for _, t := range cases(e.Body) {
+				if p.fitsBySpelling(p.TypeOf(t), p.TypeOf(Subject(e))) {
+					excused[t.Pos()] = true
+				}
 			}
 		}
 	}
