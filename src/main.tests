@@ -948,3 +948,30 @@ test "a pointer in an interface is shared, however its method spells an imported
     one_shared,
   ])
 }
+
+const edit_command = """
+  package main
+  import "time"
+  type Meta struct\{ Saved time.Time }
+  type Doc struct\{ Meta Meta }
+  func (d Doc) Clone() Doc \{ return d }
+  """
+
+const sheet_command = """
+  package main
+  type Meta struct\{ Tags []string }
+  type Sheet struct\{ Meta Meta }
+  func (s Sheet) Clone() Sheet \{ return s }
+  """
+
+test "two packages of one name aren't checked as one" with scenarios {
+  (sheet_file, paths, word) =
+    each(("sheet/a.go", "edit sheet", "folder"), ("edit/b.go", "edit", "Meta"))
+
+  with_tool(() => {
+    write_file("edit/a.go", edit_command)
+    write_file(sheet_file, sheet_command)
+    ran = run_command(paths)
+    expect ran.exit_code == 2 and ran.stdout == "" and ran.stderr.contains(word)
+  })
+}
