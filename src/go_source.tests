@@ -80,6 +80,29 @@ test "files of two packages are refused, even with imports" {
   }
 }
 
+fn refusal(first: Str, second: Str) -> List<Text> {
+  _ = GoSource.load([file("a.go", first), file("b.go", second)], []) catch e { return e.messages }
+  []
+}
+
+test "a name that's declared twice is refused in the same way, with imports or without" {
+  (first, second, is_refused) = each(
+    ("type X int", "type X []int", true),
+    ("type X = int", "var Y, X int", true),
+    ("const X = 1", `func X() {}`, true),
+    (`func X() {}; func X() {}`, "", true),
+    (`type T int; func (T) X() {}`, `func (*T) X() {}`, true),
+    (`type T int; func (T) X() {}`, `type U int; func (U) X() {}; func X() {}`, false),
+    (`func init() {}; var _ int`, `func init() {}; func _() {}`, false),
+  )
+
+  messages = ["", `import _ "time"`].map(imports => {
+    refusal("package p; {imports}\n{first}", "package p; {second}")
+  })
+
+  expect messages[1] == messages[0] and messages[0].is_empty() != is_refused
+}
+
 test "build constraints leave out a folder's files, but not one that's named" {
   text = "//go:build ignore\n\npackage doc"
   expect GoSource.load([file("doc.go", text)], []) succeeds

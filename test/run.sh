@@ -39,6 +39,28 @@ for name in _old.go .old.go old_test.go old.txt old.go; do
   done
 done
 
+# Files are checked together exactly if they're in one folder, however that's spelled.
+mkdir edit sheet edit/inner empty
+echo 'package p; type T struct{ L []int }; func (t T) Clone() T { return t }' > edit/a.go
+for file in edit/b.go sheet/b.go edit/inner/b.go b.go; do echo 'package p' > "$file"; done
+ln -s edit linked
+ln -s ../edit/inner sheet/inner
+for first in edit ./edit/ linked "$PWD/edit" sheet/inner/.. empty; do
+  expect_exit 1 "$PROGRAM" "$first" edit
+  expect_text out 'Checked 1 copy method: 1 shared'
+done
+
+ln -s ../sheet/b.go edit/far.go
+ln -s ../edit/b.go far.go
+for other in edit/b.go ./edit//b.go linked/b.go "$PWD/edit/b.go" sheet/inner/../b.go edit/far.go; do
+  expect_exit 1 "$PROGRAM" edit/a.go "$other"
+done
+for other in sheet sheet/b.go edit/inner edit/inner/b.go b.go far.go; do
+  expect_exit 2 "$PROGRAM" edit/a.go "$other"
+  expect_text err 'in one folder'
+  test ! -s out
+done
+
 expect_exit 2 "$PROGRAM" missing
 expect_text err 'no such file or folder'
 
