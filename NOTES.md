@@ -57,6 +57,8 @@
   the paths, a declared field is reported once, at the nearest path that has its worst verdict.
 - A folder's subfolders, its `_test.go` files, names that begin with `_` or `.`, and files that build
   constraints exclude on this machine, aren't read. A file that's named on the command line always is.
+- Two spellings of one folder are one, and it's read once. A linked file belongs where its link is. A
+  folder with no Go files isn't a second one. A file that's named twice declares its names twice.
 - A package with nothing to check exits with 2.
 - If paths through a method disagree, shared wins over unknown, unknown over omitted, and omitted over
   fresh. A condition is only understood if it tests for nil, zero, true, a length of 0 or a type.
@@ -120,7 +122,8 @@
 - An interface may hold anything if its methods are all exported and any code in the package puts an
   imported value in it, or if a type may get its methods from an imported one that it embeds.
 - Imported code isn't read. In a package with imports, a function that has a mistake isn't followed.
-  Files of two packages, a method of no declared type and generics that grow without end are still refused.
+  Files of two packages, a name or a method that's declared twice, a method of no declared type and
+  generics that grow without end are still refused.
 - An import that isn't renamed goes by the name in the file that's most like its path. If a name could
   be any of several imports, its types are none of theirs, so they aren't declared unchanging with them.
 - An imported type that isn't understood may hold anything, and so may a type that's defined as one.

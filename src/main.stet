@@ -2,8 +2,10 @@
 //
 // Reads a Go package, and reports the fields that its copy methods get wrong.
 import cli
+import file_details
 import io
 import system
+import unix { FileInfo }
 import ./classify { Classifier }
 import ./go_source { GoSource, Package, SourceFile }
 import ./report { Heading, MethodReport }
@@ -48,8 +50,39 @@ fn read_sources(named: cli.File) -> List<SourceFile> {
     })
 }
 
+// The device and the inode of a folder, or of the one that a file or a link to one is in.
+fn folder_of(path: Path) -> (Int, Int) {
+  if io.stat(path) is some(stat) and stat.kind == :folder { return (stat.device, stat.inode) }
+
+  // Unlike a path to the folder, this needs no right to read it.
+  folder = match FileInfo.open_parent(path, :read) {
+    :ok(parent) => file_details.metadata_of(parent)
+    :failed(reason) => fail io.error(path, reason)
+  }
+
+  (folder.device, folder.inode)
+}
+
+fn read_package(paths: [cli.File]) -> List<SourceFile> {
+  var files = List<SourceFile>(), first = 0
+  for at, named in paths {
+    more = read_sources(named)
+    if more.is_empty() { continue }
+    if files.is_empty() {
+      first = at
+    } else if folder_of(named.path()) != folder_of(paths[first].path()) {
+      fail Refusal { messages: ["{files[0].name} and {more[0].name} aren't in one folder"] }
+    }
+
+    is_read = more[0].is_from_folder and files.any(file => file.is_from_folder)
+    if not is_read { files.append(more) }
+  }
+
+  files
+}
+
 fn load(options: Options) -> Package {
-  files = options.paths.flat_map(read_sources) catch e { fail Refusal { messages: ["{e}"] } }
+  files = read_package(options.paths) catch io.Error(e) { fail Refusal { messages: ["{e}"] } }
   GoSource.load(files, usual_method_names + options.method) catch e {
     fail Refusal { messages: e.messages }
   }

@@ -51,7 +51,7 @@ for first in edit ./edit/ linked "$PWD/edit" sheet/inner/.. empty; do
 done
 
 ln -s ../sheet/b.go edit/far.go
-ln -s ../edit/b.go far.go
+ln -s edit/b.go far.go
 for other in edit/b.go ./edit//b.go linked/b.go "$PWD/edit/b.go" sheet/inner/../b.go edit/far.go; do
   expect_exit 1 "$PROGRAM" edit/a.go "$other"
 done

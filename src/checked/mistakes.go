@@ -14,7 +14,11 @@ func (p *Package) noteMistakes(trees []*ast.File, complaints []types.Error) (ref
 	for _, tree := range trees {
 		p.excuse(tree, excused)
 	}
+	repeated := p.repeatedNames(trees)
 	for _, complaint := range complaints {
+		if repeated[complaint.Pos] {
+			refusals = append(refusals, complaint)
+		}
 		if !excused[complaint.Pos] {
 			p.mistakes = append(p.mistakes, complaint.Pos)
 		}
@@ -36,6 +40,40 @@ func (p *Package) noteMistakes(trees []*ast.File, complaints []types.Error) (ref
 		}
 	}
 	return refusals
+}
+
+// repeatedNames finds every declaration of each top-level name or method that has more than one.
+func (p *Package) repeatedNames(trees []*ast.File) map[token.Pos]bool {
+	first, repeated := map[string]token.Pos{}, map[token.Pos]bool{}
+	declare := func(owner string, names ...*ast.Ident) {
+		for _, name := range names {
+			if at, isTaken := first[owner+name.Name]; isTaken {
+				repeated[at], repeated[name.Pos()] = true, true
+			} else if name.Name != "_" && owner+name.Name != "init" {
+				first[owner+name.Name] = name.Pos()
+			}
+		}
+	}
+	for _, tree := range trees {
+		ast.Inspect(tree, func(node ast.Node) bool {
+			switch node := node.(type) {
+			case *ast.File, *ast.GenDecl:
+				return tree.Name.Name == p.Root.Name()
+			case *ast.TypeSpec:
+				declare("", node.Name)
+			case *ast.ValueSpec:
+				declare("", node.Names...)
+			case *ast.FuncDecl:
+				if node.Recv == nil {
+					declare("", node.Name)
+				} else if p.hasOwner(node) {
+					declare(Owner(p.Defs[node.Name].(*types.Func)).Obj().Name()+".", node.Name)
+				}
+			}
+			return false
+		})
+	}
+	return repeated
 }
 
 // excuse marks the places where go/types may complain of right code, for lack of what's imported.
