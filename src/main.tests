@@ -975,3 +975,31 @@ test "two packages of one name aren't checked as one" with scenarios {
     expect ran.exit_code == 2 and ran.stdout == "" and ran.stderr.contains(word)
   })
 }
+
+test "a list that keeps only its last row is unknown, though a loop built the row" with scenarios {
+  code = """
+    import "slices"
+
+    type Doc struct\{ Head, Body [][]string }
+
+    func (d *Doc) Clone() *Doc \{
+      c := &Doc\{}
+      for _, cells := range d.Head \{
+        var row []string
+        for _, s := range cells \{
+          row = append(row, s)
+        }
+        c.Head = append(c.Body, row)
+      }
+      for _, cells := range d.Body \{
+        c.Body = append(c.Body, slices.Clone(cells))
+      }
+      return c
+    }
+    """
+
+  expect_report(code, 3, [
+    "doc.go:6: Doc.Clone: Doc.Head[][] is unknown: can't tell that all the items are copied",
+    one_unknown,
+  ])
+}
