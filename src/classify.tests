@@ -969,3 +969,65 @@ test "what's put in an interface is still shared if it's taken out by another sp
 
   expect faults.map(as_listed) == [".F shared"]
 }
+
+// The faults of a Clone that runs `step` for each item `v`, at `k`. `making` declares its `item`.
+fn faults_of_loop(items: Str, making: Str, step: Str) -> List<Finding> {
+  faults_of("""
+    import ("slices"; "strings")
+    type Para struct\{ Text string; Runs []string }
+    type Line struct\{ Text string; Owner *Doc }
+    type Items {items}
+    type Doc struct\{ Title string; Items Items }
+    func row(cells []string) (r []string) \{ for _, s := range cells \{ r = append(r, s) }; return r }
+    func (d *Doc) Clone(n int) *Doc \{
+      var none Items
+      c := &Doc\{d.Title, none}
+      {step.replace("LOOP \{", "for k, v := range d.Items \{ _ = k; {making};")}
+      return c
+    }
+    """)
+}
+
+// A loop that's to give a list each `item`, and its verdict.
+const list_loops: List<(Text, Text)> = [
+  (`LOOP { c.Items = append(c.Items, item) }`, "fresh"),
+  (`LOOP { c.Items = append(Items{item}, c.Items...) }`, "fresh"),
+  (`LOOP { if c.Items == nil { c.Items = Items{} }; c.Items = append(c.Items, item) }`, "fresh"),
+  (`c.Items = make(Items, len(d.Items)); LOOP { c.Items[k] = item }`, "fresh"),
+  (`LOOP { c.Items = append(none, item) }`, "unknown"),
+  (`LOOP { c.Items = Items{item} }`, "unknown"),
+  (`LOOP { c = &Doc{d.Title, Items{item}} }`, "unknown"),
+  (`LOOP { c.Items = nil; c.Items = append(c.Items, item) }`, "unknown"),
+  (`LOOP { c.Items = append(c.Items, item); if n > 1 { break } }`, "unknown"),
+  (`LOOP { c.Items = append(c.Items, item); return c }`, "unknown"),
+  (`c.Items = Items{}; LOOP { if n > 1 { c.Items = append(c.Items, item) } }`, "omitted"),
+  (`LOOP { if c.Items == nil { c.Items = Items{item} } }`, "omitted"),
+]
+
+fn worst_of(faults: [Finding]) -> Text {
+  faults.max_by(fault => fault.verdict.rank)?.verdict.name else "fresh"
+}
+
+test "an inner loop makes no difference to whether a list has all of its items" {
+  (item, making) = each(
+    ("[]string", "item := slices.Clone(v)"),
+    ("[]string", "item := row(v)"),
+    ("[]string", `var item []string; for _, s := range v { item = append(item, s) }`),
+    ("[][]string", `var item [][]string; for _, r := range v { item = append(item, row(r)) }`),
+    ("[]*int", `item := make([]*int, len(v)); for i, p := range v { m := *p; item[i] = &m }`),
+    ("map[int][]string", `item := map[int][]string{}; for i, r := range v { item[i] = row(r) }`),
+    ("Para", `item := Para{v.Text, row(v.Runs)}`),
+    (
+      "*Para",
+      `item := &Para{v.Text, nil}; for _, s := range v.Runs { item.Runs = append(item.Runs, s) }`,
+    ),
+  )
+
+  (step, verdict) = each(list_loops)
+  expect worst_of(faults_of_loop("[]{item}", making, step)) == verdict
+}
+
+test "a link back to the copy doesn't keep a list's earlier items" {
+  (step, verdict) = each(list_loops)
+  expect worst_of(faults_of_loop("[]*Line", `item := &Line{v.Text, c}`, step)) == verdict
+}
