@@ -276,11 +276,11 @@ fn Heap.outgrow(edit self, list: Value) {
   for source in list.sources {
     :list(grown, before) = source else continue
 
-    // A list that a loop is building stands for those that an outer loop has finished too. They're
-    // kept in items, or in objects that are themselves many.
-    spares_finished = grown.object.is_many and before != :fixed(0)
+    // One of many lists stands for those that are finished too. They're kept in items, or in
+    // objects that are themselves many.
+    spares_finished = grown.object.is_many() and before != :fixed(0)
     for id, edit object in @objects {
-      if spares_finished and id.is_many { continue }
+      if spares_finished and id.is_many() { continue }
       cut_short(edit object.content, grown.object, before, spares_finished)
     }
   }

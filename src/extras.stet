@@ -9,7 +9,7 @@ fn Follower.is_extra(self, item: Value) -> Bool {
   leaves = @state.heap.sources_within(item).filter(source => heap.object_of(source) is none)
   has_constant = leaves.any(is_for_any_item)
   is_constant = leaves.all(source => source is :zero(_) | :absent(_) or is_for_any_item(source))
-  if not @is_in_loop { return has_constant or is_constant }
+  if not @is_in_loop() { return has_constant or is_constant }
 
   // What a variable still points to may be filled in once it's been added.
   may_be_filled = heap.objects_in(item).any(id => @state.heap.refers_to(id))
@@ -37,7 +37,7 @@ fn Follower.put_entry(edit self, map: Value, key: Value, item: Value) {
   is_constant_key = @is_extra(key) or key == Value.zero()
   is_added = (is_extra_item or @state.heap.is_new(item))
     and @state.heap.is_new(key)
-    and (is_constant_key or is_extra_item and not @is_in_loop or @state.heap.is_finished(map))
+    and (is_constant_key or is_extra_item and not @is_in_loop() or @state.heap.is_finished(map))
 
   if is_added {
     // A zero may be meant to clear one of the map's own items.

@@ -22,11 +22,11 @@ type Follower {
   jumps: Map<Label, State> = Map(),  // the paths that have left for the end of each open block
   stack: List<FunctionId> = [],
   recursive: Set<FunctionId> = Set(),
-  tangled: Set<FunctionId> = Set(),  // those whose recursive calls couldn't be delegated
-  frame: Int = -1,  // the number of the call that's being followed
+  tangled: Set<FunctionId> = Set(),   // those whose recursive calls couldn't be delegated
+  frame: Int = -1,                    // the number of the call that's being followed
   numbers: Set<(Int, Site)> = Set(),  // A site's number in a frame is its position here.
-  has_found_nil: Bool = false,  // The innermost loop has tested something that's surely nil.
-  is_in_loop: Bool = false,  // One with a fixed count, which can't copy a slice, doesn't count.
+  has_found_nil: Bool = false,        // The innermost loop has tested something that's surely nil.
+  loops: List<OpenLoop> = [],         // the outermost first
 
   // the variables and fields in which a loop writes over what it got from earlier items
   overwritten: Set<(LoopId, Address)> = Set(),
@@ -192,9 +192,10 @@ fn Follower.assign(edit self, pointer: Value, value: Value) {
 fn Follower.values(edit self, exprs: [Expr]) -> List<Value> { exprs.map(expr => @value(expr)) }
 
 fn Follower.value(edit self, expr: Expr) -> Value {
-  if expr is :list(site, _, _) | :map(site, _) | :append(site, _, _) | :characters(site, _) {
+  if expr is :list(site, _, _) | :map(site, _) | :append(site, _, _) | :characters(site, _)
+      and @loops.last()?.id is some(loop_id) {
     id = @object_id(site)
-    @state.heap.make_way(id)
+    @state.heap.make_way(id, loop_id)
   }
 
   match expr {

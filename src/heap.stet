@@ -104,7 +104,7 @@ pub fn Heap.store(edit self, pointer: Value, value: Value, here: Position) {
   }
 
   places = pointer.sources.count(source => source is not :zero(_))
-  is_many = pointer.sources.any(source => object_of(source)?.is_many == true)
+  is_many = pointer.sources.any(source => object_of(source)?.is_many() == true)
   reach: Reach = if places == 1 and not is_many { :surely } else { :perhaps }
 
   for source in pointer.sources {
@@ -171,6 +171,16 @@ pub fn Heap.sources_within(self, value: Value) -> List<Source> {
     + @reachable(objects_in(value)).keys().flat_map(id => @objects[id].content.all_sources())
 }
 
+// The same, without going into any but the objects that pass a test.
+pub fn Heap.sources_through(self, value: Value, enters: fn(ObjectId) -> Bool) -> List<Source> {
+  reached = graph.reachable(
+    objects_in(value).filter(enters),
+    id => objects_in(@objects[id].content).filter(enters),
+  )
+
+  value.all_sources() + reached.keys().flat_map(id => @objects[id].content.all_sources())
+}
+
 // Whether the object that a source refers to has that very source at the end of an outline, which
 // is followed from one of the positions in `starts`.
 pub fn Heap.leads_back(self, source: Source, outline: [Step], starts: [Int]) -> Bool {
@@ -195,11 +205,11 @@ fn Heap.content_at(self, address: Address) -> Value {
 // Whether a source refers to objects that a loop has made, and linked to one another.
 pub fn Heap.is_chain(self, source: Source) -> Bool {
   id = object_of(source) else return false
-  id.is_many and graph.reachable(@many_in(id), inner => @many_in(inner)).has(id)
+  id.is_many() and graph.reachable(@many_in(id), inner => @many_in(inner)).has(id)
 }
 
 fn Heap.many_in(self, id: ObjectId) -> List<ObjectId> {
-  objects_in(@objects[id].content).filter(inner => inner.is_many)
+  objects_in(@objects[id].content).filter(inner => inner.is_many())
 }
 
 // Takes in the objects of other paths. `mine` and `theirs` are the facts that only one side knows.
@@ -247,27 +257,27 @@ pub fn Heap.sweep(edit self, older: Size, result: Value, here: Position) {
 }
 
 // Ends an iteration. What it made joins what earlier ones did, so that the next can make its own.
-// `lazy` is the loop, if it may have made a container just once.
-pub fn Heap.age(edit self, older: Size, lazy: LoopId?, here: Position) {
+// That includes the many of its inner loops. A lazy loop may have made a container just once.
+pub fn Heap.age(edit self, older: Size, loop_id: LoopId, is_lazy: Bool, here: Position) {
   @sweep(older, Value {}, here)
-  var young = Set.of(@objects.keys()[older..].filter(id => not id.is_many))
-  if lazy is some(loop_id) { young = young.difference(@carried_over(older, loop_id)) }
-  @retire(young)
+  var young = Set.of(@objects.keys()[older..].filter(id => id.many != loop_id))
+  if is_lazy { young = young.difference(@carried_over(older, loop_id)) }
+  @retire(young, loop_id)
   @objects.retain((id, _) => not young.has(id))
 }
 
 // Joins each object to the many that its site has made, so that nothing refers to it any more.
-fn Heap.retire(edit self, young: Set<ObjectId>) {
+fn Heap.retire(edit self, young: Set<ObjectId>, loop_id: LoopId) {
   for id in young {
     object = copy @objects[id]
     @objects[id].content = Value {}
-    @objects.get_or_insert(ObjectId { ..id, is_many: true }, object).join([], object, [])
+    @objects.get_or_insert(ObjectId { ..id, many: loop_id }, object).join([], object, [])
   }
 
   for _, edit object in @objects {
     object.content = object.content.map_sources(source => source.map_address(address => {
       if young.has(address.object) {
-        Address { ..address, object: ObjectId { ..address.object, is_many: true } }
+        Address { ..address, object: ObjectId { ..address.object, many: loop_id } }
       } else {
         address
       }

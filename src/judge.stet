@@ -321,7 +321,7 @@ fn lacks_length(package: Package, heap: Heap, spot: Spot, list: Address) -> Bool
   array = heap.objects[list.object]
   may_be_right = match array.extent {
     some(:of_original(route)) => spot.matching != :exactly or spot.is_at(spot.given + route)
-    some(:unsure) => list.object.is_many
+    some(:unsure) => list.object.is_many()
     else => false
   }
 

@@ -12,7 +12,7 @@ pub fn Heap.is_made(self, source: Source) -> Bool {
 // The place that `pointer` points to has been found to be nil.
 pub fn Heap.learn_nil(edit self, pointer: Value, here: Position) {
   [:address(address)] = pointer.sources.keys() else return
-  if address.object.is_many or address.route.any(step => step is not :field(_)) { return }
+  if address.object.is_many() or address.route.any(step => step is not :field(_)) { return }
   held = @content_at(address)
   ruled_out = held.sources.filter(source => @is_made(source))
   if ruled_out.is_empty() { return }
@@ -30,7 +30,7 @@ pub fn Heap.learn_nil(edit self, pointer: Value, here: Position) {
 pub fn Heap.pass_on_excuses(edit self, pointer: Value, value: Value) {
   [source] = value.sources.keys() else return
   id = object_of(source) else return
-  if id.is_many or not @is_made(source) { return }
+  if id.is_many() or not @is_made(source) { return }
   if @load(pointer).sources.keys() is [:zero(known)] and @is_new(value) {
     @objects[id].assume(known)
   }
@@ -61,6 +61,6 @@ fn objects_in_items(value: Value, loop_id: LoopId) -> List<ObjectId> {
 }
 
 // A site may be about to make a container. Any that it has made joins those of earlier iterations.
-pub fn Heap.make_way(edit self, id: ObjectId) {
-  if @objects.has(id) and @refers_to(id) { @retire(Set.of([id])) }
+pub fn Heap.make_way(edit self, id: ObjectId, loop_id: LoopId) {
+  if @objects.has(id) and @refers_to(id) { @retire(Set.of([id]), loop_id) }
 }

@@ -4,6 +4,12 @@ part of follow
 // Routes that are still growing after this many passes, as along a linked list, are cut short.
 const exact_passes = 3
 
+// A loop around the code that's being followed, and how many iterations it has.
+data OpenLoop { id: LoopId, extent: Extent }
+
+// One with a fixed count, which can't copy a slice, doesn't count.
+fn Follower.is_in_loop(self) -> Bool { @loops.any(each => each.extent is not :fixed(_)) }
+
 fn Follower.run_loop(edit self, each: Loop) {
   extent = @extent_of(each.kind)
   if extent == :fixed(0) { return }
@@ -17,11 +23,11 @@ fn Follower.run_loop(edit self, each: Loop) {
   outer_jumps = replace(edit @jumps, Map())
   loop_id = @object_id(each.site).site
   outer_gathered = replace(edit @gathered, Set())
-  (was_in_loop, had_found_nil) = (@is_in_loop, replace(edit @has_found_nil, false))
-  @is_in_loop = was_in_loop or extent is not :fixed(_)
+  had_found_nil = replace(edit @has_found_nil, false)
+  @loops.push(OpenLoop { id: loop_id, extent })
   is_complete = @run_passes(each, loop_id, extent)
   @gathered = outer_gathered
-  @is_in_loop = was_in_loop
+  _ = @loops.pop()
   if had_found_nil { @has_found_nil = true }
   @state.advance(loop_id, if is_complete { :completed } else { :abandoned })
   if each.kind is :endless { @state.is_reached = false }
@@ -49,7 +55,7 @@ fn Follower.run_passes(edit self, each: Loop, loop_id: LoopId, extent: Extent) -
       if @extent_of(each.kind) != extent and each.kind is :counted(_, _) { is_complete = false }
       @doubt_overwritten(loop_id, older)
       @state.advance(loop_id, if pass == 1 { :first_iteration_ended } else { :iteration_ended })
-      @state.heap.age(older, if @has_found_nil { loop_id } else { none }, @here)
+      @state.heap.age(older, loop_id, @has_found_nil, @here)
     }
 
     if pass > exact_passes {
@@ -97,11 +103,11 @@ fn Follower.begin_iteration(edit self, kind: LoopKind, loop_id: LoopId, extent: 
 fn Follower.note_overwriting(edit self, pointer: Value, value: Value) {
   for source in pointer.sources {
     :address(address) = source else continue
-    if address.object.is_many or routes.is_partial(address.route) { continue }
-    for index in @state.indexes_behind(@state.heap.load(Value.of(source))) {
+    if address.object.is_many() or routes.is_partial(address.route) { continue }
+    for index in @state.indexes_kept(@state.heap.load(Value.of(source)), address.object) {
       :earlier(loop_id) = index else continue
       if routes.has_index(address.route, :current(loop_id)) { continue }
-      if @state.indexes_behind(value).has(index) { continue }
+      if @state.indexes_kept(value, address.object).has(index) { continue }
       end = address.route.find_where(step => step is not :field(_)) else address.route.size
       @overwritten.add((loop_id, Address { object: address.object, route: address.route[..end] }))
     }
@@ -131,30 +137,34 @@ fn Follower.note_appending(edit self, list: Value, added: Value) {
 }
 
 fn Follower.note_gathering(edit self, container: Value, added: Value) {
-  for index in @state.indexes_behind(added) {
+  for index in indexes_in(@state.heap.sources_within(added)) {
     for id in container.sources.filter_map(heap.object_of) { @gathered.add((index, id)) }
   }
 }
 
 // However many items such a container has, it lacks this iteration's until that's added. It may
-// have joined the many from its site by now, unless those are an outer loop's. A map from before
-// the loop may have all of its keys already.
+// have joined the many from its site by now. A map from before the loop may have all of its keys
+// already.
 fn Follower.await_items(edit self, loop_id: LoopId, older: Size) {
   for (index, made) in @gathered {
     if index != :current(loop_id) { continue }
-    is_apart = @state.heap.objects.has(made)
-    for id in [made, ObjectId { ..made, is_many: true }] {
+    for id in [made, ObjectId { ..made, many: loop_id }] {
       at = @state.heap.objects.position(id) else continue
       edit object = @state.heap.objects[id]
-      if at < older and (id != made and is_apart or object.extent is none) { continue }
+      if at < older and object.extent is none { continue }
       object.content.parts[:items] = object.content.part(:items).either(Value.of(:absent([])))
     }
   }
 }
 
-// Which items of the original's containers a value has something of.
-fn State.indexes_behind(self, value: Value) -> Set<Index> {
-  steps = @heap.sources_within(value).flat_map(source => match source {
+// Which items a value keeps for the object that holds it. A link back to that object keeps none.
+fn State.indexes_kept(self, value: Value, holder: ObjectId) -> Set<Index> {
+  indexes_in(@heap.sources_through(value, id => id != holder))
+}
+
+// Which items of the original's containers the sources have something of.
+fn indexes_in(sources: [Source]) -> Set<Index> {
+  steps = sources.flat_map(source => match source {
     :truth(found) => found.flat_map(route => route)
     else => source.origin() else []
   })

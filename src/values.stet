@@ -8,8 +8,10 @@ import ./routes { Index, LoopId, Route, Step }
 // A variable, or something else that the method made.
 pub data ObjectId {
   site: Int,
-  is_many: Bool = false,  // It stands for all that the site made in a loop's earlier iterations.
+  many: LoopId? = none,  // It stands for all that the site made in this loop's earlier iterations.
 }
+
+pub fn ObjectId.is_many(self) -> Bool { @many is not none }
 
 pub data Address {
   object: ObjectId,
