@@ -1003,3 +1003,83 @@ test "a list that keeps only its last row is unknown, though a loop built the ro
     one_unknown,
   ])
 }
+
+test "a computed item doesn't hide a forgotten list" with scenarios {
+  code = """
+    import "time"
+
+    type Doc struct \{
+      Title string
+      Log   []string
+      Saved []int64
+      Lines []string
+    }
+
+    func New() *Doc \{ return &Doc\{Saved: []int64\{time.Now().Unix()}} }
+
+    func (d *Doc) Clone() *Doc \{
+      c := New()
+      c.Title = d.Title
+      c.Log = append(c.Log, "copy of "+d.Title)
+      for _, l := range d.Lines \{
+        c.Lines = append(c.Lines, l+"\\n")
+        if l == "" \{
+          break
+        }
+      }
+      return c
+    }
+    """
+
+  expect_report(code, 1, [
+    "doc.go:13: Doc.Clone: Doc.Log[] is omitted: the items aren't all copied",
+    "doc.go:13: Doc.Clone: Doc.Saved[] is omitted: the items aren't all copied",
+    "doc.go:13: Doc.Clone: Doc.Lines[] is unknown: can't tell that all the items are copied",
+    "Checked 1 copy method: 0 shared, 2 omitted, 1 unknown.",
+  ])
+}
+
+test "computed items may be added, or stored for each of the original's" with scenarios {
+  code = """
+    import (
+      "slices"
+      "strings"
+    )
+
+    var defaultTags = []string\{"draft"}
+
+    type Doc struct \{
+      Title  string
+      Log    []string
+      Tags   []string
+      Lines  []string
+      Counts map[string]int
+      Rows   [][]string
+    }
+
+    func row(cells []string) (r []string) \{
+      for _, s := range cells \{
+        r = append(r, s)
+      }
+      return r
+    }
+
+    func (d *Doc) Clone() *Doc \{
+      c := &Doc\{Title: d.Title, Counts: map[string]int\{}}
+      c.Log = append(slices.Clone(d.Log), "copy of "+d.Title)
+      c.Tags = append(slices.Clone(d.Tags), defaultTags...)
+      for _, l := range d.Lines \{
+        c.Lines = append(c.Lines, strings.TrimSpace(l))
+      }
+      for k, n := range d.Counts \{
+        c.Counts[strings.ToLower(k)] = n + 1
+      }
+      for _, r := range d.Rows \{
+        c.Rows = append(c.Rows, row(r))
+      }
+      return c
+    }
+    """
+
+  expect_report(code, 0, ["Checked 1 copy method: 0 shared, 0 omitted, 0 unknown."])
+}
