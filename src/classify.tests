@@ -1031,3 +1031,115 @@ test "a link back to the copy doesn't keep a list's earlier items" {
   (step, verdict) = each(list_loops)
   expect worst_of(faults_of_loop("[]*Line", `item := &Line{v.Text, c}`, step)) == verdict
 }
+
+// An item's type, and a copy of `v` in which each TEXT(…) is either plain or computed.
+const computable_items: List<(Text, Text)> = [
+  ("string", "item := TEXT(v)"),
+  ("any", "var item string = TEXT(v.(string))"),
+  ("Para", `item := Para{TEXT(v.Text), row(v.Runs)}`),
+  ("*Line", `if v == nil { continue }; item := &Line{TEXT(v.Text), c}`),
+  ("[]string", `var item []string; for _, s := range v { item = append(item, TEXT(s)) }`),
+]
+
+fn expect_as_if_plain(container: Str, step: Str, verdict: Str) {
+  (item, making) = each(computable_items)
+  reports = ["", each(`"" + `, "strings.TrimSpace")].map(text => {
+    faults_of_loop("{container}{item}", making.replace("TEXT", text), step.replace("TEXT", text))
+  })
+
+  expect reports[1] == reports[0] and worst_of(reports[1]) == verdict
+}
+
+test "a loop that fills a list gets the same report with computed items as with plain ones" {
+  (step, verdict) = each(list_loops)
+  expect_as_if_plain("[]", step, verdict)
+}
+
+test "a loop that fills a map gets the same report with computed entries as with plain ones" {
+  (step, verdict) = each(
+    (`c.Items = Items{}; LOOP { c.Items[KEY] = item }`, "fresh"),
+    (`LOOP { if c.Items == nil { c.Items = Items{} }; c.Items[KEY] = item }`, "fresh"),
+    (`LOOP { c.Items = Items{KEY: item} }`, "unknown"),
+    (`c.Items = Items{}; LOOP { c.Items[KEY] = item; if n > 1 { break } }`, "unknown"),
+    (`c.Items = Items{}; LOOP { if n > 1 { c.Items[KEY] = item } }`, "omitted"),
+    (`LOOP { if c.Items == nil { c.Items = Items{KEY: item} } }`, "omitted"),
+  )
+
+  expect_as_if_plain("map[string]", step.replace("KEY", each("k", "TEXT(k)")), verdict)
+}
+
+// The faults of a Clone that's right but for what these statements do to `c`, its Items.
+fn faults_of_items(items: Str, statements: Str) -> Text {
+  faults = faults_of("""
+    import ("maps"; "slices"; "strings"; "time")
+    type Items {items}
+    type Doc struct\{ Title string; Tags []string; Items Items }
+    var usual Items
+    func (d *Doc) Clone(label string, given Items) *Doc \{
+      var c Items
+      {statements}
+      return &Doc\{d.Title, slices.Clone(d.Tags), c}
+    }
+    """)
+
+  faults.map(as_listed).join(", ")
+}
+
+const computed_texts: List<Text> = [`"copy of " + d.Title`, "label", "time.Now().String()"]
+
+test "computed items make no difference to whether a list has all of its own" {
+  adding = each(
+    "c = append(c, NEW)",
+    `c = append(Items{NEW, "saved"}, c...)`,
+    `c = append(c, slices.Clone(Items{NEW})...)`,
+    `{ a := [1]string{NEW}; c = append(c, a[:]...) }`,
+    `for range 2 { c = append(c, NEW) }`,
+    `c = append(c, NEW); for _, t := range d.Tags { c = append(c, t + NEW) }`,
+    "c = append(c, strings.Fields(NEW)...)",
+    "c = append(append(c, usual...), given...)",
+  ).replace("NEW", each(computed_texts))
+
+  copying =
+    each("", "c = append(c, d.Items...)", `for _, s := range d.Items { c = append(c, s + "") }`)
+  expect faults_of_items("[]string", each("{adding}; {copying}", "{copying}; {adding}"))
+    == if copying == "" { ".Items[] omitted" } else { "" }
+}
+
+test "a computed key stands for the original's only if it differs from one entry to the next" {
+  (statements, fault) = each(
+    ("c[NEW] = len(NEW)", ".Items[] omitted"),
+    (`for i, t := range d.Tags { c[t + NEW] = i + 1 }`, ".Items[] omitted"),
+    (`for _, v := range d.Items { c[NEW] = v }`, ".Items[key] omitted"),
+    (`for _, v := range d.Items { c[NEW] = v + 1 }`, ".Items[] omitted"),
+    (`for k, v := range d.Items { c[NEW] = v; c[k] = v }`, ""),
+    (`for k, v := range d.Items { k += NEW; c[k] = v }`, ""),
+    (`for k, v := range d.Items { c[strings.Split(k, NEW)[0]] = v }`, ""),
+    (
+      `for k, v := range d.Items { var b strings.Builder; b.WriteString(k); c[b.String()] = v }`,
+      "",
+    ),
+    ("maps.Copy(c, d.Items); c[NEW]++", ""),
+  )
+
+  body = "c = Items\{}; {statements.replace("NEW", each(computed_texts))}"
+  expect faults_of_items("map[string]int", body) == fault
+}
+
+test "a list that's computed all at once stands only for one that it's computed from" {
+  (items, statements, is_right) = each(
+    ("[]byte", "c = []byte(label)", false),
+    ("[]byte", `c = []byte(d.Title + "!")`, false),
+    ("[]byte", "c = []byte(string(d.Items) + label)", true),
+    ("[]byte", "c = append(c, strings.ToValidUTF8(string(d.Items), label)...)", true),
+    ("[]string", "c = append(c, slices.Clip(d.Items)...)", true),
+    ("[]string", "c = append(c, slices.Clip(d.Items[1:])...)", false),
+    ("[]string", "c = append(c, slices.Clip(d.Tags)...)", false),
+    ("[]string", "c = append(c, strings.Join(d.Items, label))", false),
+    ("[]string", `l := d.Items; if len(l) == 0 { l = usual }; c = append(c, l...)`, true),
+    ("[]string", `l := d.Items; if label == "" { l = usual }; c = append(c, l...)`, false),
+    ("[]byte", "c = slices.Clone(d.Items); copy(c, label)", true),
+    ("[]int", `c = slices.Clone(d.Items); for i := range c { c[i]++; break }`, true),
+  )
+
+  expect faults_of_items(items, statements) == if is_right { "" } else { ".Items[] omitted" }
+}

@@ -39,6 +39,8 @@ for seed in ${SEEDS:-1 2}; do
   start idioms exact exact "$seed" marked
   start scramble tangled safe "$seed" marked
   start scramble recursive safe "$seed" marked
+  start scramble gathered safe "$seed" computed
+  start scramble mapped safe "$seed" computed
   for job in $running; do wait "$job" || failed=1; done
 done
 

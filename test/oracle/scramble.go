@@ -4,7 +4,8 @@
 // aliases, reslices, branches and early exits. The first argument is the seed. If the second is
 // "recursive", they're trees' copiers, which call each other and take one another's results apart. If
 // it's "gathered", they only build one list, so that a slip isn't hidden by other faults, and if it's
-// "mapped", one map. With a third, "marked", every field but K is marked.
+// "mapped", one map. With a third, "marked", every field but K is marked, and with "computed", the
+// numbers and the keys are worked out.
 package main
 
 import (
@@ -196,7 +197,11 @@ func expand(text string, depth int) string {
 func main() {
 	seed, _ := strconv.Atoi(os.Args[1])
 	random = rand.New(rand.NewSource(int64(seed)))
-	fmt.Println("package main", helpers)
+	restyle := strings.NewReplacer().Replace
+	if slices.Contains(os.Args, "computed") {
+		restyle = strings.NewReplacer("= *p;", "= *p + 0;", "n := 1", "n := 1 + sample%2", "[k]", `[k+""]`, "{k:", `{k+"":`).Replace
+	}
+	fmt.Println("package main", restyle(helpers))
 	template := map[string]string{"tangled": subject, "gathered": gatherer, "mapped": mapper, "recursive": tree}[os.Args[2]]
 	if slices.Contains(os.Args, "marked") {
 		const mark = " `marked` //snapshot:skip\n"
@@ -206,7 +211,7 @@ func main() {
 	var subjects []string
 	for number := range methods {
 		name := fmt.Sprint("T", number)
-		fmt.Print(strings.ReplaceAll(expand(template, 0), "TYPE", name))
+		fmt.Print(strings.ReplaceAll(restyle(expand(template, 0)), "TYPE", name))
 		subjects = append(subjects, "&"+name+"{}")
 	}
 	fmt.Printf("var subjects = []any{%s}\n", strings.Join(subjects, ", "))
