@@ -77,6 +77,13 @@
   from the index.
 - What's only added to a container is fresh, even a struct of constants, and makes up for nothing that
   the container lacks. A map's entry under a constant key counts as added, but a zero there is omitted.
+- A computed item or key stands for the original's only if one is stored for each of them, by a loop over
+  that very container. It needn't be computed from the item. Any other counts as added. So does one that
+  the method is passed, or that's from a package variable or code that isn't followed.
+- A loop that stops early, or keeps only the last, gets the verdict that it would with plain items.
+- A computed key is stored for each entry only if it's worked out from that entry, or counted by `++`.
+- Items that come all at once, from a computed string or from code that isn't followed, stand for a list
+  only if they're worked out from the whole of it. Those of a package variable or a parameter never do.
 - What's read from a container by an index that may pass over other items is unknown, even if the
   container is one that the method has filled with copies.
 - A list that may be shared is unknown if the copy has only a slice of it, as with `d.Palette[1:]`.

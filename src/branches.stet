@@ -54,6 +54,11 @@ fn Follower.split(edit self, condition: Condition) -> State {
       @state.heap.learn_nil(pointer, @here)
       otherwise
     }
+    :is_zero(:length(container)) => @split_at_empty(@value(container))
+    :is_positive(:length(container)) => {
+      if_positive = @split_at_empty(@value(container))
+      replace(edit @state, if_positive)
+    }
     :is_zero(operand) => @split_at_zero(@value(operand))
     :is_true(operand) => {
       value = @value(operand)
@@ -103,6 +108,15 @@ fn Follower.split_at_zero(edit self, value: Value) -> State {
       @state.facts = facts.both(@state.facts, facts_if_zero(only))
     }
     else => {}
+  }
+
+  otherwise
+}
+
+fn Follower.split_at_empty(edit self, container: Value) -> State {
+  otherwise = @split_at_zero(@state.heap.length_of(container))
+  if container.sources.any(source => heap.object_of(source) is not none) {
+    @state.facts = facts.both(@state.facts, @state.heap.facts_if_empty(container))
   }
 
   otherwise

@@ -96,7 +96,7 @@ fn traced_scalars(arguments: [Value], copier: Copier, doubt: Doubt) -> List<(Siz
       match source {
         :original(_) | :converted(_) | :argument(_) => traced.push_unique((at, source))
         :number(_) | :truth(_) | :constant => traced.push_unique((at, :constant))
-        :computed | :count(_) | :position(_, _) | :index | :foreign(_) => {}
+        :computed | :count(_) | :position(_, _) | :index | :foreign(_) | :derived(_) => {}
         :zero(_) => traced.push_unique((at, :unknown(Doubt { ..doubt, is_about_zero: true })))
         else => traced.push_unique((at, :unknown(doubt)))
       }
@@ -181,10 +181,17 @@ fn Follower.enter(edit self, id: FunctionId, arguments: [Value]) -> Value {
 
 // Code that isn't followed may keep or change whatever it's given, and may return anything.
 fn Follower.give_up(edit self, doubt: Doubt, given: [Value]) -> Value {
+  reached = given.flat_map(value => @state.heap.sources_within(value))
+  for value in given { @state.heap.let_out(value, Leak { doubt }) }
+  @state.forget_facts(Value.of_all(reached))
+
+  // A variable that it's given, such as a buffer, may keep the rest for a later call to return.
+  notes = derived_from(reached)
   for value in given {
-    @state.heap.let_out(value, Leak { doubt })
-    @state.forget_facts(Value.of_all(@state.heap.sources_within(value)))
+    for id in value.sources.filter_map(heap.object_of) {
+      @state.heap.objects[id].content.sources.extend(notes)
+    }
   }
 
-  Value.of(:foreign(doubt))
+  Value.of(:foreign(doubt)).with_sources(notes)
 }

@@ -11,7 +11,10 @@ fn Heap.note_change(edit self, pointer: Source, written: Value, here: Position) 
   }
 
   for source in written.all_sources() {
-    if source is :computed | :count(_) | :index | :extra(_) { continue }
+    if source is :computed | :count(_) | :index | :extra(_) | :derived(_) or source.is_tally() {
+      continue
+    }
+
     @changed.add((copy place, if source.is_constant() { :constant } else { changed_at(here) }))
   }
 }

@@ -274,7 +274,7 @@ fn Classifier.judged_sources(self, visit: Visit) -> List<Source> {
 
   is_judged = @is_judged_whole(visit) and not sharing.is_hollow(@package, visit.spot.type_id)
   visit.value.sources.keys().filter(source => match source {
-    :absent(_) => true
+    :absent(_) | :stored_for(_) => true
     :zero(_) => is_judged and not sharing.may_be_left_out(@package, visit.spot.type_id)
     else => is_judged
   })

@@ -994,6 +994,10 @@ const list_loops: List<(Text, Text)> = [
   (`LOOP { c.Items = append(Items{item}, c.Items...) }`, "fresh"),
   (`LOOP { if c.Items == nil { c.Items = Items{} }; c.Items = append(c.Items, item) }`, "fresh"),
   (`c.Items = make(Items, len(d.Items)); LOOP { c.Items[k] = item }`, "fresh"),
+  (
+    `l := make(Items, len(d.Items)); LOOP { l[k] = item }; for _, x := range l { c.Items = append(c.Items, x) }`,
+    "fresh",
+  ),
   (`LOOP { c.Items = append(none, item) }`, "unknown"),
   (`LOOP { c.Items = Items{item} }`, "unknown"),
   (`LOOP { c = &Doc{d.Title, Items{item}} }`, "unknown"),
@@ -1036,9 +1040,9 @@ test "a link back to the copy doesn't keep a list's earlier items" {
 const computable_items: List<(Text, Text)> = [
   ("string", "item := TEXT(v)"),
   ("any", "var item string = TEXT(v.(string))"),
-  ("Para", `item := Para{TEXT(v.Text), row(v.Runs)}`),
-  ("*Line", `if v == nil { continue }; item := &Line{TEXT(v.Text), c}`),
-  ("[]string", `var item []string; for _, s := range v { item = append(item, TEXT(s)) }`),
+  ("Para", `item := Para{TEXT(v.Text), append([]string{}, v.Runs...)}`),
+  ("*Line", `item := &Line{TEXT(v.Text), c}`),
+  ("[]string", `item := []string{}; for _, s := range v { item = append(item, TEXT(s)) }`),
 ]
 
 fn expect_as_if_plain(container: Str, step: Str, verdict: Str) {
@@ -1047,7 +1051,10 @@ fn expect_as_if_plain(container: Str, step: Str, verdict: Str) {
     faults_of_loop("{container}{item}", making.replace("TEXT", text), step.replace("TEXT", text))
   })
 
-  expect reports[1] == reports[0] and worst_of(reports[1]) == verdict
+  // A map of structs that keeps only its last plain key is told that it's omitted, as well.
+  is_told_twice = step.contains(`{ c.Items = Items{TEXT(k)`) and verdict == "unknown"
+  expect reports[1] == reports[0].filter(fault => not is_told_twice or fault.verdict == :unknown)
+  expect worst_of(reports[1]) == verdict
 }
 
 test "a loop that fills a list gets the same report with computed items as with plain ones" {
@@ -1066,6 +1073,24 @@ test "a loop that fills a map gets the same report with computed entries as with
   )
 
   expect_as_if_plain("map[string]", step.replace("KEY", each("k", "TEXT(k)")), verdict)
+}
+
+test "a loop of computed items may drop a nil pointer, but not a blank or an empty row" {
+  (item, making, verdict) = each(
+    ("*Line", `if v == nil { continue }; item := &Line{v.Text + "", c}`, "fresh"),
+    ("string", `if v == "" { continue }; item := v + ""`, "omitted"),
+    ("[]byte", `if v == nil { continue }; item := []byte(string(v) + "")`, "omitted"),
+    ("[]string", `item := []string{strings.Join(v, "")}`, "omitted"),
+  )
+
+  (step, _) = each(list_loops[0], list_loops[2])
+  expect worst_of(faults_of_loop("[]{item}", making, step)) == verdict
+}
+
+test "pointers to one variable keep only the last item, even if that's computed" {
+  step = `var line Line; LOOP { c.Items = append(c.Items, &line) }`
+  faults = faults_of_loop("[]*Line", "line = Line\{v.Text{each("", ` + ""`)}, c}", step)
+  expect faults.map(as_listed) == [".Items[].Text unknown"]
 }
 
 // The faults of a Clone that's right but for what these statements do to `c`, its Items.
@@ -1112,6 +1137,11 @@ test "a computed key stands for the original's only if it differs from one entry
     (`for _, v := range d.Items { c[NEW] = v }`, ".Items[key] omitted"),
     (`for _, v := range d.Items { c[NEW] = v + 1 }`, ".Items[] omitted"),
     (`for k, v := range d.Items { c[NEW] = v; c[k] = v }`, ""),
+    (`for k, v := range d.Items { c[k] = v; c[NEW] = v + 1 }`, ""),
+    (
+      `for k, v := range d.Items { var t time.Time; t, _ = time.Parse(NEW, k); c[t.String()] = v }`,
+      "",
+    ),
     (`for k, v := range d.Items { k += NEW; c[k] = v }`, ""),
     (`for k, v := range d.Items { c[strings.Split(k, NEW)[0]] = v }`, ""),
     (
@@ -1137,9 +1167,19 @@ test "a list that's computed all at once stands only for one that it's computed 
     ("[]string", "c = append(c, strings.Join(d.Items, label))", false),
     ("[]string", `l := d.Items; if len(l) == 0 { l = usual }; c = append(c, l...)`, true),
     ("[]string", `l := d.Items; if label == "" { l = usual }; c = append(c, l...)`, false),
-    ("[]byte", "c = slices.Clone(d.Items); copy(c, label)", true),
-    ("[]int", `c = slices.Clone(d.Items); for i := range c { c[i]++; break }`, true),
   )
 
   expect faults_of_items(items, statements) == if is_right { "" } else { ".Items[] omitted" }
+}
+
+test "a list that has all of its own items may get computed ones in any way" {
+  statements = each(
+    `c = slices.Clone(d.Items); copy(c, Items{label})`,
+    `c = slices.Clone(d.Items); for i := range c { c[i] += label; break }`,
+    `for _, s := range d.Items { c = append(c, s + label); break }; c = append(c, d.Items...)`,
+    `c = slices.Clone(d.Items); if len(c) == 0 { c = Items{label} }`,
+    `for _, s := range d.Items { c = append(c, s + "") }; if len(c) < 1 { c = Items{label} }`,
+  )
+
+  expect faults_of_items("[]string", statements) == ""
 }

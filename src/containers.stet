@@ -26,12 +26,31 @@ pub fn index_in(extent: Extent, index: Value) -> Index {
 
 pub fn Heap.length_of(self, container: Value) -> Value {
   container.map_sources(source => match source {
-    :zero(_) => source
+    :zero(_) | :derived(_) => source
     :original(route) => count(extent_of(route))
     :list(_, extent) | :window(_, extent) => count(extent)
     :address(map) if @has_all_keys_of(map.object) is some(route) => count(extent_of(route))
     else => :computed
   })
+}
+
+// If a container has been given an item for each in one of the original's, and is empty, any other
+// has as many.
+pub fn Heap.facts_if_empty(self, container: Value) -> List<Fact> {
+  items = any_of(container.sources.map(source => match source {
+    :address(map) => @content_at(map.then(:item(:all)))
+    else => @items_of(Value.of(source))
+  }))
+
+  counted = @sources_within(items).filter_map(source => {
+    route = if source is :stored_for(item) { copy item } else { try source.origin() }
+    route[..try route.find(:item(:all))] + [:item(:all)]
+  })
+
+  [item] = Set.of(counted).keys() else return []
+  if routes.is_partial(item) { return [] }
+  matching = facts.matching([item])
+  if items.absence() is some(known) { facts.common_excuses(matching, known) } else { matching }
 }
 
 fn count(extent: Extent) -> Source {
@@ -80,7 +99,7 @@ pub fn Heap.item_pointer(self, list: Value, choose: fn(Extent) -> Index) -> Valu
       is_current = extent == :part or (@extent_at(address) else extent) == extent
       :address(address.then(:item(choose(if is_current { extent } else { :unsure }))))
     }
-    :foreign(_) | :unknown(_) => source
+    :foreign(_) | :unknown(_) | :derived(_) => source
     else => none
   }))
 }
@@ -143,7 +162,14 @@ pub fn Heap.items_of(self, list: Value) -> Value {
     }
   }
 
-  @load(pointer).either(Value.of_all(of_nil))
+  items = @load(pointer)
+
+  // An array's length is its own, so computed items that fill it weren't stored for any others.
+  is_array = list.sources.any(source => source is :list(address, _) and @extent_at(address) is none)
+  is_made_up =
+    is_array and @is_new(items) and @sources_within(items).any(source => source.is_computed())
+
+  items.either(Value.of_all(if is_made_up { of_nil + [:absent(facts.filled([]))] } else { of_nil }))
 }
 
 // Returns a pointer to a map's keys or items, which `step` names.
@@ -213,11 +239,26 @@ pub fn Heap.is_new(self, value: Value) -> Bool {
 }
 
 // Whether a container has been given items of the original's, and no loop is still doing that.
-// Anything new that it gets then is an extra.
-pub fn Heap.is_finished(self, container: Value) -> Bool {
+// Anything new that it gets then is an extra. Computed items count if they were stored for the very
+// container that a loop is now at an item of.
+pub fn Heap.is_finished(self, container: Value, current: [Route]) -> Bool {
+  for address in container.sources.filter_map(address_of) {
+    items = @objects[address.object].content.parts.get(:items) else continue
+    if current.any(item => items.sources.has(:stored_for(item[..item.size - 1] + [:item(:all)]))) {
+      return true
+    }
+  }
+
   origins = @sources_within(container).filter_map(source => source.origin())
   origins.any(route => routes.has_index(route, :all))
     and not origins.any(route => route.any(step => step is :item(:earlier(_)) | :key(:earlier(_))))
+}
+
+// What's known on the paths where a map lacks items, not counting those that a loop has yet to
+// reach.
+pub fn Heap.lack_so_far(self, map: Value) -> List<Fact>? {
+  any_of(map.sources.filter_map(object_of).map(id => @objects[id].content.reached_items()))
+    .absence()
 }
 
 // Gives a map an extra entry.
@@ -251,18 +292,31 @@ pub fn Heap.copy_items(edit self, to: Value, from: Value, here: Position) {
       and inner.route is [:item(:all | :unsure)]
   }
 
-  @store(pointer, @items_of(from), here)
+  // Only a slice that's wholly written over comes to lack what the other does.
+  is_replaced = pointer.sources.any(
+    source => source is :address(Address { route: [:item(:all)], object, .. })
+      and @objects[object].extent is not none
+  )
+  items = @items_of(from)
+  @store(pointer, if is_replaced { items } else { items.without_tally() }, here)
 }
 
 // Go's `append(list, more...)`. It may write into the array that `list` has, so the result is only
-// a new one, with the id `spare`, if `list` is nil.
-pub fn Heap.append(edit self, list: Value, more: Value, spare: ObjectId, here: Position) -> Value {
+// a new one, with the id `spare`, if `list` is nil. `current` are the items that loops are at.
+pub fn Heap.append(
+  edit self,
+  list: Value,
+  more: Value,
+  current: [Route],
+  spare: ObjectId,
+  here: Position,
+) -> Value {
   // Nor does appending it.
   claim before Heap.append_items(_, _, given, _, _, _) { has_items_of(given, more) }
 
-  var items = @items_of(more)
-  if @is_new(items) and @is_finished(list) {
-    items = items.as_extra().either(Value.of(:absent([])))
+  var items = @items_of(more).with_sources(more.tally_of_computed(current))
+  if @is_new(items) and @is_finished(list, current) {
+    items = items.without_tally().as_extra().either(Value.of(:absent([])))
   }
 
   added = as_extent(@length_of(more))

@@ -17,19 +17,22 @@ fn converted_source(source: Source) -> Source {
   }
 }
 
-// The items of a list that's made from a string.
-pub fn characters(text: Value) -> Value {
-  Value.of_all(text.sources.keys().flat_map(source => match source {
-    :zero(known) => [Source.absent(known)]
-    :constant => [:extra(source), :absent([])]
-    else => [converted_source(source)]
-  }))
+// The items of a list that's made from a string. `current` are the items that loops are at.
+pub fn characters(text: Value, current: [Route]) -> Value {
+  Value.of_all(
+    text.tally_of_computed(current) + text.sources.keys().flat_map(source => match source {
+      :zero(known) => [Source.absent(known)]
+      :constant => [:extra(source), :absent([])]
+      else => [converted_source(source)]
+    })
+  )
 }
 
 // The string that a list of bytes or runes spells.
 pub fn Heap.text_of(self, list: Value) -> Value {
   delegated = list.sources.keys().filter(source => source is :delegated(_, _))
-  items = @items_of(list).sources.keys() + delegated.filter_map(each => each.inner(:item(:all)))
+  items = @items_of(list).without_tally().sources.keys()
+    + delegated.filter_map(each => each.inner(:item(:all)))
   if items.is_empty() { return Value {} }
   if items is [:absent(known)] { return Value.of(:zero(known)) }
   if items.all(item => item is :zero(_) | :absent(_) | :extra(_) or item.is_constant()) {

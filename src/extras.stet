@@ -6,7 +6,8 @@ part of follow
 fn Follower.is_extra(self, item: Value) -> Bool {
   if item.sources.is_empty() { return false }
   if item.sources.all(source => source.is_index()) { return true }
-  leaves = @state.heap.sources_within(item).filter(source => heap.object_of(source) is none)
+  leaves = @state.heap.sources_within(item)
+    .filter(source => heap.object_of(source) is none and not source.is_tally())
   has_constant = leaves.any(is_for_any_item)
   is_constant = leaves.all(source => source is :zero(_) | :absent(_) or is_for_any_item(source))
   if not @is_in_loop() { return has_constant or is_constant }
@@ -27,9 +28,21 @@ fn is_for_any_item(source: Source) -> Bool {
 
 // The items of a list that has just these.
 fn Follower.listed(self, items: [Value]) -> Value {
-  extras = items.filter(item => @is_extra(item))
-  joined = any_of(items.map(item => if extras.has(item) { item.as_extra() } else { item }))
-  if extras.size == items.size { joined.either(Value.of(:absent([]))) } else { joined }
+  var list = Value.holding(Value.of(:absent([])))
+  for item in items { list.add_items(@as_only_item(item)) }
+  list.part(:items)
+}
+
+fn Follower.as_only_item(self, item: Value) -> Value {
+  if @is_extra(item) { return item.as_extra().with_sources([:absent([])]) }
+  if not @is_in_loop() {
+    has_computed = @state.has_computed(item, @loops)
+    return if has_computed { Tracing.untraced.tallied(item.as_extra(), []) } else { item }
+  }
+
+  (tracing, current) = (@state.tracing(item, @loops), items_at(@loops))
+  stored = if @is_reused(item) { current.map(routes.some_of) } else { copy current }
+  tracing.tallied(tracing.noted(item, stored), current)
 }
 
 fn Follower.put_entry(edit self, map: Value, key: Value, item: Value) {
@@ -37,20 +50,27 @@ fn Follower.put_entry(edit self, map: Value, key: Value, item: Value) {
   is_constant_key = @is_extra(key) or key == Value.zero()
   is_added = (is_extra_item or @state.heap.is_new(item))
     and @state.heap.is_new(key)
-    and (is_constant_key or is_extra_item and not @is_in_loop() or @state.heap.is_finished(map))
+    and (is_constant_key
+      or is_extra_item and not @is_in_loop()
+      or @state.heap.is_finished(map, items_at(@loops)))
 
   if is_added {
     // A zero may be meant to clear one of the map's own items.
-    is_zero = @state.heap.sources_within(item)
-      .all(source => source is :zero(_) | :absent(_) or heap.object_of(source) is not none)
+    is_zero = @state.heap.sources_within(item).all(
+      source => source is :zero(_) | :absent(_) | :stored_for(_)
+        or heap.object_of(source) is not none
+    )
     @state.heap.add_entry(map, key.as_extra(), if is_zero { item } else { item.as_extra() }, @here)
     return
   }
 
+  var new_key = copy key, new_item = copy item
+  if not is_constant_key { @tally_entry(map, edit new_key, edit new_item) }
+
   // The `true` of a set's key is worked out from that key.
-  sources = item.sources.map(source => if source is :truth(_) { :computed } else { source })
-  @state.heap.store(heap.entry_pointer(map, :key(:unsure)), key, @here)
-  @assign(@state.heap.map_item_pointer(map, key), Value { ..item, sources: Set.of(sources) })
+  sources = new_item.sources.map(source => if source is :truth(_) { :computed } else { source })
+  @state.heap.store(heap.entry_pointer(map, :key(:unsure)), new_key, @here)
+  @assign(@state.heap.map_item_pointer(map, key), Value { ..new_item, sources: Set.of(sources) })
   @note_gathering(map, key)
   @note_gathering(map, item)
 }

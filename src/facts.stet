@@ -7,21 +7,61 @@ pub data Fact {
   route: Route,
   is_nil: Bool,
   is_outline: Bool = false,  // It's so at some route with this outline, which only makes an excuse.
+  kind: Kind = :empty,
+}
+
+// Any other kind says something else in place of that, and nothing of what's inside the route.
+pub type Kind =
+  | empty
+  | filled   // A container has been given a computed item for each of those in the one there.
+  | matched  // It's been given one for each item there, or else that was nil.
+  | started  // It's been given one, so it isn't empty.
+
+const started = Fact { route: [], is_nil: false, is_outline: true, kind: :started }
+
+pub fn is_started(known: [Fact]) -> Bool { known.has(started) }
+
+// What's known of a container that's given a computed item for these of the original's.
+pub fn filled(items: [Route]) -> List<Fact> { matching(items) + [started] }
+
+// The same, though there may be none of either.
+pub fn matching(items: [Route]) -> List<Fact> {
+  var known = List<Fact>()
+  for item in items.map(routes.outline) {
+    known.push(Fact { ..started, route: item[..item.size - 1], kind: :filled })
+    known.push(Fact { ..started, route: item, kind: :matched })
+  }
+
+  known
+}
+
+// There's nothing more to copy to a list that's computed all at once from the whole of its own.
+pub fn computed_from(inputs: [Route]) -> List<Fact> {
+  inputs.filter(input => not routes.is_partial(input)).map(input => {
+    whole = if input is [.., :item(:all)] { input[..input.size - 1] } else { input[..] }
+    Fact { route: routes.outline(whole), is_nil: false, is_outline: true }
+  })
 }
 
 // Whether the fact leaves nothing at a route, so that whatever is said of it holds.
 pub fn Fact.rules_out(self, route: [Step]) -> Bool {
   // Reslicing can reach the items past the end of a slice that's empty.
-  route.get(@route.size) is some(next) and next != :item(:unsure) and route[..@route.size] == @route
+  @kind == :empty
+    and route.get(@route.size) is some(next)
+    and next != :item(:unsure)
+    and route[..@route.size] == @route
 }
 
 pub fn implies(known: [Fact], fact: Fact) -> Bool {
   known.any(
     each => each.is_outline == fact.is_outline
+      and each.kind.implies(fact.kind)
       and (each.rules_out(fact.route)
         or each.route == fact.route and (each.is_nil or not fact.is_nil))
   )
 }
+
+fn Kind.implies(self, other: Kind) -> Bool { self == other or self == :empty and other != :started }
 
 // What's known on a path that may have come either way.
 pub fn in_common(first: [Fact], second: [Fact]) -> List<Fact> {
@@ -44,6 +84,7 @@ fn outlines(known: [Fact]) -> List<Fact> {
   var outlined = List<Fact>()
   for fact in known {
     outlined.push_unique(Fact {
+      ..fact,
       route: routes.outline(fact.route) + routes.final_targets(fact.route),
       is_nil: false,
       is_outline: true,

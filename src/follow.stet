@@ -1,5 +1,5 @@
 // Follows a function's statements for every original at once, to find what it may return.
-part branches, calls, extras, imports, loops
+part branches, calls, computed, extras, imports, loops
 
 import ./facts { Fact }
 import ./go_source {
@@ -7,7 +7,7 @@ import ./go_source {
   Site, Statement, TypeId,
 }
 import ./heap { Heap, Leak, Object, field_pointer }
-import ./routes { Index, LoopId, Route }
+import ./routes { Index, LoopId, Route, Step }
 import ./values {
   Address, Copier, Delegation, Extent, ObjectId, Progress, Source, Value, any_of, index_after,
 }
@@ -162,11 +162,11 @@ fn Follower.locate(edit self, place: Place) -> Value {
     :member(owner, name) => field_pointer(@locate(owner), name)
     :slice_item(list, index) => {
       (container, at) = (@opened(list), @value(index))
-      @state.heap.item_pointer(container, extent => heap.index_in(extent, at))
+      looked_up(@state.heap.item_pointer(container, extent => heap.index_in(extent, at)), at)
     }
     :map_item(map, key, site) => {
       (container, at) = (@opened(map), @value(key))
-      pointer = @state.heap.map_item_pointer(container, at)
+      pointer = looked_up(@state.heap.map_item_pointer(container, at), at)
       nil = container.sources.keys().first_where(source => source is :zero(_)) else return pointer
       pointer.either(@declare(site, Value.of(nil)))
     }
@@ -204,18 +204,19 @@ fn Follower.value(edit self, expr: Expr) -> Value {
     :truth => Value.of(:truth(@state.found_true))
     :constant => Value.of(:constant)
     :computed(operands) => {
-      _ = @values(operands)
-      Value.of(:computed)
+      given = @values(operands)
+      @compute(given)
     }
     :converted(operand) => heap.converted(@value(operand))
-    :characters(site, text) => @make_list(site, heap.characters(@value(text)), :unsure)
+    :characters(site, text) =>
+      @make_list(site, heap.characters(@value(text), items_at(@loops)), :unsure)
     :text_of(list) => {
       characters = @value(list)
       @state.heap.text_of(characters)
     }
     :test(condition) => {
       @branch(condition, [], [])
-      Value.of(:computed)
+      @compute([])
     }
     :content(place) => {
       pointer = @locate(place)
@@ -256,7 +257,7 @@ fn Follower.value(edit self, expr: Expr) -> Value {
     :append(site, list, more) => {
       (before, added) = (@opened(list), @opened(more))
       spare = @object_id(site)
-      longer = @state.heap.append(before, added, spare, @here)
+      longer = @state.heap.append(before, added, items_at(@loops), spare, @here)
       @state.heap.renew_loans(longer)
       @note_appending(longer, added)
       longer

@@ -385,7 +385,11 @@ func (l *lowerer) statement(s ast.Stmt) []Statement {
 		if s.Tok == token.ASSIGN || s.Tok == token.DEFINE {
 			return l.assignments(s, s.Lhs, s.Rhs)
 		}
-		return []Statement{l.assignment(s, l.place(s.Lhs[0]), ExprComputed{l.exprs(s.Rhs...)})}
+		operands := l.exprs(s.Rhs...)
+		if _, isName := s.Lhs[0].(*ast.Ident); isName { // Finding any other place again may have effects.
+			operands = append(operands, l.expr(s.Lhs[0]))
+		}
+		return []Statement{l.assignment(s, l.place(s.Lhs[0]), ExprComputed{operands})}
 	case *ast.DeclStmt:
 		return l.declarations(s.Decl.(*ast.GenDecl))
 	case *ast.ReturnStmt:
@@ -1355,8 +1359,8 @@ func (l *lowerer) isUnread(e *ast.SelectorExpr) bool {
 	return found == nil || l.source.Selections[e] == nil
 }
 
-// unreadOwners returns the addresses of what such a field or method may belong to. It leaves out what
-// a method can't change.
+// unreadOwners returns the addresses of what such a field or method may belong to. What a method can't
+// change is only read.
 func (l *lowerer) unreadOwners(e *ast.SelectorExpr, isMethod bool) []Expr {
 	if _, isName := ast.Unparen(e.X).(*ast.Ident); isName && l.typeOf(e.X) == checked.Untold {
 		return l.exprs(e.X)
@@ -1367,6 +1371,7 @@ func (l *lowerer) unreadOwners(e *ast.SelectorExpr, isMethod bool) []Expr {
 		place, t := members(PlaceTarget{ExprContent{PlaceLocal{whole.Site}}}, l.typeOf(e.X), part.Way)
 		switch target := checked.WithoutPointer(t); {
 		case isMethod && !l.source.MayChange(target, e.Sel.Name):
+			owners = append(owners, ExprComputed{[]Expr{ExprContent{place}}})
 		case types.IsInterface(t) || !types.Identical(target, t):
 			owners = append(owners, ExprContent{place})
 		default:

@@ -78,7 +78,7 @@ pub fn Heap.load(self, pointer: Value) -> Value {
       value = address.view(object.content.at(address.route))
       if object.leak is some(leak) { value.either(Value.of(:unknown(leak.doubt))) } else { value }
     }
-    :foreign(_) | :unknown(_) => Value.of(source)
+    :foreign(_) | :unknown(_) | :derived(_) => Value.of(source)
     else => Value {}
   }))
 }
@@ -89,7 +89,7 @@ pub fn inner_pointer(pointer: Value, step: Step) -> Value {
     :original(route) => :into_original(route + [:target, step])
     :into_original(route) => :into_original(route + [step])
     :address(address) => :address(address.then(step))
-    :foreign(_) | :unknown(_) => source
+    :foreign(_) | :unknown(_) | :derived(_) => source
     else => none
   }))
 }
@@ -194,8 +194,13 @@ pub fn Heap.leads_back(self, source: Source, outline: [Step], starts: [Int]) -> 
     }
   })
 
-  stored = source.map_address(address => Address { ..address, is_extra: false })
-  reached.any(((address, at)) => at == outline.size and @content_at(address).sources.has(stored))
+  reached.any(((address, at)) => {
+    at == outline.size and @content_at(address).sources.map(as_stored).has(as_stored(source))
+  })
+}
+
+fn as_stored(source: Source) -> Source {
+  source.map_address(address => Address { object: address.object, route: address.route })
 }
 
 fn Heap.content_at(self, address: Address) -> Value {

@@ -30,6 +30,13 @@ fn Value.any_item(self) -> Value {
   item
 }
 
+// Those that a loop has been at, if it has set the current one, or else all of them.
+pub fn Value.reached_items(self) -> Value {
+  loop_id = @tracked_loop() else return @any_item()
+  current = @parts.get(:current(loop_id)) else return @any_item()
+  current.either(@parts.get(:done(loop_id)) else Value {})
+}
+
 // Stops telling the items apart.
 fn Value.untrack(edit self) {
   if @tracked_loop() is none { return }
@@ -78,6 +85,8 @@ pub fn Source.map_routes(self, change: fn(Route) -> Route) -> Source {
     :original(route) => :original(change(route))
     :converted(route) => :converted(change(route))
     :into_original(route) => :into_original(change(route))
+    :derived(route) => :derived(change(route))
+    :stored_for(route) => :stored_for(change(route))
     :window(route, extent) => :window(change(route), extent.map_route(change))
     :list(address, extent) => :list(address, extent.map_route(change))
     :delegated(call, route) => {

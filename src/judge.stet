@@ -2,7 +2,7 @@
 // the value, which classify.stet does.
 part places
 
-import ./facts { Fact }
+import ./facts { Fact, Kind }
 import ./follow
 import ./go_source { Doubt, Package, Shape, TypeId }
 import ./heap { Heap, Leak, object_of }
@@ -21,8 +21,9 @@ pub data Spot {
   constants: List<Size> = [],  // those that may be given a constant
   holders: List<Frozen<Holder>> = [],  // what it's inside, from the function's result on
   matching: Matching = :exactly,
-  is_frozen: Bool = false,  // It's inside a value whose type is declared unchanging.
-  is_marked: Bool = false,  // It's at or inside a field that's marked as no part of a snapshot.
+  is_frozen: Bool = false,   // It's inside a value whose type is declared unchanging.
+  is_marked: Bool = false,   // It's at or inside a field that's marked as no part of a snapshot.
+  is_partial: Bool = false,  // It's inside items that were stored for just some of the original's.
 }
 
 const only_some = "can't tell that all the items are copied"
@@ -134,7 +135,7 @@ pub fn judge(package: Package, heap: Heap, spot: Spot, value: Value, sources: [S
       and not package.types[spot.type_id].is_immutable
       and result.verdict == :fresh {
     every source in sources {
-      source is :zero(_) | :absent(_) | :extra(_) | :delegated(_, _)
+      source is :zero(_) | :absent(_) | :extra(_) | :delegated(_, _) | :stored_for(_)
         or spot.is_marked
           and (is_reset(package, spot, source) or source is :position(_, _) | :index | :argument(_))
     }
@@ -267,16 +268,22 @@ fn judge_source(
     :absent(known)
       if may_lack_items(package, spot, place => spot.excuses(heap, value, known, place)) =>
         found(:fresh)
-    :zero(_) if all.size == 1 => found(:omitted, "the copy leaves it empty")
+    :zero(_) if all.count(each => not each.is_tally()) == 1 =>
+      found(:omitted, "the copy leaves it empty")
     :zero(_) => found(:omitted, "the copy may leave it empty")
     :absent(_) => found(:omitted, not_all)
+    :stored_for(_)
+      if needs_all
+        and spot.is_cut_short(source)
+        and not is_told_inside(package, heap, spot, value) => found(:unknown, only_some)
+    :stored_for(_) => found(:fresh)
     :original(_) | :window(_, _) if if_assigned == :shared =>
       found(:shared, "the copy has the original's {name}")
     :original(_) if if_assigned == :unknown =>
       found(:unknown, "the copy has the original's {name}, which may hold anything")
     :original(route) | :converted(route) if needs_all and routes.is_partial(route) =>
       found(:unknown, only_some)
-    :truth(bools) if bools.any(route => spot.is_own_bool(route) and routes.is_partial(route)) =>
+    :truth(bools) if bools.any(route => spot.is_own_place(route) and routes.is_partial(route)) =>
       found(:unknown, only_some)
     :delegated(call, _) if heap.spoiled.get(call.site) is some(doubt) => doubted(doubt)
     :delegated(_, route) if route.has(:somewhere) => found(:unknown, "can't tell which part it is")
@@ -306,12 +313,25 @@ fn judge_source(
         and if_assigned != :fresh
         and source is not :extra(_) | :delegated(_, _) =>
           found(:unknown, "can't tell what the copy's {name} holds")
+    _ if needs_all and spot.is_partial and spot.matching != :by_name and source.is_computed() =>
+      found(:unknown, only_some)
     // These are traced without knowing that they're constants, and so may be extras.
     :argument(_) | :function(_) if all.any(other => other.origin() is not none) => found(:fresh)
     _ if spot.is_stand_in(source) or source.is_index() and spot.is_item() =>
       found(:omitted, not_all)
     else => if leak is some(Leak { doubt, .. }) { doubted(doubt) } else { found(:fresh) }
   }
+}
+
+// Whether an item has parts that will be told if there are only some of them.
+fn is_told_inside(package: Package, heap: Heap, spot: Spot, item: Value) -> Bool {
+  spot.matching != :by_name
+    and package.types[spot.type_id].shape is not :scalar
+    and not item.sources.any(source => source.is_computed())
+    and not sharing.may_be_left_out(package, follow.without_pointer(package, spot.type_id))
+    and heap.sources_within(item).any(source => {
+      source.is_computed() or source.origin() is some(route) and routes.is_partial(route)
+    })
 }
 
 // A list of empty structs needn't be filled, but then it has to be made with the original's length.

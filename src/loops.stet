@@ -4,8 +4,9 @@ part of follow
 // Routes that are still growing after this many passes, as along a linked list, are cut short.
 const exact_passes = 3
 
-// A loop around the code that's being followed, and how many iterations it has.
-data OpenLoop { id: LoopId, extent: Extent }
+// A loop around the code that's being followed, how many iterations it has, and how many objects
+// there were before it.
+data OpenLoop { id: LoopId, extent: Extent, older: Size }
 
 // One with a fixed count, which can't copy a slice, doesn't count.
 fn Follower.is_in_loop(self) -> Bool { @loops.any(each => each.extent is not :fixed(_)) }
@@ -24,10 +25,9 @@ fn Follower.run_loop(edit self, each: Loop) {
   loop_id = @object_id(each.site).site
   outer_gathered = replace(edit @gathered, Set())
   had_found_nil = replace(edit @has_found_nil, false)
-  @loops.push(OpenLoop { id: loop_id, extent })
+  @loops.push(OpenLoop { id: loop_id, extent, older: @state.heap.objects.size })
   is_complete = @run_passes(each, loop_id, extent)
   @gathered = outer_gathered
-  _ = @loops.pop()
   if had_found_nil { @has_found_nil = true }
   @state.advance(loop_id, if is_complete { :completed } else { :abandoned })
   if each.kind is :endless { @state.is_reached = false }
@@ -35,9 +35,12 @@ fn Follower.run_loop(edit self, each: Loop) {
 
   for label, jumped in replace(edit @jumps, outer_jumps) {
     var left = copy jumped
+    left.note_set_items(@loops)
     left.advance(loop_id, :abandoned)
     @add_jump(label, left)
   }
+
+  _ = @loops.pop()
 }
 
 // Leaves the state as it is after one or more iterations. Returns false if the loop's body changes
@@ -53,6 +56,7 @@ fn Follower.run_passes(edit self, each: Loop, loop_id: LoopId, extent: Extent) -
     @run_all(each.body)
     if @state.is_reached {
       if @extent_of(each.kind) != extent and each.kind is :counted(_, _) { is_complete = false }
+      @state.note_set_items(@loops)
       @doubt_overwritten(loop_id, older)
       @state.advance(loop_id, if pass == 1 { :first_iteration_ended } else { :iteration_ended })
       @state.heap.age(older, loop_id, @has_found_nil, @here)
@@ -137,7 +141,8 @@ fn Follower.note_appending(edit self, list: Value, added: Value) {
 }
 
 fn Follower.note_gathering(edit self, container: Value, added: Value) {
-  for index in indexes_in(@state.heap.sources_within(added)) {
+  traced = @state.heap.sources_within(added).filter(source => not source.is_tally())
+  for index in indexes_in(traced) {
     for id in container.sources.filter_map(heap.object_of) { @gathered.add((index, id)) }
   }
 }
@@ -146,6 +151,7 @@ fn Follower.note_gathering(edit self, container: Value, added: Value) {
 // have joined the many from its site by now. A map from before the loop may have all of its keys
 // already.
 fn Follower.await_items(edit self, loop_id: LoopId, older: Size) {
+  for _, edit object in @state.heap.objects { object.content.await_computed(loop_id) }
   for (index, made) in @gathered {
     if index != :current(loop_id) { continue }
     for id in [made, ObjectId { ..made, many: loop_id }] {
@@ -166,6 +172,7 @@ fn State.indexes_kept(self, value: Value, holder: ObjectId) -> Set<Index> {
 fn indexes_in(sources: [Source]) -> Set<Index> {
   steps = sources.flat_map(source => match source {
     :truth(found) => found.flat_map(route => route)
+    :stored_for(route) => route
     else => source.origin() else []
   })
 

@@ -111,7 +111,8 @@ fn Classifier.is_blank(edit self, copier: Copier) -> Bool {
   heap = @outcomes[copier].heap
   heap.sources_within(made).all(source => match object_of(source) {
     some(id) => heap.objects[id].leak is none
-    none => source is :zero(_) | :absent(_) | :extra(_) | :count(:fixed(_)) or source.is_constant()
+    none => source is :zero(_) | :absent(_) | :extra(_) | :count(:fixed(_)) | :stored_for(_)
+      or source.is_constant()
   })
 }
 

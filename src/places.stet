@@ -46,7 +46,7 @@ fn Spot.doubts_about(self, source: Source) -> List<Doubt> {
 // Whether a source is a constant that the copy has in place of what the original has.
 fn Spot.is_stand_in(self, source: Source) -> Bool {
   match source {
-    :truth(bools) => not bools.any(route => @is_own_bool(route))
+    :truth(bools) => not bools.any(route => @is_own_place(route))
     :argument(parameter) => @constants.has(parameter)
     :function(_) => true
     else => source.is_constant()
@@ -66,8 +66,13 @@ fn Spot.is_filler(self, shape: Shape, source: Source) -> Bool {
 
 fn Spot.is_item(self) -> Bool { routes.outline(@route) is [.., :item(_) | :key(_)] }
 
-fn Spot.is_own_bool(self, route: [Step]) -> Bool {
+fn Spot.is_own_place(self, route: [Step]) -> Bool {
   if @matching == :exactly { @is_at(@given + route) } else { @is_named(@given + route) }
+}
+
+// Whether a source says that the spot's items were stored for just some of the original's.
+pub fn Spot.is_cut_short(self, source: Source) -> Bool {
+  source is :stored_for(route) and routes.is_partial(route) and @is_own_place(route)
 }
 
 fn Spot.scalars_for(self, call: Delegation) -> List<(Size, Route)> {
@@ -254,6 +259,12 @@ fn Spot.excuses(self, heap: Heap, value: Value, known: [Fact], place: [Step]) ->
   tail = routes.from_last_field(routes.outline(place))
   known.any(fact => {
     empty = routes.outline(@given) + routes.outline(fact.route)
+    if fact.kind != :empty {
+      is_namesake = @matching != :exactly and routes.from_last_field(empty) == tail
+      wanted: Kind = if place == @route { :matched } else { :filled }
+      return fact.kind == wanted and (routes.outline(place) == empty or is_namesake)
+    }
+
     if routes.is_whole(fact.route) { return true }
 
     // A pointer to a zero isn't nil.

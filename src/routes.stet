@@ -162,3 +162,17 @@ pub fn blurred(route: [Step]) -> Route {
   if route.last_where(step => step is :field(_)) is some(field) { short.push(field) }
   short
 }
+
+// Whether `other` goes through the same index as the item that a route ends with.
+pub fn share_last_index(route: [Step], other: [Step]) -> Bool {
+  route is [.., :item(index)] and has_index(other, index)
+}
+
+// The route to the key of the item that a route ends with.
+pub fn key_of(take route: Route) -> Route {
+  if route is [.., :item(index)] { route[route.size - 1] = :key(index) }
+  route
+}
+
+// The route to only some of the items, in place of the one that it ends with.
+pub fn some_of(route: [Step]) -> Route { route[..route.size - 1] + [:item(:unsure)] }

@@ -1,5 +1,5 @@
 // What a Go value may be at some point in a method, in terms of where it came from.
-part constants, items
+part constants, items, tallies
 
 import ./facts { Fact }
 import ./go_source { Doubt, FunctionId, Position, TypeId }
@@ -74,6 +74,10 @@ pub type Source =
   | foreign(Doubt)  // It's been set, but by code that isn't followed.
   | unknown(Doubt)  // It may not even have been set.
 
+  // The rest are only notes, on the sources beside them.
+  | derived(Route)     // What's computed or foreign here was worked out from that.
+  | stored_for(Route)  // An item or a key was stored while a loop was at that one.
+
 pub type Part = field(Text) | items | keys | current(LoopId) | done(LoopId)
 
 // A value is one of its sources, except for the parts that have been set since. So a struct needs
@@ -94,6 +98,13 @@ pub fn Value.of(source: Source) -> Value { Value { sources: Set.of([source]) } }
 pub fn Value.zero() -> Value { Value.of(:zero([])) }
 pub fn Value.of_all(sources: [Source]) -> Value { Value { sources: tidied(sources) } }
 
+// The value with more sources, which leave the parts that have been set as they are.
+pub fn Value.with_sources(take self, more: [Source]) -> Value {
+  claim result.keeps_originals(self)
+
+  if more.is_empty() { self } else { Value { ..self, sources: tidied(@sources.keys() + more) } }
+}
+
 pub fn Value.holding(take items: Value) -> Value {
   Value { parts: Map.of_pairs([(:items, items)]) }
 }
@@ -103,7 +114,7 @@ pub fn Source.inner(self, step: Step) -> Source? {
     :original(route) => :original(route + [step])
     :delegated(call, route) => :delegated(call, route + [step])
     :foreign(doubt) => :unknown(doubt)
-    :absent(_) => none
+    :absent(_) | :stored_for(_) => none
     else => self
   }
 }
@@ -155,7 +166,7 @@ fn Value.narrowed(self, index: Index) -> Value {
 // The value stands for all of a container's items, and the result for just some of them.
 fn Value.picked(self) -> Value {
   @map_sources(source => match source {
-    :original(_) | :converted(_) | :window(_, _) | :delegated(_, _) =>
+    :original(_) | :converted(_) | :window(_, _) | :delegated(_, _) | :stored_for(_) =>
       source.map_routes(route => routes.narrowed(route, :unsure))
     else => source.map_address(address => Address { ..address, is_picked: true })
   })
@@ -163,7 +174,7 @@ fn Value.picked(self) -> Value {
 
 // Reading an item that a map doesn't have gives zero. An extra is only that in its container.
 fn Value.taken_out(self) -> Value {
-  @map_sources(source => match source {
+  @without_tally().map_sources(source => match source {
     :absent(known) => :zero(known)
     :extra(added) => added
     else => source.map_address(address => Address { ..address, is_extra: false })
@@ -196,6 +207,8 @@ pub fn Value.join(take self, mine: [Fact], other: Value, theirs: [Fact]) -> Valu
 
   sources = @sources.filter_map(source => source.given(mine))
     + other.sources.filter_map(source => source.given(theirs))
+    + @chosen_by(mine, other)
+    + other.chosen_by(theirs, self)
 
   var joined = Value { sources: tidied(sources) }
   for part in Set.of(@parts_affected(mine) + other.parts_affected(theirs)) {
@@ -362,7 +375,7 @@ pub fn Value.add_items(edit self, take added: Value) {
   claim @parts.get(:items) is some(items) and items.keeps_originals(added)
 
   @untrack()
-  before = @part(:items)
+  before = if added.absence() is none { @part(:items).without_tally() } else { @part(:items) }
   lacking = match (before.absence(), added.absence()) {
     (some(first), some(second)) => Value.of(:absent(facts.both(first, second)))
     else => Value {}
@@ -372,7 +385,7 @@ pub fn Value.add_items(edit self, take added: Value) {
 }
 
 // What's known on the paths where a container lacks these items, if there are any such.
-fn Value.absence(self) -> List<Fact>? {
+pub fn Value.absence(self) -> List<Fact>? {
   for source in @sources {
     if source is :absent(known) { return known }
   }

@@ -194,13 +194,24 @@ func expand(text string, depth int) string {
 	})
 }
 
+// Whatever is computed for each item stands for it, so in a loop, nothing is computed from a constant.
+func restyle(code string) string {
+	if !slices.Contains(os.Args, "computed") {
+		return code
+	}
+	lines := strings.Split(code, "\n")
+	for i, line := range lines {
+		if strings.HasPrefix(line, "\t") && !strings.Contains(line, "range") {
+			lines[i] = strings.ReplaceAll(line, "one()", "fresh(one())")
+		}
+	}
+	computing := strings.NewReplacer("= *p;", "= *p + 0;", "p = one()", "", "[k]", `[k+""]`, "{k:", `{k+"":`)
+	return computing.Replace(strings.Join(lines, "\n"))
+}
+
 func main() {
 	seed, _ := strconv.Atoi(os.Args[1])
 	random = rand.New(rand.NewSource(int64(seed)))
-	restyle := strings.NewReplacer().Replace
-	if slices.Contains(os.Args, "computed") {
-		restyle = strings.NewReplacer("= *p;", "= *p + 0;", "n := 1", "n := 1 + sample%2", "[k]", `[k+""]`, "{k:", `{k+"":`).Replace
-	}
 	fmt.Println("package main", restyle(helpers))
 	template := map[string]string{"tangled": subject, "gathered": gatherer, "mapped": mapper, "recursive": tree}[os.Args[2]]
 	if slices.Contains(os.Args, "marked") {
