@@ -1083,3 +1083,78 @@ test "computed items may be added, or stored for each of the original's" with sc
 
   expect_report(code, 0, ["Checked 1 copy method: 0 shared, 0 omitted, 0 unknown."])
 }
+
+test "an empty struct doesn't hide a forgotten interface" with scenarios {
+  code = """
+    type Sel interface\{ sel() }
+
+    type None struct\{}
+
+    type Range struct\{ From, To int }
+
+    func (None) sel()  \{}
+    func (Range) sel() \{}
+
+    type Doc struct \{
+      Title string
+      Sel   Sel
+    }
+
+    func New() *Doc \{ return &Doc\{Sel: None\{}} }
+
+    func (d *Doc) Clone() *Doc \{
+      c := New()
+      c.Title = d.Title
+      return c
+    }
+    """
+
+  expect_report(code, 1, [
+    "doc.go:18: Doc.Clone: Doc.Sel.(None) is omitted: the copy leaves it empty",
+    one_omitted,
+  ])
+}
+
+test "an empty struct may stand for itself or for nil, or be added" with scenarios {
+  code = """
+    type Sel interface\{ dup() Sel }
+
+    type None struct\{}
+
+    type Range struct\{ From, To int }
+
+    func (None) dup() Sel    \{ return None\{} }
+    func (r Range) dup() Sel \{ return r }
+
+    type Doc struct \{
+      Sel, Mark, Found Sel
+      Past             []Sel
+    }
+
+    func (d *Doc) Clone() *Doc \{
+      c := &Doc\{}
+      if d.Sel == nil \{
+        c.Sel = None\{}
+      } else \{
+        c.Sel = d.Sel.dup()
+      }
+      switch m := d.Mark.(type) \{
+      case None:
+        c.Mark = None\{}
+      case Range:
+        c.Mark = m
+      }
+      switch f := d.Found.(type) \{
+      case Range:
+        c.Found = f
+      default:
+        c.Found = None\{}
+      }
+      c.Past = append(c.Past, d.Past...)
+      c.Past = append(c.Past, None\{})
+      return c
+    }
+    """
+
+  expect_report(code, 0, ["Checked 1 copy method: 0 shared, 0 omitted, 0 unknown."])
+}
