@@ -1183,3 +1183,106 @@ test "a list that has all of its own items may get computed ones in any way" {
 
   expect faults_of_items("[]string", statements) == ""
 }
+
+// A Sel is a Range, an Italic or a None, which has these fields. In `statements`, NONE is a value
+// of that type, and TYPE is how a Sel holds it.
+fn faults_of_selection(field: Str, fields: Str, star: Str, statements: Str) -> List<Finding> {
+  code = """
+    type Sel interface\{ dup() Sel; isNone() bool }
+    type (Range struct\{ N int }; Italic struct\{}; None struct\{ {fields} })
+    type Doc struct\{ N int; F {field} }
+    func (r Range) dup() Sel \{ return r }
+    func (Italic) dup() Sel \{ return Italic\{} }
+    func (TYPE) dup() Sel \{ return NONE }
+    func (Range) isNone() bool \{ return false }
+    func (Italic) isNone() bool \{ return false }
+    func (TYPE) isNone() bool \{ return true }
+    func isSet(s Sel) bool \{ _, ok := s.(TYPE); return s != nil && !ok }
+    func (d Doc) Clone() (c Doc) \{ c.N = d.N; {statements}; return c }
+    """
+
+  faults_of(code.replace("TYPE", "{star}None").replace("NONE", "{star.replace("*", "&")}None\{}"))
+}
+
+const blank_fields: List<Text> = ["", `inner struct{}`, "hits int //snapshot:skip\n"]
+
+test "an empty struct in place of another type is omitted, just as one with a field is" {
+  (field, statements) = each(
+    ("Sel", "c.F = NONE"),
+    ("any", "c.F = NONE"),
+    ("[1]Sel", `c.F = [1]Sel{NONE}`),
+    ("Sel", `if d.F != nil { c.F = NONE }`),
+    ("Sel", `if d.N > 1 { c.F = NONE }`),
+    ("Sel", `switch s := d.F.(type) { case Range: c.F = s; default: c.F = NONE }`),
+    ("Sel", `switch d.F.(type) { case Italic: c.F = NONE; default: panic(0) }`),
+    ("Sel", `switch d.F.(type) { case TYPE, Italic: c.F = NONE; default: panic(0) }`),
+    ("Sel", `c.F = NONE; if r, ok := d.F.(Range); ok { c.F = r }`),
+    ("Sel", `if d.F.isNone() { panic(0) }; c.F = NONE`),
+    ("Sel", `if !d.F.isNone() && d.N > 1 { panic(0) }; c.F = NONE`),
+    ("[]Sel", `for range d.F { c.F = append(c.F, NONE) }`),
+    (
+      "[]Sel",
+      `for _, s := range d.F { switch s.(type) { case Range: default: s = NONE }; c.F = append(c.F, s) }`,
+    ),
+    ("[]Sel", `c.F = make([]Sel, len(d.F)); for i := range d.F { c.F[i] = NONE }`),
+    ("map[int]Sel", `c.F = map[int]Sel{}; for k := range d.F { c.F[k] = NONE }`),
+  )
+
+  star = each("", "*")
+  wanted = faults_of_selection(field, "N int", star, statements)
+  expect faults_of_selection(field, each(blank_fields), star, statements) == wanted
+  expect wanted is [Finding { verdict: :omitted, .. }]
+}
+
+test "an empty struct passes where the original has that type or nil, or where it's only added" {
+  (field, statements) = each(
+    ("Sel", "c.F = d.F.dup()"),
+    ("Sel", `c.F = NONE; if d.F != nil { c.F = d.F.dup() }`),
+    ("Sel", `if d.F != nil { c.F = d.F.dup() }; if c.F == nil { c.F = NONE }`),
+    ("Sel", `c.F = NONE; switch s := d.F.(type) { case Range, Italic: c.F = s }`),
+    ("Sel", `switch s := d.F.(type) { case TYPE: c.F = s.dup(); default: c.F = s }`),
+    ("any", `switch d.F.(type) { case nil, TYPE: c.F = NONE; default: panic(0) }`),
+    ("Sel", `if _, ok := d.F.(TYPE); ok { c.F = NONE } else { c.F = d.F.dup() }`),
+    (
+      "Sel",
+      `c.F = NONE; if r, ok := d.F.(Range); ok { c.F = r }; if i, ok := d.F.(Italic); ok { c.F = i }`,
+    ),
+    ("Sel", `if d.F.isNone() { c.F = NONE } else { c.F = d.F.dup() }`),
+    ("Sel", `c.F = NONE; if isSet(d.F) { c.F = d.F.dup() }`),
+    ("Sel", `if d.F == (Italic{}) { c.F = Italic{} } else { c.F = d.F.dup() }`),
+    ("Sel", "c.F = d.F.(Italic)"),
+    ("[]Sel", `for _, s := range d.F { c.F = append(c.F, s.dup(), NONE) }`),
+    (
+      "[]Sel",
+      `for _, s := range d.F { c.F = append(c.F, NONE); switch s.(type) { case TYPE: s = NONE; default: }; c.F = append(c.F, s) }`,
+    ),
+    ("map[int]Sel", `c.F = map[int]Sel{1: NONE}; for k, s := range d.F { c.F[k] = s.dup() }`),
+  )
+
+  expect faults_of_selection(field, each(blank_fields), each("", "*"), statements) == []
+}
+
+test "an empty struct passes untested exactly if the interface can hold nothing else" {
+  (other, faults) = each(
+    ("", ""),
+    (`type All struct{ None }`, ".F.(None) omitted, .L[].(None) omitted"),
+    (`type Of[T any] struct{ None }`, ".F.(None) omitted, .L[].(None) omitted"),
+  )
+
+  found = faults_of("""
+    type Sel interface\{ sel() }
+    type None struct\{}
+    type Doc struct\{ F Sel; L []Sel }
+    func (None) sel() \{}
+    func (d Doc) Clone() (c Doc) \{ for range d.L \{ c.L = append(c.L, None\{}) }; return Doc\{None\{}, c.L} }
+    {other}
+    """)
+
+  expect found.map(as_listed).join(", ") == faults
+}
+
+test "a loop has to give a list all of its items, even if they're empty structs" {
+  (item, making) = each((`struct{}`, "item := v"), (`*struct{}`, `e := *v; item := &e`))
+  (step, verdict) = each(list_loops)
+  expect worst_of(faults_of_loop("[]{item}", making, step)) == verdict
+}
