@@ -121,6 +121,9 @@
 - Whatever a method stores in the original, as by adding the copy to its history, is shared. What it
   reads from a place there after writing to it is unknown. But if it wrote a constant other than zero,
   that's a constant, and if what it wrote was computed, it's fresh.
+- In an interface, a struct that may be left out, or a pointer to one, is omitted unless the original's is
+  nil there or can hold no other type, or it's only added to a container. `T` and `*T` count as one type.
+  A lock is fresh there too.
 - An interface with methods is taken to hold only this package's types, and may be shared if they all
   may. It's taken not to hold a pointer that only the package's callers make. A shared `any`, function
   or type parameter is unknown.

@@ -64,6 +64,7 @@ fn Follower.split(edit self, condition: Condition) -> State {
       value = @value(operand)
       var if_true = @split_at_zero(value)
       if_true.learn_true(value.implies_true())
+      if_true.facts = facts.narrowed(if_true.facts, types_if_true(value))
       replace(edit @state, if_true)
     }
     :is_positive(operand) => {
@@ -73,12 +74,8 @@ fn Follower.split(edit self, condition: Condition) -> State {
       if_positive = @split_at_zero(if is_length { value } else { Value.of(:computed) })
       replace(edit @state, if_positive)
     }
-    :holds(operand, type_id) => {
-      (may_hold, may_not) = heap.may_hold(@tested_for(type_id, operand), type_id)
-      otherwise = State { ..@state, is_reached: @state.is_reached and may_not }
-      if not may_hold { @state.is_reached = false }
-      otherwise
-    }
+    :holds(operand, type_id, interface) =>
+      @split_at_type(@tested_for(type_id, operand), type_id, interface)
     :negation(inner) => {
       if_false = @split(inner)
       replace(edit @state, if_false)
@@ -110,6 +107,8 @@ fn Follower.split_at_zero(edit self, value: Value) -> State {
     else => {}
   }
 
+  types = @types_if_zero(value)
+  @state.facts = facts.narrowed(@state.facts, types)
   otherwise
 }
 
@@ -124,7 +123,7 @@ fn Follower.split_at_empty(edit self, container: Value) -> State {
 
 fn may_be_zero(source: Source) -> Bool {
   match source {
-    :number(_) | :truth(_) | :count(:fixed(_)) => false
+    :number(_) | :truth(_, _) | :count(:fixed(_)) | :derived(_) => false
     :address(_) | :into_original(_) | :boxed(_, _) | :function(_) => false
     else => true
   }

@@ -75,7 +75,8 @@ fn Follower.is_nil_only_for_nil(edit self, copier: Copier) -> Bool {
   var inner = Follower { package: @package, here: copy @here, nil_answers: @nil_answers }
   inner.nil_answers[copier] = true
   passes = inner.outcome(copier).result.sources.all(source => {
-    not may_be_zero(source) or facts_if_zero(source).any(fact => fact.route.is_empty())
+    not may_be_zero(source)
+      or facts_if_zero(source).any(fact => fact.kind == :empty and fact.route.is_empty())
   })
 
   for other, answer in inner.nil_answers {
@@ -95,8 +96,9 @@ fn traced_scalars(arguments: [Value], copier: Copier, doubt: Doubt) -> List<(Siz
     for source in argument.sources {
       match source {
         :original(_) | :converted(_) | :argument(_) => traced.push_unique((at, source))
-        :number(_) | :truth(_) | :constant => traced.push_unique((at, :constant))
-        :computed | :count(_) | :position(_, _) | :index | :foreign(_) | :derived(_) => {}
+        :number(_) | :truth(_, _) | :constant => traced.push_unique((at, :constant))
+        :computed | :count(_) | :position(_, _) | :index | :foreign(_) => {}
+        :answer(_, _) | :derived(_) => {}
         :zero(_) => traced.push_unique((at, :unknown(Doubt { ..doubt, is_about_zero: true })))
         else => traced.push_unique((at, :unknown(doubt)))
       }

@@ -276,6 +276,7 @@ fn Classifier.judged_sources(self, visit: Visit) -> List<Source> {
   visit.value.sources.keys().filter(source => match source {
     :absent(_) | :stored_for(_) => true
     :zero(_) => is_judged and not sharing.may_be_left_out(@package, visit.spot.type_id)
+    :original(route) if routes.is_partial(route) and visit.spot.is_item() => @is_judged_whole(visit)
     else => is_judged
   })
 }

@@ -1250,6 +1250,11 @@ test "an empty struct passes where the original has that type or nil, or where i
     ("Sel", `if d.F.isNone() { c.F = NONE } else { c.F = d.F.dup() }`),
     ("Sel", `c.F = NONE; if isSet(d.F) { c.F = d.F.dup() }`),
     ("Sel", `if d.F == (Italic{}) { c.F = Italic{} } else { c.F = d.F.dup() }`),
+    ("Sel", `if Sel(Italic{}) != d.F { c.F = d.F.dup() } else { c.F = Italic{} }`),
+    (
+      "Sel",
+      `switch s := d.F.(type) { case interface{ dup() Sel }: c.F = s.dup(); default: c.F = NONE }`,
+    ),
     ("Sel", "c.F = d.F.(Italic)"),
     ("[]Sel", `for _, s := range d.F { c.F = append(c.F, s.dup(), NONE) }`),
     (

@@ -62,7 +62,7 @@ fn Follower.is_reused(self, item: Value) -> Bool {
 
 // The innermost loop's iteration has ended, and may have set an item of some lists by its index.
 fn State.note_set_items(edit self, loops: [OpenLoop]) {
-  part = values.Part.current(loops[loops.size - 1].id)
+  part = Part.current(loops[loops.size - 1].id)
   current = items_at(loops)
   for id in @heap.objects.keys() {
     list = @heap.objects[id]

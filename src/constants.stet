@@ -3,7 +3,7 @@
 part of values
 
 // Whether it's a constant other than zero.
-pub fn Source.is_constant(self) -> Bool { self is :constant | :number(_) | :truth(_) }
+pub fn Source.is_constant(self) -> Bool { self is :constant | :number(_) | :truth(_, _) }
 
 pub fn Source.is_index(self) -> Bool { self is :position(_, _) | :index }
 
@@ -38,7 +38,7 @@ pub fn Value.implies_true(self) -> List<Route> {
     match source {
       :zero(_) => {}
       :original(route) if routes.is_definite(route) => common = true_in_both(common, [route])
-      :truth(found) => common = true_in_both(common, found)
+      :truth(found, _) => common = true_in_both(common, found)
       else => return []
     }
   }
@@ -49,9 +49,10 @@ pub fn Value.implies_true(self) -> List<Route> {
 // These bools of the original's have just been found to be true.
 pub fn Value.learn_true(edit self, found: [Route]) {
   for _, edit part in @parts { part.learn_true(found) }
-  if not @sources.any(source => source is :truth(_)) { return }
+  if not @sources.any(source => source is :truth(_, _)) { return }
   @sources = Set.of(@sources.map(source => {
-    if source is :truth(earlier) { :truth(Set.of(earlier + found).keys()) } else { source }
+    :truth(earlier, types) = source else return source
+    :truth(Set.of(earlier + found).keys(), types)
   }))
 }
 

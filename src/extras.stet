@@ -20,7 +20,7 @@ fn Follower.is_extra(self, item: Value) -> Bool {
 // A `true` may be a copy of the item that a loop is at.
 fn is_for_any_item(source: Source) -> Bool {
   match source {
-    :truth(found) => not found.any(route => route.any(step => step is :item(_) | :key(_)))
+    :truth(found, _) => not found.any(route => route.any(step => step is :item(_) | :key(_)))
     :extra(_) => true
     else => source.is_constant()
   }
@@ -42,7 +42,7 @@ fn Follower.as_only_item(self, item: Value) -> Value {
 
   (tracing, current) = (@state.tracing(item, @loops), items_at(@loops))
   stored = if @is_reused(item) { current.map(routes.some_of) } else { copy current }
-  tracing.tallied(tracing.noted(item, stored), current)
+  @with_blanks_added(tracing.tallied(tracing.noted(item, stored), current))
 }
 
 fn Follower.put_entry(edit self, map: Value, key: Value, item: Value) {
@@ -56,10 +56,12 @@ fn Follower.put_entry(edit self, map: Value, key: Value, item: Value) {
 
   if is_added {
     // A zero may be meant to clear one of the map's own items.
-    is_zero = @state.heap.sources_within(item).all(
-      source => source is :zero(_) | :absent(_) | :stored_for(_)
-        or heap.object_of(source) is not none
-    )
+    is_blank = item.parts.any((part, _) => part is :blank(_))
+    is_zero = not is_blank
+      and @state.heap.sources_within(item).all(
+        source => source is :zero(_) | :absent(_) | :stored_for(_)
+          or heap.object_of(source) is not none
+      )
     @state.heap.add_entry(map, key.as_extra(), if is_zero { item } else { item.as_extra() }, @here)
     return
   }
@@ -68,7 +70,7 @@ fn Follower.put_entry(edit self, map: Value, key: Value, item: Value) {
   if not is_constant_key { @tally_entry(map, edit new_key, edit new_item) }
 
   // The `true` of a set's key is worked out from that key.
-  sources = new_item.sources.map(source => if source is :truth(_) { :computed } else { source })
+  sources = new_item.sources.map(source => if source is :truth(_, _) { :computed } else { source })
   @state.heap.store(heap.entry_pointer(map, :key(:unsure)), new_key, @here)
   @assign(@state.heap.map_item_pointer(map, key), Value { ..new_item, sources: Set.of(sources) })
   @note_gathering(map, key)

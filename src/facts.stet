@@ -1,5 +1,6 @@
 // What a method has found out about the original by testing it. These let a check such as
 // `if d.Cursor != nil` leave a field alone, where there's nothing to copy.
+import ./go_source { TypeId }
 import ./routes { Route, Step }
 
 // The original has nothing at this route. An empty slice or map that isn't nil can still be shared.
@@ -13,9 +14,10 @@ pub data Fact {
 // Any other kind says something else in place of that, and nothing of what's inside the route.
 pub type Kind =
   | empty
-  | filled   // A container has been given a computed item for each of those in the one there.
+  | filled  // A container has been given a computed item for each of those in the one there.
   | matched  // It's been given one for each item there, or else that was nil.
   | started  // It's been given one, so it isn't empty.
+  | holds(List<TypeId>)  // The original's interface there is nil, or has one of these types.
 
 const started = Fact { route: [], is_nil: false, is_outline: true, kind: :started }
 
@@ -61,7 +63,12 @@ pub fn implies(known: [Fact], fact: Fact) -> Bool {
   )
 }
 
-fn Kind.implies(self, other: Kind) -> Bool { self == other or self == :empty and other != :started }
+fn Kind.implies(self, other: Kind) -> Bool {
+  self == other or match (self, other) {
+    (:holds(few), :holds(many)) => few.size <= many.size and few.all(type_id => many.has(type_id))
+    else => self == :empty and other != :started
+  }
+}
 
 // What's known on a path that may have come either way.
 pub fn in_common(first: [Fact], second: [Fact]) -> List<Fact> {
@@ -105,4 +112,40 @@ pub fn map_routes(known: [Fact], change: fn(Route) -> Route) -> List<Fact> {
   }
 
   changed
+}
+
+pub fn holding(take route: Route, take types: List<TypeId>) -> Fact {
+  Fact { route, is_nil: false, kind: :holds(types) }
+}
+
+// The types that an interface may still hold, if it's been tested.
+pub fn types_left(known: [Fact], is_interface: fn([Step]) -> Bool) -> List<TypeId>? {
+  var left: List<TypeId>? = none
+  for fact in known {
+    :holds(types) = fact.kind else continue
+    if is_interface(fact.route) { left = types.filter(type_id => left?.has(type_id) else true) }
+  }
+
+  left
+}
+
+// What the facts say about types, apart from those that were known before.
+pub fn about_types(known: [Fact], before: [Fact]) -> List<Fact> {
+  known.filter(fact => not before.has(fact)).filter_map(fact => {
+    if fact.kind is :holds(_) { return copy fact }
+    if fact.is_nil { holding(fact.route, []) } else { none }
+  })
+}
+
+// Adds facts about types, in place of the vaguer ones that they imply.
+pub fn narrowed(known: [Fact], found: [Fact]) -> List<Fact> {
+  news = found.filter(fact => not implies(known, fact))
+  known.filter(fact => not implies(news, fact)) + news
+}
+
+// What's known on a path that may have come any of several ways.
+pub fn in_all(ways: [List<Fact>]) -> List<Fact> {
+  var common = copy (ways.first() else return [])
+  for known in ways[1..] { common = in_common(common, known) }
+  common
 }

@@ -1,5 +1,5 @@
 // Follows a function's statements for every original at once, to find what it may return.
-part branches, calls, computed, extras, imports, loops
+part blanks, branches, calls, computed, extras, imports, loops
 
 import ./facts { Fact }
 import ./go_source {
@@ -8,8 +8,9 @@ import ./go_source {
 }
 import ./heap { Heap, Leak, Object, field_pointer }
 import ./routes { Index, LoopId, Route, Step }
+import ./sharing
 import ./values {
-  Address, Copier, Delegation, Extent, ObjectId, Progress, Source, Value, any_of, index_after,
+  Address, Copier, Delegation, Extent, ObjectId, Part, Progress, Source, Value, any_of, index_after,
 }
 
 // What a function returns, and the objects that that refers to.
@@ -201,7 +202,7 @@ fn Follower.value(edit self, expr: Expr) -> Value {
   match expr {
     :zero | :number(0) => Value.zero()
     :number(number) => Value.of(:number(number))
-    :truth => Value.of(:truth(@state.found_true))
+    :truth => Value.of(:truth(@state.found_true, facts.about_types(@state.facts, [])))
     :constant => Value.of(:constant)
     :computed(operands) => {
       given = @values(operands)
@@ -214,10 +215,7 @@ fn Follower.value(edit self, expr: Expr) -> Value {
       characters = @value(list)
       @state.heap.text_of(characters)
     }
-    :test(condition) => {
-      @branch(condition, [], [])
-      @compute([])
-    }
+    :test(condition) => @answer(condition)
     :content(place) => {
       pointer = @locate(place)
       @state.heap.load(pointer)
@@ -277,10 +275,7 @@ fn Follower.value(edit self, expr: Expr) -> Value {
 
       Value {}
     }
-    :box(site, type_id, held) => {
-      content = @value(held)
-      Value.of(:boxed(type_id, @allocate(site, Object { content })))
-    }
+    :box(site, type_id, held) => @box(site, type_id, @value(held))
     :unbox(operand, type_id, or_zero) => {
       boxed = @tested_for(type_id, operand)
       @state.heap.unbox(boxed, type_id, @package.types[type_id].name, or_zero)

@@ -479,7 +479,7 @@ func (l *lowerer) switchStatement(s *ast.SwitchStmt) []Statement {
 		tag := l.newNumber()
 		lowered = append(lowered, l.at(s, ActionDeclare{tag, l.expr(s.Tag)}))
 		matches = func(e ast.Expr) Condition {
-			return equal(l.typeOf(s.Tag), ExprContent{PlaceLocal{tag}}, l.exprAs(e, s.Tag))
+			return l.comparison(s.Tag, e, ExprContent{PlaceLocal{tag}})
 		}
 	}
 
@@ -655,9 +655,9 @@ func (l *lowerer) condition(e ast.Expr) Condition {
 		case token.LOR:
 			return disjunction(l.condition(e.X), l.condition(e.Y))
 		case token.EQL:
-			return equal(l.typeOf(e.X), l.exprAs(e.X, e.Y), l.exprAs(e.Y, e.X))
+			return l.comparison(e.X, e.Y, l.exprAs(e.X, e.Y))
 		case token.NEQ:
-			return ConditionNegation{equal(l.typeOf(e.X), l.exprAs(e.X, e.Y), l.exprAs(e.Y, e.X))}
+			return ConditionNegation{l.comparison(e.X, e.Y, l.exprAs(e.X, e.Y))}
 		case token.LSS:
 			return less(l.expr(e.X), l.expr(e.Y))
 		case token.GTR:
@@ -832,13 +832,18 @@ func (l *lowerer) tuple(e ast.Expr) Expr {
 	if _, isCall := ast.Unparen(e).(*ast.CallExpr); isCall {
 		return l.expr(e)
 	}
-	var value Expr
+	var value, ok Expr = nil, ExprComputed{}
 	if assertion, isAssertion := ast.Unparen(e).(*ast.TypeAssertExpr); isAssertion {
 		value = l.assertion(assertion, true)
+		if unbox, isFollowed := value.(ExprUnbox); isFollowed {
+			held := l.temporary(unbox.Operand)
+			value = ExprUnbox{ExprContent{held}, unbox.TypeID, unbox.OrZero}
+			ok = ExprTest{l.holds(ExprContent{PlaceLocal{held.Site}}, l.typeOf(assertion.Type), l.typeOf(assertion.X))}
+		}
 	} else {
 		value = l.expr(e)
 	}
-	return ExprRecord{[]Member{{"0", value}, {"1", ExprComputed{}}}}
+	return ExprRecord{[]Member{{"0", value}, {"1", ok}}}
 }
 
 func (l *lowerer) valueAs(e ast.Expr, wanted types.Type) Expr {
@@ -892,11 +897,13 @@ func (l *lowerer) expr(e ast.Expr) Expr {
 	case *ast.UnaryExpr:
 		if e.Op == token.AND {
 			return ExprAddress{l.place(e.X)}
+		} else if e.Op == token.NOT {
+			return ExprTest{l.condition(e)}
 		} else if e.Op != token.ARROW {
 			return ExprComputed{l.exprs(e.X)}
 		}
 	case *ast.BinaryExpr:
-		if e.Op == token.LAND || e.Op == token.LOR {
+		if e.Op == token.LAND || e.Op == token.LOR || checked.IsInterface(l.typeOf(e.X)) && (e.Op == token.EQL || e.Op == token.NEQ) {
 			return ExprTest{l.condition(e)}
 		}
 		left := l.expr(e.X)
@@ -1108,6 +1115,38 @@ func (l *lowerer) box(value Expr, t types.Type) Expr {
 	return ExprBox{l.newNumber(), l.typeID(t), value}
 }
 
+func (l *lowerer) holds(value Expr, t, holder types.Type) Condition {
+	return ConditionHolds{value, l.typeID(t), l.typeID(holder)}
+}
+
+// comparison lowers x == y, where `left` is the value of x. An interface can only be equal to a struct,
+// or a pointer to one, if it holds that type.
+func (l *lowerer) comparison(x, y ast.Expr, left Expr) Condition {
+	holder, t, right := l.unboxedType(y), l.unboxedType(x), l.exprAs(y, x)
+	value := ExprAfter{left, right}
+	if checked.IsInterface(t) {
+		first := l.temporary(left)
+		holder, t = t, holder
+		value = ExprAfter{ExprAfter{ExprContent{first}, right}, ExprContent{PlaceLocal{first.Site}}}
+	}
+	record, isRecord := checked.WithoutPointer(t).Underlying().(*types.Struct)
+	if !isRecord || !checked.IsInterface(holder) {
+		return equal(l.typeOf(x), left, right)
+	}
+	if record == t.Underlying() && record.NumFields() == 0 {
+		return l.holds(value, t, holder)
+	}
+	return ConditionConjunction{l.holds(value, t, holder), ConditionIsZero{ExprComputed{}}}
+}
+
+// unboxedType looks through a conversion to an interface.
+func (l *lowerer) unboxedType(e ast.Expr) types.Type {
+	if call, isCall := ast.Unparen(e).(*ast.CallExpr); isCall && l.source.Types[call.Fun].IsType() && checked.IsInterface(l.typeOf(e)) {
+		e = call.Args[0]
+	}
+	return l.typeOf(e)
+}
+
 func (l *lowerer) assertion(e *ast.TypeAssertExpr, orZero bool) Expr {
 	t := l.typeOf(e.Type)
 	if checked.IsOpaque(l.typeOf(e.X)) || checked.MayBeInterface(t) {
@@ -1131,7 +1170,7 @@ func (l *lowerer) dispatch(node ast.Node, value Expr, t types.Type, name string)
 	implementers, isOpen := l.source.Implementers(t)
 	for _, each := range implementers {
 		callee, receiver := l.method(node, l.temporary(ExprUnbox{value, l.typeID(each), false}), each, name)
-		lowered = append(lowered, l.at(node, ActionBranch{ConditionHolds{value, l.typeID(each)}, l.forward(node, callee, receiver), nil}))
+		lowered = append(lowered, l.at(node, ActionBranch{l.holds(value, each, t), l.forward(node, callee, receiver), nil}))
 	}
 	if isOpen {
 		return append(lowered, l.forward(node, l.unfollowed(node, "a call through an interface"), value)...)
@@ -1187,8 +1226,14 @@ func (l *lowerer) typeSwitch(s *ast.TypeSwitchStmt) []Statement {
 				panic(l.doubt(e, "a test for a type parameter"))
 			case checked.IsInterface(t) || checked.MayBeInterface(t):
 				lowered = append(lowered, l.switchCase(e, ConditionIsZero{ExprComputed{}}, body(clause, nil)))
+				if checked.IsInterface(t) && !l.source.HasUnreadMethods(t) {
+					left = slices.DeleteFunc(left, func(each types.Type) bool {
+						missing, _ := types.MissingMethod(each, t.Underlying().(*types.Interface), true)
+						return missing == nil
+					})
+				}
 			default:
-				lowered = append(lowered, l.switchCase(e, ConditionHolds{value, l.typeID(t)}, body(clause, t)))
+				lowered = append(lowered, l.switchCase(e, l.holds(value, t, l.typeOf(subject)), body(clause, t)))
 				left = slices.DeleteFunc(left, func(each types.Type) bool { return types.Identical(each, t) })
 			}
 		}
@@ -1196,7 +1241,7 @@ func (l *lowerer) typeSwitch(s *ast.TypeSwitchStmt) []Statement {
 
 	if !isOpen && (otherwise != nil || len(left) == 0) {
 		for _, t := range left {
-			lowered = append(lowered, l.switchCase(s, ConditionHolds{value, l.typeID(t)}, body(otherwise, t)))
+			lowered = append(lowered, l.switchCase(s, l.holds(value, t, l.typeOf(subject)), body(otherwise, t)))
 		}
 		lowered = append(lowered, l.at(s, ActionBranch{ConditionIsZero{value}, nil, []Statement{l.at(s, ActionStop{})}}))
 	}

@@ -109,7 +109,7 @@ pub type Condition =
   | is_zero(operand: Expr)
   | is_true(operand: Expr)
   | is_positive(operand: Expr)
-  | holds(operand: Expr, type_id: TypeId)
+  | holds(operand: Expr, type_id: TypeId, interface: TypeId)  // The last is the operand's type.
   | negation(inner: Condition)
   | conjunction(first: Condition, second: Condition)
 

@@ -187,7 +187,7 @@ pub fn Heap.leads_back(self, source: Source, outline: [Step], starts: [Int]) -> 
   object = object_of(source) else return false
   reached = graph.reachable(starts.map(at => (Address { object }, at)), ((address, at)) => {
     value = @content_at(address)
-    if at < outline.size and not value.parts.is_empty() {
+    if at < outline.size and value.parts.any((part, _) => part is not :blank(_)) {
       [(address.then(outline[at]), at + 1)]
     } else {
       value.sources.filter_map(address_of).map(target => (target, at))

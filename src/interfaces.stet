@@ -30,3 +30,24 @@ pub fn respelled(take value: Value, type_id: TypeId, spellings: [TypeId]) -> Val
 
   value
 }
+
+// The original's interface that a value surely has the same type as.
+pub fn Heap.interface_behind(self, value: Value) -> Route? {
+  var found = Set<Route>()
+  for source in value.sources {
+    match source {
+      :zero(_) => {}
+      :original(route) => found.add(route)
+      :boxed(_, address) if @content_at(address).sources.keys() is [:original(held)] =>
+        found.add((try routes.to_interface(held)).0)
+      else => return none
+    }
+  }
+
+  [route] = found.keys() else return none
+  is_nil = Fact { route, is_nil: true }
+  is_same = value.sources.all(
+    source => source is not :zero(_) or source is :zero(known) and facts.implies(known, is_nil)
+  )
+  if is_same and routes.is_definite(route) { route } else { none }
+}

@@ -80,7 +80,9 @@ pub fn Source.map_routes(self, change: fn(Route) -> Route) -> Source {
   match self {
     :zero(known) => :zero(facts.map_routes(known, change))
     :absent(known) => :absent(facts.map_routes(known, change))
-    :truth(found) => :truth(Set.of(found.map(change)).keys())
+    :truth(found, types) =>
+      :truth(Set.of(found.map(change)).keys(), facts.map_routes(types, change))
+    :answer(yes, no) => :answer(facts.map_routes(yes, change), facts.map_routes(no, change))
     :count(extent) => if extent.map_route(change) == extent { self } else { :computed }
     :original(route) => :original(change(route))
     :converted(route) => :converted(change(route))

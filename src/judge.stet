@@ -28,6 +28,8 @@ pub data Spot {
 
 const only_some = "can't tell that all the items are copied"
 const not_all = "the items aren't all copied"
+const left_empty = "the copy leaves it empty"
+const may_be_empty = "the copy may leave it empty"
 const has_constant = "the copy has a constant instead"
 
 fn found(verdict: Verdict, take reason: Text = "") -> Finding {
@@ -60,7 +62,7 @@ spec fn may_fill_field(package: Package, spot: Spot, source: Source) -> Bool {
     :foreign(doubt) =>
       not doubt.is_imported_name or package.types[spot.type_id].shape is not :scalar
     :argument(at) => not spot.constants.has(at)
-    :truth(bools) => any route in bools { not is_wrong_place(spot, spot.given + route) }
+    :truth(bools, _) => any route in bools { not is_wrong_place(spot, spot.given + route) }
     else => true
   }
 }
@@ -68,7 +70,7 @@ spec fn may_fill_field(package: Package, spot: Spot, source: Source) -> Bool {
 spec fn may_fill_item(spot: Spot, source: Source) -> Bool {
   match source {
     :number(_) | :constant | :position(_, _) | :index => false
-    :truth(bools) => any route in bools { not is_wrong_place(spot, spot.given + route) }
+    :truth(bools, _) => any route in bools { not is_wrong_place(spot, spot.given + route) }
     else => true
   }
 }
@@ -76,7 +78,7 @@ spec fn may_fill_item(spot: Spot, source: Source) -> Bool {
 // It's nothing, or a constant.
 pub spec fn is_reset(package: Package, spot: Spot, source: Source) -> Bool {
   match source {
-    :zero(_) | :absent(_) | :number(_) | :truth(_) | :constant | :function(_) => true
+    :zero(_) | :absent(_) | :number(_) | :truth(_, _) | :constant | :function(_) => true
     :foreign(doubt) => doubt.is_imported_name and package.types[spot.type_id].shape is :scalar
     else => false
   }
@@ -214,7 +216,42 @@ pub fn judge(package: Package, heap: Heap, spot: Spot, value: Value, sources: [S
     if finding.is_worse_than(worst) { worst = finding }
   }
 
-  worst
+  lacks_items = worst == found(:omitted, not_all)
+  if spot.is_marked or worst.verdict != :fresh and not lacks_items { return worst }
+  wrong_blank(package, heap, spot, value, sources, lacks_items) else worst
+}
+
+// Finds a blank that an interface has in place of another type. It's told as any struct that's left
+// empty is. One that a loop has added is only to blame if its container lacks items.
+fn wrong_blank(
+  package: Package,
+  heap: Heap,
+  spot: Spot,
+  value: Value,
+  sources: [Source],
+  lacks_items: Bool,
+) -> Finding? {
+  claim if result is some(finding) {
+    finding.verdict == :omitted and any source in sources { source is :boxed(_, _) }
+  }
+
+  for source in sources {
+    :boxed(held, _) = source else continue
+    is_wrong = value.part(:blank(held)).sources.any(path => match path {
+      :extra(added) => lacks_items and added is :absent(_)
+      _ if lacks_items => false
+      :zero(known) | :absent(known) => not spot.allows_blank(package, heap, value, known, held)
+      else => true
+    })
+
+    if not is_wrong { continue }
+    boxes = Value.of_all(sources.filter(other => other is :boxed(each, _) and each == held))
+    reason = if heap.is_new(boxes) { left_empty } else { may_be_empty }
+    within = routes.text([:holding(package.types[held].name)])
+    return Finding { ..found(:omitted, reason), within }
+  }
+
+  none
 }
 
 spec fn may_fill(package: Package, spot: Spot, source: Source) -> Bool {
@@ -268,9 +305,8 @@ fn judge_source(
     :absent(known)
       if may_lack_items(package, spot, place => spot.excuses(heap, value, known, place)) =>
         found(:fresh)
-    :zero(_) if all.count(each => not each.is_tally()) == 1 =>
-      found(:omitted, "the copy leaves it empty")
-    :zero(_) => found(:omitted, "the copy may leave it empty")
+    :zero(_) if all.count(each => not each.is_tally()) == 1 => found(:omitted, left_empty)
+    :zero(_) => found(:omitted, may_be_empty)
     :absent(_) => found(:omitted, not_all)
     :stored_for(_)
       if needs_all
@@ -283,7 +319,7 @@ fn judge_source(
       found(:unknown, "the copy has the original's {name}, which may hold anything")
     :original(route) | :converted(route) if needs_all and routes.is_partial(route) =>
       found(:unknown, only_some)
-    :truth(bools) if bools.any(route => spot.is_own_place(route) and routes.is_partial(route)) =>
+    :truth(bools, _) if bools.any(route => spot.is_own_place(route) and routes.is_partial(route)) =>
       found(:unknown, only_some)
     :delegated(call, _) if heap.spoiled.get(call.site) is some(doubt) => doubted(doubt)
     :delegated(_, route) if route.has(:somewhere) => found(:unknown, "can't tell which part it is")

@@ -171,7 +171,7 @@ fn State.indexes_kept(self, value: Value, holder: ObjectId) -> Set<Index> {
 // Which items of the original's containers the sources have something of.
 fn indexes_in(sources: [Source]) -> Set<Index> {
   steps = sources.flat_map(source => match source {
-    :truth(found) => found.flat_map(route => route)
+    :truth(found, _) => found.flat_map(route => route)
     :stored_for(route) => route
     else => source.origin() else []
   })

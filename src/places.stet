@@ -46,7 +46,7 @@ fn Spot.doubts_about(self, source: Source) -> List<Doubt> {
 // Whether a source is a constant that the copy has in place of what the original has.
 fn Spot.is_stand_in(self, source: Source) -> Bool {
   match source {
-    :truth(bools) => not bools.any(route => @is_own_place(route))
+    :truth(bools, _) => not bools.any(route => @is_own_place(route))
     :argument(parameter) => @constants.has(parameter)
     :function(_) => true
     else => source.is_constant()
@@ -64,7 +64,7 @@ fn Spot.is_filler(self, shape: Shape, source: Source) -> Bool {
   }
 }
 
-fn Spot.is_item(self) -> Bool { routes.outline(@route) is [.., :item(_) | :key(_)] }
+pub fn Spot.is_item(self) -> Bool { routes.outline(@route) is [.., :item(_) | :key(_)] }
 
 fn Spot.is_own_place(self, route: [Step]) -> Bool {
   if @matching == :exactly { @is_at(@given + route) } else { @is_named(@given + route) }
@@ -276,6 +276,23 @@ fn Spot.excuses(self, heap: Heap, value: Value, known: [Fact], place: [Step]) ->
     // If the value is filled from the namesake too, that's the slip to report.
     @matching != :exactly or @any_is_from(heap.sources_within(value), empty)
   })
+}
+
+// Whether the original has nothing at the spot, or can't have any type there but the blank's.
+fn Spot.allows_blank(
+  self,
+  package: Package,
+  heap: Heap,
+  value: Value,
+  known: [Fact],
+  blank: TypeId,
+) -> Bool {
+  name = package.types[follow.without_pointer(package, blank)].name
+  left = facts.types_left(known, route => @is_own_place(route))
+  routes.is_whole(@route) and (@root == name or @root == name.cut('[').0)
+    or sharing.is_alone_in(package, blank, @type_id)
+    or left is some(types) and sharing.are_only(package, types, blank)
+    or @excuses(heap, value, known.filter(fact => fact.kind == :empty), @route)
 }
 
 fn Spot.any_is_from(self, sources: [Source], place: [Step]) -> Bool {

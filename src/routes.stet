@@ -176,3 +176,9 @@ pub fn key_of(take route: Route) -> Route {
 
 // The route to only some of the items, in place of the one that it ends with.
 pub fn some_of(route: [Step]) -> Route { route[..route.size - 1] + [:item(:unsure)] }
+
+// If a route leads to what an interface holds, or its target, these are the way there and the type.
+pub fn to_interface(route: [Step]) -> (Route, Text)? {
+  at = try route.find_last_where(step => step is not :target)
+  if route[at] is :holding(name) { (copy route[..at], copy name) } else { none }
+}

@@ -1,5 +1,6 @@
 // What a type holds, and whether the copy and the original may both have the same value of it.
 import graph
+import ./follow { without_pointer }
 import ./go_source { Holdings, Package, TypeId }
 import ./report { Verdict }
 
@@ -139,6 +140,36 @@ pub fn may_be_left_out(package: Package, type_id: TypeId) -> Bool {
   })
 
   held.all(inner => package.types[inner].shape is :record(_) or has_one_value(package, inner))
+}
+
+// In an interface, such a value or a pointer to one has nothing to lose but its type. A lock
+// doesn't even have that.
+pub fn is_blank(package: Package, type_id: TypeId) -> Bool {
+  held = without_pointer(package, type_id)
+  may_be_left_out(package, held) and not package.types[held].is_lock
+}
+
+// This is none unless the type is an interface that holds only the package's own.
+pub fn all_held_by(package: Package, interface: TypeId) -> List<TypeId>? {
+  :interface(holds) = package.types[interface].shape else return none
+  if holds.is_open { none } else { holds.implementers }
+}
+
+// Whether the types are all this one, with or without a pointer.
+pub fn are_only(package: Package, types: [TypeId], type_id: TypeId) -> Bool {
+  types.all(each => without_pointer(package, each) == without_pointer(package, type_id))
+}
+
+pub fn is_alone_in(package: Package, type_id: TypeId, interface: TypeId) -> Bool {
+  all_held_by(package, interface) is some(types) and are_only(package, types, type_id)
+}
+
+pub fn is_ever_alone(package: Package, type_id: TypeId) -> Bool {
+  for interface in 0..package.types.size {
+    if is_alone_in(package, type_id, interface) { return true }
+  }
+
+  false
 }
 
 // Gives each type a number, which is the same for types that can each hold the other.

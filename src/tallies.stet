@@ -4,7 +4,7 @@ part of values
 
 // Whether, in a number or a string, it's neither a constant nor traced to the original.
 pub fn Source.is_computed(self) -> Bool {
-  self is :computed | :argument(_) | :count(_) | :foreign(_)
+  self is :computed | :answer(_, _) | :argument(_) | :count(_) | :foreign(_)
 }
 
 // Whether it only keeps track of a container's computed items, and says nothing of any one item.

@@ -51,10 +51,13 @@ pub fn Extent.is_sure(self) -> Bool { self is :fixed(_) | :of_original(_) }
 
 // One thing that a value may be.
 pub type Source =
-  | zero(known: List<Fact>)       // nil or empty, on paths where all of these facts hold
-  | absent(known: List<Fact>)     // items that a container lacks, on such paths
-  | number(Int)                   // a constant that may be a length
-  | truth(found: List<Route>)     // true, on paths where these bools of the original's are too
+  | zero(known: List<Fact>)    // nil or empty, on paths where all of these facts hold
+  | absent(known: List<Fact>)  // items that a container lacks, on such paths
+  | number(Int)                // a constant that may be a length
+  // true, on paths where these bools of the original's are too, and this is known of its types
+  | truth(found: List<Route>, types: List<Fact>)
+  // a computed bool, and what it shows of those
+  | answer(if_true: List<Fact>, if_false: List<Fact>)
   | constant                      // any other constant
   | computed                      // a number, a bool or a string that was worked out
   | argument(Size)                // one that the copier's caller passed in that parameter
@@ -78,7 +81,13 @@ pub type Source =
   | derived(Route)     // What's computed or foreign here was worked out from that.
   | stored_for(Route)  // An item or a key was stored while a loop was at that one.
 
-pub type Part = field(Text) | items | keys | current(LoopId) | done(LoopId)
+pub type Part =
+  | field(Text)
+  | items
+  | keys
+  | current(LoopId)
+  | done(LoopId)
+  | blank(TypeId)  // It's absent, on the paths where an interface holds a blank of this type.
 
 // A value is one of its sources, except for the parts that have been set since. So a struct needs
 // no room for the fields that nothing has touched. A value with no sources never occurs.
@@ -127,6 +136,7 @@ fn Value.implied(self, part: Part) -> Value {
     :keys => :key(:all)
     :current(loop_id) => return @part(:items).narrowed(:current(loop_id))
     :done(_) => return @part(:items)
+    :blank(_) => return Value {}
   }
 
   Value.of_all(@sources.filter_map(source => source.inner(step)))
@@ -252,21 +262,24 @@ fn Source.given(self, known: [Fact]) -> Source? {
 // of the original's that's nil, so that a value which was only tested is the same afterward.
 fn tidied(sources: [Source]) -> Set<Source> {
   claim every source in sources {
-    source is :zero(_) | :absent(_) | :truth(_) or result.has(source)
+    source is :zero(_) | :absent(_) | :truth(_, _) or result.has(source)
   }
 
   var kept = Set<Source>(), zero: List<Fact>? = none, absent: List<Fact>? = none
-  var truth: List<Route>? = none
+  var truth: List<Route>? = none, types = List<List<Fact>>()
   for source in sources {
     match source {
       :zero(known) => zero = merged(zero, known)
       :absent(known) => absent = merged(absent, known)
-      :truth(found) => truth = true_in_both(truth, found)
+      :truth(found, known) => {
+        truth = true_in_both(truth, found)
+        types.push(known)
+      }
       else => kept.add(source)
     }
   }
 
-  if truth is some(found) { kept.add(:truth(found)) }
+  if truth is some(found) { kept.add(:truth(found, facts.in_all(types))) }
   if absent is some(known) { kept.add(:absent(known)) }
   known = zero else return kept
   is_covered = kept.any(source => {

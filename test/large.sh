@@ -124,3 +124,26 @@ expect_totals 'Checked 202 copy methods: 1 shared, 0 omitted, 0 unknown.'
   echo 'func (t *T100) Clone() *T100 { return t.dup() }'
 } > large.go
 expect_totals 'Checked 1 copy method: 3 shared, 0 omitted, 0 unknown.'
+
+# 200 lists and maps of computed items, of which one stops early.
+{
+  echo 'package p; type D struct {'
+  for i in $(seq 200); do echo "L$i []int; M$i map[int]int"; done
+  echo '}; func (d *D) Clone() *D { var c D'
+  for i in $(seq 200); do
+    echo "c.M$i = map[int]int{}; for k, v := range d.M$i { c.M$i[k+1] = v + 1 }"
+    echo "for _, v := range d.L$i { c.L$i = append(c.L$i, v+1); $(test "$i" != 100 || echo break) }"
+  done
+  echo 'return &c }'
+} > large.go
+expect_totals 'Checked 1 copy method: 0 shared, 0 omitted, 1 unknown.'
+
+# A switch over 200 empty structs, which takes one for another.
+{
+  echo 'package p; type Mark interface{ mark() }; type D struct{ Marks []Mark }'
+  for i in $(seq 200); do echo "type T$i struct{}; func (T$i) mark() {}"; done
+  echo 'func (d D) Clone() (c D) { for _, m := range d.Marks { switch m.(type) {'
+  for i in $(seq 200); do echo "case T$i: m = T$((i == 100 ? 1 : i)){}"; done
+  echo '}; c.Marks = append(c.Marks, m) }; return c }'
+} > large.go
+expect_totals 'Checked 1 copy method: 0 shared, 1 omitted, 0 unknown.'
