@@ -84,7 +84,7 @@ fn Follower.with_blanks_added(self, take item: Value) -> Value {
   for part in item.parts.keys() {
     :blank(type_id) = part else continue
     known = facts.both(@state.facts, item.parts[part].absence() else [])
-      .filter(fact => fact.route.any(step => step is :item(:current(_))))
+      .filter(fact => routes.has_current(fact.route))
 
     is_found = known.any(fact => {
       left = facts.types_left(known, at => at == fact.route)

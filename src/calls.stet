@@ -187,11 +187,12 @@ fn Follower.give_up(edit self, doubt: Doubt, given: [Value]) -> Value {
   for value in given { @state.heap.let_out(value, Leak { doubt }) }
   @state.forget_facts(Value.of_all(reached))
 
-  // A variable that it's given, such as a buffer, may keep the rest for a later call to return.
+  // A buffer or a builder that it's given may keep the rest for a later call to return.
   notes = derived_from(reached)
   for value in given {
     for id in value.sources.filter_map(heap.object_of) {
-      @state.heap.objects[id].content.sources.extend(notes)
+      edit content = @state.heap.objects[id].content
+      if content.parts.is_empty() { content.sources.extend(notes) }
     }
   }
 

@@ -113,11 +113,15 @@ fn Follower.compute(self, operands: [Value]) -> Value {
   Value.of(:computed).with_sources(inputs.map(route => :derived(route)))
 }
 
-// The notes on what's returned by code that isn't followed, which can reach these sources.
+// The notes on what's returned by code that isn't followed, which can reach these sources. What's
+// from just some of a container's items can excuse nothing, but may be new for each current one.
 fn derived_from(sources: [Source]) -> List<Source> {
-  sources.filter_map(source => match source {
-    :window(route, :part) => :derived(route + [:item(:unsure)])
-    else => :derived(try (source.origin() else source.input()))
+  sources.filter_map(source => {
+    var route = try (source.origin() else source.input())
+    if source is :window(_, :part) { route.push(:item(:unsure)) }
+    if routes.has_current(route) { return :derived(route) }
+    if routes.is_partial(route) or route.has(:somewhere) { return none }
+    :derived(routes.outline(route))
   })
 }
 

@@ -142,6 +142,10 @@ pub fn has_index(route: [Step], index: Index) -> Bool {
   route.has(:item(index)) or route.has(:key(index))
 }
 
+pub fn has_current(route: [Step]) -> Bool {
+  route.any(step => step is :item(:current(_)) | :key(:current(_)))
+}
+
 // Whether some of a container's items may have been passed over.
 pub fn is_partial(route: [Step]) -> Bool { has_index(route, :unsure) }
 
