@@ -283,22 +283,31 @@ pub fn Heap.copy_items(edit self, to: Value, from: Value, here: Position) {
   }
 
   if as_extent(@length_of(to)) == :fixed(0) { return }
-  length = as_extent(@length_of(from))
-  pointer =
-    @item_pointer(to, extent => if length.is_sure() and extent == length { :all } else { :unsure })
-  prove if to.sources.keys() is [:list(address, _)] and address.route.is_empty() {
-    pointer.sources.keys() is [:address(inner)]
+  pointer = @first_items_pointer(to, as_extent(@length_of(from)))
+  @store(pointer, @items_to_store(pointer, from), here)
+}
+
+fn Heap.first_items_pointer(self, list: Value, length: Extent) -> Value {
+  claim if list.sources.keys() is [:list(address, _)] and address.route.is_empty() {
+    result.sources.keys() is [:address(inner)]
       and inner.object == address.object
       and inner.route is [:item(:all | :unsure)]
   }
 
-  // Only a slice that's wholly written over comes to lack what the other does.
+  @item_pointer(list, extent => if length.is_sure() and extent == length { :all } else { :unsure })
+}
+
+// Only a slice that's wholly written over comes to lack what the other does.
+fn Heap.items_to_store(self, pointer: Value, from: Value) -> Value {
+  claim has_items_of(result, from)
+
   is_replaced = pointer.sources.any(
     source => source is :address(Address { route: [:item(:all)], object, .. })
       and @objects[object].extent is not none
   )
+
   items = @items_of(from)
-  @store(pointer, if is_replaced { items } else { items.without_tally() }, here)
+  if is_replaced { items } else { items.without_tally() }
 }
 
 // Go's `append(list, more...)`. It may write into the array that `list` has, so the result is only
@@ -314,14 +323,21 @@ pub fn Heap.append(
   // Nor does appending it.
   claim before Heap.append_items(_, _, given, _, _, _) { has_items_of(given, more) }
 
-  var items = @items_of(more).with_sources(more.tally_of_computed(current))
-  if @is_new(items) and @is_finished(list, current) {
-    items = items.without_tally().as_extra().either(Value.of(:absent([])))
-  }
-
+  items = @items_to_append(list, more, current)
   added = as_extent(@length_of(more))
   if added != :fixed(0) { @outgrow(list) }
   Value.of_all(list.sources.map(source => @append_items(source, items, added, spare, here)))
+}
+
+fn Heap.items_to_append(self, list: Value, more: Value, current: [Route]) -> Value {
+  claim has_items_of(result, more)
+
+  items = @items_of(more).with_sources(more.tally_of_computed(current))
+  prove has_items_of(items, more)
+  if not @is_new(items) or not @is_finished(list, current) { return items }
+  plain = items.without_tally()
+  prove has_items_of(plain, more)
+  plain.as_extra().either(Value.of(:absent([])))
 }
 
 // Only what `append` returns has the new items. Wherever else the slice is kept, it's now just a

@@ -120,6 +120,8 @@ pub fn holding(take route: Route, take types: List<TypeId>) -> Fact {
 
 // The types that an interface may still hold, if it's been tested.
 pub fn types_left(known: [Fact], is_interface: fn([Step]) -> Bool) -> List<TypeId>? {
+  claim if known.is_empty() { result is none }
+
   var left: List<TypeId>? = none
   for fact in known {
     :holds(types) = fact.kind else continue

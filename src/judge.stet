@@ -75,6 +75,13 @@ spec fn may_fill_item(spot: Spot, source: Source) -> Bool {
   }
 }
 
+spec fn is_untested_blank(package: Package, spot: Spot, value: Value, source: Source) -> Bool {
+  source is :boxed(held, _)
+    and value.parts.get(:blank(held)) is some(paths)
+    and (any path in paths.sources { path is :absent([]) })
+    and not sharing.is_alone_in(package, held, spot.type_id)
+}
+
 // It's nothing, or a constant.
 pub spec fn is_reset(package: Package, spot: Spot, source: Source) -> Bool {
   match source {
@@ -200,6 +207,12 @@ pub fn judge(package: Package, heap: Heap, spot: Spot, value: Value, sources: [S
     }
   }
 
+  // Nor if it may be a blank on paths where nothing is known of the original, unless the interface
+  // has no other type, or it's all that a copier returns.
+  claim if is_fresh_unmarked and not routes.is_whole(spot.route) {
+    every source in sources { not is_untested_blank(package, spot, value, source) }
+  }
+
   if_assigned = if spot.is_frozen { :fresh } else { verdict_if_assigned(package, spot.type_id) }
   var worst = misplaced(spot, sources) else found(:fresh)
   for at, source in sources {
@@ -233,6 +246,10 @@ fn wrong_blank(
 ) -> Finding? {
   claim if result is some(finding) {
     finding.verdict == :omitted and any source in sources { source is :boxed(_, _) }
+  }
+
+  claim if result is none and not lacks_items and not routes.is_whole(spot.route) {
+    every source in sources { not is_untested_blank(package, spot, value, source) }
   }
 
   for source in sources {

@@ -239,8 +239,10 @@ fn leads_to(package: Package, heap: Heap, spot: Spot, source: Source, outer: Hol
 }
 
 // A test of some other place only counts where the spot isn't matched exactly, or where the value
-// is filled from that place too, which is then the slip.
+// is filled from that place too, which is then the slip. A container's having some computed item
+// never counts, and nor does a test of a type.
 spec fn may_excuse(heap: Heap, spot: Spot, value: Value, fact: Fact) -> Bool {
+  if fact.kind is :started | :holds(_) { return false }
   tested = routes.place_of(routes.place_of(spot.given) + routes.place_of(fact.route))
   routes.is_whole(fact.route)
     or tested.is_prefix_of(routes.place_of(spot.route + [:item(:all)]))
@@ -258,13 +260,8 @@ fn Spot.excuses(self, heap: Heap, value: Value, known: [Fact], place: [Step]) ->
 
   tail = routes.from_last_field(routes.outline(place))
   known.any(fact => {
+    if fact.kind != :empty { return @is_filled(fact, place) }
     empty = routes.outline(@given) + routes.outline(fact.route)
-    if fact.kind != :empty {
-      is_namesake = @matching != :exactly and routes.from_last_field(empty) == tail
-      wanted: Kind = if place == @route { :matched } else { :filled }
-      return fact.kind == wanted and (routes.outline(place) == empty or is_namesake)
-    }
-
     if routes.is_whole(fact.route) { return true }
 
     // A pointer to a zero isn't nil.
@@ -278,6 +275,21 @@ fn Spot.excuses(self, heap: Heap, value: Value, known: [Fact], place: [Step]) ->
   })
 }
 
+// Whether a fact says that a computed item was stored for each of those at the spot. The place is
+// their container, or the spot itself if nil ones may be dropped.
+fn Spot.is_filled(self, fact: Fact, place: [Step]) -> Bool {
+  claim if result { fact.kind is :filled | :matched }
+  claim if result and @matching == :exactly {
+    routes.place_of(routes.place_of(@given) + routes.place_of(fact.route)) == routes.place_of(place)
+  }
+
+  wanted: Kind = if place == @route { :matched } else { :filled }
+  filled = routes.outline(routes.outline(@given) + routes.outline(fact.route))
+  own = routes.outline(place)
+  is_namesake = routes.from_last_field(filled) == routes.from_last_field(own)
+  fact.kind == wanted and (filled == own or @matching != :exactly and is_namesake)
+}
+
 // Whether the original has nothing at the spot, or can't have any type there but the blank's.
 fn Spot.allows_blank(
   self,
@@ -287,6 +299,10 @@ fn Spot.allows_blank(
   known: [Fact],
   blank: TypeId,
 ) -> Bool {
+  claim if result and known.is_empty() {
+    routes.is_whole(@route) or sharing.is_alone_in(package, blank, @type_id)
+  }
+
   name = package.types[follow.without_pointer(package, blank)].name
   left = facts.types_left(known, route => @is_own_place(route))
   routes.is_whole(@route) and (@root == name or @root == name.cut('[').0)

@@ -265,6 +265,8 @@ fn tidied(sources: [Source]) -> Set<Source> {
     source is :zero(_) | :absent(_) | :truth(_, _) or result.has(source)
   }
 
+  claim if sources is [:address(_)] { identical(result.keys(), sources) }
+
   var kept = Set<Source>(), zero: List<Fact>? = none, absent: List<Fact>? = none
   var truth: List<Route>? = none, types = List<List<Fact>>()
   for source in sources {
