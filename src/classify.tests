@@ -1087,6 +1087,11 @@ test "a loop of computed items may drop a nil pointer, but not a blank or an emp
   expect worst_of(faults_of_loop("[]{item}", making, step)) == verdict
 }
 
+test "a list that's given a plain item, and then only a computed one, keeps only the last" {
+  step = `LOOP { c.Items = append(c.Items, v); c.Items = Items{item} }`
+  expect faults_of_loop("[]string", `item := v + ""`, step).map(as_listed) == [".Items[] unknown"]
+}
+
 test "pointers to one variable keep only the last item, even if that's computed" {
   step = `var line Line; LOOP { c.Items = append(c.Items, &line) }`
   faults = faults_of_loop("[]*Line", "line = Line\{v.Text{each("", ` + ""`)}, c}", step)

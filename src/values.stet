@@ -390,7 +390,13 @@ pub fn Value.add_items(edit self, take added: Value) {
   claim @parts.get(:items) is some(items) and items.keeps_originals(added)
 
   @untrack()
-  before = if added.absence() is none { @part(:items).without_tally() } else { @part(:items) }
+  var before = @part(:items)
+
+  // Beside plain items, what an earlier loop computed for just some of them is only added.
+  if added.absence() is none {
+    before.sources.retain(source => not (source is :stored_for(item) and routes.is_partial(item)))
+  }
+
   lacking = match (before.absence(), added.absence()) {
     (some(first), some(second)) => Value.of(:absent(facts.both(first, second)))
     else => Value {}
