@@ -28,17 +28,25 @@ fn Follower.split_at_type(edit self, value: Value, type_id: TypeId, interface: T
   (may_hold, may_not) = heap.may_hold(value, type_id)
   var otherwise = State { ..@state, is_reached: @state.is_reached and may_not }
   if not may_hold { @state.is_reached = false }
+  @state.facts = facts.narrowed(@state.facts, types_if_blank(value, type_id))
 
   route = @state.heap.interface_behind(value) else return otherwise
-  if (facts.types_left(@state.facts, at => at == route)
-        else sharing.all_held_by(@package, interface))
-      is some(types) {
+  left = facts.types_left(otherwise.facts, at => at == route)
+  if (left else sharing.all_held_by(@package, interface)) is some(types) {
     rest = facts.holding(route, types.filter(other => other != type_id))
     otherwise.facts = facts.narrowed(otherwise.facts, [rest])
   }
 
   @state.facts = facts.narrowed(@state.facts, [facts.holding(route, [type_id])])
   otherwise
+}
+
+// A blank that's found in one of the method's own interfaces shows what it did when it was put
+// there.
+fn types_if_blank(value: Value, type_id: TypeId) -> List<Fact> {
+  if not value.sources.all(source => source is :zero(_) | :boxed(_, _)) { return [] }
+  [:absent(known) | :zero(known)] = value.part(:blank(type_id)).sources.keys() else return []
+  facts.about_types(facts_if_zero(:zero(known)), [])
 }
 
 // The bool that a condition gives, which shows as much about types as the condition does.

@@ -1222,6 +1222,7 @@ test "an empty struct in place of another type is omitted, just as one with a fi
     ("Sel", `switch d.F.(type) { case Italic: c.F = NONE; default: panic(0) }`),
     ("Sel", `switch d.F.(type) { case TYPE, Italic: c.F = NONE; default: panic(0) }`),
     ("Sel", `c.F = NONE; if r, ok := d.F.(Range); ok { c.F = r }`),
+    ("Sel", `s := d.F; switch s.(type) { default: }; if s == (Italic{}) { panic(0) }; c.F = NONE`),
     ("Sel", `if d.F.isNone() { panic(0) }; c.F = NONE`),
     ("Sel", `if !d.F.isNone() && d.N > 1 { panic(0) }; c.F = NONE`),
     ("[]Sel", `for range d.F { c.F = append(c.F, NONE) }`),
@@ -1260,6 +1261,7 @@ test "an empty struct passes where the original has that type or nil, or where i
       "Sel",
       `switch s := d.F.(type) { case interface{ dup() Sel }: c.F = s.dup(); default: c.F = NONE }`,
     ),
+    ("Sel", `s := d.F; switch s.(type) { case TYPE: s = NONE; default: }; c.F = s.dup()`),
     ("Sel", "c.F = d.F.(Italic)"),
     ("[]Sel", `for _, s := range d.F { c.F = append(c.F, s.dup(), NONE) }`),
     (
