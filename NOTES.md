@@ -1,26 +1,25 @@
 # Notes
 
 ## Open questions about the spec
-- **Should `//snapshot:skip` silence a field that's still shared?** Its ticket says that a marked field
-  isn't reported, but makes an exception only to rules 3 and 4. So rules 1, 2, 7 and 11 are taken to hold.
-  After `c := *d`, a marked cache or parent is shared until it's reset. One that can't be followed, or
-  that's filled from another field, is reported too.
-- **May an array of structs that have only marked fields be left out?** An array of locks may. But the
-  ticket says that a container around a marked field is still omitted, so this one is.
+- **Should a right copy pass where it can't be told from a slip?** The ticket behind rule 17 also says that
+  right copies go on passing. But one that makes `None{}` under `case "none"` looks just like one that
+  loses its selection, and so it is with computed items in a loop that isn't understood. Rules 4 and 17
+  are taken to win, so these are reported. README.md's limits list them.
 
 ## Rules that must always hold
+A rule with a dagger (†) is known to be broken in the cases that [README.md's limits](README.md#limits) give.
 1. A field through which later typing could alter a snapshot is never called fresh. What can't be
    followed is unknown, and a run with an unknown field doesn't pass. But where the copy is linked to a
-   node that a helper failed to copy, only that node is reported.
+   node that a helper failed to copy, only that node is reported. †
 2. Copying a list of pointers never counts as copying what they point to.
 3. Sharing a string, or a type that's declared unchanging, is never a fault. Leaving one out is, but
-   for rule 14.
+   for rule 14. †
 4. A field or an item that a method forgets is reported, by its full path, even if a constant stands in
-   its place. Rule 14 is the exception.
+   its place. Rule 14 is the exception. †
 5. Checking a recursive type comes to an end.
 6. Each faulty field is reported once per method.
 7. A field that, on any path, gets another field's contents in place of its own is never called fresh.
-   A conversion never hides which field a value came from.
+   A conversion never hides which field a value came from. †
 8. A method that copies every field from its own place isn't told that one is filled from another,
    unless it can't be told from a slip. Then rule 7 wins, and it's reported.
 9. A field that's omitted, and on any path filled from one beside it, is told which one, whatever its
@@ -29,13 +28,17 @@
     struct or an interface that a helper makes from a field counts as filled from that field.
 11. Nothing imported is taken on trust. Beyond the standard names that README.md lists and the types
     that are declared unchanging, a field that an imported type or call could leave shared is never
-    called fresh.
+    called fresh. †
 12. A standard copier gets the same verdicts as the loop that it stands for, and locking never changes one.
 13. A package that compiles is never refused for what it imports, and no rule about imports changes the
     answers for a package that has none.
 14. A field that's marked `//snapshot:skip`, and is left out or reset to a constant, never fails a run.
+    But a reset that can't be followed stays unknown. README.md's limits give those that are known.
 15. A mark excuses no field beside it, nor one of the same name in another type. No rule about marks
-    changes the answers for a package that has none.
+    changes the answers for a package that has none. †
+16. Neither a type's spelling nor naming a second folder ever hides sharing.
+17. A computed item, an inner loop or an empty struct never hides that a list, map or interface has lost
+    its contents. †
 
 ## Other rules
 - A type is declared unchanging by a `//snapshot:immutable` line in its doc comment. The declaration
@@ -45,6 +48,7 @@
   If its type takes several lines, that's the first or the last. Of fields that share a line, as in
   `A int; B int`, a mark above is the first's, and one at the end is the last's.
 - A mark goes with its struct, into a type that's defined as that one and each instance of a generic one.
+- A mark doesn't silence a field that's shared, unknown or filled from another.
 - A mark covers all that's inside its field, where anything may be missing or constant, even just some
   of a container's items. Any other fault there is reported by its full path, but no fresh field is listed.
 - A copy method is one named Clone, Copy, DeepClone, DeepCopy, Snapshot or Duplicate, in any case, or
@@ -52,7 +56,8 @@
   `(*Doc, error)`, is listed as not checked, and doesn't affect the exit code.
 - An unmarked field that's cleared on purpose is omitted, since the snapshot lacks it either way.
 - A struct or an array that holds only empty structs may be left out. So may a struct whose other fields
-  are all marked, or are such structs. A list of any of these keeps its length.
+  are all marked, or are such structs, but an array of those is omitted. A list of any of these keeps its
+  length.
 - `Header.Runs` and `Footer.Runs` are separate fields. Inside a recursive type, where there's no end to
   the paths, a declared field is reported once, at the nearest path that has its worst verdict.
 - A folder's subfolders, its `_test.go` files, names that begin with `_` or `.`, and files that build
@@ -95,8 +100,8 @@
 - A default list that's set only where the original's is empty counts as added, and passes.
 - What's converted, between numbers or between text and a list, is from the same place as before. A
   test of it shows nothing about that place.
-- Any other computed value is fresh, even `c.Version++` on a field that wasn't copied. So is a number, a
-  string or an unchanging value from code that isn't followed.
+- In a field, any other computed value is fresh, even `c.Version++` on one that wasn't copied. So is a
+  number, a string or an unchanging value from code that isn't followed.
 - Items' positions aren't checked.
 - What a copy method is passed counts as coming from code that isn't followed, so a slice, a map or a
   pointer is unknown. An unmarked field is unknown if a recursive helper fills it from an argument that
@@ -120,7 +125,8 @@
   copy. It's fresh if `Point` was filled field by field, and omitted if that was assigned whole.
 - Whatever a method stores in the original, as by adding the copy to its history, is shared. What it
   reads from a place there after writing to it is unknown. But if it wrote a constant other than zero,
-  that's a constant, and if what it wrote was computed, it's fresh.
+  that's a constant, and if what it wrote was computed, it's fresh. A helper's write can be missed, as
+  README.md's limits say.
 - In an interface, a struct that may be left out, or a pointer to one, is omitted unless the original's is
   nil there or can hold no other type, or it's only added to a container. `T` and `*T` count as one type.
   A lock is fresh there too.
