@@ -7,7 +7,7 @@
   are taken to win, so these are reported. README.md's limits list them.
 
 ## Rules that must always hold
-A rule with a dagger (†) is known to be broken in the cases that [README.md's limits](README.md#limits) give.
+A dagger (†) marks a rule with known exceptions, which [README.md's limits](README.md#limits) give.
 1. A field through which later typing could alter a snapshot is never called fresh. What can't be
    followed is unknown, and a run with an unknown field doesn't pass. But where the copy is linked to a
    node that a helper failed to copy, only that node is reported. †
