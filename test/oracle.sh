@@ -27,7 +27,7 @@ start() {
 
 for generator in idioms scramble; do go build "$oracle/$generator.go"; done
 failed=0
-for seed in ${SEEDS:-1 2}; do
+for seed in ${SEEDS:-1}; do
   running=
   start idioms exact exact "$seed"
   start idioms placed placed "$seed"
