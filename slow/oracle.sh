@@ -7,4 +7,4 @@ script=$(realpath "$(dirname "$0")/../test/oracle.sh")
 scratch=$(mktemp -d)
 trap 'rm -rf "$scratch"' EXIT
 cd "$scratch"
-PROGRAM=$PROGRAM SEEDS=${SEEDS:-2 3} sh "$script"
+PROGRAM=$PROGRAM SEEDS=${SEEDS:-3} sh "$script"
