@@ -76,6 +76,18 @@ fn faults_of(code: Str) -> List<Finding> {
   MethodReport(heading, found).findings
 }
 
+fn listed(faults: [Finding]) -> Text { faults.map(as_listed).join(", ") }
+
+// What ways_to_copy needs, besides a Doc that has a number N.
+const positions = """
+  type Pos struct\{ Line, Col int }
+  type Span struct\{ Start, End *Pos }
+  type Mark interface\{ twin() Mark }
+  func (p *Pos) dup() *Pos \{ if p == nil \{ return nil }; return &Pos\{p.Line, p.Col} }
+  func (p *Pos) twin() Mark \{ return p.dup() }
+  func (d *Doc) shell() *Doc \{ return &Doc\{N: d.N} }
+  """
+
 // A field's type, and statements that copy to c.Last, in which `from` stands for a field.
 const ways_to_copy: List<(Text, Text)> = [
   ("int", `c.Last = from`),
@@ -112,13 +124,8 @@ test "an omitted field is told the one beside it exactly if it's filled from tha
   )
 
   code = """
-    type Pos struct\{ Line, Col int }
-    type Span struct\{ Start, End *Pos }
-    type Mark interface\{ twin() Mark }
+    {positions}
     type Doc struct\{ N int; First, Last {type_name} }
-    func (p *Pos) dup() *Pos \{ if p == nil \{ return nil }; return &Pos\{p.Line, p.Col} }
-    func (p *Pos) twin() Mark \{ return p.dup() }
-    func (d *Doc) shell() *Doc \{ return &Doc\{N: d.N} }
     func (d *Doc) Clone() (c Doc) \{ {body}; return c }
     """
 
@@ -379,7 +386,7 @@ test "a field that's given a constant is omitted, unless it's copied afterward" 
     func (d *Doc) Clone() *Doc \{ c := &Doc\{N: d.N}; {giving}; {copying}; return c }
     """)
 
-  expect faults.map(as_listed).join(", ") == wanted
+  expect listed(faults) == wanted
 }
 
 test "true is fresh exactly where the original's own field was found to be true" {
@@ -804,16 +811,11 @@ test "a mark never hides that a field is filled from the one beside it" {
   (type_name, copying) = each(ways_to_copy.filter(way => way.0 != `*struct{}`))
   source = each("First", "Last")
   faults = faults_of("""
-    type Pos struct\{ Line, Col int }
-    type Span struct\{ Start, End *Pos }
-    type Mark interface\{ twin() Mark }
+    {positions}
     type Doc struct \{
       N int
       First, Last {type_name} //snapshot:skip
     }
-    func (p *Pos) dup() *Pos \{ if p == nil \{ return nil }; return &Pos\{p.Line, p.Col} }
-    func (p *Pos) twin() Mark \{ return p.dup() }
-    func (d *Doc) shell() *Doc \{ return &Doc\{N: d.N} }
     func (d *Doc) Clone() (c Doc) \{
       if c.N = d.N; d.N > 1 \{ {copying.replace("from", "d.{source}")} }
       return c
@@ -856,22 +858,31 @@ test "only a struct may be left out for its marks, and a list of them keeps its 
     func (d Doc) Clone() Doc \{ return Doc\{{value}} }
     """)
 
-  expect faults.map(as_listed).join(", ") == fault
+  expect listed(faults) == fault
 }
 
-test "a zone from an imported name passes, and a closure that captures the copy hides all of it" {
-  (statement, faults) = each(
-    ("c.Zone = time.UTC", ""),
-    (`sort.Slice(c.Tags, func(i, j int) bool { return c.Tags[i] < c.Tags[j] })`, "unknown"),
-  )
-
-  found = faults_of("""
-    import ("slices"; "sort"; "time")
-    type Doc struct\{ Tags []string; Zone *time.Location }
-    func (d *Doc) Clone() *Doc \{ c := &Doc\{slices.Clone(d.Tags), d.Zone}; {statement}; return c }
+test "a time zone from an imported name passes" {
+  faults = faults_of("""
+    import "time"
+    type Doc struct\{ Zone *time.Location }
+    func (d *Doc) Clone() *Doc \{ c := &Doc\{d.Zone}; c.Zone = time.UTC; return c }
     """)
 
-  expect found.map(as_listed).join(", ") == faults
+  expect faults == []
+}
+
+test "a closure that captures the copy leaves all of it unknown" {
+  faults = faults_of("""
+    import ("slices"; "sort")
+    type Doc struct\{ Title string; Tags []string }
+    func (d *Doc) Clone() *Doc \{
+      c := &Doc\{d.Title, slices.Clone(d.Tags)}
+      sort.Slice(c.Tags, func(i, j int) bool \{ return c.Tags[i] < c.Tags[j] })
+      return c
+    }
+    """)
+
+  expect listed(faults) == "unknown"
 }
 
 // Two types, and whether only an imported name could keep them apart.
@@ -902,9 +913,9 @@ const spelled_types = """
   type (Mode = os.FileMode; Own fs.FileMode; List[T any] []T)
   """
 
-// Part's method returns `wanted`, and File's returns `given`.
-fn faults_with_parts(wanted: Str, given: Str, clone: Str) -> Text {
-  faults = faults_of("""
+// A package in which Part's method returns `wanted`, and File's returns `given`.
+fn with_parts(wanted: Str, given: Str, clone: Str) -> Text {
+  """
     {spelled_types}
     type Part interface\{ mode() {wanted}; dup() Part }
     type Link string
@@ -916,15 +927,13 @@ fn faults_with_parts(wanted: Str, given: Str, clone: Str) -> Text {
     func (f *File) dup() Part \{ return &File\{f.Data} }
     func twin[T Part](p T) Part \{ return p.dup() }
     func {clone}
-    """)
-
-  faults.map(as_listed).join(", ")
+    """
 }
 
 test "a type fits an interface exactly if only an imported name could keep it from fitting" {
   (one, other, fits) = each(spellings)
   (wanted, given) = each((one, other), (other, one))
-  expect faults_with_parts(wanted, given, `(d Doc) Clone() Doc { return d }`)
+  expect listed(faults_of(with_parts(wanted, given, `(d Doc) Clone() Doc { return d }`)))
     == if fits { ".Cover shared" } else { "" }
 }
 
@@ -937,19 +946,19 @@ test "a type that fits by another spelling is followed into the interface and ou
     `d.Cover = Part(&File{d.Cover.(*File).Data})`,
   )
 
-  expect faults_with_parts(wanted, given, "(d Doc) Clone() Doc \{ {body}; return d }")
+  expect listed(faults_of(with_parts(wanted, given, "(d Doc) Clone() Doc \{ {body}; return d }")))
     == ".Cover.(*File).Data shared"
 }
 
 test "a generic call is unknown if its argument only meets the constraint by another spelling" {
   (wanted, given, _) = each(spellings[..2])
   clone = `(d Doc) Clone() Doc { return Doc{twin(d.Cover.(*File))} }`
-  expect faults_with_parts(wanted, given, clone) == ".Cover unknown"
+  expect listed(faults_of(with_parts(wanted, given, clone))) == ".Cover unknown"
 }
 
 test "a copier is checked if its type fits its result by another spelling" {
   (wanted, given, _) = each(spellings[..2])
-  expect faults_with_parts(wanted, given, `(f *File) Clone() Part { return f.dup() }`)
+  expect listed(faults_of(with_parts(wanted, given, `(f *File) Clone() Part { return f.dup() }`)))
     == ".Data shared"
 }
 
@@ -970,9 +979,9 @@ test "what's put in an interface is still shared if it's taken out by another sp
   expect faults.map(as_listed) == [".F shared"]
 }
 
-// The faults of a Clone that runs `step` for each item `v`, at `k`. `making` declares its `item`.
-fn faults_of_loop(items: Str, making: Str, step: Str) -> List<Finding> {
-  faults_of("""
+// A Clone that runs `step` for each item `v`, at `k`. `making` declares its `item`.
+fn looping(items: Str, making: Str, step: Str) -> Text {
+  """
     import ("slices"; "strings")
     type Para struct\{ Text string; Runs []string }
     type Line struct\{ Text string; Owner *Doc }
@@ -985,7 +994,7 @@ fn faults_of_loop(items: Str, making: Str, step: Str) -> List<Finding> {
       {step.replace("LOOP \{", "for k, v := range d.Items \{ _ = k; {making};")}
       return c
     }
-    """)
+    """
 }
 
 // A loop that's to give a list each `item`, and its verdict.
@@ -1028,12 +1037,12 @@ test "an inner loop makes no difference to whether a list has all of its items" 
   )
 
   (step, verdict) = each(list_loops)
-  expect worst_of(faults_of_loop("[]{item}", making, step)) == verdict
+  expect worst_of(faults_of(looping("[]{item}", making, step))) == verdict
 }
 
 test "a link back to the copy doesn't keep a list's earlier items" {
   (step, verdict) = each(list_loops)
-  expect worst_of(faults_of_loop("[]*Line", `item := &Line{v.Text, c}`, step)) == verdict
+  expect worst_of(faults_of(looping("[]*Line", `item := &Line{v.Text, c}`, step))) == verdict
 }
 
 // An item's type, and a copy of `v` in which each TEXT(…) is either plain or computed.
@@ -1045,34 +1054,40 @@ const computable_items: List<(Text, Text)> = [
   ("[]string", `item := []string{}; for _, s := range v { item = append(item, TEXT(s)) }`),
 ]
 
-fn expect_as_if_plain(container: Str, step: Str, verdict: Str) {
+// The faults of a loop whose texts are plain, and those of the same loop with computed ones.
+fn plain_and_computed(container: Str, step: Str) -> (List<Finding>, List<Finding>) {
   (item, making) = each(computable_items)
-  reports = ["", each(`"" + `, "strings.TrimSpace")].map(text => {
-    faults_of_loop("{container}{item}", making.replace("TEXT", text), step.replace("TEXT", text))
-  })
-
-  // A map of structs that keeps only its last plain key is told that it's omitted, as well.
-  is_told_twice = step.contains(`{ c.Items = Items{TEXT(k)`) and verdict == "unknown"
-  expect reports[1] == reports[0].filter(fault => not is_told_twice or fault.verdict == :unknown)
-  expect worst_of(reports[1]) == verdict
+  code = looping("{container}{item}", making, step)
+  computing = each(`"" + `, "strings.TrimSpace")
+  (faults_of(code.replace("TEXT", "")), faults_of(code.replace("TEXT", computing)))
 }
 
 test "a loop that fills a list gets the same report with computed items as with plain ones" {
   (step, verdict) = each(list_loops)
-  expect_as_if_plain("[]", step, verdict)
+  (plain, computed) = plain_and_computed("[]", step)
+  expect computed == plain and worst_of(computed) == verdict
 }
 
 test "a loop that fills a map gets the same report with computed entries as with plain ones" {
   (step, verdict) = each(
     (`c.Items = Items{}; LOOP { c.Items[KEY] = item }`, "fresh"),
     (`LOOP { if c.Items == nil { c.Items = Items{} }; c.Items[KEY] = item }`, "fresh"),
-    (`LOOP { c.Items = Items{KEY: item} }`, "unknown"),
+    (`LOOP { c.Items = Items{k: item} }`, "unknown"),  // The next test computes this key.
     (`c.Items = Items{}; LOOP { c.Items[KEY] = item; if n > 1 { break } }`, "unknown"),
     (`c.Items = Items{}; LOOP { if n > 1 { c.Items[KEY] = item } }`, "omitted"),
     (`LOOP { if c.Items == nil { c.Items = Items{KEY: item} } }`, "omitted"),
   )
 
-  expect_as_if_plain("map[string]", step.replace("KEY", each("k", "TEXT(k)")), verdict)
+  (plain, computed) = plain_and_computed("map[string]", step.replace("KEY", each("k", "TEXT(k)")))
+  expect computed == plain and worst_of(computed) == verdict
+}
+
+test "a map that keeps only its last computed key is unknown wherever one with a plain key is" {
+  (plain, computed) = plain_and_computed("map[string]", `LOOP { c.Items = Items{TEXT(k): item} }`)
+
+  // With a plain key, a map of structs is told that it's omitted as well.
+  expect computed == plain.filter(fault => fault.verdict == :unknown)
+  expect worst_of(computed) == "unknown"
 }
 
 test "a loop of computed items may drop a nil pointer, but not a blank or an empty row" {
@@ -1084,23 +1099,24 @@ test "a loop of computed items may drop a nil pointer, but not a blank or an emp
   )
 
   (step, _) = each(list_loops[0], list_loops[2])
-  expect worst_of(faults_of_loop("[]{item}", making, step)) == verdict
+  expect worst_of(faults_of(looping("[]{item}", making, step))) == verdict
 }
 
 test "a list that's given a plain item, and then only a computed one, keeps only the last" {
   step = `LOOP { c.Items = append(c.Items, v); c.Items = Items{item} }`
-  expect faults_of_loop("[]string", `item := v + ""`, step).map(as_listed) == [".Items[] unknown"]
+  expect faults_of(looping("[]string", `item := v + ""`, step)).map(as_listed)
+    == [".Items[] unknown"]
 }
 
 test "pointers to one variable keep only the last item, even if that's computed" {
   step = `var line Line; LOOP { c.Items = append(c.Items, &line) }`
-  faults = faults_of_loop("[]*Line", "line = Line\{v.Text{each("", ` + ""`)}, c}", step)
+  faults = faults_of(looping("[]*Line", "line = Line\{v.Text{each("", ` + ""`)}, c}", step))
   expect faults.map(as_listed) == [".Items[].Text unknown"]
 }
 
-// The faults of a Clone that's right but for what these statements do to `c`, its Items.
-fn faults_of_items(items: Str, statements: Str) -> Text {
-  faults = faults_of("""
+// A Clone that's right but for what these statements do to `c`, its Items.
+fn filling(items: Str, statements: Str) -> Text {
+  """
     import ("maps"; "slices"; "strings"; "time")
     type Items {items}
     type Doc struct\{ Title string; Tags []string; Items Items }
@@ -1110,9 +1126,7 @@ fn faults_of_items(items: Str, statements: Str) -> Text {
       {statements}
       return &Doc\{d.Title, slices.Clone(d.Tags), c}
     }
-    """)
-
-  faults.map(as_listed).join(", ")
+    """
 }
 
 const computed_texts: List<Text> = [`"copy of " + d.Title`, "label", "time.Now().String()"]
@@ -1131,7 +1145,7 @@ test "computed items make no difference to whether a list has all of its own" {
 
   copying =
     each("", "c = append(c, d.Items...)", `for _, s := range d.Items { c = append(c, s + "") }`)
-  expect faults_of_items("[]string", each("{adding}; {copying}", "{copying}; {adding}"))
+  expect listed(faults_of(filling("[]string", each("{adding}; {copying}", "{copying}; {adding}"))))
     == if copying == "" { ".Items[] omitted" } else { "" }
 }
 
@@ -1157,7 +1171,7 @@ test "a computed key stands for the original's only if it differs from one entry
   )
 
   body = "c = Items\{}; {statements.replace("NEW", each(computed_texts))}"
-  expect faults_of_items("map[string]int", body) == fault
+  expect listed(faults_of(filling("map[string]int", body))) == fault
 }
 
 test "a list that's computed all at once stands only for one that it's computed from" {
@@ -1174,7 +1188,8 @@ test "a list that's computed all at once stands only for one that it's computed 
     ("[]string", `l := d.Items; if label == "" { l = usual }; c = append(c, l...)`, false),
   )
 
-  expect faults_of_items(items, statements) == if is_right { "" } else { ".Items[] omitted" }
+  expect listed(faults_of(filling(items, statements)))
+    == if is_right { "" } else { ".Items[] omitted" }
 }
 
 test "a list that has all of its own items may get computed ones in any way" {
@@ -1186,12 +1201,12 @@ test "a list that has all of its own items may get computed ones in any way" {
     `for _, s := range d.Items { c = append(c, s + "") }; if len(c) < 1 { c = Items{label} }`,
   )
 
-  expect faults_of_items("[]string", statements) == ""
+  expect listed(faults_of(filling("[]string", statements))) == ""
 }
 
 // A Sel is a Range, an Italic or a None, which has these fields. In `statements`, NONE is a value
 // of that type, and TYPE is how a Sel holds it.
-fn faults_of_selection(field: Str, fields: Str, star: Str, statements: Str) -> List<Finding> {
+fn selecting(field: Str, fields: Str, star: Str, statements: Str) -> Text {
   code = """
     type Sel interface\{ dup() Sel; isNone() bool }
     type (Range struct\{ N int }; Italic struct\{}; None struct\{ {fields} })
@@ -1206,7 +1221,7 @@ fn faults_of_selection(field: Str, fields: Str, star: Str, statements: Str) -> L
     func (d Doc) Clone() (c Doc) \{ c.N = d.N; {statements}; return c }
     """
 
-  faults_of(code.replace("TYPE", "{star}None").replace("NONE", "{star.replace("*", "&")}None\{}"))
+  code.replace("TYPE", "{star}None").replace("NONE", "{star.replace("*", "&")}None\{}")
 }
 
 const blank_fields: List<Text> = ["", `inner struct{}`, "hits int //snapshot:skip\n"]
@@ -1235,8 +1250,8 @@ test "an empty struct in place of another type is omitted, just as one with a fi
   )
 
   star = each("", "*")
-  wanted = faults_of_selection(field, "N int", star, statements)
-  expect faults_of_selection(field, each(blank_fields), star, statements) == wanted
+  wanted = faults_of(selecting(field, "N int", star, statements))
+  expect faults_of(selecting(field, each(blank_fields), star, statements)) == wanted
   expect wanted is [Finding { verdict: :omitted, .. }]
 }
 
@@ -1271,7 +1286,7 @@ test "an empty struct passes where the original has that type or nil, or where i
     ("map[int]Sel", `c.F = map[int]Sel{1: NONE}; for k, s := range d.F { c.F[k] = s.dup() }`),
   )
 
-  expect faults_of_selection(field, each(blank_fields), each("", "*"), statements) == []
+  expect faults_of(selecting(field, each(blank_fields), each("", "*"), statements)) == []
 }
 
 test "an empty struct passes untested exactly if the interface can hold nothing else" {
@@ -1290,11 +1305,11 @@ test "an empty struct passes untested exactly if the interface can hold nothing 
     {other}
     """)
 
-  expect found.map(as_listed).join(", ") == faults
+  expect listed(found) == faults
 }
 
 test "a loop has to give a list all of its items, even if they're empty structs" {
   (item, making) = each((`struct{}`, "item := v"), (`*struct{}`, `e := *v; item := &e`))
   (step, verdict) = each(list_loops)
-  expect worst_of(faults_of_loop("[]{item}", making, step)) == verdict
+  expect worst_of(faults_of(looping("[]{item}", making, step))) == verdict
 }
