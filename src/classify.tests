@@ -4,19 +4,9 @@
 // One that has a constant instead is `omitted (constant)`.
 import ./go_source { GoSource, SourceFile }
 import ./report { Heading, MethodReport }
+import ./rules/faults { as_listed, faults_of, listed, worst_of }
 
 const packages = embed "testdata/"
-
-fn as_listed(finding: Finding) -> Text {
-  var fault: Text = "{finding.field}{finding.within} {finding.verdict.name}".trim()
-  if finding.verdict == :omitted
-      and finding.reason.strip_prefix("it's filled from ") is some(rest) {
-    fault += " ({rest.cut(' ').0})"
-  }
-
-  if finding.reason.starts_with("the copy has a constant instead") { fault += " (constant)" }
-  fault
-}
 
 // Returns a line for each method whose faults aren't the ones that it lists.
 fn surprises(file_name: Str) -> List<Text> {
@@ -64,77 +54,6 @@ expect surprises("standard.go") == []
 expect surprises("copiers.go") == []
 expect surprises("limits.go") == []
 expect surprises("marks.go") == []
-
-// The faults of the first Clone in a package that has this code.
-fn faults_of(code: Str) -> List<Finding> {
-  text = concat(["package editor\n", code])
-  package = GoSource.load([SourceFile { name: "doc.go", text }], ["Clone"])
-  method = package.methods[0]
-  var classifier = Classifier(package, keeps_fresh: false)
-  found = classifier.classify(method.function else panic("it's a copy"), method.owner)
-  heading = Heading { owner: method.owner, name: method.name, position: method.position }
-  MethodReport(heading, found).findings
-}
-
-fn listed(faults: [Finding]) -> Text { faults.map(as_listed).join(", ") }
-
-// What ways_to_copy needs, besides a Doc that has a number N.
-const positions = """
-  type Pos struct\{ Line, Col int }
-  type Span struct\{ Start, End *Pos }
-  type Mark interface\{ twin() Mark }
-  func (p *Pos) dup() *Pos \{ if p == nil \{ return nil }; return &Pos\{p.Line, p.Col} }
-  func (p *Pos) twin() Mark \{ return p.dup() }
-  func (d *Doc) shell() *Doc \{ return &Doc\{N: d.N} }
-  """
-
-// A field's type, and statements that copy to c.Last, in which `from` stands for a field.
-const ways_to_copy: List<(Text, Text)> = [
-  ("int", `c.Last = from`),
-  ("Pos", `c.Last = from`),
-  ("Pos", `c.Last = *from.dup()`),
-  ("*int", `if from != nil { n := *from; c.Last = &n }`),
-  ("**int", `n := **from; p := &n; c.Last = &p`),
-  ("*[1]Pos", `c.Last = &[1]Pos{{from[0].Line, from[0].Col}}`),
-  (`*struct{}`, `if from != nil { e := *from; c.Last = &e }`),
-  ("*Pos", `c.Last = from.dup()`),
-  ("*Pos", `c.Last = from.dup(); c.Last.Col = from.Col`),
-  ("*Pos", `if from != nil { p := *from; c.Last = &p }`),
-  ("*Pos", `if from != nil { c.Last = &Pos{from.Line, from.Col} }`),
-  ("*Pos", `if from != nil { c.Last = &Pos{Line: from.Line} }`),
-  ("*Span", `if from != nil { c.Last = &Span{from.Start.dup(), &Pos{from.End.Line, 1}} }`),
-  ("*Doc", `c.Last = from.shell()`),
-  ("[]Pos", `for _, p := range from { c.Last = append(c.Last, Pos{p.Line, p.Col}) }`),
-  ("[]*Pos", `for _, p := range from { c.Last = append(c.Last, &Pos{p.Line, p.Col}) }`),
-  ("[2]*Pos", `for i, p := range from { c.Last[i] = &Pos{p.Line, p.Col} }`),
-  ("Mark", `if from != nil { c.Last = from.twin() }`),
-  ("Mark", `if p, ok := from.(*Pos); ok { q := *p; c.Last = &q }`),
-  ("Mark", `if p, ok := from.(*Pos); ok { c.Last = &Pos{p.Line, p.Col} }`),
-]
-
-test "an omitted field is told the one beside it exactly if it's filled from that" {
-  (type_name, copying) = each(ways_to_copy)
-  source = each("First", "Last")
-  statements = "\{ {copying.replace("from", "d.{source}")} }"
-  own = "\{ {copying.replace("from", "d.Last")} }"
-  body = each(
-    "if d.N > 1 {statements}",
-    "if d.N > 1 {own} else if d.N < 1 {statements}",
-    "if d.N > 1 \{ return c }; if d.N < 1 {statements} else {own}",
-  )
-
-  code = """
-    {positions}
-    type Doc struct\{ N int; First, Last {type_name} }
-    func (d *Doc) Clone() (c Doc) \{ {body}; return c }
-    """
-
-  findings = faults_of(code)
-  last = findings.first_where(finding => finding.field == ".Last") else panic("it may be empty")
-  expect last.verdict == :omitted
-  expect (last.reason == "it's filled from First instead") == (source == "First")
-  expect source == "First" or not findings.any(finding => finding.reason.contains("filled from"))
-}
 
 test "a check ends, however many ways there are to go down a recursive type" {
   fields = ["A", "B", "C", "Kids[0]", "Any.(*Node)"][..each(2, 5)]
@@ -476,35 +395,6 @@ test "constants make no difference to whether a map has all of its own items" {
   expect_items("map[int]", body, has_all)
 }
 
-// A field's type, a plain copy of `from`, and one that's made by conversions.
-const conversions: List<(Text, Text, Text)> = [
-  ("int", "from", "int(int64(from))"),
-  ("int", "from", "int(float64(uint8(from)))"),
-  ("int", "from", "as[int](as[int64](from))"),
-  ("rune", "from", "[]rune(string(from))[0]"),
-  ("string", "from", "string([]rune(from))"),
-  ("string", "from", "string(append([]byte(nil), from...))"),
-  ("[]rune", "append([]rune(nil), from...)", "[]rune(string(from))"),
-  ("[]byte", "append([]byte(nil), from...)", "append([]byte(nil), string(from[:])...)"),
-]
-
-test "a conversion makes no difference to what's reported" {
-  (type_name, plain, converted) = each(conversions)
-  from = each("d.Last", "d.First", "d.Inner.Last", "d.List[0]", "c.Last", "newDoc().Last")
-  reports = [plain, converted].map(copying => faults_of("""
-    type Doc struct\{ First, Last Kind; Inner struct\{ Last Kind }; List []Kind }
-    type Kind = {type_name}
-    func as[To, From int | int64](n From) To \{ return To(n) }
-    func newDoc() Doc \{ return Doc\{Last: Kind{if type_name[0] == '[' { `{65}` } else { "(65)" }}} }
-    func (d Doc) Clone() (c Doc) \{ c.Last = {copying.replace("from", from)}; return c }
-    """))
-
-  expect reports[1].any(fault => fault.field == ".Last") == (from != "d.Last")
-
-  // The text for a zero rune isn't empty, so that's omitted as a constant.
-  if (type_name, from) != ("rune", "c.Last") { expect reports[1] == reports[0] }
-}
-
 // A container's type, what makes one, and a statement that gives it the copy `&n` of item `k`.
 const fillings: List<(Text, Text, Text)> = [
   ("[]*int", "make(Items, 0, len(d.Items))", "c.Items = append(c.Items, &n)"),
@@ -759,108 +649,6 @@ test "no reason names a standard copier, even one that's given an imported type"
   expect not faults[0].reason.contains("Clone")
 }
 
-// A type, and ways to give it nothing of the original's.
-const resets: List<(Text, List<Text>)> = [
-  ("int", ["0", "-1", "math.MaxInt"]),
-  ("bool", ["false", "true"]),
-  ("time.Duration", ["time.Second"]),
-  ("fs.FileMode", ["0", "0o644", "fs.FileMode(1)", "usual"]),
-  ("[]fs.FileMode", ["nil", `[]fs.FileMode{1}`, "make([]fs.FileMode, 3)"]),
-  ("[]byte", [`[]byte("?")`, `[]byte{}`]),
-  ("[2]int", [`[2]int{}`, `[2]int{1, 2}`, `[2]int{1: 2}`]),
-  (`[]struct{}`, [`make([]struct{}, 2)`]),
-  ("map[string]bool", ["nil", `map[string]bool{}`, `map[string]bool{"a": true, "b": false}`]),
-  ("Pos", [`Pos{}`, `Pos{Line: 1}`, "start()"]),
-  ("*Pos", ["nil", "new(Pos)", `&Pos{1, []int{8}}`]),
-  ("*Doc", ["nil", `&Doc{}`]),
-  ("any", ["nil", "1", `&Pos{}`]),
-  ("chan int", ["nil", "make(chan int)"]),
-  ("[]func() Pos", ["nil", `[]func() Pos{start}`]),
-  ("big.Int", [`big.Int{}`]),
-  ("*big.Int", ["nil", "new(big.Int)"]),
-]
-
-test "a marked field that's left out or reset is no fault, wherever its struct is" {
-  (type_name, values) = each(resets)
-  value = each(values)
-  body =
-    each(`c.N = p.N`, "c = p; c.Cache = {value}", "c.N = p.N; if p.N > 1 \{ c.Cache = {value} }")
-
-  faults = faults_of("""
-    import ("io/fs"; "math"; "math/big"; "time")
-    const usual fs.FileMode = 0o600
-    type Pos struct\{ Line int; Tabs []int }
-    type Page struct \{
-      Cache {type_name} //snapshot:skip
-      N int
-    }
-    type Doc struct\{ First Page; Rest []Page; Cache bool }
-    func start() Pos \{ return Pos\{Line: 1} }
-    func (p Page) dup() (c Page) \{ {body}; return c }
-    func (d Doc) Clone() (c Doc) \{
-      for _, page := range d.Rest \{ c.Rest = append(c.Rest, page.dup()) }
-      return Doc\{First: d.First.dup(), Rest: c.Rest}
-    }
-    """)
-
-  expect faults.map(as_listed) == [".Cache omitted"]
-}
-
-test "a mark never hides that a field is filled from the one beside it" {
-  // An empty struct has no contents to be filled from.
-  (type_name, copying) = each(ways_to_copy.filter(way => way.0 != `*struct{}`))
-  source = each("First", "Last")
-  faults = faults_of("""
-    {positions}
-    type Doc struct \{
-      N int
-      First, Last {type_name} //snapshot:skip
-    }
-    func (d *Doc) Clone() (c Doc) \{
-      if c.N = d.N; d.N > 1 \{ {copying.replace("from", "d.{source}")} }
-      return c
-    }
-    """)
-
-  expect faults.is_empty() == (source == "Last")
-  expect faults.all(fault => fault.field.starts_with(".Last") and fault.reason.contains("First"))
-}
-
-// A field's type, what it's given, and its fault.
-const around_marks: List<(Text, Text, Text)> = [
-  ("Cache", `Cache{}`, ""),
-  ("Cache", `Cache{hits: 1}`, ""),
-  ("Cache", "d.F", ".F.seen shared"),
-  (`struct{ A, B Cache; mu [2]sync.Mutex }`, `Doc{}.F`, ""),
-  (`struct{ A Cache; N int }`, `Doc{}.F`, ".F omitted"),
-  (`struct{ A *Cache }`, `Doc{}.F`, ".F omitted"),
-  ("*Cache", "nil", ".F omitted"),
-  ("*Cache", "new(Cache)", ""),
-  ("*Cache", "d.F", ".F shared"),
-  ("[2]Cache", `Doc{}.F`, ".F omitted"),
-  ("[2]Cache", `[2]Cache{}`, ""),  // A literal gives it items, which may be empty.
-  ("map[int]Cache", "nil", ".F omitted"),
-  ("[]Cache", "make([]Cache, len(d.F))", ""),
-  ("[]Cache", "make([]Cache, 1)", ".F omitted"),
-  ("[]Cache", `[]Cache{}`, ".F[] omitted"),
-]
-
-test "only a struct may be left out for its marks, and a list of them keeps its length" {
-  (type_name, value, fault) = each(around_marks)
-  faults = faults_of("""
-    import "sync"
-    type Cache struct \{
-      sync.Mutex
-      hits int //snapshot:skip
-      seen []int //snapshot:skip
-    }
-    type Doc struct\{ F {type_name} }
-    func (d Doc) Clone() Doc \{ return Doc\{{value}} }
-    """)
-
-  expect listed(faults) == fault
-}
-
 test "a time zone from an imported name passes" {
   faults = faults_of("""
     import "time"
@@ -1016,10 +804,6 @@ const list_loops: List<(Text, Text)> = [
   (`c.Items = Items{}; LOOP { if n > 1 { c.Items = append(c.Items, item) } }`, "omitted"),
   (`LOOP { if c.Items == nil { c.Items = Items{item} } }`, "omitted"),
 ]
-
-fn worst_of(faults: [Finding]) -> Text {
-  faults.max_by(fault => fault.verdict.rank)?.verdict.name else "fresh"
-}
 
 test "an inner loop makes no difference to whether a list has all of its items" {
   (item, making) = each(

@@ -10,7 +10,7 @@ const document = """
   func (d Doc) Fork() Doc \{ return Doc\{Title: d.Title} }
   """
 
-fn with_tool(scene: fn()) {
+pub fn with_tool(scene: fn()) {
   scenarios.run(main, autostart: false, files: [("editor/doc.go", document)], scene)
 }
 
@@ -89,7 +89,7 @@ test "what can't be checked exits with 2" with scenarios {
 }
 
 // Checks all that's printed for doc.go, which has this code from its second line on.
-fn expect_report(code: Str, exit_code: u8, lines: [Str], options: Str = "") {
+pub fn expect_report(code: Str, exit_code: u8, lines: [Str], options: Str = "") {
   with_tool(() => {
     write_file("doc.go", "package editor\n{code}")
     expect run_command("doc.go {options}")
@@ -97,229 +97,9 @@ fn expect_report(code: Str, exit_code: u8, lines: [Str], options: Str = "") {
   })
 }
 
-const one_shared = "Checked 1 copy method: 1 shared, 0 omitted, 0 unknown."
-const one_omitted = "Checked 1 copy method: 0 shared, 1 omitted, 0 unknown."
-const one_unknown = "Checked 1 copy method: 0 shared, 0 omitted, 1 unknown."
-
-fn sections(last_statement: Str) -> Text {
-  """
-    func (d *Doc) Clone() *Doc \{
-      c := *d
-      c.Header.Runs = ints(d.Header.Runs)
-      {last_statement}
-      return &c
-    }
-    func ints(l []int) []int \{ return append([]int(nil), l...) }
-    type Section struct\{ Runs []int }
-    type Doc struct\{ Header, Footer Section }
-    """
-}
-
-test "a list that's filled from one of the same name is unknown" with scenarios {
-  expect_report(sections("c.Footer.Runs = ints(d.Header.Runs)"), 3, [
-    "doc.go:2: Doc.Clone: Doc.Footer.Runs[] is unknown: it's filled from Doc.Header.Runs instead",
-    one_unknown,
-  ])
-}
-
-test "a field that's both misplaced and shared is reported as shared" with scenarios {
-  expect_report(sections("c.Footer.Runs = d.Header.Runs"), 1, [
-    "doc.go:2: Doc.Clone: Doc.Footer.Runs is shared: the copy has the original's []int",
-    one_shared,
-  ])
-}
-
-test "a source that isn't beside the field is named by its full path" with scenarios {
-  name = each("Col", "Line")
-  code = """
-    func (s *Selection) Clone() *Selection \{
-      return &Selection\{Pos\{s.Start.Line, s.Start.Col}, Pos\{s.End.Line, s.Start.{name}}}
-    }
-    type Pos struct\{ Line, Col int }
-    type Selection struct\{ Start, End Pos }
-    """
-
-  reason = "it's filled from Selection.Start.{name} instead"
-  line = "doc.go:2: Selection.Clone: Selection.End.Col is unknown: {reason}"
-  expect_report(code, 3, [line, one_unknown])
-}
-
-test "an item's field that's filled from the document's is unknown" with scenarios {
-  code = """
-    func (d *Doc) Clone() *Doc \{
-      c := &Doc\{ID: d.ID}
-      for _, p := range d.Paras \{ c.Paras = append(c.Paras, Para\{ID: d.ID, Text: p.Text}) }
-      return c
-    }
-    type Para struct\{ ID int; Text string }
-    type Doc struct\{ ID int; Paras []Para }
-    """
-
-  expect_report(code, 3, [
-    "doc.go:2: Doc.Clone: Doc.Paras[].ID is unknown: it's filled from Doc.ID instead",
-    one_unknown,
-  ])
-}
-
-test "a field that's filled from the one beside it on just one path is omitted" with scenarios {
-  condition = each("d.Square", "d.Height == 0")
-  code = """
-    func (d *Page) Clone() *Page \{
-      c := *d
-      if {condition} \{ c.Height = d.Width }
-      return &c
-    }
-    type Page struct\{ Width, Height int; Square bool }
-    """
-
-  expect_report(code, 1, [
-    "doc.go:2: Page.Clone: Page.Height is omitted: it's filled from Width instead",
-    one_omitted,
-  ])
-}
-
-test "a link from a copied child back to the copy is fresh" with scenarios {
-  code = """
-    func (d *Doc) Clone() *Doc \{
-      c := &Doc\{ID: d.ID}
-      c.Header.Runs = ints(d.Header.Runs)
-      c.Footer.Runs = ints(d.Footer.Runs)
-      for _, p := range d.Paras \{ c.Paras = append(c.Paras, &Para\{p.ID, c}) }
-      return c
-    }
-    func ints(l []int) []int \{ return append([]int(nil), l...) }
-    type Section struct\{ Runs []int }
-    type Para struct\{ ID int; Owner *Doc }
-    type Doc struct\{ ID int; Header, Footer Section; Paras []*Para }
-    """
-
-  expect_report(code, 0, ["Checked 1 copy method: 0 shared, 0 omitted, 0 unknown."])
-}
-
-test "a slip in a helper is named from the type that the helper copies" with scenarios {
-  code = """
-    func (d Doc) Clone() Doc \{ return Doc\{d.Selection.dup()} }
-    func (s *Selection) dup() *Selection \{ return &Selection\{s.Start, Pos\{s.Start.Col}} }
-    type Pos struct\{ Col int }
-    type Selection struct\{ Start, End Pos }
-    type Doc struct\{ Selection *Selection }
-    """
-
-  reason = "it's filled from Selection.Start.Col instead (in Selection.dup)"
-  line = "doc.go:2: Doc.Clone: Doc.Selection.End.Col is unknown: {reason}"
-  expect_report(code, 3, [line, one_unknown])
-}
-
-test "--all calls nothing fresh that's inside a misplaced field" with scenarios {
-  code = """
-    func (s Selection) Clone() Selection \{ s.End = {each("s.Start", "s.Start.dup()")}; return s }
-    func (p Pos) dup() Pos \{ return Pos\{p.Col} }
-    type Pos struct\{ Col int }
-    type Selection struct\{ Start, End Pos; Ended bool }
-    """
-
-  lines = [
-    "doc.go:2: Selection.Clone: Selection.Start is fresh",
-    "doc.go:2: Selection.Clone: Selection.Start.Col is fresh",
-    "doc.go:2: Selection.Clone: Selection.End is omitted: it's filled from Start instead",
-    "doc.go:2: Selection.Clone: Selection.Ended is fresh",
-    one_omitted,
-  ]
-
-  expect_report(code, 1, lines, "--all")
-}
-
-// `helper` is the body of a Section's dup.
-fn pointed_sections(body: Str, helper: Str) -> Text {
-  """
-    func (d *Doc) Clone() *Doc \{ {body} }
-    func (s *Section) dup() *Section \{ {helper} }
-    type Section struct\{ Runs []int }
-    type Doc struct\{ Header, Footer *Section }
-    """
-}
-
-const never_nil = "return &Section\{append([]int(nil), s.Runs...)}"
-const keeps_nil = "if s == nil \{ return nil }; {never_nil}"
-
-test "a pointer that's copied from the one beside it is told which" with scenarios {
-  body = each(
-    "return &Doc\{Header: d.Header.dup(), Footer: d.Header.dup()}",
-    "c := &Doc\{Header: d.Header.dup()}; if d.Footer != nil \{ c.Footer = d.Header.dup() }; return c",
-  )
-
-  expect_report(pointed_sections(body, each(keeps_nil, never_nil)), 1, [
-    "doc.go:2: Doc.Clone: Doc.Footer is omitted: it's filled from Header instead",
-    one_omitted,
-  ])
-}
-
-test "a pointer that's copied from its own place under the wrong test may be empty" with scenarios {
-  body = "c := &Doc\{Header: d.Header.dup()}; if d.Header != nil \{ c.Footer = d.Footer.dup() }; return c"
-  expect_report(pointed_sections(body, keeps_nil), 1, [
-    "doc.go:2: Doc.Clone: Doc.Footer is omitted: the copy may leave it empty",
-    one_omitted,
-  ])
-}
-
-test "a pointer that's the very one beside it is shared" with scenarios {
-  body = "return &Doc\{Header: d.Header.dup(), Footer: d.Header}"
-  expect_report(pointed_sections(body, keeps_nil), 1, [
-    "doc.go:2: Doc.Clone: Doc.Footer is shared: the copy has the original's *Section",
-    one_shared,
-  ])
-}
-
-test "a pointer to a number that's copied without a helper is told which" with scenarios {
-  code = """
-    func (r *Range) Clone() *Range \{
-      c := &Range\{}
-      if r.Min != nil \{ v := *r.Min; c.Min = &v }
-      if r.Min != nil \{ v := *r.Min; c.Max = &v }
-      return c
-    }
-    type Range struct\{ Min, Max *int }
-    """
-
-  expect_report(code, 1, [
-    "doc.go:2: Range.Clone: Range.Max is omitted: it's filled from Min instead",
-    one_omitted,
-  ])
-}
-
-test "each of a tree's swapped sides is told the other" with scenarios {
-  code = """
-    func (r *Rope) Clone() *Rope \{
-      if r == nil \{ return nil }
-      return &Rope\{Text: r.Text, Left: r.Right.Clone(), Right: r.Left.Clone()}
-    }
-    type Rope struct\{ Text string; Left, Right *Rope }
-    """
-
-  expect_report(code, 1, [
-    "doc.go:2: Rope.Clone: Rope.Left is omitted: it's filled from Right instead",
-    "doc.go:2: Rope.Clone: Rope.Right is omitted: it's filled from Left instead",
-    "Checked 1 copy method: 0 shared, 2 omitted, 0 unknown.",
-  ])
-}
-
-test "a reason that names the field beside it names the helper that did so" with scenarios {
-  code = """
-    func (d Doc) Clone() Doc \{
-      if d.Range.Max == nil \{ return Doc\{d.Range.open()} }
-      return Doc\{d.Range.dup()}
-    }
-    func (r Range) open() Range \{ low := *r.Min; return Range\{Min: &low} }
-    func (r Range) dup() Range \{ low, high := *r.Min, *r.Min; return Range\{&low, &high} }
-    type Range struct\{ Min, Max *int }
-    type Doc struct\{ Range Range }
-    """
-
-  expect_report(code, 1, [
-    "doc.go:2: Doc.Clone: Doc.Range.Max is omitted: it's filled from Min instead (in Range.dup)",
-    one_omitted,
-  ])
-}
+pub const one_shared = "Checked 1 copy method: 1 shared, 0 omitted, 0 unknown."
+pub const one_omitted = "Checked 1 copy method: 0 shared, 1 omitted, 0 unknown."
+pub const one_unknown = "Checked 1 copy method: 0 shared, 0 omitted, 1 unknown."
 
 test "a default doesn't hide a forgotten field" with scenarios {
   code = """
@@ -351,21 +131,6 @@ test "an index or a constant doesn't hide a list's missing items" with scenarios
   expect_report(code, 1, [
     "doc.go:2: Doc.Clone: Doc.Breaks[] is omitted: the items aren't all copied",
     one_omitted,
-  ])
-}
-
-test "a conversion doesn't hide the wrong field" with scenarios {
-  code = """
-    func (d *Page) Clone() *Page \{
-      return &Page\{d.Width, int64(d.Width), []rune(string(d.Title)), []rune(string(d.Title))}
-    }
-    type Page struct\{ Width int32; Height int64; Title, Body []rune }
-    """
-
-  expect_report(code, 1, [
-    "doc.go:2: Page.Clone: Page.Height is omitted: it's filled from Width instead",
-    "doc.go:2: Page.Clone: Page.Body[] is unknown: it's filled from Title instead",
-    "Checked 1 copy method: 0 shared, 1 omitted, 1 unknown.",
   ])
 }
 
@@ -678,242 +443,6 @@ test "bad syntax is refused, even with imports" with scenarios {
     ran = run_command("doc.go")
     expect ran.exit_code == 2 and ran.stdout == "" and ran.stderr.contains("doc.go:8")
   })
-}
-
-test "a marked field may be left out or given a constant" with scenarios {
-  code = """
-
-    import "slices"
-
-    type Doc struct \{
-      Lines []string
-      // layout has the breaks of each line.
-      //snapshot:skip rebuilt on demand
-      layout   map[int][]int
-      Dirty    bool //snapshot:skip
-      ReadOnly bool //snapshot:skip always set in a snapshot
-    }
-
-    func (d *Doc) Snapshot() *Doc \{
-      return &Doc\{Lines: slices.Clone(d.Lines), ReadOnly: true}
-    }
-
-    func (d *Doc) Clone() *Doc \{
-      return &Doc\{Lines: slices.Clone(d.Lines), layout: map[int][]int\{}, Dirty: d.Dirty}
-    }
-    """
-
-  expect_report(code, 0, ["Checked 2 copy methods: 0 shared, 0 omitted, 0 unknown."])
-}
-
-test "--all calls a marked field of any type fresh, and lists nothing below it" with scenarios {
-  code = """
-
-    import "bytes"
-
-    type Stats struct\{ Words, Chars int }
-
-    type Layout struct\{ Breaks []int }
-
-    type Doc struct \{
-      Stats //snapshot:skip
-      Title string
-      //snapshot:skip
-      layout  *Layout
-      X, Y    int          //snapshot:skip
-      scratch bytes.Buffer //snapshot:skip
-    }
-
-    func (d *Doc) Clone() *Doc \{
-      return &Doc\{Title: d.Title, layout: &Layout\{}, X: -1}
-    }
-    """
-
-  expect_report(
-    code,
-    0,
-    [
-      "doc.go:18: Doc.Clone: Doc.Stats is fresh",
-      "doc.go:18: Doc.Clone: Doc.Title is fresh",
-      "doc.go:18: Doc.Clone: Doc.layout is fresh",
-      "doc.go:18: Doc.Clone: Doc.X is fresh",
-      "doc.go:18: Doc.Clone: Doc.Y is fresh",
-      "doc.go:18: Doc.Clone: Doc.scratch is fresh",
-      "Checked 1 copy method: 0 shared, 0 omitted, 0 unknown.",
-    ],
-    "--all",
-  )
-}
-
-test "a mark excuses no field beside it" with scenarios {
-  code = """
-
-    type Doc struct \{
-      Title string
-      Dirty bool //snapshot:skip
-      Rev   int
-      //snapshot:skip
-      words []string
-      Tags  []string
-    }
-
-    func (d *Doc) Clone() *Doc \{
-      return &Doc\{Tags: d.Tags}
-    }
-    """
-
-  expect_report(code, 1, [
-    "doc.go:12: Doc.Clone: Doc.Title is omitted: the copy leaves it empty",
-    "doc.go:12: Doc.Clone: Doc.Rev is omitted: the copy leaves it empty",
-    "doc.go:12: Doc.Clone: Doc.Tags is shared: the copy has the original's []string",
-    "Checked 1 copy method: 1 shared, 2 omitted, 0 unknown.",
-  ])
-}
-
-test "a mark holds in a helper, but not for a namesake in another type" with scenarios {
-  code = """
-
-    type Para struct \{
-      Text  string
-      Width int //snapshot:skip measured again when it's drawn
-    }
-
-    type Doc struct \{
-      Paras []*Para
-      Width int
-    }
-
-    func copyPara(p *Para) *Para \{
-      return &Para\{Text: p.Text}
-    }
-
-    func (d *Doc) Clone() *Doc \{
-      c := &Doc\{}
-      for _, p := range d.Paras \{
-        c.Paras = append(c.Paras, copyPara(p))
-      }
-      return c
-    }
-    """
-
-  expect_report(code, 1, [
-    "doc.go:17: Doc.Clone: Doc.Width is omitted: the copy leaves it empty",
-    "Checked 1 copy method: 0 shared, 1 omitted, 0 unknown.",
-  ])
-}
-
-test "a tree may leave out its marked parents" with scenarios {
-  code = """
-
-    type Node struct \{
-      Text   string
-      Kids   []*Node
-      Parent *Node //snapshot:skip set when the snapshot is restored
-    }
-
-    func (n *Node) Clone() *Node \{
-      c := &Node\{Text: n.Text}
-      for _, kid := range n.Kids \{
-        c.Kids = append(c.Kids, kid.Clone())
-      }
-      return c
-    }
-    """
-
-  expect_report(code, 0, ["Checked 1 copy method: 0 shared, 0 omitted, 0 unknown."])
-}
-
-test "a struct with only marked fields may be left out, but nothing else around one"
-    with scenarios {
-  code = """
-
-    type Cache struct \{
-      hits int            //snapshot:skip
-      seen map[string]int //snapshot:skip
-    }
-
-    type View struct \{
-      Zoom   int
-      scroll int //snapshot:skip
-    }
-
-    type Doc struct \{
-      Title  string
-      Cache  Cache
-      View   View
-      Spare  *Cache
-      Caches []Cache
-    }
-
-    func (d *Doc) Clone() *Doc \{
-      return &Doc\{Title: d.Title}
-    }
-    """
-
-  expect_report(code, 1, [
-    "doc.go:21: Doc.Clone: Doc.View is omitted: the copy leaves it empty",
-    "doc.go:21: Doc.Clone: Doc.Spare is omitted: the copy leaves it empty",
-    "doc.go:21: Doc.Clone: Doc.Caches is omitted: the copy leaves it empty",
-    "Checked 1 copy method: 0 shared, 3 omitted, 0 unknown.",
-  ])
-}
-
-test "only the exact mark counts, and only on a field" with scenarios {
-  code = """
-
-    //snapshot:skip
-    type Stats struct\{ Words int }
-
-    type Doc struct \{
-      Stats Stats
-      A     int // snapshot:skip
-      B     int //snapshot:skipped
-      C     int //snapshot:skip
-    }
-
-    //snapshot:skip
-    func (d *Doc) Clone() *Doc \{
-      return &Doc\{}
-    }
-    """
-
-  expect_report(code, 1, [
-    "doc.go:14: Doc.Clone: Doc.Stats is omitted: the copy leaves it empty",
-    "doc.go:14: Doc.Clone: Doc.A is omitted: the copy leaves it empty",
-    "doc.go:14: Doc.Clone: Doc.B is omitted: the copy leaves it empty",
-    "Checked 1 copy method: 0 shared, 3 omitted, 0 unknown.",
-  ])
-}
-
-test "--all lists only the faults below a marked field, however it's reached" with scenarios {
-  code = """
-    type Pos struct\{ Line int; Tabs []int }
-    type Node struct \{
-      draft *Node //snapshot:skip
-      spots []Pos //snapshot:skip
-      At    Pos
-    }
-    func (n *Node) Clone() *Node \{
-      c := &Node\{n.draft.Clone(), append([]Pos(nil), n.spots...), n.At}
-      c.At.Tabs = append([]int(nil), n.At.Tabs...)
-      return c
-    }
-    """
-
-  expect_report(
-    code,
-    1,
-    [
-      "doc.go:8: Node.Clone: Node.draft is fresh",
-      "doc.go:8: Node.Clone: Node.spots is fresh",
-      "doc.go:8: Node.Clone: Node.spots[].Tabs is shared: the copy has the original's []int",
-      "doc.go:8: Node.Clone: Node.At is fresh",
-      "doc.go:8: Node.Clone: Node.At.Line is fresh",
-      "doc.go:8: Node.Clone: Node.At.Tabs is fresh",
-      one_shared,
-    ],
-    "--all",
-  )
 }
 
 test "a pointer in an interface is shared, however its method spells an imported type"
