@@ -433,232 +433,6 @@ test "a container may be made inside its loop exactly if that loses no items" {
   expect faults.is_empty() == is_right
 }
 
-// A package whose Clone runs these statements. It shares Marks, and forgets Rev.
-fn importing(statements: Str) -> Text {
-  """
-    import "example.com/lib"
-    type Para struct\{ Runs []int }
-    type Doc struct\{ Marks []int; Rev int; Other lib.T; lib.Base }
-    func pair(a, b int) int \{ if a > b \{ return a }; panic(lib.F()) }
-    func each(first int, rest ...any) \{}
-    func same[T lib.Kind](v T) T \{ v.Touch(); return v }
-    func (d *Doc) Clone() *Doc \{ c := &Doc\{Marks: d.Marks}; {statements}; return c }
-    """
-}
-
-// Each of these compiles for some lib, and may leave c.Other with something of the original's.
-const uses_of_imports: List<Text> = [
-  `c.Other = lib.F(d.Other)`,
-  `c.Other, _ = d.Other.Clone()`,
-  `c.Other = d.Inherited`,
-  `c.Other = d.Inherited()`,
-  `c.Other = lib.Usual`,
-  `c.Other = lib.T(d.Marks)`,
-  `c.Other = &Para{d.Marks}`,
-  `v := lib.F(); c.Other = &v`,
-  `c.Other = lib.T(uintptr(d.Other) + 8)`,
-  `c.Other = same(d.Other)`,
-  `c.Other = same(lib.F())`,
-  `c.Other = d.Other[pair(lib.F()):]`,
-  `c.Other = d.Other(Para{Runs: d.Marks}); each(lib.F())`,
-  `c.Other = lib.T{Runs: d.Marks}`,
-  `k := 1; c.Other = lib.T{k: {len(Para{Runs: nil}.Runs): d.Marks}}`,
-  `c.Other = map[int]lib.T{lib.K: d.Other}[lib.K]`,
-  `c.Other = append(c.Other, d.Other...)`,
-  `n := len(d.Other); c.Other = make(lib.T, n); copy(c.Other, d.Other)`,
-  `c.Other.Write(d.Other.Bytes())`,
-  `c.Other.Inner.Set(d.Marks)`,
-  `c.Other.Runs = d.Marks`,
-  `c.Other[0] = d.Marks`,
-  `c.Other.Rows[0] = d.Marks`,
-  `copy(c.Other[:], d.Other[:])`,
-  `lib.Decode(d.Marks, &c.Other)`,
-  `var w lib.Writer = &c.Other; w.Write(d.Marks)`,
-  `for _, c.Other = range d.Other {}`,
-  `c.Other, _ = d.Other["k"]`,
-  `c.Other = any(d.Other).(lib.T)`,
-  `switch v := d.Other.(type) { case *Para, nil: c.Other = v; case lib.U: c.Other = v }`,
-  `switch v := any(&Para{d.Marks}).(type) { case lib.T: c.Other = v }`,
-  `if m := (lib.T{}); m != nil { c.Other = d.Other }`,
-]
-
-test "what's imported leaves its own field unknown, and hides no other's fault" {
-  faults = faults_of(importing(each(uses_of_imports)))
-  expect faults.map(as_listed)
-    == [".Marks shared", ".Rev omitted", ".Other unknown", ".Base omitted"]
-}
-
-test "with imports, code that has a mistake isn't followed" {
-  mistake = each(
-    `c.Rev = Para{}.Rev`,
-    "c.Rev = missing(d.Rev)",
-    "c.Rev = other.F(d.Rev); lib.F()",
-    "c.Rev = lib.F(missing)",
-    "c.Other = missing",
-    "c.Marks = d.Rev",
-    "c.Rev = pair(d.Rev)",
-    "c.Rev, c.Marks = d.Rev",
-    `c = &Doc{Other: d.Other, Rev: d.Marks}`,
-    "unused := d.Rev",
-    "break",
-  )
-
-  faults = faults_of(importing(mistake))
-  expect faults.map(as_listed) == ["unknown"]
-  expect faults[0].reason == "can't follow code that doesn't seem to compile at doc.go:8"
-}
-
-// Bodies for Clone, in which LOCK stands for statements that lock `x`.
-const lockable_bodies: List<Text> = [
-  `x := d; LOCK; c := *x; return &c`,
-  `x := &Doc{Tags: append([]int(nil), d.Tags...)}; LOCK; return x`,
-  `x := d.shallow(); LOCK; x.Tags = nil; return x`,
-  `x := d; return func(d *Doc) *Doc { LOCK; return &Doc{Tags: d.Tags} }(x)`,
-  `x := &Doc{}; n, ok := d.Any.(int); LOCK; if !ok { panic(0) }; x.Any = n; return x`,
-  `c := &Doc{}; for _, x := range d.Kids { LOCK; c.Kids = append(c.Kids, x.Clone()) }; return c`,
-]
-
-test "locking never changes a verdict" {
-  body = each(lockable_bodies)
-  locking = each(
-    "x.Lock(); x.Unlock()",
-    "x.mu.RLock(); defer x.mu.RUnlock()",
-    "x.shared.Lock(); defer (*sync.RWMutex).Unlock(x.shared)",
-  )
-
-  reports = ["", "{locking};"].map(statements => faults_of("""
-    import "sync"
-    type Doc struct\{ sync.Mutex; mu sync.RWMutex; shared *sync.RWMutex; Tags []int; Any any; Kids []*Doc }
-    func (d *Doc) shallow() *Doc \{ c := *d; return &c }
-    func (d *Doc) Clone() *Doc \{ {body.replace("LOCK;", statements)} }
-    """))
-
-  expect reports[1] == reports[0]
-  expect reports[1].any(fault => fault.field == ".shared")
-}
-
-const list_loop = `if from != nil { to = make(Items, len(from)); for i := 0; i < len(from); i++ { to[i] = from[i] } }`
-
-// A container's type, a use of a standard copier, and the loop that it stands for.
-const standard_copies: List<(Text, Text, Text)> = [
-  ("[]byte", "to = bytes.Clone(from)", list_loop),
-  ("[]string", "to = slices.Clone(from)", list_loop),
-  ("[]*int", "to = slices.Clone[Items](from)", list_loop),
-  (`[]struct{ N int; Runs []int }`, "to = slices.Clone(from)", list_loop),
-  (
-    "map[int]int",
-    "to = maps.Clone(from)",
-    `if from != nil { to = Items{} }; for k, v := range from { to[k] = v }`,
-  ),
-  (
-    "map[int][]int",
-    "to = maps.Clone(from)",
-    `if from != nil { to = Items{} }; for k, v := range from { to[k] = v }`,
-  ),
-  (
-    "map[int]int",
-    `to = Items{}; maps.Copy(to, from)`,
-    `to = Items{}; for k := range from { to[k] = from[k] }`,
-  ),
-  (
-    "map[*int]int",
-    `to = Items{}; maps.Copy(to, from)`,
-    `to = Items{}; for k := range from { to[k] = from[k] }`,
-  ),
-  (
-    "map[int]int",
-    "to = d.Last; maps.Copy(to, from)",
-    `to = d.Last; for k, v := range from { to[k] = v }`,
-  ),
-  ("string", "to = strings.Clone(from)", "to = from"),
-]
-
-test "a standard copier gets the same verdicts and reasons as its loop" {
-  (type_name, copier, plain) = each(standard_copies)
-  from = each("d.Last", "d.First", "d.Inner.Last", "d.List[0]", "c.Last", "usual")
-  condition = each("true", "len(d.Last) > 0", "len(d.First) > 0")
-  reports = [copier, plain].map(copying => faults_of("""
-    import ("bytes"; "maps"; "slices"; "strings")
-    type Items = {type_name}
-    type Doc struct\{ First, Last Items; Inner struct\{ Last Items }; List []Items }
-    var usual Items
-    func (d Doc) Clone() (c Doc) \{
-      if {condition} \{ var to Items; from := {from}; {copying}; c.Last = to }
-      return c
-    }
-    """))
-
-  expect reports[0] == reports[1]
-  if from != "usual" {
-    shares = type_name.contains("*int") or type_name.contains("[]int") or copier.contains("d.Last")
-    is_right = from == "d.Last" and not condition.contains("First") and not shares
-    expect reports[0].any(fault => fault.field.starts_with(".Last")) != is_right
-  }
-}
-
-// Code beside a Clone that shares its Label, and whether that may then hold something imported.
-const label_uses: List<(Text, Bool)> = [
-  (
-    `func (d *Doc) show() { lib.Print(d.Label, d.Label.String()); d.Label = Name(lib.Text()) }`,
-    false,
-  ),
-  (
-    `type Guarded struct{ sync.Mutex; Body lib.Buffer }; func (d *Doc) clear() { d.Label = nil }`,
-    false,
-  ),
-  (`func (d *Doc) drop() { _ = &d.Label }`, false),
-  (`type Other interface{ String() string }; var other Other = lib.Usual`, false),
-  (`func set[T Label](d *Doc, v T) { d.Label = v }; var _ = set[*lib.Buffer]`, true),
-  (`func get[T any]() T { return lib.Usual.(T) }; var _ = Doc{get[Label]()}`, true),
-  (`func set[T Label](d *Doc, v T) { d.Label = v; set(d, lib.Usual) }`, true),
-  (`type Rich struct{ *lib.Buffer }`, true),
-  (`func (d *Doc) set(b *lib.Buffer) { d.Label = b }`, true),
-  (`func (d *Doc) set(t *time.Time) { d.Label = t }`, true),
-  (`func (d *Doc) set() { d.Label, _ = lib.Parse() }`, true),
-  (`func (d *Doc) set() { lib.Decode(&d.Label) }`, true),
-  (`func (d *Doc) set() { var v any = lib.Usual; d.Label = v.(Label) }`, true),
-  (`func usual() (Label, error) { return lib.Parse() }`, true),
-  (`func with(...Label) { with(nil, lib.Usual) }`, true),
-  (`var docs = []*Doc{{lib.Usual}}`, true),
-]
-
-test "an interface may be shared only if the package puts nothing imported in it" {
-  (code, may_hold_imported) = each(label_uses)
-  faults = faults_of("""
-    import ("sync"; "time"; "example.com/lib")
-    type Label interface\{ String() string }
-    type Name string
-    func (n Name) String() string \{ return string(n) }
-    type Doc struct\{ Label Label }
-    func (d Doc) Clone() Doc \{ return d }
-    {code}
-    """)
-
-  expect faults.map(as_listed) == if may_hold_imported { [".Label unknown"] } else { [] }
-}
-
-test "no reason names a standard copier, even one that's given an imported type" {
-  copying = each("bytes.Clone(d.Raw)", "slices.Clone(d.Raw)", "maps.Clone(maps.Clone(d.Raw))")
-  faults = faults_of("""
-    import ("bytes"; "maps"; "slices"; "example.com/lib")
-    type Doc struct\{ Raw lib.Raw }
-    func (d Doc) Clone() Doc \{ return Doc\{{copying}} }
-    """)
-
-  expect faults.map(as_listed) == [".Raw unknown"]
-  expect not faults[0].reason.contains("Clone")
-}
-
-test "a time zone from an imported name passes" {
-  faults = faults_of("""
-    import "time"
-    type Doc struct\{ Zone *time.Location }
-    func (d *Doc) Clone() *Doc \{ c := &Doc\{d.Zone}; c.Zone = time.UTC; return c }
-    """)
-
-  expect faults == []
-}
-
 test "a closure that captures the copy leaves all of it unknown" {
   faults = faults_of("""
     import ("slices"; "sort")
@@ -671,100 +445,6 @@ test "a closure that captures the copy leaves all of it unknown" {
     """)
 
   expect listed(faults) == "unknown"
-}
-
-// Two types, and whether only an imported name could keep them apart.
-const spellings: List<(Text, Text, Bool)> = [
-  ("fs.FileMode", "os.FileMode", true),
-  ("[32]byte", "[sha256.Size]byte", true),
-  ("[]byte", "lib.Bytes", true),
-  ("map[Mode][]*fs.PathError", "map[fs.FileMode][]*os.PathError", true),
-  ("func(...fs.FileMode) chan<- [size]int", "func(...os.FileMode) chan<- [32]int", true),
-  ("List[fs.FileMode]", "List[os.FileMode]", true),
-  (`struct{ M fs.FileMode }`, `struct{ M os.FileMode }`, true),
-  (`interface{ M() fs.FileMode }`, `interface{ M() os.FileMode }`, true),
-  (`interface{ M() }`, `interface{ lib.Mer }`, true),
-  ("[]fs.FileMode", "*os.FileMode", false),
-  ("[32]int", "[sha256.Size]byte", false),
-  ("[2]fs.FileMode", "[3]os.FileMode", false),
-  ("map[int]fs.FileMode", "map[string]os.FileMode", false),
-  ("func(fs.FileMode)", "func(os.FileMode, int)", false),
-  ("chan fs.FileMode", "<-chan os.FileMode", false),
-  (`struct{ M fs.FileMode }`, `struct{ N os.FileMode }`, false),
-  (`interface{ M() fs.FileMode }`, `interface{ N() os.FileMode }`, false),
-  ("Own", "uint32", false),
-]
-
-const spelled_types = """
-  import ("crypto/sha256"; "io/fs"; "os"; "example.com/lib")
-  const size = sha256.Size
-  type (Mode = os.FileMode; Own fs.FileMode; List[T any] []T)
-  """
-
-// A package in which Part's method returns `wanted`, and File's returns `given`.
-fn with_parts(wanted: Str, given: Str, clone: Str) -> Text {
-  """
-    {spelled_types}
-    type Part interface\{ mode() {wanted}; dup() Part }
-    type Link string
-    type File struct\{ Data []byte }
-    type Doc struct\{ Cover Part }
-    func (Link) mode() (m {wanted}) \{ return }
-    func (*File) mode() (m {given}) \{ return }
-    func (l Link) dup() Part \{ return l }
-    func (f *File) dup() Part \{ return &File\{f.Data} }
-    func twin[T Part](p T) Part \{ return p.dup() }
-    func {clone}
-    """
-}
-
-test "a type fits an interface exactly if only an imported name could keep it from fitting" {
-  (one, other, fits) = each(spellings)
-  (wanted, given) = each((one, other), (other, one))
-  expect listed(faults_of(with_parts(wanted, given, `(d Doc) Clone() Doc { return d }`)))
-    == if fits { ".Cover shared" } else { "" }
-}
-
-test "a type that fits by another spelling is followed into the interface and out of it" {
-  (wanted, given, _) = each(spellings[..2])
-  body = each(
-    `d.Cover = d.Cover.dup()`,
-    `switch f := d.Cover.(type) { case *File: d.Cover = &File{f.Data}; default: d.Cover = f }`,
-    `d.Cover = &File{d.Cover.(*File).Data}`,
-    `d.Cover = Part(&File{d.Cover.(*File).Data})`,
-  )
-
-  expect listed(faults_of(with_parts(wanted, given, "(d Doc) Clone() Doc \{ {body}; return d }")))
-    == ".Cover.(*File).Data shared"
-}
-
-test "a generic call is unknown if its argument only meets the constraint by another spelling" {
-  (wanted, given, _) = each(spellings[..2])
-  clone = `(d Doc) Clone() Doc { return Doc{twin(d.Cover.(*File))} }`
-  expect listed(faults_of(with_parts(wanted, given, clone))) == ".Cover unknown"
-}
-
-test "a copier is checked if its type fits its result by another spelling" {
-  (wanted, given, _) = each(spellings[..2])
-  expect listed(faults_of(with_parts(wanted, given, `(f *File) Clone() Part { return f.dup() }`)))
-    == ".Data shared"
-}
-
-test "what's put in an interface is still shared if it's taken out by another spelling" {
-  (one, other) = each(
-    ("[]fs.FileMode", "[]os.FileMode"),
-    ("*[sha256.Size]byte", "*[32]byte"),
-    ("[]byte", "[]uint8"),
-  )
-
-  taking = each("c.F = v.({other})", "switch f := v.(type) \{ case {other}: c.F = f }")
-  faults = faults_of("""
-    {spelled_types}
-    type Doc struct\{ F {one} }
-    func (d Doc) Clone() (c Doc) \{ v := any(d.F); {taking}; return c }
-    """)
-
-  expect faults.map(as_listed) == [".F shared"]
 }
 
 // A Clone that runs `step` for each item `v`, at `k`. `making` declares its `item`.

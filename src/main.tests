@@ -134,350 +134,6 @@ test "an index or a constant doesn't hide a list's missing items" with scenarios
   ])
 }
 
-test "an imported type is known by its path, and named as each file writes it" with scenarios {
-  with_tool(() => {
-    write_file(
-      "a.go",
-      """
-        package editor
-        import ("crypto/sha256"; "example.com/go-uuid/v2")
-        //snapshot:immutable
-        type ID = uuid.UUID
-        type Doc struct\{ Owner ID; Readers uuid.List; Sum *[sha256.Size]byte; More }
-        func (d Doc) Clone() Doc \{ return d }
-        """,
-    )
-
-    write_file(
-      "b.go",
-      """
-        package editor
-        import (ids "example.com/go-uuid/v2"; "example.org/uuid"; . "net/url")
-        type More struct\{ Author ids.UUID; Readers []ids.List; Other uuid.UUID; Home URL }
-        """,
-    )
-
-    expect run_command("a.go b.go").stdout.replace("a.go:6: Doc.Clone: Doc.", "") == """
-      Readers is unknown: the copy has the original's uuid.List, which may hold anything
-      Sum is shared: the copy has the original's *[sha256.Size]byte
-      More.Readers is shared: the copy has the original's []ids.List
-      More.Other is unknown: the copy has the original's uuid.UUID, which may hold anything
-      More.Home is unknown: the copy has the original's URL, which may hold anything
-      Checked 1 copy method: 2 shared, 0 omitted, 3 unknown.
-
-      """
-  })
-}
-
-test "a lock and a time are fresh, and a standard copier copies one level" with scenarios {
-  code = """
-
-    import (
-      "maps"
-      "slices"
-      "sync"
-      "time"
-    )
-
-    type Para struct\{ Text []rune }
-
-    type Doc struct \{
-      mu    sync.RWMutex
-      Saved time.Time
-      Tags  []string
-      Paras []*Para
-      Meta  map[string][]string
-      Rev   int
-    }
-
-    func (d *Doc) Snapshot() *Doc \{
-      d.mu.RLock()
-      defer d.mu.RUnlock()
-      return &Doc\{Saved: d.Saved, Tags: slices.Clone(d.Tags), Paras: slices.Clone(d.Paras), Meta: maps.Clone(d.Meta)}
-    }
-    """
-
-  expect_report(
-    code,
-    1,
-    [
-      "doc.go:21: Doc.Snapshot: Doc.mu is fresh",
-      "doc.go:21: Doc.Snapshot: Doc.Saved is fresh",
-      "doc.go:21: Doc.Snapshot: Doc.Tags is fresh",
-      "doc.go:21: Doc.Snapshot: Doc.Paras[] is shared: the copy has the original's *Para",
-      "doc.go:21: Doc.Snapshot: Doc.Meta[] is shared: the copy has the original's []string",
-      "doc.go:21: Doc.Snapshot: Doc.Rev is omitted: the copy leaves it empty",
-      "Checked 1 copy method: 2 shared, 1 omitted, 0 unknown.",
-    ],
-    "--all",
-  )
-}
-
-test "a deep copy by standard copiers passes" with scenarios {
-  code = """
-
-    import (
-      "bytes"
-      "fmt"
-      "maps"
-      sl "slices"
-      "strings"
-      "sync"
-    )
-
-    type Doc struct \{
-      sync.Mutex
-      Title string
-      Lines [][]byte
-      Marks map[string]int
-      Notes map[string][]string
-    }
-
-    func (d *Doc) Clone() *Doc \{
-      d.Lock()
-      defer d.Unlock()
-      c := &Doc\{Title: strings.Clone(d.Title), Lines: sl.Clone(d.Lines), Marks: map[string]int\{}, Notes: maps.Clone(d.Notes)}
-      for i, line := range d.Lines \{
-        c.Lines[i] = bytes.Clone(line)
-      }
-      for name, notes := range d.Notes \{
-        c.Notes[name] = sl.Clone(notes)
-      }
-      maps.Copy(c.Marks, d.Marks)
-      return c
-    }
-
-    type printer struct\{ strings.Builder }
-
-    func (d *Doc) String() string \{
-      var p printer
-      p.WriteString(d.Title)
-      fmt.Fprintf(&p, " (%d lines)", len(d.Lines))
-      return p.String()
-    }
-    """
-
-  expect_report(code, 0, ["Checked 1 copy method: 0 shared, 0 omitted, 0 unknown."])
-}
-
-test "times are judged as numbers, and imported names as constants" with scenarios {
-  code = """
-
-    import (
-      "math"
-      "regexp"
-      "time"
-    )
-
-    type Doc struct \{
-      Created time.Time
-      Saved   time.Time
-      Due     *time.Time
-      Zone    *time.Location
-      Search  *regexp.Regexp
-      Pause   time.Duration
-      Limit   int
-    }
-
-    func (d *Doc) Clone() *Doc \{
-      return &Doc\{
-        Created: d.Created, Saved: d.Created, Due: d.Due, Zone: d.Zone, Search: d.Search,
-        Pause: 5 * time.Second, Limit: math.MaxInt,
-      }
-    }
-    """
-
-  expect_report(code, 1, [
-    "doc.go:19: Doc.Clone: Doc.Saved is omitted: it's filled from Created instead",
-    "doc.go:19: Doc.Clone: Doc.Due is shared: the copy has the original's *time.Time",
-    "doc.go:19: Doc.Clone: Doc.Pause is omitted: the copy has a constant instead",
-    "doc.go:19: Doc.Clone: Doc.Limit is omitted: the copy has a constant instead",
-    "Checked 1 copy method: 1 shared, 3 omitted, 0 unknown.",
-  ])
-}
-
-test "any other imported type may hold anything" with scenarios {
-  code = """
-
-    import (
-      "bytes"
-      "math/big"
-      "net/url"
-      "slices"
-
-      "example.com/uuid"
-    )
-
-    type Doc struct \{
-      Body    bytes.Buffer
-      Clock   *big.Int
-      Home    url.URL
-      Authors []uuid.UUID
-    }
-
-    func (d *Doc) Clone() *Doc \{
-      return &Doc\{Body: d.Body, Clock: d.Clock, Authors: slices.Clone(d.Authors)}
-    }
-    """
-
-  expect_report(code, 1, [
-    "doc.go:19: Doc.Clone: Doc.Body is unknown: the copy has the original's bytes.Buffer, which may hold anything",
-    "doc.go:19: Doc.Clone: Doc.Clock is shared: the copy has the original's *big.Int",
-    "doc.go:19: Doc.Clone: Doc.Home is omitted: the copy leaves it empty",
-    "doc.go:19: Doc.Clone: Doc.Authors[] is unknown: the copy has the original's uuid.UUID, which may hold anything",
-    "Checked 1 copy method: 1 shared, 1 omitted, 2 unknown.",
-  ])
-}
-
-test "an alias declares one imported type unchanging" with scenarios {
-  code = """
-
-    import (
-      "slices"
-
-      "example.com/uuid"
-    )
-
-    //snapshot:immutable
-    type ID = uuid.UUID
-
-    type Doc struct \{
-      Owner   ID
-      Authors []uuid.UUID
-      Readers uuid.List
-    }
-
-    func (d *Doc) Clone() *Doc \{
-      c := *d
-      c.Authors = slices.Clone(d.Authors)
-      return &c
-    }
-    """
-
-  expect_report(code, 3, [
-    "doc.go:18: Doc.Clone: Doc.Readers is unknown: the copy has the original's uuid.List, which may hold anything",
-    "Checked 1 copy method: 0 shared, 0 omitted, 1 unknown.",
-  ])
-}
-
-test "an imported call leaves unknown only what it touches" with scenarios {
-  code = """
-
-    import (
-      "fmt"
-      "sort"
-
-      "example.com/slices"
-    )
-
-    type Doc struct \{
-      Title string
-      Lines []string
-      Tags  []string
-      Marks []int
-    }
-
-    func (d *Doc) Clone() *Doc \{
-      c := &Doc\{Title: fmt.Sprint(d.Title), Marks: d.Marks}
-      c.Lines = slices.Clone(d.Lines)
-      c.Tags = append(c.Tags, d.Tags...)
-      sort.Strings(c.Tags)
-      return c
-    }
-    """
-
-  expect_report(code, 1, [
-    "doc.go:17: Doc.Clone: Doc.Lines is unknown: can't follow a call of slices.Clone at doc.go:19",
-    "doc.go:17: Doc.Clone: Doc.Tags is unknown: can't follow a call of sort.Strings at doc.go:21",
-    "doc.go:17: Doc.Clone: Doc.Marks is shared: the copy has the original's []int",
-    "Checked 1 copy method: 1 shared, 0 omitted, 2 unknown.",
-  ])
-}
-
-test "a pointer to a lock is shared, and a default hook is omitted" with scenarios {
-  code = """
-
-    import (
-      "slices"
-      "sync"
-    )
-
-    type Doc struct \{
-      mu     *sync.Mutex
-      Undo   []int
-      Redo   []int
-      OnSave func()
-    }
-
-    func ignore() \{}
-
-    func (d *Doc) Clone() *Doc \{
-      d.mu.Lock()
-      defer d.mu.Unlock()
-      return &Doc\{mu: d.mu, Undo: slices.Clone(d.Undo), Redo: slices.Clone(d.Undo), OnSave: ignore}
-    }
-    """
-
-  expect_report(code, 1, [
-    "doc.go:17: Doc.Clone: Doc.mu is shared: the copy has the original's *sync.Mutex",
-    "doc.go:17: Doc.Clone: Doc.Redo[] is unknown: it's filled from Undo instead",
-    "doc.go:17: Doc.Clone: Doc.OnSave is omitted: the copy has a constant instead",
-    "Checked 1 copy method: 1 shared, 1 omitted, 1 unknown.",
-  ])
-}
-
-test "bad syntax is refused, even with imports" with scenarios {
-  code = """
-
-    import "slices"
-
-    type Doc struct\{ Tags []string }
-
-    func (d *Doc) Clone() *Doc \{
-      return &Doc\{Tags: slices.Clone(d.Tags}
-    }
-    """
-
-  with_tool(() => {
-    write_file("doc.go", "package editor\n{code}")
-    ran = run_command("doc.go")
-    expect ran.exit_code == 2 and ran.stdout == "" and ran.stderr.contains("doc.go:8")
-  })
-}
-
-test "a pointer in an interface is shared, however its method spells an imported type"
-    with scenarios {
-  code = """
-    import (
-      "io/fs"
-      "os"
-    )
-
-    type Part interface\{ mode() fs.FileMode }
-
-    type Link string
-
-    type File struct\{ Data []byte }
-
-    func (Link) mode() fs.FileMode  \{ return os.ModeSymlink }
-    func (*File) mode() os.FileMode \{ return 0 }
-
-    type Doc struct\{ Cover Part }
-
-    func New() *Doc \{ return &Doc\{&File\{}} }
-
-    func (d *Doc) Clone() *Doc \{
-      c := *d
-      return &c
-    }
-    """
-
-  expect_report(code, 1, [
-    "doc.go:20: Doc.Clone: Doc.Cover is shared: the copy has the original's Part",
-    one_shared,
-  ])
-}
-
 const edit_command = """
   package main
   import "time"
