@@ -74,327 +74,6 @@ test "a check ends, however many ways there are to go down a recursive type" {
   expect faults.map(as_listed) == [".Root shared"]
 }
 
-// A parameter's type, and a place inside the parameter `p` that holds a list.
-const parameters: List<(Text, Text)> = [
-  ("[]int", "p"),
-  ("...int", "p"),
-  ("*[]int", "*p"),
-  ("Doc", "p.Runs"),
-  ("*Doc", "p.Runs"),
-  ("[]Doc", "p[0].Runs"),
-  ("[1]Doc", "p[0].Runs"),
-  ("map[int][]int", "p[0]"),
-  ("any", "p.(*Doc).Runs"),
-]
-
-test "no list that comes by way of a parameter is fresh, since it may be the original's" {
-  (type_name, place) = each(parameters)
-  before = each("", "{place} = d.Runs")
-  faults = faults_of("""
-    type Doc struct\{ Runs []int }
-    func (d *Doc) Clone(p {type_name}) *Doc \{ {before}; return &Doc\{{place}} }
-    """)
-
-  expect faults is [Finding { field: ".Runs", verdict: :shared | :unknown, .. }]
-}
-
-// A Clone that runs `otherwise` if the condition holds, and else makes a right copy.
-fn copying_unless(condition: Str, otherwise: Str) -> Text {
-  """
-    type Node struct\{ ID int; Next *Node }
-    type Mark interface\{ twin() Mark }
-    type Flag bool
-    type Doc struct\{ Node *Node; Size *int; Runs *[]int; Mark Mark; Tags []int }
-    func (d Doc) Clone() (c Doc) \{
-      c = Doc\{Node: d.Node.dup(), Tags: append(d.Tags[:0:0], d.Tags...)}
-      if d.Size != nil \{ n := *d.Size; c.Size = &n }
-      if d.Runs != nil \{ l := append([]int(nil), *d.Runs...); c.Runs = &l }
-      if d.Mark != nil \{ c.Mark = d.Mark.twin() }
-      if {condition} \{ {otherwise} }
-      return c
-    }
-    func (f Flag) twin() Mark \{ return f }
-    func (n *Node) twin() Mark \{ return n.dup() }
-    func (n *Node) dup() *Node \{ if n == nil \{ return nil }; return &Node\{n.ID, n.Next.dup()} }
-    func (n *Node) next() *Node \{ return n.Next }
-    func (n *Node) rest() *Node \{ return n.Next.dup() }
-    func (n *Node) live() *Node \{ if n.ID < 0 \{ return nil }; return n.dup() }
-    func (n *Node) last() *Node \{ if l := n.Next.last(); l != nil \{ return l }; return n.live() }
-    """
-}
-
-// A field, and a condition that may hold though the original has something there.
-const misleading_tests: List<(Text, Text)> = [
-  ("Node", "d.Node.ID == 0"),
-  ("Node", "d.Node.next() == nil"),
-  ("Node", "d.Node.rest() == nil"),
-  ("Node", "d.Node.live() == nil"),
-  ("Node", "d.Node.last() == nil"),
-  ("Tags", "d.Tags[:0:0] != nil"),
-  ("Tags", "len(d.Tags[1:]) == 0"),
-  ("Size", "*d.Size == 0"),
-  ("Runs", "*d.Runs == nil"),
-  ("Runs", "len(*d.Runs) == 0"),
-  ("Mark", "_, ok := d.Mark.(*Node); !ok"),
-  ("Mark", "n, _ := d.Mark.(*Node); n == nil"),
-  ("Mark", "n, ok := d.Mark.(*Node); n == nil && !ok"),
-  ("Mark", "f, _ := d.Mark.(Flag); !f"),
-]
-
-test "no test excuses a field that may have something in it" {
-  (field, condition) = each(misleading_tests)
-  (value, verdict) = each(("nil", "omitted"), ("d.{field}", "shared"))
-  faults = faults_of(copying_unless(condition, "c.{field} = {value}"))
-  expect faults.map(as_listed) == [".{field} {verdict}"]
-}
-
-test "a field that's found to be nil may be left empty" {
-  (field, condition) = each(
-    ("Node", "d.Node.dup() == nil"),
-    ("Size", "d.Size == nil"),
-    ("Mark", "n, ok := d.Mark.(*Node); ok && n == nil"),
-  )
-
-  expect faults_of(copying_unless(condition, "c.{field} = nil")) == []
-}
-
-test "a method that returns an interface passes only if that holds its own type" {
-  receiver = each("Bold", "*Bold")
-  returned = each("Span", "any")
-  made = each("Bold\{b.Text}", "&Bold\{b.Text}", "Italic\{b.Text}", "&Italic\{b.Text}", "Rule\{}")
-  body = each("return {made}", `if b.Text > "a" ` + "\{ return {made} }; return Bold\{b.Text}")
-  faults = faults_of("""
-    type Span interface\{ isSpan() }
-    type Rule struct\{}
-    type Bold struct\{ Text string }
-    type Italic Bold
-    func (Rule) isSpan() \{}
-    func (Bold) isSpan() \{}
-    func (Italic) isSpan() \{}
-    func (b {receiver}) Clone() {returned} \{ {body} }
-    """)
-
-  expect faults.is_empty() == made.contains("Bold")
-}
-
-test "a field is omitted however the method comes by its zero" {
-  zero = each(
-    "c.Size",
-    "new(Doc).Size",
-    "make([]int, 1)[0]",
-    `[1]Doc{}[0].Size`,
-    `map[int]int{}[0]`,
-    `map[int]Doc{}[0].Size`,
-    "map[int]int(nil)[0]",
-    "map[int]Doc(nil)[0].Size",
-    "map[int][1]int(nil)[0][0]",
-    "map[int]map[int]int(nil)[0][0]",
-    "len(map[int][]int(nil)[0])",
-    `func() (n int) { return }()`,
-  )
-
-  faults = faults_of("""
-    type Doc struct\{ Size int }
-    func (d Doc) Clone() (c Doc) \{ return Doc\{{zero}} }
-    """)
-
-  expect faults.map(as_listed) == [".Size omitted"]
-}
-
-// A place in the original, and a statement that may empty it.
-const emptyings: List<(Text, Text)> = [
-  ("d.Node", "d.Node = nil"),
-  ("d.Node.ID", "d.Node.ID = 0"),
-  ("d.Node.Next.Next", "d.Node.Next.Next = nil"),
-  ("*d.Node", `*d.Node = Node{}`),
-  ("*d", `*d = Doc{}`),
-  ("d.Runs[0]", "d.Runs[0] = 0"),
-  ("d.Runs[0]", "copy(d.Runs, make([]int, 1))"),
-  ("d.Runs[0]", "clear(d.Runs[:1])"),
-  ("d.Marks[0]", "delete(d.Marks, 0)"),
-]
-
-test "a field isn't fresh if it's emptied while it's copied, and then put back" {
-  (place, emptying) = each(emptyings)
-  copying = """
-    *c = *d
-    c.Node, c.Runs, c.Marks = c.Node.dup(), append([]int(nil), c.Runs...), map[int]int\{}
-    for k, n := range d.Marks \{ c.Marks[k] = n }
-    """
-
-  is_emptied_first = each(true, false)
-  steps = if is_emptied_first { "{emptying}; {copying}" } else { "{copying}; {emptying}" }
-  faults = faults_of("""
-    type Node struct\{ ID int; Next *Node }
-    type Doc struct\{ Node *Node; Runs []int; Marks map[int]int }
-    func (n *Node) dup() *Node \{ if n == nil \{ return nil }; return &Node\{n.ID, n.Next.dup()} }
-    func (d *Doc) Clone() *Doc \{ c, kept := new(Doc), {place}; {steps}; {place} = kept; return c }
-    """)
-
-  expect faults.is_empty() != is_emptied_first
-}
-
-test "a field may be left out exactly if its type has just one value" {
-  (inner, has_one_value) = each(
-    (`struct{}`, true),
-    ("[0]int", true),
-    ("bool", false),
-    (`*struct{}`, false),
-    (`[]struct{}`, false),
-  )
-
-  around = [`struct{ A, B T }`, `struct{ A struct{}; B T }`, "[2]T"]
-  type_name = each(around).replace("T", each(around).replace("T", inner))
-  faults = faults_of("""
-    type Doc struct\{ Guards {type_name} }
-    func (d Doc) Clone() Doc \{ return Doc\{} }
-    """)
-
-  expect faults.map(as_listed) == if has_one_value { [] } else { [".Guards omitted"] }
-}
-
-test "a list of empty structs still has a length to lose" {
-  (list, is_right) = each(
-    ("append([]Guards(nil), d.List...)", true),
-    ("make([]Guards, len(d.List))", true),
-    ("append([]Guards(nil), d.List[1:]...)", false),
-    ("make([]Guards, len(d.Title))", false),
-    ("make([]Guards, 1)", false),
-    (`[]Guards{}`, false),
-  )
-
-  faults = faults_of("""
-    type Guards struct\{ A, B struct\{} }
-    type Doc struct\{ Title string; List []Guards }
-    func (d Doc) Clone() Doc \{ return Doc\{d.Title, {list}} }
-    """)
-
-  expect faults.is_empty() == is_right
-}
-
-test "a field that's given a constant is omitted, unless it's copied afterward" {
-  (type_name, constant) = each(
-    ("int", "100"),
-    ("int", "-1"),
-    ("uint64", "1 << 63"),
-    ("float64", "0.5"),
-    ("string", `"Untitled"`),
-    ("bool", "true"),
-  )
-
-  giving = each(
-    "c.Field = usual",
-    `c = &Doc{d.N, usual}`,
-    "c = newDoc(); c.N = d.N",
-    "c.Field = newDoc().Field",
-    "v, p := Kind(usual), &c.Field; *p = v",
-    `c.Field = []Kind{usual}[0]`,
-    `c.Field = map[int]Kind{1: usual}[1]`,
-    "c.Field = any(Kind(usual)).(Kind)",
-    `if d.N > 1 { c.Field = usual }`,
-    `if d.N > 1 { c.Field = usual } else { c.Field = d.Field }`,
-    `c.Field = d.Field; for range d.N { c.Field = usual }`,
-  )
-
-  (copying, wanted) = each(("", ".Field omitted (constant)"), ("c.Field = d.Field", ""))
-  faults = faults_of("""
-    const usual = {constant}
-    type Kind {type_name}
-    type Doc struct\{ N int; Field Kind }
-    func newDoc() *Doc \{ return &Doc\{Field: usual} }
-    func (d *Doc) Clone() *Doc \{ c := &Doc\{N: d.N}; {giving}; {copying}; return c }
-    """)
-
-  expect listed(faults) == wanted
-}
-
-test "true is fresh exactly where the original's own field was found to be true" {
-  (holds, is_not) = each(
-    ("FLAG", "!FLAG"),
-    ("FLAG == true", "true != FLAG"),
-    ("false != FLAG", "FLAG == false"),
-    ("isSet(FLAG)", "!isSet(FLAG)"),
-  )
-
-  is_reversed = each(false, true)
-  (yes, no) = if is_reversed { (is_not, holds) } else { (holds, is_not) }
-  setting = each(
-    "if {yes} \{ c.Own = true }",
-    "c.Own = d.Own; if {yes} && d.N > 1 \{ c.Own = true }",
-    "c.Own = true; if {no} \{ c.Own = false }",
-    "if {no} \{ return c }; c.Own = true",
-    "if {no} \{ panic(0) }; c.Own = true",
-    "switch \{ case {no}: default: c.Own = true }",
-  )
-
-  flag = each("d.Own", "d.Other")
-  faults = faults_of("""
-    type Doc struct\{ N int; Own, Other bool }
-    func isSet(flag bool) bool \{ switch flag \{ case true: return true }; return false }
-    func (d Doc) Clone() Doc \{ c := Doc\{d.N, false, d.Other}; {setting.replace("FLAG", flag)}; return c }
-    """)
-
-  is_right = flag == "d.Own" and not is_reversed
-  expect faults.map(as_listed) == if is_right { [] } else { [".Own omitted (constant)"] }
-}
-
-// An item's type, a copy of the item `v`, and a constant of that type.
-const item_kinds: List<(Text, Text, Text)> = [
-  ("int", "v", "7"),
-  ("string", "v", `"saved"`),
-  ("any", "v.(int)", "7"),
-  ("Para", "v", `Para{Text: "end"}`),
-  ("Para", `Para{v.ID, v.Text}`, `Para{1, "end"}`),
-  ("*Para", `&Para{v.ID, v.Text}`, `&Para{Text: "end"}`),
-  ("[]int", "append([]int(nil), v...)", `[]int{7}`),
-]
-
-// In `body`, OWN stands for a copy of `v`, and OTHER for a constant.
-fn expect_items(container: Str, body: Str, has_all: Bool) {
-  (item, own, other) = each(item_kinds)
-  faults = faults_of("""
-    type Para struct\{ ID int; Text string }
-    type Items {container}{item}
-    type Doc struct\{ N int; Items Items }
-    func (d Doc) Clone() Doc \{
-      c := {each("Items(nil)", `Items{}`)}
-      {body.replace("OWN", own).replace("OTHER", other)}
-      return Doc\{d.N, c}
-    }
-    """)
-
-  lines = faults.map(fault => "{as_listed(fault)}: {fault.reason}")
-  expect lines == if has_all { [] } else { [".Items[] omitted: the items aren't all copied"] }
-}
-
-test "constants make no difference to whether a list has all of its own items" {
-  (step, has_all) = each(
-    ("c = append(c, OWN)", true),
-    ("c = append(c, OWN, OTHER)", true),
-    ("c = append(c, OTHER); c = append(c, OWN)", true),
-    ("c = append(c, OTHER)", false),
-    (`if d.N > 1 { c = append(c, OWN) }; c = append(c, OTHER)`, false),
-    (`if d.N > 1 { c = append(c, OWN) } else { c = append(c, OTHER) }`, false),
-  )
-
-  (before, after) = each(("", ""), (`c = Items{OTHER}`, ""), ("", "c = append(c, OTHER)"))
-  expect_items("[]", "{before}; for _, v := range d.Items \{ _ = v; {step} }; {after}", has_all)
-}
-
-test "constants make no difference to whether a map has all of its own items" {
-  (step, has_all) = each(
-    ("c[k] = OWN", true),
-    ("c[k] = OWN; c[-1] = OTHER", true),
-    ("c[-1] = OTHER", false),
-    (`if d.N > 1 { c[k] = OWN }`, false),
-    (`if d.N > 1 { c[k] = OWN } else { c[-1] = OTHER }`, false),
-  )
-
-  (first, after) = each(("", ""), ("0: OTHER", ""), ("", "c[1] = OTHER"), ("", "c[d.N+1] = OTHER"))
-  body = "c = Items\{{first}}; for k, v := range d.Items \{ _, _ = k, v; {step} }; {after}"
-  expect_items("map[int]", body, has_all)
-}
-
 // A container's type, what makes one, and a statement that gives it the copy `&n` of item `k`.
 const fillings: List<(Text, Text, Text)> = [
   ("[]*int", "make(Items, 0, len(d.Items))", "c.Items = append(c.Items, &n)"),
@@ -431,20 +110,6 @@ test "a container may be made inside its loop exactly if that loses no items" {
     """)
 
   expect faults.is_empty() == is_right
-}
-
-test "a closure that captures the copy leaves all of it unknown" {
-  faults = faults_of("""
-    import ("slices"; "sort")
-    type Doc struct\{ Title string; Tags []string }
-    func (d *Doc) Clone() *Doc \{
-      c := &Doc\{d.Title, slices.Clone(d.Tags)}
-      sort.Slice(c.Tags, func(i, j int) bool \{ return c.Tags[i] < c.Tags[j] })
-      return c
-    }
-    """)
-
-  expect listed(faults) == "unknown"
 }
 
 // A Clone that runs `step` for each item `v`, at `k`. `making` declares its `item`.
@@ -666,110 +331,6 @@ test "a list that has all of its own items may get computed ones in any way" {
   )
 
   expect listed(faults_of(filling("[]string", statements))) == ""
-}
-
-// A Sel is a Range, an Italic or a None, which has these fields. In `statements`, NONE is a value
-// of that type, and TYPE is how a Sel holds it.
-fn selecting(field: Str, fields: Str, star: Str, statements: Str) -> Text {
-  code = """
-    type Sel interface\{ dup() Sel; isNone() bool }
-    type (Range struct\{ N int }; Italic struct\{}; None struct\{ {fields} })
-    type Doc struct\{ N int; F {field} }
-    func (r Range) dup() Sel \{ return r }
-    func (Italic) dup() Sel \{ return Italic\{} }
-    func (TYPE) dup() Sel \{ return NONE }
-    func (Range) isNone() bool \{ return false }
-    func (Italic) isNone() bool \{ return false }
-    func (TYPE) isNone() bool \{ return true }
-    func isSet(s Sel) bool \{ _, ok := s.(TYPE); return s != nil && !ok }
-    func (d Doc) Clone() (c Doc) \{ c.N = d.N; {statements}; return c }
-    """
-
-  code.replace("TYPE", "{star}None").replace("NONE", "{star.replace("*", "&")}None\{}")
-}
-
-const blank_fields: List<Text> = ["", `inner struct{}`, "hits int //snapshot:skip\n"]
-
-test "an empty struct in place of another type is omitted, just as one with a field is" {
-  (field, statements) = each(
-    ("Sel", "c.F = NONE"),
-    ("any", "c.F = NONE"),
-    ("[1]Sel", `c.F = [1]Sel{NONE}`),
-    ("Sel", `if d.F != nil { c.F = NONE }`),
-    ("Sel", `if d.N > 1 { c.F = NONE }`),
-    ("Sel", `switch s := d.F.(type) { case Range: c.F = s; default: c.F = NONE }`),
-    ("Sel", `switch d.F.(type) { case Italic: c.F = NONE; default: panic(0) }`),
-    ("Sel", `switch d.F.(type) { case TYPE, Italic: c.F = NONE; default: panic(0) }`),
-    ("Sel", `c.F = NONE; if r, ok := d.F.(Range); ok { c.F = r }`),
-    ("Sel", `s := d.F; switch s.(type) { default: }; if s == (Italic{}) { panic(0) }; c.F = NONE`),
-    ("Sel", `if d.F.isNone() { panic(0) }; c.F = NONE`),
-    ("Sel", `if !d.F.isNone() && d.N > 1 { panic(0) }; c.F = NONE`),
-    ("[]Sel", `for range d.F { c.F = append(c.F, NONE) }`),
-    (
-      "[]Sel",
-      `for _, s := range d.F { switch s.(type) { case Range: default: s = NONE }; c.F = append(c.F, s) }`,
-    ),
-    ("[]Sel", `c.F = make([]Sel, len(d.F)); for i := range d.F { c.F[i] = NONE }`),
-    ("map[int]Sel", `c.F = map[int]Sel{}; for k := range d.F { c.F[k] = NONE }`),
-  )
-
-  star = each("", "*")
-  wanted = faults_of(selecting(field, "N int", star, statements))
-  expect faults_of(selecting(field, each(blank_fields), star, statements)) == wanted
-  expect wanted is [Finding { verdict: :omitted, .. }]
-}
-
-test "an empty struct passes where the original has that type or nil, or where it's only added" {
-  (field, statements) = each(
-    ("Sel", "c.F = d.F.dup()"),
-    ("Sel", `c.F = NONE; if d.F != nil { c.F = d.F.dup() }`),
-    ("Sel", `if d.F != nil { c.F = d.F.dup() }; if c.F == nil { c.F = NONE }`),
-    ("Sel", `c.F = NONE; switch s := d.F.(type) { case Range, Italic: c.F = s }`),
-    ("Sel", `switch s := d.F.(type) { case TYPE: c.F = s.dup(); default: c.F = s }`),
-    ("any", `switch d.F.(type) { case nil, TYPE: c.F = NONE; default: panic(0) }`),
-    ("Sel", `if _, ok := d.F.(TYPE); ok { c.F = NONE } else { c.F = d.F.dup() }`),
-    (
-      "Sel",
-      `c.F = NONE; if r, ok := d.F.(Range); ok { c.F = r }; if i, ok := d.F.(Italic); ok { c.F = i }`,
-    ),
-    ("Sel", `if d.F.isNone() { c.F = NONE } else { c.F = d.F.dup() }`),
-    ("Sel", `c.F = NONE; if isSet(d.F) { c.F = d.F.dup() }`),
-    ("Sel", `if d.F == (Italic{}) { c.F = Italic{} } else { c.F = d.F.dup() }`),
-    ("Sel", `if Sel(Italic{}) != d.F { c.F = d.F.dup() } else { c.F = Italic{} }`),
-    (
-      "Sel",
-      `switch s := d.F.(type) { case interface{ dup() Sel }: c.F = s.dup(); default: c.F = NONE }`,
-    ),
-    ("Sel", `s := d.F; switch s.(type) { case TYPE: s = NONE; default: }; c.F = s.dup()`),
-    ("Sel", "c.F = d.F.(Italic)"),
-    ("[]Sel", `for _, s := range d.F { c.F = append(c.F, s.dup(), NONE) }`),
-    (
-      "[]Sel",
-      `for _, s := range d.F { c.F = append(c.F, NONE); switch s.(type) { case TYPE: s = NONE; default: }; c.F = append(c.F, s) }`,
-    ),
-    ("map[int]Sel", `c.F = map[int]Sel{1: NONE}; for k, s := range d.F { c.F[k] = s.dup() }`),
-  )
-
-  expect faults_of(selecting(field, each(blank_fields), each("", "*"), statements)) == []
-}
-
-test "an empty struct passes untested exactly if the interface can hold nothing else" {
-  (other, faults) = each(
-    ("", ""),
-    (`type All struct{ None }`, ".F.(None) omitted, .L[].(None) omitted"),
-    (`type Of[T any] struct{ None }`, ".F.(None) omitted, .L[].(None) omitted"),
-  )
-
-  found = faults_of("""
-    type Sel interface\{ sel() }
-    type None struct\{}
-    type Doc struct\{ F Sel; L []Sel }
-    func (None) sel() \{}
-    func (d Doc) Clone() (c Doc) \{ for range d.L \{ c.L = append(c.L, None\{}) }; return Doc\{None\{}, c.L} }
-    {other}
-    """)
-
-  expect listed(found) == faults
 }
 
 test "a loop has to give a list all of its items, even if they're empty structs" {

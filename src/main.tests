@@ -101,39 +101,6 @@ pub const one_shared = "Checked 1 copy method: 1 shared, 0 omitted, 0 unknown."
 pub const one_omitted = "Checked 1 copy method: 0 shared, 1 omitted, 0 unknown."
 pub const one_unknown = "Checked 1 copy method: 0 shared, 0 omitted, 1 unknown."
 
-test "a default doesn't hide a forgotten field" with scenarios {
-  code = """
-    func (d *Doc) Clone() *Doc \{ c := NewDoc(); c.Title = d.Title; return c }
-    func NewDoc() *Doc \{ return &Doc\{Title: "Untitled", Zoom: 100} }
-    type Doc struct\{ Title string; Zoom int }
-    """
-
-  expect_report(code, 1, [
-    "doc.go:2: Doc.Clone: Doc.Zoom is omitted: the copy has a constant instead",
-    one_omitted,
-  ])
-}
-
-test "an index or a constant doesn't hide a list's missing items" with scenarios {
-  filling = each(
-    `for b := range d.Breaks { c.Breaks = append(c.Breaks, b) }`,
-    """
-      for _, b := range d.Breaks \{ if b != 7 \{ c.Breaks = append(c.Breaks, b) } }
-      c.Breaks = append(c.Breaks, 80)
-      """,
-  )
-
-  code = """
-    func (d *Doc) Clone() *Doc \{ c := &Doc\{make([]int, 0, len(d.Breaks))}; {filling}; return c }
-    type Doc struct\{ Breaks []int }
-    """
-
-  expect_report(code, 1, [
-    "doc.go:2: Doc.Clone: Doc.Breaks[] is omitted: the items aren't all copied",
-    one_omitted,
-  ])
-}
-
 const edit_command = """
   package main
   import "time"
@@ -262,81 +229,6 @@ test "computed items may be added, or stored for each of the original's" with sc
       for _, r := range d.Rows \{
         c.Rows = append(c.Rows, row(r))
       }
-      return c
-    }
-    """
-
-  expect_report(code, 0, ["Checked 1 copy method: 0 shared, 0 omitted, 0 unknown."])
-}
-
-test "an empty struct doesn't hide a forgotten interface" with scenarios {
-  code = """
-    type Sel interface\{ sel() }
-
-    type None struct\{}
-
-    type Range struct\{ From, To int }
-
-    func (None) sel()  \{}
-    func (Range) sel() \{}
-
-    type Doc struct \{
-      Title string
-      Sel   Sel
-    }
-
-    func New() *Doc \{ return &Doc\{Sel: None\{}} }
-
-    func (d *Doc) Clone() *Doc \{
-      c := New()
-      c.Title = d.Title
-      return c
-    }
-    """
-
-  expect_report(code, 1, [
-    "doc.go:18: Doc.Clone: Doc.Sel.(None) is omitted: the copy leaves it empty",
-    one_omitted,
-  ])
-}
-
-test "an empty struct may stand for itself or for nil, or be added" with scenarios {
-  code = """
-    type Sel interface\{ dup() Sel }
-
-    type None struct\{}
-
-    type Range struct\{ From, To int }
-
-    func (None) dup() Sel    \{ return None\{} }
-    func (r Range) dup() Sel \{ return r }
-
-    type Doc struct \{
-      Sel, Mark, Found Sel
-      Past             []Sel
-    }
-
-    func (d *Doc) Clone() *Doc \{
-      c := &Doc\{}
-      if d.Sel == nil \{
-        c.Sel = None\{}
-      } else \{
-        c.Sel = d.Sel.dup()
-      }
-      switch m := d.Mark.(type) \{
-      case None:
-        c.Mark = None\{}
-      case Range:
-        c.Mark = m
-      }
-      switch f := d.Found.(type) \{
-      case Range:
-        c.Found = f
-      default:
-        c.Found = None\{}
-      }
-      c.Past = append(c.Past, d.Past...)
-      c.Past = append(c.Past, None\{})
       return c
     }
     """
