@@ -1,4 +1,5 @@
-// These tests run the real main on a simulated machine.
+// These tests run the real main on a simulated machine. They're about the command itself, and the
+// tests of its verdicts are in rules/.
 import server/scenarios { CommandResult, run_command, write_file }
 
 const document = """
@@ -13,6 +14,19 @@ const document = """
 pub fn with_tool(scene: fn()) {
   scenarios.run(main, autostart: false, files: [("editor/doc.go", document)], scene)
 }
+
+// Checks all that's printed for doc.go, which has this code from its second line on.
+pub fn expect_report(code: Str, exit_code: u8, lines: [Str], options: Str = "") {
+  with_tool(() => {
+    write_file("doc.go", "package editor\n{code}")
+    expect run_command("doc.go {options}")
+      == CommandResult { exit_code, stdout: "{lines.join("\n")}\n" }
+  })
+}
+
+pub const one_shared = "Checked 1 copy method: 1 shared, 0 omitted, 0 unknown."
+pub const one_omitted = "Checked 1 copy method: 0 shared, 1 omitted, 0 unknown."
+pub const one_unknown = "Checked 1 copy method: 0 shared, 0 omitted, 1 unknown."
 
 test "a folder is read without its tests" with scenarios {
   with_tool(() => {
@@ -88,19 +102,6 @@ test "what can't be checked exits with 2" with scenarios {
   })
 }
 
-// Checks all that's printed for doc.go, which has this code from its second line on.
-pub fn expect_report(code: Str, exit_code: u8, lines: [Str], options: Str = "") {
-  with_tool(() => {
-    write_file("doc.go", "package editor\n{code}")
-    expect run_command("doc.go {options}")
-      == CommandResult { exit_code, stdout: "{lines.join("\n")}\n" }
-  })
-}
-
-pub const one_shared = "Checked 1 copy method: 1 shared, 0 omitted, 0 unknown."
-pub const one_omitted = "Checked 1 copy method: 0 shared, 1 omitted, 0 unknown."
-pub const one_unknown = "Checked 1 copy method: 0 shared, 0 omitted, 1 unknown."
-
 const edit_command = """
   package main
   import "time"
@@ -126,112 +127,4 @@ test "two packages of one name aren't checked as one" with scenarios {
     ran = run_command(paths)
     expect ran.exit_code == 2 and ran.stdout == "" and ran.stderr.contains(word)
   })
-}
-
-test "a list that keeps only its last row is unknown, though a loop built the row" with scenarios {
-  code = """
-    import "slices"
-
-    type Doc struct\{ Head, Body [][]string }
-
-    func (d *Doc) Clone() *Doc \{
-      c := &Doc\{}
-      for _, cells := range d.Head \{
-        var row []string
-        for _, s := range cells \{
-          row = append(row, s)
-        }
-        c.Head = append(c.Body, row)
-      }
-      for _, cells := range d.Body \{
-        c.Body = append(c.Body, slices.Clone(cells))
-      }
-      return c
-    }
-    """
-
-  expect_report(code, 3, [
-    "doc.go:6: Doc.Clone: Doc.Head[][] is unknown: can't tell that all the items are copied",
-    one_unknown,
-  ])
-}
-
-test "a computed item doesn't hide a forgotten list" with scenarios {
-  code = """
-    import "time"
-
-    type Doc struct \{
-      Title string
-      Log   []string
-      Saved []int64
-      Lines []string
-    }
-
-    func New() *Doc \{ return &Doc\{Saved: []int64\{time.Now().Unix()}} }
-
-    func (d *Doc) Clone() *Doc \{
-      c := New()
-      c.Title = d.Title
-      c.Log = append(c.Log, "copy of "+d.Title)
-      for _, l := range d.Lines \{
-        c.Lines = append(c.Lines, l+"\\n")
-        if l == "" \{
-          break
-        }
-      }
-      return c
-    }
-    """
-
-  expect_report(code, 1, [
-    "doc.go:13: Doc.Clone: Doc.Log[] is omitted: the items aren't all copied",
-    "doc.go:13: Doc.Clone: Doc.Saved[] is omitted: the items aren't all copied",
-    "doc.go:13: Doc.Clone: Doc.Lines[] is unknown: can't tell that all the items are copied",
-    "Checked 1 copy method: 0 shared, 2 omitted, 1 unknown.",
-  ])
-}
-
-test "computed items may be added, or stored for each of the original's" with scenarios {
-  code = """
-    import (
-      "slices"
-      "strings"
-    )
-
-    var defaultTags = []string\{"draft"}
-
-    type Doc struct \{
-      Title  string
-      Log    []string
-      Tags   []string
-      Lines  []string
-      Counts map[string]int
-      Rows   [][]string
-    }
-
-    func row(cells []string) (r []string) \{
-      for _, s := range cells \{
-        r = append(r, s)
-      }
-      return r
-    }
-
-    func (d *Doc) Clone() *Doc \{
-      c := &Doc\{Title: d.Title, Counts: map[string]int\{}}
-      c.Log = append(slices.Clone(d.Log), "copy of "+d.Title)
-      c.Tags = append(slices.Clone(d.Tags), defaultTags...)
-      for _, l := range d.Lines \{
-        c.Lines = append(c.Lines, strings.TrimSpace(l))
-      }
-      for k, n := range d.Counts \{
-        c.Counts[strings.ToLower(k)] = n + 1
-      }
-      for _, r := range d.Rows \{
-        c.Rows = append(c.Rows, row(r))
-      }
-      return c
-    }
-    """
-
-  expect_report(code, 0, ["Checked 1 copy method: 0 shared, 0 omitted, 0 unknown."])
 }
