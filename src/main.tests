@@ -128,3 +128,56 @@ test "two packages of one name aren't checked as one" with scenarios {
     expect ran.exit_code == 2 and ran.stdout == "" and ran.stderr.contains(word)
   })
 }
+
+test "a method's name matches in any case, and one with another result is only listed"
+    with scenarios {
+  code = """
+
+    type Doc struct \{
+      Title string
+      Tags  []string
+    }
+
+    func (d *Doc) Snapshot() (*Doc, error) \{ return d, nil }
+
+    func (d *Doc) Fork() *Doc \{ return d }
+
+    func (d *Doc) deepcopy() Doc \{ return Doc\{Title: d.Title} }
+
+    func (d *Doc) Next() *Doc \{ return d }
+    """
+
+  expect_report(
+    code,
+    1,
+    [
+      "doc.go:8: Doc.Snapshot: not checked, since it doesn't return just a Doc",
+      "doc.go:10: Doc.Fork: Doc is shared: the copy has the original's *Doc",
+      "doc.go:12: Doc.deepcopy: Doc.Tags is omitted: the copy leaves it empty",
+      "Checked 2 copy methods: 1 shared, 1 omitted, 0 unknown.",
+    ],
+    "--method fork",
+  )
+}
+
+test "a copy method in a test file or an ignored one doesn't count" with scenarios {
+  start = "package editor\n\n"
+  with_tool(() => {
+    write_file(
+      "editor/doc.go",
+      start + "type Doc struct\{ Tags []string }\n\nfunc (d *Doc) Copy(to *Doc) \{ *to = *d }\n",
+    )
+
+    write_file("editor/doc_test.go", start + `func (d *Doc) Clone() *Doc { return d }`)
+    write_file(
+      "editor/old.go",
+      "//go:build ignore\n\n{start}" + `func (d *Doc) Snapshot() *Doc { return d }`,
+    )
+
+    expect run_command("editor") == CommandResult {
+      exit_code: 2,
+      stdout: "editor/doc.go:5: Doc.Copy: not checked, since it doesn't return just a Doc\n",
+      stderr: "snapcheck: there are no copy methods to check (name yours with --method)\n",
+    }
+  })
+}

@@ -173,3 +173,47 @@ test "a list that has all of its own items may get computed ones in any way" {
 
   expect listed(faults_of(filling("[]string", statements))) == ""
 }
+
+test "computed items may drop nil pointers, but nothing else" with scenarios {
+  code = """
+
+    import "strings"
+
+    type Para struct\{ Text string }
+
+    type Doc struct \{
+      Paras  []*Para
+      Lines  []string
+      Body   []byte
+      Draft  []byte
+      Counts map[string]int
+    }
+
+    func (d *Doc) Snapshot(label string) *Doc \{
+      c := &Doc\{Lines: []string\{}, Counts: map[string]int\{}}
+      for _, p := range d.Paras \{
+        if p != nil \{
+          c.Paras = append(c.Paras, &Para\{strings.TrimSpace(p.Text)})
+        }
+      }
+      for _, l := range d.Lines \{
+        if l != "" \{
+          c.Lines = append(c.Lines, strings.TrimSpace(l))
+        }
+      }
+      c.Body = []byte(string(d.Body) + label)
+      c.Draft = []byte(label)
+      for _, n := range d.Counts \{
+        c.Counts[label] = n
+      }
+      return c
+    }
+    """
+
+  expect_report(code, 1, [
+    "doc.go:15: Doc.Snapshot: Doc.Lines[] is omitted: the items aren't all copied",
+    "doc.go:15: Doc.Snapshot: Doc.Draft[] is omitted: the items aren't all copied",
+    "doc.go:15: Doc.Snapshot: Doc.Counts[key] is omitted: the items aren't all copied",
+    "Checked 1 copy method: 0 shared, 3 omitted, 0 unknown.",
+  ])
+}

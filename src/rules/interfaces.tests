@@ -201,3 +201,69 @@ test "an empty struct passes untested exactly if the interface can hold nothing 
 
   expect listed(found) == faults
 }
+
+test "each type's copier is checked through a recursive interface" with scenarios {
+  code = """
+
+    type Block interface\{ dup() Block }
+
+    type Para struct\{ Runs []int }
+
+    type Quote struct \{
+      Blocks []Block
+      Source string
+    }
+
+    func (p *Para) dup() Block \{ return &Para\{p.Runs} }
+
+    func (q *Quote) dup() Block \{
+      c := &Quote\{}
+      for _, b := range q.Blocks \{
+        c.Blocks = append(c.Blocks, b.dup())
+      }
+      return c
+    }
+
+    type Doc struct\{ Body Block }
+
+    func (d *Doc) Clone() *Doc \{ return &Doc\{d.Body.dup()} }
+    """
+
+  expect_report(code, 1, [
+    "doc.go:24: Doc.Clone: Doc.Body.(*Para).Runs is shared: the copy has the original's []int (in Block.dup)",
+    "doc.go:24: Doc.Clone: Doc.Body.(*Quote).Source is omitted: the copy leaves it empty (in Block.dup)",
+    "Checked 1 copy method: 1 shared, 1 omitted, 0 unknown.",
+  ])
+}
+
+test "an empty struct that's chosen by a kind's name can't be told from a slip" with scenarios {
+  code = """
+
+    type Sel interface\{ kind() string }
+
+    type None struct\{}
+
+    type Range struct\{ From, To int }
+
+    func (None) kind() string  \{ return "none" }
+    func (Range) kind() string \{ return "range" }
+
+    type Doc struct\{ Sel, Found Sel }
+
+    func (d *Doc) Clone() *Doc \{
+      c := *d
+      if d.Sel.kind() == "none" \{
+        c.Sel = None\{}
+      }
+      if _, ok := d.Found.(None); ok \{
+        c.Found = None\{}
+      }
+      return &c
+    }
+    """
+
+  expect_report(code, 1, [
+    "doc.go:14: Doc.Clone: Doc.Sel.(None) is omitted: the copy leaves it empty",
+    one_omitted,
+  ])
+}

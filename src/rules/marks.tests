@@ -320,3 +320,28 @@ test "--all lists only the faults below a marked field, however it's reached" wi
     "--all",
   )
 }
+
+test "a mark excuses neither sharing nor a field that's filled from another" with scenarios {
+  code = """
+
+    type Doc struct \{
+      Title  string
+      layout map[int][]int //snapshot:skip
+      words  []string      //snapshot:skip
+      X, Y   int           //snapshot:skip
+    }
+
+    func (d *Doc) Clone() *Doc \{
+      c := *d
+      c.words = nil
+      c.Y = d.X
+      return &c
+    }
+    """
+
+  expect_report(code, 1, [
+    "doc.go:10: Doc.Clone: Doc.layout is shared: the copy has the original's map[int][]int",
+    "doc.go:10: Doc.Clone: Doc.Y is omitted: it's filled from X instead",
+    "Checked 1 copy method: 1 shared, 1 omitted, 0 unknown.",
+  ])
+}
