@@ -28,16 +28,16 @@ fn Follower.split_at_type(edit self, value: Value, type_id: TypeId, interface: T
   (may_hold, may_not) = heap.may_hold(value, type_id)
   var otherwise = State { ..@state, is_reached: @state.is_reached and may_not }
   if not may_hold { @state.is_reached = false }
-  @state.facts = facts.narrowed(@state.facts, types_if_blank(value, type_id))
+  @state.facts = facts.refined(@state.facts, types_if_blank(value, type_id))
 
   route = @state.heap.interface_behind(value) else return otherwise
   left = facts.types_left(otherwise.facts, at => at == route)
   if (left else sharing.all_held_by(@package, interface)) is some(types) {
     rest = facts.holding(route, types.filter(other => other != type_id))
-    otherwise.facts = facts.narrowed(otherwise.facts, [rest])
+    otherwise.facts = facts.refined(otherwise.facts, [rest])
   }
 
-  @state.facts = facts.narrowed(@state.facts, [facts.holding(route, [type_id])])
+  @state.facts = facts.refined(@state.facts, [facts.holding(route, [type_id])])
   otherwise
 }
 
@@ -79,7 +79,7 @@ fn Follower.types_if_zero(edit self, value: Value) -> List<Fact> {
       :delegated(call, [])
         if routes.is_definite(call.origin) and @is_nil_only_for_nil(call.copier) =>
           found.push([facts.holding(call.origin, [])])
-      _ if may_be_zero(source) => found.push(facts.about_types(facts_if_zero(source), []))
+      _ if could_be_zero(source) => found.push(facts.about_types(facts_if_zero(source), []))
       else => {}
     }
   }

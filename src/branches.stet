@@ -64,7 +64,7 @@ fn Follower.split(edit self, condition: Condition) -> State {
       value = @value(operand)
       var if_true = @split_at_zero(value)
       if_true.learn_true(value.implies_true())
-      if_true.facts = facts.narrowed(if_true.facts, types_if_true(value))
+      if_true.facts = facts.refined(if_true.facts, types_if_true(value))
       replace(edit @state, if_true)
     }
     :is_positive(operand) => {
@@ -99,7 +99,7 @@ fn Follower.split_at_zero(edit self, value: Value) -> State {
   if value.sources.is_empty() { return otherwise }
   if value.sources.all(source => source is :zero(_)) { otherwise.is_reached = false }
   match value.sources.keys()
-      .filter(source => may_be_zero(source) and not @state.heap.is_made(source)) {
+      .filter(source => could_be_zero(source) and not @state.heap.is_made(source)) {
     [] => @state.is_reached = false
     [only] => if @copiers_behind(value).all(copier => @is_nil_only_for_nil(copier)) {
       @state.facts = facts.both(@state.facts, facts_if_zero(only))
@@ -108,7 +108,7 @@ fn Follower.split_at_zero(edit self, value: Value) -> State {
   }
 
   types = @types_if_zero(value)
-  @state.facts = facts.narrowed(@state.facts, types)
+  @state.facts = facts.refined(@state.facts, types)
   otherwise
 }
 
@@ -121,7 +121,8 @@ fn Follower.split_at_empty(edit self, container: Value) -> State {
   otherwise
 }
 
-fn may_be_zero(source: Source) -> Bool {
+// Whether a value from this source might turn out to be zero when the method runs.
+fn could_be_zero(source: Source) -> Bool {
   match source {
     :number(_) | :truth(_, _) | :count(:fixed(_)) | :derived(_) => false
     :address(_) | :into_original(_) | :boxed(_, _) | :function(_) => false

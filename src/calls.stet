@@ -2,8 +2,10 @@
 part of follow
 
 fn Follower.call(edit self, site: Site, callee: Value, arguments: [Value]) -> Value {
-  [:function(id)] = callee.sources.keys()
-    else return @give_up(Doubt { position: @here, reason: "a call of a function value" }, arguments)
+  [:function(id)] = callee.sources.keys() else return @call_unfollowed(
+    Doubt { position: @here, reason: "a call of a function value" },
+    arguments,
+  )
 
   if @stack.has(id) { @recursive.add(id) }
   if @delegate(site, id, arguments) is some(result) { return result }
@@ -12,7 +14,7 @@ fn Follower.call(edit self, site: Site, callee: Value, arguments: [Value]) -> Va
   if @stack.has(id) { @tangled.add(id) }
   if @tangled.has(id) {
     reason = "a recursive call of {@package.functions[id].name}"
-    return @give_up(Doubt { position: @here, reason }, arguments)
+    return @call_unfollowed(Doubt { position: @here, reason }, arguments)
   }
 
   (caller, here, older) = (@frame, copy @here, @state.heap.objects.size)
@@ -75,7 +77,7 @@ fn Follower.is_nil_only_for_nil(edit self, copier: Copier) -> Bool {
   var inner = Follower { package: @package, here: copy @here, nil_answers: @nil_answers }
   inner.nil_answers[copier] = true
   passes = inner.outcome(copier).result.sources.all(source => {
-    not may_be_zero(source)
+    not could_be_zero(source)
       or facts_if_zero(source).any(fact => fact.kind == :empty and fact.route.is_empty())
   })
 
@@ -112,21 +114,17 @@ fn traced_scalars(arguments: [Value], copier: Copier, doubt: Doubt) -> List<(Siz
 // since its caller often goes on to replace the items.
 fn looks_like_copier(package: Package, function: Function) -> Bool {
   ([parameter], [result]) = (function.parameters[..], function.results[..]) else return false
-  copied = without_pointer(package, result.type_id)
+  copied = package.without_pointer(result.type_id)
   match package.types[copied].shape {
-    :record(_) => copied == without_pointer(package, parameter.type_id)
+    :record(_) => copied == package.without_pointer(parameter.type_id)
     :interface(_) => true
     else => false
   }
 }
 
 fn may_stand_for(package: Package, result: TypeId, given: TypeId) -> Bool {
-  shape = package.types[without_pointer(package, result)].shape
-  shape is :interface(_) or shape == package.types[without_pointer(package, given)].shape
-}
-
-pub fn without_pointer(package: Package, type_id: TypeId) -> TypeId {
-  if package.types[type_id].shape is :pointer(target) { target } else { type_id }
+  shape = package.types[package.without_pointer(result)].shape
+  shape is :interface(_) or shape == package.types[package.without_pointer(given)].shape
 }
 
 // The parts of the original that an argument may be, or none if it may be anything else but nil.
@@ -162,7 +160,7 @@ fn Follower.enter(edit self, id: FunctionId, arguments: [Value]) -> Value {
   package = @package
   function = package.functions[id]
   match function.body {
-    :unfollowed(doubt) => return @give_up(doubt, arguments)
+    :unfollowed(doubt) => return @call_unfollowed(doubt, arguments)
     :followed(body) => {
       for at, parameter in function.parameters { _ = @declare(parameter.site, arguments[at]) }
       for result in function.results { _ = @declare(result.site, Value.zero()) }
@@ -179,22 +177,4 @@ fn Follower.enter(edit self, id: FunctionId, arguments: [Value]) -> Value {
   }
 
   if function.results.size == 1 { results.part(:field("0")) } else { results }
-}
-
-// Code that isn't followed may keep or change whatever it's given, and may return anything.
-fn Follower.give_up(edit self, doubt: Doubt, given: [Value]) -> Value {
-  reached = given.flat_map(value => @state.heap.sources_within(value))
-  for value in given { @state.heap.let_out(value, Leak { doubt }) }
-  @state.forget_facts(Value.of_all(reached))
-
-  // A buffer or a builder that it's given may keep the rest for a later call to return.
-  notes = derived_from(reached)
-  for value in given {
-    for id in value.sources.filter_map(heap.object_of) {
-      edit content = @state.heap.objects[id].content
-      if content.parts.is_empty() { content.sources.extend(notes) }
-    }
-  }
-
-  Value.of(:foreign(doubt)).with_sources(notes)
 }

@@ -45,9 +45,9 @@ fn Classifier.first_visit(edit self, method: FunctionId, owner: Str) -> Visit {
 
   // The walk goes by the type that an interface holds, and another needn't have the owner's fields.
   function = @package.functions[method]
-  own = follow.without_pointer(@package, function.parameters[0].type_id)
+  own = @package.without_pointer(function.parameters[0].type_id)
   for source in value.sources.keys() {
-    if source is :boxed(held, _) and follow.without_pointer(@package, held) != own {
+    if source is :boxed(held, _) and @package.without_pointer(held) != own {
       reason = "a {owner} that's copied as a {@package.types[held].name}"
       value.sources.add(:unknown(Doubt { position: function.position, reason }))
     }
@@ -437,13 +437,17 @@ fn Classifier.visit_in_copier(edit self, visit: Visit, call: Delegation, route: 
   (made, holders) = @result_at(call.copier, route)
   spot = Spot { ..visit.spot.in_copier(@package, call, route), holders }
   calls = visit.calls + [(call.copier, route)]
-  value = Value { ..made, sources: Set.of(made.sources.map(source => cut_short(source, calls))) }
+  value = Value {
+    ..made,
+    sources: Set.of(made.sources.map(source => left_open_if_deeper(source, calls))),
+  }
+
   Visit { ..visit, context, spot, value, calls }
 }
 
 // A result that's a part of itself, as with `return n.Next.Clone().Next`, leads to ever deeper
 // parts. So a deeper one is left open, which makes it unknown.
-fn cut_short(source: Source, calls: [(Copier, Route)]) -> Source {
+fn left_open_if_deeper(source: Source, calls: [(Copier, Route)]) -> Source {
   :delegated(call, route) = source else return source
   is_deeper = calls.any(((copier, earlier)) => copier == call.copier and earlier.size < route.size)
   if is_deeper { :delegated(call, route + [:somewhere]) } else { source }

@@ -351,12 +351,13 @@ fn Heap.outgrow(edit self, list: Value) {
     spares_finished = grown.object.is_many() and before != :fixed(0)
     for id, edit object in @objects {
       if spares_finished and id.is_many() { continue }
-      cut_short(edit object.content, grown.object, before, spares_finished)
+      mark_outgrown(edit object.content, grown.object, before, spares_finished)
     }
   }
 }
 
-fn cut_short(edit value: Value, array: ObjectId, length: Extent, spares_items: Bool) {
+// Turns each slice of the array that has this length into one of just a part of it.
+fn mark_outgrown(edit value: Value, array: ObjectId, length: Extent, spares_items: Bool) {
   if value.sources.any(source => object_of(source) == array) {
     value.sources = Set.of(value.sources.map(source => match source {
       :list(address, extent) if address.object == array and extent == length =>
@@ -367,7 +368,7 @@ fn cut_short(edit value: Value, array: ObjectId, length: Extent, spares_items: B
 
   for part, edit content in value.parts {
     if spares_items and part is :items | :done(_) { continue }
-    cut_short(edit content, array, length, spares_items)
+    mark_outgrown(edit content, array, length, spares_items)
   }
 }
 

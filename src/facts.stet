@@ -140,7 +140,7 @@ pub fn about_types(known: [Fact], before: [Fact]) -> List<Fact> {
 }
 
 // Adds facts about types, in place of the vaguer ones that they imply.
-pub fn narrowed(known: [Fact], found: [Fact]) -> List<Fact> {
+pub fn refined(known: [Fact], found: [Fact]) -> List<Fact> {
   news = found.filter(fact => not implies(known, fact))
   known.filter(fact => not implies(news, fact)) + news
 }

@@ -1,5 +1,5 @@
 // Follows a function's statements for every original at once, to find what it may return.
-part blanks, branches, calls, computed, extras, imports, loops
+part blanks, branches, calls, computed, extras, loops, unfollowed
 
 import ./facts { Fact }
 import ./go_source {
@@ -289,9 +289,9 @@ fn Follower.value(edit self, expr: Expr) -> Value {
       _ = @value(effect)
       @value(value)
     }
-    :unfollowed(doubt, operands) => @give_up(doubt, @values(operands))
-    :imported(doubt, operands) => @hand_over(doubt, @values(operands))
-    :unknown(doubt, operands) => @lose_track(doubt, @values(operands))
+    :unfollowed(doubt, operands) => @call_unfollowed(doubt, @values(operands))
+    :imported(doubt, operands) => @call_imported(doubt, @values(operands))
+    :unknown(doubt, operands) => @use_opaque(doubt, @values(operands))
     :hidden(doubt, operand) => @hide(doubt, @value(operand))
   }
 }

@@ -21,6 +21,10 @@ pub type Label = Size
 
 pub data Package { types: List<Type>, functions: List<Function>, methods: List<Method> }
 
+pub fn Package.without_pointer(self, type_id: TypeId) -> TypeId {
+  if @types[type_id].shape is :pointer(target) { target } else { type_id }
+}
+
 pub data Type {
   name: Text,
   shape: Shape,

@@ -3,7 +3,6 @@
 part places
 
 import ./facts { Fact, Kind }
-import ./follow
 import ./go_source { Doubt, Package, Shape, TypeId }
 import ./heap { Heap, Leak, object_of }
 import ./report { Finding, Verdict }
@@ -317,17 +316,17 @@ fn judge_source(
   needs_all = not spot.is_marked
   match source {
     _ if spot.is_marked and spot.is_filler(shape, source) => found(:fresh)
-    :zero(known) if may_be_zero(package, spot, place => spot.excuses(heap, value, known, place)) =>
+    :zero(known) if allows_zero(package, spot, place => spot.excuses(heap, value, known, place)) =>
       found(:fresh)
     :absent(known)
-      if may_lack_items(package, spot, place => spot.excuses(heap, value, known, place)) =>
+      if allows_missing_items(package, spot, place => spot.excuses(heap, value, known, place)) =>
         found(:fresh)
     :zero(_) if all.count(each => not each.is_tally()) == 1 => found(:omitted, left_empty)
     :zero(_) => found(:omitted, may_be_empty)
     :absent(_) => found(:omitted, not_all)
     :stored_for(_)
       if needs_all
-        and spot.is_cut_short(source)
+        and spot.is_for_only_some(source)
         and not is_told_inside(package, heap, spot, value) => found(:unknown, only_some)
     :stored_for(_) => found(:fresh)
     :original(_) | :window(_, _) if if_assigned == :shared =>
@@ -381,7 +380,7 @@ fn is_told_inside(package: Package, heap: Heap, spot: Spot, item: Value) -> Bool
   spot.matching != :by_name
     and package.types[spot.type_id].shape is not :scalar
     and not item.sources.any(source => source.is_computed())
-    and not sharing.may_be_left_out(package, follow.without_pointer(package, spot.type_id))
+    and not sharing.may_be_left_out(package, package.without_pointer(spot.type_id))
     and heap.sources_within(item).any(source => {
       source.is_computed() or source.origin() is some(route) and routes.is_partial(route)
     })
@@ -408,14 +407,14 @@ fn is_droppable(package: Package, item: TypeId) -> Bool {
   package.types[item].shape is :pointer(_) | :interface(_)
 }
 
-fn may_be_zero(package: Package, spot: Spot, is_excused: fn([Step]) -> Bool) -> Bool {
+fn allows_zero(package: Package, spot: Spot, is_excused: fn([Step]) -> Bool) -> Bool {
   if is_excused(spot.route) { return true }
   (:slice(item) | :map(_, item)) = package.types[spot.type_id].shape else return false
   is_droppable(package, item) and is_excused(spot.route + [:item(:all)])
 }
 
 // The spot is a container's items.
-fn may_lack_items(package: Package, spot: Spot, is_excused: fn([Step]) -> Bool) -> Bool {
+fn allows_missing_items(package: Package, spot: Spot, is_excused: fn([Step]) -> Bool) -> Bool {
   container = spot.route[..spot.route.size - 1]
   is_excused(container) or is_droppable(package, spot.type_id) and is_excused(spot.route)
 }

@@ -1,7 +1,7 @@
 // Follows a loop's body again and again, until another iteration adds nothing to what's known.
 part of follow
 
-// Routes that are still growing after this many passes, as along a linked list, are cut short.
+// Routes that are still growing after this many passes, as along a linked list, are blurred.
 const exact_passes = 3
 
 // A loop around the code that's being followed, how many iterations it has, and how many objects

@@ -69,7 +69,10 @@ fn Classifier.neighbors(
   var found: List<Text>? = none
   for source in visit.value.sources {
     origins = visit.spot.origins_of(source)
-    if origins.is_empty() or source is :delegated(call, _) and @is_blank(call.copier) { continue }
+    if origins.is_empty() or source is :delegated(call, _) and @copies_nothing(call.copier) {
+      continue
+    }
+
     names = origins.filter_map(origin => routes.neighbor(field, visit.spot.route, origin))
     found = either(found, names)
   }
@@ -106,7 +109,7 @@ fn Classifier.common_neighbors(
 }
 
 // Whether a copier's result surely has nothing of what it's given.
-fn Classifier.is_blank(edit self, copier: Copier) -> Bool {
+fn Classifier.copies_nothing(edit self, copier: Copier) -> Bool {
   (made, _) = @result_at(copier, [])
   heap = @outcomes[copier].heap
   heap.sources_within(made).all(source => match object_of(source) {

@@ -31,7 +31,7 @@ pub fn Spot.in_copier(self, package: Package, call: Delegation, route: Route) ->
   }
 
   parameter = package.functions[call.copier.function].parameters[call.copier.parameter]
-  root = package.types[follow.without_pointer(package, parameter.type_id)].name
+  root = package.types[package.without_pointer(parameter.type_id)].name
   Spot { ..self, root, route, given: [], scalars: [], doubts, constants }
 }
 
@@ -71,7 +71,7 @@ fn Spot.is_own_place(self, route: [Step]) -> Bool {
 }
 
 // Whether a source says that the spot's items were stored for just some of the original's.
-pub fn Spot.is_cut_short(self, source: Source) -> Bool {
+pub fn Spot.is_for_only_some(self, source: Source) -> Bool {
   source is :stored_for(route) and routes.is_partial(route) and @is_own_place(route)
 }
 
@@ -303,7 +303,7 @@ fn Spot.allows_blank(
     routes.is_whole(@route) or sharing.is_alone_in(package, blank, @type_id)
   }
 
-  name = package.types[follow.without_pointer(package, blank)].name
+  name = package.types[package.without_pointer(blank)].name
   left = facts.types_left(known, route => @is_own_place(route))
   routes.is_whole(@route) and (@root == name or @root == name.cut('[').0)
     or sharing.is_alone_in(package, blank, @type_id)

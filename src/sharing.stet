@@ -1,6 +1,5 @@
 // What a type holds, and whether the copy and the original may both have the same value of it.
 import graph
-import ./follow { without_pointer }
 import ./go_source { Holdings, Package, TypeId }
 import ./report { Verdict }
 
@@ -145,7 +144,7 @@ pub fn may_be_left_out(package: Package, type_id: TypeId) -> Bool {
 // In an interface, such a value or a pointer to one has nothing to lose but its type. A lock
 // doesn't even have that.
 pub fn is_blank(package: Package, type_id: TypeId) -> Bool {
-  held = without_pointer(package, type_id)
+  held = package.without_pointer(type_id)
   may_be_left_out(package, held) and not package.types[held].is_lock
 }
 
@@ -157,7 +156,7 @@ pub fn all_held_by(package: Package, interface: TypeId) -> List<TypeId>? {
 
 // Whether the types are all this one, with or without a pointer.
 pub fn are_only(package: Package, types: [TypeId], type_id: TypeId) -> Bool {
-  types.all(each => without_pointer(package, each) == without_pointer(package, type_id))
+  types.all(each => package.without_pointer(each) == package.without_pointer(type_id))
 }
 
 pub fn is_alone_in(package: Package, type_id: TypeId, interface: TypeId) -> Bool {

@@ -98,7 +98,10 @@ fn Classifier.inner_visits(self, visit: Visit, value: Value) -> List<Visit> {
   var inside = copy visit.spot
   inside.holders.push(judge.holder(inside.type_id, value))
   if @package.types[inside.type_id].is_immutable { inside.is_frozen = true }
-  if visit.value.sources.any(source => visit.spot.is_cut_short(source)) { inside.is_partial = true }
+  if visit.value.sources.any(source => visit.spot.is_for_only_some(source)) {
+    inside.is_partial = true
+  }
+
   if inside.matching == :exactly and value.sources.any(source => heap.is_chain(source)) {
     inside.matching = :along_chain
   }
