@@ -417,7 +417,7 @@ func (l *lowerer) ifStatement(s *ast.IfStmt) []Statement {
 	// A guarded assertion is lowered as if it can't fail, and gets its zero where it may have.
 	if guard, isGuard := l.source.Guards[s]; isGuard {
 		zero := l.assignment(s, PlaceLocal{l.site(guard.Value)}, ExprZero{})
-		failure := l.at(s, ActionBranch{ConditionIsZero{ExprComputed{}}, []Statement{zero}, nil})
+		failure := l.at(s, ActionBranch{eitherWay(), []Statement{zero}, nil})
 		if guard.IsForFailure {
 			then = slices.Insert(then, 0, failure)
 		} else {
@@ -642,6 +642,10 @@ func (l *lowerer) rangeStatement(s *ast.RangeStmt, labels breakable) []Statement
 
 // ---- Conditions
 
+// eitherWay evaluates its operands, and then may or may not hold, which shows nothing about them.
+// That's so of a test for zero of a computed value, since nothing is known of what that is.
+func eitherWay(operands ...Expr) Condition { return ConditionIsZero{ExprComputed{operands}} }
+
 func (l *lowerer) condition(e ast.Expr) Condition {
 	switch e := ast.Unparen(e).(type) {
 	case *ast.UnaryExpr:
@@ -678,7 +682,7 @@ func less(left, right Expr) Condition {
 	if number, isNumber := right.(ExprNumber); isNumber && number.Value == 1 {
 		return ConditionNegation{ConditionIsPositive{left}}
 	}
-	return ConditionIsZero{ExprComputed{[]Expr{left, right}}}
+	return eitherWay(left, right)
 }
 
 // The sides can only change places if one is a constant, since both may have effects.
@@ -687,7 +691,7 @@ func greater(left, right Expr) Condition {
 	if _, isZero := right.(ExprZero); isZero || isNumber {
 		return less(right, left)
 	}
-	return ConditionIsZero{ExprComputed{[]Expr{left, right}}}
+	return eitherWay(left, right)
 }
 
 // exprAs lowers what's compared with `other`. An interface that holds a zero isn't nil.
@@ -711,11 +715,11 @@ func equal(t types.Type, left, right Expr) Condition {
 			return ConditionNegation{ConditionIsTrue{left}}
 		}
 		if checked.IsOpaque(t) { // What's taken for its zero may be an empty map, which isn't nil.
-			return ConditionConjunction{ConditionIsZero{left}, ConditionIsZero{ExprComputed{}}}
+			return ConditionConjunction{ConditionIsZero{left}, eitherWay()}
 		}
 		return ConditionIsZero{left}
 	}
-	return ConditionIsZero{ExprComputed{[]Expr{left, right}}}
+	return eitherWay(left, right)
 }
 
 func disjunction(first, second Condition) Condition {
@@ -1136,7 +1140,7 @@ func (l *lowerer) comparison(x, y ast.Expr, left Expr) Condition {
 	if record == t.Underlying() && record.NumFields() == 0 {
 		return l.holds(value, t, holder)
 	}
-	return ConditionConjunction{l.holds(value, t, holder), ConditionIsZero{ExprComputed{}}}
+	return ConditionConjunction{l.holds(value, t, holder), eitherWay()}
 }
 
 // unboxedType looks through a conversion to an interface.
@@ -1181,37 +1185,12 @@ func (l *lowerer) dispatch(node ast.Node, value Expr, t types.Type, name string)
 // typeSwitch lowers a clause once for each type that it takes, so that `return x` is judged by the
 // type that x holds there.
 func (l *lowerer) typeSwitch(s *ast.TypeSwitchStmt) []Statement {
-	subject := checked.Subject(s)
-	held := PlaceLocal{l.newNumber()}
-	value := ExprContent{held}
-	lowered := append(l.statement(s.Init), l.at(s, ActionDeclare{held.Site, l.expr(subject)}))
-	if checked.IsOpaque(l.typeOf(subject)) {
-		lowered = append(lowered, l.assignment(s, held, l.unknown(subject, value)))
+	on := switched{checked.Subject(s), PlaceLocal{l.newNumber()}}
+	lowered := append(l.statement(s.Init), l.at(s, ActionDeclare{on.held.Site, l.expr(on.subject)}))
+	if checked.IsOpaque(l.typeOf(on.subject)) {
+		lowered = append(lowered, l.assignment(s, on.held, l.unknown(on.subject, on.value())))
 	}
 
-	// `t` is nil if the clause doesn't show which type is held.
-	body := func(clause *ast.CaseClause, t types.Type) (body []Statement) {
-		var bound Expr = value
-		if t != nil {
-			unboxed := ExprUnbox{value, l.typeID(t), false}
-			body = append(body, l.assignment(clause, held, l.box(unboxed, t)))
-			if variable, isLocal := l.existingPlace(subject).(PlaceLocal); isLocal && !checked.IsOpaque(l.typeOf(subject)) {
-				body = append(body, l.assignment(clause, variable, value))
-			}
-			if len(clause.List) == 1 {
-				bound = unboxed
-			}
-		}
-		if variable := l.source.Implicits[clause]; variable != nil {
-			if checked.IsOpaque(l.typeArguments.Apply(variable.Type())) {
-				bound = l.hidden(subject, bound)
-			}
-			body = append(body, l.at(clause, ActionDeclare{l.site(variable), bound}))
-		}
-		return append(body, l.statements(clause.Body)...)
-	}
-
-	left, isOpen := l.source.Implementers(l.typeOf(subject))
 	var otherwise *ast.CaseClause
 	for _, clause := range s.Body.List {
 		clause := clause.(*ast.CaseClause)
@@ -1219,36 +1198,90 @@ func (l *lowerer) typeSwitch(s *ast.TypeSwitchStmt) []Statement {
 			otherwise = clause
 		}
 		for _, e := range clause.List {
-			switch t := l.typeOf(e); {
-			case l.source.Types[e].IsNil():
-				lowered = append(lowered, l.switchCase(e, ConditionIsZero{value}, body(clause, nil)))
-			case checked.IsParameter(t):
-				panic(l.doubt(e, "a test for a type parameter"))
-			case checked.IsInterface(t) || checked.MayBeInterface(t):
-				lowered = append(lowered, l.switchCase(e, ConditionIsZero{ExprComputed{}}, body(clause, nil)))
-				if checked.IsInterface(t) && !l.source.HasUnreadMethods(t) {
-					left = slices.DeleteFunc(left, func(each types.Type) bool {
-						missing, _ := types.MissingMethod(each, t.Underlying().(*types.Interface), true)
-						return missing == nil
-					})
-				}
-			default:
-				lowered = append(lowered, l.switchCase(e, l.holds(value, t, l.typeOf(subject)), body(clause, t)))
-				left = slices.DeleteFunc(left, func(each types.Type) bool { return types.Identical(each, t) })
-			}
+			condition, t := l.typeTest(on, e)
+			lowered = append(lowered, l.switchCase(e, condition, l.typeClause(on, clause, t)))
 		}
 	}
 
-	if !isOpen && (otherwise != nil || len(left) == 0) {
+	// If all the types that are left are known, each is a case of the default's. Only nil gets past those.
+	if left, isOpen := l.typesLeft(s); !isOpen && (otherwise != nil || len(left) == 0) {
 		for _, t := range left {
-			lowered = append(lowered, l.switchCase(s, l.holds(value, t, l.typeOf(subject)), body(otherwise, t)))
+			lowered = append(lowered, l.switchCase(s, l.holds(on.value(), t, l.typeOf(on.subject)), l.typeClause(on, otherwise, t)))
 		}
-		lowered = append(lowered, l.at(s, ActionBranch{ConditionIsZero{value}, nil, []Statement{l.at(s, ActionStop{})}}))
+		lowered = append(lowered, l.at(s, ActionBranch{ConditionIsZero{on.value()}, nil, []Statement{l.at(s, ActionStop{})}}))
 	}
 	if otherwise != nil {
-		lowered = append(lowered, body(otherwise, nil)...)
+		lowered = append(lowered, l.typeClause(on, otherwise, nil)...)
 	}
 	return lowered
+}
+
+// A type switch evaluates its subject once, and keeps it in a variable of its own.
+type switched struct {
+	subject ast.Expr
+	held    PlaceLocal
+}
+
+func (on switched) value() Expr { return ExprContent{on.held} }
+
+// typeTest lowers one entry of a case's list. The type is nil if a match doesn't show which is held.
+func (l *lowerer) typeTest(on switched, e ast.Expr) (Condition, types.Type) {
+	switch t := l.typeOf(e); {
+	case l.source.Types[e].IsNil():
+		return ConditionIsZero{on.value()}, nil
+	case checked.IsParameter(t):
+		panic(l.doubt(e, "a test for a type parameter"))
+	case checked.IsInterface(t) || checked.MayBeInterface(t):
+		return eitherWay(), nil
+	default:
+		return l.holds(on.value(), t, l.typeOf(on.subject)), t
+	}
+}
+
+// typeClause lowers a clause for when the subject holds a t, or for any type if that's nil.
+func (l *lowerer) typeClause(on switched, clause *ast.CaseClause, t types.Type) []Statement {
+	return append(l.typeBindings(on, clause, t), l.statements(clause.Body)...)
+}
+
+// typeBindings declares the clause's variable. It also puts what the subject holds back in it, boxed as
+// a t, so that the type is known wherever the clause uses the subject itself.
+func (l *lowerer) typeBindings(on switched, clause *ast.CaseClause, t types.Type) (lowered []Statement) {
+	bound := on.value()
+	if t != nil {
+		unboxed := ExprUnbox{on.value(), l.typeID(t), false}
+		lowered = append(lowered, l.assignment(clause, on.held, l.box(unboxed, t)))
+		if variable, isLocal := l.existingPlace(on.subject).(PlaceLocal); isLocal && !checked.IsOpaque(l.typeOf(on.subject)) {
+			lowered = append(lowered, l.assignment(clause, variable, on.value()))
+		}
+		if len(clause.List) == 1 { // Otherwise Go gives the variable the subject's type.
+			bound = unboxed
+		}
+	}
+	if variable := l.source.Implicits[clause]; variable != nil {
+		if checked.IsOpaque(l.typeArguments.Apply(variable.Type())) {
+			bound = l.hidden(on.subject, bound)
+		}
+		lowered = append(lowered, l.at(clause, ActionDeclare{l.site(variable), bound}))
+	}
+	return lowered
+}
+
+// typesLeft returns the package's types that the subject may hold and that no case surely takes, and
+// says whether it may hold others too.
+func (l *lowerer) typesLeft(s *ast.TypeSwitchStmt) (left []types.Type, isOpen bool) {
+	left, isOpen = l.source.Implementers(l.typeOf(checked.Subject(s)))
+	for _, e := range checked.Cases(s.Body) {
+		t := l.typeOf(e)
+		if !checked.IsInterface(t) && !checked.MayBeInterface(t) {
+			left = slices.DeleteFunc(left, func(each types.Type) bool { return types.Identical(each, t) })
+		} else if checked.IsInterface(t) && !l.source.HasUnreadMethods(t) {
+			left = slices.DeleteFunc(left, func(each types.Type) bool {
+				missing, _ := types.MissingMethod(each, t.Underlying().(*types.Interface), true)
+				return missing == nil
+			})
+		}
+	}
+	return left, isOpen
 }
 
 // ---- Slices and built-in functions

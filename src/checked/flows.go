@@ -60,11 +60,11 @@ func (p *Package) eachFlow(root ast.Node, results *types.Tuple, flow func(value 
 		case *ast.TypeAssertExpr:
 			visit(e.X, p.TypeOf(e.Type))
 		case *ast.SwitchStmt:
-			for _, value := range cases(e.Body) {
+			for _, value := range Cases(e.Body) {
 				visit(value, p.TypeOf(e.Tag))
 			}
 		case *ast.TypeSwitchStmt:
-			for _, t := range cases(e.Body) {
+			for _, t := range Cases(e.Body) {
 				visit(Subject(e), p.TypeOf(t))
 			}
 		case *ast.CompositeLit:
@@ -89,7 +89,8 @@ func (p *Package) destinationType(e ast.Expr) types.Type {
 	return p.TypeOf(e)
 }
 
-func cases(body *ast.BlockStmt) (list []ast.Expr) {
+// Cases returns the values or the types that a switch's clauses list.
+func Cases(body *ast.BlockStmt) (list []ast.Expr) {
 	for _, clause := range body.List {
 		list = append(list, clause.(*ast.CaseClause).List...)
 	}

@@ -243,7 +243,7 @@ func (p *Package) eachTypeName(tree *ast.File, visit func(name ast.Expr, paramet
 		case *ast.IndexListExpr:
 			asTypes(node.Indices...)
 		case *ast.TypeSwitchStmt:
-			asTypes(cases(node.Body)...)
+			asTypes(Cases(node.Body)...)
 		case *ast.CallExpr:
 			if name, _ := node.Fun.(*ast.Ident); len(node.Args) > 0 && name != nil && (name.Name == "new" || name.Name == "make") {
 				asTypes(node.Args[0])

@@ -105,7 +105,7 @@ func (p *Package) excuse(tree *ast.File, excused map[token.Pos]bool) {
 				excused[e.Sel.Pos()] = true
 			}
 		case *ast.TypeSwitchStmt:
-			for _, t := range cases(e.Body) {
+			for _, t := range Cases(e.Body) {
 				if p.fitsBySpelling(p.TypeOf(t), p.TypeOf(Subject(e))) {
 					excused[t.Pos()] = true
 				}
