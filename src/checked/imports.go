@@ -2,7 +2,7 @@ package checked
 
 // Imported code isn't read. Each package is replaced by a stub, which declares the standard names that
 // are understood, and any others that are used as types. Their underlying type is go/types' invalid
-// one, which it asks little about, and so is the type of any imported value. Here such types are called opaque.
+// one, which it asks little about, and so is the type of any imported value. opaque.go has the words for these.
 
 import (
 	"fmt"
@@ -21,6 +21,9 @@ import (
 
 // A stub has the Go that declares each of its names.
 type stub map[string]string
+
+// A stub makes a type opaque by defining it as this name, which nothing declares.
+const undeclared = "undeclared"
 
 // A spelling stands for what a file calls a package. With no file, it's what the first one does.
 type spelling struct {
@@ -63,7 +66,7 @@ func (p *Package) checkStubs(stubs map[string]stub) importer {
 		if err != nil {
 			panic(err)
 		}
-		config := types.Config{Error: func(error) {}} // An opaque type is defined as one that's missing.
+		config := types.Config{Error: func(error) {}} // It complains of `undeclared`.
 		packages[path], _ = config.Check(path, p.Positions, []*ast.File{tree}, p.Info)
 		packages[path].SetName(stubName)
 		p.readDeclarations(tree)
@@ -104,7 +107,7 @@ func (p *Package) importStubs(tree *ast.File, stubs map[string]stub) {
 			if parameters > 0 {
 				list = "[" + strings.Repeat("_ any,", parameters) + "]"
 			}
-			stubs[path][name] = "type " + name + list + " unread"
+			stubs[path][name] = "type " + name + list + " " + undeclared
 		}
 	})
 	tree.Decls = append(tree.Decls, imports)

@@ -38,13 +38,6 @@ func (p *Package) Implementers(t types.Type) (implementers []types.Type, isOpen 
 	return implementers, isOpen || len(implementers) == 0 || p.holdsImported[interfaceKey(t)]
 }
 
-// HasUnreadMethods says whether a type is or embeds an imported one, other than a lock.
-func (p *Package) HasUnreadMethods(t types.Type) bool {
-	return p.HasImports && slices.ContainsFunc(p.UnreadParts(t), func(part Part) bool {
-		return !IsLock(part.Type) && !IsParameter(part.Type)
-	})
-}
-
 // mayInherit says whether a type may get the methods that it lacks from an imported one that it embeds.
 func (p *Package) mayInherit(t types.Type, wanted *types.Interface) bool {
 	if IsOpaque(t) || !p.HasUnreadMethods(t) {

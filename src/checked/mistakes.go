@@ -114,15 +114,6 @@ func (p *Package) excuse(tree *ast.File, excused map[token.Pos]bool) {
 	}
 }
 
-// isVague says whether a type may be the same as one that looks different, or allow more than it seems to.
-func (p *Package) isVague(t types.Type) bool {
-	return mentions(t, func(part types.Type) bool {
-		array, isArray := part.Underlying().(*types.Array)
-		return IsOpaque(part) && part != Untold || isArray && array.Len() >= firstStandInLength ||
-			types.IsInterface(part) && p.UnreadParts(part) != nil
-	})
-}
-
 // LacksTypeArguments says whether a call is of a generic function whose types couldn't be worked out.
 func (p *Package) LacksTypeArguments(call *ast.CallExpr) bool {
 	signature, isFunction := p.TypeOf(call.Fun).(*types.Signature)

@@ -1,5 +1,16 @@
 package checked
 
+// Imported code isn't read, so a type can be unknown in four ways. Say that lib is imported.
+//
+//   - A type is opaque if nothing is known of what it holds. lib.T is, and so is `type Own lib.T`.
+//   - Untold is the one opaque type that hasn't even a name. It's the type of lib.F(), which may really
+//     be an int or a slice, so it takes on whatever type its value is used as.
+//   - A field or a method is unread if only imported code declares it. An opaque type may have some, and
+//     so may a type that's otherwise known, such as time.Time or `struct{ lib.T; N int }`.
+//   - A type is vague if it's written with a named opaque type, an imported length or an interface
+//     that has unread methods, as []lib.T and [lib.Size]byte are. What it holds may be known, but
+//     go/types can't tell which types it's the same as, so its complaints about one aren't believed.
+
 import (
 	"go/ast"
 	"go/token"
@@ -8,8 +19,7 @@ import (
 	"strings"
 )
 
-// Untold is the type of an imported value, and of anything else whose type only imported code could
-// tell. It counts as opaque.
+// Untold is the type of an imported value, and of anything else whose type only imported code could tell.
 var Untold types.Type = types.Typ[types.Invalid]
 
 // IsOpaque says whether nothing is known of what a type holds.
@@ -121,6 +131,22 @@ func (p *Package) UnreadParts(t types.Type) (parts []Part) {
 	}
 	search(t, nil)
 	return parts
+}
+
+// HasUnreadMethods says whether a type is or embeds an imported one, other than a lock.
+func (p *Package) HasUnreadMethods(t types.Type) bool {
+	return p.HasImports && slices.ContainsFunc(p.UnreadParts(t), func(part Part) bool {
+		return !IsLock(part.Type) && !IsParameter(part.Type)
+	})
+}
+
+// isVague says whether a type may be the same as one that looks different, or allow more than it seems to.
+func (p *Package) isVague(t types.Type) bool {
+	return mentions(t, func(part types.Type) bool {
+		array, isArray := part.Underlying().(*types.Array)
+		return IsOpaque(part) && part != Untold || isArray && array.Len() >= firstStandInLength ||
+			types.IsInterface(part) && p.UnreadParts(part) != nil
+	})
 }
 
 // Written spells an expression on one line.

@@ -1,6 +1,9 @@
 package checked
 
-// Imports aren't read, so an imported name may be another spelling of any type or length.
+// Imports aren't read, so an imported name may be another spelling of any type or length: os.FileMode is
+// an alias of fs.FileMode, and sha256.Size is 32. So different imported names are taken to match. If they
+// don't really, a right copy may be reported. But if a real match were missed, so would be a type that
+// an interface can hold, and all that a copy shares through it.
 
 import (
 	"go/types"
@@ -15,9 +18,11 @@ type matcher struct {
 }
 
 // MayBeSame says whether two types are identical, but for imported names that aren't understood.
+// A value that's put in an interface as one may then be taken out as the other, and has to be followed.
+// A name that's understood, such as time.Time, is known not to be an alias.
 func (p *Package) MayBeSame(one, other types.Type) bool {
-	isUnread := func(t types.Type) bool { return isImported(t) && IsOpaque(t) }
-	return matcher{Package: p, matchesAll: isUnread}.match(one, other)
+	mayBeAlias := func(t types.Type) bool { return isImported(t) && IsOpaque(t) }
+	return matcher{Package: p, matchesAll: mayBeAlias}.match(one, other)
 }
 
 func (m matcher) match(one, other types.Type) bool {
@@ -98,7 +103,9 @@ func (p *Package) fits(t types.Type, wanted *types.Interface) bool {
 	return missing == nil || p.fitsBySpelling(t, wanted)
 }
 
-// fitsBySpelling says whether a type fits an interface though go/types finds that it doesn't.
+// fitsBySpelling says whether a type fits an interface though go/types finds that it doesn't, because
+// the two spell a method's types with different imported names. Unlike MayBeSame, it lets even a name
+// that's understood match anything, as README.md's limits say.
 func (p *Package) fitsBySpelling(t, to types.Type) bool {
 	wanted, isInterface := to.Underlying().(*types.Interface)
 	if !isInterface || !p.HasImports {

@@ -47,9 +47,9 @@ var standard = map[string]stub{
 	"time": {
 		"Time":     "type Time struct{ time int64 }",
 		"Duration": "type Duration int64",
-		"Location": immutableDirective + "\ntype Location unread",
+		"Location": immutableDirective + "\ntype Location " + undeclared,
 	},
-	"regexp": {"Regexp": immutableDirective + "\ntype Regexp unread"},
+	"regexp": {"Regexp": immutableDirective + "\ntype Regexp " + undeclared},
 }
 
 // No package of the user's can have this name.
