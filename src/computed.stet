@@ -67,16 +67,17 @@ fn State.note_set_items(edit self, loops: [OpenLoop]) {
   for id in @heap.objects.keys() {
     list = @heap.objects[id]
     item = list.content.parts.get(part) else continue
-    if list.extent is none or is_zero(item) { continue }
+    if list.extent is none or is_unset(item) { continue }
     tracing = @tracing(item, loops)
 
     // A list that had its items already loses none if the loop stops.
-    noted = tracing.noted(item, if is_zero(list.content.part(:items)) { current } else { [] })
+    noted = tracing.noted(item, if is_unset(list.content.part(:items)) { current } else { [] })
     @heap.objects[id].content.parts[part] = tracing.tallied(noted, current)
   }
 }
 
-fn is_zero(value: Value) -> Bool { value.all_sources().all(source => source is :zero(_)) }
+// An item of a new list is zero all through, until it's set.
+fn is_unset(value: Value) -> Bool { value.all_sources().all(source => source is :zero(_)) }
 
 // Adds the tallies to a key and an item that a map is about to get. A key that's the same for each
 // of a loop's items is stored only once.

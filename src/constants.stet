@@ -2,8 +2,17 @@
 // as good as a copy of one that's been found to be true.
 part of values
 
+// Whether it's a zero, or items that a container lacks.
+pub fn Source.is_nothing(self) -> Bool { self is :zero(_) | :absent(_) }
+
 // Whether it's a constant other than zero.
 pub fn Source.is_constant(self) -> Bool { self is :constant | :number(_) | :truth(_, _) }
+
+// An extra counts too, since it's made from one of those or is as good as one. A caller that needs
+// more or fewer sources than these starts from this, and says why.
+pub fn Source.is_nothing_or_constant(self) -> Bool {
+  @is_nothing() or @is_constant() or self is :extra(_)
+}
 
 pub fn Source.is_index(self) -> Bool { self is :position(_, _) | :index }
 

@@ -35,9 +35,7 @@ pub fn Heap.text_of(self, list: Value) -> Value {
     + delegated.filter_map(each => each.inner(:item(:all)))
   if items.is_empty() { return Value {} }
   if items is [:absent(known)] { return Value.of(:zero(known)) }
-  if items.all(item => item is :zero(_) | :absent(_) | :extra(_) or item.is_constant()) {
-    return Value.of(:constant)
-  }
+  if items.all(item => item.is_nothing_or_constant()) { return Value.of(:constant) }
 
   // Setting or adding a few characters is a computation, unless they may be all that there is.
   may_be_empty = items.any(item => item is :absent(_))

@@ -6,10 +6,9 @@ part of follow
 fn Follower.is_extra(self, item: Value) -> Bool {
   if item.sources.is_empty() { return false }
   if item.sources.all(source => source.is_index()) { return true }
-  leaves = @state.heap.sources_within(item)
-    .filter(source => heap.object_of(source) is none and not source.is_tally())
-  has_constant = leaves.any(is_for_any_item)
-  is_constant = leaves.all(source => source is :zero(_) | :absent(_) or is_for_any_item(source))
+  leaves = @state.heap.leaves_within(item)
+  has_constant = leaves.any(leaf => is_for_any_item(leaf) and not leaf.is_nothing())
+  is_constant = leaves.all(is_for_any_item)
   if not @is_in_loop() { return has_constant or is_constant }
 
   // What a variable still points to may be filled in once it's been added.
@@ -17,13 +16,10 @@ fn Follower.is_extra(self, item: Value) -> Bool {
   has_constant and is_constant and not may_be_filled
 }
 
-// A `true` may be a copy of the item that a loop is at.
+// It's nothing or a constant, but not a `true` that may be a copy of the item that a loop is at.
 fn is_for_any_item(source: Source) -> Bool {
-  match source {
-    :truth(found, _) => not found.any(route => route.any(step => step is :item(_) | :key(_)))
-    :extra(_) => true
-    else => source.is_constant()
-  }
+  :truth(found, _) = source else return source.is_nothing_or_constant()
+  not found.any(route => route.any(step => step is :item(_) | :key(_)))
 }
 
 // The items of a list that has just these.
@@ -55,14 +51,8 @@ fn Follower.put_entry(edit self, map: Value, key: Value, item: Value) {
       or @state.heap.is_finished(map, items_at(@loops)))
 
   if is_added {
-    // A zero may be meant to clear one of the map's own items.
-    is_blank = item.parts.any((part, _) => part is :blank(_))
-    is_zero = not is_blank
-      and @state.heap.sources_within(item).all(
-        source => source is :zero(_) | :absent(_) | :stored_for(_)
-          or heap.object_of(source) is not none
-      )
-    @state.heap.add_entry(map, key.as_extra(), if is_zero { item } else { item.as_extra() }, @here)
+    added = if @may_clear_entry(item) { item } else { item.as_extra() }
+    @state.heap.add_entry(map, key.as_extra(), added, @here)
     return
   }
 
@@ -75,4 +65,11 @@ fn Follower.put_entry(edit self, map: Value, key: Value, item: Value) {
   @assign(@state.heap.map_item_pointer(map, key), Value { ..new_item, sources: Set.of(sources) })
   @note_gathering(map, key)
   @note_gathering(map, item)
+}
+
+// Unlike a constant or a blank, an item with nothing in it may be meant to clear one of a map's
+// own.
+fn Follower.may_clear_entry(self, item: Value) -> Bool {
+  not item.parts.any((part, _) => part is :blank(_))
+    and @state.heap.leaves_within(item).all(leaf => leaf.is_nothing())
 }

@@ -171,7 +171,12 @@ pub fn Heap.sources_within(self, value: Value) -> List<Source> {
     + @reachable(objects_in(value)).keys().flat_map(id => @objects[id].content.all_sources())
 }
 
-// The same, without going into any but the objects that pass a test.
+// The same, apart from those that only refer to the objects on the way.
+pub fn Heap.leaves_within(self, value: Value) -> List<Source> {
+  @sources_within(value).filter(source => object_of(source) is none and not source.is_tally())
+}
+
+// The sources within a value, without going into any but the objects that pass a test.
 pub fn Heap.sources_through(self, value: Value, enters: fn(ObjectId) -> Bool) -> List<Source> {
   reached = graph.reachable(
     objects_in(value).filter(enters),

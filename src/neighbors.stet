@@ -108,14 +108,14 @@ fn Classifier.common_neighbors(
   common
 }
 
-// Whether a copier's result surely has nothing of what it's given.
+// Whether a copier's result surely has nothing of what it's given. A fixed length is as good as a
+// constant for that.
 fn Classifier.copies_nothing(edit self, copier: Copier) -> Bool {
   (made, _) = @result_at(copier, [])
   heap = @outcomes[copier].heap
   heap.sources_within(made).all(source => match object_of(source) {
     some(id) => heap.objects[id].leak is none
-    none => source is :zero(_) | :absent(_) | :extra(_) | :count(:fixed(_)) | :stored_for(_)
-      or source.is_constant()
+    none => source.is_nothing_or_constant() or source is :count(:fixed(_)) | :stored_for(_)
   })
 }
 

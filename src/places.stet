@@ -53,14 +53,14 @@ fn Spot.is_stand_in(self, source: Source) -> Bool {
   }
 }
 
-// Whether a source is nothing, or only takes the place of something, as a constant or an index
-// does.
+// Whether a marked field that has this source counts as reset. Besides nothing and a constant, that
+// takes in an index, and what can only be seen to be a constant at the spot.
 fn Spot.is_filler(self, shape: Shape, source: Source) -> Bool {
   match source {
-    :zero(_) | :absent(_) | :function(_) => true
+    :function(_) => true
     :foreign(doubt) => doubt.is_imported_name and shape is :scalar
     :argument(_) => @doubts_about(source).all(doubt => doubt.is_about_zero)
-    else => source.is_constant() or source.is_index()
+    else => source.is_nothing_or_constant() or source.is_index()
   }
 }
 
@@ -235,7 +235,7 @@ fn leads_to(package: Package, heap: Heap, spot: Spot, source: Source, outer: Hol
   }
 
   contents = heap.objects[address.object].content.all_sources()
-  contents.all(inner => inner is :zero(_) | :absent(_) or outer.sources.has(inner))
+  contents.all(inner => inner.is_nothing() or outer.sources.has(inner))
 }
 
 // A test of some other place only counts where the spot isn't matched exactly, or where the value
