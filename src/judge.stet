@@ -1,6 +1,6 @@
 // The verdict on one place in a copy, from where its value may have come. It doesn't look inside
 // the value, which classify.stet does.
-part places
+part evidence, places
 
 import ./facts { Fact, Kind }
 import ./go_source { Doubt, Package, Shape, TypeId }
@@ -8,7 +8,7 @@ import ./heap { Heap, Leak, object_of }
 import ./report { Finding, Verdict }
 import ./routes { Route, Step }
 import ./sharing { verdict_if_assigned }
-import ./values { Address, Delegation, Source, Value }
+import ./values { Address, Delegation, Extent, Source, Value }
 
 pub data Spot {
   type_id: TypeId,
@@ -25,18 +25,8 @@ pub data Spot {
   is_partial: Bool = false,  // It's inside items that were stored for just some of the original's.
 }
 
-const only_some = "can't tell that all the items are copied"
-const not_all = "the items aren't all copied"
-const left_empty = "the copy leaves it empty"
-const may_be_empty = "the copy may leave it empty"
-const has_constant = "the copy has a constant instead"
-
 fn found(verdict: Verdict, take reason: Text = "") -> Finding {
   Finding { field: "", verdict, reason }
-}
-
-fn doubted(doubt: Doubt) -> Finding {
-  found(:unknown, "can't follow {doubt.reason} at {doubt.position.file}:{doubt.position.line}")
 }
 
 // Who else has got hold of an object that the method made.
@@ -70,6 +60,14 @@ spec fn may_fill_item(spot: Spot, source: Source) -> Bool {
   match source {
     :number(_) | :constant | :position(_, _) | :index => false
     :truth(bools, _) => any route in bools { not is_wrong_place(spot, spot.given + route) }
+    else => true
+  }
+}
+
+spec fn may_fill(package: Package, spot: Spot, source: Source) -> Bool {
+  match routes.place_of(spot.route) {
+    [.., :field(_)] => may_fill_field(package, spot, source)
+    [.., :item(_) | :key(_)] => may_fill_item(spot, source)
     else => true
   }
 }
@@ -213,6 +211,10 @@ pub fn judge(package: Package, heap: Heap, spot: Spot, value: Value, sources: [S
   }
 
   if_assigned = if spot.is_frozen { :fresh } else { verdict_if_assigned(package, spot.type_id) }
+  evidence = Evidence { package, heap, spot, value, sources, if_assigned }
+
+  // Of faults that are equally bad, the first is kept. So a reason that names the wrong place comes
+  // before any source's own, and the blanks only matter if nothing else is wrong.
   var worst = misplaced(spot, sources) else found(:fresh)
   for at, source in sources {
     invariant if worst.verdict == :fresh {
@@ -224,197 +226,8 @@ pub fn judge(package: Package, heap: Heap, spot: Spot, value: Value, sources: [S
       every done in sources[..at] { may_fill(package, spot, done) }
     }
 
-    finding = judge_source(package, heap, spot, value, if_assigned, source, sources)
-    if finding.is_worse_than(worst) { worst = finding }
+    if evidence.fault_in(source) is some(fault) and fault.is_worse_than(worst) { worst = fault }
   }
 
-  lacks_items = worst == found(:omitted, not_all)
-  if spot.is_marked or worst.verdict != :fresh and not lacks_items { return worst }
-  wrong_blank(package, heap, spot, value, sources, lacks_items) else worst
-}
-
-// Finds a blank that an interface has in place of another type. It's told as any struct that's left
-// empty is. One that a loop has added is only to blame if its container lacks items.
-fn wrong_blank(
-  package: Package,
-  heap: Heap,
-  spot: Spot,
-  value: Value,
-  sources: [Source],
-  lacks_items: Bool,
-) -> Finding? {
-  claim if result is some(finding) {
-    finding.verdict == :omitted and any source in sources { source is :boxed(_, _) }
-  }
-
-  claim if result is none and not lacks_items and not routes.is_whole(spot.route) {
-    every source in sources { not is_untested_blank(package, spot, value, source) }
-  }
-
-  for source in sources {
-    :boxed(held, _) = source else continue
-    is_wrong = value.part(:blank(held)).sources.any(path => match path {
-      :extra(added) => lacks_items and added is :absent(_)
-      _ if lacks_items => false
-      :zero(known) | :absent(known) => not spot.allows_blank(package, heap, value, known, held)
-      else => true
-    })
-
-    if not is_wrong { continue }
-    boxes = Value.of_all(sources.filter(other => other is :boxed(each, _) and each == held))
-    reason = if heap.is_new(boxes) { left_empty } else { may_be_empty }
-    within = routes.text([:holding(package.types[held].name)])
-    return Finding { ..found(:omitted, reason), within }
-  }
-
-  none
-}
-
-spec fn may_fill(package: Package, spot: Spot, source: Source) -> Bool {
-  match routes.place_of(spot.route) {
-    [.., :field(_)] => may_fill_field(package, spot, source)
-    [.., :item(_) | :key(_)] => may_fill_item(spot, source)
-    else => true
-  }
-}
-
-fn judge_source(
-  package: Package,
-  heap: Heap,
-  spot: Spot,
-  value: Value,
-  if_assigned: Verdict?,
-  source: Source,
-  all: [Source],
-) -> Finding {
-  claim if may_be_partial(source) and not spot.is_marked and misplaced(spot, all) is none {
-    result.verdict != :fresh
-  }
-
-  claim if source is :zero(known) | :absent(known)
-      and result.verdict == :fresh
-      and not spot.is_marked {
-    any fact in known { may_excuse(heap, spot, value, fact) }
-  }
-
-  claim if result.verdict == :fresh and not spot.is_marked { may_fill(package, spot, source) }
-
-  name = package.types[spot.type_id].name
-  shape = package.types[spot.type_id].shape
-  leak = if object_of(source) is some(id) and if_assigned != :fresh {
-    heap.objects[id].leak
-  } else {
-    none
-  }
-
-  if leak is some(Leak { doubt, is_to_original: true }) {
-    at = doubt.position
-    return found(:shared, "the original is given it at {at.file}:{at.line}")
-  }
-
-  // A mark excuses what the copy lacks, and nothing that it has.
-  needs_all = not spot.is_marked
-  match source {
-    _ if spot.is_marked and spot.is_filler(shape, source) => found(:fresh)
-    :zero(known) if allows_zero(package, spot, place => spot.excuses(heap, value, known, place)) =>
-      found(:fresh)
-    :absent(known)
-      if allows_missing_items(package, spot, place => spot.excuses(heap, value, known, place)) =>
-        found(:fresh)
-    :zero(_) if all.count(each => not each.is_tally()) == 1 => found(:omitted, left_empty)
-    :zero(_) => found(:omitted, may_be_empty)
-    :absent(_) => found(:omitted, not_all)
-    :stored_for(_)
-      if needs_all
-        and spot.is_for_only_some(source)
-        and not is_told_inside(package, heap, spot, value) => found(:unknown, only_some)
-    :stored_for(_) => found(:fresh)
-    :original(_) | :window(_, _) if if_assigned == :shared =>
-      found(:shared, "the copy has the original's {name}")
-    :original(_) if if_assigned == :unknown =>
-      found(:unknown, "the copy has the original's {name}, which may hold anything")
-    :original(route) | :converted(route) if needs_all and routes.is_partial(route) =>
-      found(:unknown, only_some)
-    :truth(bools, _) if bools.any(route => spot.is_own_place(route) and routes.is_partial(route)) =>
-      found(:unknown, only_some)
-    :delegated(call, _) if heap.spoiled.get(call.site) is some(doubt) => doubted(doubt)
-    :delegated(_, route) if route.has(:somewhere) => found(:unknown, "can't tell which part it is")
-    :delegated(call, _) if needs_all and routes.is_partial(call.origin) =>
-      found(:unknown, only_some)
-    :list(_, :part) if needs_all => found(:unknown, only_some)
-    // If it's a slice of the wrong list, that's the slip to report.
-    :window(route, extent)
-      if needs_all
-        and (extent == :part or routes.is_partial(route))
-        and misplaced(spot, all) is none => found(:unknown, only_some)
-    :into_original(_) if not spot.is_frozen => found(:shared, "it points into the original")
-    :boxed(held, _) if shape is :interface(holds) and not holds.boxed.has(held) =>
-      found(:unknown, "it's asserted to be a {name}, which a {package.types[held].name} isn't")
-    :address(address) | :list(address, _) if heap.is_inside_delegated(address) =>
-      found(:unknown, "it points into another function's result")
-    :foreign(doubt) if if_assigned != :fresh => doubted(doubt)
-    :unknown(_) | :argument(_) if spot.doubts_about(source) is [doubt, ..] => doubted(doubt)
-    :list(address, _)
-      if needs_all and leak is none and lacks_length(package, heap, spot, address) =>
-        found(:omitted, not_all)
-    :foreign(doubt) if doubt.is_imported_name and shape is :scalar and not spot.is_item() =>
-      found(:omitted, has_constant)
-    _ if spot.is_stand_in(source) and not spot.is_item() => found(:omitted, has_constant)
-    _
-      if shape is :opaque
-        and if_assigned != :fresh
-        and source is not :extra(_) | :delegated(_, _) =>
-          found(:unknown, "can't tell what the copy's {name} holds")
-    _ if needs_all and spot.is_partial and spot.matching != :by_name and source.is_computed() =>
-      found(:unknown, only_some)
-    // These are traced without knowing that they're constants, and so may be extras.
-    :argument(_) | :function(_) if all.any(other => other.origin() is not none) => found(:fresh)
-    _ if spot.is_stand_in(source) or source.is_index() and spot.is_item() =>
-      found(:omitted, not_all)
-    else => if leak is some(Leak { doubt, .. }) { doubted(doubt) } else { found(:fresh) }
-  }
-}
-
-// Whether an item has parts that will be told if there are only some of them.
-fn is_told_inside(package: Package, heap: Heap, spot: Spot, item: Value) -> Bool {
-  spot.matching != :by_name
-    and package.types[spot.type_id].shape is not :scalar
-    and not item.sources.any(source => source.is_computed())
-    and not sharing.may_be_left_out(package, package.without_pointer(spot.type_id))
-    and heap.sources_within(item).any(source => {
-      source.is_computed() or source.origin() is some(route) and routes.is_partial(route)
-    })
-}
-
-// A list of empty structs needn't be filled, but then it has to be made with the original's length.
-// That's no longer known of one that a loop made.
-fn lacks_length(package: Package, heap: Heap, spot: Spot, list: Address) -> Bool {
-  :slice(item) = package.types[spot.type_id].shape else return false
-  array = heap.objects[list.object]
-  may_be_right = match array.extent {
-    some(:of_original(route)) => spot.matching != :exactly or spot.is_at(spot.given + route)
-    some(:unsure) => list.object.is_many()
-    else => false
-  }
-
-  not may_be_right
-    and sharing.may_be_left_out(package, item)
-    and array.content.part(:items).sources.keys() is [:zero(_)]
-}
-
-// A copy may drop a container's nil pointers, but not its blank strings, zeros or empty lists.
-fn is_droppable(package: Package, item: TypeId) -> Bool {
-  package.types[item].shape is :pointer(_) | :interface(_)
-}
-
-fn allows_zero(package: Package, spot: Spot, is_excused: fn([Step]) -> Bool) -> Bool {
-  if is_excused(spot.route) { return true }
-  (:slice(item) | :map(_, item)) = package.types[spot.type_id].shape else return false
-  is_droppable(package, item) and is_excused(spot.route + [:item(:all)])
-}
-
-// The spot is a container's items.
-fn allows_missing_items(package: Package, spot: Spot, is_excused: fn([Step]) -> Bool) -> Bool {
-  container = spot.route[..spot.route.size - 1]
-  is_excused(container) or is_droppable(package, spot.type_id) and is_excused(spot.route)
+  if worst.verdict == :fresh { evidence.wrong_blank() else worst } else { worst }
 }
