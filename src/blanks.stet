@@ -13,13 +13,14 @@ fn Follower.box(edit self, site: Site, type_id: TypeId, take content: Value) -> 
 
 // A value that was taken out of one of the original's interfaces shows which type that holds.
 fn Follower.shown_by(self, content: Value, type_id: TypeId) -> List<Fact> {
-  may_have_failed =
-    content.sources.any(source => source is :zero(known) and known.all(fact => fact.kind != :empty))
+  may_have_failed = content.sources.any(
+    source => source is :zero(known) and not known.any(fact => fact.is_emptiness())
+  )
   if may_have_failed { return [] }
   name = @package.types[type_id].name.trim_prefix("*")
   @state.heap.sources_within(content).filter_map(source => {
     (interface, held) = try routes.to_interface(try source.origin())
-    if held.trim_prefix("*") == name { facts.holding(interface, [type_id]) } else { none }
+    if held.trim_prefix("*") == name { :holds(interface, [type_id]) } else { none }
   })
 }
 
@@ -33,11 +34,11 @@ fn Follower.split_at_type(edit self, value: Value, type_id: TypeId, interface: T
   route = @state.heap.interface_behind(value) else return otherwise
   left = facts.types_left(otherwise.facts, at => at == route)
   if (left else sharing.all_held_by(@package, interface)) is some(types) {
-    rest = facts.holding(route, types.filter(other => other != type_id))
+    rest = Fact.holds(route, types.filter(other => other != type_id))
     otherwise.facts = facts.refined(otherwise.facts, [rest])
   }
 
-  @state.facts = facts.refined(@state.facts, [facts.holding(route, [type_id])])
+  @state.facts = facts.refined(@state.facts, [:holds(route, [type_id])])
   otherwise
 }
 
@@ -78,7 +79,7 @@ fn Follower.types_if_zero(edit self, value: Value) -> List<Fact> {
       :answer(_, known) => found.push(known)
       :delegated(call, [])
         if routes.is_definite(call.origin) and @is_nil_only_for_nil(call.copier) =>
-          found.push([facts.holding(call.origin, [])])
+          found.push([:holds(call.origin, [])])
       _ if could_be_zero(source) => found.push(facts.about_types(facts_if_zero(source), []))
       else => {}
     }
@@ -92,11 +93,11 @@ fn Follower.with_blanks_added(self, take item: Value) -> Value {
   for part in item.parts.keys() {
     :blank(type_id) = part else continue
     known = facts.both(@state.facts, item.parts[part].absence() else [])
-      .filter(fact => routes.has_current(fact.route))
+      .filter(fact => fact.is_about(routes.has_current))
 
     is_found = known.any(fact => {
-      left = facts.types_left(known, at => at == fact.route)
-      fact.kind == :empty or left is some(types) and sharing.are_only(@package, types, type_id)
+      left = facts.types_left(known, at => fact.route() == at)
+      fact.is_emptiness() or left is some(types) and sharing.are_only(@package, types, type_id)
     })
 
     if is_found or sharing.is_ever_alone(@package, type_id) { continue }

@@ -132,13 +132,15 @@ fn could_be_zero(source: Source) -> Bool {
 
 fn facts_if_zero(source: Source) -> List<Fact> {
   found: List<Fact> = match source {
-    :original(route) => [Fact { route, is_nil: true }]
-    :count(:of_original(route)) | :list(_, :of_original(route)) => [Fact { route, is_nil: false }]
+    :original(route) => [:nil(route)]
+    :count(:of_original(route)) | :list(_, :of_original(route)) => [:empty(route)]
     :zero(known) => known
     else => []
   }
 
-  found.filter(fact => not fact.is_outline and routes.is_definite(fact.route))
+  found.filter(
+    fact => fact is :nil(route) | :empty(route) | :holds(route, _) and routes.is_definite(route)
+  )
 }
 
 // This applies to a `true` that's already been stored too, such as a default.
@@ -152,6 +154,8 @@ fn State.learn_true(edit self, found: [Route]) {
 fn State.forget_facts(edit self, written: Value) {
   for source in written.sources {
     (:original(route) | :into_original(route)) = source else continue
-    @facts.retain(fact => fact.route.first_items(route.size) != route.first_items(fact.route.size))
+    @facts.retain(fact => not fact.is_about(tested => {
+      tested.first_items(route.size) == route.first_items(tested.size)
+    }))
   }
 }

@@ -57,8 +57,8 @@ fn Follower.delegate(edit self, site: Site, id: FunctionId, arguments: [Value]) 
   content = Value.of_all(calls.map(call => :delegated(call, [:target])))
   pointer = Value.of(:address(@allocate(site, Object { content, delegated })))
   if_nil = Value.of_all(origins.map(route => :zero([
-    Fact { route, is_nil: false },
-    Fact { route: routes.outline(route), is_nil: false, is_outline: true },  // It may be given *p.
+    :empty(route),
+    :nothing_left(routes.outline(route)),  // It may be given *p.
   ])))
   pointer.either(if_nil).either(nil)
 }
@@ -77,8 +77,7 @@ fn Follower.is_nil_only_for_nil(edit self, copier: Copier) -> Bool {
   var inner = Follower { package: @package, here: copy @here, nil_answers: @nil_answers }
   inner.nil_answers[copier] = true
   passes = inner.outcome(copier).result.sources.all(source => {
-    not could_be_zero(source)
-      or facts_if_zero(source).any(fact => fact.kind == :empty and fact.route.is_empty())
+    not could_be_zero(source) or facts_if_zero(source).any(fact => fact is :nil([]) | :empty([]))
   })
 
   for other, answer in inner.nil_answers {

@@ -9,8 +9,8 @@ pub fn as_extent(number: Value) -> Extent {
     [:zero(_)] => :fixed(0)
     [:number(length)] => :fixed(length)
     [:count(extent)] => extent
-    [:count(:of_original(route)), :zero(known)]
-      if facts.implies(known, Fact { route, is_nil: false }) => :of_original(route)
+    [:count(:of_original(route)), :zero(known)] if facts.implies(known, :empty(route)) =>
+      :of_original(route)
     else => :unsure
   }
 }
@@ -212,16 +212,13 @@ fn Heap.has_all_keys_of(self, map: ObjectId) -> Route? {
   keys = object.content.part(:keys)
   [:original(origin)] = keys.sources.keys() else return none
   if origin is not [.., :key(:all)] { return none }
-  is_empty = Fact { route: copy origin[..origin.size - 1], is_nil: false }
+  route = copy origin[..origin.size - 1]
+  is_empty = Fact.empty(route)
   may_lack_some = object.content.at([:item(:all)]).sources.any(source => {
     source is :absent(known) and not facts.implies(known, is_empty)
   })
 
-  if may_lack_some or not keys.parts.is_empty() or object.leak is not none {
-    none
-  } else {
-    is_empty.route
-  }
+  if may_lack_some or not keys.parts.is_empty() or object.leak is not none { none } else { route }
 }
 
 pub fn new_list(take items: Value, take extent: Extent) -> Object {

@@ -1,37 +1,45 @@
-// What a method has found out about the original by testing it. These let a check such as
-// `if d.Cursor != nil` leave a field alone, where there's nothing to copy.
+// What's known on a path through a method, mostly from its tests of the original. This lets a check
+// such as `if d.Cursor != nil` leave a field alone, where there's nothing to copy.
 import ./go_source { TypeId }
 import ./routes { Route, Step }
 
-// The original has nothing at this route. An empty slice or map that isn't nil can still be shared.
-pub data Fact {
-  route: Route,
-  is_nil: Bool,
-  is_outline: Bool = false,  // It's so at some route with this outline, which only makes an excuse.
-  kind: Kind = :empty,
+pub type Fact =
+  | nil(Route)  // The original has a nil or a zero there.
+  | empty(Route)  // It has no items there. Unless it's nil too, it can still be shared.
+  | holds(Route, List<TypeId>)  // Its interface there is nil, or has one of these types.
+
+  // The rest go by outlines, and don't say which item is meant. So they can only excuse what the
+  // copy lacks. There's nothing left to copy from a place that's empty, or that a whole list has
+  // been computed from.
+  | nothing_left(Route)
+  | one_holds(Route, List<TypeId>)
+  | tally(Tally)
+
+// How many computed items one of the copy's containers has been given.
+pub type Tally =
+  | started                         // at least one, which excuses nothing
+  | one_for_each(container: Route)  // one for each of those in the original's container
+  | one_unless_nil(items: Route)    // one for each of those items, or else that was nil
+
+pub fn Tally.map_route(self, change: fn(Route) -> Route) -> Tally {
+  match self {
+    :started => :started
+    :one_for_each(container) => :one_for_each(change(container))
+    :one_unless_nil(items) => :one_unless_nil(change(items))
+  }
 }
 
-// Any other kind says something else in place of that, and nothing of what's inside the route.
-pub type Kind =
-  | empty
-  | filled  // A container has been given a computed item for each of those in the one there.
-  | matched  // It's been given one for each item there, or else that was nil.
-  | started  // It's been given one, so it isn't empty.
-  | holds(List<TypeId>)  // The original's interface there is nil, or has one of these types.
-
-const started = Fact { route: [], is_nil: false, is_outline: true, kind: :started }
-
-pub fn is_started(known: [Fact]) -> Bool { known.has(started) }
+pub fn is_started(known: [Fact]) -> Bool { known.has(:tally(:started)) }
 
 // What's known of a container that's given a computed item for these of the original's.
-pub fn filled(items: [Route]) -> List<Fact> { matching(items) + [started] }
+pub fn filled(items: [Route]) -> List<Fact> { matching(items) + [:tally(:started)] }
 
 // The same, though there may be none of either.
 pub fn matching(items: [Route]) -> List<Fact> {
   var known = List<Fact>()
   for item in items.map(routes.outline) {
-    known.push(Fact { ..started, route: item[..item.size - 1], kind: :filled })
-    known.push(Fact { ..started, route: item, kind: :matched })
+    known.push(:tally(:one_for_each(copy item[..item.size - 1])))
+    known.push(:tally(:one_unless_nil(item)))
   }
 
   known
@@ -41,33 +49,62 @@ pub fn matching(items: [Route]) -> List<Fact> {
 pub fn computed_from(inputs: [Route]) -> List<Fact> {
   inputs.filter(input => not routes.is_partial(input)).map(input => {
     whole = if input is [.., :item(:all)] { input[..input.size - 1] } else { input[..] }
-    Fact { route: routes.outline(whole), is_nil: false, is_outline: true }
+    :nothing_left(routes.outline(whole))
   })
 }
 
+// The place in the original that a fact is about.
+pub fn Fact.route(self) -> [Step]? {
+  match self {
+    :nil(route) | :empty(route) | :holds(route, _) => route[..]
+    :nothing_left(route) | :one_holds(route, _) => route[..]
+    :tally(:one_for_each(route) | :one_unless_nil(route)) => route[..]
+    :tally(:started) => none
+  }
+}
+
+pub fn Fact.is_about(self, test: fn([Step]) -> Bool) -> Bool {
+  @route() is some(route) and test(route)
+}
+
+// Whether it says that there's nothing to copy from some place.
+pub fn Fact.is_emptiness(self) -> Bool { self is :nil(_) | :empty(_) | :nothing_left(_) }
+
 // Whether the fact leaves nothing at a route, so that whatever is said of it holds.
 pub fn Fact.rules_out(self, route: [Step]) -> Bool {
-  // Reslicing can reach the items past the end of a slice that's empty.
-  @kind == :empty
-    and route.get(@route.size) is some(next)
-    and next != :item(:unsure)
-    and route[..@route.size] == @route
+  self is :nil(outer) | :empty(outer) and is_inside(route, outer)
 }
 
-pub fn implies(known: [Fact], fact: Fact) -> Bool {
-  known.any(
-    each => each.is_outline == fact.is_outline
-      and each.kind.implies(fact.kind)
-      and (each.rules_out(fact.route)
-        or each.route == fact.route and (each.is_nil or not fact.is_nil))
-  )
+// Reslicing can reach the items past the end of a slice that's empty, so those don't count.
+fn is_inside(route: [Step], outer: [Step]) -> Bool {
+  route.get(outer.size) is some(next) and next != :item(:unsure) and route[..outer.size] == outer
 }
 
-fn Kind.implies(self, other: Kind) -> Bool {
-  self == other or match (self, other) {
-    (:holds(few), :holds(many)) => few.size <= many.size and few.all(type_id => many.has(type_id))
-    else => self == :empty and other != :started
+fn is_at_or_inside(route: [Step], outer: [Step]) -> Bool {
+  route == outer or is_inside(route, outer)
+}
+
+pub fn implies(known: [Fact], fact: Fact) -> Bool { known.any(each => each.implies(fact)) }
+
+// Anything is true of what isn't there.
+fn Fact.implies(self, other: Fact) -> Bool {
+  self == other or match self {
+    :nil(outer) | :empty(outer) => match other {
+      :nil(route) => is_inside(route, outer)
+      :empty(route) | :holds(route, _) => is_at_or_inside(route, outer)
+      else => false
+    }
+    :nothing_left(outer) => other is :nothing_left(_) | :one_holds(_, _) | :tally(_)
+      and other.is_about(route => is_at_or_inside(route, outer))
+    :holds(route, few) => other is :holds(same, many) and same == route and are_among(few, many)
+    :one_holds(route, few) =>
+      other is :one_holds(same, many) and same == route and are_among(few, many)
+    :tally(_) => false
   }
+}
+
+fn are_among(few: [TypeId], many: [TypeId]) -> Bool {
+  few.size <= many.size and few.all(type_id => many.has(type_id))
 }
 
 // What's known on a path that may have come either way.
@@ -90,16 +127,18 @@ pub fn common_excuses(first: [Fact], second: [Fact]) -> List<Fact> {
 fn outlines(known: [Fact]) -> List<Fact> {
   var outlined = List<Fact>()
   for fact in known {
-    outlined.push_unique(Fact {
-      ..fact,
-      route: routes.outline(fact.route) + routes.final_targets(fact.route),
-      is_nil: false,
-      is_outline: true,
+    outlined.push_unique(match fact {
+      :nil(route) | :empty(route) | :nothing_left(route) => :nothing_left(outline_to_target(route))
+      :holds(route, types) | :one_holds(route, types) => :one_holds(outline_to_target(route), types)
+      :tally(_) => fact
     })
   }
 
   outlined
 }
+
+// It keeps the pointers at its end, since a pointer to a zero isn't nil.
+fn outline_to_target(route: [Step]) -> Route { routes.outline(route) + routes.final_targets(route) }
 
 pub fn both(first: [Fact], second: [Fact]) -> List<Fact> {
   first + second.filter(fact => not implies(first, fact))
@@ -108,14 +147,17 @@ pub fn both(first: [Fact], second: [Fact]) -> List<Fact> {
 pub fn map_routes(known: [Fact], change: fn(Route) -> Route) -> List<Fact> {
   var changed = List<Fact>()
   for fact in known {
-    changed.push_unique(Fact { ..fact, route: change(fact.route) })
+    changed.push_unique(match fact {
+      :nil(route) => :nil(change(route))
+      :empty(route) => :empty(change(route))
+      :holds(route, types) => :holds(change(route), types)
+      :nothing_left(route) => :nothing_left(change(route))
+      :one_holds(route, types) => :one_holds(change(route), types)
+      :tally(tally) => :tally(tally.map_route(change))
+    })
   }
 
   changed
-}
-
-pub fn holding(take route: Route, take types: List<TypeId>) -> Fact {
-  Fact { route, is_nil: false, kind: :holds(types) }
 }
 
 // The types that an interface may still hold, if it's been tested.
@@ -124,8 +166,8 @@ pub fn types_left(known: [Fact], is_interface: fn([Step]) -> Bool) -> List<TypeI
 
   var left: List<TypeId>? = none
   for fact in known {
-    :holds(types) = fact.kind else continue
-    if is_interface(fact.route) { left = types.filter(type_id => left?.has(type_id) else true) }
+    (:holds(route, types) | :one_holds(route, types)) = fact else continue
+    if is_interface(route) { left = types.filter(type_id => left?.has(type_id) else true) }
   }
 
   left
@@ -133,9 +175,10 @@ pub fn types_left(known: [Fact], is_interface: fn([Step]) -> Bool) -> List<TypeI
 
 // What the facts say about types, apart from those that were known before.
 pub fn about_types(known: [Fact], before: [Fact]) -> List<Fact> {
-  known.filter(fact => not before.has(fact)).filter_map(fact => {
-    if fact.kind is :holds(_) { return copy fact }
-    if fact.is_nil { holding(fact.route, []) } else { none }
+  known.filter(fact => not before.has(fact)).filter_map(fact => match fact {
+    :holds(_, _) => copy fact
+    :nil(route) => :holds(route, [])
+    else => none
   })
 }
 

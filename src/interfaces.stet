@@ -45,7 +45,7 @@ pub fn Heap.interface_behind(self, value: Value) -> Route? {
   }
 
   [route] = found.keys() else return none
-  is_nil = Fact { route, is_nil: true }
+  is_nil = Fact.nil(route)
   is_same = value.sources.all(
     source => source is not :zero(_) or source is :zero(known) and facts.implies(known, is_nil)
   )

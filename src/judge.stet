@@ -2,7 +2,7 @@
 // the value, which classify.stet does.
 part evidence, places
 
-import ./facts { Fact, Kind }
+import ./facts { Fact, Tally }
 import ./go_source { Doubt, Package, Shape, TypeId }
 import ./heap { Heap, Leak, object_of }
 import ./report { Finding, Verdict }

@@ -15,9 +15,7 @@ fn Follower.run_loop(edit self, each: Loop) {
   extent = @extent_of(each.kind)
   if extent == :fixed(0) { return }
   var skipped = copy @state
-  if extent is :of_original(route) {
-    skipped.facts = facts.both(skipped.facts, [Fact { route, is_nil: false }])
-  }
+  if extent is :of_original(route) { skipped.facts = facts.both(skipped.facts, [:empty(route)]) }
 
   if extent is :fixed(_) or each.kind is :endless { skipped.is_reached = false }
 
@@ -182,7 +180,7 @@ fn indexes_in(sources: [Source]) -> Set<Index> {
 // What was said of the current item now applies to an earlier one, or to all of them.
 fn State.advance(edit self, loop_id: LoopId, progress: Progress) {
   if not @is_reached { return }
-  @facts.retain(fact => not routes.has_index(fact.route, :current(loop_id)))
+  @facts.retain(fact => not fact.is_about(route => routes.has_index(route, :current(loop_id))))
   @found_true.retain(route => not routes.has_index(route, :current(loop_id)))
 
   // This comes first, so that the current item's facts match the earlier ones' when they're joined.

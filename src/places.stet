@@ -242,9 +242,12 @@ fn leads_to(package: Package, heap: Heap, spot: Spot, source: Source, outer: Hol
 // is filled from that place too, which is then the slip. A container's having some computed item
 // never counts, and nor does a test of a type.
 spec fn may_excuse(heap: Heap, spot: Spot, value: Value, fact: Fact) -> Bool {
-  if fact.kind is :started | :holds(_) { return false }
-  tested = routes.place_of(routes.place_of(spot.given) + routes.place_of(fact.route))
-  routes.is_whole(fact.route)
+  (:nil(route)
+    | :empty(route)
+    | :nothing_left(route)
+    | :tally(:one_for_each(route) | :one_unless_nil(route))) = fact else return false
+  tested = routes.place_of(routes.place_of(spot.given) + routes.place_of(route))
+  routes.is_whole(route)
     or tested.is_prefix_of(routes.place_of(spot.route + [:item(:all)]))
     or spot.matching != :exactly
     or any source in heap.sources_within(value) {
@@ -260,12 +263,13 @@ fn Spot.excuses(self, heap: Heap, value: Value, known: [Fact], place: [Step]) ->
 
   tail = routes.from_last_field(routes.outline(place))
   known.any(fact => {
-    if fact.kind != :empty { return @is_filled(fact, place) }
-    empty = routes.outline(@given) + routes.outline(fact.route)
-    if routes.is_whole(fact.route) { return true }
+    if fact is :tally(tally) { return @is_filled(tally, place) }
+    (:nil(route) | :empty(route) | :nothing_left(route)) = fact else return false
+    empty = routes.outline(@given) + routes.outline(route)
+    if routes.is_whole(route) { return true }
 
     // A pointer to a zero isn't nil.
-    is_behind = routes.final_targets(fact.route).size > routes.final_targets(place).size
+    is_behind = routes.final_targets(route).size > routes.final_targets(place).size
     if is_behind and routes.outline(place).size <= empty.size { return false }
     if routes.is_within(place, empty) { return true }
     if tail is none or routes.from_last_field(empty) != tail { return false }
@@ -275,19 +279,26 @@ fn Spot.excuses(self, heap: Heap, value: Value, known: [Fact], place: [Step]) ->
   })
 }
 
-// Whether a fact says that a computed item was stored for each of those at the spot. The place is
+// Whether a tally says that a computed item was stored for each of those at the spot. The place is
 // their container, or the spot itself if nil ones may be dropped.
-fn Spot.is_filled(self, fact: Fact, place: [Step]) -> Bool {
-  claim if result { fact.kind is :filled | :matched }
-  claim if result and @matching == :exactly {
-    routes.place_of(routes.place_of(@given) + routes.place_of(fact.route)) == routes.place_of(place)
+fn Spot.is_filled(self, tally: Tally, place: [Step]) -> Bool {
+  claim if result { tally is :one_for_each(_) | :one_unless_nil(_) }
+  claim if result
+      and @matching == :exactly
+      and tally is :one_for_each(route) | :one_unless_nil(route) {
+    routes.place_of(routes.place_of(@given) + routes.place_of(route)) == routes.place_of(place)
   }
 
-  wanted: Kind = if place == @route { :matched } else { :filled }
-  filled = routes.outline(routes.outline(@given) + routes.outline(fact.route))
+  counted = match tally {
+    :one_for_each(container) if place != @route => container
+    :one_unless_nil(items) if place == @route => items
+    else => return false
+  }
+
+  filled = routes.outline(routes.outline(@given) + routes.outline(counted))
   own = routes.outline(place)
   is_namesake = routes.from_last_field(filled) == routes.from_last_field(own)
-  fact.kind == wanted and (filled == own or @matching != :exactly and is_namesake)
+  filled == own or @matching != :exactly and is_namesake
 }
 
 // Whether the original has nothing at the spot, or can't have any type there but the blank's.
@@ -308,7 +319,7 @@ fn Spot.allows_blank(
   routes.is_whole(@route) and (@root == name or @root == name.cut('[').0)
     or sharing.is_alone_in(package, blank, @type_id)
     or left is some(types) and sharing.are_only(package, types, blank)
-    or @excuses(heap, value, known.filter(fact => fact.kind == :empty), @route)
+    or @excuses(heap, value, known.filter(fact => fact.is_emptiness()), @route)
 }
 
 fn Spot.any_is_from(self, sources: [Source], place: [Step]) -> Bool {

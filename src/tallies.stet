@@ -35,7 +35,10 @@ pub fn Source.input(self) -> Route? {
 fn Value.chosen_by(self, known: [Fact], other: Value) -> List<Source> {
   is_chosen = @sources.any(source => source is :foreign(_) and not other.sources.has(source))
   if not is_chosen { return [] }
-  known.filter(fact => other.sources.has(:original(fact.route))).map(fact => :derived(fact.route))
+  known.filter_map(fact => {
+    route = copy (try fact.route())
+    if other.sources.has(:original(route)) { :derived(route) } else { none }
+  })
 }
 
 // The tally of a list whose items are computed all at once, from this string or foreign list.

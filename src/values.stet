@@ -237,8 +237,8 @@ fn Value.parts_affected(self, known: [Fact]) -> List<Part> {
   for source in @sources {
     :original(route) = source else continue
     for fact in known {
-      if fact.route.first_items(route.size) == route
-          and fact.route.get(route.size) is some(:field(name)) {
+      tested = fact.route() else continue
+      if tested.first_items(route.size) == route and tested.get(route.size) is some(:field(name)) {
         parts.push(:field(name))
       }
     }
@@ -253,7 +253,7 @@ fn Source.given(self, known: [Fact]) -> Source? {
     :zero(earlier) => :zero(facts.both(earlier, known))
     :absent(earlier) => :absent(facts.both(earlier, known))
     :original(route) if known.any(fact => fact.rules_out(route)) => none
-    :original(route) if known.has(Fact { route, is_nil: true }) => :zero(copy known)
+    :original(route) if known.has(:nil(route)) => :zero(copy known)
     else => self
   }
 }
@@ -285,7 +285,7 @@ fn tidied(sources: [Source]) -> Set<Source> {
   if absent is some(known) { kept.add(:absent(known)) }
   known = zero else return kept
   is_covered = kept.any(source => {
-    source is :original(route) and facts.implies(known, Fact { route, is_nil: true })
+    source is :original(route) and facts.implies(known, :nil(route))
   })
 
   if not is_covered { kept.add(:zero(known)) }
