@@ -45,7 +45,7 @@ fn Follower.split_at_type(edit self, value: Value, type_id: TypeId, interface: T
 // A blank that's found in one of the method's own interfaces shows what it did when it was put
 // there.
 fn types_if_blank(value: Value, type_id: TypeId) -> List<Fact> {
-  if not value.sources.all(source => source is :zero(_) | :boxed(_, _)) { return [] }
+  if not value.is_all(source => source is :zero(_) | :boxed(_, _)) { return [] }
   [:absent(known) | :zero(known)] = value.part(:blank(type_id)).sources.keys() else return []
   facts.about_types(facts_if_zero(:zero(known)), [])
 }
@@ -65,7 +65,7 @@ fn Follower.answer(edit self, condition: Condition) -> Value {
 
 fn types_if_true(value: Value) -> List<Fact> {
   facts.in_all(value.sources.filter_map(source => match source {
-    :zero(_) | :derived(_) => none
+    :zero(_) => none
     :truth(_, known) | :answer(known, _) => copy known
     else => List<Fact>()
   }))

@@ -49,7 +49,7 @@ fn Follower.split(edit self, condition: Condition) -> State {
     :is_zero(:content(place)) => {
       pointer = @locate(place)
       value = @state.heap.load(pointer)
-      if value.sources.keys() is [:zero(_)] { @has_found_nil = true }
+      if value.only_source() is some(:zero(_)) { @has_found_nil = true }
       otherwise = @split_at_zero(value)
       @state.heap.learn_nil(pointer, @here)
       otherwise
@@ -70,7 +70,7 @@ fn Follower.split(edit self, condition: Condition) -> State {
     :is_positive(operand) => {
       // Only a length can't be negative.
       value = @value(operand)
-      is_length = value.sources.all(source => source is :zero(_) | :number(_) | :count(_))
+      is_length = value.is_all(source => source is :zero(_) | :number(_) | :count(_))
       if_positive = @split_at_zero(if is_length { value } else { Value.of(:computed) })
       replace(edit @state, if_positive)
     }
@@ -96,8 +96,8 @@ fn Follower.tested_for(edit self, type_id: TypeId, operand: Expr) -> Value {
 
 fn Follower.split_at_zero(edit self, value: Value) -> State {
   var otherwise = copy @state
-  if value.sources.is_empty() { return otherwise }
-  if value.sources.all(source => source is :zero(_)) { otherwise.is_reached = false }
+  if value.is_empty() { return otherwise }
+  if value.is_all(source => source is :zero(_)) { otherwise.is_reached = false }
   match value.sources.keys()
       .filter(source => could_be_zero(source) and not @state.heap.is_made(source)) {
     [] => @state.is_reached = false
@@ -124,7 +124,7 @@ fn Follower.split_at_empty(edit self, container: Value) -> State {
 // Whether a value from this source might turn out to be zero when the method runs.
 fn could_be_zero(source: Source) -> Bool {
   match source {
-    :number(_) | :truth(_, _) | :count(:fixed(_)) | :derived(_) => false
+    :number(_) | :truth(_, _) | :count(:fixed(_)) => false
     :address(_) | :into_original(_) | :boxed(_, _) | :function(_) => false
     else => true
   }

@@ -2,7 +2,7 @@
 part of follow
 
 fn Follower.call(edit self, site: Site, callee: Value, arguments: [Value]) -> Value {
-  [:function(id)] = callee.sources.keys() else return @call_unfollowed(
+  some(:function(id)) = callee.only_source() else return @call_unfollowed(
     Doubt { position: @here, reason: "a call of a function value" },
     arguments,
   )
@@ -98,8 +98,7 @@ fn traced_scalars(arguments: [Value], copier: Copier, doubt: Doubt) -> List<(Siz
       match source {
         :original(_) | :converted(_) | :argument(_) => traced.push_unique((at, source))
         :number(_) | :truth(_, _) | :constant => traced.push_unique((at, :constant))
-        :computed | :count(_) | :position(_, _) | :index | :foreign(_) => {}
-        :answer(_, _) | :derived(_) => {}
+        :computed | :answer(_, _) | :count(_) | :position(_, _) | :index | :foreign(_) => {}
         :zero(_) => traced.push_unique((at, :unknown(Doubt { ..doubt, is_about_zero: true })))
         else => traced.push_unique((at, :unknown(doubt)))
       }
@@ -129,7 +128,7 @@ fn may_stand_for(package: Package, result: TypeId, given: TypeId) -> Bool {
 // The parts of the original that an argument may be, or none if it may be anything else but nil.
 // With `sees_variables`, a pointer to a variable that holds such a part counts too.
 fn Follower.origins(self, argument: Value, sees_variables: Bool) -> List<Route>? {
-  if not argument.parts.is_empty() { return none }
+  if not argument.parts.is_empty() or not argument.notes.is_empty() { return none }
   var found = List<Route>()
   for source in argument.sources {
     match source {

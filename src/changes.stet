@@ -11,8 +11,7 @@ fn Heap.note_change(edit self, pointer: Source, written: Value, here: Position) 
   }
 
   for source in written.all_sources() {
-    if source is :computed | :answer(_, _) | :count(_) | :index | :extra(_) | :derived(_)
-        or source.is_tally() {
+    if source is :computed | :answer(_, _) | :count(_) | :index | :extra(_) or source.is_tally() {
       continue
     }
 

@@ -5,6 +5,7 @@ import ./follow { Outcome }
 import ./go_source { Doubt, FunctionId, Package, TypeId }
 import ./heap { Heap, entry_pointer, object_of }
 import ./judge { Holder, Matching, Spot }
+import ./notes { Note }
 import ./report { Finding }
 import ./routes { Route, Step }
 import ./sharing
@@ -15,7 +16,8 @@ pub type Classifier {
   keeps_fresh: Bool,
   groups: List<u32>,
   outcomes: Map<Copier, Outcome> = Map(),
-  walks: Map<(Context, Spot, List<Source>), List<Finding>> = Map(),  // those that are finished
+  // those that are finished
+  walks: Map<(Context, Spot, List<Source>, List<(Note, Size)>), List<Finding>> = Map(),
 }
 
 pub fn Classifier.new(package: Package, keeps_fresh: Bool) -> Classifier {
@@ -114,7 +116,7 @@ fn Classifier.walk(edit self, visit: Visit) -> List<Finding> {
   // Its holders only matter to an object, which may be a link to one of them.
   var spot = copy visit.spot
   if visit.value.sources.all(source => object_of(source) is none) { spot.holders.clear() }
-  key = (visit.context, spot, visit.value.sources.keys())
+  key = (visit.context, spot, visit.value.sources.keys(), visit.value.notes.with_turns())
   if not @walks.has(key) { @walks[key] = @walk_group(visit) }
   @walks[key]
 }
@@ -274,7 +276,7 @@ fn Classifier.judged_sources(self, visit: Visit) -> List<Source> {
 
   is_judged = @is_judged_whole(visit) and not sharing.is_hollow(@package, visit.spot.type_id)
   visit.value.sources.keys().filter(source => match source {
-    :absent(_) | :stored_for(_) => true
+    :absent(_) => true
     :zero(_) => is_judged and not sharing.may_be_left_out(@package, visit.spot.type_id)
     :original(route) if routes.is_partial(route) and visit.spot.is_item() => @is_judged_whole(visit)
     else => is_judged
@@ -300,6 +302,7 @@ fn Classifier.own_finding(self, edit visit: Visit, edit slips: Slips) -> Finding
 
   // A marked field of any type is fresh if it's left out or reset to a constant.
   claim if given.spot.is_marked
+      and not given.value.notes.has_inputs()
       and every source in given.value.sources { judge.is_reset(@package, given.spot, source) } {
     result.verdict == :fresh
   }

@@ -18,29 +18,32 @@ type Tracing =
   | untraced  // On some path, nothing in it tells which of the original's it's for.
 
 // What an item only links to, which is older than the innermost loop, isn't its own.
-fn State.own_sources(self, item: Value, loops: [OpenLoop]) -> List<Source> {
+fn State.own_levels(self, item: Value, loops: [OpenLoop]) -> List<read Value> {
   older = loops.last()?.older else 0
   targets = item.sources.filter_map(heap.object_of)
-  @heap.sources_through(item, id => {
+  @heap.levels_through(item, id => {
     targets.has(id) or @heap.objects.position(id) is some(at) and at >= older
   })
 }
 
+fn is_computed(value: Value) -> Bool { value.sources.any(source => source.is_computed()) }
+
 fn State.has_computed(self, item: Value, loops: [OpenLoop]) -> Bool {
-  @own_sources(item, loops).any(source => source.is_computed())
+  @own_levels(item, loops).any(level => is_computed(level))
 }
 
 fn State.tracing(self, item: Value, loops: [OpenLoop]) -> Tracing {
-  if item.sources.any(source => source.is_computed()) { return :untraced }
-  own = @own_sources(item, loops)
-  if not own.is_empty() and own.all(source => source.origin() is none) { return :untraced }
-  if own.any(source => source.is_computed()) { :partly_computed } else { :traced }
+  if is_computed(item) { return :untraced }
+  own = @own_levels(item, loops)
+  has_origin = own.any(level => level.sources.any(source => source.origin() is not none))
+  if not has_origin and not own.all(level => level.is_empty()) { return :untraced }
+  if own.any(level => is_computed(level)) { :partly_computed } else { :traced }
 }
 
 // An item or a key, with notes of those that it's stored for, unless its sources all say so.
 fn Tracing.noted(self, take value: Value, originals: [Route]) -> Value {
-  if self == :traced { return value }
-  value.with_sources(originals.map(route => :stored_for(route)))
+  if self != :traced { value.add_notes(originals.map(route => :stored_for(route))) }
+  value
 }
 
 // The item as all that a list has. If it's untraced, that lacks any that it isn't stored for.
@@ -77,7 +80,9 @@ fn State.note_set_items(edit self, loops: [OpenLoop]) {
 }
 
 // An item of a new list is zero all through, until it's set.
-fn is_unset(value: Value) -> Bool { value.all_sources().all(source => source is :zero(_)) }
+fn is_unset(value: Value) -> Bool {
+  value.levels().all(level => level.is_all(source => source is :zero(_)))
+}
 
 // Adds the tallies to a key and an item that a map is about to get. A key that's the same for each
 // of a loop's items is stored only once.
@@ -105,42 +110,32 @@ fn Follower.tally_entry(self, map: Value, edit key: Value, edit item: Value) {
 // The value of a computation. With no operands it's a counter, a test or a string's next character,
 // and so may be new for each item.
 fn Follower.compute(self, operands: [Value]) -> Value {
-  inputs = if operands.is_empty() {
-    items_at(@loops).map(route => [Step.somewhere] + route)
-  } else {
-    operands.flat_map(operand => operand.sources.filter_map(source => source.input()))
-  }
+  var result = Value.of(:computed)
+  result.note_inputs(
+    if operands.is_empty() {
+      items_at(@loops).map(route => [Step.somewhere] + route)
+    } else {
+      operands.flat_map(operand => operand.inputs())
+    }
+  )
 
-  Value.of(:computed).with_sources(inputs.map(route => :derived(route)))
+  result
 }
 
-// The notes on what's returned by code that isn't followed, which can reach these sources. What's
-// from just some of a container's items can excuse nothing, but may be new for each current one.
-fn derived_from(sources: [Source]) -> List<Source> {
-  sources.filter_map(source => {
-    var route = try (source.origin() else source.input())
-    if source is :window(_, :part) { route.push(:item(:unsure)) }
-    if routes.has_current(route) { return :derived(route) }
-    if routes.is_partial(route) or route.has(:somewhere) { return none }
-    :derived(routes.outline(route))
-  })
-}
-
-// What's looked up in a list or a map that isn't followed is derived from the index.
+// What's looked up in a list or a map that isn't followed is worked out from the index.
 fn looked_up(take pointer: Value, index: Value) -> Value {
-  if not pointer.sources.any(source => source is :foreign(_)) { return pointer }
-  inputs = index.sources.filter_map(source => source.input())
-  pointer.with_sources(inputs.map(route => :derived(route)))
+  if pointer.sources.any(source => source is :foreign(_)) { pointer.note_inputs(index.inputs()) }
+  pointer
 }
 
 // Those of the current items for each of which a key may be different.
 fn Follower.items_behind(self, key: Value) -> List<Route> {
-  sources = @state.own_sources(key, @loops)
-
   // It may be the original's key on one path, and a fixed one on another.
-  is_mixed = key.sources.any(source => source.is_computed())
-  inputs = sources
-    .filter(source => not is_mixed or source is not :original(_))
-    .filter_map(source => source.input())
+  is_mixed = is_computed(key)
+  inputs = @state.own_levels(key, @loops).flat_map(level => {
+    sources = level.sources.filter(source => not is_mixed or source is not :original(_))
+    sources.filter_map(source => source.input()) + level.notes.inputs()
+  })
+
   items_at(@loops).filter(item => inputs.any(input => routes.share_last_index(item, input)))
 }

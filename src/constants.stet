@@ -20,13 +20,13 @@ pub fn Source.is_index(self) -> Bool { self is :position(_, _) | :index }
 pub fn Value.as_extra(self) -> Value {
   claim result.keeps_originals(self)
 
-  var extra = Value.of_all(@sources.map(source => match source {
+  var extra = @map_own_sources(source => match source {
     :zero(_) | :absent(_) => :extra(:zero([]))
     :function(_) => :extra(source)  // It may be taken out again, and called.
     _ if source.is_constant() => :extra(:constant)
     _ if source.is_index() => :extra(:index)
     else => source.map_address(address => Address { ..address, is_extra: true })
-  }))
+  })
 
   for part, content in @parts { extra.parts[part] = content.as_extra() }
   extra
@@ -42,6 +42,7 @@ pub fn Value.add_entry(edit self, key: Value, item: Value) {
 
 // The original's bools that are true if this value is.
 pub fn Value.implies_true(self) -> List<Route> {
+  if not @notes.is_empty() { return [] }
   var common: List<Route>? = none
   for source in @sources {
     match source {

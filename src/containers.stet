@@ -5,6 +5,7 @@ part of heap
 // The length that a number stands for. A length that's sometimes 0, and only when the original's
 // is, is still the original's.
 pub fn as_extent(number: Value) -> Extent {
+  if not number.notes.is_empty() { return :unsure }
   match number.sources.keys() {
     [:zero(_)] => :fixed(0)
     [:number(length)] => :fixed(length)
@@ -17,7 +18,7 @@ pub fn as_extent(number: Value) -> Extent {
 
 // Which item an index is of, in a container of this length.
 pub fn index_in(extent: Extent, index: Value) -> Index {
-  if index.sources.keys() is [:position(loop_id, count)] and count == extent {
+  if index.only_source() is some(:position(loop_id, count)) and count == extent {
     :current(loop_id)
   } else {
     :unsure
@@ -26,7 +27,7 @@ pub fn index_in(extent: Extent, index: Value) -> Index {
 
 pub fn Heap.length_of(self, container: Value) -> Value {
   container.map_sources(source => match source {
-    :zero(_) | :derived(_) => source
+    :zero(_) => source
     :original(route) => count(extent_of(route))
     :list(_, extent) | :window(_, extent) => count(extent)
     :address(map) if @has_all_keys_of(map.object) is some(route) => count(extent_of(route))
@@ -42,11 +43,11 @@ pub fn Heap.facts_if_empty(self, container: Value) -> List<Fact> {
     else => @items_of(Value.of(source))
   }))
 
-  counted = @sources_within(items).filter_map(source => {
-    route = if source is :stored_for(item) { copy item } else { try source.origin() }
-    route[..try route.find(:item(:all))] + [:item(:all)]
+  origins = @levels_within(items).flat_map(level => {
+    level.sources.filter_map(source => source.origin()) + level.notes.stored_for()
   })
 
+  counted = origins.filter_map(route => route[..try route.find(:item(:all))] + [:item(:all)])
   [item] = Set.of(counted).keys() else return []
   if routes.is_partial(item) { return [] }
   matching = facts.matching([item])
@@ -92,16 +93,16 @@ pub fn Heap.reslice(self, list: Value, low: Value, high: Value?) -> Value {
 // Returns a pointer to items of a slice. `choose` is given the slice's length, if the slice is
 // known to be all of its array, and says which items are meant.
 pub fn Heap.item_pointer(self, list: Value, choose: fn(Extent) -> Index) -> Value {
-  Value.of_all(list.sources.filter_map(source => match source {
+  list.derive(source => match source {
     :original(route) => :into_original(route + [:item(choose(extent_of(route)))])
     :window(route, extent) => :into_original(route + [:item(choose(extent))])
     :list(address, extent) => {
       is_current = extent == :part or (@extent_at(address) else extent) == extent
       :address(address.then(:item(choose(if is_current { extent } else { :unsure }))))
     }
-    :foreign(_) | :unknown(_) | :derived(_) => source
+    :foreign(_) | :unknown(_) => source
     else => none
-  }))
+  })
 }
 
 // This is none for an array that's a variable, a field or an item.
@@ -186,15 +187,15 @@ pub fn entry_pointer(map: Value, step: Step) -> Value {
 // to each item of any map that has no other keys.
 pub fn Heap.map_item_pointer(self, map: Value, key: Value) -> Value {
   unsure = entry_pointer(map, :item(:unsure))
-  [:original(origin)] = key.sources.keys() else return unsure
+  some(:original(origin)) = key.only_source() else return unsure
   [.., :key(:current(loop_id))] = origin else return unsure
   keyed = origin[..origin.size - 1]
-  is_covered = key.parts.is_empty() and map.sources.all(source => match source {
+  is_covered = key.parts.is_empty() and map.is_all(source => match source {
     :zero(_) => true
     :original(route) => route == keyed
     :address(address) => {
       keys = @objects[address.object].content.part(:keys)
-      keys.parts.is_empty() and keys.sources.all(other => is_key_of(other, keyed))
+      keys.parts.is_empty() and keys.is_all(other => is_key_of(other, keyed))
     }
     else => false
   })
@@ -210,7 +211,7 @@ fn is_key_of(source: Source, map: [Step]) -> Bool {
 fn Heap.has_all_keys_of(self, map: ObjectId) -> Route? {
   object = @objects[map]
   keys = object.content.part(:keys)
-  [:original(origin)] = keys.sources.keys() else return none
+  some(:original(origin)) = keys.only_source() else return none
   if origin is not [.., :key(:all)] { return none }
   route = copy origin[..origin.size - 1]
   is_empty = Fact.empty(route)
@@ -241,7 +242,7 @@ pub fn Heap.is_new(self, value: Value) -> Bool {
 pub fn Heap.is_finished(self, container: Value, current: [Route]) -> Bool {
   for address in container.sources.filter_map(address_of) {
     items = @objects[address.object].content.parts.get(:items) else continue
-    if current.any(item => items.sources.has(:stored_for(item[..item.size - 1] + [:item(:all)]))) {
+    if current.any(item => items.notes.has(:stored_for(item[..item.size - 1] + [:item(:all)]))) {
       return true
     }
   }
@@ -323,13 +324,15 @@ pub fn Heap.append(
   items = @items_to_append(list, more, current)
   added = as_extent(@length_of(more))
   if added != :fixed(0) { @outgrow(list) }
-  Value.of_all(list.sources.map(source => @append_items(source, items, added, spare, here)))
+  list.derive_any(
+    list.sources.map(source => Value.of(@append_items(source, items, added, spare, here)))
+  )
 }
 
 fn Heap.items_to_append(self, list: Value, more: Value, current: [Route]) -> Value {
   claim has_items_of(result, more)
 
-  items = @items_of(more).with_sources(more.tally_of_computed(current))
+  items = @items_of(more).tallied_at_once(more, current)
   prove has_items_of(items, more)
   if not @is_new(items) or not @is_finished(list, current) { return items }
   plain = items.without_tally()

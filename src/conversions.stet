@@ -3,7 +3,7 @@
 part of heap
 
 // A number of another type.
-pub fn converted(value: Value) -> Value { Value.of_all(value.sources.map(converted_source)) }
+pub fn converted(value: Value) -> Value { value.derive(source => converted_source(source)) }
 
 fn converted_source(source: Source) -> Source {
   claim result.origin() == source.origin()
@@ -19,29 +19,36 @@ fn converted_source(source: Source) -> Source {
 
 // The items of a list that's made from a string. `current` are the items that loops are at.
 pub fn characters(text: Value, current: [Route]) -> Value {
-  Value.of_all(
-    text.tally_of_computed(current) + text.sources.keys().flat_map(source => match source {
-      :zero(known) => [Source.absent(known)]
-      :constant => [:extra(source), :absent([])]
-      else => [converted_source(source)]
-    })
-  )
+  items = text.derive(source => match source {
+    :zero(known) => :absent(known)
+    :constant => :extra(source)
+    else => converted_source(source)
+  })
+
+  lack: List<Source> = if text.sources.has(:constant) { [:absent([])] } else { [] }
+  Value {}.tallied_at_once(text, current).either(items.with_sources(lack))
 }
 
 // The string that a list of bytes or runes spells.
 pub fn Heap.text_of(self, list: Value) -> Value {
-  delegated = list.sources.keys().filter(source => source is :delegated(_, _))
-  items = @items_of(list).without_tally().sources.keys()
-    + delegated.filter_map(each => each.inner(:item(:all)))
-  if items.is_empty() { return Value {} }
-  if items is [:absent(known)] { return Value.of(:zero(known)) }
-  if items.all(item => item.is_nothing_or_constant()) { return Value.of(:constant) }
+  items = @items_of(list).without_tally()
+  delegated = list.sources.filter_map(source => {
+    if source is :delegated(_, _) { source.inner(:item(:all)) } else { none }
+  })
+
+  if delegated.is_empty() {
+    if items.is_empty() { return Value {} }
+    if items.only_source() is some(:absent(known)) { return Value.of(:zero(known)) }
+    if items.is_all(item => item.is_nothing_or_constant()) { return Value.of(:constant) }
+  }
 
   // Setting or adding a few characters is a computation, unless they may be all that there is.
-  may_be_empty = items.any(item => item is :absent(_))
-  Value.of_all(items.map(item => match item {
+  may_be_empty = items.absence() is not none
+  text = items.derive(item => match item {
     :extra(_) if may_be_empty => :constant
     :zero(_) | :absent(_) | :extra(_) | :number(_) | :unknown(_) => :computed
     else => converted_source(item)
-  }))
+  })
+
+  text.with_sources(delegated)
 }

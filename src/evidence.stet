@@ -58,13 +58,21 @@ fn Evidence.fault_in(self, source: Source) -> Finding? {
     :number(_) | :constant | :truth(_, _) | :function(_) => @fault_in_constant(source)
     :position(_, _) | :index => @fault_in_index()
     :extra(_) => none
-    :derived(_) => @if_opaque()
-    :stored_for(_) => if @needs_all() and @spot.is_for_only_some(source) and not @is_told_inside() {
-      only_some()
-    } else {
-      none
+  }
+}
+
+// The first fault that the notes before this position among the value's sources show.
+fn Evidence.fault_in_notes(self, position: Int) -> Finding? {
+  claim if result is some(fault) { fault.verdict == :unknown }
+
+  for note in @value.notes.before(position) {
+    if note is :input(_) and @if_opaque() is some(fault) { return fault }
+    if @needs_all() and @spot.is_for_only_some(note) and not @is_told_inside() {
+      return only_some()
     }
   }
+
+  none
 }
 
 // Nothing imported is taken on trust, so no source that's traced can show what such a type holds.
@@ -92,7 +100,7 @@ fn Evidence.fault_in_zero(self, known: [Fact]) -> Finding? {
     return none
   }
 
-  is_always = @sources.count(source => not source.is_tally()) == 1
+  is_always = @sources.count(source => not source.is_tally()) == 1 and not @value.notes.has_inputs()
   found(:omitted, if is_always { left_empty } else { may_be_empty })
 }
 
@@ -212,7 +220,7 @@ fn Evidence.lacks_length(self, list: Address) -> Bool {
 
   not may_be_right
     and sharing.may_be_left_out(@package, item)
-    and array.content.part(:items).sources.keys() is [:zero(_)]
+    and array.content.part(:items).only_source() is some(:zero(_))
 }
 
 // What the call itself made is judged by a visit to its copier.

@@ -5,10 +5,10 @@ part of follow
 
 fn Follower.is_extra(self, item: Value) -> Bool {
   if item.sources.is_empty() { return false }
-  if item.sources.all(source => source.is_index()) { return true }
+  if item.is_all(source => source.is_index()) { return true }
   leaves = @state.heap.leaves_within(item)
   has_constant = leaves.any(leaf => is_for_any_item(leaf) and not leaf.is_nothing())
-  is_constant = leaves.all(is_for_any_item)
+  is_constant = leaves.all(is_for_any_item) and not @state.heap.may_vary(item)
   if not @is_in_loop() { return has_constant or is_constant }
 
   // What a variable still points to may be filled in once it's been added.
@@ -72,4 +72,5 @@ fn Follower.put_entry(edit self, map: Value, key: Value, item: Value) {
 fn Follower.may_clear_entry(self, item: Value) -> Bool {
   not item.parts.any((part, _) => part is :blank(_))
     and @state.heap.leaves_within(item).all(leaf => leaf.is_nothing())
+    and not @state.heap.may_vary(item)
 }

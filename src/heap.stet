@@ -69,7 +69,7 @@ pub fn Heap.load(self, pointer: Value) -> Value {
     }
   }
 
-  any_of(pointer.sources.map(source => match source {
+  pointer.derive_any(pointer.sources.map(source => match source {
     :original(route) => @original_at(route + [:target])
     :into_original(route) => @original_at(route)
     :delegated(call, route) => Value.of(:delegated(call, route + [:target]))
@@ -78,20 +78,20 @@ pub fn Heap.load(self, pointer: Value) -> Value {
       value = address.view(object.content.at(address.route))
       if object.leak is some(leak) { value.either(Value.of(:unknown(leak.doubt))) } else { value }
     }
-    :foreign(_) | :unknown(_) | :derived(_) => Value.of(source)
+    :foreign(_) | :unknown(_) => Value.of(source)
     else => Value {}
   }))
 }
 
 // Returns a pointer to a part of what `pointer` points to.
 pub fn inner_pointer(pointer: Value, step: Step) -> Value {
-  Value.of_all(pointer.sources.filter_map(source => match source {
+  pointer.derive(source => match source {
     :original(route) => :into_original(route + [:target, step])
     :into_original(route) => :into_original(route + [step])
     :address(address) => :address(address.then(step))
-    :foreign(_) | :unknown(_) | :derived(_) => source
+    :foreign(_) | :unknown(_) => source
     else => none
-  }))
+  })
 }
 
 pub fn field_pointer(pointer: Value, name: Str) -> Value { inner_pointer(pointer, :field(name)) }
@@ -173,17 +173,28 @@ pub fn Heap.sources_within(self, value: Value) -> List<Source> {
 
 // The same, apart from those that only refer to the objects on the way.
 pub fn Heap.leaves_within(self, value: Value) -> List<Source> {
-  @sources_within(value).filter(source => object_of(source) is none and not source.is_tally())
+  @sources_within(value).filter(source => object_of(source) is none)
 }
 
-// The sources within a value, without going into any but the objects that pass a test.
-pub fn Heap.sources_through(self, value: Value, enters: fn(ObjectId) -> Bool) -> List<Source> {
+// The levels of a value, and of what can be reached from it through the objects that pass a test.
+pub fn Heap.levels_through(self, value: Value, enters: fn(ObjectId) -> Bool) -> List<read Value> {
   reached = graph.reachable(
     objects_in(value).filter(enters),
     id => objects_in(@objects[id].content).filter(enters),
   )
 
-  value.all_sources() + reached.keys().flat_map(id => @objects[id].content.all_sources())
+  var levels = value.levels()
+  for id in reached { levels.append(@objects[id].content.levels()) }
+  levels
+}
+
+pub fn Heap.levels_within(self, value: Value) -> List<read Value> {
+  @levels_through(value, _ => true)
+}
+
+// Even a constant may vary with the original, if it's been looked up in an imported table.
+pub fn Heap.may_vary(self, value: Value) -> Bool {
+  @levels_within(value).any(level => level.notes.has_inputs())
 }
 
 // Whether the object that a source refers to has that very source at the end of an outline, which
@@ -297,8 +308,8 @@ fn Heap.retire(edit self, young: Set<ObjectId>, loop_id: LoopId) {
 
 pub fn Heap.map_routes(edit self, change: fn(Route) -> Route) {
   for _, edit object in @objects {
-    object.content = object.content.map_sources(source => source.map_routes(change))
-    object.delegated = object.delegated.map_sources(source => source.map_routes(change))
+    object.content = object.content.map_routes(change)
+    object.delegated = object.delegated.map_routes(change)
     object.extent = object.extent.map(extent => extent.map_route(change))
   }
 

@@ -3,7 +3,7 @@ part of heap
 
 // What an interface holds, if that has this type. `or_zero` is for `v, ok := x.(T)`.
 pub fn Heap.unbox(self, value: Value, type_id: TypeId, name: Str, or_zero: Bool = false) -> Value {
-  any_of(value.sources.map(source => match source {
+  value.derive_any(value.sources.map(source => match source {
     :boxed(held, address) if held == type_id => @load(Value.of(:address(address)))
     :boxed(_, _) => if or_zero { Value.zero() } else { Value {} }
     :zero(_) => if or_zero { Value.of(source) } else { Value {} }
@@ -15,8 +15,8 @@ pub fn Heap.unbox(self, value: Value, type_id: TypeId, name: Str, or_zero: Bool 
 // Whether an interface may hold a value of this type, and whether it may not.
 pub fn may_hold(value: Value, type_id: TypeId) -> (Bool, Bool) {
   is_ruled_out =
-    value.sources.all(source => source is :zero(_) or source is :boxed(held, _) and held != type_id)
-  is_sure = value.sources.all(source => source is :boxed(held, _) and held == type_id)
+    value.is_all(source => source is :zero(_) or source is :boxed(held, _) and held != type_id)
+  is_sure = value.is_all(source => source is :boxed(held, _) and held == type_id)
   (not is_ruled_out, not is_sure)
 }
 
@@ -38,7 +38,7 @@ pub fn Heap.interface_behind(self, value: Value) -> Route? {
     match source {
       :zero(_) => {}
       :original(route) => found.add(route)
-      :boxed(_, address) if @content_at(address).sources.keys() is [:original(held)] =>
+      :boxed(_, address) if @content_at(address).only_source() is some(:original(held)) =>
         found.add((try routes.to_interface(held)).0)
       else => return none
     }
@@ -46,7 +46,7 @@ pub fn Heap.interface_behind(self, value: Value) -> Route? {
 
   [route] = found.keys() else return none
   is_nil = Fact.nil(route)
-  is_same = value.sources.all(
+  is_same = value.is_all(
     source => source is not :zero(_) or source is :zero(known) and facts.implies(known, is_nil)
   )
   if is_same and routes.is_definite(route) { route } else { none }

@@ -87,8 +87,6 @@ pub fn Source.map_routes(self, change: fn(Route) -> Route) -> Source {
     :original(route) => :original(change(route))
     :converted(route) => :converted(change(route))
     :into_original(route) => :into_original(change(route))
-    :derived(route) => :derived(change(route))
-    :stored_for(route) => :stored_for(change(route))
     :window(route, extent) => :window(change(route), extent.map_route(change))
     :list(address, extent) => :list(address, extent.map_route(change))
     :delegated(call, route) => {

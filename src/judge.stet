@@ -5,6 +5,7 @@ part evidence, places
 import ./facts { Fact, Tally }
 import ./go_source { Doubt, Package, Shape, TypeId }
 import ./heap { Heap, Leak, object_of }
+import ./notes { Note }
 import ./report { Finding, Verdict }
 import ./routes { Route, Step }
 import ./sharing { verdict_if_assigned }
@@ -27,6 +28,10 @@ pub data Spot {
 
 fn found(verdict: Verdict, take reason: Text = "") -> Finding {
   Finding { field: "", verdict, reason }
+}
+
+fn worse(take first: Finding, take second: Finding?) -> Finding {
+  if second is some(fault) and fault.is_worse_than(first) { fault } else { first }
 }
 
 // Who else has got hold of an object that the method made.
@@ -140,8 +145,8 @@ pub fn judge(package: Package, heap: Heap, spot: Spot, value: Value, sources: [S
       and package.types[spot.type_id].shape is :opaque
       and not package.types[spot.type_id].is_immutable
       and result.verdict == :fresh {
-    every source in sources {
-      source is :zero(_) | :absent(_) | :extra(_) | :delegated(_, _) | :stored_for(_)
+    not value.notes.has_inputs() and every source in sources {
+      source is :zero(_) | :absent(_) | :extra(_) | :delegated(_, _)
         or spot.is_marked
           and (is_reset(package, spot, source) or source is :position(_, _) | :index | :argument(_))
     }
@@ -163,6 +168,7 @@ pub fn judge(package: Package, heap: Heap, spot: Spot, value: Value, sources: [S
   // What may be shared is fresh, if it's all from its own place, and that isn't inside an
   // interface.
   claim if may_be_shared
+      and value.notes.is_empty()
       and spot.matching == :exactly
       and spot.route.all(step => step is not :holding(_))
       and sources.all(source => is_own(spot, source) and not may_be_partial(source)) {
@@ -176,7 +182,9 @@ pub fn judge(package: Package, heap: Heap, spot: Spot, value: Value, sources: [S
 
   // A marked field that's left out or reset to a constant is fresh. Whatever it has, it's only
   // omitted if that's from another place.
-  claim if spot.is_marked and every source in sources { is_reset(package, spot, source) } {
+  claim if spot.is_marked
+      and not value.notes.has_inputs()
+      and every source in sources { is_reset(package, spot, source) } {
     result.verdict == :fresh
   }
 
@@ -226,8 +234,10 @@ pub fn judge(package: Package, heap: Heap, spot: Spot, value: Value, sources: [S
       every done in sources[..at] { may_fill(package, spot, done) }
     }
 
-    if evidence.fault_in(source) is some(fault) and fault.is_worse_than(worst) { worst = fault }
+    worst = worse(worst, evidence.fault_in_notes(value.sources.position(source) else 0))
+    worst = worse(worst, evidence.fault_in(source))
   }
 
+  worst = worse(worst, evidence.fault_in_notes(value.sources.size))
   if worst.verdict == :fresh { evidence.wrong_blank() else worst } else { worst }
 }

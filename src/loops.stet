@@ -123,11 +123,9 @@ fn Follower.doubt_overwritten(edit self, loop_id: LoopId, older: Size) {
     at = @state.heap.objects.position(address.object) else continue
     if owner != loop_id or at >= older { continue }
     edit content = @state.heap.objects[address.object].content
-    latest = content.at(address.route).map_sources(source => {
-      source
-        .map_routes(route => route_after(route, loop_id, :abandoned))
-        .map_address(inner => Address { ..inner, is_picked: true })
-    })
+    latest = content.at(address.route)
+      .map_routes(route => route_after(route, loop_id, :abandoned))
+      .map_sources(source => source.map_address(inner => Address { ..inner, is_picked: true }))
 
     content.write(address.route, latest, :surely, @here)
   }
@@ -139,8 +137,7 @@ fn Follower.note_appending(edit self, list: Value, added: Value) {
 }
 
 fn Follower.note_gathering(edit self, container: Value, added: Value) {
-  traced = @state.heap.sources_within(added).filter(source => not source.is_tally())
-  for index in indexes_in(traced) {
+  for index in indexes_in(@state.heap.sources_within(added).flat_map(routes_behind)) {
     for id in container.sources.filter_map(heap.object_of) { @gathered.add((index, id)) }
   }
 }
@@ -163,18 +160,27 @@ fn Follower.await_items(edit self, loop_id: LoopId, older: Size) {
 
 // Which items a value keeps for the object that holds it. A link back to that object keeps none.
 fn State.indexes_kept(self, value: Value, holder: ObjectId) -> Set<Index> {
-  indexes_in(@heap.sources_through(value, id => id != holder))
+  indexes_in(@heap.levels_through(value, id => id != holder).flat_map(level => {
+    level.sources.keys().flat_map(routes_behind) + level.notes.stored_for()
+  }))
 }
 
-// Which items of the original's containers the sources have something of.
-fn indexes_in(sources: [Source]) -> Set<Index> {
-  steps = sources.flat_map(source => match source {
-    :truth(found, _) => found.flat_map(route => route)
-    :stored_for(route) => route
-    else => source.origin() else []
-  })
+// The places in the original that a source has something of.
+fn routes_behind(source: Source) -> List<Route> {
+  if source is :truth(found, _) { return found }
+  if source.origin() is some(route) { [route] } else { [] }
+}
 
-  Set.of(steps.filter_map(step => if step is :item(index) | :key(index) { index } else { none }))
+// Which items of the original's containers the routes go through.
+fn indexes_in(through: [Route]) -> Set<Index> {
+  var indexes = Set<Index>()
+  for route in through {
+    for step in route {
+      if step is :item(index) | :key(index) { indexes.add(index) }
+    }
+  }
+
+  indexes
 }
 
 // What was said of the current item now applies to an earlier one, or to all of them.

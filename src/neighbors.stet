@@ -113,9 +113,9 @@ fn Classifier.common_neighbors(
 fn Classifier.copies_nothing(edit self, copier: Copier) -> Bool {
   (made, _) = @result_at(copier, [])
   heap = @outcomes[copier].heap
-  heap.sources_within(made).all(source => match object_of(source) {
+  not heap.may_vary(made) and heap.sources_within(made).all(source => match object_of(source) {
     some(id) => heap.objects[id].leak is none
-    none => source.is_nothing_or_constant() or source is :count(:fixed(_)) | :stored_for(_)
+    none => source.is_nothing_or_constant() or source is :count(:fixed(_))
   })
 }
 

@@ -7,12 +7,14 @@ pub type Matching =
   | along_chain  // One object stands for many nodes of a linked list, which a loop has copied.
   | by_name      // A value around this one has been judged as a whole, or at its own place.
 
-// A value that a spot is inside, with the sources of all its parts.
-pub data Holder { type_id: TypeId, sources: List<Source> }
+// A value that a spot is inside, with the sources and the notes of all its parts.
+pub data Holder { type_id: TypeId, sources: List<Source>, notes: List<Note> }
 
 pub fn holder(type_id: TypeId, value: Value) -> Frozen<Holder> {
-  Frozen.of(Holder { type_id, sources: value.all_sources() })
+  Frozen.of(Holder { type_id, sources: value.all_sources(), notes: all_notes(value) })
 }
+
+fn all_notes(value: Value) -> List<Note> { value.levels().flat_map(level => level.notes.all()) }
 
 // Whether what a call makes can be judged by routes that start at the copier's own type.
 fn Spot.starts_anew_in(self, call: Delegation) -> Bool {
@@ -70,9 +72,9 @@ fn Spot.is_own_place(self, route: [Step]) -> Bool {
   if @matching == :exactly { @is_at(@given + route) } else { @is_named(@given + route) }
 }
 
-// Whether a source says that the spot's items were stored for just some of the original's.
-pub fn Spot.is_for_only_some(self, source: Source) -> Bool {
-  source is :stored_for(route) and routes.is_partial(route) and @is_own_place(route)
+// Whether a note says that the spot's items were stored for just some of the original's.
+pub fn Spot.is_for_only_some(self, note: Note) -> Bool {
+  note is :stored_for(route) and routes.is_partial(route) and @is_own_place(route)
 }
 
 fn Spot.scalars_for(self, call: Delegation) -> List<(Size, Route)> {
@@ -234,8 +236,9 @@ fn leads_to(package: Package, heap: Heap, spot: Spot, source: Source, outer: Hol
     return false
   }
 
-  contents = heap.objects[address.object].content.all_sources()
-  contents.all(inner => inner.is_nothing() or outer.sources.has(inner))
+  content = heap.objects[address.object].content
+  content.all_sources().all(inner => inner.is_nothing() or outer.sources.has(inner))
+    and all_notes(content).all(note => outer.notes.has(note))
 }
 
 // A test of some other place only counts where the spot isn't matched exactly, or where the value

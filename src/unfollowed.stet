@@ -4,20 +4,38 @@ part of follow
 // The package's own code may keep or change all of any object that it's given, even by the address
 // of one field. Its result is foreign: that's been set, but to anything at all.
 fn Follower.call_unfollowed(edit self, doubt: Doubt, given: [Value]) -> Value {
-  reached = given.flat_map(value => @state.heap.sources_within(value))
+  levels = given.flat_map(value => @state.heap.levels_within(value))
+  reached = levels.flat_map(level => level.sources.keys())
+  inputs = inputs_of_call(reached, levels.flat_map(level => level.notes.inputs()))
   for value in given { @state.heap.let_out(value, Leak { doubt }) }
   @state.forget_facts(Value.of_all(reached))
 
   // A buffer or a builder that it's given may keep the rest for a later call to return.
-  notes = derived_from(reached)
   for value in given {
     for id in value.sources.filter_map(heap.object_of) {
       edit content = @state.heap.objects[id].content
-      if content.parts.is_empty() { content.sources.extend(notes) }
+      if content.parts.is_empty() { content.note_inputs(inputs) }
     }
   }
 
-  Value.of(:foreign(doubt)).with_sources(notes)
+  var result = Value.of(:foreign(doubt))
+  result.note_inputs(inputs)
+  result
+}
+
+// What a call's result is worked out from, if the call can reach these sources and their inputs.
+// What's from just some of a container's items can excuse nothing, but may be new for each current
+// one.
+fn inputs_of_call(sources: [Source], inputs: [Route]) -> List<Route> {
+  origins = sources.filter_map(source => {
+    route = try (source.origin() else source.input())
+    if source is :window(_, :part) { route + [:item(:unsure)] } else { route }
+  })
+
+  (origins + inputs).filter_map(route => {
+    if routes.has_current(route) { return copy route }
+    if routes.is_partial(route) or route.has(:somewhere) { none } else { routes.outline(route) }
+  })
 }
 
 // The same, but imported code that's given a field's address can't reach the fields beside it.

@@ -1,8 +1,9 @@
 // What a Go value may be at some point in a method, in terms of where it came from.
-part constants, items, tallies
+part constants, derivations, items, tallies
 
 import ./facts { Fact }
 import ./go_source { Doubt, FunctionId, Position, TypeId }
+import ./notes { Note, Notes }
 import ./routes { Index, LoopId, Route, Step }
 
 // A variable, or something else that the method made.
@@ -77,10 +78,6 @@ pub type Source =
   | foreign(Doubt)  // It's been set, but by code that isn't followed.
   | unknown(Doubt)  // It may not even have been set.
 
-  // The rest are only notes, on the sources beside them.
-  | derived(Route)     // What's computed or foreign here was worked out from that.
-  | stored_for(Route)  // An item or a key was stored while a loop was at that one.
-
 pub type Part =
   | field(Text)
   | items
@@ -91,7 +88,11 @@ pub type Part =
 
 // A value is one of its sources, except for the parts that have been set since. So a struct needs
 // no room for the fields that nothing has touched. A value with no sources never occurs.
-pub data Value { sources: Set<Source> = Set(), parts: Map<Part, Value> = Map() }
+pub data Value {
+  sources: Set<Source> = Set(),
+  parts: Map<Part, Value> = Map(),
+  notes: Notes = Notes(),
+}
 
 // On some path, the value is the very one that the original has at this route.
 pub spec fn Value.has_original(self, route: [Step]) -> Bool {
@@ -106,6 +107,19 @@ pub spec fn Value.keeps_originals(self, other: Value) -> Bool {
 pub fn Value.of(source: Source) -> Value { Value { sources: Set.of([source]) } }
 pub fn Value.zero() -> Value { Value.of(:zero([])) }
 pub fn Value.of_all(sources: [Source]) -> Value { Value { sources: tidied(sources) } }
+
+// A value that has notes isn't just its sources, so these two say nothing of one.
+pub fn Value.only_source(self) -> read Source? {
+  if @sources.size != 1 or not @notes.is_empty() { return none }
+  for source in @sources { return source }
+  none
+}
+
+pub fn Value.is_all(self, test: fn(Source) -> Bool) -> Bool {
+  @notes.is_empty() and @sources.all(test)
+}
+
+pub fn Value.is_empty(self) -> Bool { @sources.is_empty() and @notes.is_empty() }
 
 // The value with more sources, which leave the parts that have been set as they are.
 pub fn Value.with_sources(take self, more: [Source]) -> Value {
@@ -123,7 +137,7 @@ pub fn Source.inner(self, step: Step) -> Source? {
     :original(route) => :original(route + [step])
     :delegated(call, route) => :delegated(call, route + [step])
     :foreign(doubt) => :unknown(doubt)
-    :absent(_) | :stored_for(_) => none
+    :absent(_) => none
     else => self
   }
 }
@@ -139,7 +153,7 @@ fn Value.implied(self, part: Part) -> Value {
     :blank(_) => return Value {}
   }
 
-  Value.of_all(@sources.filter_map(source => source.inner(step)))
+  @derive(source => source.inner(step))
 }
 
 pub fn Value.part(self, part: Part) -> Value {
@@ -175,11 +189,17 @@ fn Value.narrowed(self, index: Index) -> Value {
 
 // The value stands for all of a container's items, and the result for just some of them.
 fn Value.picked(self) -> Value {
-  @map_sources(source => match source {
-    :original(_) | :converted(_) | :window(_, _) | :delegated(_, _) | :stored_for(_) =>
+  var some_items = @map_sources(source => match source {
+    :original(_) | :converted(_) | :window(_, _) | :delegated(_, _) =>
       source.map_routes(route => routes.narrowed(route, :unsure))
     else => source.map_address(address => Address { ..address, is_picked: true })
   })
+
+  some_items.edit_levels((edit level) => level.notes.change_each(note => {
+    if note is :stored_for(item) { :stored_for(routes.narrowed(item, :unsure)) } else { note }
+  }))
+
+  some_items
 }
 
 // Reading an item that a map doesn't have gives zero. An extra is only that in its container.
@@ -215,12 +235,12 @@ pub fn Value.join(take self, mine: [Fact], other: Value, theirs: [Fact]) -> Valu
     return @join(mine, other, theirs)
   }
 
-  sources = @sources.filter_map(source => source.given(mine))
-    + other.sources.filter_map(source => source.given(theirs))
-    + @chosen_by(mine, other)
-    + other.chosen_by(theirs, self)
-
-  var joined = Value { sources: tidied(sources) }
+  first = @sources.filter_map(source => source.given(mine))
+  second = other.sources.filter_map(source => source.given(theirs))
+  var notes = @notes_after([], source => source.given(mine))
+  notes.add_all(other.notes_after(first, source => source.given(theirs)))
+  var joined = Value { sources: tidied(first + second), notes }
+  joined.note_inputs(@chosen_by(mine, other) + other.chosen_by(theirs, self))
   for part in Set.of(@parts_affected(mine) + other.parts_affected(theirs)) {
     content = @part(part).join(mine, other.part(part), theirs)
     if part is :current(_) | :done(_) or content != joined.implied(part) {
@@ -316,7 +336,9 @@ pub fn Value.limit_origins(edit self) {
   if @sources.size <= max_origins { return }
   fields = Set.of(@sources.filter_map(source => source.origin()).map(routes.to_last_field))
   if fields.size > max_origins {
-    @sources = tidied(@sources.map(source => source.map_routes(route => routes.blurred(route))))
+    var blurred = @map_own_sources(source => source.map_routes(route => routes.blurred(route)))
+    blurred.notes.change_each(note => note.map_route(route => routes.blurred(route)))
+    self = Value { ..blurred, parts: @parts }
   }
 }
 
@@ -394,7 +416,7 @@ pub fn Value.add_items(edit self, take added: Value) {
 
   // Beside plain items, what an earlier loop computed for just some of them is only added.
   if added.absence() is none {
-    before.sources.retain(source => not (source is :stored_for(item) and routes.is_partial(item)))
+    before.notes.retain(note => not (note is :stored_for(item) and routes.is_partial(item)))
   }
 
   lacking = match (before.absence(), added.absence()) {
@@ -414,8 +436,32 @@ pub fn Value.absence(self) -> List<Fact>? {
   none
 }
 
+// The result has no parts.
+fn Value.map_own_sources(self, change: fn(Source) -> Source) -> Value {
+  Value { sources: tidied(@sources.map(change)), notes: @notes_after([], source => change(source)) }
+}
+
 pub fn Value.map_sources(self, change: fn(Source) -> Source) -> Value {
-  var changed = Value { sources: tidied(@sources.map(change)) }
+  var changed = @map_own_sources(change)
   for part, content in @parts { changed.parts[part] = content.map_sources(change) }
   changed
+}
+
+// Changes each route into the original.
+pub fn Value.map_routes(self, change: fn(Route) -> Route) -> Value {
+  var changed = @map_sources(source => source.map_routes(change))
+  changed.edit_levels((edit level) => level.notes.change_each(note => note.map_route(change)))
+  changed
+}
+
+// A value's levels are itself and all of its parts, however deep.
+pub fn Value.levels(self) -> List<read Value> {
+  var found: List<read Value> = [self]
+  for _, part in @parts { found.append(part.levels()) }
+  found
+}
+
+fn Value.edit_levels(edit self, change: fn(edit Value)) {
+  change(edit self)
+  for _, edit part in @parts { part.edit_levels(change) }
 }

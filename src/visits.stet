@@ -98,7 +98,7 @@ fn Classifier.inner_visits(self, visit: Visit, value: Value) -> List<Visit> {
   var inside = copy visit.spot
   inside.holders.push(judge.holder(inside.type_id, value))
   if @package.types[inside.type_id].is_immutable { inside.is_frozen = true }
-  if visit.value.sources.any(source => visit.spot.is_for_only_some(source)) {
+  if visit.value.notes.all().any(note => visit.spot.is_for_only_some(note)) {
     inside.is_partial = true
   }
 

@@ -217,3 +217,27 @@ test "computed items may drop nil pointers, but nothing else" with scenarios {
     "Checked 1 copy method: 0 shared, 3 omitted, 0 unknown.",
   ])
 }
+
+test "of two reasons why a field is unknown, the one that was traced first is given"
+    with scenarios {
+  code = """
+    import ("bytes"; "example.com/lib")
+    type Doc struct\{ First, Last []string; Body bytes.Buffer }
+    func (d *Doc) Clone() *Doc \{
+      c := &Doc\{Last: []string\{lib.Usual.Name}}
+      for _, s := range d.First \{ c.First = append(c.First, s+".", lib.Usual.Name); break }
+      for _, s := range d.Last \{ c.Last = append(c.Last, s+"."); break }
+      var b bytes.Buffer
+      for _, s := range d.Last \{ b.WriteString(s) }
+      c.Body = b
+      return c
+    }
+    """
+
+  expect_report(code, 3, [
+    "doc.go:4: Doc.Clone: Doc.First[] is unknown: can't tell that all the items are copied",
+    "doc.go:4: Doc.Clone: Doc.Last[] is unknown: can't follow a use of lib.Usual.Name at doc.go:5",
+    "doc.go:4: Doc.Clone: Doc.Body is unknown: can't tell what the copy's bytes.Buffer holds",
+    "Checked 1 copy method: 0 shared, 0 omitted, 3 unknown.",
+  ])
+}
