@@ -3,12 +3,12 @@
 part of follow
 
 fn Follower.box(edit self, site: Site, type_id: TypeId, take content: Value) -> Value {
-  var parts = Map<Part, Value>()
+  var blanks = Map<TypeId, Choice>()
   if sharing.is_blank(@package, type_id) {
-    parts[:blank(type_id)] = Value.of(:absent(@state.facts + @shown_by(content, type_id)))
+    blanks[type_id] = Choice { boxed: @state.facts + @shown_by(content, type_id) }
   }
 
-  Value { ..Value.of(:boxed(type_id, @allocate(site, Object { content }))), parts }
+  Value { ..Value.of(:boxed(type_id, @allocate(site, Object { content }))), blanks }
 }
 
 // A value that was taken out of one of the original's interfaces shows which type that holds.
@@ -46,7 +46,7 @@ fn Follower.split_at_type(edit self, value: Value, type_id: TypeId, interface: T
 // there.
 fn types_if_blank(value: Value, type_id: TypeId) -> List<Fact> {
   if not value.is_all(source => source is :zero(_) | :boxed(_, _)) { return [] }
-  [:absent(known) | :zero(known)] = value.part(:blank(type_id)).sources.keys() else return []
+  known = value.choice_of(type_id).known() else return []
   facts.about_types(facts_if_zero(:zero(known)), [])
 }
 
@@ -90,9 +90,8 @@ fn Follower.types_if_zero(edit self, value: Value) -> List<Fact> {
 
 // A blank that a loop adds is an extra, unless it's been found to be what the current item is.
 fn Follower.with_blanks_added(self, take item: Value) -> Value {
-  for part in item.parts.keys() {
-    :blank(type_id) = part else continue
-    known = facts.both(@state.facts, item.parts[part].absence() else [])
+  for type_id in item.blanks.keys() {
+    known = facts.both(@state.facts, item.blanks[type_id].boxed else [])
       .filter(fact => fact.is_about(routes.has_current))
 
     is_found = known.any(fact => {
@@ -101,7 +100,7 @@ fn Follower.with_blanks_added(self, take item: Value) -> Value {
     })
 
     if is_found or sharing.is_ever_alone(@package, type_id) { continue }
-    item.parts[part] = Value.of(:extra(:absent([])))
+    item.blanks[type_id] = Choice { is_loop_extra: true }
     item = item.with_sources([:absent([])])
   }
 

@@ -111,7 +111,9 @@ fn Classifier.walk(edit self, visit: Visit) -> List<Finding> {
     any next in further.0 + further.1 { not is_finished(next) }
   }
 
-  if not visit.value.parts.is_empty() { return @walk_group(visit) }
+  if not visit.value.parts.is_empty() or not visit.value.blanks.is_empty() {
+    return @walk_group(visit)
+  }
 
   // Its holders only matter to an object, which may be a link to one of them.
   var spot = copy visit.spot

@@ -28,6 +28,7 @@ pub fn Value.as_extra(self) -> Value {
     else => source.map_address(address => Address { ..address, is_extra: true })
   })
 
+  for _, edit choice in extra.blanks { choice = choice.as_extra() }
   for part, content in @parts { extra.parts[part] = content.as_extra() }
   extra
 }

@@ -117,9 +117,7 @@ fn Evidence.missing_items(self) -> Finding {
 
   for source in @sources {
     :boxed(held, _) = source else continue
-    if @value.part(:blank(held)).sources.any(path => path is :extra(:absent(_))) {
-      return @blame_blank(held)
-    }
+    if @value.choice_of(held).is_loop_extra { return @blame_blank(held) }
   }
 
   found(:omitted, "the items aren't all copied")
@@ -140,16 +138,18 @@ fn Evidence.wrong_blank(self) -> Finding? {
   if not @needs_all() { return none }
   for source in @sources {
     :boxed(held, _) = source else continue
-    is_wrong = @value.part(:blank(held)).sources.any(path => match path {
-      :extra(_) => false
-      :zero(known) | :absent(known) => not @spot.allows_blank(@package, @heap, @value, known, held)
-      else => true
-    })
-
-    if is_wrong { return @blame_blank(held) }
+    choice = @value.blanks.get(held) else continue
+    is_right = @allows_blank(choice.boxed, held) and @allows_blank(choice.read_back, held)
+    if choice.is_in_doubt or not is_right { return @blame_blank(held) }
   }
 
   none
+}
+
+// `paths` has what's known where the interface gets the blank, if there are any such paths.
+fn Evidence.allows_blank(self, paths: List<Fact>?, blank: TypeId) -> Bool {
+  known = paths else return true
+  @spot.allows_blank(@package, @heap, @value, known, blank)
 }
 
 // It's told as any struct that's left empty is.

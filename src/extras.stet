@@ -8,6 +8,7 @@ fn Follower.is_extra(self, item: Value) -> Bool {
   if item.is_all(source => source.is_index()) { return true }
   leaves = @state.heap.leaves_within(item)
   has_constant = leaves.any(leaf => is_for_any_item(leaf) and not leaf.is_nothing())
+    or @state.heap.has_added_blank(item)
   is_constant = leaves.all(is_for_any_item) and not @state.heap.may_vary(item)
   if not @is_in_loop() { return has_constant or is_constant }
 
@@ -70,7 +71,8 @@ fn Follower.put_entry(edit self, map: Value, key: Value, item: Value) {
 // Unlike a constant or a blank, an item with nothing in it may be meant to clear one of a map's
 // own.
 fn Follower.may_clear_entry(self, item: Value) -> Bool {
-  not item.parts.any((part, _) => part is :blank(_))
+  item.blanks.is_empty()
+    and not @state.heap.has_added_blank(item)
     and @state.heap.leaves_within(item).all(leaf => leaf.is_nothing())
     and not @state.heap.may_vary(item)
 }

@@ -124,6 +124,11 @@ pub fn common_excuses(first: [Fact], second: [Fact]) -> List<Fact> {
   both(in_common(first, second), in_common(outlines(first), outlines(second)))
 }
 
+// The same, where there may have been no such path so far.
+pub fn merged(earlier: List<Fact>?, known: [Fact]) -> List<Fact> {
+  if earlier is some(first) and first != known { common_excuses(first, known) } else { copy known }
+}
+
 fn outlines(known: [Fact]) -> List<Fact> {
   var outlined = List<Fact>()
   for fact in known {

@@ -1,6 +1,7 @@
 // Follows a function's statements for every original at once, to find what it may return.
 part blanks, branches, calls, computed, extras, loops, unfollowed
 
+import ./choices { Choice }
 import ./facts { Fact }
 import ./go_source {
   Condition, Doubt, Expr, Function, FunctionId, Label, Loop, LoopKind, Package, Place, Position,

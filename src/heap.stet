@@ -192,9 +192,16 @@ pub fn Heap.levels_within(self, value: Value) -> List<read Value> {
   @levels_through(value, _ => true)
 }
 
-// Even a constant may vary with the original, if it's been looked up in an imported table.
+// Whether a value may be more than its sources show. A constant may have been looked up in an
+// imported table by one of the original's items, and a blank may have been written over.
 pub fn Heap.may_vary(self, value: Value) -> Bool {
-  @levels_within(value).any(level => level.notes.has_inputs())
+  @levels_within(value).any(level => {
+    level.notes.has_inputs() or level.blanks.any((_, choice) => choice.is_in_doubt)
+  })
+}
+
+pub fn Heap.has_added_blank(self, value: Value) -> Bool {
+  @levels_within(value).any(level => level.blanks.any((_, choice) => choice.is_added()))
 }
 
 // Whether the object that a source refers to has that very source at the end of an outline, which
@@ -203,7 +210,7 @@ pub fn Heap.leads_back(self, source: Source, outline: [Step], starts: [Int]) -> 
   object = object_of(source) else return false
   reached = graph.reachable(starts.map(at => (Address { object }, at)), ((address, at)) => {
     value = @content_at(address)
-    if at < outline.size and value.parts.any((part, _) => part is not :blank(_)) {
+    if at < outline.size and not value.parts.is_empty() {
       [(address.then(outline[at]), at + 1)]
     } else {
       value.sources.filter_map(address_of).map(target => (target, at))

@@ -79,8 +79,8 @@ spec fn may_fill(package: Package, spot: Spot, source: Source) -> Bool {
 
 spec fn is_untested_blank(package: Package, spot: Spot, value: Value, source: Source) -> Bool {
   source is :boxed(held, _)
-    and value.parts.get(:blank(held)) is some(paths)
-    and (any path in paths.sources { path is :absent([]) })
+    and value.blanks.get(held) is some(choice)
+    and choice.boxed is some([])
     and not sharing.is_alone_in(package, held, spot.type_id)
 }
 

@@ -14,7 +14,7 @@ fn Follower.call_unfollowed(edit self, doubt: Doubt, given: [Value]) -> Value {
   for value in given {
     for id in value.sources.filter_map(heap.object_of) {
       edit content = @state.heap.objects[id].content
-      if content.parts.is_empty() { content.note_inputs(inputs) }
+      if content.parts.is_empty() and content.blanks.is_empty() { content.note_inputs(inputs) }
     }
   }
 

@@ -1,6 +1,7 @@
 // What a Go value may be at some point in a method, in terms of where it came from.
 part constants, derivations, items, tallies
 
+import ./choices { Choice }
 import ./facts { Fact }
 import ./go_source { Doubt, FunctionId, Position, TypeId }
 import ./notes { Note, Notes }
@@ -78,13 +79,7 @@ pub type Source =
   | foreign(Doubt)  // It's been set, but by code that isn't followed.
   | unknown(Doubt)  // It may not even have been set.
 
-pub type Part =
-  | field(Text)
-  | items
-  | keys
-  | current(LoopId)
-  | done(LoopId)
-  | blank(TypeId)  // It's absent, on the paths where an interface holds a blank of this type.
+pub type Part = field(Text) | items | keys | current(LoopId) | done(LoopId)
 
 // A value is one of its sources, except for the parts that have been set since. So a struct needs
 // no room for the fields that nothing has touched. A value with no sources never occurs.
@@ -92,6 +87,7 @@ pub data Value {
   sources: Set<Source> = Set(),
   parts: Map<Part, Value> = Map(),
   notes: Notes = Notes(),
+  blanks: Map<TypeId, Choice> = Map(),  // the empty structs that it may hold, as an interface
 }
 
 // On some path, the value is the very one that the original has at this route.
@@ -150,7 +146,6 @@ fn Value.implied(self, part: Part) -> Value {
     :keys => :key(:all)
     :current(loop_id) => return @part(:items).narrowed(:current(loop_id))
     :done(_) => return @part(:items)
-    :blank(_) => return Value {}
   }
 
   @derive(source => source.inner(step))
@@ -204,11 +199,14 @@ fn Value.picked(self) -> Value {
 
 // Reading an item that a map doesn't have gives zero. An extra is only that in its container.
 fn Value.taken_out(self) -> Value {
-  @without_tally().map_sources(source => match source {
+  var item = @without_tally().map_sources(source => match source {
     :absent(known) => :zero(known)
     :extra(added) => added
     else => source.map_address(address => Address { ..address, is_extra: false })
   })
+
+  item.change_blanks(choice => choice.taken_out())
+  item
 }
 
 fn Value.without_absent(take self) -> Value {
@@ -241,6 +239,10 @@ pub fn Value.join(take self, mine: [Fact], other: Value, theirs: [Fact]) -> Valu
   notes.add_all(other.notes_after(first, source => source.given(theirs)))
   var joined = Value { sources: tidied(first + second), notes }
   joined.note_inputs(@chosen_by(mine, other) + other.chosen_by(theirs, self))
+  for type_id in Set.of(@blanks.keys() + other.blanks.keys()) {
+    joined.blanks[type_id] = @choice_of(type_id).join(mine, other.choice_of(type_id), theirs)
+  }
+
   for part in Set.of(@parts_affected(mine) + other.parts_affected(theirs)) {
     content = @part(part).join(mine, other.part(part), theirs)
     if part is :current(_) | :done(_) or content != joined.implied(part) {
@@ -291,8 +293,8 @@ fn tidied(sources: [Source]) -> Set<Source> {
   var truth: List<Route>? = none, types = List<List<Fact>>()
   for source in sources {
     match source {
-      :zero(known) => zero = merged(zero, known)
-      :absent(known) => absent = merged(absent, known)
+      :zero(known) => zero = facts.merged(zero, known)
+      :absent(known) => absent = facts.merged(absent, known)
       :truth(found, known) => {
         truth = true_in_both(truth, found)
         types.push(known)
@@ -351,14 +353,6 @@ pub fn Source.origin(self) -> Route? {
   }
 }
 
-fn merged(earlier: List<Fact>?, known: [Fact]) -> List<Fact> {
-  if earlier is some(first) and first != known {
-    facts.common_excuses(first, known)
-  } else {
-    copy known
-  }
-}
-
 // How sure it is that a write reaches the value.
 pub type Reach =
   | surely
@@ -398,13 +392,16 @@ pub fn Value.write(edit self, route: [Step], take value: Value, reach: Reach, he
 // empty. If only some items were written, the rest are still the original's.
 fn Value.overwritten(self, reach: Reach, here: Position) -> Value {
   doubt = Doubt { position: here, reason: "which places are written" }
-  @map_sources(source => {
+  var left = @map_sources(source => {
     if source is :zero(_) or source is :original(_) and reach == :perhaps {
       :unknown(doubt)
     } else {
       source
     }
   })
+
+  left.change_blanks(choice => choice.overwritten())
+  left
 }
 
 // The container still lacks items only if both it and what's added may.
@@ -438,7 +435,11 @@ pub fn Value.absence(self) -> List<Fact>? {
 
 // The result has no parts.
 fn Value.map_own_sources(self, change: fn(Source) -> Source) -> Value {
-  Value { sources: tidied(@sources.map(change)), notes: @notes_after([], source => change(source)) }
+  Value {
+    sources: tidied(@sources.map(change)),
+    notes: @notes_after([], source => change(source)),
+    blanks: copy @blanks,
+  }
 }
 
 pub fn Value.map_sources(self, change: fn(Source) -> Source) -> Value {
@@ -451,7 +452,14 @@ pub fn Value.map_sources(self, change: fn(Source) -> Source) -> Value {
 pub fn Value.map_routes(self, change: fn(Route) -> Route) -> Value {
   var changed = @map_sources(source => source.map_routes(change))
   changed.edit_levels((edit level) => level.notes.change_each(note => note.map_route(change)))
+  changed.change_blanks(choice => choice.map_routes(change))
   changed
+}
+
+pub fn Value.choice_of(self, blank: TypeId) -> Choice { @blanks.get(blank) else Choice {} }
+
+fn Value.change_blanks(edit self, change: fn(Choice) -> Choice) {
+  @edit_levels((edit level) => for _, edit choice in level.blanks { choice = change(choice) })
 }
 
 // A value's levels are itself and all of its parts, however deep.
