@@ -87,22 +87,3 @@ fn Follower.types_if_zero(edit self, value: Value) -> List<Fact> {
 
   facts.in_all(found)
 }
-
-// A blank that a loop adds is an extra, unless it's been found to be what the current item is.
-fn Follower.with_blanks_added(self, take item: Value) -> Value {
-  for type_id in item.blanks.keys() {
-    known = facts.both(@state.facts, item.blanks[type_id].boxed else [])
-      .filter(fact => fact.is_about(routes.has_current))
-
-    is_found = known.any(fact => {
-      left = facts.types_left(known, at => fact.route() == at)
-      fact.is_emptiness() or left is some(types) and sharing.are_only(@package, types, type_id)
-    })
-
-    if is_found or sharing.is_ever_alone(@package, type_id) { continue }
-    item.blanks[type_id] = Choice { is_loop_extra: true }
-    item = item.with_sources([:absent([])])
-  }
-
-  item
-}

@@ -11,7 +11,8 @@ fn Heap.note_change(edit self, pointer: Source, written: Value, here: Position) 
   }
 
   for source in written.all_sources() {
-    if source is :computed | :answer(_, _) | :count(_) | :index | :extra(_) or source.is_tally() {
+    if source is :computed | :answer(_, _) | :count(_) | :index | :extra(_)
+        or tallies.is_tally(source) {
       continue
     }
 

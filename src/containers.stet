@@ -50,7 +50,7 @@ pub fn Heap.facts_if_empty(self, container: Value) -> List<Fact> {
   counted = origins.filter_map(route => route[..try route.find(:item(:all))] + [:item(:all)])
   [item] = Set.of(counted).keys() else return []
   if routes.is_partial(item) { return [] }
-  matching = facts.matching([item])
+  matching = tallies.one_for_each([item])
   if items.absence() is some(known) { facts.common_excuses(matching, known) } else { matching }
 }
 
@@ -170,7 +170,9 @@ pub fn Heap.items_of(self, list: Value) -> Value {
   is_made_up =
     is_array and @is_new(items) and @sources_within(items).any(source => source.is_computed())
 
-  items.either(Value.of_all(if is_made_up { of_nil + [:absent(facts.filled([]))] } else { of_nil }))
+  items.either(
+    Value.of_all(if is_made_up { of_nil + [:absent(tallies.started([]))] } else { of_nil })
+  )
 }
 
 // Returns a pointer to a map's keys or items, which `step` names.
@@ -236,29 +238,6 @@ pub fn Heap.is_new(self, value: Value) -> Bool {
   @sources_within(value).all(source => source.origin() is none)
 }
 
-// Whether a container has been given items of the original's, and no loop is still doing that.
-// Anything new that it gets then is an extra. Computed items count if they were stored for the very
-// container that a loop is now at an item of.
-pub fn Heap.is_finished(self, container: Value, current: [Route]) -> Bool {
-  for address in container.sources.filter_map(address_of) {
-    items = @objects[address.object].content.parts.get(:items) else continue
-    if current.any(item => items.notes.has(:stored_for(item[..item.size - 1] + [:item(:all)]))) {
-      return true
-    }
-  }
-
-  origins = @sources_within(container).filter_map(source => source.origin())
-  origins.any(route => routes.has_index(route, :all))
-    and not origins.any(route => route.any(step => step is :item(:earlier(_)) | :key(:earlier(_))))
-}
-
-// What's known on the paths where a map lacks items, not counting those that a loop has yet to
-// reach.
-pub fn Heap.lack_so_far(self, map: Value) -> List<Fact>? {
-  any_of(map.sources.filter_map(object_of).map(id => @objects[id].content.reached_items()))
-    .absence()
-}
-
 // Gives a map an extra entry.
 pub fn Heap.add_entry(edit self, map: Value, key: Value, item: Value, here: Position) {
   for source in map.sources {
@@ -305,7 +284,7 @@ fn Heap.items_to_store(self, pointer: Value, from: Value) -> Value {
   )
 
   items = @items_of(from)
-  if is_replaced { items } else { items.without_tally() }
+  if is_replaced { items } else { tallies.untallied(items) }
 }
 
 // Go's `append(list, more...)`. It may write into the array that `list` has, so the result is only
@@ -332,10 +311,10 @@ pub fn Heap.append(
 fn Heap.items_to_append(self, list: Value, more: Value, current: [Route]) -> Value {
   claim has_items_of(result, more)
 
-  items = @items_of(more).tallied_at_once(more, current)
+  items = tallies.tallied_at_once(@items_of(more), more, current)
   prove has_items_of(items, more)
-  if not @is_new(items) or not @is_finished(list, current) { return items }
-  plain = items.without_tally()
+  if not @is_new(items) or not tallies.is_finished(self, list, current) { return items }
+  plain = tallies.untallied(items)
   prove has_items_of(plain, more)
   plain.as_extra().either(Value.of(:absent([])))
 }

@@ -26,12 +26,12 @@ pub fn characters(text: Value, current: [Route]) -> Value {
   })
 
   lack: List<Source> = if text.sources.has(:constant) { [:absent([])] } else { [] }
-  Value {}.tallied_at_once(text, current).either(items.with_sources(lack))
+  tallies.tallied_at_once(Value {}, text, current).either(items.with_sources(lack))
 }
 
 // The string that a list of bytes or runes spells.
 pub fn Heap.text_of(self, list: Value) -> Value {
-  items = @items_of(list).without_tally()
+  items = tallies.untallied(@items_of(list))
   delegated = list.sources.filter_map(source => {
     if source is :delegated(_, _) { source.inner(:item(:all)) } else { none }
   })

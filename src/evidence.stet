@@ -100,7 +100,8 @@ fn Evidence.fault_in_zero(self, known: [Fact]) -> Finding? {
     return none
   }
 
-  is_always = @sources.count(source => not source.is_tally()) == 1 and not @value.notes.has_inputs()
+  is_always =
+    @sources.count(source => not tallies.is_tally(source)) == 1 and not @value.notes.has_inputs()
   found(:omitted, if is_always { left_empty } else { may_be_empty })
 }
 

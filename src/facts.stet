@@ -2,6 +2,7 @@
 // such as `if d.Cursor != nil` leave a field alone, where there's nothing to copy.
 import ./go_source { TypeId }
 import ./routes { Route, Step }
+import ./tallies { Tally }
 
 pub type Fact =
   | nil(Route)  // The original has a nil or a zero there.
@@ -14,44 +15,6 @@ pub type Fact =
   | nothing_left(Route)
   | one_holds(Route, List<TypeId>)
   | tally(Tally)
-
-// How many computed items one of the copy's containers has been given.
-pub type Tally =
-  | started                         // at least one, which excuses nothing
-  | one_for_each(container: Route)  // one for each of those in the original's container
-  | one_unless_nil(items: Route)    // one for each of those items, or else that was nil
-
-pub fn Tally.map_route(self, change: fn(Route) -> Route) -> Tally {
-  match self {
-    :started => :started
-    :one_for_each(container) => :one_for_each(change(container))
-    :one_unless_nil(items) => :one_unless_nil(change(items))
-  }
-}
-
-pub fn is_started(known: [Fact]) -> Bool { known.has(:tally(:started)) }
-
-// What's known of a container that's given a computed item for these of the original's.
-pub fn filled(items: [Route]) -> List<Fact> { matching(items) + [:tally(:started)] }
-
-// The same, though there may be none of either.
-pub fn matching(items: [Route]) -> List<Fact> {
-  var known = List<Fact>()
-  for item in items.map(routes.outline) {
-    known.push(:tally(:one_for_each(copy item[..item.size - 1])))
-    known.push(:tally(:one_unless_nil(item)))
-  }
-
-  known
-}
-
-// There's nothing more to copy to a list that's computed all at once from the whole of its own.
-pub fn computed_from(inputs: [Route]) -> List<Fact> {
-  inputs.filter(input => not routes.is_partial(input)).map(input => {
-    whole = if input is [.., :item(:all)] { input[..input.size - 1] } else { input[..] }
-    :nothing_left(routes.outline(whole))
-  })
-}
 
 // The place in the original that a fact is about.
 pub fn Fact.route(self) -> [Step]? {

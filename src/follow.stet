@@ -1,5 +1,5 @@
 // Follows a function's statements for every original at once, to find what it may return.
-part blanks, branches, calls, computed, extras, loops, unfollowed
+part blanks, branches, calls, loops, unfollowed
 
 import ./choices { Choice }
 import ./facts { Fact }
@@ -10,6 +10,7 @@ import ./go_source {
 import ./heap { Heap, Leak, Object, field_pointer }
 import ./routes { Index, LoopId, Route, Step }
 import ./sharing
+import ./tallies { OpenLoop, Storing, items_at }
 import ./values {
   Address, Copier, Delegation, Extent, ObjectId, Part, Progress, Source, Value, any_of, index_after,
 }
@@ -191,6 +192,38 @@ fn Follower.assign(edit self, pointer: Value, value: Value) {
   @state.forget_facts(pointer)
 }
 
+fn Follower.storing(self) -> Storing {
+  Storing { package: @package, heap: @state.heap, facts: @state.facts, loops: @loops }
+}
+
+fn Follower.put_entry(edit self, map: Value, key: Value, item: Value) {
+  entry = @storing().entry(map, key, item)
+  if entry.is_extra {
+    @state.heap.add_entry(map, entry.key, entry.item, @here)
+    return
+  }
+
+  @state.heap.store(heap.entry_pointer(map, :key(:unsure)), entry.key, @here)
+  @assign(@state.heap.map_item_pointer(map, key), entry.item)
+  @note_gathering(map, key)
+  @note_gathering(map, item)
+}
+
+// The value of a computation. With no operands it's a counter, a test or a string's next character,
+// and so may be new for each item.
+fn Follower.compute(self, operands: [Value]) -> Value {
+  var result = Value.of(:computed)
+  result.note_inputs(
+    if operands.is_empty() {
+      items_at(@loops).map(route => [Step.somewhere] + route)
+    } else {
+      operands.flat_map(operand => operand.inputs())
+    }
+  )
+
+  result
+}
+
 fn Follower.values(edit self, exprs: [Expr]) -> List<Value> { exprs.map(expr => @value(expr)) }
 
 fn Follower.value(edit self, expr: Expr) -> Value {
@@ -231,7 +264,11 @@ fn Follower.value(edit self, expr: Expr) -> Value {
     :list(site, length, items) => {
       extent = heap.as_extent(@value(length))
       given = @values(items)
-      list = @make_list(site, if given.is_empty() { Value.zero() } else { @listed(given) }, extent)
+      list = @make_list(
+        site,
+        if given.is_empty() { Value.zero() } else { @storing().listed(given) },
+        extent,
+      )
       @note_appending(list, list)
       list
     }

@@ -5,6 +5,7 @@ import graph
 import ./facts { Fact }
 import ./go_source { Doubt, Position, TypeId }
 import ./routes { Index, LoopId, Route, Step }
+import ./tallies
 import ./values { Address, Extent, ObjectId, Part, Reach, Source, Value, any_of }
 
 // The original, or code that isn't followed, can reach an object.

@@ -2,13 +2,14 @@
 // the value, which classify.stet does.
 part evidence, places
 
-import ./facts { Fact, Tally }
+import ./facts { Fact }
 import ./go_source { Doubt, Package, Shape, TypeId }
 import ./heap { Heap, Leak, object_of }
 import ./notes { Note }
 import ./report { Finding, Verdict }
 import ./routes { Route, Step }
 import ./sharing { verdict_if_assigned }
+import ./tallies { Tally }
 import ./values { Address, Delegation, Extent, Source, Value }
 
 pub data Spot {

@@ -28,7 +28,7 @@ pub fn Heap.learn_nil(edit self, pointer: Value, here: Position) {
 // `value` is about to be stored through the pointer. A new container that takes the place of a nil
 // has the same excuses for the items that it lacks.
 pub fn Heap.pass_on_excuses(edit self, pointer: Value, value: Value) {
-  [source] = value.sources.keys().filter(each => not each.is_tally()) else return
+  [source] = value.sources.keys().filter(each => not tallies.is_tally(each)) else return
   id = object_of(source) else return
   if id.is_many() or not @is_made(source) { return }
   if @load(pointer).sources.keys() is [:zero(known)] and @is_new(value) {

@@ -4,13 +4,6 @@ part of follow
 // Routes that are still growing after this many passes, as along a linked list, are blurred.
 const exact_passes = 3
 
-// A loop around the code that's being followed, how many iterations it has, and how many objects
-// there were before it.
-data OpenLoop { id: LoopId, extent: Extent, older: Size }
-
-// One with a fixed count, which can't copy a slice, doesn't count.
-fn Follower.is_in_loop(self) -> Bool { @loops.any(each => each.extent is not :fixed(_)) }
-
 fn Follower.run_loop(edit self, each: Loop) {
   extent = @extent_of(each.kind)
   if extent == :fixed(0) { return }
@@ -33,7 +26,7 @@ fn Follower.run_loop(edit self, each: Loop) {
 
   for label, jumped in replace(edit @jumps, outer_jumps) {
     var left = copy jumped
-    left.note_set_items(@loops)
+    tallies.tally_set_items(@package, edit left.heap, @loops)
     left.advance(loop_id, :abandoned)
     @add_jump(label, left)
   }
@@ -54,7 +47,7 @@ fn Follower.run_passes(edit self, each: Loop, loop_id: LoopId, extent: Extent) -
     @run_all(each.body)
     if @state.is_reached {
       if @extent_of(each.kind) != extent and each.kind is :counted(_, _) { is_complete = false }
-      @state.note_set_items(@loops)
+      tallies.tally_set_items(@package, edit @state.heap, @loops)
       @doubt_overwritten(loop_id, older)
       @state.advance(loop_id, if pass == 1 { :first_iteration_ended } else { :iteration_ended })
       @state.heap.age(older, loop_id, @has_found_nil, @here)
@@ -146,7 +139,7 @@ fn Follower.note_gathering(edit self, container: Value, added: Value) {
 // have joined the many from its site by now. A map from before the loop may have all of its keys
 // already.
 fn Follower.await_items(edit self, loop_id: LoopId, older: Size) {
-  for _, edit object in @state.heap.objects { object.content.await_computed(loop_id) }
+  for _, edit object in @state.heap.objects { tallies.await_computed(edit object.content, loop_id) }
   for (index, made) in @gathered {
     if index != :current(loop_id) { continue }
     for id in [made, ObjectId { ..made, many: loop_id }] {

@@ -67,3 +67,9 @@ fn Follower.hide(edit self, doubt: Doubt, take value: Value) -> Value {
 
   if refers or not value.parts.is_empty() { @use_opaque(doubt, [value]) } else { value }
 }
+
+// What's looked up in a list or a map that isn't followed is worked out from the index.
+fn looked_up(take pointer: Value, index: Value) -> Value {
+  if pointer.sources.any(source => source is :foreign(_)) { pointer.note_inputs(index.inputs()) }
+  pointer
+}

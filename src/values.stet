@@ -1,11 +1,12 @@
 // What a Go value may be at some point in a method, in terms of where it came from.
-part constants, derivations, items, tallies
+part constants, derivations, items
 
 import ./choices { Choice }
 import ./facts { Fact }
 import ./go_source { Doubt, FunctionId, Position, TypeId }
 import ./notes { Note, Notes }
 import ./routes { Index, LoopId, Route, Step }
+import ./tallies
 
 // A variable, or something else that the method made.
 pub data ObjectId {
@@ -199,7 +200,7 @@ fn Value.picked(self) -> Value {
 
 // Reading an item that a map doesn't have gives zero. An extra is only that in its container.
 fn Value.taken_out(self) -> Value {
-  var item = @without_tally().map_sources(source => match source {
+  var item = tallies.untallied(self).map_sources(source => match source {
     :absent(known) => :zero(known)
     :extra(added) => added
     else => source.map_address(address => Address { ..address, is_extra: false })
