@@ -349,11 +349,13 @@ fn Classifier.inner_value(self, visit: Visit) -> Value {
 
   if not @is_judged_whole(visit) { return visit.value }
   heap = @outcomes[visit.context.copier].heap
-  is_accepted =
-    visit.spot.is_frozen or sharing.verdict_if_assigned(@package, visit.spot.type_id) == :fresh
+  is_taken_apart = @is_composite(visit)
+    and not visit.spot.is_frozen
+    and sharing.verdict_if_assigned(@package, visit.spot.type_id) != :fresh
+
   Value {
     sources: visit.value.sources.filter(source => match source {
-      :original(_) => @is_composite(visit) and not is_accepted
+      :original(_) => is_taken_apart
       :delegated(call, route) => not heap.spoiled.has(call.site) and not route.has(:somewhere)
       else => object_of(source) is some(id) and heap.objects[id].leak is none
     }),

@@ -39,8 +39,11 @@ pub fn Value.add_notes(edit self, more: [Note]) {
 // The turn of a note that follows these sources. `tidied` keeps three kinds last, so they don't
 // count.
 fn turn_after(sources: [Source]) -> Size {
-  Set.of(sources.filter(source => source is not :zero(_) | :absent(_) | :truth(_, _))).size
+  counted = sources.count(source => not is_kept_last(source))
+  if counted <= 1 { counted } else { Set.of(sources).count(source => not is_kept_last(source)) }
 }
+
+fn is_kept_last(source: Source) -> Bool { source is :zero(_) | :absent(_) | :truth(_, _) }
 
 // The notes for a value that has the sources `ahead`, and then what `change` makes of this one's.
 fn Value.notes_after(self, ahead: [Source], change: fn(Source) -> Source?) -> Notes {
@@ -65,14 +68,16 @@ pub fn Value.derive_any(self, made: [Value]) -> Value {
 
   if not @notes.has_inputs() { return any_of(made) }
   var joined = Value {}
-  for at, value in made { joined = joined.either(@inputs_before(at)).either(value) }
-  joined.either(@inputs_before(made.size))
+  for at, value in made { joined = @with_inputs_before(at, joined).either(value) }
+  @with_inputs_before(made.size, joined)
 }
 
-fn Value.inputs_before(self, position: Int) -> Value {
+fn Value.with_inputs_before(self, position: Int, take joined: Value) -> Value {
+  claim result.keeps_originals(joined)
+
   var inputs = Value {}
   inputs.add_notes(@notes.before(position).filter(note => note is :input(_)))
-  inputs
+  if inputs.is_empty() { joined } else { joined.either(inputs) }
 }
 
 // A foreign list that's only chosen where the original's is empty counts as worked out from that.

@@ -61,11 +61,14 @@ fn Evidence.fault_in(self, source: Source) -> Finding? {
   }
 }
 
-// The first fault that the notes before this position among the value's sources show.
-fn Evidence.fault_in_notes(self, position: Int) -> Finding? {
+// The first fault that the value's notes show, or those of them that came before one of its
+// sources.
+fn Evidence.fault_in_notes(self, before: read Source? = none) -> Finding? {
   claim if result is some(fault) { fault.verdict == :unknown }
 
-  for note in @value.notes.before(position) {
+  if @value.notes.is_empty() { return none }
+  position = if before is some(source) { @value.sources.position(source) } else { none }
+  for note in @value.notes.before(position else @value.sources.size) {
     if note is :input(_) and @if_opaque() is some(fault) { return fault }
     if @needs_all() and @spot.is_for_only_some(note) and not @is_told_inside() {
       return only_some()

@@ -39,10 +39,14 @@ fn address_of(source: Source) -> Address? {
   if source is :address(address) | :list(address, _) | :boxed(_, address) { address } else { none }
 }
 
-pub fn objects_in(value: Value) -> List<ObjectId> { value.all_sources().filter_map(object_of) }
+pub fn objects_in(value: Value) -> List<ObjectId> {
+  var found = value.sources.filter_map(object_of)
+  for _, part in value.parts { found.append(objects_in(part)) }
+  found
+}
 
 pub fn Heap.refers_to(self, id: ObjectId) -> Bool {
-  @objects.any((_, object) => objects_in(object.content).has(id))
+  @objects.any((_, object) => object.content.has_source(source => object_of(source) == id))
 }
 
 // Such an address is into the original if the call returned that and not a copy.
@@ -304,6 +308,10 @@ fn Heap.retire(edit self, young: Set<ObjectId>, loop_id: LoopId) {
   }
 
   for _, edit object in @objects {
+    if not object.content.has_source(source => object_of(source) is some(id) and young.has(id)) {
+      continue
+    }
+
     object.content = object.content.map_sources(source => source.map_address(address => {
       if young.has(address.object) {
         Address { ..address, object: ObjectId { ..address.object, many: loop_id } }

@@ -235,10 +235,10 @@ pub fn judge(package: Package, heap: Heap, spot: Spot, value: Value, sources: [S
       every done in sources[..at] { may_fill(package, spot, done) }
     }
 
-    worst = worse(worst, evidence.fault_in_notes(value.sources.position(source) else 0))
+    worst = worse(worst, evidence.fault_in_notes(before: source))
     worst = worse(worst, evidence.fault_in(source))
   }
 
-  worst = worse(worst, evidence.fault_in_notes(value.sources.size))
+  worst = worse(worst, evidence.fault_in_notes())
   if worst.verdict == :fresh { evidence.wrong_blank() else worst } else { worst }
 }

@@ -185,14 +185,25 @@ fn State.advance(edit self, loop_id: LoopId, progress: Progress) {
   // This comes first, so that the current item's facts match the earlier ones' when they're joined.
   @heap.map_routes(route => route_after(route, loop_id, progress))
   for _, edit object in @heap.objects {
-    object.content = object.content.map_sources(source => match source {
-      :position(owner, _) if owner == loop_id => :index
-      else => source.map_address(address => {
-        Address { ..address, route: route_after(address.route, loop_id, :abandoned) }
+    if object.content.has_source(may_have_index) {
+      object.content = object.content.map_sources(source => match source {
+        :position(owner, _) if owner == loop_id => :index
+        else => source.map_address(address => {
+          Address { ..address, route: route_after(address.route, loop_id, :abandoned) }
+        })
       })
-    })
+    }
 
     object.content.advance(loop_id, progress)
+  }
+}
+
+// Whether a source is a loop's index, or refers to an item of the method's own by one.
+fn may_have_index(source: Source) -> Bool {
+  match source {
+    :position(_, _) => true
+    :address(address) | :list(address, _) | :boxed(_, address) => not address.route.is_empty()
+    else => false
   }
 }
 

@@ -56,7 +56,12 @@ pub fn Notes.change_each(edit self, change: fn(Note) -> Note) {
 }
 
 pub fn Notes.change_turns(edit self, change: fn(Size) -> Size) {
-  for _, edit turn in @turns { turn = change(turn) }
+  var last: (Size, Size)? = none  // Notes in a row mostly have the same turn.
+  for _, edit turn in @turns {
+    changed = if last is some((before, after)) and before == turn { after } else { change(turn) }
+    last = (turn, changed)
+    turn = changed
+  }
 }
 
 pub fn Note.map_route(self, change: fn(Route) -> Route) -> Note {

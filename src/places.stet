@@ -11,10 +11,8 @@ pub type Matching =
 pub data Holder { type_id: TypeId, sources: List<Source>, notes: List<Note> }
 
 pub fn holder(type_id: TypeId, value: Value) -> Frozen<Holder> {
-  Frozen.of(Holder { type_id, sources: value.all_sources(), notes: all_notes(value) })
+  Frozen.of(Holder { type_id, sources: value.all_sources(), notes: value.all_notes() })
 }
-
-fn all_notes(value: Value) -> List<Note> { value.levels().flat_map(level => level.notes.all()) }
 
 // Whether what a call makes can be judged by routes that start at the copier's own type.
 fn Spot.starts_anew_in(self, call: Delegation) -> Bool {
@@ -218,10 +216,11 @@ pub fn is_link(package: Package, heap: Heap, spot: Spot, source: Source) -> Bool
   is_pointer = package.types[spot.type_id].shape is :pointer(_)
   starts = List.filled_by(place.size, at => at).filter(at => is_pointer or at == 0)
 
-  // A child may point to itself too, but it has its contents from this place.
-  heap.leads_back(source, place, starts)
+  // A child may point to itself too, but it has its contents from this place. The search for the
+  // way back is the slowest test, so it's last.
+  spot.holders.any(outer => leads_to(package, heap, spot, source, outer))
     and not spot.any_is_from(heap.objects[id].content.all_sources(), place)
-    and spot.holders.any(outer => leads_to(package, heap, spot, source, outer))
+    and heap.leads_back(source, place, starts)
 }
 
 // Whether a source refers to the same object as a holder does. A struct or an array may have been
@@ -238,7 +237,7 @@ fn leads_to(package: Package, heap: Heap, spot: Spot, source: Source, outer: Hol
 
   content = heap.objects[address.object].content
   content.all_sources().all(inner => inner.is_nothing() or outer.sources.has(inner))
-    and all_notes(content).all(note => outer.notes.has(note))
+    and content.all_notes().all(note => outer.notes.has(note))
 }
 
 // A test of some other place only counts where the spot isn't matched exactly, or where the value

@@ -318,6 +318,7 @@ fn tidied(sources: [Source]) -> Set<Source> {
 pub fn any_of(values: [Value]) -> Value {
   claim every value in values { result.keeps_originals(value) }
 
+  if values is [only] and only.parts.is_empty() { return only }
   var joined = Value {}
   for value in values { joined = joined.either(value) }
   joined
@@ -328,6 +329,16 @@ pub fn Value.all_sources(self) -> List<Source> {
   var found = @sources.keys()
   for _, part in @parts { found.append(part.all_sources()) }
   found
+}
+
+pub fn Value.all_notes(self) -> List<Note> {
+  var found = @notes.all()
+  for _, part in @parts { found.append(part.all_notes()) }
+  found
+}
+
+pub fn Value.has_source(self, test: fn(Source) -> Bool) -> Bool {
+  @sources.any(test) or @parts.any((_, part) => part.has_source(test))
 }
 
 // Each branch that goes down a recursive type can double the fields that a value may be from. The
@@ -451,9 +462,10 @@ pub fn Value.map_sources(self, change: fn(Source) -> Source) -> Value {
 
 // Changes each route into the original.
 pub fn Value.map_routes(self, change: fn(Route) -> Route) -> Value {
-  var changed = @map_sources(source => source.map_routes(change))
-  changed.edit_levels((edit level) => level.notes.change_each(note => note.map_route(change)))
-  changed.change_blanks(choice => choice.map_routes(change))
+  var changed = @map_own_sources(source => source.map_routes(change))
+  changed.notes.change_each(note => note.map_route(change))
+  for _, edit choice in changed.blanks { choice = choice.map_routes(change) }
+  for part, content in @parts { changed.parts[part] = content.map_routes(change) }
   changed
 }
 
