@@ -36,6 +36,11 @@ pub fn Value.add_notes(edit self, more: [Note]) {
   for note in more { @notes.add(note, turn) }
 }
 
+// The notes that came before one of the value's sources.
+pub fn Value.notes_before(self, source: Source) -> List<Note> {
+  if @notes.is_empty() { [] } else { @notes.before(@sources.position(source) else return []) }
+}
+
 // The turn of a note that follows these sources. `tidied` keeps three kinds last, so they don't
 // count.
 fn turn_after(sources: [Source]) -> Size {

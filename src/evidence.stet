@@ -11,6 +11,7 @@ type Evidence {
   sources: [Source],      // those of the value's that are being judged
   if_assigned: Verdict?,  // the verdict on the original's own value there
 }
+  claim if @spot.is_frozen or is_scalar(@package, @spot) { @if_assigned == :fresh }
 
 const left_empty = "the copy leaves it empty"
 const may_be_empty = "the copy may leave it empty"
@@ -24,6 +25,10 @@ fn doubted(doubt: Doubt) -> Finding {
 
 fn Evidence.shape(self) -> read Shape { @package.types[@spot.type_id].shape }
 fn Evidence.type_name(self) -> Str { @package.types[@spot.type_id].name }
+
+spec fn Evidence.is_opaque(self) -> Bool {
+  @package.types.get(@spot.type_id)?.shape is some(:opaque) and @if_assigned == :unknown
+}
 
 // A mark excuses what the copy lacks, and nothing that it has.
 fn Evidence.needs_all(self) -> Bool { not @spot.is_marked }
@@ -39,6 +44,21 @@ fn Evidence.fault_in(self, source: Source) -> Finding? {
   }
 
   claim if result is none and not @spot.is_marked { may_fill(@package, @spot, source) }
+
+  claim if result is some(fault) and @spot.is_marked {
+    fault.verdict != :omitted and not is_reset(@package, @spot, source)
+  }
+
+  claim if leak_of(@heap, source) is some(leak) and @if_assigned != :fresh {
+    result is some(fault)
+      and (fault.verdict == :shared or fault.verdict == :unknown and not leak.is_to_original)
+  }
+
+  claim if is_unfollowed(@heap, @spot, @if_assigned, source) {
+    result?.verdict is some(:shared | :unknown)
+  }
+
+  claim if result is none and @is_opaque() { may_fill_opaque(@package, @spot, source) }
 
   if @spot.is_marked and @spot.is_filler(@shape(), source) { return none }
   match source {
@@ -61,14 +81,17 @@ fn Evidence.fault_in(self, source: Source) -> Finding? {
   }
 }
 
-// The first fault that the value's notes show, or those of them that came before one of its
-// sources.
-fn Evidence.fault_in_notes(self, before: read Source? = none) -> Finding? {
-  claim if result is some(fault) { fault.verdict == :unknown }
+// The first fault that some of the value's notes show.
+fn Evidence.fault_in_notes(self, noted: [Note]) -> Finding? {
+  claim if result is some(fault) {
+    fault.verdict == :unknown and any note in noted { note is :input(_) or not @spot.is_marked }
+  }
 
-  if @value.notes.is_empty() { return none }
-  position = if before is some(source) { @value.sources.position(source) } else { none }
-  for note in @value.notes.before(position else @value.sources.size) {
+  claim if result is none and @is_opaque() {
+    every note in noted { note is not :input(_) }
+  }
+
+  for note in noted {
     if note is :input(_) and @if_opaque() is some(fault) { return fault }
     if @needs_all() and @spot.is_for_only_some(note) and not @is_told_inside() {
       return only_some()

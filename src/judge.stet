@@ -31,14 +31,28 @@ fn found(verdict: Verdict, take reason: Text = "") -> Finding {
   Finding { field: "", verdict, reason }
 }
 
-fn worse(take first: Finding, take second: Finding?) -> Finding {
-  if second is some(fault) and fault.is_worse_than(first) { fault } else { first }
+spec fn is_scalar(package: Package, spot: Spot) -> Bool {
+  package.types.get(spot.type_id)?.shape is some(:scalar)
 }
 
 // Who else has got hold of an object that the method made.
 spec fn leak_of(heap: Heap, source: Source) -> Leak? {
   (:address(address) | :list(address, _) | :boxed(_, address)) = source else return none
   (try heap.objects.get(address.object)).leak
+}
+
+// `if_assigned` is the verdict on the original's own value at the spot.
+spec fn is_unfollowed(heap: Heap, spot: Spot, if_assigned: Verdict?, source: Source) -> Bool {
+  match source {
+    :unknown(_) => true
+    :argument(at) => any each in spot.doubts {
+      each.0 == at and not (spot.is_marked and each.1.is_about_zero)
+    }
+    :foreign(_) => if_assigned != :fresh
+    :delegated(call, route) => heap.spoiled.has(call.site) or route.has(:somewhere)
+    :original(_) => if_assigned == :unknown
+    else => false
+  }
 }
 
 spec fn may_be_partial(source: Source) -> Bool {
@@ -54,8 +68,7 @@ spec fn may_be_partial(source: Source) -> Bool {
 spec fn may_fill_field(package: Package, spot: Spot, source: Source) -> Bool {
   match source {
     :number(_) | :constant | :function(_) => false
-    :foreign(doubt) =>
-      not doubt.is_imported_name or package.types[spot.type_id].shape is not :scalar
+    :foreign(doubt) => not doubt.is_imported_name or not is_scalar(package, spot)
     :argument(at) => not spot.constants.has(at)
     :truth(bools, _) => any route in bools { not is_wrong_place(spot, spot.given + route) }
     else => true
@@ -78,6 +91,12 @@ spec fn may_fill(package: Package, spot: Spot, source: Source) -> Bool {
   }
 }
 
+spec fn may_fill_opaque(package: Package, spot: Spot, source: Source) -> Bool {
+  source is :zero(_) | :absent(_) | :extra(_) | :delegated(_, _)
+    or spot.is_marked
+      and (is_reset(package, spot, source) or source is :position(_, _) | :index | :argument(_))
+}
+
 spec fn is_untested_blank(package: Package, spot: Spot, value: Value, source: Source) -> Bool {
   source is :boxed(held, _)
     and value.blanks.get(held) is some(choice)
@@ -89,20 +108,21 @@ spec fn is_untested_blank(package: Package, spot: Spot, value: Value, source: So
 pub spec fn is_reset(package: Package, spot: Spot, source: Source) -> Bool {
   match source {
     :zero(_) | :absent(_) | :number(_) | :truth(_, _) | :constant | :function(_) => true
-    :foreign(doubt) => doubt.is_imported_name and package.types[spot.type_id].shape is :scalar
+    :foreign(doubt) => doubt.is_imported_name and is_scalar(package, spot)
     else => false
   }
 }
 
 // Returns the worst of the verdicts on `sources`, which are all or some of the value's.
 pub fn judge(package: Package, heap: Heap, spot: Spot, value: Value, sources: [Source]) -> Finding {
-  spec may_be_shared = spot.is_frozen or verdict_if_assigned(package, spot.type_id) == :fresh
+  spec on_own = if spot.is_frozen { :fresh } else { verdict_if_assigned(package, spot.type_id) }
+  spec may_be_shared = on_own == :fresh
   spec is_shared_or_unknown = result.verdict is :shared | :unknown
   spec is_fresh_unmarked = result.verdict == :fresh and not spot.is_marked
 
   // Whatever else happens on other paths, a slice, a map or a pointer that's the original's own on
   // one of them is shared.
-  claim if not spot.is_frozen and verdict_if_assigned(package, spot.type_id) == :shared {
+  claim if on_own == :shared {
     every source in sources {
       if source is :original(_) | :window(_, _) { result.verdict == :shared }
     }
@@ -121,22 +141,7 @@ pub fn judge(package: Package, heap: Heap, spot: Spot, value: Value, sources: [S
 
   // What can't be followed is unknown at best.
   claim every source in sources {
-    match source {
-      :unknown(_) => is_shared_or_unknown
-      :argument(at) => every each in spot.doubts {
-        if each.0 == at {
-          is_shared_or_unknown or spot.is_marked and each.1.is_about_zero
-        }
-      }
-      :foreign(_) => may_be_shared or is_shared_or_unknown
-      :delegated(call, route) => if heap.spoiled.has(call.site) or route.has(:somewhere) {
-        is_shared_or_unknown
-      }
-      :original(_) => if verdict_if_assigned(package, spot.type_id) == :unknown {
-        spot.is_frozen or is_shared_or_unknown
-      }
-      else => true
-    }
+    if is_unfollowed(heap, spot, on_own, source) { is_shared_or_unknown }
   }
 
   // Nothing imported is taken on trust. Whatever a value of an opaque type is made from, it's only
@@ -146,11 +151,8 @@ pub fn judge(package: Package, heap: Heap, spot: Spot, value: Value, sources: [S
       and package.types[spot.type_id].shape is :opaque
       and not package.types[spot.type_id].is_immutable
       and result.verdict == :fresh {
-    not value.notes.has_inputs() and every source in sources {
-      source is :zero(_) | :absent(_) | :extra(_) | :delegated(_, _)
-        or spot.is_marked
-          and (is_reset(package, spot, source) or source is :position(_, _) | :index | :argument(_))
-    }
+    not value.notes.has_inputs()
+      and every source in sources { may_fill_opaque(package, spot, source) }
   }
 
   // Nothing is called shared without one of those causes.
@@ -224,7 +226,7 @@ pub fn judge(package: Package, heap: Heap, spot: Spot, value: Value, sources: [S
 
   // Of faults that are equally bad, the first is kept. So a reason that names the wrong place comes
   // before any source's own, and the blanks only matter if nothing else is wrong.
-  var worst = misplaced(spot, sources) else found(:fresh)
+  var worst = misplaced(spot, sources) else found(:fresh), culprit: read Source? = none
   for at, source in sources {
     invariant if worst.verdict == :fresh {
       misplaced(spot, sources) is none
@@ -235,10 +237,40 @@ pub fn judge(package: Package, heap: Heap, spot: Spot, value: Value, sources: [S
       every done in sources[..at] { may_fill(package, spot, done) }
     }
 
-    worst = worse(worst, evidence.fault_in_notes(before: source))
-    worst = worse(worst, evidence.fault_in(source))
+    invariant if worst.verdict != :shared {
+      every done in sources[..at] {
+        (done is not :into_original(_) or spot.is_frozen)
+          and (done is not :original(_) | :window(_, _) or if_assigned != :shared)
+      }
+    }
+
+    invariant every done in sources[..at] {
+      if is_unfollowed(heap, spot, if_assigned, done) { worst.verdict is :shared | :unknown }
+    }
+
+    invariant if worst.verdict == :fresh and evidence.is_opaque() {
+      every done in sources[..at] { may_fill_opaque(package, spot, done) }
+    }
+
+    invariant if spot.is_marked and every each in sources { is_reset(package, spot, each) } {
+      worst.verdict == :fresh
+    }
+
+    invariant if spot.is_marked and worst.verdict == :omitted {
+      misplaced(spot, sources) is not none
+    }
+
+    if evidence.fault_in(source) is some(fault) and fault.is_worse_than(worst) {
+      worst = fault
+      culprit = source
+    }
   }
 
-  worst = worse(worst, evidence.fault_in_notes())
-  if worst.verdict == :fresh { evidence.wrong_blank() else worst } else { worst }
+  // What a note shows is unknown, so it only replaces another unknown by having come before it.
+  match worst.verdict {
+    :shared => worst
+    :unknown => evidence.fault_in_notes(value.notes_before(culprit else return worst)) else worst
+    :omitted => evidence.fault_in_notes(value.notes.all()) else worst
+    :fresh => evidence.fault_in_notes(value.notes.all()) else evidence.wrong_blank() else worst
+  }
 }

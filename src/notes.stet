@@ -31,7 +31,11 @@ pub fn Notes.before(self, position: Int) -> List<Note> {
   @turns.filter_map((note, turn) => if turn <= position { copy note } else { none })
 }
 
-pub fn Notes.has_inputs(self) -> Bool { @turns.any((note, _) => note is :input(_)) }
+pub fn Notes.has_inputs(self) -> Bool {
+  claim result == any note in @all() { note is :input(_) }
+
+  @turns.any((note, _) => note is :input(_))
+}
 
 pub fn Notes.inputs(self) -> List<Route> {
   @turns.filter_map((note, _) => if note is :input(route) { copy route } else { none })
